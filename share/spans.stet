@@ -1,0 +1,18 @@
+// Stretches of time, to the minute.
+
+// Minutes since 1970 began in UTC, up to the year 9999. Unlike the time on a clock, this never
+// skips or repeats, so a night shift has its true length when the clocks change.
+pub type Minute = Int where 0 <= it <= 4_223_000_000
+
+// `start` is the first minute, and `end` is the one after the last.
+pub data Span { start: Minute, end: Minute } where start < end, "The end has to be after the start."
+
+pub fn Span.length(self) -> Int { @end - @start }
+
+pub fn minute_of(at: Moment) -> Minute { (at.ms() / 60_000).clamp(0, 4_223_000_000) }
+
+pub fn moment_of(minute: Minute) -> Moment { Moment.from_ms(minute * 60_000) }
+
+test "a moment is in the minute that began at or before it" (minute: Minute) {
+  expect minute_of(moment_of(minute) + each(0s, 59s)) == minute
+}
