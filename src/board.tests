@@ -1,11 +1,11 @@
 import test_tabs
 import server/scenarios { anonymous }
-import ./account { joined }
+import ./people { invited }
 import ./main { play }
 
 test "a new board is empty, and a visitor can't see it" with scenarios, test_tabs {
   play(() => {
-    expect joined("ann").open_tab("/").is_visible("No shifts need cover.")
+    expect invited("ann").0.open_tab("/").is_visible("No shifts need cover.")
     expect anonymous().send(Server.board.upcoming()) fails e and e.kind is :signed_out
   })
 }

@@ -51,7 +51,7 @@ pub const store_options: saved_state.Options = saved_state.Options {
 pub State is saved_state.Stored {
   keeps_members = true
   keeps_jobs = true
-  staff_role = Role.staff.rank()  // The lowest rank for an export that takes `Staff`.
+  staff_role = Role.manager.rank()  // The lowest rank for an export that takes `Staff`.
 
   // This runs after every change, whichever mutation, job or sign-up made it. If a rule is broken,
   // nothing is saved.
@@ -60,9 +60,12 @@ pub State is saved_state.Stored {
 
     only_own_name = names.all_changes(before.names, (member_id, _, _) => member_id == tx.user_id)
     tx.guard_rule(
-      "only staff can set someone else's name",
-      only_own_name or tx.role >= Role.staff.rank(),
+      "only a manager can set someone else's name",
+      only_own_name or roles.is_manager(tx.role),
     )
+
+    is_untouched = shifts.all_changes(before.shifts, (_, _, _) => false)
+    tx.guard_rule("only the team can change the board", roles.is_on_team(tx.role) or is_untouched)
 
     is_owner = shifts.all_new_values(before.shifts, shift => shift.owner_id, id => id == tx.user_id)
     tx.guard_rule("nobody posts a shift in someone else's name", is_owner)

@@ -6,7 +6,7 @@ fn shift_of(owner_id: Str) -> Shift {
 }
 
 // Returns the rule that this edit breaks, if any, starting from a State with one shift of Ann's.
-fn broken_rule(user_id: Str, role: Role = :member, make_edit: fn(edit State)) -> Text? {
+fn broken_rule(user_id: Str, role: Role = :worker, make_edit: fn(edit State)) -> Text? {
   var before = State {}
   before.shifts.insert("open", shift_of("ann"))
   var after = copy before, tx = saved_state.fake_tx(user_id, Moment.epoch(), role.rank())
@@ -15,14 +15,19 @@ fn broken_rule(user_id: Str, role: Role = :member, make_edit: fn(edit State)) ->
   tx.broken_rule.map(rule => "{rule.text()}")
 }
 
-test "only staff can set someone else's name" {
+test "only a manager can set someone else's name" {
   expect broken_rule("ann", db => db.names.put("ann", "Ann")) is none
   expect broken_rule("bo", db => db.names.put("ann", "Ann")) is not none
-  expect broken_rule("bo", :staff, db => db.names.put("ann", "Ann")) is none
+  expect broken_rule("bo", :manager, db => db.names.put("ann", "Ann")) is none
 }
 
 test "nobody posts a shift in someone else's name" {
   expect broken_rule("bo", db => db.shifts.put("new", shift_of("bo"))) is none
   expect broken_rule("bo", db => db.shifts.put("new", shift_of("ann")))
     == "nobody posts a shift in someone else's name"
+}
+
+test "only the team can change the board" {
+  expect broken_rule("bo", :newcomer, db => db.shifts.put("new", shift_of("bo")))
+    == "only the team can change the board"
 }

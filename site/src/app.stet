@@ -19,9 +19,21 @@ view ErrorPage(error: CallError) at else in Layout {
     // If a session has just ended, the layout is already offering a sign-in.
     if error.kind is :signed_out and not Server.session_ended {
       <SignInForm/>
+    } else if error.code == "newcomer" {
+      <WaitingRoom/>
     } else {
       <h1>{error.message}</h1>
       <a href="/">"Go to the board"</a>
     }
   </main>
+}
+
+view WaitingRoom() {
+  task live { await Server.follow_changes() }
+
+  <div class="card stack sign-in">
+    <h1>"You're nearly in"</h1>
+    <p>"Ask your manager to let you in. The board will appear here as soon as they have."</p>
+    <button on.click={Server.sign_out("/")}>"Sign out"</button>
+  </div>
 }

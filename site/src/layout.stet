@@ -26,7 +26,7 @@ pub view Lobby(children: view()) in Layout { <main class="flow narrow">children(
 // Goes around the screens that need an account.
 pub view Shell(children: view()) in Layout {
   live name = await Server.account.my_name()
-  live is_manager = await Server.account.is_staff()
+  live is_manager = await Server.account.is_manager()
 
   task live { await Server.follow_changes() }
 

@@ -1,4 +1,10 @@
-// The staff's list of accounts. For anyone else the query is refused, and they get the error page.
+// The managers' list of accounts. For anyone else the query is refused, and they get the error
+// page.
+import avatar { Avatar }
+import icons { Icon }
+import extra/data_table
+import widgets/menus
+import widgets/toasts
 import ../../src/account
 import ../../src/people { Person }
 import ../../src/roles { Role }
@@ -7,70 +13,121 @@ import ./layout { Field, Shell }
 view PeopleScreen() at "/people" in Shell {
   live everyone = await Server.people.list()
   live is_admin = await Server.account.is_admin()
+  live waiting = @everyone.filter(is_waiting)
 
   <title>"People"</title>
-  <h1>"People"</h1>
-  <ul class="list">
-    for person in @everyone { <PersonRow person={person} is_admin={@is_admin}/> }
-  </ul>
-  <h2>"Invite someone"</h2>
+  <header>
+    <hgroup>
+      <h1>"People"</h1>
+      <p>"Invite your team, or send them this site's address and let them in when they join."</p>
+    </hgroup>
+  </header>
+  if not @waiting.is_empty() { <Newcomers waiting={@waiting}/> }
+  <Team people={@everyone.filter(person => not is_waiting(person))} is_admin={@is_admin}/>
+  <InvitationForm is_admin={@is_admin}/>
+}
+
+fn is_waiting(person: Person) -> Bool { person.role is :newcomer and not person.is_disabled }
+
+fn roles_to_give(is_admin: Bool) -> List<Role> {
+  if is_admin { [:worker, :manager, :admin] } else { [:worker] }
+}
+
+view Newcomers(waiting: List<Person>) {
+  <section class="card stack">
+    <h2>"Waiting to be let in"</h2>
+    <ul class="list">
+      for person in waiting {
+        <li>
+          <Avatar name={person.name}/>
+          <div>{person.name} <small>{person.email}</small></div>
+          <button
+            class="primary"
+            aria-label="Let {person.email} in"
+            on.click={await Server.people.let_in(person.id)}
+          >
+            "Let in"
+          </button>
+          <button
+            aria-label="Turn {person.email} away"
+            on.click={await Server.people.set_disabled(person.id, true)}
+          >
+            "Turn away"
+          </button>
+        </li>
+      }
+    </ul>
+  </section>
+}
+
+view Team(people: List<Person>, is_admin: Bool) {
+  live columns = [
+    data_table.column("name", "Name"),
+    data_table.column("email", "Email"),
+    data_table.column("role", "Role"),
+    data_table.actions_column("Change"),
+  ]
+  live table = data_table.table(people, person => person.id, @columns, default_sort: "name")
+
+  <data_table.DataTable table={@table} label="Team">
+    view cell(person, field) {
+      match field {
+        "role" => <RoleCell person={person}/>
+        "actions" => if person.may_change { <PersonMenu person={person} is_admin={is_admin}/> }
+        else => "{@table.cell_text(person, field)}"
+      }
+    }
+  </data_table.DataTable>
+}
+
+view RoleCell(person: Person) {
+  "{person.role.name} "
+  if person.is_invited { <span class="badge">"Invited"</span> }
+  if person.is_disabled { <span class="badge danger">"Disabled"</span> }
+}
+
+view PersonMenu(person: Person, is_admin: Bool) {
+  <menus.Menu aria-label="Change {person.email}" class="ghost icon small">
+    view label() { <Icon name={icons.ellipsis}/> }
+    for role in roles_to_give(is_admin).filter(it => is_admin and it != person.role) key role {
+      <menus.MenuItem on.click={await Server.people.set_role(person.id, role)}>
+        "Make {role.name}"
+      </menus.MenuItem>
+    }
+    <menus.MenuItem on.click={await Server.people.set_disabled(person.id, not person.is_disabled)}>
+      if person.is_disabled { "Enable" } else { "Disable" }
+    </menus.MenuItem>
+    if person.is_invited {
+      <menus.MenuItem on.click={await Server.people.withdraw(person.id)}>
+        "Withdraw invitation"
+      </menus.MenuItem>
+    }
+  </menus.Menu>
+}
+
+view InvitationForm(is_admin: Bool) {
   <form
     class="card"
     on.submit={
       await Server.people.invite(form)
       form.reset()
+      toasts.show("The invitation is on its way.", kind: :success)
     }
   >
-    <Field label="Their name" name="name" required autocomplete="off"/>
-    <Field label="Their email" name="email" type="email" required autocomplete="off"/>
-    <label>
-      "Their role"
-      <select name="role">
-        for role in Role.all.filter(it => @is_admin or it is :member) key role {
-          <option value={role}>{role.name}</option>
-        }
-      </select>
-    </label>
-    if @is_admin {
+    <h2>"Invite someone"</h2>
+    <div class="fields">
+      <Field label="Their name" name="name" required autocomplete="off"/>
+      <Field label="Their email" name="email" type="email" required autocomplete="off"/>
+      <label>
+        "Their role"
+        <select name="role">
+          for role in roles_to_give(is_admin) key role { <option value={role}>{role.name}</option> }
+        </select>
+      </label>
+    </div>
+    if is_admin {
       <p class="muted">"An admin can demote or disable any other admin, including you."</p>
     }
-    <button class="primary">"Invite"</button>
+    <footer><button class="primary">"Invite"</button></footer>
   </form>
-}
-
-view PersonRow(person: Person, is_admin: Bool) {
-  <li tabindex="-1">
-    <div>
-      "{person.name} ({person.email})"
-      <small>
-        {person.role.name}
-        if person.is_invited { ", invited" }
-      </small>
-    </div>
-    if person.may_change {
-      for role in Role.all.filter(it => is_admin and it != person.role) key role {
-        <button
-          aria-label="Make {person.email} {role.name}"
-          on.click={await Server.people.set_role(person.id, role)}
-        >
-          "Make {role.name}"
-        </button>
-      }
-      verb = if person.is_disabled { "Enable" } else { "Disable" }
-      <button
-        aria-label="{verb} {person.email}"
-        on.click={await Server.people.set_disabled(person.id, not person.is_disabled)}
-      >
-        {verb}
-      </button>
-      if person.is_invited {
-        <button
-          aria-label="Delete {person.email}"
-          on.click={await Server.people.withdraw(person.id)}
-        >
-          "Delete"
-        </button>
-      }
-    }
-  </li>
 }
