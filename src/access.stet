@@ -3,8 +3,9 @@
 
 import calls
 import server/backend { User }
+import ../share/spans { Minute }
 import ./roles
-import ./state { Shift, State, longest_shift }
+import ./state { Shift, State }
 
 pub fn check_on_team(user: User) {
   if roles.is_on_team(user.role) { return }
@@ -12,8 +13,7 @@ pub fn check_on_team(user: User) {
 }
 
 // The shifts that end after `since`, with their ids, in the order that they start.
-pub fn shifts_since(db: State, user: User, since: Int) -> List<(Text, Shift)> {
+pub fn shifts_since(db: State, user: User, since: Minute) -> List<(Text, Shift)> {
   check_on_team(user)
-  recent = db.shifts.all_by(it => it.start).from(since - longest_shift).to_list()
-  recent.filter(((_, shift)) => shift.span.end > since)
+  db.shifts_ending_after(since)
 }

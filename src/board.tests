@@ -1,10 +1,13 @@
 import test_tabs
 import server/scenarios { anonymous }
 import ./people { invited }
+import ./account { signed_in }
 import ./main { play }
+import ./workplace
 
 test "a new board is empty, and a visitor can't see it" with scenarios, test_tabs {
   play(() => {
+    signed_in("admin").send(Server.workplace.set_time_zone("UTC"))
     expect invited("ann").0.open_tab("/").is_visible("No shifts need cover.")
     expect anonymous().send(Server.board.upcoming()) fails e and e.kind is :signed_out
   })

@@ -3,7 +3,7 @@
 import server/members
 import server/saved_state
 import server/store
-import ../share/spans { Span }
+import ../share/spans { Minute, Span }
 import ./roles { Role }
 
 // A form shows the message that follows each `where`.
@@ -31,9 +31,18 @@ pub type State {
   // By user id. Show these to others, and not email addresses.
   pub names: store.Table<Text, UserName> = store.Table(),
   pub shifts: store.Table<Text, Shift, store.InMemory, ShiftIndexes> = store.Table(),  // by id
+
+  // The workplace's time zone, such as "Europe/Berlin".
+  pub zone: Text? = none,
 }
 
 pub State is store.Tables
+
+// The shifts that end after `minute`, with their ids, in the order that they start.
+pub fn State.shifts_ending_after(self, minute: Minute) -> List<(Text, Shift)> {
+  recent = @shifts.all_by(it => it.start).from(minute - longest_shift).to_list()
+  recent.filter(((_, shift)) => shift.span.end > minute)
+}
 
 pub const database = saved_state.Database<State>.new()
 
@@ -56,12 +65,17 @@ pub State is saved_state.Stored {
   // This runs after every change, whichever mutation, job or sign-up made it. If a rule is broken,
   // nothing is saved.
   fn rules(before: State, after: State, edit tx: saved_state.Tx) {
-    State { names, shifts } = after
+    State { names, shifts, zone } = after
 
     only_own_name = names.all_changes(before.names, (member_id, _, _) => member_id == tx.user_id)
     tx.guard_rule(
       "only a manager can set someone else's name",
       only_own_name or roles.is_manager(tx.role),
+    )
+
+    tx.guard_rule(
+      "only a manager sets the time zone",
+      zone == before.zone or roles.is_manager(tx.role),
     )
 
     is_untouched = shifts.all_changes(before.shifts, (_, _, _) => false)

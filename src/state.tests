@@ -31,3 +31,8 @@ test "only the team can change the board" {
   expect broken_rule("bo", :newcomer, db => db.shifts.put("new", shift_of("bo")))
     == "only the team can change the board"
 }
+
+test "only a manager sets the time zone" {
+  expect broken_rule("mia", :manager, db => { db.zone = "UTC" }) is none
+  expect broken_rule("ann", db => { db.zone = "UTC" }) == "only a manager sets the time zone"
+}

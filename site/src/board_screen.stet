@@ -1,13 +1,24 @@
 // The first screen, with every shift that hasn't ended.
+import ../../src/account
 import ../../src/board
+import ../../src/workplace
 import ./layout { Shell }
+import ./time_zone_form { TimeZoneForm }
 
 view BoardScreen() at "/" in Shell {
   live shifts = await Server.board.upcoming()
+  live zone = await Server.workplace.time_zone()
+  live is_manager = await Server.account.is_manager()
 
   <title>"Shift board"</title>
   <h1>"Shift board"</h1>
-  if @shifts.is_empty() { <p class="empty">"No shifts need cover."</p> }
+  if @zone is none and @is_manager {
+    <TimeZoneForm saved={none}/>
+  } else if @zone is none {
+    <p class="empty">"A manager has to set the workplace's time zone first."</p>
+  } else if @shifts.is_empty() {
+    <p class="empty">"No shifts need cover."</p>
+  }
   <ul class="list">
     for shift in @shifts { <li>"{shift.job} ({shift.owner})"</li> }
   </ul>

@@ -8,11 +8,14 @@ import widgets/toasts
 import ../../src/account
 import ../../src/people { Person }
 import ../../src/roles { Role }
+import ../../src/workplace
 import ./layout { Field, Shell }
+import ./time_zone_form { TimeZoneForm }
 
 view PeopleScreen() at "/people" in Shell {
   live everyone = await Server.people.list()
   live is_admin = await Server.account.is_admin()
+  live zone = await Server.workplace.time_zone()
   live waiting = @everyone.filter(is_waiting)
 
   <title>"People"</title>
@@ -25,6 +28,7 @@ view PeopleScreen() at "/people" in Shell {
   if not @waiting.is_empty() { <Newcomers waiting={@waiting}/> }
   <Team people={@everyone.filter(person => not is_waiting(person))} is_admin={@is_admin}/>
   <InvitationForm is_admin={@is_admin}/>
+  <TimeZoneForm saved={@zone}/>
 }
 
 fn is_waiting(person: Person) -> Bool { person.role is :newcomer and not person.is_disabled }

@@ -1,0 +1,27 @@
+// The workplace's time zone. Hours are typed and shown in it, whatever a person's device says,
+// since someone who can't make a shift may well be abroad.
+import calls
+import tzdata
+import server/backend { Now, Staff, User }
+import ../share/spans { minute_of }
+import ./access
+import ./state { State }
+
+export query time_zone(user: User, db: State) -> Text? {
+  access.check_on_team(user)
+  db.zone
+}
+
+export query time_zones(_: Staff) -> List<Text> { tzdata.names() }
+
+export mutation set_time_zone(_: Staff, edit db: State, now: Now, name: Text) {
+  if db.zone == name { return }
+  if tzdata.load(name) is none { fail calls.invalid("That isn't a time zone.", field: "name") }
+
+  // With shifts in two zones on the board, two that look simultaneous might not clash.
+  if not db.shifts_ending_after(minute_of(now)).is_empty() {
+    fail calls.invalid("The time zone can't change while there are shifts on the board.")
+  }
+
+  db.zone = name
+}

@@ -1,0 +1,33 @@
+import test_tabs { open_blank_tab, role }
+import server/scenarios
+import ./account { sign_in_by_form }
+import ./main { play }
+import ./people { invited }
+
+test "the board asks a manager for the time zone, and suggests their device's"
+    with scenarios, test_tabs {
+  play(() => {
+    (ann, _) = invited("ann")
+    expect ann.open_tab("/").is_visible("A manager has to set the workplace's time zone first.")
+
+    tab = open_blank_tab()
+    tab.set_time_zone("America/New_York")
+    tab.visit("/")
+    sign_in_by_form(tab, "admin", "a-password")
+    expect tab.value("Time zone") == "America/New York"
+    tab.type("Time zone", "los an")
+    tab.click(role(:option, "America/Los Angeles"))
+    tab.click("Save time zone")
+    expect ann.send(Server.workplace.time_zone()) == "America/Los_Angeles"
+    expect not tab.is_visible("Save time zone")
+  })
+}
+
+test "only a manager sets the time zone, and only to one that exists" with scenarios {
+  play(() => {
+    ((mia, _), (ann, _)) = (invited("mia", :manager), invited("ann"))
+    expect ann.send(Server.workplace.set_time_zone("UTC")) fails e and e.kind is :forbidden
+    expect mia.send(Server.workplace.set_time_zone("Mars/Olympus")) fails e
+      and e.message == "That isn't a time zone."
+  })
+}
