@@ -9,6 +9,8 @@ pub data Span { start: Minute, end: Minute } where start < end, "The end has to 
 
 pub fn Span.length(self) -> Int { @end - @start }
 
+pub fn Span.overlaps(self, other: Span) -> Bool { @start < other.end and other.start < @end }
+
 pub fn minute_of(at: Moment) -> Minute { (at.ms() / 60_000).clamp(0, 4_223_000_000) }
 
 pub fn moment_of(minute: Minute) -> Moment { Moment.from_ms(minute * 60_000) }

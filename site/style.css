@@ -13,3 +13,4 @@ fieldset[name=code] { display: contents }
 
 /* A form's fields, side by side where there's room. */
 .fields { display: grid; gap: 1rem; grid-template-columns: repeat(auto-fit, minmax(8.5rem, 1fr)); align-items: start }
+.slim { width: 100%; max-width: 38rem; margin-inline: auto }

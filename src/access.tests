@@ -4,6 +4,7 @@ import server/two_worlds
 import ./account { joined, signed_in }
 import ./main { play }
 import ./people { invited }
+import ./team { post_shift }
 import ./workplace
 
 // This fails if a user can see or change what's another's, or use what's only for staff. It finds
@@ -52,6 +53,7 @@ fn set_up_users(name: Str) -> Customer {
   ((clerk, _), (leaver, leaver_id)) =
     (invited("clerk-{name}", :manager), invited("left-{name}", :manager))
   admin.send(Server.workplace.set_time_zone("UTC"))
+  _ = post_shift(user, "{name}'s till", 9, 17)
   Customer {
     people: [user],
     staff: [copy admin, copy clerk],  // They may see every user's data.

@@ -44,6 +44,12 @@ pub fn State.shifts_ending_after(self, minute: Minute) -> List<(Text, Shift)> {
   recent.filter(((_, shift)) => shift.span.end > minute)
 }
 
+// The shifts that share a minute with `span`.
+pub fn State.shifts_during(self, span: Span) -> List<Shift> {
+  near = @shifts.all_by(it => it.start).from(span.start - longest_shift).before(span.end)
+  near.values().filter(shift => shift.span.overlaps(span))
+}
+
 pub const database = saved_state.Database<State>.new()
 
 // Users sign in with an email address that they've shown is theirs. Their session is in a cookie.

@@ -8,8 +8,6 @@ test "the board asks a manager for the time zone, and suggests their device's"
     with scenarios, test_tabs {
   play(() => {
     (ann, _) = invited("ann")
-    expect ann.open_tab("/").is_visible("A manager has to set the workplace's time zone first.")
-
     tab = open_blank_tab()
     tab.set_time_zone("America/New_York")
     tab.visit("/")
@@ -23,9 +21,10 @@ test "the board asks a manager for the time zone, and suggests their device's"
   })
 }
 
-test "only a manager sets the time zone, and only to one that exists" with scenarios {
+test "only a manager sets the time zone, and only to one that exists" with scenarios, test_tabs {
   play(() => {
     ((mia, _), (ann, _)) = (invited("mia", :manager), invited("ann"))
+    expect ann.open_tab("/").is_visible("A manager has to set the workplace's time zone first.")
     expect ann.send(Server.workplace.set_time_zone("UTC")) fails e and e.kind is :forbidden
     expect mia.send(Server.workplace.set_time_zone("Mars/Olympus")) fails e
       and e.message == "That isn't a time zone."

@@ -1,9 +1,11 @@
 // The first screen, with every shift that hasn't ended.
+import icons { Icon }
 import ../../src/account
 import ../../src/board
 import ../../src/workplace
 import ./layout { Shell }
 import ./time_zone_form { TimeZoneForm }
+import ./times
 
 view BoardScreen() at "/" in Shell {
   live shifts = await Server.board.upcoming()
@@ -11,7 +13,12 @@ view BoardScreen() at "/" in Shell {
   live is_manager = await Server.account.is_manager()
 
   <title>"Shift board"</title>
-  <h1>"Shift board"</h1>
+  <header>
+    <h1>"Shift board"</h1>
+    if @zone is not none {
+      <a class="button primary" href="/post"><Icon name={icons.plus}/>"Post a shift"</a>
+    }
+  </header>
   if @zone is none and @is_manager {
     <TimeZoneForm saved={none}/>
   } else if @zone is none {
@@ -20,6 +27,11 @@ view BoardScreen() at "/" in Shell {
     <p class="empty">"No shifts need cover."</p>
   }
   <ul class="list">
-    for shift in @shifts { <li>"{shift.job} ({shift.owner})"</li> }
+    for shift in @shifts {
+      <li>
+        "{shift.job} ({shift.owner})"
+        <span class="hours">{times.range(shift.span, shift.zone)}</span>
+      </li>
+    }
   </ul>
 }

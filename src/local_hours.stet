@@ -1,0 +1,32 @@
+// Turns the hours on a rota into real time.
+import calls
+import time { Date, TimeOfDay }
+import zone { LocalTime, Zone }
+import ../share/spans { Minute, Span, minute_of }
+import ./state { longest_shift }
+
+// A shift whose end isn't later on the clock than its start ends on the next day.
+pub fn span_of(place: Zone, day: Date, starts: TimeOfDay, ends: TimeOfDay) -> Span {
+  claim if succeeds { result.length() <= longest_shift }
+
+  last_day = day.plus_days(if starts < ends { 0 } else { 1 })
+    else fail calls.invalid("That day is too far ahead.", field: "day")
+  start = minute_at(place, LocalTime { date: day, time: starts }, "starts")
+  end = minute_at(place, LocalTime { date: last_day, time: ends }, "ends")
+  if start >= end {
+    fail calls.invalid("Check the day and the times.", field: "day")
+  }
+
+  if end - start > longest_shift {
+    fail calls.invalid("A shift can't be longer than 24 hours.", field: "ends")
+  }
+
+  Span { start, end }
+}
+
+fn minute_at(place: Zone, wall: LocalTime, field: Str) -> Minute {
+  match place.to_moment(wall) {
+    :unique(at) | :ambiguous(at, _) => minute_of(at)
+    :skipped(_, _) => fail calls.invalid("The clocks skip that time on that night.", field: field)
+  }
+}

@@ -1,0 +1,43 @@
+// Putting a shift on the board.
+import calls
+import time { Date, TimeOfDay }
+import tzdata
+import server/backend { Tx, User }
+import ../share/spans { Minute, Span, minute_of }
+import ./access
+import ./local_hours
+import ./state { Job, Note, Shift, State }
+
+// The day and the times are on the workplace's clock.
+pub data NewShift { job: Job, day: Date, starts: TimeOfDay, ends: TimeOfDay, note: Note = "" }
+
+// A date that's further ahead than this is most likely a mistyped year.
+const furthest_ahead = 366 * 24 * 60
+
+// Returns the shift's id.
+export mutation post(user: User, edit db: State, edit tx: Tx, new: NewShift) -> Text {
+  access.check_on_team(user)
+  zone = db.zone else ""
+  place = tzdata.load(zone)
+    else fail calls.invalid("A manager has to set the workplace's time zone first.")
+  span = local_hours.span_of(place, new.day, new.starts, new.ends)
+  check_hours(db, user.id, span, minute_of(tx.now))
+
+  id = tx.new_id()
+  db.shifts.insert(id, Shift { owner_id: user.id, job: new.job, note: new.note, span, zone })
+  id
+}
+
+fn check_hours(db: State, owner_id: Str, span: Span, now: Minute) {
+  if span.start <= now {
+    fail calls.invalid("That time has already passed.", field: "starts")
+  }
+
+  if span.start - now > furthest_ahead {
+    fail calls.invalid("That day is over a year ahead.", field: "day")
+  }
+
+  if db.shifts_during(span).any(other => other.owner_id == owner_id and other.span.start > now) {
+    fail calls.invalid("You've already posted a shift at that time.")
+  }
+}

@@ -1,0 +1,74 @@
+import test_tabs { BrowserTab, css }
+import server/scenarios { kill, start, wait }
+import ./board
+import ./team { hours, new_shift, post_shift, with_team }
+import ./workplace
+
+with scenarios
+
+fn fill_in(tab: BrowserTab, day: Str, starts: Str, ends: Str) {
+  tab.type("Job", "Night desk")
+  tab.type("Day", day)
+  tab.type("Starts", starts)
+  tab.type("Ends", ends)
+}
+
+test "a shift is typed and shown on the workplace's clock, and not the device's" with test_tabs {
+  with_team(team => {
+    team.mia.send(Server.workplace.set_time_zone("America/New_York"))
+    tab = team.ann.open_tab("/")
+    tab.click("Post a shift")
+    fill_in(tab, "2027-03-02", "22:00", "06:00")
+    expect tab.is_visible("This shift ends the next day.")
+    tab.click("Post shift")
+    expect tab.texts(css(".hours")) == ["10:00 PM – 6:00 AM"]
+    expect team.bo.send(Server.board.upcoming())[0].span == hours(27, 35)
+  })
+}
+
+test "a time that has passed is refused, and what was typed stays" with test_tabs {
+  with_team(team => {
+    tab = team.ann.open_tab("/post")
+    fill_in(tab, "2027-03-01", "09:00", "17:00")
+    tab.click("Post shift")
+    expect tab.is_visible("That time has already passed.") and tab.value("Job") == "Night desk"
+  })
+}
+
+test "a shift is posted once if the reply is lost, and lasts through a restart" with test_tabs {
+  with_team(team => {
+    tab = team.ann.open_tab("/post")
+    fill_in(tab, "2027-03-02", "09:00", "17:00")
+    tab.set_network(:lost_reply(1))
+    tab.click("Post shift")
+    wait(45s)
+    expect tab.address() != "/post"
+    kill()
+    start([])
+    expect team.ann.send(Server.board.upcoming()).size == 1
+  })
+}
+
+test "nobody posts the same hours twice, or a shift that's years ahead" {
+  with_team(team => {
+    _ = post_shift(team.ann, "Till", 9, 17)
+    expect post_shift(team.ann, "Bar", 16, 20) fails e
+      and e.message == "You've already posted a shift at that time."
+    _ = post_shift(team.ann, "Bar", 17, 20)
+    _ = post_shift(team.bo, "Till", 9, 17)
+
+    distant = NewShift { ..new_shift("Till", 9, 17), day: Date { year: 2072, month: 3, day: 2 } }
+    expect team.ann.send(Server.shifts.post(distant)) fails e
+      and e.message == "That day is over a year ahead."
+  })
+}
+
+test "the time zone is fixed until the last shift on the board has ended" {
+  with_team(team => {
+    _ = post_shift(team.ann, "Till", 9, 17)
+    moving = Server.workplace.set_time_zone("Europe/Berlin")
+    expect team.mia.send(moving) fails e and e.message.contains("can't change")
+    wait(33h)
+    team.mia.send(moving)
+  })
+}

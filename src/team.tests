@@ -1,0 +1,38 @@
+// The people and the shift that most scenes start from. A scene begins on Monday, March 1, just
+// after 09:00, and its shifts are on the Tuesday.
+import time { Date, TimeOfDay }
+import server/scenarios { TestClient }
+import ../share/spans { Span, minute_of }
+import ./main { play }
+import ./people { invited }
+import ./shifts { NewShift }
+import ./workplace
+
+// Mia is the manager.
+pub data Team { mia: TestClient, ann: TestClient, bo: TestClient, cy: TestClient }
+
+pub fn with_team(scene: fn(Team)) {
+  play(() => {
+    (mia, _) = invited("Mia", :manager)
+    mia.send(Server.workplace.set_time_zone("UTC"))
+    scene(Team { mia, ann: invited("Ann").0, bo: invited("Bo").0, cy: invited("Cy").0 })
+  })
+}
+
+const tuesday = Date { year: 2027, month: 3, day: 2 }
+
+// An hour from 24 up is on Wednesday.
+pub fn hours(from: Int, until: Int) -> Span {
+  midnight = minute_of(tuesday.start_of_day())
+  Span { start: midnight + from * 60, end: midnight + until * 60 }
+}
+
+pub fn new_shift(job: Str, from: Int, until: Int) -> NewShift {
+  NewShift { job, day: tuesday.plus_days(from / 24) else never, starts: at(from), ends: at(until) }
+}
+
+fn at(hour: Int) -> TimeOfDay { TimeOfDay.of(hour % 24, 0, 0) else never }
+
+pub fn post_shift(owner: TestClient, job: Str, from: Int, until: Int) -> Text {
+  owner.send(Server.shifts.post(new_shift(job, from, until)))
+}
