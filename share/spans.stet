@@ -11,6 +11,27 @@ pub fn Span.length(self) -> Int { @end - @start }
 
 pub fn Span.overlaps(self, other: Span) -> Bool { @start < other.end and other.start < @end }
 
+pub fn Span.has(self, minute: Minute) -> Bool { @start <= minute < @end }
+
+pub fn Span.contains(self, inner: Span) -> Bool { @start <= inner.start and inner.end <= @end }
+
+// What's left of this span, in order, once the others have been cut out of it.
+pub fn Span.without(self, others: [Span]) -> List<Span> {
+  var parts: List<Span> = [self]
+  for other in others { parts = parts.flat_map(part => part.around(other)) }
+  parts
+}
+
+fn Span.around(self, hole: Span) -> List<Span> {
+  var parts = List<Span>()
+  if @start < hole.start {
+    parts.push(Span { start: @start, end: min(@end, hole.start) })
+  }
+
+  if hole.end < @end { parts.push(Span { start: max(@start, hole.end), end: @end }) }
+  parts
+}
+
 pub fn minute_of(at: Moment) -> Minute { (at.ms() / 60_000).clamp(0, 4_223_000_000) }
 
 pub fn moment_of(minute: Minute) -> Moment { Moment.from_ms(minute * 60_000) }

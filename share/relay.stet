@@ -1,0 +1,58 @@
+// Joins offers into a relay, and says whether a relay covers its shift.
+import ./spans { Minute, Span }
+
+// Some of one helper's time. It's either an offer, or a leg of a relay, which they would work.
+pub data Piece { helper_id: Text, span: Span }
+
+// Goes through the shift from its start, each time choosing the offer that reaches furthest. If
+// nobody has offered a stretch, the legs leave a gap and go on after it.
+pub fn propose(shift: Span, offers: [Piece]) -> List<Piece> {
+  var legs = List<Piece>(), reached: Minute = shift.start
+  while reached < shift.end {
+    if furthest_reaching(offers, reached) is some(offer) {
+      span = Span { start: reached, end: min(offer.span.end, shift.end) }
+      legs.push(Piece { helper_id: offer.helper_id, span })
+      reached = span.end
+    } else {
+      reached = next_start(offers, reached) else shift.end
+    }
+  }
+
+  legs
+}
+
+// Of the offers that include `minute`, this is the one that ends last. A tie goes to the first.
+fn furthest_reaching(offers: [Piece], minute: Minute) -> Piece? {
+  var best: Piece? = none
+  for offer in offers {
+    if offer.span.has(minute) and offer.span.end > (best?.span.end else minute) { best = offer }
+  }
+
+  best
+}
+
+fn next_start(offers: [Piece], minute: Minute) -> Minute? {
+  offers.map(offer => offer.span.start).filter(start => start > minute).min()
+}
+
+// Whether the legs run end to end through the whole shift, each within one of its helper's offers.
+pub fn is_valid(shift: Span, offers: [Piece], legs: [Piece]) -> Bool {
+  runs_through(shift, legs) and legs.all(leg => is_offered(leg, offers))
+}
+
+pub fn is_offered(leg: Piece, offers: [Piece]) -> Bool {
+  offers.any(offer => offer.helper_id == leg.helper_id and offer.span.contains(leg.span))
+}
+
+pub fn runs_through(shift: Span, legs: [Piece]) -> Bool {
+  var reached = shift.start
+  for leg in legs {
+    if leg.span.start != reached { return false }
+    reached = leg.span.end
+  }
+
+  reached == shift.end
+}
+
+// The stretches of the shift that no leg covers.
+pub fn gaps(shift: Span, legs: [Piece]) -> List<Span> { shift.without(legs.map(leg => leg.span)) }
