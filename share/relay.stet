@@ -1,4 +1,6 @@
 // Joins offers into a relay, and says whether a relay covers its shift.
+part relay_proofs
+
 import ./spans { Minute, Span }
 
 // Some of one helper's time. It's either an offer, or a leg of a relay, which they would work.
@@ -7,8 +9,29 @@ pub data Piece { helper_id: Text, span: Span }
 // Goes through the shift from its start, each time choosing the offer that reaches furthest. If
 // nobody has offered a stretch, the legs leave a gap and go on after it.
 pub fn propose(shift: Span, offers: [Piece]) -> List<Piece> {
+  claim every leg in result { shift.contains(leg.span) and is_offered(leg, offers) }
+  claim every i in 0..result.size {
+    is_best_leg(shift, offers, handover(shift, result, i), result[i])
+  }
+
+  claim every offer in offers {
+    end = handover(shift, result, result.size)
+    end == shift.end or not offer.span.has(end)
+  }
+
   var legs = List<Piece>(), reached: Minute = shift.start
   while reached < shift.end {
+    invariant shift.start <= handover(shift, legs, legs.size) <= reached
+    invariant every leg in legs { shift.contains(leg.span) and is_offered(leg, offers) }
+    invariant every i in 0..legs.size {
+      is_best_leg(shift, offers, handover(shift, legs, i), legs[i])
+    }
+
+    invariant every offer in offers {
+      end = handover(shift, legs, legs.size)
+      end == reached or not offer.span.has(end)
+    }
+
     if furthest_reaching(offers, reached) is some(offer) {
       span = Span { start: reached, end: min(offer.span.end, shift.end) }
       legs.push(Piece { helper_id: offer.helper_id, span })
@@ -23,12 +46,7 @@ pub fn propose(shift: Span, offers: [Piece]) -> List<Piece> {
 
 // Of the offers that include `minute`, this is the one that ends last. A tie goes to the first.
 fn furthest_reaching(offers: [Piece], minute: Minute) -> Piece? {
-  var best: Piece? = none
-  for offer in offers {
-    if offer.span.has(minute) and offer.span.end > (best?.span.end else minute) { best = offer }
-  }
-
-  best
+  offers.filter(offer => offer.span.has(minute)).max_by(offer => offer.span.end)
 }
 
 fn next_start(offers: [Piece], minute: Minute) -> Minute? {
@@ -45,8 +63,15 @@ pub fn is_offered(leg: Piece, offers: [Piece]) -> Bool {
 }
 
 pub fn runs_through(shift: Span, legs: [Piece]) -> Bool {
+  claim result
+    == (handover(shift, legs, legs.size) == shift.end
+      and every i in 0..legs.size { legs[i].span.start == handover(shift, legs, i) })
+
   var reached = shift.start
-  for leg in legs {
+  for done, leg in legs {
+    invariant reached == handover(shift, legs, done)
+    invariant every i in 0..done { legs[i].span.start == handover(shift, legs, i) }
+
     if leg.span.start != reached { return false }
     reached = leg.span.end
   }

@@ -17,19 +17,42 @@ pub fn Span.contains(self, inner: Span) -> Bool { @start <= inner.start and inne
 
 // What's left of this span, in order, once the others have been cut out of it.
 pub fn Span.without(self, others: [Span]) -> List<Span> {
+  claim every minute: Minute {
+    is_in(result, minute) == (@has(minute) and not is_in(others, minute))
+  }
+
   var parts: List<Span> = [self]
-  for other in others { parts = parts.flat_map(part => part.around(other)) }
+  for done, other in others {
+    invariant every minute: Minute {
+      is_in(parts, minute) == (@has(minute) and not is_in(others[..done], minute))
+    }
+
+    parts = cut_out(parts, other)
+  }
+
   parts
 }
 
-fn Span.around(self, hole: Span) -> List<Span> {
-  var parts = List<Span>()
-  if @start < hole.start {
-    parts.push(Span { start: @start, end: min(@end, hole.start) })
+fn cut_out(spans: [Span], hole: Span) -> List<Span> {
+  claim every minute: Minute {
+    is_in(result, minute) == (is_in(spans, minute) and not hole.has(minute))
   }
 
-  if hole.end < @end { parts.push(Span { start: max(@start, hole.end), end: @end }) }
+  var parts = List<Span>()
+  for done, Span { start, end } in spans {
+    invariant every minute: Minute {
+      is_in(parts, minute) == (is_in(spans[..done], minute) and not hole.has(minute))
+    }
+
+    if start < hole.start { parts.push(Span { start, end: min(end, hole.start) }) }
+    if hole.end < end { parts.push(Span { start: max(start, hole.end), end }) }
+  }
+
   parts
+}
+
+spec fn is_in(spans: [Span], minute: Minute) -> Bool {
+  any span in spans { span.start <= minute < span.end }
 }
 
 pub fn minute_of(at: Moment) -> Minute { (at.ms() / 60_000).clamp(0, 4_223_000_000) }

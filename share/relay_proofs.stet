@@ -1,0 +1,88 @@
+// What's proved of every relay. None of this runs.
+part of relay
+
+// Nobody is left alone at the counter, and nobody comes in to find someone else there.
+pub proof fn covers_each_minute_once(shift: Span, offers: [Piece], legs: [Piece], minute: Minute) {
+  require is_valid(shift, offers, legs)
+  claim at_work(legs, minute) == (if shift.start <= minute < shift.end { 1 } else { 0 })
+
+  counts_so_far(shift, legs, minute, legs.size)
+}
+
+pub proof fn gives_only_offered_minutes(
+  shift: Span,
+  offers: [Piece],
+  legs: [Piece],
+  minute: Minute,
+) {
+  require is_valid(shift, offers, legs)
+  claim every leg in legs {
+    if leg.span.start <= minute < leg.span.end {
+      any offer in offers {
+        offer.helper_id == leg.helper_id and offer.span.start <= minute < offer.span.end
+      }
+    }
+  }
+}
+
+// If the offers allow any relay at all, then the proposal is one, and it has no more legs.
+pub proof fn proposes_fewest_handovers(shift: Span, offers: [Piece], rival: [Piece]) {
+  require is_valid(shift, offers, rival)
+  claim is_valid(shift, offers, propose(shift, offers))
+  claim propose(shift, offers).size <= rival.size
+
+  legs = propose(shift, offers)
+  stays_ahead(shift, offers, rival, min(legs.size, rival.size))
+  prove every i in 0..=legs.size {
+    handover(shift, legs, i) == shift.end
+      or any offer in offers { offer.span.has(handover(shift, legs, i)) }
+  } by {
+    has_an_offer(shift, offers, rival, handover(shift, legs, i), rival.size)
+  }
+}
+
+// When the first `count` legs are over.
+spec fn handover(shift: Span, legs: [Piece], count: Int) -> Minute {
+  if 0 < count <= legs.size { legs[count - 1].span.end } else { shift.start }
+}
+
+// If anyone can take over at `from`, the leg begins then, and none of them could stay longer.
+spec fn is_best_leg(shift: Span, offers: [Piece], from: Minute, leg: Piece) -> Bool {
+  from <= leg.span.start and every offer in offers {
+    if offer.span.has(from) {
+      leg.span.start == from and leg.span.end >= min(offer.span.end, shift.end)
+    }
+  }
+}
+
+spec fn at_work(legs: [Piece], minute: Minute) -> Int {
+  legs.count(leg => leg.span.start <= minute < leg.span.end)
+}
+
+proof fn counts_so_far(shift: Span, legs: [Piece], minute: Minute, count: Size) {
+  require runs_through(shift, legs) and count <= legs.size
+  claim shift.start <= handover(shift, legs, count)
+  claim at_work(legs[..count], minute)
+    == (if shift.start <= minute < handover(shift, legs, count) { 1 } else { 0 })
+
+  if count > 0 { counts_so_far(shift, legs, minute, count - 1) }
+}
+
+proof fn has_an_offer(shift: Span, offers: [Piece], legs: [Piece], minute: Minute, count: Size) {
+  require is_valid(shift, offers, legs) and count <= legs.size
+  claim if shift.start <= minute < handover(shift, legs, count) {
+    any offer in offers { offer.span.has(minute) }
+  }
+
+  if count > 0 { has_an_offer(shift, offers, legs, minute, count - 1) }
+}
+
+// After the same number of legs, the proposal has got at least as far as any other relay.
+proof fn stays_ahead(shift: Span, offers: [Piece], rival: [Piece], count: Size) {
+  require is_valid(shift, offers, rival)
+  require count <= rival.size and count <= propose(shift, offers).size
+  claim handover(shift, propose(shift, offers), count)
+    >= min(handover(shift, rival, count), shift.end)
+
+  if count > 0 { stays_ahead(shift, offers, rival, count - 1) }
+}
