@@ -5,7 +5,7 @@ import ./account { joined, signed_in }
 import ./main { play }
 import ./people { invited }
 import ./team { post_shift }
-import ./workplace
+import ./workplace { choose_zone }
 
 // This fails if a user can see or change what's another's, or use what's only for staff. It finds
 // each export by itself. What the app is meant to share is listed here.
@@ -52,7 +52,7 @@ fn set_up_users(name: Str) -> Customer {
   expect signed_out.post("/_calls/sign_out", "").status() == 204
   ((clerk, _), (leaver, leaver_id)) =
     (invited("clerk-{name}", :manager), invited("left-{name}", :manager))
-  admin.send(Server.workplace.set_time_zone("UTC"))
+  choose_zone(admin, "UTC")
   _ = post_shift(user, "{name}'s till", 9, 17)
   Customer {
     people: [user],

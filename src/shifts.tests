@@ -2,7 +2,7 @@ import test_tabs { BrowserTab, css }
 import server/scenarios { kill, start, wait }
 import ./board
 import ./team { hours, new_shift, post_shift, with_team }
-import ./workplace
+import ./workplace { choose_zone }
 
 with scenarios
 
@@ -15,7 +15,7 @@ fn fill_in(tab: BrowserTab, day: Str, starts: Str, ends: Str) {
 
 test "a shift is typed and shown on the workplace's clock, and not the device's" with test_tabs {
   with_team(team => {
-    team.mia.send(Server.workplace.set_time_zone("America/New_York"))
+    choose_zone(team.mia, "America/New_York")
     tab = team.ann.open_tab("/")
     tab.click("Post a shift")
     fill_in(tab, "2027-03-02", "22:00", "06:00")
@@ -66,9 +66,8 @@ test "nobody posts the same hours twice, or a shift that's years ahead" {
 test "the time zone is fixed until the last shift on the board has ended" {
   with_team(team => {
     _ = post_shift(team.ann, "Till", 9, 17)
-    moving = Server.workplace.set_time_zone("Europe/Berlin")
-    expect team.mia.send(moving) fails e and e.message.contains("can't change")
+    expect choose_zone(team.mia, "Europe/Berlin") fails e and e.message.contains("can't change")
     wait(33h)
-    team.mia.send(moving)
+    choose_zone(team.mia, "Europe/Berlin")
   })
 }

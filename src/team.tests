@@ -6,7 +6,7 @@ import ../share/spans { Span, minute_of }
 import ./main { play }
 import ./people { invited }
 import ./shifts { NewShift }
-import ./workplace
+import ./workplace { choose_zone }
 
 // Mia is the manager.
 pub data Team { mia: TestClient, ann: TestClient, bo: TestClient, cy: TestClient }
@@ -14,7 +14,7 @@ pub data Team { mia: TestClient, ann: TestClient, bo: TestClient, cy: TestClient
 pub fn with_team(scene: fn(Team)) {
   play(() => {
     (mia, _) = invited("Mia", :manager)
-    mia.send(Server.workplace.set_time_zone("UTC"))
+    choose_zone(mia, "UTC")
     scene(Team { mia, ann: invited("Ann").0, bo: invited("Bo").0, cy: invited("Cy").0 })
   })
 }

@@ -1,6 +1,6 @@
 // The workplace's time zone. Hours are typed and shown in it, whatever a person's device says,
 // since someone who can't make a shift may well be abroad.
-import calls
+import calls { Edit }
 import tzdata
 import server/backend { Now, Staff, User }
 import ../share/spans { minute_of }
@@ -14,9 +14,10 @@ export query time_zone(user: User, db: State) -> Text? {
 
 export query time_zones(_: Staff) -> List<Text> { tzdata.names() }
 
-export mutation set_time_zone(_: Staff, edit db: State, now: Now, name: Text) {
-  if db.zone == name { return }
-  if tzdata.load(name) is none { fail calls.invalid("That isn't a time zone.", field: "name") }
+export mutation set_time_zone(_: Staff, edit db: State, now: Now, change: Edit<Text?>) -> Text? {
+  name = change.over(db.zone) else ""
+  if db.zone == name { return name }
+  if tzdata.load(name) is none { fail calls.invalid("That isn't a time zone.") }
 
   // With shifts in two zones on the board, two that look simultaneous might not clash.
   if not db.shifts_ending_after(minute_of(now)).is_empty() {
@@ -24,4 +25,5 @@ export mutation set_time_zone(_: Staff, edit db: State, now: Now, name: Text) {
   }
 
   db.zone = name
+  name
 }

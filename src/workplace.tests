@@ -1,8 +1,13 @@
 import test_tabs { open_blank_tab, role }
-import server/scenarios
+import server/scenarios { TestClient }
 import ./account { sign_in_by_form }
 import ./main { play }
 import ./people { invited }
+
+pub fn choose_zone(manager: TestClient, name: Text) {
+  saved = manager.send(Server.workplace.time_zone())
+  _ = manager.send(Server.workplace.set_time_zone(Edit.of(saved, name)))
+}
 
 test "the board asks a manager for the time zone, and suggests their device's"
     with scenarios, test_tabs {
@@ -25,8 +30,16 @@ test "only a manager sets the time zone, and only to one that exists" with scena
   play(() => {
     ((mia, _), (ann, _)) = (invited("mia", :manager), invited("ann"))
     expect ann.open_tab("/").is_visible("A manager has to set the workplace's time zone first.")
-    expect ann.send(Server.workplace.set_time_zone("UTC")) fails e and e.kind is :forbidden
-    expect mia.send(Server.workplace.set_time_zone("Mars/Olympus")) fails e
-      and e.message == "That isn't a time zone."
+    expect choose_zone(ann, "UTC") fails e and e.kind is :forbidden
+    expect choose_zone(mia, "Mars/Olympus") fails e and e.message == "That isn't a time zone."
+  })
+}
+
+test "a form that's out of date doesn't undo another manager's choice" with scenarios {
+  play(() => {
+    (mia, _) = invited("mia", :manager)
+    choose_zone(invited("max", :manager).0, "Europe/Berlin")
+    expect mia.send(Server.workplace.set_time_zone(Edit.of(none, "UTC"))) fails e
+      and e.code == "changed_elsewhere"
   })
 }
