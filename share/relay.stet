@@ -81,3 +81,9 @@ pub fn runs_through(shift: Span, legs: [Piece]) -> Bool {
 
 // The stretches of the shift that no leg covers.
 pub fn gaps(shift: Span, legs: [Piece]) -> List<Span> { shift.without(legs.map(leg => leg.span)) }
+
+// The spans of one helper's pieces, earliest first.
+pub fn hours_of(helper_id: Str, pieces: [Piece]) -> List<Span> {
+  own = pieces.filter(piece => piece.helper_id == helper_id)
+  own.map(piece => piece.span).sorted_by(span => span.start)
+}

@@ -15,6 +15,13 @@ pub fn Span.has(self, minute: Minute) -> Bool { @start <= minute < @end }
 
 pub fn Span.contains(self, inner: Span) -> Bool { @start <= inner.start and inner.end <= @end }
 
+// Whether the two overlap, or one begins just as the other ends.
+pub fn Span.touches(self, other: Span) -> Bool { @start <= other.end and other.start <= @end }
+
+pub fn Span.stretched_over(self, other: Span) -> Span {
+  Span { start: min(@start, other.start), end: max(@end, other.end) }
+}
+
 // What's left of this span, in order, once the others have been cut out of it.
 pub fn Span.without(self, others: [Span]) -> List<Span> {
   claim every minute: Minute {

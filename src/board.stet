@@ -1,19 +1,16 @@
-// The shifts as the page shows them.
+// The shifts that the team can see.
 import server/backend { Now, User }
-import ../share/spans { Span, minute_of }
+import ../share/spans { minute_of }
 import ./access
-import ./account
+import ./shown { ShownShift, show }
 import ./state { State }
-
-pub data ShownShift { key id: Text, job: Text, owner: Text, span: Span, zone: Text }
 
 // The shifts that haven't ended, soonest first.
 export query upcoming(user: User, db: State, now: Now) -> List<ShownShift> {
-  access.shifts_since(db, user, minute_of(now)).map(((id, shift)) => ShownShift {
-    id,
-    job: shift.job,
-    owner: account.name_of(db, shift.owner_id),
-    span: shift.span,
-    zone: shift.zone,
-  })
+  minute = minute_of(now)
+  access.shifts_since(db, user, minute).map(((id, shift)) => show(db, user, id, shift, minute))
+}
+
+export query one(user: User, db: State, now: Now, id: Text) -> ShownShift {
+  show(db, user, id, access.shift(db, user, id), minute_of(now))
 }

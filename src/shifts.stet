@@ -37,7 +37,8 @@ fn check_hours(db: State, owner_id: Str, span: Span, now: Minute) {
     fail calls.invalid("That day is over a year ahead.", field: "day")
   }
 
-  if db.shifts_during(span).any(other => other.owner_id == owner_id and other.span.start > now) {
+  if db.shifts_during(span)
+      .any(other => other.owner_id == owner_id and not other.has_started(now)) {
     fail calls.invalid("You've already posted a shift at that time.")
   }
 }

@@ -1,9 +1,12 @@
-// What the server saves, and the rules that it follows. Rows are held in memory, and each change is
-// synced to a log on disk before the reply is sent.
+// What the server saves. rules.stet says how it may change. Rows are held in memory, and each
+// change is synced to a log on disk before the reply is sent.
+part rules
+
 import server/members
 import server/saved_state
 import server/store
-import ../share/spans { Minute, Span }
+import ../share/relay { Piece }
+import ../share/spans { Minute, Span, minute_of }
 import ./roles { Role }
 
 // A form shows the message that follows each `where`.
@@ -17,9 +20,18 @@ pub type Note = Text where it.char_count() <= 500, "Keep this to 500 characters.
 
 pub const longest_shift = 24 * 60
 
-// `zone` names the time zone that the shift's hours are shown in.
-pub data Shift { owner_id: Text, job: Job, note: Note, span: Span, zone: Text }
+pub data Shift {
+  owner_id: Text,
+  job: Job,
+  note: Note,
+  span: Span,
+  zone: Text,                // the time zone that it was posted in
+  offers: List<Piece> = [],  // oldest first
+}
   where span.end - span.start <= longest_shift
+    and offers.all(offer => offer.helper_id != owner_id and span.contains(offer.span))
+
+pub fn Shift.has_started(self, now: Minute) -> Bool { @span.start <= now }
 
 pub data ShiftIndexes { start: store.Index<Int> }
 
@@ -61,33 +73,4 @@ pub const store_options: saved_state.Options = saved_state.Options {
     // the rest, so say that in your README.
     top_role: Role.admin.rank(),
   },
-}
-
-pub State is saved_state.Stored {
-  keeps_members = true
-  keeps_jobs = true
-  staff_role = Role.manager.rank()  // The lowest rank for an export that takes `Staff`.
-
-  // This runs after every change, whichever mutation, job or sign-up made it. If a rule is broken,
-  // nothing is saved.
-  fn rules(before: State, after: State, edit tx: saved_state.Tx) {
-    State { names, shifts, zone } = after
-
-    only_own_name = names.all_changes(before.names, (member_id, _, _) => member_id == tx.user_id)
-    tx.guard_rule(
-      "only a manager can set someone else's name",
-      only_own_name or roles.is_manager(tx.role),
-    )
-
-    tx.guard_rule(
-      "only a manager sets the time zone",
-      zone == before.zone or roles.is_manager(tx.role),
-    )
-
-    is_untouched = shifts.all_changes(before.shifts, (_, _, _) => false)
-    tx.guard_rule("only the team can change the board", roles.is_on_team(tx.role) or is_untouched)
-
-    is_owner = shifts.all_new_values(before.shifts, shift => shift.owner_id, id => id == tx.user_id)
-    tx.guard_rule("nobody posts a shift in someone else's name", is_owner)
-  }
 }

@@ -5,10 +5,17 @@ fn shift_of(owner_id: Str) -> Shift {
   Shift { owner_id, job: "Till", note: "", span: Span { start: 100, end: 200 }, zone: "UTC" }
 }
 
-// Returns the rule that this edit breaks, if any, starting from a State with one shift of Ann's.
+fn piece(helper_id: Str, start: Int, end: Int) -> Piece {
+  Piece { helper_id, span: Span { start, end } }
+}
+
+fn offered(offers: List<Piece>) -> Shift { Shift { ..shift_of("ann"), offers } }
+
+// Returns the rule that this edit breaks, if any, starting from a State in which Bo has offered
+// to take the whole of Ann's shift.
 fn broken_rule(user_id: Str, role: Role = :worker, make_edit: fn(edit State)) -> Text? {
   var before = State {}
-  before.shifts.insert("open", shift_of("ann"))
+  before.shifts.insert("open", offered([piece("bo", 100, 200)]))
   var after = copy before, tx = saved_state.fake_tx(user_id, Moment.epoch(), role.rank())
   make_edit(edit after)
   saved_state.run_rules(before, after, edit tx)
@@ -35,4 +42,30 @@ test "only the team can change the board" {
 test "only a manager sets the time zone" {
   expect broken_rule("mia", :manager, db => { db.zone = "UTC" }) is none
   expect broken_rule("ann", db => { db.zone = "UTC" }) == "only a manager sets the time zone"
+}
+
+// The same as `broken_rule`, for an edit of the open shift.
+fn broken_by_edit(user_id: Str, role: Role = :worker, make_edit: fn(edit Shift)) -> Text? {
+  broken_rule(user_id, role, db => { _ = db.shifts.update("open", shift => make_edit(edit shift)) })
+}
+
+test "a shift's owner and hours never change" {
+  rule = "a shift's owner and hours never change"
+  expect broken_by_edit("ann", shift => { shift.span.end = 300 }) == rule
+  expect broken_by_edit("cy", shift => { shift.owner_id = "cy" }) == rule
+  expect broken_rule("ann", db => db.shifts.remove("open")) == rule
+}
+
+test "a shift doesn't change once it has started" {
+  started = Shift { ..shift_of("ann"), span: Span { start: 0, end: 60 } }
+  expect broken_rule("ann", db => db.shifts.put("new", started))
+    == "a shift doesn't change once it has started"
+}
+
+test "only its helper makes or withdraws an offer" {
+  rule = "only its helper makes or withdraws an offer"
+  expect broken_by_edit("cy", shift => shift.offers.push(piece("cy", 100, 150))) is none
+  expect broken_by_edit("ann", shift => shift.offers.push(piece("cy", 100, 150))) == rule
+  expect broken_by_edit("bo", shift => shift.offers.clear()) is none
+  expect broken_by_edit("ann", shift => shift.offers.clear()) == rule
 }

@@ -7,6 +7,8 @@ import ./main { play }
 import ./people { invited }
 import ./shifts { NewShift }
 import ./workplace { choose_zone }
+import ./offers
+import ./board
 
 // Mia is the manager.
 pub data Team { mia: TestClient, ann: TestClient, bo: TestClient, cy: TestClient }
@@ -35,4 +37,13 @@ fn at(hour: Int) -> TimeOfDay { TimeOfDay.of(hour % 24, 0, 0) else never }
 
 pub fn post_shift(owner: TestClient, job: Str, from: Int, until: Int) -> Text {
   owner.send(Server.shifts.post(new_shift(job, from, until)))
+}
+
+pub fn offer_hours(helper: TestClient, id: Text, from: Int, until: Int) {
+  helper.send(Server.offers.add(id, hours(from, until)))
+}
+
+// Each leg's helper and hours.
+pub fn relay_of(viewer: TestClient, id: Text) -> List<(Text, Span)> {
+  viewer.send(Server.board.one(id)).legs.map(leg => (leg.helper.name, leg.span))
 }

@@ -1,0 +1,54 @@
+// Offering some of a shift's hours, and withdrawing them.
+import calls
+import server/backend { Tx, User }
+import ../share/relay { Piece }
+import ../share/spans { Span, minute_of }
+import ./access
+import ./state { Shift, State }
+
+// This keeps one person from filling a shift's timeline with crumbs.
+const max_offers_each = 6
+
+export mutation add(user: User, edit db: State, edit tx: Tx, id: Text, span: Span) {
+  shift = access.shift_to(:offer, db, user, id, minute_of(tx.now))
+  offers = with_offer(shift, Piece { helper_id: user.id, span })
+  db.shifts.put(id, Shift { ..shift, offers })
+}
+
+export mutation withdraw(user: User, edit db: State, edit tx: Tx, id: Text, span: Span) {
+  shift = access.shift_to(:withdraw, db, user, id, minute_of(tx.now))
+  offer = Piece { helper_id: user.id, span }
+  if not shift.offers.has(offer) {
+    fail calls.invalid("You've already changed or withdrawn that offer.")
+  }
+
+  db.shifts.put(id, Shift { ..shift, offers: shift.offers.filter(other => other != offer) })
+}
+
+// An offer is joined to any of its helper's that it touches, or they could be asked to hand over to
+// themselves.
+fn with_offer(shift: Shift, new: Piece) -> List<Piece> {
+  if not shift.span.contains(new.span) {
+    fail calls.invalid("Those hours aren't all in the shift.")
+  }
+
+  if relay.is_offered(new, shift.offers) {
+    fail calls.invalid("You've already offered those hours.")
+  }
+
+  var kept = List<Piece>(), joined = new.span
+  for offer in shift.offers {
+    if offer.helper_id == new.helper_id and offer.span.touches(new.span) {
+      joined = joined.stretched_over(offer.span)
+    } else {
+      kept.push(offer)
+    }
+  }
+
+  if kept.count(offer => offer.helper_id == new.helper_id) >= max_offers_each {
+    fail calls.invalid("You can offer up to {max_offers_each} separate stretches of one shift.")
+  }
+
+  kept.push(Piece { helper_id: new.helper_id, span: joined })
+  kept
+}

@@ -1,0 +1,73 @@
+// A shift as the page shows it to one person.
+import server/backend { User }
+import ../share/relay { Piece }
+import ../share/spans { Minute, Span }
+import ./access { Action }
+import ./account
+import ./state { Shift, State }
+
+pub data Coworker { id: Text, name: Text, is_me: Bool }
+
+// One helper's row of the timeline. `legs` are the parts of their offers that they would work.
+pub data Lane { helper: Coworker, offers: List<Span>, legs: List<Span> }
+
+pub data Leg { helper: Coworker, span: Span }
+
+// A shift is `missed` if it started before a relay was approved.
+pub type Stage = needs_cover | ready | missed
+
+pub data ShownShift {
+  key id: Text,
+  job: Text,
+  note: Text,
+  owner: Coworker,
+  span: Span,
+  zone: Text,
+  stage: Stage,
+  lanes: List<Lane>,
+  legs: List<Leg>,
+  gaps: List<Span>,
+  allowed: List<Action>,
+}
+
+pub fn show(db: State, user: User, id: Str, shift: Shift, now: Minute) -> ShownShift {
+  legs = relay.propose(shift.span, shift.offers)
+  gaps = relay.gaps(shift.span, legs)
+  ShownShift {
+    id,
+    job: shift.job,
+    note: shift.note,
+    owner: coworker(db, user, shift.owner_id),
+    span: shift.span,
+    zone: shift.zone,
+    stage: stage_of(shift.has_started(now), has_gaps: not gaps.is_empty()),
+    lanes: helper_ids(shift).map(helper_id => Lane {
+      helper: coworker(db, user, helper_id),
+      offers: relay.hours_of(helper_id, shift.offers),
+      legs: relay.hours_of(helper_id, legs),
+    }),
+    legs: legs.map(leg => Leg { helper: coworker(db, user, leg.helper_id), span: leg.span }),
+    gaps,
+    allowed: Action.all.filter(action => access.refusal(action, user, shift, now) is none),
+  }
+}
+
+table stage_of(has_started: Bool, has_gaps: Bool) -> Stage {
+  true  | _     => :missed
+  false | true  => :needs_cover
+  false | false => :ready
+}
+
+fn coworker(db: State, user: User, id: Str) -> Coworker {
+  Coworker { id, name: account.name_of(db, id), is_me: id == user.id }
+}
+
+// Everyone who has offered, in the order that they could begin.
+fn helper_ids(shift: Shift) -> List<Text> {
+  var ids = List<Text>()
+  for offer in shift.offers.sorted_by(offer => offer.span.start) {
+    if not ids.has(offer.helper_id) { ids.push(offer.helper_id) }
+  }
+
+  ids
+}
