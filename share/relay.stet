@@ -6,6 +6,11 @@ import ./spans { Minute, Span }
 // Some of one helper's time. It's either an offer, or a leg of a relay, which they would work.
 pub data Piece { helper_id: Text, span: Span }
 
+// Whether the two would have one person in two places at once.
+pub fn Piece.clashes_with(self, other: Piece) -> Bool {
+  @helper_id == other.helper_id and @span.overlaps(other.span)
+}
+
 // Goes through the shift from its start, each time choosing the offer that reaches furthest. If
 // nobody has offered a stretch, the legs leave a gap and go on after it.
 pub fn propose(shift: Span, offers: [Piece]) -> List<Piece> {

@@ -5,7 +5,7 @@ import calls
 import server/backend { User }
 import ../share/spans { Minute }
 import ./roles
-import ./state { Shift, State }
+import ./state { Shift, State, Status }
 
 pub fn check_on_team(user: User) {
   if roles.is_on_team(user.role) { return }
@@ -23,7 +23,7 @@ pub fn shift(db: State, user: User, id: Str) -> Shift {
   db.shifts.get(id) else fail calls.not_found("There's no such shift.")
 }
 
-pub type Action = offer | withdraw
+pub type Action = offer | withdraw | approve
 
 // Returns the shift if `user` may do `action` to it. Otherwise the page shows why they may not.
 pub fn shift_to(action: Action, db: State, user: User, id: Str, now: Minute) -> Shift {
@@ -34,12 +34,21 @@ pub fn shift_to(action: Action, db: State, user: User, id: Str, now: Minute) -> 
 
 // Returns why someone on the team may not do `action`, or none if they may. The page is sent these
 // answers too, so it offers only what the server would allow.
-pub fn refusal(action: Action, user: User, saved: Shift, now: Minute) -> Str? {
+pub fn refusal(action: Action, user: User, saved: Shift, now: Minute) -> Literal? {
   if saved.has_started(now) { return "This shift has already started." }
-  refusal_by_person(action, is_owner: saved.owner_id == user.id)
+  (is_owner, is_manager) = (saved.owner_id == user.id, roles.is_manager(user.role))
+  refusal_before_start(action, saved.status, is_owner, is_manager)
 }
 
-table refusal_by_person(action: Action, is_owner: Bool) -> Str? {
-  :offer | true => "This is your own shift."
-  _      | _    => none
+// The first row that matches wins.
+table refusal_before_start(
+  action: Action,
+  status: Status,
+  is_owner: Bool,
+  is_manager: Bool,
+) -> Literal? {
+  :approve           | _           | _    | false => "Only a manager can do that."
+  :offer             | _           | true | _     => "This is your own shift."
+  :offer or :approve | :covered(_) | _    | _     => "This shift is already covered."
+  _                  | _           | _    | _     => none
 }

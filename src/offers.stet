@@ -22,7 +22,12 @@ export mutation withdraw(user: User, edit db: State, edit tx: Tx, id: Text, span
     fail calls.invalid("You've already changed or withdrawn that offer.")
   }
 
-  db.shifts.put(id, Shift { ..shift, offers: shift.offers.filter(other => other != offer) })
+  offers = shift.offers.filter(other => other != offer)
+  if not shift.approved_legs().all(leg => relay.is_offered(leg, offers)) {
+    fail calls.invalid("Those hours have been approved. Ask a manager to reopen the shift.")
+  }
+
+  db.shifts.put(id, Shift { ..shift, offers })
 }
 
 // An offer is joined to any of its helper's that it touches, or they could be asked to hand over to

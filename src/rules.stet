@@ -37,8 +37,43 @@ pub State is saved_state.Stored {
     })
 
     tx.guard_rule("only its helper makes or withdraws an offer", only_own_offers)
+
+    keeps_approvals =
+      shifts.all_changes(before.shifts, (_, was, now) => legs_of(was) == legs_of(now))
+    tx.guard_rule("only a manager changes who covers a shift", keeps_approvals or is_manager)
+  }
+
+  // A new release also tests these on all the rows that it starts with, as if each were new.
+  fn invariants(before: State, after: State, edit checks: saved_state.Checks) {
+    are_whole = after.shifts.all_changes(before.shifts, (_, was, now) => {
+      has_valid_relay(now) or not has_valid_relay(was)
+    })
+
+    checks.guard_rule("an approved relay covers each minute once, within its offers", are_whole)
+
+    are_apart = after.shifts.all_changes(before.shifts, (id, was, now) => {
+      shift = now else return true
+      legs_of(was) == legs_of(now) or not after.double_books(id, shift)
+    })
+
+    checks.guard_rule("nobody covers two shifts at the same time", are_apart)
   }
 }
+
+fn has_valid_relay(row: Shift?) -> Bool {
+  shift = row else return true
+  :covered(approval) = shift.status else return true
+  relay.is_valid(shift.span, shift.offers, approval.legs)
+}
+
+fn State.double_books(self, id: Str, shift: Shift) -> Bool {
+  @shifts_during(shift.span).any(((other_id, other)) => {
+    other_id != id
+      and shift.approved_legs().any(leg => other.approved_legs().any(it => it.clashes_with(leg)))
+  })
+}
+
+fn legs_of(shift: Shift?) -> List<Piece> { shift?.approved_legs() else [] }
 
 fn keeps_owner_and_hours(was: Shift?, now: Shift?) -> Bool {
   posted = was else return true

@@ -38,7 +38,7 @@ fn check_hours(db: State, owner_id: Str, span: Span, now: Minute) {
   }
 
   if db.shifts_during(span)
-      .any(other => other.owner_id == owner_id and not other.has_started(now)) {
+      .any(((_, other)) => other.owner_id == owner_id and not other.has_started(now)) {
     fail calls.invalid("You've already posted a shift at that time.")
   }
 }

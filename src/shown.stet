@@ -4,7 +4,8 @@ import ../share/relay { Piece }
 import ../share/spans { Minute, Span }
 import ./access { Action }
 import ./account
-import ./state { Shift, State }
+import ./cover
+import ./state { Shift, State, Status }
 
 pub data Coworker { id: Text, name: Text, is_me: Bool }
 
@@ -14,7 +15,7 @@ pub data Lane { helper: Coworker, offers: List<Span>, legs: List<Span> }
 pub data Leg { helper: Coworker, span: Span }
 
 // A shift is `missed` if it started before a relay was approved.
-pub type Stage = needs_cover | ready | missed
+pub type Stage = needs_cover | ready | covered | missed
 
 pub data ShownShift {
   key id: Text,
@@ -31,7 +32,8 @@ pub data ShownShift {
 }
 
 pub fn show(db: State, user: User, id: Str, shift: Shift, now: Minute) -> ShownShift {
-  legs = relay.propose(shift.span, shift.offers)
+  is_missed = shift.status is :open and shift.has_started(now)
+  legs = if is_missed { [] } else { cover.legs_of(db, shift) }
   gaps = relay.gaps(shift.span, legs)
   ShownShift {
     id,
@@ -40,7 +42,7 @@ pub fn show(db: State, user: User, id: Str, shift: Shift, now: Minute) -> ShownS
     owner: coworker(db, user, shift.owner_id),
     span: shift.span,
     zone: shift.zone,
-    stage: stage_of(shift.has_started(now), has_gaps: not gaps.is_empty()),
+    stage: stage_of(shift.status, is_missed, has_gaps: not gaps.is_empty()),
     lanes: helper_ids(shift).map(helper_id => Lane {
       helper: coworker(db, user, helper_id),
       offers: relay.hours_of(helper_id, shift.offers),
@@ -52,10 +54,11 @@ pub fn show(db: State, user: User, id: Str, shift: Shift, now: Minute) -> ShownS
   }
 }
 
-table stage_of(has_started: Bool, has_gaps: Bool) -> Stage {
-  true  | _     => :missed
-  false | true  => :needs_cover
-  false | false => :ready
+table stage_of(status: Status, is_missed: Bool, has_gaps: Bool) -> Stage {
+  :covered(_) | _     | _     => :covered
+  :open       | true  | _     => :missed
+  :open       | false | true  => :needs_cover
+  :open       | false | false => :ready
 }
 
 fn coworker(db: State, user: User, id: Str) -> Coworker {

@@ -20,6 +20,10 @@ pub type Note = Text where it.char_count() <= 500, "Keep this to 500 characters.
 
 pub const longest_shift = 24 * 60
 
+pub data Approval { legs: List<Piece>, manager_id: Text, at: Moment }
+
+pub type Status = open | covered(Approval)
+
 pub data Shift {
   owner_id: Text,
   job: Job,
@@ -27,11 +31,21 @@ pub data Shift {
   span: Span,
   zone: Text,                // the time zone that it was posted in
   offers: List<Piece> = [],  // oldest first
+  status: Status = :open,
 }
   where span.end - span.start <= longest_shift
     and offers.all(offer => offer.helper_id != owner_id and span.contains(offer.span))
 
 pub fn Shift.has_started(self, now: Minute) -> Bool { @span.start <= now }
+
+pub fn Shift.approved_legs(self) -> List<Piece> {
+  if @status is :covered(approval) { approval.legs } else { [] }
+}
+
+// Who has to work this shift, and when. It stays with its owner until a relay is approved.
+pub fn Shift.duties(self) -> List<Piece> {
+  if @status is :open { [Piece { helper_id: @owner_id, span: @span }] } else { @approved_legs() }
+}
 
 pub data ShiftIndexes { start: store.Index<Int> }
 
@@ -56,10 +70,10 @@ pub fn State.shifts_ending_after(self, minute: Minute) -> List<(Text, Shift)> {
   recent.filter(((_, shift)) => shift.span.end > minute)
 }
 
-// The shifts that share a minute with `span`.
-pub fn State.shifts_during(self, span: Span) -> List<Shift> {
+// The shifts that share a minute with `span`, with their ids.
+pub fn State.shifts_during(self, span: Span) -> List<(Text, Shift)> {
   near = @shifts.all_by(it => it.start).from(span.start - longest_shift).before(span.end)
-  near.values().filter(shift => shift.span.overlaps(span))
+  near.to_list().filter(((_, shift)) => shift.span.overlaps(span))
 }
 
 pub const database = saved_state.Database<State>.new()

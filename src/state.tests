@@ -16,6 +16,10 @@ fn offered(offers: List<Piece>) -> Shift { Shift { ..shift_of("ann"), offers } }
 fn broken_rule(user_id: Str, role: Role = :worker, make_edit: fn(edit State)) -> Text? {
   var before = State {}
   before.shifts.insert("open", offered([piece("bo", 100, 200)]))
+  broken_from(before, user_id, role, make_edit)
+}
+
+fn broken_from(before: State, user_id: Str, role: Role, make_edit: fn(edit State)) -> Text? {
   var after = copy before, tx = saved_state.fake_tx(user_id, Moment.epoch(), role.rank())
   make_edit(edit after)
   saved_state.run_rules(before, after, edit tx)
@@ -68,4 +72,44 @@ test "only its helper makes or withdraws an offer" {
   expect broken_by_edit("ann", shift => shift.offers.push(piece("cy", 100, 150))) == rule
   expect broken_by_edit("bo", shift => shift.offers.clear()) is none
   expect broken_by_edit("ann", shift => shift.offers.clear()) == rule
+}
+
+fn covered_by(legs: List<Piece>) -> Status {
+  :covered(Approval { legs, manager_id: "mia", at: Moment.epoch() })
+}
+
+test "only a manager changes who covers a shift" {
+  status = covered_by([piece("bo", 100, 200)])
+  expect broken_by_edit("mia", :manager, shift => { shift.status = status }) is none
+  expect broken_by_edit(each("ann", "bo"), shift => { shift.status = status })
+    == "only a manager changes who covers a shift"
+}
+
+test "an approved relay covers each minute once, within its offers" {
+  status = each(
+    covered_by([]),
+    covered_by([piece("bo", 100, 199)]),
+    covered_by([piece("bo", 100, 151), piece("bo", 150, 200)]),
+    covered_by([piece("cy", 100, 200)]),
+  )
+  expect broken_by_edit("mia", :manager, shift => { shift.status = status })
+    == "an approved relay covers each minute once, within its offers"
+}
+
+test "nobody covers two shifts at the same time" {
+  start = each(199, 200)
+  legs: List<Piece> = [piece("mia", 100, 200), piece("mia", start, 300)]
+  var before = State {}
+  for i, leg in legs {
+    before.shifts.put("{i}", Shift { ..shift_of("ann"), span: leg.span, offers: [leg] })
+  }
+
+  broken = broken_from(before, "mia", :manager, db => {
+    for i, leg in legs {
+      _ = db.shifts.update("{i}", shift => { shift.status = covered_by([leg]) })
+    }
+  })
+
+  expect (broken else "")
+    == (if start == 199 { "nobody covers two shifts at the same time" } else { "" })
 }

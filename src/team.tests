@@ -47,3 +47,11 @@ pub fn offer_hours(helper: TestClient, id: Text, from: Int, until: Int) {
 pub fn relay_of(viewer: TestClient, id: Text) -> List<(Text, Span)> {
   viewer.send(Server.board.one(id)).legs.map(leg => (leg.helper.name, leg.span))
 }
+
+// Ann's shift from 9 to 17, for which Bo offers 9 to 14, and Cy 12 to 17.
+pub fn Team.ready_shift(self) -> Text {
+  id = post_shift(@ann, "Till", 9, 17)
+  offer_hours(@bo, id, 9, 14)
+  offer_hours(@cy, id, 12, 17)
+  id
+}

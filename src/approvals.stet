@@ -1,0 +1,45 @@
+// A manager's decisions about a relay.
+import calls { Seen }
+import server/backend { Tx, User }
+import ../share/relay { Piece }
+import ../share/spans { minute_of }
+import ./access
+import ./account
+import ./cover
+import ./state { Approval, Shift, State }
+
+// A relay as a manager saw it. Their screen may be out of date.
+pub data Proposal { key id: Text, legs: List<Piece> }
+
+export mutation approve(user: User, edit db: State, edit tx: Tx, seen: Seen<Proposal>) {
+  Proposal { id, legs } = seen.value
+  shift = access.shift_to(:approve, db, user, id, minute_of(tx.now))
+  if not relay.runs_through(shift.span, legs) {
+    fail calls.invalid("That relay doesn't cover every minute of the shift exactly once.")
+  }
+
+  // These come before the comparison, so that the manager is told just what has gone wrong.
+  for leg in legs { check_leg(db, shift, leg) }
+  seen.check_unchanged(
+    Proposal { id, legs: cover.legs_of(db, shift) },
+    "The proposed relay has changed. Look it over, and approve it again.",
+  )
+
+  approval = Approval { legs, manager_id: user.id, at: tx.now }
+  db.shifts.put(id, Shift { ..shift, status: :covered(approval) })
+}
+
+fn check_leg(db: State, shift: Shift, leg: Piece) {
+  name = account.name_of(db, leg.helper_id)
+  if not relay.is_offered(leg, shift.offers) {
+    fail calls.invalid("{name} has withdrawn their offer, so the relay wasn't approved.")
+  }
+
+  for (_, other) in db.shifts_during(shift.span) {
+    if other.duties().any(duty => duty.clashes_with(leg)) {
+      fail calls.invalid(
+        "{name} is already on {other.job} at that time, so the relay wasn't approved."
+      )
+    }
+  }
+}

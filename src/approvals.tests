@@ -1,0 +1,157 @@
+import tasks
+import server/scenarios { TestClient, wait }
+import ./board
+import ./offers
+import ./shown { Stage }
+import ./team { hours, offer_hours, post_shift, relay_of, with_team }
+
+with scenarios
+
+pub fn proposal_of(viewer: TestClient, id: Text) -> Proposal {
+  legs = viewer.send(Server.board.one(id)).legs
+  Proposal { id, legs: legs.map(leg => Piece { helper_id: leg.helper.id, span: leg.span }) }
+}
+
+fn approve_seen(manager: TestClient, seen: Proposal) {
+  manager.send(Server.approvals.approve(Seen.of(seen)))
+}
+
+pub fn approve_now(manager: TestClient, id: Text) {
+  approve_seen(manager, proposal_of(manager, id))
+}
+
+pub fn stage_now(viewer: TestClient, id: Text) -> Stage { viewer.send(Server.board.one(id)).stage }
+
+test "only a manager approves a relay, which then stays as it is" {
+  with_team(team => {
+    id = team.ready_shift()
+    expect approve_now(each(team.ann, team.bo), id) fails e
+      and e.message == "Only a manager can do that."
+    expect stage_now(team.ann, id) is :ready
+
+    approve_now(team.mia, id)
+    expect stage_now(team.ann, id) is :covered
+    expect approve_now(team.mia, id) fails e and e.message == "This shift is already covered."
+    expect offer_hours(team.mia, id, 9, 17) fails e
+      and e.message == "This shift is already covered."
+    expect team.bo.send(Server.offers.withdraw(id, hours(9, 14))) fails e
+      and e.message.contains("Ask a manager")
+    expect relay_of(team.ann, id) == [("Bo", hours(9, 14)), ("Cy", hours(14, 17))]
+  })
+}
+
+test "an offer that the approved relay doesn't use can still be withdrawn" {
+  with_team(team => {
+    id = team.ready_shift()
+    offer_hours(team.cy, id, 9, 10)
+    approve_now(team.mia, id)
+    team.cy.send(Server.offers.withdraw(id, hours(9, 10)))
+    expect stage_now(team.ann, id) is :covered
+  })
+}
+
+test "approval fails if an offer has since been withdrawn" {
+  with_team(team => {
+    seen = proposal_of(team.mia, team.ready_shift())
+    team.cy.send(Server.offers.withdraw(seen.id, hours(12, 17)))
+    offer_hours(team.cy, seen.id, 12, 16)
+    expect approve_seen(team.mia, seen) fails e
+      and e.message == "Cy has withdrawn their offer, so the relay wasn't approved."
+    expect stage_now(team.ann, seen.id) is :needs_cover
+  })
+}
+
+test "approval fails if a helper is now covering another shift at that time" {
+  with_team(team => {
+    seen = proposal_of(team.mia, team.ready_shift())
+    bar = post_shift(team.mia, "Bar", 13, 15)
+    offer_hours(team.bo, bar, 13, 15)
+    approve_now(team.mia, bar)
+    expect approve_seen(team.mia, seen) fails e
+      and e.message == "Bo is already on Bar at that time, so the relay wasn't approved."
+
+    // The new proposal has Bo hand over in time to go straight there.
+    approve_now(team.mia, seen.id)
+    expect relay_of(team.ann, seen.id) == [("Bo", hours(9, 13)), ("Cy", hours(13, 17))]
+  })
+}
+
+test "a helper is busy with a 24-hour shift that began the day before" {
+  with_team(team => {
+    (long, early) = (post_shift(team.ann, "On call", 8, 32), post_shift(team.cy, "Till", 31, 35))
+    offer_hours(team.bo, long, 8, 32)
+    offer_hours(team.bo, early, 31, 35)
+    approve_now(team.mia, long)
+    expect team.cy.send(Server.board.one(early)).gaps == [hours(31, 32)]
+  })
+}
+
+test "a shift keeps its owner busy until it's covered" {
+  with_team(team => {
+    (till, bar) = (team.ready_shift(), post_shift(team.mia, "Bar", 15, 20))
+    offer_hours(team.ann, bar, 15, 20)
+    expect relay_of(team.ann, bar) == [("Ann", hours(17, 20))]
+    approve_now(team.mia, till)
+    expect relay_of(team.ann, bar) == [("Ann", hours(15, 20))]
+  })
+}
+
+test "a manager never approves a relay that has been replaced, or that has a gap or an overlap" {
+  with_team(team => {
+    seen = proposal_of(team.mia, team.ready_shift())
+    var forged = copy seen
+    forged.legs[1].span = each(hours(13, 17), hours(15, 17), hours(14, 16))
+    expect approve_seen(team.mia, forged) fails e and e.message.contains("exactly once")
+
+    offer_hours(team.mia, seen.id, 9, 17)
+    expect approve_seen(team.mia, seen) fails e and e.message.contains("relay has changed")
+  })
+}
+
+test "a shift that starts without an approval stays with its owner" {
+  with_team(team => {
+    seen = proposal_of(team.mia, team.ready_shift())
+    wait(24h)
+    expect approve_seen(team.mia, seen) fails e and e.message == "This shift has already started."
+    expect stage_now(team.ann, seen.id) is :missed and relay_of(team.bo, seen.id).is_empty()
+  })
+}
+
+test "of two approvals at once that need the same helper, exactly one succeeds" {
+  with_team(team => {
+    ids = [post_shift(team.ann, "Till", 9, 17), post_shift(team.cy, "Bar", 9, 17)]
+    for id in ids { offer_hours(team.bo, id, 9, 17) }
+    presses = ids.map(id => Server.approvals.approve(Seen.of(proposal_of(team.mia, id))))
+    simulate(only: [], () => {
+      replies = tasks.map_index(2, i => team.mia.post_call(presses[i]))
+      expect replies.count(reply => reply.status() == 200) == 1
+    })
+
+    expect ids.count(id => stage_now(team.bo, id) is :covered) == 1
+  })
+}
+
+test "of an approval and a withdrawal at once, exactly one succeeds" {
+  with_team(team => {
+    seen = proposal_of(team.mia, team.ready_shift())
+    simulate(only: [], () => {
+      replies = tasks.map_index(2, i => match i {
+        0 => team.mia.post_call(Server.approvals.approve(Seen.of(seen)))
+        else => team.bo.post_call(Server.offers.withdraw(seen.id, hours(9, 14)))
+      })
+
+      expect replies.count(reply => reply.status() == 200) == 1
+      expect (stage_now(team.ann, seen.id) is :covered) == (replies[0].status() == 200)
+    })
+  })
+}
+
+test "an approval that's sent again is saved, even if the server crashes or its disk fails" {
+  with_team(team => {
+    seen = proposal_of(team.mia, team.ready_shift())
+    same_call = team.mia.with_header("idempotency-key", "first-press")
+    _ = simulate(() => same_call.post_call(Server.approvals.approve(Seen.of(seen))))
+    approve_seen(same_call, seen)
+    expect stage_now(team.ann, seen.id) is :covered
+  })
+}
