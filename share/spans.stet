@@ -22,6 +22,12 @@ pub fn Span.stretched_over(self, other: Span) -> Span {
   Span { start: min(@start, other.start), end: max(@end, other.end) }
 }
 
+// The part of this span that's in the other, if any.
+pub fn Span.within(self, other: Span) -> Span? {
+  if not @overlaps(other) { return none }
+  Span { start: max(@start, other.start), end: min(@end, other.end) }
+}
+
 // What's left of this span, in order, once the others have been cut out of it.
 pub fn Span.without(self, others: [Span]) -> List<Span> {
   claim every minute: Minute {

@@ -1,7 +1,20 @@
 @import "stet/look";
 
-/* The build works out the page's colors from this one. `stet doc PAGE-PARTS.look` has the other settings, and the classes. */
-@palette { color: #0f766e }
+@palette { color: #4a48c9; gray: warm }
+
+/* Amber is kept for gaps, so no helper has it. Each helper's color can carry white text. */
+:root {
+  --radius: .7rem;
+  --gap-edge: light-dark(#d97706, #f59e0b);
+  --gap-fill: light-dark(#fff6e0, #3a2a0c);
+  --gap-text: light-dark(#92400e, #fcd34d);
+}
+.helper-0 { --helper: #0f7f78 }
+.helper-1 { --helper: #6d4fd6 }
+.helper-2 { --helper: #c2366f }
+.helper-3 { --helper: #1f6fc5 }
+.helper-4 { --helper: #4d7c0f }
+.helper-5 { --helper: #96399f }
 
 .sign-in { width: 100%; max-width: 24rem; margin-inline: auto }
 .signed-out { visibility: hidden }
@@ -14,3 +27,7 @@ fieldset[name=code] { display: contents }
 /* A form's fields, side by side where there's room. */
 .fields { display: grid; gap: 1rem; grid-template-columns: repeat(auto-fit, minmax(8.5rem, 1fr)); align-items: start }
 .slim { width: 100%; max-width: 38rem; margin-inline: auto }
+
+.cards { display: grid; gap: 1rem; grid-template-columns: repeat(auto-fit, minmax(min(100%, 24rem), 1fr)); align-items: start }
+.note { padding-inline-start: .75rem; border-inline-start: 3px solid var(--border); color: var(--muted-foreground); white-space: pre-line; overflow-wrap: anywhere }
+.hours { font-variant-numeric: tabular-nums; white-space: nowrap }

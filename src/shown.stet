@@ -9,8 +9,9 @@ import ./state { Shift, State, Status }
 
 pub data Coworker { id: Text, name: Text, is_me: Bool }
 
-// One helper's row of the timeline. `legs` are the parts of their offers that they would work.
-pub data Lane { helper: Coworker, offers: List<Span>, legs: List<Span> }
+// One helper's row of the timeline. `legs` are the parts of their offers that they would work, and
+// `busy` is when they're on another shift.
+pub data Lane { helper: Coworker, offers: List<Span>, legs: List<Span>, busy: List<Span> }
 
 pub data Leg { helper: Coworker, span: Span }
 
@@ -28,6 +29,7 @@ pub data ShownShift {
   lanes: List<Lane>,
   legs: List<Leg>,
   gaps: List<Span>,
+  approved_by: Text,  // a name, which is empty unless the shift is covered
   allowed: List<Action>,
 }
 
@@ -43,13 +45,10 @@ pub fn show(db: State, user: User, id: Str, shift: Shift, now: Minute) -> ShownS
     span: shift.span,
     zone: shift.zone,
     stage: stage_of(shift.status, is_missed, has_gaps: not gaps.is_empty()),
-    lanes: helper_ids(shift).map(helper_id => Lane {
-      helper: coworker(db, user, helper_id),
-      offers: relay.hours_of(helper_id, shift.offers),
-      legs: relay.hours_of(helper_id, legs),
-    }),
+    lanes: lanes_of(db, user, shift, legs),
     legs: legs.map(leg => Leg { helper: coworker(db, user, leg.helper_id), span: leg.span }),
     gaps,
+    approved_by: if shift.status is :covered(it) { account.name_of(db, it.manager_id) } else { "" },
     allowed: Action.all.filter(action => access.refusal(action, user, shift, now) is none),
   }
 }
@@ -63,6 +62,16 @@ table stage_of(status: Status, is_missed: Bool, has_gaps: Bool) -> Stage {
 
 fn coworker(db: State, user: User, id: Str) -> Coworker {
   Coworker { id, name: account.name_of(db, id), is_me: id == user.id }
+}
+
+fn lanes_of(db: State, user: User, shift: Shift, legs: [Piece]) -> List<Lane> {
+  duties = if shift.status is :open { cover.duties_during(db, shift.span) } else { [] }
+  helper_ids(shift).map(id => Lane {
+    helper: coworker(db, user, id),
+    offers: relay.hours_of(id, shift.offers),
+    legs: relay.hours_of(id, legs),
+    busy: relay.hours_of(id, duties).filter_map(duty => duty.within(shift.span)),
+  })
 }
 
 // Everyone who has offered, in the order that they could begin.

@@ -29,7 +29,7 @@ view BoardScreen() at "/" in Shell {
   <ul class="list">
     for shift in @shifts {
       <li>
-        "{shift.job} ({shift.owner})"
+        <a href="/shifts/{shift.id}">"{shift.job} ({shift.owner.name})"</a>
         <span class="hours">{times.range(shift.span, shift.zone)}</span>
       </li>
     }

@@ -27,8 +27,8 @@ view PostForm(zone: Str) {
   <form
     class="card"
     on.submit={
-      _ = await Server.shifts.post(form)
-      router.push("/")
+      id = await Server.shifts.post(form)
+      router.push("/shifts/{id}")
     }
   >
     <Field label="Job" name="job" placeholder="Front counter" required autofocus/>

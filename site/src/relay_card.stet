@@ -1,0 +1,51 @@
+// The relay as a list of who works when.
+import ../../share/spans { Span }
+import ../../src/shown { Coworker, ShownShift }
+import ./parts { color_of, name_or_you }
+import ./times
+
+// A leg, or a gap if it has no helper.
+data Step { helper: Coworker?, span: Span }
+
+pub view RelayCard(shift: ShownShift) {
+  <section class="card stack relay">
+    <hgroup>
+      <h2>
+        if shift.stage is :covered { "Approved relay" } else { "Proposed relay" }
+      </h2>
+      <p>{summary(shift)}</p>
+    </hgroup>
+    <ol class="list">
+      for step in steps_of(shift) key step.span.start { <StepRow shift={shift} step={step}/> }
+    </ol>
+  </section>
+}
+
+view StepRow(shift: ShownShift, step: Step) {
+  <li>
+    if step.helper is some(helper) {
+      <i class="dot helper-{color_of(shift, helper)}"></i>
+      <div><strong>{name_or_you(helper)}</strong></div>
+    } else {
+      <i class="dot nobody"></i>
+      <div><strong class="warning">"Nobody yet"</strong></div>
+    }
+    <span class="hours">{times.range(step.span, shift.zone)}</span>
+    <span class="muted number length">{times.length(step.span.length())}</span>
+  </li>
+}
+
+fn steps_of(shift: ShownShift) -> List<Step> {
+  legs = shift.legs.map(leg => Step { helper: leg.helper, span: leg.span })
+  gaps = shift.gaps.map(span => Step { helper: none, span })
+  (legs + gaps).sorted_by(step => step.span.start)
+}
+
+fn summary(shift: ShownShift) -> Text {
+  if not shift.gaps.is_empty() {
+    return "{times.total(shift.gaps)} of {times.length(shift.span.length())} still to cover."
+  }
+
+  if shift.legs.size == 1 { return "One person takes it all, with no handovers." }
+  "{(shift.legs.size - 1).with_noun("handover", "handovers")}, the fewest that the offers allowed."
+}

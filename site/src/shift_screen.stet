@@ -1,0 +1,40 @@
+// One shift, with its timeline and its relay.
+import ../../src/board
+import ../../src/shown { ShownShift }
+import ./layout { Shell }
+import ./parts { StageBadge }
+import ./relay_card { RelayCard }
+import ./timeline { Timeline }
+import ./times
+
+view ShiftScreen(id: Text) at "/shifts/{id}" in Shell {
+  live shift = await Server.board.one(id)
+
+  <title>"{@shift.job}, {times.day_name(@shift.span.start, @shift.zone)}"</title>
+  <header>
+    <hgroup>
+      <h1>{@shift.job}</h1>
+      <p>{times.day_and_range(@shift.span, @shift.zone)}</p>
+    </hgroup>
+  </header>
+  <section class="card stack">
+    <div class="row" role="status">
+      <StageBadge shift={@shift}/>
+      <p>{whose_it_is(@shift)}</p>
+    </div>
+    if not @shift.note.is_blank() { <p class="note">{@shift.note}</p> }
+    <Timeline shift={@shift}/>
+  </section>
+  <div class="cards">
+    if @shift.stage is :needs_cover | :ready | :covered { <RelayCard shift={@shift}/> }
+  </div>
+}
+
+fn whose_it_is(shift: ShownShift) -> Text {
+  owner = if shift.owner.is_me { "you" } else { shift.owner.name }
+  match shift.stage {
+    :needs_cover | :ready => "This shift stays with {owner} until a manager approves a relay."
+    :covered => "{shift.approved_by} approved this cover for {owner}."
+    :missed => "No relay was approved in time, so this shift stayed with {owner}."
+  }
+}

@@ -1,0 +1,66 @@
+// These read back what a shift's screen draws.
+import test_tabs { BrowserTab, css }
+import server/scenarios { becomes_true, wait }
+import ./approvals { approve_now }
+import ./team { offer_hours, post_shift, with_team }
+
+with scenarios, test_tabs
+
+// Whether the bar that has this label is drawn at this place, in percent of the shift.
+fn has_bar(tab: BrowserTab, track: Str, label: Str, left: Int, width: Int) -> Bool {
+  tab.attribute(css("{track} [aria-label='{label}']"), "style") == "left: {left}%; width: {width}%;"
+}
+
+test "the timeline draws each offer, leg, gap and other duty where it belongs" {
+  with_team(team => {
+    id = post_shift(team.ann, "Till", 8, 18)
+    offer_hours(team.cy, id, 11, 17)
+    offer_hours(team.bo, id, 9, 13)
+    _ = post_shift(team.cy, "Bar", 15, 20)
+    tab = team.bo.open_tab("/shifts/{id}")
+
+    expect tab.texts(css(".timeline .name")) == ["Relay", "You", "Cy"]
+    expect tab.texts(css(".strip .bar")) == ["You", "Cy", "Gap", "Gap"]
+    expect has_bar(tab, ".strip", "Gap 8:00 AM – 9:00 AM", 0, 10)
+    expect has_bar(tab, ".strip", "Bo works 9:00 AM – 1:00 PM", 10, 40)
+    expect has_bar(tab, ".strip", "Cy works 1:00 PM – 3:00 PM", 50, 20)
+    expect has_bar(tab, ".strip", "Gap 3:00 PM – 6:00 PM", 70, 30)
+
+    expect tab.count(css(".lane .bar")) == 5
+    expect has_bar(tab, ".lane", "Cy offers 11:00 AM – 5:00 PM", 30, 60)
+    expect has_bar(tab, ".lane", "Cy works 1:00 PM – 3:00 PM", 50, 20)
+    expect has_bar(tab, ".lane", "Cy is busy 3:00 PM – 6:00 PM", 70, 30)
+    expect tab.texts(css(".axis span")) == ["8:00 AM", "10:00 AM", "12:00 PM", "2:00 PM", "4:00 PM"]
+
+    expect tab.is_visible("4h to cover") and tab.is_visible("4h of 10h still to cover.")
+    expect tab.texts(css(".relay li strong")) == ["Nobody yet", "You", "Cy", "Nobody yet"]
+    expect tab.texts(css(".relay .length")) == ["1h", "4h", "2h", "3h"]
+  })
+}
+
+test "the owner's screen follows the shift from no offers to approval" {
+  with_team(team => {
+    id = post_shift(team.ann, "Till", 9, 17)
+    tab = team.ann.open_tab("/shifts/{id}")
+    expect has_bar(tab, ".strip", "Gap 9:00 AM – 5:00 PM", 0, 100)
+
+    offer_hours(team.bo, id, 9, 14)
+    offer_hours(team.cy, id, 12, 17)
+    expect becomes_true(5s, () => tab.is_visible("1 handover, the fewest that the offers allowed."))
+    expect tab.texts(css(".relay .hours")) == ["9:00 AM – 2:00 PM", "2:00 PM – 5:00 PM"]
+    expect tab.is_visible("This shift stays with you until a manager approves a relay.")
+
+    approve_now(team.mia, id)
+    expect becomes_true(5s, () => tab.is_visible("Mia approved this cover for you."))
+  })
+}
+
+test "a shift that started without an approval shows no relay" {
+  with_team(team => {
+    id = team.ready_shift()
+    wait(25h)
+    tab = team.bo.open_tab("/shifts/{id}")
+    expect tab.is_visible("No relay was approved in time, so this shift stayed with Ann.")
+    expect tab.count(css(".bar.leg")) == 0 and not tab.is_visible("Proposed relay")
+  })
+}
