@@ -31,3 +31,5 @@ fieldset[name=code] { display: contents }
 .cards { display: grid; gap: 1rem; grid-template-columns: repeat(auto-fit, minmax(min(100%, 24rem), 1fr)); align-items: start }
 .note { padding-inline-start: .75rem; border-inline-start: 3px solid var(--border); color: var(--muted-foreground); white-space: pre-line; overflow-wrap: anywhere }
 .hours { font-variant-numeric: tabular-nums; white-space: nowrap }
+.forecast { min-height: 1lh }
+.verdict { padding: .75rem 1rem; border-radius: var(--radius); background: color-mix(in oklab, var(--primary) 10%, var(--card)); font-size: 1rem; font-weight: 600 }

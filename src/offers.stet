@@ -1,9 +1,10 @@
 // Offering some of a shift's hours, and withdrawing them.
 import calls
-import server/backend { Tx, User }
+import server/backend { Now, Tx, User }
 import ../share/relay { Piece }
 import ../share/spans { Span, minute_of }
 import ./access
+import ./cover
 import ./state { Shift, State }
 
 // This keeps one person from filling a shift's timeline with crumbs.
@@ -28,6 +29,35 @@ export mutation withdraw(user: User, edit db: State, edit tx: Tx, id: Text, span
   }
 
   db.shifts.put(id, Shift { ..shift, offers })
+}
+
+// What would come of an offer, as things stand. `legs` are the hours that its helper would work.
+pub type Forecast =
+  | refused(Text)
+  | busy
+  | spare
+  | helps(legs: List<Span>, gaps: List<Span>)
+  | completes(legs: List<Span>)
+
+export query forecast(user: User, db: State, now: Now, id: Text, span: Span) -> Forecast {
+  shift = access.shift(db, user, id)
+  if access.refusal(:offer, user, shift, minute_of(now)) is some(reason) {
+    return :refused("{reason}")
+  }
+
+  offer = Piece { helper_id: user.id, span }
+  offers = with_offer(shift, offer) catch refusal { return :refused(refusal.message) }
+  if cover.free_parts([offer], cover.duties_during(db, span)).is_empty() { return :busy }
+
+  legs = cover.legs_of(db, Shift { ..shift, offers })
+  (own, gaps) = (relay.hours_of(user.id, legs), relay.gaps(shift.span, legs))
+  if own.is_empty() {
+    :spare
+  } else if gaps.is_empty() {
+    :completes(own)
+  } else {
+    :helps(own, gaps)
+  }
 }
 
 // An offer is joined to any of its helper's that it touches, or they could be asked to hand over to

@@ -1,8 +1,11 @@
 import tasks
-import server/scenarios { TestClient, wait }
+import test_tabs { css }
+import server/scenarios { TestClient, becomes_true, wait }
 import ./account { joined }
+import ./approvals { approve_now }
 import ./board
 import ./team { hours, offer_hours, post_shift, relay_of, with_team }
+import ./shifts
 
 with scenarios
 
@@ -84,5 +87,82 @@ test "offers that are made at the same moment are all kept" {
     })
 
     expect relay_of(team.ann, id).map(leg => leg.0) == ["Bo", "Cy", "Mia"]
+  })
+}
+
+// ## Through the page
+
+test "a helper sees the hours that they would actually work, before and after offering"
+    with test_tabs {
+  with_team(team => {
+    id = post_shift(team.ann, "Till", 9, 17)
+    offer_hours(team.bo, id, 9, 14)
+    tab = team.cy.open_tab("/shifts/{id}")
+    expect tab.is_visible("You'd work 2:00 PM – 5:00 PM, and there'd be no gaps.")
+    tab.type("From", "11:00 AM")
+    tab.type("Until", "1:00 PM")
+    expect tab.is_visible("The relay doesn't need those hours, so you'd be a backup.")
+    tab.type("Until", "3:45 PM")
+    expect tab.is_visible("You'd work 2:00 PM – 3:45 PM, leaving 1h 15m to cover.")
+
+    tab.click("Offer these hours")
+    expect tab.is_visible("You offered 11:00 AM – 3:45 PM")
+    expect tab.is_visible("You'd work 2:00 PM – 3:45 PM, once it's approved.")
+    team.bo.send(Server.offers.withdraw(id, hours(9, 14)))
+    expect becomes_true(
+      5s,
+      () => tab.is_visible("You'd work 11:00 AM – 3:45 PM, once it's approved."),
+    )
+
+    tab.click("Offer more hours")
+    tab.click("Fill 3:45 PM – 5:00 PM")
+    tab.click("Offer these hours")
+    tab.click("Withdraw 11:00 AM – 5:00 PM")
+    expect tab.is_visible("8h to cover")
+  })
+}
+
+test "a helper is told when their hours can't be used, or are no time at all" with test_tabs {
+  with_team(team => {
+    id = post_shift(team.ann, "Till", 9, 17)
+    _ = post_shift(team.bo, "Bar", 8, 12)
+    tab = team.bo.open_tab("/shifts/{id}")
+    tab.type("Until", "9:00 AM")
+    tab.click("Offer these hours")
+    expect tab.is_visible("Choose an end that's after the start.")
+    tab.type("Until", "12:00 PM")
+    expect tab.is_visible("You're on another shift for all of that time.")
+    tab.click("Offer these hours")
+    expect tab.is_visible("You're on another shift for all the hours you offered.")
+  })
+}
+
+test "an overnight shift at odd minutes can be covered exactly" with test_tabs {
+  with_team(team => {
+    owner = team.ann.open_tab("/post")
+    shifts.fill_in(owner, "2027-03-02", "21:50", "06:05")
+    owner.click("Post shift")
+    expect not owner.is_visible("Offer these hours")
+
+    helper = team.bo.open_tab(owner.address())
+    helper.type("From", "1:00 AM")
+    expect helper.is_visible("You'd work 1:00 AM – 6:05 AM, leaving 3h 10m to cover.")
+    helper.click("Whole shift")
+    helper.click("Offer these hours")
+    expect helper.texts(css(".relay .hours")) == ["9:50 PM – 6:05 AM"]
+  })
+}
+
+test "after approval a helper sees their hours, and can withdraw only a spare offer"
+    with test_tabs {
+  with_team(team => {
+    id = team.ready_shift()
+    offer_hours(team.mia, id, 10, 12)
+    approve_now(team.mia, id)
+    (needed, spare) = (team.cy.open_tab("/shifts/{id}"), team.mia.open_tab("/shifts/{id}"))
+    expect needed.is_visible("You're on for 2:00 PM – 5:00 PM.")
+      and needed.count(css(".helper button")) == 0
+    expect spare.is_visible("You aren't needed for this shift.")
+    expect spare.texts(css(".helper button")) == ["Withdraw"]
   })
 }

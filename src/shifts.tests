@@ -6,7 +6,7 @@ import ./workplace { choose_zone }
 
 with scenarios
 
-fn fill_in(tab: BrowserTab, day: Str, starts: Str, ends: Str) {
+pub fn fill_in(tab: BrowserTab, day: Str, starts: Str, ends: Str) {
   tab.type("Job", "Night desk")
   tab.type("Day", day)
   tab.type("Starts", starts)

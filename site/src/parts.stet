@@ -1,10 +1,12 @@
 // Small things that several screens show about a shift.
-import ../../src/shown { Coworker, ShownShift }
+import ../../src/shown { Coworker, Lane, ShownShift }
 import ./times
 
 pub fn name_or_you(person: Coworker) -> Text {
   if person.is_me { "You" } else { person.name }
 }
+
+pub fn my_lane(shift: ShownShift) -> Lane? { shift.lanes.first_where(lane => lane.helper.is_me) }
 
 // Which of the style sheet's six colors a helper has on this shift.
 pub fn color_of(shift: ShownShift, helper: Coworker) -> Int {

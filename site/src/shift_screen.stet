@@ -1,8 +1,9 @@
 // One shift, with its timeline and its relay.
 import ../../src/board
 import ../../src/shown { ShownShift }
+import ./helper_card { HelperCard }
 import ./layout { Shell }
-import ./parts { StageBadge }
+import ./parts { StageBadge, my_lane }
 import ./relay_card { RelayCard }
 import ./timeline { Timeline }
 import ./times
@@ -26,6 +27,7 @@ view ShiftScreen(id: Text) at "/shifts/{id}" in Shell {
     <Timeline shift={@shift}/>
   </section>
   <div class="cards">
+    if @shift.allowed.has(:offer) or my_lane(@shift) is not none { <HelperCard shift={@shift}/> }
     if @shift.stage is :needs_cover | :ready | :covered { <RelayCard shift={@shift}/> }
   </div>
 }

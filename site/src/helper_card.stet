@@ -1,0 +1,76 @@
+// A coworker's own part in a shift: what they've offered, and what they would actually work.
+import ../../share/spans { Span }
+import ../../src/offers
+import ../../src/shown { Lane, ShownShift }
+import ./offer_form { OfferForm }
+import ./parts { my_lane }
+import ./times
+
+pub view HelperCard(shift: ShownShift) {
+  live lane = my_lane(shift)
+  var is_adding = false
+
+  <section class="card stack helper">
+    if @lane is some(lane) {
+      <h2>"Your part"</h2>
+      <p class="verdict">{verdict(shift, lane)}</p>
+      <ul class="list">
+        for span in lane.offers key span.start { <OfferRow shift={shift} span={span}/> }
+      </ul>
+    } else {
+      <hgroup>
+        <h2>"Can you take a piece?"</h2>
+        <p>"Offer all the hours you could do. You may be needed for only some."</p>
+      </hgroup>
+    }
+    if shift.allowed.has(:offer) {
+      if @lane is none or @is_adding {
+        <OfferForm key={shift.id} shift={shift} on.offered={@is_adding = false}/>
+      } else {
+        <div><button on.click={@is_adding = true}>"Offer more hours"</button></div>
+      }
+    }
+  </section>
+}
+
+view OfferRow(shift: ShownShift, span: Span) {
+  live hours = times.range(span, shift.zone)
+  live is_promised =
+    shift.stage is :covered and shift.legs.any(leg => leg.helper.is_me and span.overlaps(leg.span))
+
+  <li>
+    <div>
+      "You offered {@hours}"
+      if @is_promised and shift.allowed.has(:withdraw) {
+        <small>"If you can't make it after all, ask a manager to reopen the shift."</small>
+      }
+    </div>
+    if shift.allowed.has(:withdraw) and not @is_promised {
+      <button
+        aria-label="Withdraw {@hours}"
+        on.click={await Server.offers.withdraw(shift.id, span)}
+      >
+        "Withdraw"
+      </button>
+    }
+  </li>
+}
+
+fn verdict(shift: ShownShift, lane: Lane) -> Text {
+  hours = times.ranges(lane.legs, shift.zone)
+  is_open = shift.stage is :needs_cover | :ready
+  if not lane.legs.is_empty() {
+    return if is_open {
+      "You'd work {hours}, once it's approved."
+    } else {
+      "You're on for {hours}."
+    }
+  }
+
+  if not is_open { return "You aren't needed for this shift." }
+  if lane.offers.all(offer => offer.without(lane.busy).is_empty()) {
+    return "You're on another shift for all the hours you offered."
+  }
+
+  "You're a backup, since the relay doesn't need your hours right now."
+}
