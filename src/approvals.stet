@@ -6,13 +6,11 @@ import ../share/spans { minute_of }
 import ./access
 import ./account
 import ./cover
+import ./shown { SeenRelay }
 import ./state { Approval, Shift, State }
 
-// A relay as a manager saw it. Their screen may be out of date.
-pub data Proposal { key id: Text, legs: List<Piece> }
-
-export mutation approve(user: User, edit db: State, edit tx: Tx, seen: Seen<Proposal>) {
-  Proposal { id, legs } = seen.value
+export mutation approve(user: User, edit db: State, edit tx: Tx, seen: Seen<SeenRelay>) {
+  SeenRelay { id, legs, .. } = seen.value
   shift = access.shift_to(:approve, db, user, id, minute_of(tx.now))
   if not relay.runs_through(shift.span, legs) {
     fail calls.invalid("That relay doesn't cover every minute of the shift exactly once.")
@@ -21,7 +19,7 @@ export mutation approve(user: User, edit db: State, edit tx: Tx, seen: Seen<Prop
   // These come before the comparison, so that the manager is told just what has gone wrong.
   for leg in legs { check_leg(db, shift, leg) }
   seen.check_unchanged(
-    Proposal { id, legs: cover.legs_of(db, shift) },
+    SeenRelay(id, shift, cover.legs_of(db, shift)),
     "The proposed relay has changed. Look it over, and approve it again.",
   )
 
@@ -42,4 +40,12 @@ fn check_leg(db: State, shift: Shift, leg: Piece) {
       )
     }
   }
+}
+
+// Undoes an approval. The shift is its owner's again, and its offers still stand.
+export mutation reopen(user: User, edit db: State, edit tx: Tx, seen: Seen<SeenRelay>) {
+  id = seen.value.id
+  shift = access.shift_to(:reopen, db, user, id, minute_of(tx.now))
+  seen.check_unchanged(SeenRelay(id, shift, shift.approved_legs()))
+  db.shifts.put(id, Shift { ..shift, status: :open })
 }

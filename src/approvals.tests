@@ -1,5 +1,6 @@
 import tasks
-import server/scenarios { TestClient, wait }
+import test_tabs { css }
+import server/scenarios { TestClient, becomes_true, wait }
 import ./board
 import ./offers
 import ./shown { Stage }
@@ -7,18 +8,19 @@ import ./team { hours, offer_hours, post_shift, relay_of, with_team }
 
 with scenarios
 
-pub fn proposal_of(viewer: TestClient, id: Text) -> Proposal {
-  legs = viewer.send(Server.board.one(id)).legs
-  Proposal { id, legs: legs.map(leg => Piece { helper_id: leg.helper.id, span: leg.span }) }
+pub fn seen_by(viewer: TestClient, id: Text) -> SeenRelay {
+  viewer.send(Server.board.one(id)).relay
 }
 
-fn approve_seen(manager: TestClient, seen: Proposal) {
+pub fn reopen_now(manager: TestClient, id: Text) {
+  manager.send(Server.approvals.reopen(Seen.of(seen_by(manager, id))))
+}
+
+fn approve_seen(manager: TestClient, seen: SeenRelay) {
   manager.send(Server.approvals.approve(Seen.of(seen)))
 }
 
-pub fn approve_now(manager: TestClient, id: Text) {
-  approve_seen(manager, proposal_of(manager, id))
-}
+pub fn approve_now(manager: TestClient, id: Text) { approve_seen(manager, seen_by(manager, id)) }
 
 pub fn stage_now(viewer: TestClient, id: Text) -> Stage { viewer.send(Server.board.one(id)).stage }
 
@@ -52,7 +54,7 @@ test "an offer that the approved relay doesn't use can still be withdrawn" {
 
 test "approval fails if an offer has since been withdrawn" {
   with_team(team => {
-    seen = proposal_of(team.mia, team.ready_shift())
+    seen = seen_by(team.mia, team.ready_shift())
     team.cy.send(Server.offers.withdraw(seen.id, hours(12, 17)))
     offer_hours(team.cy, seen.id, 12, 16)
     expect approve_seen(team.mia, seen) fails e
@@ -63,7 +65,7 @@ test "approval fails if an offer has since been withdrawn" {
 
 test "approval fails if a helper is now covering another shift at that time" {
   with_team(team => {
-    seen = proposal_of(team.mia, team.ready_shift())
+    seen = seen_by(team.mia, team.ready_shift())
     bar = post_shift(team.mia, "Bar", 13, 15)
     offer_hours(team.bo, bar, 13, 15)
     approve_now(team.mia, bar)
@@ -98,7 +100,7 @@ test "a shift keeps its owner busy until it's covered" {
 
 test "a manager never approves a relay that has been replaced, or that has a gap or an overlap" {
   with_team(team => {
-    seen = proposal_of(team.mia, team.ready_shift())
+    seen = seen_by(team.mia, team.ready_shift())
     var forged = copy seen
     forged.legs[1].span = each(hours(13, 17), hours(15, 17), hours(14, 16))
     expect approve_seen(team.mia, forged) fails e and e.message.contains("exactly once")
@@ -110,7 +112,7 @@ test "a manager never approves a relay that has been replaced, or that has a gap
 
 test "a shift that starts without an approval stays with its owner" {
   with_team(team => {
-    seen = proposal_of(team.mia, team.ready_shift())
+    seen = seen_by(team.mia, team.ready_shift())
     wait(24h)
     expect approve_seen(team.mia, seen) fails e and e.message == "This shift has already started."
     expect stage_now(team.ann, seen.id) is :missed and relay_of(team.bo, seen.id).is_empty()
@@ -121,7 +123,7 @@ test "of two approvals at once that need the same helper, exactly one succeeds" 
   with_team(team => {
     ids = [post_shift(team.ann, "Till", 9, 17), post_shift(team.cy, "Bar", 9, 17)]
     for id in ids { offer_hours(team.bo, id, 9, 17) }
-    presses = ids.map(id => Server.approvals.approve(Seen.of(proposal_of(team.mia, id))))
+    presses = ids.map(id => Server.approvals.approve(Seen.of(seen_by(team.mia, id))))
     simulate(only: [], () => {
       replies = tasks.map_index(2, i => team.mia.post_call(presses[i]))
       expect replies.count(reply => reply.status() == 200) == 1
@@ -133,7 +135,7 @@ test "of two approvals at once that need the same helper, exactly one succeeds" 
 
 test "of an approval and a withdrawal at once, exactly one succeeds" {
   with_team(team => {
-    seen = proposal_of(team.mia, team.ready_shift())
+    seen = seen_by(team.mia, team.ready_shift())
     simulate(only: [], () => {
       replies = tasks.map_index(2, i => match i {
         0 => team.mia.post_call(Server.approvals.approve(Seen.of(seen)))
@@ -148,10 +150,71 @@ test "of an approval and a withdrawal at once, exactly one succeeds" {
 
 test "an approval that's sent again is saved, even if the server crashes or its disk fails" {
   with_team(team => {
-    seen = proposal_of(team.mia, team.ready_shift())
+    seen = seen_by(team.mia, team.ready_shift())
     same_call = team.mia.with_header("idempotency-key", "first-press")
     _ = simulate(() => same_call.post_call(Server.approvals.approve(Seen.of(seen))))
     approve_seen(same_call, seen)
     expect stage_now(team.ann, seen.id) is :covered
+  })
+}
+
+test "only a manager reopens a shift, and a late press doesn't undo a newer approval" {
+  with_team(team => {
+    id = team.ready_shift()
+    expect reopen_now(team.mia, id) fails e and e.message == "This shift is already open."
+    approve_now(team.mia, id)
+    expect reopen_now(each(team.ann, team.bo), id) fails e and e.kind is :forbidden
+
+    late_press = Server.approvals.reopen(Seen.of(seen_by(team.mia, id)))
+    reopen_now(team.mia, id)
+    wait(1s)
+    approve_now(team.mia, id)
+    expect team.mia.send(late_press) fails e and e.code == "changed_elsewhere"
+  })
+}
+
+// ## Through the page
+
+test "a manager approves a relay and reopens it, and nobody else has those buttons" with test_tabs {
+  with_team(team => {
+    address = "/shifts/{team.ready_shift()}"
+    (manager, owner) = (team.mia.open_tab(address), team.ann.open_tab(address))
+    expect owner.count(css(".relay button")) == 0
+    manager.set_network(each(:ok, :lost_reply(1)))
+    manager.click("Approve relay")
+    wait(45s)
+    expect manager.is_visible("Mia approved this cover for Ann.")
+    expect not manager.is_visible("This shift is already covered.")
+    expect owner.is_visible("Approved relay") and owner.count(css(".relay button")) == 0
+
+    manager.click("Reopen shift")
+    manager.click("Reopen")
+    expect manager.is_visible("This shift stays with Ann until a manager approves a relay.")
+  })
+}
+
+test "a manager is told if a withdrawal overtakes their approval" with test_tabs {
+  with_team(team => {
+    id = team.ready_shift()
+    tab = team.mia.open_tab("/shifts/{id}")
+    tab.set_network(:late_request(2s))
+    tab.click("Approve relay")
+    team.bo.send(Server.offers.withdraw(id, hours(9, 14)))
+    refusal = "Bo has withdrawn their offer, so the relay wasn't approved."
+    expect becomes_true(10s, () => tab.is_visible(refusal) and tab.is_visible("3h to cover"))
+    expect tab.is_disabled("Approve relay")
+  })
+}
+
+test "a press is stopped once if the relay has changed under the manager's eyes" with test_tabs {
+  with_team(team => {
+    id = team.ready_shift()
+    tab = team.mia.open_tab("/shifts/{id}")
+    offer_hours(team.cy, id, 9, 12)
+    expect becomes_true(5s, () => tab.is_visible("One person takes it all, with no handovers."))
+    tab.click("Approve relay")
+    expect stage_now(team.ann, id) is :ready
+    tab.click("Approve relay")
+    expect stage_now(team.ann, id) is :covered
   })
 }

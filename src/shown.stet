@@ -15,6 +15,13 @@ pub data Lane { helper: Coworker, offers: List<Span>, legs: List<Span>, busy: Li
 
 pub data Leg { helper: Coworker, span: Span }
 
+// What a manager decides on. Their screen may be out of date, so the page sends this back.
+pub data SeenRelay { key id: Text, legs: List<Piece>, approved_at: Moment? }
+
+pub fn SeenRelay.new(id: Str, shift: Shift, legs: [Piece]) -> SeenRelay {
+  SeenRelay { id, legs, approved_at: shift.approval()?.at }
+}
+
 // A shift is `missed` if it started before a relay was approved.
 pub type Stage = needs_cover | ready | covered | missed
 
@@ -30,6 +37,7 @@ pub data ShownShift {
   legs: List<Leg>,
   gaps: List<Span>,
   approved_by: Text,  // a name, which is empty unless the shift is covered
+  relay: SeenRelay,
   allowed: List<Action>,
 }
 
@@ -48,7 +56,8 @@ pub fn show(db: State, user: User, id: Str, shift: Shift, now: Minute) -> ShownS
     lanes: lanes_of(db, user, shift, legs),
     legs: legs.map(leg => Leg { helper: coworker(db, user, leg.helper_id), span: leg.span }),
     gaps,
-    approved_by: if shift.status is :covered(it) { account.name_of(db, it.manager_id) } else { "" },
+    approved_by: account.name_of(db, shift.approval()?.manager_id else ""),
+    relay: SeenRelay(id, shift, legs),
     allowed: Action.all.filter(action => access.refusal(action, user, shift, now) is none),
   }
 }

@@ -38,9 +38,11 @@ pub data Shift {
 
 pub fn Shift.has_started(self, now: Minute) -> Bool { @span.start <= now }
 
-pub fn Shift.approved_legs(self) -> List<Piece> {
-  if @status is :covered(approval) { approval.legs } else { [] }
+pub fn Shift.approval(self) -> Approval? {
+  if @status is :covered(approval) { approval } else { none }
 }
+
+pub fn Shift.approved_legs(self) -> List<Piece> { @approval()?.legs else [] }
 
 // Who has to work this shift, and when. It stays with its owner until a relay is approved.
 pub fn Shift.duties(self) -> List<Piece> {

@@ -1,5 +1,9 @@
-// The relay as a list of who works when.
+// The relay as a list of who works when, and a manager's decisions about it.
+import calls
+import icons { Icon }
+import widgets/dialog
 import ../../share/spans { Span }
+import ../../src/approvals
 import ../../src/shown { Coworker, ShownShift }
 import ./parts { color_of, name_or_you }
 import ./times
@@ -8,6 +12,15 @@ import ./times
 data Step { helper: Coworker?, span: Span }
 
 pub view RelayCard(shift: ShownShift) {
+  live decision = calls.deciding_on(shift.relay)
+
+  fn reopen() {
+    detail = "It goes back to {shift.owner.name} until you approve another relay."
+    if await dialog.confirm("Reopen this shift?", detail: detail, accept: "Reopen") {
+      await Server.approvals.reopen(@decision.seen)
+    }
+  }
+
   <section class="card stack relay">
     <hgroup>
       <h2>
@@ -18,6 +31,17 @@ pub view RelayCard(shift: ShownShift) {
     <ol class="list">
       for step in steps_of(shift) key step.span.start { <StepRow shift={shift} step={step}/> }
     </ol>
+    if shift.allowed.has(:approve) {
+      <button
+        class="primary"
+        disabled={shift.stage is not :ready}
+        on.click={await Server.approvals.approve(@decision.seen)}
+      >
+        <Icon name={icons.check}/>
+        "Approve relay"
+      </button>
+    }
+    if shift.allowed.has(:reopen) { <button on.click={await reopen()}>"Reopen shift"</button> }
   </section>
 }
 
