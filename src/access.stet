@@ -23,7 +23,7 @@ pub fn shift(db: State, user: User, id: Str) -> Shift {
   db.shifts.get(id) else fail calls.not_found("There's no such shift.")
 }
 
-pub type Action = offer | withdraw | approve | reopen
+pub type Action = offer | withdraw | approve | reopen | cancel
 
 // Returns the shift if `user` may do `action` to it. Otherwise the page shows why they may not.
 pub fn shift_to(action: Action, db: State, user: User, id: Str, now: Minute) -> Shift {
@@ -47,9 +47,12 @@ table refusal_before_start(
   is_owner: Bool,
   is_manager: Bool,
 ) -> Literal? {
-  :approve or :reopen | _           | _    | false => "Only a manager can do that."
-  :offer              | _           | true | _     => "This is your own shift."
-  :offer or :approve  | :covered(_) | _    | _     => "This shift is already covered."
-  :reopen             | :open       | _    | _     => "This shift is already open."
-  _                   | _           | _    | _     => none
+  :approve or :reopen | _           | _     | false => "Only a manager can do that."
+  :cancel             | _           | false | false => "That isn't your shift."
+  _                   | :canceled   | _     | _     => "This shift is off the board."
+  :cancel             | :covered(_) | _     | _     => "It's covered, so a manager has to reopen it."
+  :offer              | _           | true  | _     => "This is your own shift."
+  :offer or :approve  | :covered(_) | _     | _     => "This shift is already covered."
+  :reopen             | :open       | _     | _     => "This shift is already open."
+  _                   | _           | _     | _     => none
 }

@@ -41,6 +41,12 @@ pub State is saved_state.Stored {
     keeps_approvals =
       shifts.all_changes(before.shifts, (_, was, now) => legs_of(was) == legs_of(now))
     tx.guard_rule("only a manager changes who covers a shift", keeps_approvals or is_manager)
+
+    only_own_status = shifts.all_changes(before.shifts, (_, was, now) => {
+      was?.status == now?.status or now?.owner_id == tx.user_id
+    })
+
+    tx.guard_rule("only its owner or a manager takes a shift down", only_own_status or is_manager)
   }
 
   // A new release also tests these on all the rows that it starts with, as if each were new.

@@ -1,4 +1,4 @@
-// Putting a shift on the board.
+// Putting a shift on the board, and taking it off.
 import calls
 import time { Date, TimeOfDay }
 import tzdata
@@ -37,8 +37,17 @@ fn check_hours(db: State, owner_id: Str, span: Span, now: Minute) {
     fail calls.invalid("That day is over a year ahead.", field: "day")
   }
 
-  if db.shifts_during(span)
-      .any(((_, other)) => other.owner_id == owner_id and not other.has_started(now)) {
+  is_repeat = db.shifts_during(span).any(((_, other)) => {
+    other.owner_id == owner_id and other.status is not :canceled and not other.is_missed(now)
+  })
+
+  if is_repeat {
     fail calls.invalid("You've already posted a shift at that time.")
   }
+}
+
+// The row stays, so that someone who had offered can see what became of it.
+export mutation cancel(user: User, edit db: State, edit tx: Tx, id: Text) {
+  shift = access.shift_to(:cancel, db, user, id, minute_of(tx.now))
+  db.shifts.put(id, Shift { ..shift, status: :canceled })
 }

@@ -1,7 +1,8 @@
 import test_tabs { BrowserTab, css }
 import server/scenarios { kill, start, wait }
+import ./approvals { approve_now }
 import ./board
-import ./team { hours, new_shift, post_shift, with_team }
+import ./team { hours, new_shift, offer_hours, post_shift, with_team }
 import ./workplace { choose_zone }
 
 with scenarios
@@ -69,5 +70,41 @@ test "the time zone is fixed until the last shift on the board has ended" {
     expect choose_zone(team.mia, "Europe/Berlin") fails e and e.message.contains("can't change")
     wait(33h)
     choose_zone(team.mia, "Europe/Berlin")
+  })
+}
+
+test "an owner takes a shift off the board, and can then post those hours again" with test_tabs {
+  with_team(team => {
+    id = team.ready_shift()
+    tab = team.ann.open_tab("/shifts/{id}")
+    tab.click("Take off the board")
+    tab.click("Take it off")
+    expect tab.is_visible("This shift no longer needs cover.")
+    expect team.bo.open_tab("/shifts/{id}").is_visible("You aren't needed for this shift.")
+    expect team.bo.send(Server.board.upcoming()).is_empty()
+
+    expect approve_now(team.mia, id) fails e and e.message == "This shift is off the board."
+    expect offer_hours(team.mia, id, 9, 17) fails e and e.message == "This shift is off the board."
+    _ = post_shift(team.ann, "Till", 9, 17)
+  })
+}
+
+test "a coworker can't take a shift off the board, and nobody can once it's covered"
+    with test_tabs {
+  with_team(team => {
+    id = team.ready_shift()
+    expect not team.bo.open_tab("/shifts/{id}").is_visible("Take off the board")
+    expect team.bo.send(Server.shifts.cancel(id)) fails e and e.message == "That isn't your shift."
+    approve_now(team.mia, id)
+    expect each(team.ann, team.mia).send(Server.shifts.cancel(id)) fails e
+      and e.message == "It's covered, so a manager has to reopen it."
+  })
+}
+
+test "what's left of a shift that started without cover can be posted again" {
+  with_team(team => {
+    _ = post_shift(team.ann, "Till", 9, 17)
+    wait(25h)
+    _ = post_shift(team.ann, "Till", 12, 17)
   })
 }

@@ -23,7 +23,7 @@ pub fn SeenRelay.new(id: Str, shift: Shift, legs: [Piece]) -> SeenRelay {
 }
 
 // A shift is `missed` if it started before a relay was approved.
-pub type Stage = needs_cover | ready | covered | missed
+pub type Stage = needs_cover | ready | covered | missed | canceled
 
 pub data ShownShift {
   key id: Text,
@@ -42,7 +42,7 @@ pub data ShownShift {
 }
 
 pub fn show(db: State, user: User, id: Str, shift: Shift, now: Minute) -> ShownShift {
-  is_missed = shift.status is :open and shift.has_started(now)
+  is_missed = shift.is_missed(now)
   legs = if is_missed { [] } else { cover.legs_of(db, shift) }
   gaps = relay.gaps(shift.span, legs)
   ShownShift {
@@ -63,6 +63,7 @@ pub fn show(db: State, user: User, id: Str, shift: Shift, now: Minute) -> ShownS
 }
 
 table stage_of(status: Status, is_missed: Bool, has_gaps: Bool) -> Stage {
+  :canceled   | _     | _     => :canceled
   :covered(_) | _     | _     => :covered
   :open       | true  | _     => :missed
   :open       | false | true  => :needs_cover

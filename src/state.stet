@@ -22,7 +22,7 @@ pub const longest_shift = 24 * 60
 
 pub data Approval { legs: List<Piece>, manager_id: Text, at: Moment }
 
-pub type Status = open | covered(Approval)
+pub type Status = open | covered(Approval) | canceled
 
 pub data Shift {
   owner_id: Text,
@@ -37,6 +37,8 @@ pub data Shift {
     and offers.all(offer => offer.helper_id != owner_id and span.contains(offer.span))
 
 pub fn Shift.has_started(self, now: Minute) -> Bool { @span.start <= now }
+
+pub fn Shift.is_missed(self, now: Minute) -> Bool { @status is :open and @has_started(now) }
 
 pub fn Shift.approval(self) -> Approval? {
   if @status is :covered(approval) { approval } else { none }
@@ -66,10 +68,11 @@ pub type State {
 
 pub State is store.Tables
 
-// The shifts that end after `minute`, with their ids, in the order that they start.
+// The shifts that end after `minute`, with their ids, in the order that they start. Those that were
+// canceled are left out.
 pub fn State.shifts_ending_after(self, minute: Minute) -> List<(Text, Shift)> {
   recent = @shifts.all_by(it => it.start).from(minute - longest_shift).to_list()
-  recent.filter(((_, shift)) => shift.span.end > minute)
+  recent.filter(((_, shift)) => shift.span.end > minute and shift.status is not :canceled)
 }
 
 // The shifts that share a minute with `span`, with their ids.

@@ -113,3 +113,10 @@ test "nobody covers two shifts at the same time" {
   expect (broken else "")
     == (if start == 199 { "nobody covers two shifts at the same time" } else { "" })
 }
+
+test "only its owner or a manager takes a shift down" {
+  expect broken_by_edit("ann", shift => { shift.status = :canceled }) is none
+  expect broken_by_edit("mia", :manager, shift => { shift.status = :canceled }) is none
+  expect broken_by_edit("bo", shift => { shift.status = :canceled })
+    == "only its owner or a manager takes a shift down"
+}

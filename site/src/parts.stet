@@ -18,6 +18,7 @@ pub view StageBadge(shift: ShownShift) {
     :needs_cover => <span class="badge warning">"{times.total(shift.gaps)} to cover"</span>
     :ready => <span class="badge primary">"Ready to approve"</span>
     :covered => <span class="badge success">"Covered"</span>
+    :canceled => <span class="badge">"Off the board"</span>
     :missed => <span class="badge danger">"Not covered"</span>
   }
 }

@@ -1,5 +1,7 @@
 // One shift, with its timeline and its relay.
+import widgets/dialog
 import ../../src/board
+import ../../src/shifts
 import ../../src/shown { ShownShift }
 import ./helper_card { HelperCard }
 import ./layout { Shell }
@@ -17,6 +19,7 @@ view ShiftScreen(id: Text) at "/shifts/{id}" in Shell {
       <h1>{@shift.job}</h1>
       <p>{times.day_and_range(@shift.span, @shift.zone)}</p>
     </hgroup>
+    if @shift.allowed.has(:cancel) { <CancelButton id={id}/> }
   </header>
   <section class="card stack">
     <div class="row" role="status">
@@ -24,7 +27,7 @@ view ShiftScreen(id: Text) at "/shifts/{id}" in Shell {
       <p>{whose_it_is(@shift)}</p>
     </div>
     if not @shift.note.is_blank() { <p class="note">{@shift.note}</p> }
-    <Timeline shift={@shift}/>
+    if @shift.stage is not :canceled { <Timeline shift={@shift}/> }
   </section>
   <div class="cards">
     if @shift.allowed.has(:offer) or my_lane(@shift) is not none { <HelperCard shift={@shift}/> }
@@ -32,11 +35,28 @@ view ShiftScreen(id: Text) at "/shifts/{id}" in Shell {
   </div>
 }
 
+view CancelButton(id: Text) {
+  fn cancel() {
+    detail = "It stays with its owner, and the offers for it lapse."
+    if await dialog.confirm(
+      "Take this shift off the board?",
+      detail: detail,
+      accept: "Take it off",
+      is_destructive: true,
+    ) {
+      await Server.shifts.cancel(id)
+    }
+  }
+
+  <button on.click={await cancel()}>"Take off the board"</button>
+}
+
 fn whose_it_is(shift: ShownShift) -> Text {
   owner = if shift.owner.is_me { "you" } else { shift.owner.name }
   match shift.stage {
     :needs_cover | :ready => "This shift stays with {owner} until a manager approves a relay."
     :covered => "{shift.approved_by} approved this cover for {owner}."
+    :canceled => "This shift no longer needs cover."
     :missed => "No relay was approved in time, so this shift stayed with {owner}."
   }
 }
