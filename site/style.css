@@ -9,12 +9,13 @@
   --gap-fill: light-dark(#fff6e0, #3a2a0c);
   --gap-text: light-dark(#92400e, #fcd34d);
 }
-.helper-0 { --helper: #0f7f78 }
-.helper-1 { --helper: #6d4fd6 }
+.helper-0 { --helper: #5553d6 }
+.helper-1 { --helper: #0f7f78 }
 .helper-2 { --helper: #c2366f }
-.helper-3 { --helper: #1f6fc5 }
+.helper-3 { --helper: #0b74ad }
 .helper-4 { --helper: #4d7c0f }
 .helper-5 { --helper: #96399f }
+.helper-6 { --helper: #5b6779 }
 
 .sign-in { width: 100%; max-width: 24rem; margin-inline: auto }
 .signed-out { visibility: hidden }

@@ -1,5 +1,8 @@
 import test_tabs
-import server/scenarios { anonymous }
+import test_tabs { css }
+import server/scenarios { anonymous, wait }
+import ./approvals { approve_now }
+import ./team { offer_hours, post_shift, with_team }
 import ./people { invited }
 import ./account { signed_in }
 import ./main { play }
@@ -8,7 +11,40 @@ import ./workplace { choose_zone }
 test "a new board is empty, and a visitor can't see it" with scenarios, test_tabs {
   play(() => {
     choose_zone(signed_in("admin"), "UTC")
-    expect invited("ann").0.open_tab("/").is_visible("No shifts need cover.")
+    expect invited("ann").0
+      .open_tab("/")
+      .is_visible("The board is clear. If you can't make a shift, post it here.")
     expect anonymous().send(Server.board.upcoming()) fails e and e.kind is :signed_out
+  })
+}
+
+test "the board lists shifts by day and by stage, until they end" with scenarios, test_tabs {
+  with_team(team => {
+    _ = post_shift(team.cy, "Bakery", 30, 34)
+    offer_hours(team.bo, post_shift(team.ann, "Stock", 28, 33), 28, 30)
+    bar = post_shift(team.mia, "Bar", 22, 26)
+    offer_hours(team.cy, bar, 22, 26)
+    approve_now(team.mia, bar)
+    _ = team.ready_shift()
+
+    tab = team.cy.open_tab("/")
+    expect tab.texts(css("[role=tab]")) == ["All 4", "Open 2", "Ready 1", "Covered 1"]
+    expect tab.texts(css(".agenda :is(h2, h3)"))
+      == ["Tuesday Mar 2", "Till", "Bar", "Wednesday Mar 3", "Stock", "Bakery"]
+    expect tab.texts(css(".shift .badge"))
+      == ["Ready to approve", "Covered", "3h to cover", "4h to cover"]
+    expect tab.texts(css(".mine"))
+      == ["You'd work 2:00 PM – 5:00 PM, once it's approved.", "You're on for 10:00 PM – 2:00 AM."]
+    expect tab.is_visible("4:00 AM – 9:00 AM · Ann's shift")
+    expect tab.is_visible("6:00 AM – 10:00 AM · Your shift")
+
+    tab.click("Open 2")
+    expect tab.texts(css("h3")) == ["Stock", "Bakery"]
+    tab.click("Ready 1")
+    expect tab.texts(css("h3")) == ["Till"]
+    tab.close()
+
+    wait(40h)
+    expect team.cy.open_tab("/").texts(css("h3")) == ["Bar", "Stock", "Bakery"]
   })
 }

@@ -1,37 +1,66 @@
 // The first screen, with every shift that hasn't ended.
 import icons { Icon }
+import widgets/tabs
 import ../../src/account
 import ../../src/board
+import ../../src/shown { ShownShift, Stage }
 import ../../src/workplace
+import ./agenda { Agenda }
 import ./layout { Shell }
 import ./time_zone_form { TimeZoneForm }
-import ./times
 
-view BoardScreen() at "/" in Shell {
+table Filter | label: Str | stage: Stage? | if_empty: Str {
+  everything | "All"      | none          | "The board is clear. If you can't make a shift, post it here."
+  gaps       | "Open"     | :needs_cover  | "No shift has a gap."
+  ready      | "Ready"    | :ready        | "No relay is waiting for a manager."
+  covered    | "Covered"  | :covered      | "No upcoming shift is covered yet."
+}
+
+fn Filter.admits(self, shift: ShownShift) -> Bool { @stage is none or @stage == shift.stage }
+
+view BoardScreen(edit show: Filter = :everything) at "/" in Shell {
   live shifts = await Server.board.upcoming()
   live zone = await Server.workplace.time_zone()
   live is_manager = await Server.account.is_manager()
 
   <title>"Shift board"</title>
   <header>
-    <h1>"Shift board"</h1>
+    <hgroup>
+      <h1>"Shift board"</h1>
+      <p>"Offer the hours you can spare. A few pieces cover a whole shift."</p>
+    </hgroup>
     if @zone is not none {
       <a class="button primary" href="/post"><Icon name={icons.plus}/>"Post a shift"</a>
     }
   </header>
-  if @zone is none and @is_manager {
+  if @zone is not none {
+    <FilteredShifts shifts={@shifts} filter={edit @show}/>
+  } else if @is_manager {
     <TimeZoneForm saved={none}/>
-  } else if @zone is none {
+  } else {
     <p class="empty">"A manager has to set the workplace's time zone first."</p>
-  } else if @shifts.is_empty() {
-    <p class="empty">"No shifts need cover."</p>
   }
-  <ul class="list">
-    for shift in @shifts {
-      <li>
-        <a href="/shifts/{shift.id}">"{shift.job} ({shift.owner.name})"</a>
-        <span class="hours">{times.range(shift.span, shift.zone)}</span>
-      </li>
+}
+
+view FilteredShifts(shifts: List<ShownShift>, edit filter: Filter) {
+  live admitted = shifts.filter(shift => @filter.admits(shift))
+
+  <tabs.Tabs
+    id="stages"
+    aria-label="Stage"
+    items={Filter.all}
+    selected={@filter}
+    on.select={@filter = value}
+  >
+    view label(tab) {
+      "{tab.label} "
+      <span class="badge">"{shifts.count(shift => tab.admits(shift))}"</span>
     }
-  </ul>
+  </tabs.Tabs>
+  <tabs.Panel id="stages">
+    if @admitted.is_empty() {
+      <div class="empty"><Icon name={icons.coffee}/><p>{@filter.if_empty}</p></div>
+    }
+    <Agenda shifts={@admitted}/>
+  </tabs.Panel>
 }

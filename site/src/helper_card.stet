@@ -1,9 +1,9 @@
 // A coworker's own part in a shift: what they've offered, and what they would actually work.
 import ../../share/spans { Span }
 import ../../src/offers
-import ../../src/shown { Lane, ShownShift }
+import ../../src/shown { ShownShift }
 import ./offer_form { OfferForm }
-import ./parts { my_lane }
+import ./parts { my_lane, my_part }
 import ./times
 
 pub view HelperCard(shift: ShownShift) {
@@ -13,7 +13,7 @@ pub view HelperCard(shift: ShownShift) {
   <section class="card stack helper">
     if @lane is some(lane) {
       <h2>"Your part"</h2>
-      <p class="verdict">{verdict(shift, lane)}</p>
+      <p class="verdict">{my_part(shift, lane)}</p>
       <ul class="list">
         for span in lane.offers key span.start { <OfferRow shift={shift} span={span}/> }
       </ul>
@@ -54,23 +54,4 @@ view OfferRow(shift: ShownShift, span: Span) {
       </button>
     }
   </li>
-}
-
-fn verdict(shift: ShownShift, lane: Lane) -> Text {
-  hours = times.ranges(lane.legs, shift.zone)
-  is_open = shift.stage is :needs_cover | :ready
-  if not lane.legs.is_empty() {
-    return if is_open {
-      "You'd work {hours}, once it's approved."
-    } else {
-      "You're on for {hours}."
-    }
-  }
-
-  if not is_open { return "You aren't needed for this shift." }
-  if lane.offers.all(offer => offer.without(lane.busy).is_empty()) {
-    return "You're on another shift for all the hours you offered."
-  }
-
-  "You're a backup, since the relay doesn't need your hours right now."
 }

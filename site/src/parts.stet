@@ -8,9 +8,11 @@ pub fn name_or_you(person: Coworker) -> Text {
 
 pub fn my_lane(shift: ShownShift) -> Lane? { shift.lanes.first_where(lane => lane.helper.is_me) }
 
-// Which of the style sheet's six colors a helper has on this shift.
+// Which of the style sheet's colors a helper has on this shift. The reader always has the first.
 pub fn color_of(shift: ShownShift, helper: Coworker) -> Int {
-  (shift.lanes.find_where(lane => lane.helper.id == helper.id) else 0) % 6
+  others = shift.lanes.filter(lane => not lane.helper.is_me)
+  position = others.find_where(lane => lane.helper.id == helper.id) else return 0
+  1 + position % 6
 }
 
 pub view StageBadge(shift: ShownShift) {
@@ -21,4 +23,24 @@ pub view StageBadge(shift: ShownShift) {
     :canceled => <span class="badge">"Off the board"</span>
     :missed => <span class="badge danger">"Not covered"</span>
   }
+}
+
+// Tells a helper which hours they would actually work.
+pub fn my_part(shift: ShownShift, lane: Lane) -> Text {
+  hours = times.ranges(lane.legs, shift.zone)
+  is_open = shift.stage is :needs_cover | :ready
+  if not lane.legs.is_empty() {
+    return if is_open {
+      "You'd work {hours}, once it's approved."
+    } else {
+      "You're on for {hours}."
+    }
+  }
+
+  if not is_open { return "You aren't needed for this shift." }
+  if lane.offers.all(offer => offer.without(lane.busy).is_empty()) {
+    return "You're on another shift for all the hours you offered."
+  }
+
+  "You're a backup, since the relay doesn't need your hours right now."
 }
