@@ -48,3 +48,24 @@ test "the board lists shifts by day and by stage, until they end" with scenarios
     expect team.cy.open_tab("/").texts(css("h3")) == ["Bar", "Stock", "Bakery"]
   })
 }
+
+test "My hours adds up the legs that someone would work, and not all they offered"
+    with scenarios, test_tabs {
+  with_team(team => {
+    expect team.cy.open_tab("/mine").texts(css("dd")) == ["0h", "0h", "0h"]
+
+    approve_now(team.mia, team.ready_shift())
+    stock = post_shift(team.ann, "Stock", 28, 34)
+    offer_hours(team.bo, stock, 28, 31)
+    offer_hours(team.cy, stock, 29, 33)
+    bar = post_shift(team.cy, "Bar", 40, 44)
+    offer_hours(team.bo, bar, 40, 44)
+    approve_now(team.mia, bar)
+    _ = (post_shift(team.cy, "Bakery", 50, 57), post_shift(team.bo, "Van", 50, 57))
+
+    tab = team.cy.open_tab("/mine")
+    expect tab.texts(css("dd")) == ["3h", "2h", "7h"]
+    expect tab.texts(css(".helping h3")) == ["Till", "Stock"]
+    expect tab.texts(css(".posted h3")) == ["Bar", "Bakery"]
+  })
+}

@@ -36,6 +36,7 @@ pub view Shell(children: view()) in Layout {
       <a class="brand" href="/"><Icon name={icons.puzzle}/>"Cover My Shift"</a>
       <nav>
         <NavLink href="/" section=""><Icon name={icons.calendar_days}/>"Board"</NavLink>
+        <NavLink href="/mine" section="mine"><Icon name={icons.clock}/>"My hours"</NavLink>
         if @is_manager {
           <NavLink href="/people" section="people"><Icon name={icons.users}/>"People"</NavLink>
         }
