@@ -3,6 +3,7 @@
 
 import calls
 import server/backend { User }
+import server/private_rows
 import ../share/spans { Minute }
 import ./roles
 import ./state { Shift, State, Status }
@@ -23,12 +24,23 @@ pub fn shift(db: State, user: User, id: Str) -> Shift {
   db.shifts.get(id) else fail calls.not_found("There's no such shift.")
 }
 
+// Why the shift's owner can't make it. This is none if they didn't say, or if `user` may not know.
+pub fn reason(db: State, user: User, shift_id: Str) -> Text? {
+  claim if result is not none {
+    db.reasons.row(shift_id)?.owner == user.id or user.role >= roles.Role.manager.rank()
+  }
+
+  stored = try db.reasons.get(shift_id)
+  if stored.owner != user.id and not roles.is_manager(user.role) { return none }
+  stored.read(private_rows.read_as(stored.owner))?.text
+}
+
 pub type Action = offer | withdraw | approve | reopen | cancel
 
 // Returns the shift if `user` may do `action` to it. Otherwise the page shows why they may not.
 pub fn shift_to(action: Action, db: State, user: User, id: Str, now: Minute) -> Shift {
   saved = shift(db, user, id)
-  if refusal(action, user, saved, now) is some(reason) { fail calls.forbidden(reason) }
+  if refusal(action, user, saved, now) is some(why) { fail calls.forbidden(why) }
   saved
 }
 

@@ -2,9 +2,11 @@ import server/access_test { Customer }
 import server/scenarios { anonymous }
 import server/two_worlds
 import ./account { joined, signed_in }
+import ./approvals { approve_now }
 import ./main { play }
 import ./people { invited }
-import ./team { post_shift }
+import ./shifts { NewShift }
+import ./team { new_shift, offer_hours, post_shift }
 import ./workplace { choose_zone }
 
 // This fails if a user can see or change what's another's, or use what's only for staff. It finds
@@ -21,8 +23,7 @@ test "each route keeps users apart" with scenarios {
 }
 
 // The test above lets a `:shared` route send anything. This one plays a scene twice, changing only
-// a secret, and fails if any route then sends an outsider something different. Copy it for each
-// thing that your app hides, such as a private title or a bid.
+// a secret, and fails if any route then sends an outsider something different.
 test "only a manager can tell what a worker's email address is" with scenarios {
   set_time_limit(5m)
   two_worlds.run(play, worlds => {
@@ -33,6 +34,22 @@ test "only a manager can tell what a worker's email address is" with scenarios {
       () => admin.post_call(Server.people.invite("Ann", "ann@example.com", :worker)),
       () => admin.post_call(Server.people.invite("Ann", "amy@example.com", :worker)),
     )
+  })
+}
+
+test "a coworker can't tell why someone can't make a shift, or whether they said" with scenarios {
+  set_time_limit(5m)
+  two_worlds.run(play, worlds => {
+    ((ann, _), (bo, _)) = (invited("ann"), invited("bo"))
+    choose_zone(signed_in("admin"), "UTC")
+    shift = new_shift("Till", 9, 17)
+    _ = worlds.secretly_either(
+      owner: ann,
+      outsiders: [bo, anonymous()],
+      () => ann.post_call(Server.shifts.post(shift)),
+      () => ann.post_call(Server.shifts.post(NewShift { ..shift, reason: "Dentist" })),
+    )
+    _ = post_shift(bo, "Bar", 9, 17)
   })
 }
 
@@ -51,20 +68,27 @@ const only_for_the_team = """
 fn set_up_users(name: Str) -> Customer {
   (user, signed_out, admin) = (invited(name).0, joined("old-{name}"), signed_in("admin"))
   expect signed_out.post("/_calls/sign_out", "").status() == 204
-  ((clerk, _), (leaver, leaver_id)) =
-    (invited("clerk-{name}", :manager), invited("left-{name}", :manager))
+  ((manager, _), (leaver, leaver_id)) =
+    (invited("manager-{name}", :manager), invited("left-{name}", :manager))
+  newcomer = joined("new-{name}")
   choose_zone(admin, "UTC")
-  _ = post_shift(user, "{name}'s till", 9, 17)
+  for start in [6, 10, 14] {
+    id = post_shift(user, "{name}'s till", start, start + 4)
+    offer_hours(manager, id, start, start + 4)
+    if start == 14 { approve_now(admin, id) }
+  }
+
   Customer {
     people: [user],
-    staff: [copy admin, copy clerk],  // They may see every user's data.
+    staff: [copy admin, copy manager],  // They may see every user's data.
     staff_only: [
-      "/_calls/people/*", "/_calls/workplace/set_time_zone", "/_calls/workplace/time_zones",
+      "/_calls/approvals/*", "/_calls/people/*", "/_calls/workplace/set_time_zone",
+      "/_calls/workplace/time_zones",
     ],
     refused: [
       (signed_out, "/_calls/account/my_name"),
-      (joined("new-{name}"), only_for_the_team),
-      (clerk, only_for_admins),
+      (newcomer, only_for_the_team),
+      (manager, only_for_admins),
     ],
     leavers: [(leaver, admin.new_call(Server.people.set_disabled(leaver_id, true)))],
   }

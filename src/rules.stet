@@ -8,13 +8,17 @@ pub State is saved_state.Stored {
   staff_role = Role.manager.rank()  // The lowest rank for an export that takes `Staff`.
 
   fn rules(before: State, after: State, edit tx: saved_state.Tx) {
-    State { names, shifts, zone } = after
+    State { names, shifts, reasons, zone } = after
     is_manager = roles.is_manager(tx.role)
 
     only_own_name = names.all_changes(before.names, (member_id, _, _) => member_id == tx.user_id)
     tx.guard_rule("only a manager can set someone else's name", only_own_name or is_manager)
 
     tx.guard_rule("only a manager sets the time zone", zone == before.zone or is_manager)
+
+    only_own_reasons = reasons.all_old_rows(before.reasons, row => row.owner == tx.user_id)
+      and reasons.all_new_values(before.reasons, row => row.owner, id => id == tx.user_id)
+    tx.guard_rule("only its owner writes a reason", only_own_reasons)
 
     is_untouched = shifts.all_changes(before.shifts, (_, _, _) => false)
     tx.guard_rule("only the team can change the board", roles.is_on_team(tx.role) or is_untouched)

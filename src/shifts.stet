@@ -3,13 +3,21 @@ import calls
 import time { Date, TimeOfDay }
 import tzdata
 import server/backend { Tx, User }
+import server/private_rows { Private }
 import ../share/spans { Minute, Span, minute_of }
 import ./access
 import ./local_hours
-import ./state { Job, Note, Shift, State }
+import ./state { Job, Note, Reason, Shift, State }
 
 // The day and the times are on the workplace's clock.
-pub data NewShift { job: Job, day: Date, starts: TimeOfDay, ends: TimeOfDay, note: Note = "" }
+pub data NewShift {
+  job: Job,
+  day: Date,
+  starts: TimeOfDay,
+  ends: TimeOfDay,
+  note: Note = "",
+  reason: Note = "",
+}
 
 // A date that's further ahead than this is most likely a mistyped year.
 const furthest_ahead = 366 * 24 * 60
@@ -25,6 +33,10 @@ export mutation post(user: User, edit db: State, edit tx: Tx, new: NewShift) -> 
 
   id = tx.new_id()
   db.shifts.insert(id, Shift { owner_id: user.id, job: new.job, note: new.note, span, zone })
+  if not new.reason.is_blank() {
+    db.reasons.insert(id, Private(user.id, Reason { text: new.reason }))
+  }
+
   id
 }
 

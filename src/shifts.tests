@@ -108,3 +108,16 @@ test "what's left of a shift that started without cover can be posted again" {
     _ = post_shift(team.ann, "Till", 12, 17)
   })
 }
+
+test "a note is for everyone, and a reason is for its owner and the managers" with test_tabs {
+  with_team(team => {
+    owner = team.ann.open_tab("/post")
+    fill_in(owner, "2027-03-02", "09:00", "17:00")
+    owner.type("Note for your coworkers (optional)", "Bring keys")
+    owner.type("Private reason, for managers only (optional)", "Dentist")
+    owner.click("Post shift")
+    expect owner.texts(css(".note")) == ["Bring keys", "For managers Dentist"]
+    expect team.mia.open_tab(owner.address()).texts(css(".note")) == owner.texts(css(".note"))
+    expect team.bo.open_tab(owner.address()).texts(css(".note")) == ["Bring keys"]
+  })
+}

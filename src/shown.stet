@@ -29,6 +29,7 @@ pub data ShownShift {
   key id: Text,
   job: Text,
   note: Text,
+  reason: Text?,
   owner: Coworker,
   span: Span,
   zone: Text,
@@ -49,6 +50,7 @@ pub fn show(db: State, user: User, id: Str, shift: Shift, now: Minute) -> ShownS
     id,
     job: shift.job,
     note: shift.note,
+    reason: access.reason(db, user, id),
     owner: coworker(db, user, shift.owner_id),
     span: shift.span,
     zone: shift.zone,

@@ -3,6 +3,7 @@
 part rules
 
 import server/members
+import server/private_rows { Private }
 import server/saved_state
 import server/store
 import ../share/relay { Piece }
@@ -57,10 +58,15 @@ pub ShiftIndexes is store.Indexes<Text, Shift> {
   fn add_keys(edit self, _id: Text, shift: Shift) { @start.add(shift.span.start) }
 }
 
+pub data Reason { text: Note }
+
 pub type State {
   // By user id. Show these to others, and not email addresses.
   pub names: store.Table<Text, UserName> = store.Table(),
   pub shifts: store.Table<Text, Shift, store.InMemory, ShiftIndexes> = store.Table(),  // by id
+
+  // Why a shift's owner can't make it, by the shift's id.
+  pub reasons: store.Table<Text, Private<Reason>> = store.Table(),
 
   // The workplace's time zone, such as "Europe/Berlin".
   pub zone: Text? = none,

@@ -120,3 +120,10 @@ test "only its owner or a manager takes a shift down" {
   expect broken_by_edit("bo", shift => { shift.status = :canceled })
     == "only its owner or a manager takes a shift down"
 }
+
+test "only its owner writes a reason" {
+  anns = Private("ann", Reason { text: "Dentist" })
+  expect broken_rule("ann", db => db.reasons.put("open", anns)) is none
+  expect broken_rule("mia", :manager, db => db.reasons.put("open", anns))
+    == "only its owner writes a reason"
+}

@@ -47,6 +47,12 @@ view PostForm(zone: Str) {
         <textarea name="note" placeholder="The delivery comes at noon."></textarea>
       </label>
     </div>
+    <div>
+      <label>
+        "Private reason, for managers only (optional)"
+        <input name="reason" autocomplete="off" data-never-store=""/>
+      </label>
+    </div>
     <footer>
       <button type="button" on.click={router.push("/")}>"Cancel"</button>
       <button class="primary">"Post shift"</button>

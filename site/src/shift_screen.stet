@@ -1,4 +1,5 @@
 // One shift, with its timeline and its relay.
+import icons { Icon }
 import widgets/dialog
 import ../../src/board
 import ../../src/shifts
@@ -27,6 +28,12 @@ view ShiftScreen(id: Text) at "/shifts/{id}" in Shell {
       <p>{whose_it_is(@shift)}</p>
     </div>
     if not @shift.note.is_blank() { <p class="note">{@shift.note}</p> }
+    if @shift.reason is some(reason) {
+      <p class="note">
+        <span class="badge"><Icon name={icons.lock}/>"For managers"</span>
+        " {reason}"
+      </p>
+    }
     if @shift.stage is not :canceled { <Timeline shift={@shift}/> }
   </section>
   <div class="cards">
