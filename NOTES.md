@@ -11,7 +11,7 @@
 ### Who may see and do what
 - A visitor, and a newcomer whom no manager has let in, see nothing of the board.
 - A worker sees every posted shift, with its offers and its relay. They post their own shifts and take them back, and make and withdraw their own offers.
-- A manager can also approve a relay, reopen a covered shift, take any shift off the board, let people in and set the workplace's time zone.
+- A manager can also turn down an offer, approve a relay, reopen a covered shift, take any shift off the board, let people in and set the workplace's time zone.
 - An admin can also make managers.
 - Only its owner and the managers see why someone can't make a shift.
 - Only managers see email addresses.

@@ -35,7 +35,7 @@ pub fn reason(db: State, user: User, shift_id: Str) -> Text? {
   stored.read(private_rows.read_as(stored.owner))?.text
 }
 
-pub type Action = offer | withdraw | approve | reopen | cancel
+pub type Action = offer | withdraw | turn_down | approve | reopen | cancel
 
 // Returns the shift if `user` may do `action` to it. Otherwise the page shows why they may not.
 pub fn shift_to(action: Action, db: State, user: User, id: Str, now: Minute) -> Shift {
@@ -49,22 +49,22 @@ pub fn shift_to(action: Action, db: State, user: User, id: Str, now: Minute) -> 
 pub fn refusal(action: Action, user: User, saved: Shift, now: Minute) -> Literal? {
   if saved.has_started(now) { return "This shift has already started." }
   (is_owner, is_manager) = (saved.owner_id == user.id, roles.is_manager(user.role))
-  refusal_before_start(action, saved.status, is_owner, is_manager)
+  refusal_by_person(action, is_owner, is_manager) else refusal_by_status(action, saved.status)
 }
 
-// The first row that matches wins.
-table refusal_before_start(
-  action: Action,
-  status: Status,
-  is_owner: Bool,
-  is_manager: Bool,
-) -> Literal? {
-  :approve or :reopen | _           | _     | false => "Only a manager can do that."
-  :cancel             | _           | false | false => "That isn't your shift."
-  _                   | :canceled   | _     | _     => "This shift is off the board."
-  :cancel             | :covered(_) | _     | _     => "It's covered, so a manager has to reopen it."
-  :offer              | _           | true  | _     => "This is your own shift."
-  :offer or :approve  | :covered(_) | _     | _     => "This shift is already covered."
-  :reopen             | :open       | _     | _     => "This shift is already open."
-  _                   | _           | _     | _     => none
+// In these tables, the first row that matches wins.
+table refusal_by_person(action: Action, is_owner: Bool, is_manager: Bool) -> Literal? {
+  :turn_down or :approve or :reopen | _     | false => "Only a manager can do that."
+  :cancel                           | false | false => "That isn't your shift."
+  :offer                            | true  | _     => "This is your own shift."
+  _                                 | _     | _     => none
+}
+
+table refusal_by_status(action: Action, status: Status) -> Literal? {
+  _                    | :canceled   => "This shift is off the board."
+  :reopen              | :open       => "This shift is already open."
+  _                    | :open       => none
+  :withdraw or :reopen | :covered(_) => none
+  :cancel              | :covered(_) => "It's covered, so a manager has to reopen it."
+  _                    | :covered(_) => "This shift is already covered."
 }

@@ -49,3 +49,27 @@ export mutation reopen(user: User, edit db: State, edit tx: Tx, seen: Seen<SeenR
   seen.check_unchanged(SeenRelay(id, shift, shift.approved_legs()))
   db.shifts.put(id, Shift { ..shift, status: :open })
 }
+
+// Removes one helper's offers, as when they aren't trained for the job, or have called in sick.
+export mutation turn_down(user: User, edit db: State, edit tx: Tx, id: Text, helper_id: Text) {
+  shift = access.shift_to(:turn_down, db, user, id, minute_of(tx.now))
+  db.shifts.put(id, without_helper(shift, helper_id))
+}
+
+// Takes someone who has left the team out of every shift that hasn't started, so that nobody counts
+// on them.
+pub fn drop_helper(edit db: State, edit tx: Tx, helper_id: Str) {
+  now = minute_of(tx.now)
+  for (id, _) in db.shifts_ending_after(now) {
+    shift = db.shifts.get(id) else continue
+    if shift.has_started(now) or relay.hours_of(helper_id, shift.offers).is_empty() { continue }
+    db.shifts.put(id, without_helper(shift, helper_id))
+  }
+}
+
+// A shift whose approved relay needs that helper is reopened.
+fn without_helper(shift: Shift, helper_id: Str) -> Shift {
+  offers = shift.offers.filter(offer => offer.helper_id != helper_id)
+  is_needed = shift.approved_legs().any(leg => leg.helper_id == helper_id)
+  Shift { ..shift, offers, status: if is_needed { :open } else { shift.status } }
+}

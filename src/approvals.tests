@@ -1,8 +1,10 @@
 import tasks
 import test_tabs { css }
 import server/scenarios { TestClient, becomes_true, wait }
+import ./account { signed_in }
 import ./board
 import ./offers
+import ./people { id_of }
 import ./shown { Stage }
 import ./team { hours, offer_hours, post_shift, relay_of, with_team }
 
@@ -173,7 +175,40 @@ test "only a manager reopens a shift, and a late press doesn't undo a newer appr
   })
 }
 
+test "someone who leaves is taken out of the relays to come, but not one that has begun" {
+  with_team(team => {
+    begun = team.ready_shift()
+    (covered, open) = (post_shift(team.ann, "Bar", 30, 34), post_shift(team.ann, "Van", 40, 44))
+    unaffected = post_shift(team.ann, "Stock", 50, 54)
+    offer_hours(team.bo, covered, 30, 34)
+    offer_hours(team.bo, open, 40, 44)
+    for helper in [team.cy, team.bo] { offer_hours(helper, unaffected, 50, 54) }
+    for id in [begun, covered, unaffected] { approve_now(team.mia, id) }
+    wait(25h)
+
+    bo_id = id_of(team.mia, "bo")
+    signed_in("admin")
+      .send(each(Server.people.set_disabled(bo_id, true), Server.people.set_role(bo_id, :newcomer)))
+    expect [begun, covered, open, unaffected].map(id => stage_now(team.ann, id))
+      == [:covered, :needs_cover, :needs_cover, :covered]
+  })
+}
+
 // ## Through the page
+
+test "a manager turns down an offer, and the relay is worked out without it" with test_tabs {
+  with_team(team => {
+    id = team.ready_shift()
+    expect team.ann.send(Server.approvals.turn_down(id, id_of(team.mia, "bo"))) fails e
+      and e.kind is :forbidden
+
+    tab = team.mia.open_tab("/shifts/{id}")
+    tab.click("Turn down an offer")
+    tab.click("Bo's offer")
+    tab.click("Turn down")
+    expect relay_of(team.ann, id) == [("Cy", hours(12, 17))]
+  })
+}
 
 test "a manager approves a relay and reopens it, and nobody else has those buttons" with test_tabs {
   with_team(team => {

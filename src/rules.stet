@@ -37,10 +37,10 @@ pub State is saved_state.Stored {
 
     only_own_offers = shifts.all_changes(before.shifts, (_, was, now) => {
       adds_only_own(tx.user_id, offers_of(was), offers_of(now))
-        and adds_only_own(tx.user_id, offers_of(now), offers_of(was))
+        and (is_manager or adds_only_own(tx.user_id, offers_of(now), offers_of(was)))
     })
 
-    tx.guard_rule("only its helper makes or withdraws an offer", only_own_offers)
+    tx.guard_rule("an offer is its helper's, though a manager may remove it", only_own_offers)
 
     keeps_approvals =
       shifts.all_changes(before.shifts, (_, was, now) => legs_of(was) == legs_of(now))

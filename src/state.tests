@@ -66,11 +66,13 @@ test "a shift doesn't change once it has started" {
     == "a shift doesn't change once it has started"
 }
 
-test "only its helper makes or withdraws an offer" {
-  rule = "only its helper makes or withdraws an offer"
+test "an offer is its helper's, though a manager may remove it" {
+  rule = "an offer is its helper's, though a manager may remove it"
   expect broken_by_edit("cy", shift => shift.offers.push(piece("cy", 100, 150))) is none
   expect broken_by_edit("ann", shift => shift.offers.push(piece("cy", 100, 150))) == rule
+  expect broken_by_edit("mia", :manager, shift => shift.offers.push(piece("cy", 100, 150))) == rule
   expect broken_by_edit("bo", shift => shift.offers.clear()) is none
+  expect broken_by_edit("mia", :manager, shift => shift.offers.clear()) is none
   expect broken_by_edit("ann", shift => shift.offers.clear()) == rule
 }
 

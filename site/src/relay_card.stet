@@ -2,6 +2,7 @@
 import calls
 import icons { Icon }
 import widgets/dialog
+import widgets/menus
 import ../../share/spans { Span }
 import ../../src/approvals
 import ../../src/shown { Coworker, ShownShift }
@@ -32,17 +33,43 @@ pub view RelayCard(shift: ShownShift) {
       for step in steps_of(shift) key step.span.start { <StepRow shift={shift} step={step}/> }
     </ol>
     if shift.allowed.has(:approve) {
-      <button
-        class="primary"
-        disabled={shift.stage is not :ready}
-        on.click={await Server.approvals.approve(@decision.seen)}
-      >
-        <Icon name={icons.check}/>
-        "Approve relay"
-      </button>
+      <div class="row">
+        <button
+          class="primary"
+          disabled={shift.stage is not :ready}
+          on.click={await Server.approvals.approve(@decision.seen)}
+        >
+          <Icon name={icons.check}/>
+          "Approve relay"
+        </button>
+        if not shift.lanes.is_empty() { <TurnDownMenu shift={shift}/> }
+      </div>
     }
     if shift.allowed.has(:reopen) { <button on.click={await reopen()}>"Reopen shift"</button> }
   </section>
+}
+
+view TurnDownMenu(shift: ShownShift) {
+  action turn_down(helper: Coworker) {
+    skip if running
+
+    if await dialog.confirm(
+      "Turn down {helper.name}'s offer?",
+      accept: "Turn down",
+      is_destructive: true,
+    ) {
+      await Server.approvals.turn_down(shift.id, helper.id)
+    }
+  }
+
+  <menus.Menu class="ghost">
+    view label() { "Turn down an offer" }
+    for lane in shift.lanes key lane.helper.id {
+      <menus.MenuItem on.click={turn_down(lane.helper)}>
+        "{lane.helper.name}'s offer"
+      </menus.MenuItem>
+    }
+  </menus.Menu>
 }
 
 view StepRow(shift: ShownShift, step: Step) {
