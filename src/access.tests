@@ -68,8 +68,11 @@ const only_for_the_team = """
 fn set_up_users(name: Str) -> Customer {
   (user, signed_out, admin) = (invited(name).0, joined("old-{name}"), signed_in("admin"))
   expect signed_out.post("/_calls/sign_out", "").status() == 204
+
+  // Managers are emailed about everyone's shifts, so their names mustn't mark them as one user's.
+  initial = name.first_bytes(1)
   ((manager, _), (leaver, leaver_id)) =
-    (invited("manager-{name}", :manager), invited("left-{name}", :manager))
+    (invited("manager-{initial}", :manager), invited("left-{initial}", :manager))
   newcomer = joined("new-{name}")
   choose_zone(admin, "UTC")
   for start in [6, 10, 14] {

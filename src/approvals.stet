@@ -6,6 +6,7 @@ import ../share/spans { minute_of }
 import ./access
 import ./account
 import ./cover
+import ./notices
 import ./shown { SeenRelay }
 import ./state { Approval, Shift, State }
 
@@ -25,6 +26,7 @@ export mutation approve(user: User, edit db: State, edit tx: Tx, seen: Seen<Seen
 
   approval = Approval { legs, manager_id: user.id, at: tx.now }
   db.shifts.put(id, Shift { ..shift, status: :covered(approval) })
+  notices.tell_of_decision(edit tx, id, shift)
 }
 
 fn check_leg(db: State, shift: Shift, leg: Piece) {
@@ -48,12 +50,14 @@ export mutation reopen(user: User, edit db: State, edit tx: Tx, seen: Seen<SeenR
   shift = access.shift_to(:reopen, db, user, id, minute_of(tx.now))
   seen.check_unchanged(SeenRelay(id, shift, shift.approved_legs()))
   db.shifts.put(id, Shift { ..shift, status: :open })
+  notices.tell_of_decision(edit tx, id, shift)
 }
 
 // Removes one helper's offers, as when they aren't trained for the job, or have called in sick.
 export mutation turn_down(user: User, edit db: State, edit tx: Tx, id: Text, helper_id: Text) {
   shift = access.shift_to(:turn_down, db, user, id, minute_of(tx.now))
   db.shifts.put(id, without_helper(shift, helper_id))
+  if shift.helper_ids().has(helper_id) { notices.tell(edit tx, [helper_id], :decided, id) }
 }
 
 // Takes someone who has left the team out of every shift that hasn't started, so that nobody counts
@@ -62,8 +66,10 @@ pub fn drop_helper(edit db: State, edit tx: Tx, helper_id: Str) {
   now = minute_of(tx.now)
   for (id, _) in db.shifts_ending_after(now) {
     shift = db.shifts.get(id) else continue
-    if shift.has_started(now) or relay.hours_of(helper_id, shift.offers).is_empty() { continue }
-    db.shifts.put(id, without_helper(shift, helper_id))
+    if shift.has_started(now) or not shift.helper_ids().has(helper_id) { continue }
+    rest = without_helper(shift, helper_id)
+    if rest.status != shift.status { notices.tell_of_decision(edit tx, id, rest) }
+    db.shifts.put(id, rest)
   }
 }
 

@@ -9,6 +9,10 @@ pub fn legs_of(db: State, shift: Shift) -> List<Piece> {
   relay.propose(shift.span, free_parts(shift.offers, duties_during(db, shift.span)))
 }
 
+pub fn is_complete(db: State, shift: Shift) -> Bool {
+  relay.runs_through(shift.span, legs_of(db, shift))
+}
+
 // Who has to work when, on every shift that shares a minute with `span`.
 pub fn duties_during(db: State, span: Span) -> List<Piece> {
   db.shifts_during(span).flat_map(((_, shift)) => shift.duties())

@@ -5,6 +5,7 @@ import ../share/relay { Piece }
 import ../share/spans { Span, minute_of }
 import ./access
 import ./cover
+import ./notices
 import ./state { Shift, State }
 
 // This keeps one person from filling a shift's timeline with crumbs.
@@ -12,8 +13,13 @@ const max_offers_each = 6
 
 export mutation add(user: User, edit db: State, edit tx: Tx, id: Text, span: Span) {
   shift = access.shift_to(:offer, db, user, id, minute_of(tx.now))
-  offers = with_offer(shift, Piece { helper_id: user.id, span })
-  db.shifts.put(id, Shift { ..shift, offers })
+  offered = Shift { ..shift, offers: with_offer(shift, Piece { helper_id: user.id, span }) }
+  if cover.is_complete(db, offered) and not cover.is_complete(db, shift) {
+    managers = notices.manager_ids(tx)
+    notices.tell(edit tx, managers, :ready, id)
+  }
+
+  db.shifts.put(id, offered)
 }
 
 export mutation withdraw(user: User, edit db: State, edit tx: Tx, id: Text, span: Span) {

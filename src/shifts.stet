@@ -7,6 +7,7 @@ import server/private_rows { Private }
 import ../share/spans { Minute, Span, minute_of }
 import ./access
 import ./local_hours
+import ./notices
 import ./state { Job, Note, Reason, Shift, State }
 
 // The day and the times are on the workplace's clock.
@@ -62,4 +63,5 @@ fn check_hours(db: State, owner_id: Str, span: Span, now: Minute) {
 export mutation cancel(user: User, edit db: State, edit tx: Tx, id: Text) {
   shift = access.shift_to(:cancel, db, user, id, minute_of(tx.now))
   db.shifts.put(id, Shift { ..shift, status: :canceled })
+  notices.tell_of_decision(edit tx, id, shift)
 }

@@ -78,20 +78,10 @@ fn coworker(db: State, user: User, id: Str) -> Coworker {
 
 fn lanes_of(db: State, user: User, shift: Shift, legs: [Piece]) -> List<Lane> {
   duties = if shift.status is :open { cover.duties_during(db, shift.span) } else { [] }
-  helper_ids(shift).map(id => Lane {
+  shift.helper_ids().map(id => Lane {
     helper: coworker(db, user, id),
     offers: relay.hours_of(id, shift.offers),
     legs: relay.hours_of(id, legs),
     busy: relay.hours_of(id, duties).filter_map(duty => duty.within(shift.span)),
   })
-}
-
-// Everyone who has offered, in the order that they could begin.
-fn helper_ids(shift: Shift) -> List<Text> {
-  var ids = List<Text>()
-  for offer in shift.offers.sorted_by(offer => offer.span.start) {
-    if not ids.has(offer.helper_id) { ids.push(offer.helper_id) }
-  }
-
-  ids
 }

@@ -52,6 +52,16 @@ pub fn Shift.duties(self) -> List<Piece> {
   if @status is :open { [Piece { helper_id: @owner_id, span: @span }] } else { @approved_legs() }
 }
 
+// Everyone who has offered, in the order that they could begin.
+pub fn Shift.helper_ids(self) -> List<Text> {
+  var ids = List<Text>()
+  for offer in @offers.sorted_by(offer => offer.span.start) {
+    if not ids.has(offer.helper_id) { ids.push(offer.helper_id) }
+  }
+
+  ids
+}
+
 pub data ShiftIndexes { start: store.Index<Int> }
 
 pub ShiftIndexes is store.Indexes<Text, Shift> {

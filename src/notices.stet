@@ -1,0 +1,71 @@
+// Emails about shifts. Each is queued in the change that causes it, so a crash can't lose one.
+import error
+import json { Json }
+import smtp
+import server/backend { Tx }
+import server/jobs
+import server/mail
+import server/members { Member }
+import ../share/spans { minute_of }
+import ./letters { Topic }
+import ./mail_settings { Mailer }
+import ./roles
+import ./state { Shift, database }
+
+data Notice { topic: Topic, shift_id: Text, reader_id: Text }
+
+Notice is Json { is_saved = true }
+
+data Outbox {}
+
+Outbox is jobs.Queue {
+  name = "shift-notices"
+  Value = Notice
+}
+
+// Nobody is told twice, or told of their own doing.
+pub fn tell(edit tx: Tx, reader_ids: [Text], topic: Topic, shift_id: Str) {
+  for reader_id in Set.of(reader_ids) {
+    if reader_id == tx.user_id { continue }
+    Outbox {}.add(edit tx, shift_id, Notice { topic, shift_id, reader_id })
+  }
+}
+
+// Tells a shift's owner, and everyone who has offered, where it now stands.
+pub fn tell_of_decision(edit tx: Tx, shift_id: Str, shift: Shift) {
+  tell(edit tx, shift.helper_ids() + [shift.owner_id], :decided, shift_id)
+}
+
+pub fn manager_ids(tx: Tx) -> List<Text> {
+  tx.members.list().items.filter(member => roles.is_manager(member.role)).map(member => member.id)
+}
+
+// Runs until the server stops. account_mail.stet logs what's wrong with the settings.
+pub fn send_all() {
+  (mailer, site_url) = (mail_settings.mailer(), mail_settings.site_url()) catch _ { return }
+  Outbox {}.run_calls(database, :one_peer, job => send(mailer, site_url, job.value))
+}
+
+fn send(mailer: Mailer, site_url: Href, notice: Notice) {
+  Notice { topic, shift_id, reader_id } = notice
+  reader = database.members().get(reader_id) else return
+  if not can_see_board(reader) { return }
+
+  now = minute_of(Clock.now())
+  letter = letters.write(database.state(), topic, shift_id, reader_id, now) else return
+  address =
+    smtp.Address.parse_international(reader.name) else fail jobs.give_up(error.other("bad address"))
+  link: Href = "{site_url}/shifts/{shift_id}"
+  message = smtp.Mail {
+    sender: smtp.Mailbox { name: "Cover My Shift", address: mailer.sender },
+    to: [smtp.Mailbox { name: "", address }],
+    subject: letter.subject,
+    text: "{letter.text}\n\n{link}\n",
+  }
+
+  with mail.Transport = mailer.relay { jobs.require_sent(mail.try_send("", message)) }
+}
+
+fn can_see_board(member: Member) -> Bool {
+  roles.is_on_team(member.role) and not member.disabled and not member.invited
+}

@@ -1,0 +1,63 @@
+import server/scenarios { checkpoint, last_as_reply, wait }
+import ./approvals { approve_now, reopen_now }
+import ./people { id_of }
+import ./shifts
+import ./team { offer_hours, post_shift, with_team }
+
+with scenarios
+
+// Who is emailed because of `step`, and the first line of what each is told.
+fn mail_from(step: fn()) -> List<Text> {
+  wait(30s)
+  since = checkpoint()
+  step()
+  wait(30s)
+
+  var told = List<Text>()
+  for name in ["ann", "bo", "cy", "mia"] {
+    emails = since.outgoing_calls("MAIL {name}@example.com")
+    expect emails.size <= 1
+    if not emails.is_empty() { told.push("{name}: {last_as_reply(emails).body.lines()[0]}") }
+  }
+
+  told
+}
+
+const not_needed = "Thanks for offering. You aren't needed for this shift."
+const on_hold = "This shift was reopened. Your offer still stands."
+const yours_again = "It's yours again until a new relay is approved."
+
+test "managers are told of the offer that completes a relay, and of no other" {
+  with_team(team => {
+    id = post_shift(team.ann, "Till", 9, 17)
+    expect mail_from(() => offer_hours(team.bo, id, 9, 14)).is_empty()
+    expect mail_from(() => offer_hours(team.cy, id, 12, 17))
+      == ["mia: The offers now cover this whole shift."]
+    expect mail_from(() => offer_hours(team.bo, id, 14, 15)).is_empty()
+  })
+}
+
+test "each helper is told their own hours, and again if the shift is reopened or taken off" {
+  with_team(team => {
+    id = team.ready_shift()
+    expect mail_from(() => approve_now(team.mia, id)) == [
+      "ann: A manager has approved cover for all of it.",
+      "bo: You're working 09:00–14:00.",
+      "cy: You're working 14:00–17:00.",
+    ]
+    expect mail_from(() => reopen_now(team.mia, id))
+      == ["ann: {yours_again}", "bo: {on_hold}", "cy: {on_hold}"]
+    expect mail_from(() => team.mia.send(Server.approvals.turn_down(id, id_of(team.mia, "bo"))))
+      == ["bo: {not_needed}"]
+    expect mail_from(() => team.mia.send(Server.shifts.cancel(id)))
+      == ["ann: It wasn't covered, so it stays with you.", "cy: {not_needed}"]
+  })
+}
+
+test "when a helper leaves, the rest of their relay is told, and they aren't" {
+  with_team(team => {
+    approve_now(team.mia, team.ready_shift())
+    expect mail_from(() => team.mia.send(Server.people.set_disabled(id_of(team.mia, "bo"), true)))
+      == ["ann: {yours_again}", "cy: {on_hold}"]
+  })
+}
