@@ -8,7 +8,7 @@ import ./account
 import ./cover
 import ./state { Shift, State }
 
-pub type Topic = ready | decided
+pub type Topic = posted | ready | decided
 
 pub data Letter { subject: Text, text: Text }
 
@@ -20,6 +20,7 @@ pub fn write(db: State, topic: Topic, shift_id: Str, reader_id: Str, now: Minute
   place = try tzdata.load(shift.zone)
   is_open = shift.status is :open and not shift.has_started(now)
   news = match topic {
+    :posted if is_open => Letter("Cover wanted", "A coworker needs cover. Any hours help.")
     :ready if is_open and cover.is_complete(db, shift) =>
       Letter("Ready to approve", "The offers now cover this whole shift.")
     :decided if reader_id == shift.owner_id => for_owner(shift)

@@ -1,3 +1,4 @@
+import test_tabs
 import server/scenarios { checkpoint, last_as_reply, wait }
 import ./approvals { approve_now, reopen_now }
 import ./people { id_of }
@@ -59,5 +60,16 @@ test "when a helper leaves, the rest of their relay is told, and they aren't" {
     approve_now(team.mia, team.ready_shift())
     expect mail_from(() => team.mia.send(Server.people.set_disabled(id_of(team.mia, "bo"), true)))
       == ["ann: {yours_again}", "cy: {on_hold}"]
+  })
+}
+
+test "a new shift is emailed only to the coworkers who have asked for that" with test_tabs {
+  with_team(team => {
+    tabs = [team.ann, team.bo, team.cy].map(worker => worker.open_tab("/"))
+    for tab in tabs { tab.click("Email me new shifts") }
+    tabs[2].click("Email me new shifts")
+    expect tabs.map(tab => tab.is_checked("Email me new shifts")) == [true, true, false]
+    expect mail_from(() => { _ = post_shift(team.ann, "Till", 9, 17) })
+      == ["bo: A coworker needs cover. Any hours help."]
   })
 }

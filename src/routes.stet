@@ -3,6 +3,7 @@ import server/backend
 import server/http
 import ./account
 import ./account_mail
+import ./alerts
 import ./approvals
 import ./board
 import ./notices
@@ -23,6 +24,7 @@ pub fn config() -> http.Config {
 // A file's add_routes serves its queries and mutations.
 pub fn add(edit router: backend.Router) {
   account.add_routes(edit router)
+  alerts.add_routes(edit router)
   approvals.add_routes(edit router)
   board.add_routes(edit router)
   offers.add_routes(edit router)

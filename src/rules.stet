@@ -8,7 +8,7 @@ pub State is saved_state.Stored {
   staff_role = Role.manager.rank()  // The lowest rank for an export that takes `Staff`.
 
   fn rules(before: State, after: State, edit tx: saved_state.Tx) {
-    State { names, shifts, reasons, zone } = after
+    State { names, shifts, reasons, subscribers, zone } = after
     is_manager = roles.is_manager(tx.role)
 
     only_own_name = names.all_changes(before.names, (member_id, _, _) => member_id == tx.user_id)
@@ -19,6 +19,9 @@ pub State is saved_state.Stored {
     only_own_reasons = reasons.all_old_rows(before.reasons, row => row.owner == tx.user_id)
       and reasons.all_new_values(before.reasons, row => row.owner, id => id == tx.user_id)
     tx.guard_rule("only its owner writes a reason", only_own_reasons)
+
+    only_own_alerts = subscribers.all_changes(before.subscribers, (id, _, _) => id == tx.user_id)
+    tx.guard_rule("nobody switches someone else's emails", only_own_alerts)
 
     is_untouched = shifts.all_changes(before.shifts, (_, _, _) => false)
     tx.guard_rule("only the team can change the board", roles.is_on_team(tx.role) or is_untouched)

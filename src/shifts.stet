@@ -38,6 +38,7 @@ export mutation post(user: User, edit db: State, edit tx: Tx, new: NewShift) -> 
     db.reasons.insert(id, Private(user.id, Reason { text: new.reason }))
   }
 
+  notices.tell(edit tx, db.subscribers.all().keys(), :posted, id)
   id
 }
 

@@ -78,6 +78,9 @@ pub type State {
   // Why a shift's owner can't make it, by the shift's id.
   pub reasons: store.Table<Text, Private<Reason>> = store.Table(),
 
+  // When each person asked to be emailed about new shifts, by user id.
+  pub subscribers: store.Table<Text, Moment> = store.Table(),
+
   // The workplace's time zone, such as "Europe/Berlin".
   pub zone: Text? = none,
 }

@@ -129,3 +129,8 @@ test "only its owner writes a reason" {
   expect broken_rule("mia", :manager, db => db.reasons.put("open", anns))
     == "only its owner writes a reason"
 }
+
+test "nobody switches someone else's emails" {
+  expect broken_rule("bo", db => db.subscribers.put("ann", Moment.epoch()))
+    == "nobody switches someone else's emails"
+}

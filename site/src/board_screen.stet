@@ -2,6 +2,7 @@
 import icons { Icon }
 import widgets/tabs
 import ../../src/account
+import ../../src/alerts
 import ../../src/board
 import ../../src/shown { ShownShift, Stage }
 import ../../src/workplace
@@ -21,6 +22,7 @@ fn Filter.admits(self, shift: ShownShift) -> Bool { @stage is none or @stage == 
 view BoardScreen(edit show: Filter = :everything) at "/" in Shell {
   live shifts = await Server.board.upcoming()
   live zone = await Server.workplace.time_zone()
+  live has_alerts = await Server.alerts.are_on()
   live is_manager = await Server.account.is_manager()
 
   <title>"Shift board"</title>
@@ -30,6 +32,7 @@ view BoardScreen(edit show: Filter = :everything) at "/" in Shell {
       <p>"Offer the hours you can spare. A few pieces cover a whole shift."</p>
     </hgroup>
     if @zone is not none {
+      <AlertSwitch is_on={@has_alerts}/>
       <a class="button primary" href="/post"><Icon name={icons.plus}/>"Post a shift"</a>
     }
   </header>
@@ -40,6 +43,18 @@ view BoardScreen(edit show: Filter = :everything) at "/" in Shell {
   } else {
     <p class="empty">"A manager has to set the workplace's time zone first."</p>
   }
+}
+
+view AlertSwitch(is_on: Bool) {
+  <label>
+    <input
+      type="checkbox"
+      role="switch"
+      checked={is_on}
+      on.change={await Server.alerts.switch(checked)}
+    />
+    "Email me new shifts"
+  </label>
 }
 
 view FilteredShifts(shifts: List<ShownShift>, edit filter: Filter) {
