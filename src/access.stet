@@ -35,6 +35,10 @@ pub fn reason(db: State, user: User, shift_id: Str) -> Text? {
   stored.read(private_rows.read_as(stored.owner))?.text
 }
 
+pub fn is_on_timesheet(user: User, helper_id: Str) -> Bool {
+  helper_id == user.id or roles.is_manager(user.role)
+}
+
 pub type Action = offer | withdraw | turn_down | approve | reopen | cancel
 
 // Returns the shift if `user` may do `action` to it. Otherwise the page shows why they may not.

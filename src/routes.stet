@@ -12,6 +12,7 @@ import ./people
 import ./reset
 import ./shifts
 import ./state { database }
+import ./timesheet
 import ./workplace
 
 // To keep one user from filling the server, add `calls_per_tenant` (`stet doc OVERLOAD`).
@@ -31,6 +32,7 @@ pub fn add(edit router: backend.Router) {
   people.add_routes(edit router)
   reset.add_routes(edit router)
   shifts.add_routes(edit router)
+  timesheet.add_routes(edit router)
   workplace.add_routes(edit router)
   backend.add_sign_out(edit router, database)
   router.background(() => account_mail.send_codes(database))

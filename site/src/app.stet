@@ -11,6 +11,7 @@ import ./post_screen
 import ./reset_screens
 import ./shift_screen
 import ./sign_in { SignInForm }
+import ./timesheet_screen
 
 // The page's settings, which an ordinary app leaves as they are.
 const config = site.Config {}

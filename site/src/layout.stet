@@ -37,6 +37,9 @@ pub view Shell(children: view()) in Layout {
       <nav>
         <NavLink href="/" section=""><Icon name={icons.calendar_days}/>"Board"</NavLink>
         <NavLink href="/mine" section="mine"><Icon name={icons.clock}/>"My hours"</NavLink>
+        <NavLink href="/timesheet" section="timesheet">
+          <Icon name={icons.clipboard_list}/>"Timesheet"
+        </NavLink>
         if @is_manager {
           <NavLink href="/people" section="people"><Icon name={icons.users}/>"People"</NavLink>
         }

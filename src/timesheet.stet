@@ -1,0 +1,57 @@
+// A month's approved cover, for payroll.
+import fields
+import time { Date, YearMonth }
+import tzdata
+import server/backend { Now, User }
+import ../share/spans { Span, minute_of, moment_of }
+import ./access
+import ./account
+import ./state { State }
+
+// One approved leg. The table sorts by `starts` and `minutes`.
+pub data Entry {
+  shift_id: Text,
+  helper: Text,
+  owner: Text,
+  job: Text,
+  span: Span,
+  zone: Text,
+  starts: Moment,
+  minutes: Int,
+}
+
+pub Entry is fields.Fields
+
+pub data Sheet { month: YearMonth, entries: List<Entry> }
+
+// A leg belongs to the month that it starts in. With no month, this gives the current one.
+export query of_month(user: User, db: State, now: Now, wanted: YearMonth?) -> Sheet {
+  month = wanted else local_day(now, db.zone else "UTC").year_month()
+
+  // No zone is a whole day from UTC, so this has every minute of the month in any of them.
+  (from, until) = (month.first_day().start_of_day() - 24h, month.last_day().start_of_day() + 48h)
+  var entries = List<Entry>()
+  for (shift_id, shift) in access.shifts_since(db, user, minute_of(from)) {
+    if shift.span.start > minute_of(until) { break }
+    for leg in shift.approved_legs() {
+      if not access.is_on_timesheet(user, leg.helper_id) { continue }
+      if local_day(moment_of(leg.span.start), shift.zone).year_month() != month { continue }
+      entries.push(Entry {
+        shift_id,
+        helper: account.name_of(db, leg.helper_id),
+        owner: account.name_of(db, shift.owner_id),
+        job: shift.job,
+        span: leg.span,
+        zone: shift.zone,
+        starts: moment_of(leg.span.start),
+        minutes: leg.span.length(),
+      })
+    }
+  }
+
+  Sheet { month, entries }
+}
+
+fn local_day(at: Moment, zone: Str) -> Date {
+  tzdata.load(zone)?.to_local(at).date else time.date(at)
+}

@@ -1,0 +1,41 @@
+import test_tabs { css }
+import server/scenarios
+import ./approvals { approve_now }
+import ./team { offer_hours, post_shift, with_team }
+import ./workplace { choose_zone }
+
+with scenarios, test_tabs
+
+test "a manager's timesheet has everyone's approved legs, and a worker's has their own" {
+  with_team(team => {
+    approve_now(team.mia, team.ready_shift())
+    offer_hours(team.cy, post_shift(team.ann, "Bar", 30, 34), 30, 34)
+
+    tab = team.mia.open_tab("/timesheet")
+    expect tab.is_visible("Approved cover in March 2027") and tab.is_visible("Total 8h")
+    tab.type("Search", "Bo")
+    expect tab.is_visible("Total 5h")
+    expect team.cy.open_tab("/timesheet").texts(css("tbody tr > *"))
+      == ["Cy", "Tuesday, Mar 2 · 2:00 PM – 5:00 PM", "Till", "Ann", "3h"]
+  })
+}
+
+test "a leg counts in the month that it starts in, on the workplace's clock" {
+  with_team(team => {
+    choose_zone(team.mia, "Asia/Tokyo")
+
+    // April begins 30 days after the team's Tuesday, and nine hours sooner in Tokyo than in UTC.
+    (on_the_clock, in_utc) = (30 * 24, 30 * 24 - 9)
+    id = post_shift(team.ann, "Night desk", on_the_clock - 2, on_the_clock + 6)
+    offer_hours(team.bo, id, in_utc - 2, in_utc + 1)
+    offer_hours(team.cy, id, in_utc, in_utc + 6)
+    approve_now(team.mia, id)
+
+    tab = team.mia.open_tab("/timesheet")
+    expect tab.is_visible("Total 3h")
+    tab.click("Later")
+    expect tab.is_visible("Total 5h")
+    tab.click("Later")
+    expect tab.is_visible("There's no approved cover in this month.")
+  })
+}
