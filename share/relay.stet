@@ -11,6 +11,11 @@ pub fn Piece.clashes_with(self, other: Piece) -> Bool {
   @helper_id == other.helper_id and @span.overlaps(other.span)
 }
 
+// Whether the two are really one stretch of one person's time.
+pub fn Piece.joins(self, other: Piece) -> Bool {
+  @helper_id == other.helper_id and @span.touches(other.span)
+}
+
 // Goes through the shift from its start, each time choosing the offer that reaches furthest. If
 // nobody has offered a stretch, the legs leave a gap and go on after it.
 pub fn propose(shift: Span, offers: [Piece]) -> List<Piece> {

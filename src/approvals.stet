@@ -18,7 +18,8 @@ export mutation approve(user: User, edit db: State, edit tx: Tx, seen: Seen<Seen
   }
 
   // These come before the comparison, so that the manager is told just what has gone wrong.
-  for leg in legs { check_leg(db, shift, leg) }
+  check_still_offered(db, shift, legs)
+  check_still_free(db, legs)
   seen.check_unchanged(
     SeenRelay(id, shift, cover.legs_of(db, shift)),
     "The proposed relay has changed. Look it over, and approve it again.",
@@ -29,17 +30,33 @@ export mutation approve(user: User, edit db: State, edit tx: Tx, seen: Seen<Seen
   notices.tell_of_decision(edit tx, id, shift)
 }
 
-fn check_leg(db: State, shift: Shift, leg: Piece) {
+fn check_still_offered(db: State, shift: Shift, legs: [Piece]) {
+  leg = legs.first_where(it => not relay.is_offered(it, shift.offers)) else return
   name = account.name_of(db, leg.helper_id)
-  if not relay.is_offered(leg, shift.offers) {
-    fail calls.invalid("{name} has withdrawn their offer, so the relay wasn't approved.")
+  fail calls.invalid("{name} has withdrawn their offer, so the relay wasn't approved.")
+}
+
+fn check_still_free(db: State, legs: [Piece]) {
+  claim if succeeds {
+    every leg in legs { is_free(db, leg) }
   }
 
-  for (_, other) in db.shifts_during(shift.span) {
-    if other.duties().any(duty => duty.clashes_with(leg)) {
-      fail calls.invalid(
-        "{name} is already on {other.job} at that time, so the relay wasn't approved."
-      )
+  for done, leg in legs {
+    invariant every i in 0..done { is_free(db, legs[i]) }
+
+    (_, other) =
+      db.shifts_during(leg.span).first_where(((_, it)) => it.has_duty_against(leg)) else continue
+    name = account.name_of(db, leg.helper_id)
+    fail calls.invalid(
+      "{name} is already on {other.job} at that time, so the relay wasn't approved."
+    )
+  }
+}
+
+spec fn is_free(db: State, leg: Piece) -> Bool {
+  every id: Text {
+    if db.shifts.row(id) is some(other) {
+      not other.approved_legs().any(it => it.clashes_with(leg))
     }
   }
 }
@@ -64,8 +81,14 @@ export mutation turn_down(user: User, edit db: State, edit tx: Tx, id: Text, hel
 // on them.
 pub fn drop_helper(edit db: State, edit tx: Tx, helper_id: Str) {
   now = minute_of(tx.now)
-  for (id, _) in db.shifts_ending_after(now) {
-    shift = db.shifts.get(id) else continue
+  for (id, shift) in db.shifts_ending_after(now) {
+    invariant every key: Text {
+      db.shifts.row(key) == (old db).shifts.row(key)
+        or ((old db).shifts.row(key) is some(was)
+          and not was.has_started(now)
+          and db.shifts.row(key) == without_helper(was, helper_id))
+    }
+
     if shift.has_started(now) or not shift.helper_ids().has(helper_id) { continue }
     rest = without_helper(shift, helper_id)
     if rest.status != shift.status { notices.tell_of_decision(edit tx, id, rest) }
@@ -75,6 +98,11 @@ pub fn drop_helper(edit db: State, edit tx: Tx, helper_id: Str) {
 
 // A shift whose approved relay needs that helper is reopened.
 fn without_helper(shift: Shift, helper_id: Str) -> Shift {
+  claim result.status is :open or result.status == shift.status
+  claim every leg in result.approved_legs() {
+    if relay.is_offered(leg, shift.offers) { relay.is_offered(leg, result.offers) }
+  }
+
   offers = shift.offers.filter(offer => offer.helper_id != helper_id)
   is_needed = shift.approved_legs().any(leg => leg.helper_id == helper_id)
   Shift { ..shift, offers, status: if is_needed { :open } else { shift.status } }

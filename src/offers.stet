@@ -69,6 +69,12 @@ export query forecast(user: User, db: State, now: Now, id: Text, span: Span) -> 
 // An offer is joined to any of its helper's that it touches, or they could be asked to hand over to
 // themselves.
 fn with_offer(shift: Shift, new: Piece) -> List<Piece> {
+  claim every offer: Piece {
+    if succeeds and offer.helper_id != new.helper_id {
+      result.has(offer) == shift.offers.has(offer)
+    }
+  }
+
   if not shift.span.contains(new.span) {
     fail calls.invalid("Those hours aren't all in the shift.")
   }
@@ -77,13 +83,9 @@ fn with_offer(shift: Shift, new: Piece) -> List<Piece> {
     fail calls.invalid("You've already offered those hours.")
   }
 
-  var kept = List<Piece>(), joined = new.span
+  var kept = shift.offers.filter(offer => not offer.joins(new)), joined = new.span
   for offer in shift.offers {
-    if offer.helper_id == new.helper_id and offer.span.touches(new.span) {
-      joined = joined.stretched_over(offer.span)
-    } else {
-      kept.push(offer)
-    }
+    if offer.joins(new) { joined = joined.stretched_over(offer.span) }
   }
 
   if kept.count(offer => offer.helper_id == new.helper_id) >= max_offers_each {

@@ -11,49 +11,83 @@ pub State is saved_state.Stored {
     State { names, shifts, reasons, subscribers, zone } = after
     is_manager = roles.is_manager(tx.role)
 
-    only_own_name = names.all_changes(before.names, (member_id, _, _) => member_id == tx.user_id)
-    tx.guard_rule("only a manager can set someone else's name", only_own_name or is_manager)
+    kept_names = tx.keeps_rule(
+      "only a manager can set someone else's name",
+      is_manager or names.all_changes(before.names, (id, _, _) => id == tx.user_id),
+    )
+    proved require kept_names
 
-    tx.guard_rule("only a manager sets the time zone", zone == before.zone or is_manager)
+    kept_zone =
+      tx.keeps_rule("only a manager sets the time zone", is_manager or zone == before.zone)
+    proved require kept_zone
 
-    only_own_reasons = reasons.all_old_rows(before.reasons, row => row.owner == tx.user_id)
-      and reasons.all_new_values(before.reasons, row => row.owner, id => id == tx.user_id)
-    tx.guard_rule("only its owner writes a reason", only_own_reasons)
+    kept_reasons = tx.keeps_rule(
+      "only its owner writes a reason",
+      reasons.all_old_rows(before.reasons, row => row.owner == tx.user_id)
+        and reasons.all_new_values(before.reasons, row => row.owner, id => id == tx.user_id),
+    )
+    proved require kept_reasons
 
-    only_own_alerts = subscribers.all_changes(before.subscribers, (id, _, _) => id == tx.user_id)
-    tx.guard_rule("nobody switches someone else's emails", only_own_alerts)
+    kept_alerts = tx.keeps_rule(
+      "nobody switches someone else's emails",
+      subscribers.all_changes(before.subscribers, (id, _, _) => id == tx.user_id),
+    )
+    proved require kept_alerts
 
-    is_untouched = shifts.all_changes(before.shifts, (_, _, _) => false)
-    tx.guard_rule("only the team can change the board", roles.is_on_team(tx.role) or is_untouched)
+    kept_to_team = tx.keeps_rule(
+      "only the team can change the board",
+      roles.is_on_team(tx.role) or shifts.all_changes(before.shifts, (_, _, _) => false),
+    )
+    proved require kept_to_team
 
-    is_owner = shifts.all_new_values(before.shifts, shift => shift.owner_id, id => id == tx.user_id)
-    tx.guard_rule("nobody posts a shift in someone else's name", is_owner)
+    kept_owners = tx.keeps_rule(
+      "nobody posts a shift in someone else's name",
+      shifts.all_new_values(before.shifts, shift => shift.owner_id, id => id == tx.user_id),
+    )
+    proved require kept_owners
 
-    is_fixed = shifts.all_changes(before.shifts, (_, was, now) => keeps_owner_and_hours(was, now))
-    tx.guard_rule("a shift's owner and hours never change", is_fixed)
+    kept_hours = tx.keeps_rule(
+      "a shift's owner and hours never change",
+      shifts.all_changes(before.shifts, (_, was, now) => keeps_owner_and_hours(was, now)),
+    )
+    proved require kept_hours
 
-    is_in_time = shifts.all_changes(before.shifts, (_, _, now) => {
-      now is some(shift) and minute_of(tx.now) < shift.span.start
-    })
+    kept_deadline = tx.keeps_rule(
+      "a shift doesn't change once it has started",
+      shifts.all_changes(before.shifts, (_, _, now) => starts_after(minute_of(tx.now), now)),
+    )
+    proved require kept_deadline
 
-    tx.guard_rule("a shift doesn't change once it has started", is_in_time)
+    kept_offers = tx.keeps_rule(
+      "an offer is its helper's, though a manager may remove it",
+      shifts.all_changes(before.shifts, (_, was, now) => {
+        adds_only_own(tx.user_id, offers_of(was), offers_of(now))
+          and (is_manager or adds_only_own(tx.user_id, offers_of(now), offers_of(was)))
+      }),
+    )
+    proved require kept_offers
 
-    only_own_offers = shifts.all_changes(before.shifts, (_, was, now) => {
-      adds_only_own(tx.user_id, offers_of(was), offers_of(now))
-        and (is_manager or adds_only_own(tx.user_id, offers_of(now), offers_of(was)))
-    })
+    kept_cover = tx.keeps_rule(
+      "only a manager changes who covers a shift",
+      is_manager
+        or shifts.all_changes(before.shifts, (_, was, now) => legs_of(was) == legs_of(now)),
+    )
+    proved require kept_cover
 
-    tx.guard_rule("an offer is its helper's, though a manager may remove it", only_own_offers)
+    kept_status = tx.keeps_rule(
+      "only its owner or a manager takes a shift down",
+      shifts.all_changes(before.shifts, (_, was, now) => {
+        is_manager or was?.status == now?.status or now?.owner_id == tx.user_id
+      }),
+    )
+    proved require kept_status
 
-    keeps_approvals =
-      shifts.all_changes(before.shifts, (_, was, now) => legs_of(was) == legs_of(now))
-    tx.guard_rule("only a manager changes who covers a shift", keeps_approvals or is_manager)
-
-    only_own_status = shifts.all_changes(before.shifts, (_, was, now) => {
-      was?.status == now?.status or now?.owner_id == tx.user_id
-    })
-
-    tx.guard_rule("only its owner or a manager takes a shift down", only_own_status or is_manager)
+    // The tests that break a rule on purpose skip this.
+    if not tx.skips_proof {
+      proof checking_new_legs_is_enough(before, after)
+      proved require if before.has_only_valid_relays() { after.has_only_valid_relays() }
+      proved require if before.has_no_double_booking() { after.has_no_double_booking() }
+    }
   }
 
   // A new release also tests these on all the rows that it starts with, as if each were new.
@@ -62,14 +96,16 @@ pub State is saved_state.Stored {
       has_valid_relay(now) or not has_valid_relay(was)
     })
 
-    checks.guard_rule("an approved relay covers each minute once, within its offers", are_whole)
+    kept_whole =
+      checks.keeps_rule("an approved relay covers each minute once, within its offers", are_whole)
+    proved require kept_whole
 
     are_apart = after.shifts.all_changes(before.shifts, (id, was, now) => {
-      shift = now else return true
-      legs_of(was) == legs_of(now) or not after.double_books(id, shift)
+      legs_of(was) == legs_of(now) or not after.double_books(id)
     })
 
-    checks.guard_rule("nobody covers two shifts at the same time", are_apart)
+    kept_apart = checks.keeps_rule("nobody covers two shifts at the same time", are_apart)
+    proved require kept_apart
   }
 }
 
@@ -79,21 +115,35 @@ fn has_valid_relay(row: Shift?) -> Bool {
   relay.is_valid(shift.span, shift.offers, approval.legs)
 }
 
-fn State.double_books(self, id: Str, shift: Shift) -> Bool {
-  @shifts_during(shift.span).any(((other_id, other)) => {
-    other_id != id
-      and shift.approved_legs().any(leg => other.approved_legs().any(it => it.clashes_with(leg)))
+fn State.double_books(self, id: Text) -> Bool {
+  claim result != @has_no_clash_at(id)
+
+  legs_of(@shifts.get(id)).any(leg => @is_booked_elsewhere(id, leg))
+}
+
+// Whether the leg clashes with the approved relay of any shift but the one with this id.
+fn State.is_booked_elsewhere(self, id: Str, leg: Piece) -> Bool {
+  claim result == any other_id: Text {
+    other_id != id and legs_of(@shifts.row(other_id)).any(it => it.clashes_with(leg))
+  }
+
+  @shifts_during(leg.span).any(((other_id, other)) => {
+    other_id != id and other.approved_legs().any(it => it.clashes_with(leg))
   })
 }
 
 fn legs_of(shift: Shift?) -> List<Piece> { shift?.approved_legs() else [] }
 
+fn offers_of(shift: Shift?) -> List<Piece> { shift?.offers else [] }
+
+fn starts_after(minute: Minute, row: Shift?) -> Bool {
+  row is some(shift) and minute < shift.span.start
+}
+
 fn keeps_owner_and_hours(was: Shift?, now: Shift?) -> Bool {
   posted = was else return true
   now is some(shift) and shift.owner_id == posted.owner_id and shift.span == posted.span
 }
-
-fn offers_of(shift: Shift?) -> List<Piece> { shift?.offers else [] }
 
 fn adds_only_own(helper_id: Str, from: [Piece], to: [Piece]) -> Bool {
   to.all(offer => offer.helper_id == helper_id or from.has(offer))

@@ -1,6 +1,7 @@
 // What the server saves. rules.stet says how it may change. Rows are held in memory, and each
 // change is synced to a log on disk before the reply is sent.
 part rules
+part valid_state
 
 import server/members
 import server/private_rows { Private }
@@ -25,6 +26,10 @@ pub data Approval { legs: List<Piece>, manager_id: Text, at: Moment }
 
 pub type Status = open | covered(Approval) | canceled
 
+fn Status.legs(self) -> List<Piece> {
+  if self is :covered(approval) { approval.legs } else { [] }
+}
+
 pub data Shift {
   owner_id: Text,
   job: Job,
@@ -36,6 +41,7 @@ pub data Shift {
 }
   where span.end - span.start <= longest_shift
     and offers.all(offer => offer.helper_id != owner_id and span.contains(offer.span))
+    and status.legs().all(leg => span.contains(leg.span))
 
 pub fn Shift.has_started(self, now: Minute) -> Bool { @span.start <= now }
 
@@ -45,11 +51,15 @@ pub fn Shift.approval(self) -> Approval? {
   if @status is :covered(approval) { approval } else { none }
 }
 
-pub fn Shift.approved_legs(self) -> List<Piece> { @approval()?.legs else [] }
+pub fn Shift.approved_legs(self) -> List<Piece> { @status.legs() }
 
 // Who has to work this shift, and when. It stays with its owner until a relay is approved.
 pub fn Shift.duties(self) -> List<Piece> {
   if @status is :open { [Piece { helper_id: @owner_id, span: @span }] } else { @approved_legs() }
+}
+
+pub fn Shift.has_duty_against(self, leg: Piece) -> Bool {
+  @duties().any(duty => duty.clashes_with(leg))
 }
 
 // Everyone who has offered, in the order that they could begin.
@@ -90,12 +100,19 @@ pub State is store.Tables
 // The shifts that end after `minute`, with their ids, in the order that they start. Those that were
 // canceled are left out.
 pub fn State.shifts_ending_after(self, minute: Minute) -> List<(Text, Shift)> {
+  claim every found in result { @shifts.row(found.0) == found.1 }
+
   recent = @shifts.all_by(it => it.start).from(minute - longest_shift).to_list()
   recent.filter(((_, shift)) => shift.span.end > minute and shift.status is not :canceled)
 }
 
 // The shifts that share a minute with `span`, with their ids.
 pub fn State.shifts_during(self, span: Span) -> List<(Text, Shift)> {
+  claim every found in result { @shifts.row(found.0) == found.1 }
+  claim every id: Text {
+    if @shifts.row(id) is some(shift) and shift.span.overlaps(span) { result.has((id, shift)) }
+  }
+
   near = @shifts.all_by(it => it.start).from(span.start - longest_shift).before(span.end)
   near.to_list().filter(((_, shift)) => shift.span.overlaps(span))
 }

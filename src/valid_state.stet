@@ -1,0 +1,36 @@
+// What's always true of the board as a whole. rules.stet proves that every change keeps it so.
+part of state
+
+spec fn State.has_only_valid_relays(self) -> Bool {
+  every id: Text { has_valid_relay(@shifts.row(id)) }
+}
+
+spec fn State.has_no_double_booking(self) -> Bool {
+  every id: Text { @has_no_clash_at(id) }
+}
+
+spec fn State.has_no_clash_at(self, id: Text) -> Bool {
+  every other_id: Text {
+    id == other_id or have_no_clash(legs_of(@shifts.row(id)), legs_of(@shifts.row(other_id)))
+  }
+}
+
+pub proof fn new_state_is_valid() {
+  claim State {}.has_only_valid_relays() and State {}.has_no_double_booking()
+}
+
+proof fn checking_new_legs_is_enough(before: State, after: State) {
+  spec are_new_legs_free = every id: Text {
+    legs_of(before.shifts.row(id)) == legs_of(after.shifts.row(id)) or after.has_no_clash_at(id)
+  }
+
+  claim if before.has_no_double_booking() and are_new_legs_free { after.has_no_double_booking() }
+}
+
+spec fn have_no_clash(legs: [Piece], other_legs: [Piece]) -> Bool {
+  every a in legs {
+    every b in other_legs {
+      a.helper_id != b.helper_id or a.span.end <= b.span.start or b.span.end <= a.span.start
+    }
+  }
+}
