@@ -27,6 +27,7 @@ fieldset[name=code] { display: contents }
 
 /* A form's fields, side by side where there's room. */
 .fields { display: grid; gap: 1rem; grid-template-columns: repeat(auto-fit, minmax(8.5rem, 1fr)); align-items: start }
+@media (width < 32rem) { .fields > :first-child:nth-last-child(3) { grid-column: 1 / -1 } }
 .slim { width: 100%; max-width: 38rem; margin-inline: auto }
 
 .cards { display: grid; gap: 1rem; grid-template-columns: repeat(auto-fit, minmax(min(100%, 24rem), 1fr)); align-items: start }
@@ -34,3 +35,4 @@ fieldset[name=code] { display: contents }
 .hours { font-variant-numeric: tabular-nums; white-space: nowrap }
 .forecast { min-height: 1lh }
 .verdict { padding: .75rem 1rem; border-radius: var(--radius); background: color-mix(in oklab, var(--primary) 10%, var(--card)); font-size: 1rem; font-weight: 600 }
+.cards form { max-width: none }

@@ -1,5 +1,5 @@
 .agenda { display: grid; grid-template-columns: 8rem minmax(0, 1fr); gap: 1.75rem 1rem; align-items: start }
-h2 { margin: 0; padding-top: 1rem; font-size: 1.125rem }
+h2 { margin: 0; padding-top: 1.25rem; font-size: .9375rem }
 h2 span { display: block; font-size: .875rem; font-weight: 400 }
 ul { display: grid; grid-template-columns: minmax(0, 1fr); gap: .75rem; margin: 0; padding: 0 }
 
@@ -16,5 +16,6 @@ h3 a::after { content: ""; position: absolute; inset: 0; z-index: 1 }
 
 @media (width < 48rem) {
   .agenda { grid-template-columns: minmax(0, 1fr); gap: .5rem }
+  h2:first-child { padding-top: 0 }
   h2 span { display: inline }
 }

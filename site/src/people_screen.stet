@@ -27,8 +27,10 @@ view PeopleScreen() at "/people" in Shell {
   </header>
   if not @waiting.is_empty() { <Newcomers waiting={@waiting}/> }
   <Team people={@everyone.filter(person => not is_waiting(person))} is_admin={@is_admin}/>
-  <InvitationForm is_admin={@is_admin}/>
-  <TimeZoneForm saved={@zone}/>
+  <div class="cards">
+    <InvitationForm is_admin={@is_admin}/>
+    <TimeZoneForm saved={@zone}/>
+  </div>
 }
 
 fn is_waiting(person: Person) -> Bool { person.role is :newcomer and not person.is_disabled }

@@ -63,7 +63,7 @@ view TurnDownMenu(shift: ShownShift) {
   }
 
   <menus.Menu class="ghost">
-    view label() { "Turn down an offer" }
+    view label() { "Turn down an offer" <Icon name={icons.chevron_down}/> }
     for lane in shift.lanes key lane.helper.id {
       <menus.MenuItem on.click={turn_down(lane.helper)}>
         "{lane.helper.name}'s offer"

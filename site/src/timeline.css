@@ -15,7 +15,7 @@
 
 .leg, .offer, .busy, .gap { print-color-adjust: exact }
 .leg { background: var(--helper); color: white }
-.offer { background: color-mix(in oklab, var(--helper) 20%, var(--card)); box-shadow: inset 0 0 0 1px color-mix(in oklab, var(--helper) 55%, var(--card)) }
+.offer { background: color-mix(in oklab, var(--helper) 26%, var(--card)); box-shadow: inset 0 0 0 1px color-mix(in oklab, var(--helper) 70%, var(--card)) }
 .busy { background: repeating-linear-gradient(45deg, color-mix(in oklab, var(--foreground) 35%, transparent) 0 1.5px, transparent 1.5px 5px) }
 .gap { border: 1.5px dashed var(--gap-edge); background: var(--gap-fill); color: var(--gap-text) }
 

@@ -31,7 +31,7 @@ view TimesheetScreen(month: YearMonth? = none) at "/timesheet" in Shell {
 view Entries(entries: List<Entry>) {
   live columns = [
     data_table.column("helper", "Helper", filter: true),
-    data_table.column("starts", "When", searchable: false),
+    data_table.column("starts", "When", cell_class: "wrap", searchable: false),
     data_table.column("job", "Job"),
     data_table.column("owner", "Covering for"),
     data_table.column("minutes", "Hours", searchable: false),
