@@ -47,9 +47,13 @@ fn for_owner(shift: Shift) -> Letter {
 }
 
 fn for_helper(shift: Shift, helper_id: Str, place: Zone) -> Letter {
-  legs = relay.hours_of(helper_id, shift.approved_legs()).map(leg => range(leg, place))
+  // Each leg has its own day, since one after midnight isn't on the shift's.
+  legs = relay.hours_of(helper_id, shift.approved_legs()).map(leg => {
+    "{place.format("%A", moment_of(leg.start))} {range(leg, place)}"
+  })
+
   if not legs.is_empty() {
-    return Letter("You're on", "You're working {legs.join(" and ")}.")
+    return Letter("Relay approved", "You're working {legs.join(" and ")}.")
   }
 
   if shift.status is :open and shift.helper_ids().has(helper_id) {

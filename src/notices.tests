@@ -43,8 +43,8 @@ test "each helper is told their own hours, and again if the shift is reopened or
     id = team.ready_shift()
     expect mail_from(() => approve_now(team.mia, id)) == [
       "ann: A manager has approved cover for all of it.",
-      "bo: You're working 09:00–14:00.",
-      "cy: You're working 14:00–17:00.",
+      "bo: You're working Tuesday 09:00–14:00.",
+      "cy: You're working Tuesday 14:00–17:00.",
     ]
     expect mail_from(() => reopen_now(team.mia, id))
       == ["ann: {yours_again}", "bo: {on_hold}", "cy: {on_hold}"]
@@ -71,5 +71,16 @@ test "a new shift is emailed only to the coworkers who have asked for that" with
     expect tabs.map(tab => tab.is_checked("Email me new shifts")) == [true, true, false]
     expect mail_from(() => { _ = post_shift(team.ann, "Till", 9, 17) })
       == ["bo: A coworker needs cover. Any hours help."]
+  })
+}
+
+test "a helper whose leg is after midnight is told the right day" with test_tabs {
+  with_team(team => {
+    id = post_shift(team.ann, "Night desk", 22, 30)
+    offer_hours(team.bo, id, 22, 26)
+    offer_hours(team.cy, id, 23, 30)
+    expect mail_from(() => approve_now(team.mia, id))[1..]
+      == ["bo: You're working Tuesday 22:00–02:00.", "cy: You're working Wednesday 02:00–06:00."]
+    expect team.cy.open_tab("/mine").is_visible("You're on for Wed 2:00 AM – 6:00 AM.")
   })
 }

@@ -145,8 +145,8 @@ test "an overnight shift at odd minutes can be covered exactly" with test_tabs {
     expect not owner.is_visible("Offer these hours")
 
     helper = team.bo.open_tab(owner.address())
-    helper.type("From", "1:00 AM")
-    expect helper.is_visible("You'd work 1:00 AM – 6:05 AM, leaving 3h 10m to cover.")
+    helper.type("From", "Wed 1:00 AM")
+    expect helper.is_visible("You'd work Wed 1:00 AM – 6:05 AM, leaving 3h 10m to cover.")
     helper.click("Whole shift")
     helper.click("Offer these hours")
     expect helper.texts(css(".relay .hours")) == ["9:50 PM – 6:05 AM"]

@@ -1,9 +1,8 @@
 // Shifts as cards, under the days that they start on.
 import locale
 import time { Date }
-import ../../share/spans { moment_of }
 import ../../src/shown { ShownShift }
-import ./parts { StageBadge, my_lane, my_part }
+import ./parts { StageBadge, first_day, my_lane, my_part }
 import ./timeline { RelayStrip }
 import ./times
 
@@ -37,8 +36,6 @@ view ShiftCard(shift: ShownShift) {
     if my_lane(shift) is some(lane) { <p class="mine">{my_part(shift, lane)}</p> }
   </li>
 }
-
-fn first_day(shift: ShownShift) -> Date { times.day_of(moment_of(shift.span.start), shift.zone) }
 
 fn days_of(shifts: [ShownShift]) -> List<Date> {
   var days = List<Date>()

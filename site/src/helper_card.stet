@@ -3,8 +3,7 @@ import ../../share/spans { Span }
 import ../../src/offers
 import ../../src/shown { ShownShift }
 import ./offer_form { OfferForm }
-import ./parts { my_lane, my_part }
-import ./times
+import ./parts { hours_in, my_lane, my_part }
 
 pub view HelperCard(shift: ShownShift) {
   live lane = my_lane(shift)
@@ -34,7 +33,7 @@ pub view HelperCard(shift: ShownShift) {
 }
 
 view OfferRow(shift: ShownShift, span: Span) {
-  live hours = times.range(span, shift.zone)
+  live hours = hours_in(shift, [span])
   live is_promised =
     shift.stage is :covered and shift.legs.any(leg => leg.helper.is_me and span.overlaps(leg.span))
 

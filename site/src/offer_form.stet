@@ -4,6 +4,7 @@ import widgets/range_slider { Range, Slider }
 import ../../share/spans { Minute, Span }
 import ../../src/offers { Forecast }
 import ../../src/shown { ShownShift }
+import ./parts { clock_in, hours_in }
 import ./times
 
 // An offer begins and ends at a stop, and `chosen` has the positions of the two. Unlike a time of
@@ -23,7 +24,7 @@ pub view OfferForm(shift: ShownShift, on.offered) {
     <div class="row">
       for gap in shift.gaps if gap != shift.span key gap.start {
         <button type="button" class="small" on.click={@chosen = stops_around(@stops, gap)}>
-          "Fill {times.range(gap, shift.zone)}"
+          "Fill {hours_in(shift, [gap])}"
         </button>
       }
       <button type="button" class="small" on.click={@chosen = stops_around(@stops, shift.span)}>
@@ -41,14 +42,14 @@ pub view OfferForm(shift: ShownShift, on.offered) {
       <StopField
         label="From"
         stops={@stops}
-        zone={shift.zone}
+        shift={shift}
         position={@chosen.low}
         on.pick={@chosen = Range { low: value, high: max(value, @chosen.high) }}
       />
       <StopField
         label="Until"
         stops={@stops}
-        zone={shift.zone}
+        shift={shift}
         position={@chosen.high}
         on.pick={@chosen = Range { low: min(value, @chosen.low), high: value }}
       />
@@ -58,11 +59,11 @@ pub view OfferForm(shift: ShownShift, on.offered) {
   </form>
 }
 
-view StopField(label: Str, stops: List<Minute>, zone: Str, position: Int, on.pick: Int) {
+view StopField(label: Str, stops: List<Minute>, shift: ShownShift, position: Int, on.pick: Int) {
   <label>
     {label}
     <select value={position} on.change={on.pick(value)}>
-      for i, stop in stops key i { <option value={i}>{times.clock(stop, zone)}</option> }
+      for i, stop in stops key i { <option value={i}>{clock_in(shift, stop)}</option> }
     </select>
   </label>
 }
@@ -72,18 +73,18 @@ view ForecastLine(shift: ShownShift, span: Span) {
   live shown = calls.keep_previous(@latest)
 
   <p class="forecast muted" role="status">
-    if @shown.value is some(forecast) { {in_words(forecast, shift.zone)} }
+    if @shown.value is some(forecast) { {in_words(forecast, shift)} }
   </p>
 }
 
-fn in_words(forecast: Forecast, zone: Str) -> Text {
+fn in_words(forecast: Forecast, shift: ShownShift) -> Text {
   match forecast {
     :refused(reason) => reason
     :busy => "You're on another shift for all of that time."
     :spare => "The relay doesn't need those hours, so you'd be a backup."
-    :completes(legs) => "You'd work {times.ranges(legs, zone)}, and there'd be no gaps."
+    :completes(legs) => "You'd work {hours_in(shift, legs)}, and there'd be no gaps."
     :helps(legs, gaps) =>
-      "You'd work {times.ranges(legs, zone)}, leaving {times.total(gaps)} to cover."
+      "You'd work {hours_in(shift, legs)}, leaving {times.total(gaps)} to cover."
   }
 }
 

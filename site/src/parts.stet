@@ -1,9 +1,26 @@
 // Small things that several screens show about a shift.
+import locale
+import time { Date }
+import ../../share/spans { Minute, Span, moment_of }
 import ../../src/shown { Coworker, Lane, ShownShift }
 import ./times
 
 pub fn name_or_you(person: Coworker) -> Text {
   if person.is_me { "You" } else { person.name }
+}
+
+// A time after midnight gets its weekday, or a helper might come a day early.
+pub fn clock_in(shift: ShownShift, minute: Minute) -> Text {
+  (day, clock) = (times.day_of(moment_of(minute), shift.zone), times.clock(minute, shift.zone))
+  if day == first_day(shift) { clock } else { "{locale.date(day, :short_weekday)} {clock}" }
+}
+
+pub fn hours_in(shift: ShownShift, pieces: [Span]) -> Text {
+  locale.list(pieces.map(it => "{clock_in(shift, it.start)} – {times.clock(it.end, shift.zone)}"))
+}
+
+pub fn first_day(shift: ShownShift) -> Date {
+  times.day_of(moment_of(shift.span.start), shift.zone)
 }
 
 pub fn my_lane(shift: ShownShift) -> Lane? { shift.lanes.first_where(lane => lane.helper.is_me) }
@@ -27,7 +44,7 @@ pub view StageBadge(shift: ShownShift) {
 
 // Tells a helper which hours they would actually work.
 pub fn my_part(shift: ShownShift, lane: Lane) -> Text {
-  hours = times.ranges(lane.legs, shift.zone)
+  hours = hours_in(shift, lane.legs)
   is_open = shift.stage is :needs_cover | :ready
   if not lane.legs.is_empty() {
     return if is_open {

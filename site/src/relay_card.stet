@@ -6,7 +6,7 @@ import widgets/menus
 import ../../share/spans { Span }
 import ../../src/approvals
 import ../../src/shown { Coworker, ShownShift }
-import ./parts { color_of, name_or_you }
+import ./parts { color_of, hours_in, name_or_you }
 import ./times
 
 // A leg, or a gap if it has no helper.
@@ -81,7 +81,7 @@ view StepRow(shift: ShownShift, step: Step) {
       <i class="dot nobody"></i>
       <div><strong class="warning">"Nobody yet"</strong></div>
     }
-    <span class="hours">{times.range(step.span, shift.zone)}</span>
+    <span class="hours">{hours_in(shift, [step.span])}</span>
     <span class="muted number length">{times.length(step.span.length())}</span>
   </li>
 }

@@ -1,7 +1,7 @@
 // Draws a shift from left to right: its relay, its gaps, and a lane for each helper's offers.
 import ../../share/spans { Minute, Span }
 import ../../src/shown { Lane, ShownShift }
-import ./parts { color_of, name_or_you }
+import ./parts { color_of, hours_in, name_or_you }
 import ./times
 
 pub view Timeline(shift: ShownShift) {
@@ -65,7 +65,7 @@ view LaneTrack(shift: ShownShift, lane: Lane, ticks: List<Minute>) {
 }
 
 view Bar(shift: ShownShift, span: Span, meaning: Str, children: view(), ...div) {
-  live label = "{meaning} {times.range(span, shift.zone)}"
+  live label = "{meaning} {hours_in(shift, [span])}"
   live left = percent_at(shift.span, span.start)
 
   <div

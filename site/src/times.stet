@@ -11,10 +11,6 @@ pub fn range(span: Span, zone: Str) -> Text {
   "{clock(span.start, zone)} – {clock(span.end, zone)}"
 }
 
-pub fn ranges(parts: [Span], zone: Str) -> Text {
-  locale.list(parts.map(part => range(part, zone)))
-}
-
 pub fn day_of(at: Moment, zone: Str) -> Date { locale.local_date(at, zone) else time.date(at) }
 
 // As in "Tuesday, Mar 2".
