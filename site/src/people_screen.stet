@@ -3,6 +3,7 @@
 import avatar { Avatar }
 import icons { Icon }
 import extra/data_table
+import widgets/dialog
 import widgets/menus
 import widgets/toasts
 import ../../src/account
@@ -93,6 +94,20 @@ view RoleCell(person: Person) {
 }
 
 view PersonMenu(person: Person, is_admin: Bool) {
+  action disable() {
+    skip if running
+
+    detail = "Their offers are removed, and any shift that they were going to cover is reopened."
+    if await dialog.confirm(
+      "Disable {person.name}?",
+      detail: detail,
+      accept: "Disable account",
+      is_destructive: true,
+    ) {
+      await Server.people.set_disabled(person.id, true)
+    }
+  }
+
   <menus.Menu aria-label="Change {person.email}" class="ghost icon small">
     view label() { <Icon name={icons.ellipsis}/> }
     for role in roles_to_give(is_admin).filter(it => is_admin and it != person.role) key role {
@@ -100,9 +115,13 @@ view PersonMenu(person: Person, is_admin: Bool) {
         "Make {role.name}"
       </menus.MenuItem>
     }
-    <menus.MenuItem on.click={await Server.people.set_disabled(person.id, not person.is_disabled)}>
-      if person.is_disabled { "Enable" } else { "Disable" }
-    </menus.MenuItem>
+    if person.is_disabled {
+      <menus.MenuItem on.click={await Server.people.set_disabled(person.id, false)}>
+        "Enable"
+      </menus.MenuItem>
+    } else {
+      <menus.MenuItem on.click={disable()}>"Disable"</menus.MenuItem>
+    }
     if person.is_invited {
       <menus.MenuItem on.click={await Server.people.withdraw(person.id)}>
         "Withdraw invitation"
