@@ -1,9 +1,10 @@
 import test_tabs
-import server/scenarios { checkpoint, last_as_reply, wait }
+import server/scenarios { checkpoint, kill, last_as_reply, set_peer, start, wait }
 import ./approvals { approve_now, reopen_now }
 import ./people { id_of }
 import ./shifts
 import ./team { offer_hours, post_shift, with_team }
+import ./workplace { choose_zone }
 
 with scenarios
 
@@ -82,5 +83,35 @@ test "a helper whose leg is after midnight is told the right day" with test_tabs
     expect mail_from(() => approve_now(team.mia, id))[1..]
       == ["bo: You're working Tuesday 22:00–02:00.", "cy: You're working Wednesday 02:00–06:00."]
     expect team.cy.open_tab("/mine").is_visible("You're on for Wed 2:00 AM – 6:00 AM.")
+  })
+}
+
+test "an email's hours are on the workplace's clock" {
+  with_team(team => {
+    choose_zone(team.mia, "Asia/Tokyo")
+    id = post_shift(team.ann, "Till", 18, 22)
+    offer_hours(team.bo, id, 9, 13)
+    expect mail_from(() => approve_now(team.mia, id))[1]
+      == "bo: You're working Tuesday 18:00–22:00."
+  })
+}
+
+test "an email that's held up lasts through a restart, and says how things stand by then" {
+  with_team(team => {
+    set_peer("smtp", :down)
+    id = team.ready_shift()
+    approve_now(team.mia, id)
+    reopen_now(team.mia, id)
+    team.mia.send(Server.approvals.turn_down(id, id_of(team.mia, "cy")))
+    wait(1s)
+    kill()
+
+    since = checkpoint()
+    set_peer("smtp", :ok)
+    start([])
+    wait(15m)
+    expect since.outgoing_calls("MAIL bo@example.com").map(it => it.body.starts_with(on_hold))
+      == [true, true]
+    expect since.outgoing_calls("MAIL mia@example.com").is_empty()
   })
 }

@@ -3,6 +3,7 @@ import test_tabs { BrowserTab, css }
 import server/scenarios { becomes_true, wait }
 import ./approvals { approve_now }
 import ./team { offer_hours, post_shift, with_team }
+import ./workplace { choose_zone }
 
 with scenarios, test_tabs
 
@@ -52,6 +53,7 @@ test "the owner's screen follows the shift from no offers to approval" {
 
     approve_now(team.mia, id)
     expect becomes_true(5s, () => tab.is_visible("Mia approved this cover for you."))
+    expect tab.count(css(".bar.busy")) == 0
   })
 }
 
@@ -62,5 +64,14 @@ test "a shift that started without an approval shows no relay" {
     tab = team.bo.open_tab("/shifts/{id}")
     expect tab.is_visible("No relay was approved in time, so this shift stayed with Ann.")
     expect tab.count(css(".bar.leg")) == 0 and not tab.is_visible("Proposed relay")
+  })
+}
+
+test "the day and the hour marks are the workplace's, even half an hour off UTC's" {
+  with_team(team => {
+    choose_zone(team.mia, "Asia/Kolkata")
+    tab = team.bo.open_tab("/shifts/{post_shift(team.ann, "Bakery", 3, 6)}")
+    expect tab.is_visible("Tuesday, Mar 2 · 3:00 AM – 6:00 AM")
+    expect tab.texts(css(".axis span")) == ["3:00 AM", "4:00 AM", "5:00 AM"]
   })
 }
