@@ -3,6 +3,7 @@
 ## Open questions
 - **May a manager approve a relay for their own shift, or one that they work in?** They may, so that a workplace with one manager isn't stuck. The shift says who approved it.
 - **Is someone busy during a shift that they've posted?** Yes, while it's open, since it's still theirs. Once it's covered or taken off the board, those hours are free to offer.
+- **What if a shift is reopened after its owner has taken other cover at that time?** It reopens, since its relay may have fallen through, and the owner has both until it's covered again. Someone may likewise post a shift that overlaps cover that they've taken.
 - **Can a relay be approved after the shift has started?** No, since its first helper may never have come. Post the hours that are left as a new shift.
 - **What about ordinary shifts?** The app has no rota. It knows only the shifts that are posted, so it can't tell that an offer clashes with one that never was.
 
@@ -14,6 +15,7 @@
 - A manager can also turn down an offer, approve a relay, reopen a covered shift, take any shift off the board, let people in and set the workplace's time zone.
 - An admin can also make managers.
 - Only its owner and the managers see why someone can't make a shift.
+- A worker's timesheet has their own hours, and a manager's has everyone's.
 - Only managers see email addresses.
 
 ### Shifts and offers
@@ -23,9 +25,27 @@
 - Nothing about a shift changes once it has started.
 
 ### Relays
-- The proposed relay has the fewest handovers that the offers allow.
+- The proposed relay has the fewest handovers that the offers allow, leaving out the hours when a helper is on another shift.
 - A shift stays with its owner until a manager approves a relay.
 - An approved relay covers every minute of the shift exactly once.
 - Nobody is given a minute that they didn't offer, or have withdrawn.
 - Nobody covers two shifts at the same time.
 - A manager only ever approves the relay that they were shown.
+
+## Other rules
+- Hours are typed and shown in the workplace's time zone. Nobody can post until it's set, and it can't change while a shift is on the board.
+- A shift lasts up to 24 hours, and starts within a year. If its end isn't later on the clock than its start, it ends on the next day.
+- A time that the clocks skip is refused. One that they repeat means the first.
+- Nobody posts two shifts that overlap, unless the first was taken off the board or started without cover.
+- A shift can't be edited. Take it off the board and post it again. A covered one has to be reopened first.
+- The page offers hours by the quarter, and from a shift's exact start or to its exact end.
+- One person's offers are joined if they touch, and then count as a new offer. Each may have up to six separate ones on a shift.
+- When two offers reach equally far, the older one is chosen.
+- A helper may be in the proposals for two shifts at the same time. Approving one takes those hours out of the other.
+- Hours that are withdrawn and then offered again count as offered.
+- A helper can't withdraw hours that have been approved. A manager reopens the shift, and its offers still stand.
+- Turning down an offer removes all of that helper's offers on the shift. They may offer again.
+- Disabling someone removes their offers from the shifts that haven't started, and reopens those that needed them. The shifts that they posted stay.
+- Managers are emailed when an offer completes a relay. The owner and everyone who offered are emailed when a shift is approved, reopened or taken off, and a helper when they're turned down. New shifts are emailed to those who ask for them.
+- An email says how the shift stands when it's sent. Nobody is emailed about their own doing.
+- The timesheet counts a leg in the month that it starts in. Its filter goes by name, so it puts two people with the same name together.
