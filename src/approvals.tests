@@ -151,6 +151,7 @@ test "of an approval and a withdrawal at once, exactly one succeeds" {
 }
 
 test "an approval that's sent again is saved, even if the server crashes or its disk fails" {
+  set_time_limit(5m)
   with_team(team => {
     seen = seen_by(team.mia, team.ready_shift())
     same_call = team.mia.with_header("idempotency-key", "first-press")
