@@ -72,6 +72,18 @@ pub fn is_offered(leg: Piece, offers: [Piece]) -> Bool {
   offers.any(offer => offer.helper_id == leg.helper_id and offer.span.contains(leg.span))
 }
 
+// Whether there's at least a minute between any two offers from one helper. This judges the code
+// that calls `joins`, so it doesn't call that.
+pub fn are_apart(offers: [Piece]) -> Bool {
+  every i in 0..offers.size {
+    every j in 0..i {
+      offers[i].helper_id != offers[j].helper_id
+        or offers[i].span.end < offers[j].span.start
+        or offers[j].span.end < offers[i].span.start
+    }
+  }
+}
+
 pub fn runs_through(shift: Span, legs: [Piece]) -> Bool {
   claim result
     == (handover(shift, legs, legs.size) == shift.end

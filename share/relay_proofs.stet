@@ -41,6 +41,13 @@ pub proof fn proposes_fewest_handovers(shift: Span, offers: [Piece], rival: [Pie
   }
 }
 
+// Whether one of the helper's pieces includes this minute.
+pub spec fn has_minute(pieces: [Piece], helper_id: Str, minute: Minute) -> Bool {
+  any piece in pieces {
+    piece.helper_id == helper_id and piece.span.start <= minute < piece.span.end
+  }
+}
+
 // When the first `count` legs are over.
 spec fn handover(shift: Span, legs: [Piece], count: Int) -> Minute {
   if 0 < count <= legs.size { legs[count - 1].span.end } else { shift.start }

@@ -99,6 +99,7 @@ pub fn drop_helper(edit db: State, edit tx: Tx, helper_id: Str) {
 // A shift whose approved relay needs that helper is reopened.
 fn without_helper(shift: Shift, helper_id: Str) -> Shift {
   claim result.status is :open or result.status == shift.status
+  claim if relay.are_apart(shift.offers) { relay.are_apart(result.offers) }
   claim every leg in result.approved_legs() {
     if relay.is_offered(leg, shift.offers) { relay.is_offered(leg, result.offers) }
   }

@@ -1,8 +1,8 @@
 // Offering some of a shift's hours, and withdrawing them.
 import calls
 import server/backend { Now, Tx, User }
-import ../share/relay { Piece }
-import ../share/spans { Span, minute_of }
+import ../share/relay { Piece, are_apart, has_minute }
+import ../share/spans { Minute, Span, minute_of }
 import ./access
 import ./cover
 import ./notices
@@ -12,6 +12,17 @@ import ./state { Shift, State }
 const max_offers_each = 6
 
 export mutation add(user: User, edit db: State, edit tx: Tx, id: Text, span: Span) {
+  // The caller gains just the minutes that they named, and nobody gains or loses any other.
+  claim every helper_id: Text, minute: Minute {
+    is_named = helper_id == user.id and span.start <= minute < span.end
+    if succeeds {
+      has_minute(db.offers_for(id), helper_id, minute)
+        == (has_minute((old db).offers_for(id), helper_id, minute) or is_named)
+    }
+  }
+
+  claim db.shifts.differs_only_at((old db).shifts, id)
+
   shift = access.shift_to(:offer, db, user, id, minute_of(tx.now))
   offered = Shift { ..shift, offers: with_offer(shift, Piece { helper_id: user.id, span }) }
   if cover.is_complete(db, offered) and not cover.is_complete(db, shift) {
@@ -23,6 +34,17 @@ export mutation add(user: User, edit db: State, edit tx: Tx, id: Text, span: Spa
 }
 
 export mutation withdraw(user: User, edit db: State, edit tx: Tx, id: Text, span: Span) {
+  // No other offer of the caller's still has one of those minutes, and nothing else is lost.
+  claim every helper_id: Text, minute: Minute {
+    is_named = helper_id == user.id and span.start <= minute < span.end
+    if succeeds and are_apart((old db).offers_for(id)) {
+      has_minute(db.offers_for(id), helper_id, minute)
+        == (has_minute((old db).offers_for(id), helper_id, minute) and not is_named)
+    }
+  }
+
+  claim db.shifts.differs_only_at((old db).shifts, id)
+
   shift = access.shift_to(:withdraw, db, user, id, minute_of(tx.now))
   offer = Piece { helper_id: user.id, span }
   if not shift.offers.has(offer) {
@@ -75,6 +97,21 @@ fn with_offer(shift: Shift, new: Piece) -> List<Piece> {
     }
   }
 
+  claim every minute: Minute {
+    if succeeds {
+      has_minute(result, new.helper_id, minute)
+        == (has_minute(shift.offers, new.helper_id, minute)
+          or new.span.start <= minute < new.span.end)
+    }
+  }
+
+  claim if succeeds and are_apart(shift.offers) { are_apart(result) }
+  claim if succeeds { result.count(offer => offer.helper_id == new.helper_id) <= 6 }
+  claim succeeds
+    == (shift.span.contains(new.span)
+      and not relay.is_offered(new, shift.offers)
+      and shift.offers.count(it => it.helper_id == new.helper_id and not it.joins(new)) < 6)
+
   if not shift.span.contains(new.span) {
     fail calls.invalid("Those hours aren't all in the shift.")
   }
@@ -84,7 +121,14 @@ fn with_offer(shift: Shift, new: Piece) -> List<Piece> {
   }
 
   var kept = shift.offers.filter(offer => not offer.joins(new)), joined = new.span
-  for offer in shift.offers {
+  for done, offer in shift.offers {
+    invariant joined.contains(new.span)
+    invariant every it in shift.offers[..done] { not it.joins(new) or joined.contains(it.span) }
+    invariant joined.start == new.span.start
+      or any it in shift.offers { it.joins(new) and it.span.start == joined.start }
+    invariant joined.end == new.span.end
+      or any it in shift.offers { it.joins(new) and it.span.end == joined.end }
+
     if offer.joins(new) { joined = joined.stretched_over(offer.span) }
   }
 

@@ -87,6 +87,7 @@ pub State is saved_state.Stored {
       proof checking_new_legs_is_enough(before, after)
       proved require if before.has_only_valid_relays() { after.has_only_valid_relays() }
       proved require if before.has_no_double_booking() { after.has_no_double_booking() }
+      proved require if before.has_only_joined_offers() { after.has_only_joined_offers() }
     }
   }
 
@@ -106,6 +107,13 @@ pub State is saved_state.Stored {
 
     kept_apart = checks.keeps_rule("nobody covers two shifts at the same time", are_apart)
     proved require kept_apart
+
+    are_joined = after.shifts.all_changes(before.shifts, (_, was, now) => {
+      relay.are_apart(offers_of(now)) or not relay.are_apart(offers_of(was))
+    })
+
+    kept_joined = checks.keeps_rule("one helper's offers never touch", are_joined)
+    proved require kept_joined
   }
 }
 

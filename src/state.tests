@@ -76,6 +76,15 @@ test "an offer is its helper's, though a manager may remove it" {
   expect broken_by_edit("ann", shift => shift.offers.clear()) == rule
 }
 
+test "one helper's offers never touch" {
+  first = piece("bo", 100, 150)
+  expect broken_by_edit("bo", shift => { shift.offers = [first, piece("bo", 151, 200)] }) is none
+
+  second = each(first, piece("bo", 120, 130), piece("bo", 150, 200))
+  expect broken_by_edit("bo", shift => { shift.offers = [first, second] })
+    == "one helper's offers never touch"
+}
+
 fn covered_by(legs: List<Piece>) -> Status {
   :covered(Approval { legs, manager_id: "mia", at: Moment.epoch() })
 }

@@ -1,8 +1,14 @@
 // What's always true of the board as a whole. rules.stet proves that every change keeps it so.
 part of state
 
+pub spec fn State.offers_for(self, id: Text) -> [Piece] { offers_of(@shifts.row(id)) }
+
 spec fn State.has_only_valid_relays(self) -> Bool {
   every id: Text { has_valid_relay(@shifts.row(id)) }
+}
+
+spec fn State.has_only_joined_offers(self) -> Bool {
+  every id: Text { relay.are_apart(@offers_for(id)) }
 }
 
 spec fn State.has_no_double_booking(self) -> Bool {
@@ -17,6 +23,7 @@ spec fn State.has_no_clash_at(self, id: Text) -> Bool {
 
 pub proof fn new_state_is_valid() {
   claim State {}.has_only_valid_relays() and State {}.has_no_double_booking()
+  claim State {}.has_only_joined_offers()
 }
 
 proof fn checking_new_legs_is_enough(before: State, after: State) {
