@@ -29,6 +29,10 @@ pub fn propose(shift: Span, offers: [Piece]) -> List<Piece> {
     end == shift.end or not offer.span.has(end)
   }
 
+  claim every minute: Minute {
+    if shift.has(minute) and is_anyones(offers, minute) { is_anyones(result, minute) }
+  }
+
   var legs = List<Piece>(), reached: Minute = shift.start
   while reached < shift.end {
     invariant shift.start <= handover(shift, legs, legs.size) <= reached
@@ -40,6 +44,10 @@ pub fn propose(shift: Span, offers: [Piece]) -> List<Piece> {
     invariant every offer in offers {
       end = handover(shift, legs, legs.size)
       end == reached or not offer.span.has(end)
+    }
+
+    invariant every minute: Minute {
+      if shift.start <= minute < reached and is_anyones(offers, minute) { is_anyones(legs, minute) }
     }
 
     if furthest_reaching(offers, reached) is some(offer) {

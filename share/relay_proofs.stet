@@ -41,6 +41,22 @@ pub proof fn proposes_fewest_handovers(shift: Span, offers: [Piece], rival: [Pie
   }
 }
 
+// Since a helper's offers never touch, a stretch of minutes that they've offered is in just one.
+pub proof fn lies_in_one_offer(leg: Piece, offers: [Piece]) {
+  require are_apart(offers)
+  require every minute: Minute {
+    if leg.span.has(minute) { has_minute(offers, leg.helper_id, minute) }
+  }
+
+  claim is_offered(leg, offers)
+
+  prove has_minute(offers, leg.helper_id, leg.span.start)
+}
+
+pub spec fn is_anyones(pieces: [Piece], minute: Minute) -> Bool {
+  any piece in pieces { piece.span.start <= minute < piece.span.end }
+}
+
 // Whether one of the helper's pieces includes this minute.
 pub spec fn has_minute(pieces: [Piece], helper_id: Str, minute: Minute) -> Bool {
   any piece in pieces {

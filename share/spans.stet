@@ -34,10 +34,20 @@ pub fn Span.without(self, others: [Span]) -> List<Span> {
     is_in(result, minute) == (@has(minute) and not is_in(others, minute))
   }
 
+  // It isn't cut anywhere else.
+  claim every inner: Span {
+    is_within_one(result, inner) == (@contains(inner) and not others.any(it => it.overlaps(inner)))
+  }
+
   var parts: List<Span> = [self]
   for done, other in others {
     invariant every minute: Minute {
       is_in(parts, minute) == (@has(minute) and not is_in(others[..done], minute))
+    }
+
+    invariant every inner: Span {
+      is_within_one(parts, inner)
+        == (@contains(inner) and not others[..done].any(it => it.overlaps(inner)))
     }
 
     parts = cut_out(parts, other)
@@ -51,10 +61,19 @@ fn cut_out(spans: [Span], hole: Span) -> List<Span> {
     is_in(result, minute) == (is_in(spans, minute) and not hole.has(minute))
   }
 
+  claim every inner: Span {
+    is_within_one(result, inner) == (is_within_one(spans, inner) and not hole.overlaps(inner))
+  }
+
   var parts = List<Span>()
   for done, Span { start, end } in spans {
     invariant every minute: Minute {
       is_in(parts, minute) == (is_in(spans[..done], minute) and not hole.has(minute))
+    }
+
+    invariant every inner: Span {
+      is_within_one(parts, inner)
+        == (is_within_one(spans[..done], inner) and not hole.overlaps(inner))
     }
 
     if start < hole.start { parts.push(Span { start, end: min(end, hole.start) }) }
@@ -66,6 +85,10 @@ fn cut_out(spans: [Span], hole: Span) -> List<Span> {
 
 spec fn is_in(spans: [Span], minute: Minute) -> Bool {
   any span in spans { span.start <= minute < span.end }
+}
+
+spec fn is_within_one(spans: [Span], inner: Span) -> Bool {
+  any span in spans { span.contains(inner) }
 }
 
 pub fn minute_of(at: Moment) -> Minute { (at.ms() / 60_000).clamp(0, 4_223_000_000) }

@@ -3,6 +3,18 @@ part of state
 
 pub spec fn State.offers_for(self, id: Text) -> [Piece] { offers_of(@shifts.row(id)) }
 
+// Whether someone has to work at this minute, on an open shift of their own or in an approved
+// relay.
+pub spec fn State.is_busy(self, person_id: Str, minute: Minute) -> Bool {
+  any id: Text {
+    @shifts.row(id) is some(shift) and match shift.status {
+      :open => shift.owner_id == person_id and shift.span.start <= minute < shift.span.end
+      :covered(approval) => relay.has_minute(approval.legs, person_id, minute)
+      :canceled => false
+    }
+  }
+}
+
 spec fn State.has_only_valid_relays(self) -> Bool {
   every id: Text { has_valid_relay(@shifts.row(id)) }
 }
