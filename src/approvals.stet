@@ -7,19 +7,40 @@ import ./access
 import ./account
 import ./cover
 import ./notices
+import ./roles { Role }
 import ./shown { SeenRelay }
 import ./state { Approval, Shift, State }
 
 export mutation approve(user: User, edit db: State, edit tx: Tx, seen: Seen<SeenRelay>) {
-  SeenRelay { id, legs, .. } = seen.value
-  shift = access.shift_to(:approve, db, user, id, minute_of(tx.now))
-  if not relay.runs_through(shift.span, legs) {
-    fail calls.invalid("That relay doesn't cover every minute of the shift exactly once.")
+  // What's saved is the relay that the manager saw, which is still the proposal. Each of its
+  // helpers is still offering those minutes, and has nowhere else to be.
+  claim if succeeds {
+    (old db).shifts.row(seen.value.id) is some(was)
+      and was.status is :open
+      and seen.value.legs == cover.legs_of(old db, was)
+      and cover.is_possible(old db, was, seen.value.legs)
+      and db.shifts.row(seen.value.id)?.approved_legs() == seen.value.legs
   }
 
-  // These come before the comparison, so that the manager is told just what has gone wrong.
-  check_still_offered(db, shift, legs)
-  check_still_free(db, legs)
+  // A manager who has seen the latest proposal can approve it in time, if it's complete.
+  claim if (old db).shifts.row(seen.value.id) is some(was) {
+    latest = SeenRelay { id: seen.value.id, legs: cover.legs_of(old db, was), approved_at: none }
+    is_ready = was.status is :open
+      and minute_of(tx.now) < was.span.start
+      and relay.are_apart(was.offers)
+      and relay.runs_through(was.span, latest.legs)
+    if is_ready and user.role >= Role.manager.rank() and identical(seen, Seen.of(latest)) {
+      succeeds
+    }
+  }
+
+  claim db.shifts.differs_only_at((old db).shifts, seen.value.id)
+
+  SeenRelay { id, legs, .. } = seen.value
+  shift = access.shift_to(:approve, db, user, id, minute_of(tx.now))
+
+  // This comes before the comparison, so that the manager is told just what has gone wrong.
+  check_relay(db, shift, legs)
   seen.check_unchanged(
     SeenRelay(id, shift, cover.legs_of(db, shift)),
     "The proposed relay has changed. Look it over, and approve it again.",
@@ -30,6 +51,27 @@ export mutation approve(user: User, edit db: State, edit tx: Tx, seen: Seen<Seen
   notices.tell_of_decision(edit tx, id, shift)
 }
 
+fn check_relay(db: State, shift: Shift, legs: [Piece]) {
+  claim if relay.are_apart(shift.offers) { succeeds == cover.is_possible(db, shift, legs) }
+
+  if not relay.runs_through(shift.span, legs) {
+    fail calls.invalid("That relay doesn't cover every minute of the shift exactly once.")
+  }
+
+  prove every leg in legs {
+    if relay.are_apart(shift.offers) and cover.is_possible(db, shift, legs) {
+      relay.is_offered(leg, shift.offers)
+    }
+  } by {
+    if relay.are_apart(shift.offers) and cover.is_possible(db, shift, legs) {
+      relay.lies_in_one_offer(leg, shift.offers)
+    }
+  }
+
+  check_still_offered(db, shift, legs)
+  check_still_free(db, legs)
+}
+
 fn check_still_offered(db: State, shift: Shift, legs: [Piece]) {
   leg = legs.first_where(it => not relay.is_offered(it, shift.offers)) else return
   name = account.name_of(db, leg.helper_id)
@@ -37,9 +79,7 @@ fn check_still_offered(db: State, shift: Shift, legs: [Piece]) {
 }
 
 fn check_still_free(db: State, legs: [Piece]) {
-  claim if succeeds {
-    every leg in legs { is_free(db, leg) }
-  }
+  claim succeeds == every leg in legs { is_free(db, leg) }
 
   for done, leg in legs {
     invariant every i in 0..done { is_free(db, legs[i]) }
@@ -53,10 +93,13 @@ fn check_still_free(db: State, legs: [Piece]) {
   }
 }
 
+// Whether the leg is clear of its helper's approved legs, and of their own open shifts.
 spec fn is_free(db: State, leg: Piece) -> Bool {
   every id: Text {
     if db.shifts.row(id) is some(other) {
-      not other.approved_legs().any(it => it.clashes_with(leg))
+      is_still_theirs = other.status is :open and other.owner_id == leg.helper_id
+      not (is_still_theirs and other.span.overlaps(leg.span))
+        and not other.approved_legs().any(it => it.clashes_with(leg))
     }
   }
 }

@@ -5,6 +5,7 @@ import ./account { signed_in }
 import ./board
 import ./offers
 import ./people { id_of }
+import ./shifts
 import ./shown { Stage }
 import ./team { hours, offer_hours, post_shift, relay_of, with_team }
 
@@ -77,6 +78,26 @@ test "approval fails if a helper is now covering another shift at that time" {
     // The new proposal has Bo hand over in time to go straight there.
     approve_now(team.mia, seen.id)
     expect relay_of(team.ann, seen.id) == [("Bo", hours(9, 13)), ("Cy", hours(13, 17))]
+  })
+}
+
+test "approval fails if a helper has since posted a shift of their own, while that's open" {
+  with_team(team => {
+    seen = seen_by(team.mia, team.ready_shift())
+    bar = post_shift(team.cy, "Bar", 16, 20)
+    expect approve_seen(team.mia, seen) fails e
+      and e.message == "Cy is already on Bar at that time, so the relay wasn't approved."
+    expect team.ann.send(Server.board.one(seen.id)).gaps == [hours(16, 17)]
+
+    if each(true, false) {
+      team.cy.send(Server.shifts.cancel(bar))
+    } else {
+      offer_hours(team.bo, bar, 16, 20)
+      approve_now(team.mia, bar)
+    }
+
+    approve_seen(team.mia, seen)
+    expect stage_now(team.ann, seen.id) is :covered
   })
 }
 

@@ -74,6 +74,15 @@ pub State is saved_state.Stored {
     )
     proved require kept_cover
 
+    // This isn't an invariant, since a helper may post a shift later, or have one reopened.
+    kept_own_shifts = tx.keeps_rule(
+      "nobody is given cover during an open shift of their own",
+      shifts.all_changes(before.shifts, (_, was, now) => {
+        legs_of(was) == legs_of(now) or not legs_of(now).any(leg => after.is_on_own_shift(leg))
+      }),
+    )
+    proved require kept_own_shifts
+
     kept_status = tx.keeps_rule(
       "only its owner or a manager takes a shift down",
       shifts.all_changes(before.shifts, (_, was, now) => {
@@ -138,6 +147,18 @@ fn State.is_booked_elsewhere(self, id: Str, leg: Piece) -> Bool {
   @shifts_during(leg.span).any(((other_id, other)) => {
     other_id != id and other.approved_legs().any(it => it.clashes_with(leg))
   })
+}
+
+fn State.is_on_own_shift(self, leg: Piece) -> Bool {
+  claim result == any id: Text {
+    @shifts.row(id) is some(shift) and keeps_owner_from(shift, leg)
+  }
+
+  @shifts_during(leg.span).any(((_, shift)) => keeps_owner_from(shift, leg))
+}
+
+fn keeps_owner_from(shift: Shift, leg: Piece) -> Bool {
+  shift.status is :open and shift.owner_id == leg.helper_id and shift.span.overlaps(leg.span)
 }
 
 fn legs_of(shift: Shift?) -> List<Piece> { shift?.approved_legs() else [] }

@@ -125,6 +125,23 @@ test "nobody covers two shifts at the same time" {
     == (if start == 199 { "nobody covers two shifts at the same time" } else { "" })
 }
 
+test "nobody is given cover during an open shift of their own" {
+  (start, status) = (each(199, 200), each(Status.open, Status.canceled))
+  var before = State {}
+  before.shifts.put("open", offered([piece("bo", 100, 200)]))
+  before.shifts.put("bo's", Shift { ..shift_of("bo"), span: Span { start, end: 300 }, status })
+
+  broken = broken_from(before, "mia", :manager, db => {
+    _ = db.shifts.update("open", shift => { shift.status = covered_by([piece("bo", 100, 200)]) })
+  })
+
+  if start == 199 and status is :open {
+    expect broken == "nobody is given cover during an open shift of their own"
+  } else {
+    expect broken is none
+  }
+}
+
 test "only its owner or a manager takes a shift down" {
   expect broken_by_edit("ann", shift => { shift.status = :canceled }) is none
   expect broken_by_edit("mia", :manager, shift => { shift.status = :canceled }) is none
