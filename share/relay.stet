@@ -110,10 +110,18 @@ pub fn runs_through(shift: Span, legs: [Piece]) -> Bool {
 }
 
 // The stretches of the shift that no leg covers.
-pub fn gaps(shift: Span, legs: [Piece]) -> List<Span> { shift.without(legs.map(leg => leg.span)) }
+pub fn gaps(shift: Span, legs: [Piece]) -> List<Span> {
+  claim every minute: Minute {
+    result.any(gap => gap.has(minute)) == (shift.has(minute) and not is_anyones(legs, minute))
+  }
+
+  shift.without(legs.map(leg => leg.span))
+}
 
 // The spans of one helper's pieces, earliest first.
 pub fn hours_of(helper_id: Str, pieces: [Piece]) -> List<Span> {
+  claim every span: Span { result.has(span) == pieces.has(Piece { helper_id, span }) }
+
   own = pieces.filter(piece => piece.helper_id == helper_id)
   own.map(piece => piece.span).sorted_by(span => span.start)
 }

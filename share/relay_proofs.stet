@@ -41,6 +41,21 @@ pub proof fn proposes_fewest_handovers(shift: Span, offers: [Piece], rival: [Pie
   }
 }
 
+pub proof fn is_whole_without_gaps(shift: Span, offers: [Piece]) {
+  claim runs_through(shift, propose(shift, offers))
+    == gaps(shift, propose(shift, offers)).is_empty()
+
+  legs = propose(shift, offers)
+  if gaps(shift, legs).first() is some(gap) {
+    prove shift.has(gap.start) and not is_anyones(legs, gap.start)
+    if runs_through(shift, legs) { counts_so_far(shift, legs, gap.start, legs.size) }
+  } else {
+    prove every i in 0..=legs.size {
+      handover(shift, legs, i) == shift.end or is_anyones(legs, handover(shift, legs, i))
+    }
+  }
+}
+
 // Since a helper's offers never touch, a stretch of minutes that they've offered is in just one.
 pub proof fn lies_in_one_offer(leg: Piece, offers: [Piece]) {
   require are_apart(offers)

@@ -27,9 +27,14 @@ pub fn legs_of(db: State, shift: Shift) -> List<Piece> {
     }
   }
 
+  claim if shift.status is :open {
+    relay.runs_through(shift.span, result) == relay.gaps(shift.span, result).is_empty()
+  }
+
   if shift.status is not :open { return shift.approved_legs() }
   parts = free_parts(shift.offers, duties_during(db, shift.span))
   legs = relay.propose(shift.span, parts)
+  proof relay.is_whole_without_gaps(shift.span, parts)
   prove every rival: List<Piece> {
     if relay.are_apart(shift.offers) and is_possible(db, shift, rival) {
       relay.runs_through(shift.span, legs) and legs.size <= rival.size

@@ -43,6 +43,20 @@ pub data ShownShift {
 }
 
 pub fn show(db: State, user: User, id: Str, shift: Shift, now: Minute) -> ShownShift {
+  spec is_open = shift.status is :open and now < shift.span.start
+  claim result.id == id and result.relay.id == id
+  claim if is_open or shift.status is :covered(_) { result.relay.legs == cover.legs_of(db, shift) }
+  claim (result.stage is :covered) == (shift.status is :covered(_))
+  claim (result.stage is :ready) == (is_open and relay.runs_through(shift.span, result.relay.legs))
+
+  // The legs, the gaps and each helper's hours all agree with the relay that a manager sends back.
+  claim result.legs.map(leg => Piece { helper_id: leg.helper.id, span: leg.span })
+    == result.relay.legs
+  claim result.gaps == relay.gaps(shift.span, result.relay.legs)
+  claim every lane in result.lanes {
+    lane.legs == relay.hours_of(lane.helper.id, result.relay.legs)
+  }
+
   is_missed = shift.is_missed(now)
   legs = if is_missed { [] } else { cover.legs_of(db, shift) }
   gaps = relay.gaps(shift.span, legs)
