@@ -21,10 +21,21 @@ pub State is saved_state.Stored {
       tx.keeps_rule("only a manager sets the time zone", is_manager or zone == before.zone)
     proved require kept_zone
 
+    kept_clock = tx.keeps_rule(
+      "the shifts on the board are in the workplace's time zone",
+      shifts.all_new_values(before.shifts, shift => shift.zone, name => zone == name)
+        and (zone == before.zone or before.shifts_ending_after(minute_of(tx.now)).is_empty()),
+    )
+    proved require kept_clock
+
     kept_reasons = tx.keeps_rule(
       "only its owner writes a reason",
       reasons.all_old_rows(before.reasons, row => row.owner == tx.user_id)
-        and reasons.all_new_values(before.reasons, row => row.owner, id => id == tx.user_id),
+        and reasons.all_new_values(before.reasons, row => row.owner, id => id == tx.user_id)
+        and reasons.all_changes(
+          before.reasons,
+          (id, _, _) => shifts.get(id)?.owner_id == tx.user_id,
+        ),
     )
     proved require kept_reasons
 
@@ -46,11 +57,11 @@ pub State is saved_state.Stored {
     )
     proved require kept_owners
 
-    kept_hours = tx.keeps_rule(
-      "a shift's owner and hours never change",
-      shifts.all_changes(before.shifts, (_, was, now) => keeps_owner_and_hours(was, now)),
+    kept_details = tx.keeps_rule(
+      "a shift's owner, hours, job, note and zone never change",
+      shifts.all_changes(before.shifts, (_, was, now) => keeps_details(was, now)),
     )
-    proved require kept_hours
+    proved require kept_details
 
     kept_deadline = tx.keeps_rule(
       "a shift doesn't change once it has started",
@@ -90,6 +101,25 @@ pub State is saved_state.Stored {
       }),
     )
     proved require kept_status
+
+    kept_order = tx.keeps_rule(
+      "a shift begins open, is only decided while it's open, and stays off the board",
+      shifts.all_changes(before.shifts, (_, was, now) => may_follow(was?.status, now?.status)),
+    )
+    proved require kept_order
+
+    kept_signature = tx.keeps_rule(
+      "an approval says who gave it, and when",
+      shifts.all_new_values(
+        before.shifts,
+        shift => shift.approval(),
+        given => {
+          approval = given else return true
+          approval.manager_id == tx.user_id and approval.at == tx.now
+        },
+      ),
+    )
+    proved require kept_signature
 
     // The tests that break a rule on purpose skip this.
     if not tx.skips_proof {
@@ -169,9 +199,21 @@ fn starts_after(minute: Minute, row: Shift?) -> Bool {
   row is some(shift) and minute < shift.span.start
 }
 
-fn keeps_owner_and_hours(was: Shift?, now: Shift?) -> Bool {
+fn keeps_details(was: Shift?, now: Shift?) -> Bool {
   posted = was else return true
-  now is some(shift) and shift.owner_id == posted.owner_id and shift.span == posted.span
+  shift = now else return false
+  shift.owner_id == posted.owner_id
+    and shift.span == posted.span
+    and shift.job == posted.job
+    and shift.note == posted.note
+    and shift.zone == posted.zone
+}
+
+fn may_follow(was: Status?, now: Status?) -> Bool {
+  match (was, now) {
+    (none, some(:open)) | (some(:open), some(_)) | (some(:covered(_)), some(:open)) => true
+    else => was == now
+  }
 }
 
 fn adds_only_own(helper_id: Str, from: [Piece], to: [Piece]) -> Bool {

@@ -23,12 +23,13 @@ pub data NewShift {
 // A date that's further ahead than this is most likely a mistyped year.
 const furthest_ahead = 366 * 24 * 60
 
+const needs_zone = "A manager has to set the workplace's time zone first."
+
 // Returns the shift's id.
 export mutation post(user: User, edit db: State, edit tx: Tx, new: NewShift) -> Text {
   access.check_on_team(user)
-  zone = db.zone else ""
-  place = tzdata.load(zone)
-    else fail calls.invalid("A manager has to set the workplace's time zone first.")
+  zone = db.zone else fail calls.invalid(needs_zone)
+  place = tzdata.load(zone) else fail calls.invalid(needs_zone)
   span = local_hours.span_of(place, new.day, new.starts, new.ends)
   check_hours(db, user.id, span, minute_of(tx.now))
 

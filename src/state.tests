@@ -14,7 +14,7 @@ fn offered(offers: List<Piece>) -> Shift { Shift { ..shift_of("ann"), offers } }
 // Returns the rule that this edit breaks, if any, starting from a State in which Bo has offered
 // to take the whole of Ann's shift.
 fn broken_rule(user_id: Str, role: Role = :worker, make_edit: fn(edit State)) -> Text? {
-  var before = State {}
+  var before = State { zone: "UTC" }
   before.shifts.insert("open", offered([piece("bo", 100, 200)]))
   broken_from(before, user_id, role, make_edit)
 }
@@ -44,8 +44,16 @@ test "only the team can change the board" {
 }
 
 test "only a manager sets the time zone" {
-  expect broken_rule("mia", :manager, db => { db.zone = "UTC" }) is none
-  expect broken_rule("ann", db => { db.zone = "UTC" }) == "only a manager sets the time zone"
+  expect broken_from(State {}, "mia", :manager, db => { db.zone = "UTC" }) is none
+  expect broken_from(State {}, "ann", :worker, db => { db.zone = "UTC" })
+    == "only a manager sets the time zone"
+}
+
+test "the shifts on the board are in the workplace's time zone" {
+  rule = "the shifts on the board are in the workplace's time zone"
+  abroad = Shift { ..shift_of("bo"), zone: "Asia/Tokyo" }
+  expect broken_rule("bo", db => db.shifts.put("new", abroad)) == rule
+  expect broken_rule("mia", :manager, db => { db.zone = "Asia/Tokyo" }) == rule
 }
 
 // The same as `broken_rule`, for an edit of the open shift.
@@ -53,11 +61,20 @@ fn broken_by_edit(user_id: Str, role: Role = :worker, make_edit: fn(edit Shift))
   broken_rule(user_id, role, db => { _ = db.shifts.update("open", shift => make_edit(edit shift)) })
 }
 
-test "a shift's owner and hours never change" {
-  rule = "a shift's owner and hours never change"
-  expect broken_by_edit("ann", shift => { shift.span.end = 300 }) == rule
+test "a shift's owner, hours, job, note and zone never change" {
+  rule = "a shift's owner, hours, job, note and zone never change"
+  (user_id, role) = each(("ann", Role.worker), ("cy", Role.worker), ("mia", Role.manager))
+  expect broken_by_edit(user_id, role, shift => { shift.span.end = 300 }) == rule
+  expect broken_by_edit(user_id, role, shift => { shift.job = "Bar" }) == rule
+  expect broken_by_edit(user_id, role, shift => { shift.note = "Bring keys" }) == rule
   expect broken_by_edit("cy", shift => { shift.owner_id = "cy" }) == rule
-  expect broken_rule("ann", db => db.shifts.remove("open")) == rule
+  expect broken_rule(user_id, role, db => db.shifts.remove("open")) == rule
+
+  // The rule about the workplace's zone would allow this one.
+  var before = State { zone: "Asia/Tokyo" }
+  before.shifts.put("open", shift_of("ann"))
+  moved = Shift { ..shift_of("ann"), zone: "Asia/Tokyo" }
+  expect broken_from(before, user_id, role, db => db.shifts.put("open", moved)) == rule
 }
 
 test "a shift doesn't change once it has started" {
@@ -149,10 +166,53 @@ test "only its owner or a manager takes a shift down" {
     == "only its owner or a manager takes a shift down"
 }
 
+// The same as `broken_rule`, for a change to the status of Ann's shift.
+fn broken_by_move(user_id: Str, role: Role, from: Status, to: Status) -> Text? {
+  shift = offered([piece("bo", 100, 200), piece("cy", 100, 200)])
+  var before = State {}
+  before.shifts.put("ann's", Shift { ..shift, status: from })
+  broken_from(before, user_id, role, db => db.shifts.put("ann's", Shift { ..shift, status: to }))
+}
+
+test "a shift begins open, is only decided while it's open, and stays off the board" {
+  rule = "a shift begins open, is only decided while it's open, and stays off the board"
+  (by_bo, by_cy) = (covered_by([piece("bo", 100, 200)]), covered_by([piece("cy", 100, 200)]))
+  expect broken_by_move("mia", :manager, by_bo, :open) is none
+  expect broken_by_move("ann", :worker, :canceled, :open) == rule
+  expect broken_by_move("mia", :manager, :canceled, each(Status.open, by_bo)) == rule
+  expect broken_by_move("mia", :manager, by_bo, each(Status.canceled, by_cy)) == rule
+
+  never_open = Shift { ..shift_of("bo"), status: :canceled }
+  expect broken_rule("bo", db => db.shifts.put("new", never_open)) == rule
+}
+
+test "only a manager undoes an approval" {
+  expect broken_by_move(each("ann", "bo"), :worker, covered_by([piece("bo", 100, 200)]), :open)
+    == "only a manager changes who covers a shift"
+}
+
+test "an approval says who gave it, and when" {
+  rule = "an approval says who gave it, and when"
+  given = Approval { legs: [piece("bo", 100, 200)], manager_id: "mia", at: Moment.epoch() }
+  forged = each(Approval { ..given, manager_id: "max" }, Approval { ..given, at: given.at + 1s })
+  expect broken_by_move("mia", :manager, :open, :covered(given)) is none
+  expect broken_by_move("mia", :manager, :open, :covered(forged)) == rule
+
+  // Nor can someone put their own name to one that has been given.
+  expect broken_by_move(
+    "ann",
+    :worker,
+    :covered(given),
+    :covered(Approval { ..given, manager_id: "ann" }),
+  ) == "a shift begins open, is only decided while it's open, and stays off the board"
+}
+
 test "only its owner writes a reason" {
   anns = Private("ann", Reason { text: "Dentist" })
   expect broken_rule("ann", db => db.reasons.put("open", anns)) is none
   expect broken_rule("mia", :manager, db => db.reasons.put("open", anns))
+    == "only its owner writes a reason"
+  expect broken_rule("bo", db => db.reasons.put("open", Private("bo", Reason { text: "Beach" })))
     == "only its owner writes a reason"
 }
 

@@ -3,6 +3,7 @@ import server/scenarios { TestClient }
 import ./account { sign_in_by_form }
 import ./main { play }
 import ./people { invited }
+import ./team { post_shift }
 
 pub fn choose_zone(manager: TestClient, name: Text) {
   saved = manager.send(Server.workplace.time_zone())
@@ -32,6 +33,13 @@ test "only a manager sets the time zone, and only to one that exists" with scena
     expect ann.open_tab("/").is_visible("A manager has to set the workplace's time zone first.")
     expect choose_zone(ann, "UTC") fails e and e.kind is :forbidden
     expect choose_zone(mia, "Mars/Olympus") fails e and e.message == "That isn't a time zone."
+  })
+}
+
+test "nobody posts a shift until the time zone is set" with scenarios {
+  play(() => {
+    expect post_shift(invited("ann").0, "Till", 9, 17) fails e
+      and e.message == "A manager has to set the workplace's time zone first."
   })
 }
 
