@@ -106,6 +106,12 @@ spec fn is_free(db: State, leg: Piece) -> Bool {
 
 // Undoes an approval. The shift is its owner's again, and its offers still stand.
 export mutation reopen(user: User, edit db: State, edit tx: Tx, seen: Seen<SeenRelay>) {
+  claim if succeeds and (old db).shifts.row(seen.value.id) is some(was) {
+    db.shifts.row(seen.value.id) is some(now) and now.status is :open and now.offers == was.offers
+  }
+
+  claim db.shifts.differs_only_at((old db).shifts, seen.value.id)
+
   id = seen.value.id
   shift = access.shift_to(:reopen, db, user, id, minute_of(tx.now))
   seen.check_unchanged(SeenRelay(id, shift, shift.approved_legs()))
@@ -115,6 +121,12 @@ export mutation reopen(user: User, edit db: State, edit tx: Tx, seen: Seen<SeenR
 
 // Removes one helper's offers, as when they aren't trained for the job, or have called in sick.
 export mutation turn_down(user: User, edit db: State, edit tx: Tx, id: Text, helper_id: Text) {
+  claim if succeeds {
+    db.offers_for(id) == (old db).offers_for(id).filter(offer => offer.helper_id != helper_id)
+  }
+
+  claim db.shifts.differs_only_at((old db).shifts, id)
+
   shift = access.shift_to(:turn_down, db, user, id, minute_of(tx.now))
   db.shifts.put(id, without_helper(shift, helper_id))
   if shift.helper_ids().has(helper_id) { notices.tell(edit tx, [helper_id], :decided, id) }
@@ -123,8 +135,12 @@ export mutation turn_down(user: User, edit db: State, edit tx: Tx, id: Text, hel
 // Takes someone who has left the team out of every shift that hasn't started, so that nobody counts
 // on them.
 pub fn drop_helper(edit db: State, edit tx: Tx, helper_id: Str) {
+  claim db.has_no_plans_for(helper_id, minute_of(tx.now))
+
   now = minute_of(tx.now)
-  for (id, shift) in db.shifts_ending_after(now) {
+  upcoming = db.shifts_ending_after(now)
+  for done, (id, shift) in upcoming {
+    invariant every i in 0..done { not db.counts_on(helper_id, upcoming[i].0, now) }
     invariant every key: Text {
       db.shifts.row(key) == (old db).shifts.row(key)
         or ((old db).shifts.row(key) is some(was)

@@ -13,6 +13,13 @@ export query upcoming(user: User, db: State, now: Now) -> List<ShownShift> {
     every found in result { is_current(db, user, now, found.id, found) }
   }
 
+  claim every id: Text {
+    if succeeds and db.shifts.row(id) is some(shift) {
+      is_on_board = minute_of(now) < shift.span.end and shift.status is not :canceled
+      result.any(found => found.id == id) == is_on_board
+    }
+  }
+
   minute = minute_of(now)
   access.shifts_since(db, user, minute).map(((id, shift)) => show(db, user, id, shift, minute))
 }

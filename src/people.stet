@@ -9,6 +9,7 @@ import fields
 import server/backend { After, Staff, Tx }
 import server/members
 import server/password_reset
+import ../share/spans { minute_of }
 import ./account
 import ./account { UserName }
 import ./account_mail
@@ -87,6 +88,8 @@ export mutation let_in(staff: Staff, edit _db: State, edit tx: Tx, id: Text) {
 }
 
 export mutation set_role(staff: Staff, edit db: State, edit tx: Tx, id: Text, role: Role) {
+  claim if succeeds and role is :newcomer { db.has_no_plans_for(id, minute_of(tx.now)) }
+
   roles.check_at_least(staff.role, :admin)
   members.set_role(edit tx, id, role.rank(), members.as_staff(staff), database)
   if role is :newcomer { approvals.drop_helper(edit db, edit tx, id) }
@@ -100,6 +103,8 @@ export mutation set_disabled(
   id: Text,
   is_disabled: Bool,
 ) {
+  claim if succeeds and is_disabled { db.has_no_plans_for(id, minute_of(tx.now)) }
+
   if is_disabled {
     members.disable(edit tx, id, members.as_staff(staff), database)
     approvals.drop_helper(edit db, edit tx, id)

@@ -64,8 +64,13 @@ pub fn Shift.has_duty_against(self, leg: Piece) -> Bool {
 
 // Everyone who has offered, in the order that they could begin.
 pub fn Shift.helper_ids(self) -> List<Text> {
+  claim every offer in @offers { result.has(offer.helper_id) }
+
   var ids = List<Text>()
-  for offer in @offers.sorted_by(offer => offer.span.start) {
+  by_start = @offers.sorted_by(offer => offer.span.start)
+  for done, offer in by_start {
+    invariant every earlier in by_start[..done] { ids.has(earlier.helper_id) }
+
     if not ids.has(offer.helper_id) { ids.push(offer.helper_id) }
   }
 
@@ -101,6 +106,11 @@ pub State is store.Tables
 // canceled are left out.
 pub fn State.shifts_ending_after(self, minute: Minute) -> List<(Text, Shift)> {
   claim every found in result { @shifts.row(found.0) == found.1 }
+  claim every id: Text {
+    if @shifts.row(id) is some(shift) {
+      result.has((id, shift)) == (minute < shift.span.end and shift.status is not :canceled)
+    }
+  }
 
   recent = @shifts.all_by(it => it.start).from(minute - longest_shift).to_list()
   recent.filter(((_, shift)) => shift.span.end > minute and shift.status is not :canceled)
