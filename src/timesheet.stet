@@ -6,6 +6,7 @@ import server/backend { Now, User }
 import ../share/spans { Span, minute_of, moment_of }
 import ./access
 import ./account
+import ./roles { Role }
 import ./state { State }
 
 // One approved leg. The table sorts by `starts` and `minutes`.
@@ -26,14 +27,23 @@ pub data Sheet { month: YearMonth, entries: List<Entry> }
 
 // A leg belongs to the month that it starts in. With no month, this gives the current one.
 export query of_month(user: User, db: State, now: Now, wanted: YearMonth?) -> Sheet {
+  claim succeeds == (user.role >= Role.worker.rank())
+  claim if succeeds {
+    every entry in result.entries { may_be_listed(db, user, entry) }
+  }
+
   month = wanted else local_day(now, db.zone else "UTC").year_month()
 
   // No zone is a whole day from UTC, so this has every minute of the month in any of them.
   (from, until) = (month.first_day().start_of_day() - 24h, month.last_day().start_of_day() + 48h)
   var entries = List<Entry>()
   for (shift_id, shift) in access.shifts_since(db, user, minute_of(from)) {
+    invariant every entry in entries { may_be_listed(db, user, entry) }
+
     if shift.span.start > minute_of(until) { break }
     for leg in shift.approved_legs() {
+      invariant every entry in entries { may_be_listed(db, user, entry) }
+
       if not access.is_on_timesheet(user, leg.helper_id) { continue }
       if local_day(moment_of(leg.span.start), shift.zone).year_month() != month { continue }
       entries.push(Entry {
@@ -50,6 +60,17 @@ export query of_month(user: User, db: State, now: Now, wanted: YearMonth?) -> Sh
   }
 
   Sheet { month, entries }
+}
+
+// Whether the entry is an approved leg at its true length, and is the user's unless they're a
+// manager.
+spec fn may_be_listed(db: State, user: User, entry: Entry) -> Bool {
+  db.shifts.row(entry.shift_id) is some(shift) and any leg in shift.approved_legs() {
+    entry.span == leg.span
+      and entry.minutes == leg.span.end - leg.span.start
+      and entry.helper == account.name_of(db, leg.helper_id)
+      and (leg.helper_id == user.id or user.role >= Role.manager.rank())
+  }
 }
 
 fn local_day(at: Moment, zone: Str) -> Date {
