@@ -1,3 +1,4 @@
+import time { YearMonth }
 import server/access_test { Customer }
 import server/scenarios { anonymous }
 import server/two_worlds
@@ -7,16 +8,17 @@ import ./main { play }
 import ./people { invited }
 import ./shifts { NewShift }
 import ./team { new_shift, offer_hours, post_shift }
+import ./timesheet
 import ./workplace { choose_zone }
 
 // This fails if a user can see or change what's another's, or use what's only for staff. It finds
 // each export by itself. What the app is meant to share is listed here.
 test "each route keeps users apart" with scenarios {
   set_time_limit(5m)
-  access_test.run(play, set_up_users, [
+  access_test.run(play_with_zone, set_up_users, [
     :shared("/_calls/account/join"),
     :shared("/_calls/reset/*"),
-    :shared("/_calls/board/*"),
+    :shared_reply("/_calls/board/*"),
     :shared("/_calls/offers/*"),
     :shared("/_calls/workplace/time_zone"),
   ])
@@ -28,12 +30,14 @@ test "only a manager can tell what a worker's email address is" with scenarios {
   set_time_limit(5m)
   two_worlds.run(play, worlds => {
     (admin, (bo, _)) = (signed_in("admin"), invited("bo"))
+    choose_zone(admin, "UTC")
     _ = worlds.secretly_either(
       owner: admin,
       outsiders: [bo, anonymous()],
       () => admin.post_call(Server.people.invite("Ann", "ann@example.com", :worker)),
       () => admin.post_call(Server.people.invite("Ann", "amy@example.com", :worker)),
     )
+    _ = post_shift(bo, "Bar", 9, 17)
   })
 }
 
@@ -63,6 +67,13 @@ const only_for_the_team = """
   /_calls/* except /_calls/account/* /_calls/reset/* /_calls/session /_calls/sign_out
   """
 
+fn play_with_zone(scene: fn()) {
+  play(() => {
+    choose_zone(signed_in("admin"), "UTC") catch e { panic("the zone wasn't set: {e}") }
+    scene()
+  })
+}
+
 // This is called for each of two users, on one server. If the test can't make an export work, it
 // prints a line to add here, and a release waits for that.
 fn set_up_users(name: Str) -> Customer {
@@ -74,12 +85,27 @@ fn set_up_users(name: Str) -> Customer {
   ((manager, _), (leaver, leaver_id)) =
     (invited("manager-{initial}", :manager), invited("left-{initial}", :manager))
   newcomer = joined("new-{name}")
+
+  // `leavers` aren't tried on the shared routes, so this manager has left already.
+  (gone, gone_id) = invited("gone-{initial}", :manager)
+  admin.send(Server.people.set_disabled(gone_id, true))
+
+  // The zone is set already, and saving it unchanged is a request that works every time.
   choose_zone(admin, "UTC")
   for start in [6, 10, 14] {
     id = post_shift(user, "{name}'s till", start, start + 4)
     offer_hours(manager, id, start, start + 4)
     if start == 14 { approve_now(admin, id) }
   }
+
+  // The user and the leaver each cover a shift for the other, which gives both a timesheet.
+  for (owner, helper, start) in [(user, leaver, 18), (leaver, user, 22)] {
+    id = post_shift(owner, "{name}'s bar", start, start + 4)
+    offer_hours(helper, id, start, start + 4)
+    approve_now(admin, id)
+  }
+
+  expect user.send(Server.timesheet.of_month(YearMonth.parse("2027-03"))).entries.size == 1
 
   Customer {
     people: [user],
@@ -91,6 +117,7 @@ fn set_up_users(name: Str) -> Customer {
     refused: [
       (signed_out, "/_calls/account/my_name"),
       (newcomer, only_for_the_team),
+      (gone, only_for_the_team),
       (manager, only_for_admins),
     ],
     leavers: [(leaver, admin.new_call(Server.people.set_disabled(leaver_id, true)))],
