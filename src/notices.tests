@@ -1,5 +1,7 @@
 import test_tabs
 import server/scenarios { checkpoint, kill, last_as_reply, set_peer, start, wait }
+import ./account { signed_in }
+import ./alerts
 import ./approvals { approve_now, reopen_now }
 import ./people { id_of }
 import ./shifts
@@ -75,6 +77,35 @@ test "a new shift is emailed only to the coworkers who have asked for that" with
   })
 }
 
+test "someone who is no longer on the team isn't emailed about new shifts" {
+  with_team(team => {
+    for worker in [team.bo, team.cy] { worker.send(Server.alerts.switch(true)) }
+    bo_id = id_of(team.mia, "bo")
+    signed_in("admin")
+      .send(each(Server.people.set_disabled(bo_id, true), Server.people.set_role(bo_id, :newcomer)))
+    expect mail_from(() => { _ = post_shift(team.ann, "Till", 9, 17) })
+      == ["cy: A coworker needs cover. Any hours help."]
+  })
+}
+
+test "a backup is told of the approval, and nobody is told when they leave" {
+  with_team(team => {
+    (admin, id) = (signed_in("admin"), team.ready_shift())
+    offer_hours(team.mia, id, 15, 16)
+    expect mail_from(() => approve_now(admin, id)).last() == "mia: {not_needed}"
+    expect mail_from(() => admin.send(Server.people.set_disabled(id_of(admin, "mia"), true)))
+      .is_empty()
+  })
+}
+
+test "a helper who is turned down twice is told once" {
+  with_team(team => {
+    press = Server.approvals.turn_down(team.ready_shift(), id_of(team.mia, "bo"))
+    expect mail_from(() => team.mia.send(press)) == ["bo: {not_needed}"]
+    expect mail_from(() => team.mia.send(press)).is_empty()
+  })
+}
+
 test "a helper whose leg is after midnight is told the right day" with test_tabs {
   with_team(team => {
     id = post_shift(team.ann, "Night desk", 22, 30)
@@ -113,5 +144,20 @@ test "an email that's held up lasts through a restart, and says how things stand
     expect since.outgoing_calls("MAIL bo@example.com").map(it => it.body.starts_with(on_hold))
       == [true, true]
     expect since.outgoing_calls("MAIL mia@example.com").is_empty()
+  })
+}
+
+test "an email that's held up is dropped if its shift no longer needs cover" {
+  with_team(team => {
+    team.bo.send(Server.alerts.switch(true))
+    set_peer("smtp", :down)
+    team.ann.send(Server.shifts.cancel(post_shift(team.ann, "Till", 9, 17)))
+    _ = post_shift(team.ann, "Bar", 9, 17)
+    wait(1s)
+
+    since = checkpoint()
+    set_peer("smtp", :ok)
+    wait(15m)
+    expect since.outgoing_calls("MAIL bo@example.com").map(it => it.body.contains("Bar")) == [true]
   })
 }
