@@ -40,6 +40,16 @@ test "one person's offers stay apart until another touches them" {
   })
 }
 
+test "a tie goes to the older offer, and one that's been joined counts as new" {
+  with_team(team => {
+    id = post_shift(team.ann, "Till", 9, 17)
+    offer_hours(team.bo, id, 9, 12)
+    offer_hours(team.cy, id, 9, 17)
+    offer_hours(team.bo, id, 12, 17)
+    expect relay_of(team.ann, id) == [("Cy", hours(9, 17))]
+  })
+}
+
 test "an offer that makes no sense is refused, with the reason" {
   with_team(team => {
     id = post_shift(team.ann, "Till", 6, 22)

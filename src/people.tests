@@ -55,6 +55,14 @@ test "a manager can't give a role, or change their equals or an admin" with scen
   })
 }
 
+test "a manager can't change a worker's role, even to a lower one" with scenarios {
+  play(() => {
+    ((mia, _), (_, bo_id)) = (invited("mia", :manager), invited("bo"))
+    expect mia.send(Server.people.set_role(bo_id, each(Role.newcomer, Role.manager))) fails e
+      and e.kind is :forbidden
+  })
+}
+
 test "an admin can disable another, even the first, but not themselves" with scenarios {
   play(() => {
     ((ann, ann_id), first) = (invited("ann", :admin), signed_in("admin"))

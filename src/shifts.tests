@@ -64,6 +64,16 @@ test "nobody posts the same hours twice, or a shift that's years ahead" {
   })
 }
 
+test "a shift may start a year ahead, even across a leap day, but no further" {
+  with_team(team => {
+    next_march = NewShift { ..new_shift("Till", 9, 10), day: Date { year: 2028, month: 3, day: 1 } }
+    _ = team.ann.send(Server.shifts.post(next_march))
+    a_minute_later = NewShift { ..next_march, starts: TimeOfDay.of(9, 1, 0) else never }
+    expect team.bo.send(Server.shifts.post(a_minute_later)) fails e
+      and e.message == "That day is over a year ahead."
+  })
+}
+
 test "the time zone is fixed until the last shift on the board has ended" {
   with_team(team => {
     _ = post_shift(team.ann, "Till", 9, 17)

@@ -214,6 +214,12 @@ test "only its owner writes a reason" {
     == "only its owner writes a reason"
   expect broken_rule("bo", db => db.reasons.put("open", Private("bo", Reason { text: "Beach" })))
     == "only its owner writes a reason"
+
+  var before = State {}
+  before.shifts.put("open", shift_of("ann"))
+  before.reasons.put("open", anns)
+  expect broken_from(before, "mia", :manager, db => db.reasons.remove("open"))
+    == "only its owner writes a reason"
 }
 
 test "nobody switches someone else's emails" {

@@ -39,3 +39,18 @@ test "a leg counts in the month that it starts in, on the workplace's clock" {
     expect tab.is_visible("There's no approved cover in this month.")
   })
 }
+
+test "the month's last evening counts, though it's the next month in UTC" {
+  with_team(team => {
+    choose_zone(team.mia, "Pacific/Honolulu")
+    (on_the_clock, in_utc) = (30 * 24, 30 * 24 + 10)
+    id = post_shift(team.ann, "Night desk", on_the_clock - 1, on_the_clock + 6)
+    offer_hours(team.bo, id, in_utc - 1, in_utc + 6)
+    approve_now(team.mia, id)
+
+    // It's still February there.
+    tab = team.bo.open_tab("/timesheet")
+    tab.click("Later")
+    expect tab.is_visible("Approved cover in March 2027") and tab.is_visible("Total 7h")
+  })
+}
