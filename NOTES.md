@@ -5,6 +5,7 @@
 - **Is someone busy during a shift that they've posted?** Yes, while it's open, since it's still theirs. Once it's covered or taken off the board, those hours are free to offer.
 - **What if a shift is reopened after its owner has taken other cover at that time?** It reopens, since its relay may have fallen through, and the owner has both until it's covered again. Someone may likewise post a shift that overlaps cover that they've taken.
 - **Can a relay be approved after the shift has started?** No, since its first helper may never have come. Post the hours that are left as a new shift.
+- **Is its owner free once those hours are covered?** Not yet. The shift that started without cover is still theirs, so it keeps them busy until it ends.
 - **What about ordinary shifts?** The app has no rota. It knows only the shifts that are posted, so it can't tell that an offer clashes with one that never was.
 
 ## Rules that always hold

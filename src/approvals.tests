@@ -142,6 +142,18 @@ test "a shift that starts without an approval stays with its owner" {
   })
 }
 
+test "a shift that started without cover keeps its owner busy, even if the rest is covered" {
+  with_team(team => {
+    (_, bar) = (post_shift(team.ann, "Till", 9, 17), post_shift(team.cy, "Bar", 15, 20))
+    wait(25h)
+    rest = post_shift(team.ann, "Till", 12, 17)
+    offer_hours(team.bo, rest, 12, 17)
+    approve_now(team.mia, rest)
+    offer_hours(team.ann, bar, 15, 20)
+    expect relay_of(team.ann, bar) == [("Ann", hours(17, 20))]
+  })
+}
+
 test "of two approvals at once that need the same helper, exactly one succeeds" {
   with_team(team => {
     ids = [post_shift(team.ann, "Till", 9, 17), post_shift(team.cy, "Bar", 9, 17)]
@@ -168,6 +180,26 @@ test "of an approval and a withdrawal at once, exactly one succeeds" {
       expect replies.count(reply => reply.status() == 200) == 1
       expect (stage_now(team.ann, seen.id) is :covered) == (replies[0].status() == 200)
     })
+  })
+}
+
+test "a helper who is disabled during an offer and an approval is left in neither" {
+  with_team(team => {
+    (seen, bar) = (seen_by(team.mia, team.ready_shift()), post_shift(team.ann, "Bar", 18, 22))
+    (admin, bo_id) = (signed_in("admin"), id_of(team.mia, "bo"))
+    simulate(only: [], () => {
+      replies = tasks.map_index(3, i => match i {
+        0 => admin.post_call(Server.people.set_disabled(bo_id, true))
+        1 => team.bo.post_call(Server.offers.add(bar, hours(18, 22)))
+        else => team.mia.post_call(Server.approvals.approve(Seen.of(seen)))
+      })
+
+      expect replies[0].status() == 200 and replies[1].status() is 200 | 401
+      expect replies[2].status() == 200 or replies[2].contains("Bo has withdrawn their offer")
+    })
+
+    expect relay_of(team.ann, seen.id) == [("Cy", hours(12, 17))]
+    expect relay_of(team.ann, bar).is_empty()
   })
 }
 
