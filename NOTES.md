@@ -21,7 +21,9 @@
 
 ### Shifts and offers
 - Nobody posts a shift or offers hours in someone else's name.
-- A shift's owner and hours never change once it's posted.
+- A shift's owner, hours, job, note and time zone never change once it's posted.
+- A shift that's been taken off the board never comes back.
+- Offering adds just the minutes that were named, and withdrawing removes just those. One person's offers on a shift never touch.
 - An offer lies within its shift, and is never from the shift's owner.
 - Nothing about a shift changes once it has started.
 
@@ -30,8 +32,8 @@
 - A shift stays with its owner until a manager approves a relay.
 - An approved relay covers every minute of the shift exactly once.
 - Nobody is given a minute that they didn't offer, or have withdrawn.
-- Nobody covers two shifts at the same time.
-- A manager only ever approves the relay that they were shown.
+- Nobody covers two shifts at the same time, or is given cover during an open shift of their own.
+- A manager only ever approves the relay that they were shown, and the approval names them.
 
 ## Other rules
 - Hours are typed and shown in the workplace's time zone. Nobody can post until it's set, and it can't change while a shift is on the board.

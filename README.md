@@ -7,33 +7,44 @@ A shift board for one workplace. A worker posts a shift that they can't make, an
 Open http://127.0.0.1:8081, sign in as that admin, and choose the workplace's time zone. Then invite your team under People, or let them in there once they've joined. `stet run` prints each email instead of sending it, and needs Node 22.15 or later. Admins make managers, and can demote or disable each other.
 
 ## What's proved
-`stet prove --thorough` shows that no change that the server makes can break these, if Stet's own store works as it says.
+`stet prove --thorough` shows that no change that the server makes can break these, even by a route that's added later.
 
 - An approved relay covers every minute of its shift exactly once, and gives each helper only minutes that they're still offering.
-- Nobody is in two approved relays at the same time.
-- Only a manager approves a relay or undoes one.
+- Nobody is in two approved relays at the same time, or is given cover during an open shift of their own. They may still post such a shift afterward, or have one reopened.
+- Only a manager approves a relay or undoes one, and an approval says who gave it and when.
 - Nobody posts a shift or offers hours in someone else's name. Only that person or a manager can take either away.
-- A shift's owner and hours never change, and nothing about it changes once it has started.
+- One person's offers on a shift never touch or overlap.
+- A shift's owner, hours, job, note and zone never change, and nothing about it changes once it has started.
+- A shift that's off the board stays off. A covered one has to be reopened before it's taken off or given another relay.
+- A shift is posted in the workplace's time zone, which doesn't change while any is on the board.
 
-It also shows these.
+It also shows these, of the routes that there are today.
 
-- If the offers allow any relay at all, the proposal is one, and no other has fewer handovers. Preparing those offers is only tested: joining a person's own, and cutting out the hours when they're busy.
-- The one function that can read a private reason gives it only to its writer or a manager.
+- **Offers.** Offering adds just the minutes that were named, and withdrawing removes just those. Turning down removes just that helper's offers, and reopening keeps them all. Disabling someone, or making them a newcomer, takes them out of every shift on the board that hasn't started.
+- **The proposal.** It gives people only minutes that they've offered and are free for, and leaves a gap only where there's nobody like that. If any relay is possible, the proposal is one, and no other has fewer handovers.
+- **The board.** Only the team gets it. It has every shift that hasn't ended or been taken off, with its proposed or approved relay. The gaps and the helpers' hours that it sends agree with that relay, and an open shift that hasn't started is "ready" just when its proposal is complete.
+- **Approval.** What's saved is the relay that the manager's page sent, and only if that's still the proposal. A manager who sends the latest proposal of a ready shift isn't refused.
+- **Reasons.** Only one function can read a private reason, and it gives that only to its writer or a manager. For anyone else, the replies for the board and for one shift are the same with or without it, including refusals.
+- **The timesheet.** Each line is an approved leg at its true length, and a worker gets only their own. That it has each of the month's legs once is only tested.
+
+The proofs trust Stet's own store and sign-in, and don't rule out a panic. They stop at the server's replies, so they don't cover the page. They follow a board from its empty start. For rows that another release saved, each relay, double booking and touching offers are checked when the server starts.
+
+That an offer lies within its shift, and isn't from its owner, is checked at run time, whenever a shift is saved.
 
 ## What's only tested
 `stet test --thorough --scripts` tests the rest.
 
-- That a relay which is ready can be approved, and that it's the one the manager was shown.
-- Which accounts count as managers, and who can see the board, the timesheet and email addresses.
-- All that the screens show, including the timeline, the gaps and the totals, and the words of refusals and emails.
-- Time zones, overnight shifts and the nights when the clocks change.
-- Stale screens, people acting at once, lost replies and crashes.
+- That valid posts, offers, withdrawals and the other changes are accepted. Drawn steps by four people are compared, minute by minute, with a plain model.
+- Which offer wins a tie, and that nobody posts two shifts that overlap, or one that's over a year ahead.
+- Which accounts count as managers, who gives roles and sees email addresses, and that no other route gives away a reason.
+- All that the screens show, including the timeline and the totals, and that the Approve button sends the relay on the screen.
+- Who is emailed, and the words of emails and refusals.
+- Turning clock times into minutes, including overnight shifts and the nights when the clocks change.
+- People acting at once, lost replies and crashes. These try a sample of the possible orders and faults.
 - A board of 300 shifts with 8 offers each, on the built server.
 
-That an offer lies within its shift, and isn't from its owner, is checked whenever a shift is saved.
-
 ## Reading the code
-NOTES.md has the rules, and the open questions. share/relay.stet builds a relay. src/state.stet has what's saved, src/rules.stet how that may change, and src/access.stet who may do what. The page starts at site/src/app.stet.
+NOTES.md has the rules, and the open questions. share/relay.stet builds a relay, and src/cover.stet fits it around people's other shifts. src/state.stet has what's saved, src/rules.stet how that may change, and src/access.stet who may do what. The page starts at site/src/app.stet.
 
 The page uses Stet's look, data table, tabs, menus, dialogs, toasts, tooltips, combobox and range slider. The timeline is drawn by hand, since there's no part for one.
 
