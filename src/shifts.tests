@@ -27,6 +27,26 @@ test "a shift is typed and shown on the workplace's clock, and not the device's"
   })
 }
 
+// Both places changed their rules in 2026, after the simulated browser's were written.
+test "hours are shown as they were typed, even if the browser's zones are out of date"
+    with test_tabs {
+  with_team(team => {
+    choose_zone(team.mia, each("America/Vancouver", "Africa/Casablanca"))
+    owner = team.ann.open_tab("/post")
+    fill_in(owner, "2027-12-01", "09:00", "17:00")
+    owner.click("Post shift")
+    expect owner.is_visible("Wednesday, Dec 1 · 9:00 AM – 5:00 PM")
+
+    helper = team.bo.open_tab(owner.address())
+    helper.click("Offer these hours")
+    team.mia.open_tab(owner.address()).click("Approve relay")
+    helper.visit("/mine")
+    expect helper.is_visible("You're on for 9:00 AM – 5:00 PM.")
+    helper.visit("/timesheet?month=2027-12")
+    expect helper.is_visible("Wednesday, Dec 1 · 9:00 AM – 5:00 PM")
+  })
+}
+
 test "a time that has passed is refused, and what was typed stays" with test_tabs {
   with_team(team => {
     tab = team.ann.open_tab("/post")
