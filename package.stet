@@ -12,6 +12,13 @@ limits src/main.stet
 // The sites that the page may load from or send to. It checks each address against this as it runs (stet doc NEEDS, Pages).
 limits site
   may connect to self
+  // A browser's rules for a time zone may differ from the server's, which turned typed hours into minutes.
+  nobody may use locale.moment_time
+  nobody may use locale.moment_date
+  nobody may use locale.date_time
+  nobody may use locale.local_date
+  nobody may use locale.utc_offset
+  nobody may use locale.moment_at
 
 ui site/
 shared share/  // Both the server and the page may import these files, so anyone can read them.
