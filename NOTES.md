@@ -36,7 +36,7 @@
 - A manager only ever approves the relay that they were shown, and the approval names them.
 
 ## Other rules
-- Hours are typed and shown in the workplace's time zone. Nobody can post until it's set, and it can't change while a shift is on the board.
+- Hours are typed and shown in the workplace's time zone, by the server's rules for it. Nobody can post until it's set, and it can't change while a shift is on the board.
 - A shift lasts up to 24 hours, and starts within a year. If its end isn't later on the clock than its start, it ends on the next day.
 - A time that the clocks skip is refused. One that they repeat means the first.
 - Nobody posts two shifts that overlap, unless the first was taken off the board or started without cover.

@@ -1,9 +1,11 @@
-// Turns the hours on a rota into real time.
+// Turns the hours on a rota into real time, and back.
 import calls
 import time { Date, TimeOfDay }
+import tzdata
 import zone { LocalTime, Zone }
-import ../share/spans { Minute, Span, minute_of }
-import ./state { longest_shift }
+import ../share/spans { Minute, Span, minute_of, moment_of }
+import ../share/wall_clock { WallClock }
+import ./state { State, longest_shift }
 
 // A shift whose end isn't later on the clock than its start ends on the next day.
 pub fn span_of(place: Zone, day: Date, starts: TimeOfDay, ends: TimeOfDay) -> Span {
@@ -29,4 +31,22 @@ fn minute_at(place: Zone, wall: LocalTime, field: Str) -> Minute {
     :unique(at) | :ambiguous(at, _) => minute_of(at)
     :skipped(_, _) => fail calls.invalid("The clocks skip that time on that night.", field: field)
   }
+}
+
+// No zone changes its clocks twice in one shift.
+pub fn clock_for(zone_name: Str, shift: Span) -> WallClock {
+  place = tzdata.load(zone_name) else panic("a zone that a shift was posted in still exists")
+  since = moment_of(shift.start)
+  change = place.next_change(since) else since
+  WallClock {
+    offset_before: place.offset_at(since).seconds / 60,
+    changes_at: minute_of(change),
+    offset_after: place.offset_at(change).seconds / 60,
+  }
+}
+
+// This is the day in UTC until the workplace has a zone.
+pub fn today(db: State, now: Moment) -> Date {
+  tzdata.load(db.zone else "UTC")?.to_local(now).date
+    else panic("the workplace's zone still exists")
 }

@@ -32,3 +32,20 @@ test "the ends of the calendar, and a shift of under a minute, are refused" {
   expect in_berlin(each("0000-01-01", "9999-12-31"), "22:00", "06:00") fails _
   expect in_berlin("2027-03-02", "09:00:10", "09:00:20") fails _
 }
+
+test "in every zone, a shift's clock agrees with the zone's rules around each change" {
+  new_year = time.parse("2027-01-01T00:00:00Z") else never
+  for name in tzdata.names() {
+    place = tzdata.load(name) else never
+    spring = place.next_change(new_year) else new_year
+    for change in [spring, place.next_change(spring) else spring].map(minute_of) {
+      for start in [change - longest_shift, change - 1, change, change + 1] {
+        clock = clock_for(name, Span { start, end: start + longest_shift })
+        for minute in [start, start + 1, start + longest_shift - 1, start + longest_shift] {
+          expect LocalTime { date: clock.day_at(minute), time: clock.time_at(minute) }
+            == place.to_local(moment_of(minute))
+        }
+      }
+    }
+  }
+}

@@ -47,6 +47,13 @@ test "hours are shown as they were typed, even if the browser's zones are out of
   })
 }
 
+test "the first day that can be chosen is the workplace's today" with test_tabs {
+  with_team(team => {
+    choose_zone(team.mia, "Pacific/Honolulu")
+    expect team.ann.open_tab("/post").attribute("Day", "min") == "2027-02-28"
+  })
+}
+
 test "a time that has passed is refused, and what was typed stays" with test_tabs {
   with_team(team => {
     tab = team.ann.open_tab("/post")

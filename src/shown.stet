@@ -2,9 +2,11 @@
 import server/backend { User }
 import ../share/relay { Piece }
 import ../share/spans { Minute, Span }
+import ../share/wall_clock { WallClock }
 import ./access { Action }
 import ./account
 import ./cover
+import ./local_hours
 import ./state { Shift, State, Status }
 
 pub data Coworker { id: Text, name: Text, is_me: Bool }
@@ -32,7 +34,7 @@ pub data ShownShift {
   reason: Text?,
   owner: Coworker,
   span: Span,
-  zone: Text,
+  clock: WallClock,
   stage: Stage,
   lanes: List<Lane>,
   legs: List<Leg>,
@@ -67,7 +69,7 @@ pub fn show(db: State, user: User, id: Str, shift: Shift, now: Minute) -> ShownS
     reason: access.reason(db, user, id),
     owner: coworker(db, user, shift.owner_id),
     span: shift.span,
-    zone: shift.zone,
+    clock: local_hours.clock_for(shift.zone, shift.span),
     stage: stage_of(shift.status, is_missed, has_gaps: not gaps.is_empty()),
     lanes: lanes_of(db, user, shift, legs),
     legs: legs.map(leg => Leg { helper: coworker(db, user, leg.helper_id), span: leg.span }),

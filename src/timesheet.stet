@@ -1,11 +1,12 @@
 // A month's approved cover, for payroll.
 import fields
-import time { Date, YearMonth }
-import tzdata
+import time { YearMonth }
 import server/backend { Now, User }
 import ../share/spans { Span, minute_of, moment_of }
+import ../share/wall_clock { WallClock }
 import ./access
 import ./account
+import ./local_hours
 import ./roles { Role }
 import ./state { State }
 
@@ -16,7 +17,7 @@ pub data Entry {
   owner: Text,
   job: Text,
   span: Span,
-  zone: Text,
+  clock: WallClock,
   starts: Moment,
   minutes: Int,
 }
@@ -32,7 +33,7 @@ export query of_month(user: User, db: State, now: Now, wanted: YearMonth?) -> Sh
     every entry in result.entries { may_be_listed(db, user, entry) }
   }
 
-  month = wanted else local_day(now, db.zone else "UTC").year_month()
+  month = wanted else local_hours.today(db, now).year_month()
 
   // No zone is a whole day from UTC, so this has every minute of the month in any of them.
   (from, until) = (month.first_day().start_of_day() - 24h, month.last_day().start_of_day() + 48h)
@@ -41,18 +42,19 @@ export query of_month(user: User, db: State, now: Now, wanted: YearMonth?) -> Sh
     invariant every entry in entries { may_be_listed(db, user, entry) }
 
     if shift.span.start > minute_of(until) { break }
+    clock = local_hours.clock_for(shift.zone, shift.span)
     for leg in shift.approved_legs() {
       invariant every entry in entries { may_be_listed(db, user, entry) }
 
       if not access.is_on_timesheet(user, leg.helper_id) { continue }
-      if local_day(moment_of(leg.span.start), shift.zone).year_month() != month { continue }
+      if clock.day_at(leg.span.start).year_month() != month { continue }
       entries.push(Entry {
         shift_id,
         helper: account.name_of(db, leg.helper_id),
         owner: account.name_of(db, shift.owner_id),
         job: shift.job,
         span: leg.span,
-        zone: shift.zone,
+        clock,
         starts: moment_of(leg.span.start),
         minutes: leg.span.length(),
       })
@@ -71,8 +73,4 @@ spec fn may_be_listed(db: State, user: User, entry: Entry) -> Bool {
       and entry.helper == account.name_of(db, leg.helper_id)
       and (leg.helper_id == user.id or user.role >= Role.manager.rank())
   }
-}
-
-fn local_day(at: Moment, zone: Str) -> Date {
-  tzdata.load(zone)?.to_local(at).date else time.date(at)
 }

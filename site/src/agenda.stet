@@ -28,7 +28,7 @@ view ShiftCard(shift: ShownShift) {
         <StageBadge shift={shift}/>
       </div>
       <p class="muted">
-        <span class="hours">{times.range(shift.span, shift.zone)}</span>
+        <span class="hours">{times.range(shift.span, shift.clock)}</span>
         if shift.owner.is_me { " · Your shift" } else { " · {shift.owner.name}'s shift" }
       </p>
     </div>

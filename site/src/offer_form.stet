@@ -91,7 +91,7 @@ fn in_words(forecast: Forecast, shift: ShownShift) -> Text {
 // The shift's start and end, and each quarter of an hour between them.
 fn stops_of(shift: ShownShift) -> List<Minute> {
   var stops: List<Minute> = [shift.span.start]
-  stops.append(times.marks(shift.span, shift.zone, 15).filter(mark => mark > shift.span.start))
+  stops.append(times.marks(shift.span, shift.clock, 15).filter(mark => mark > shift.span.start))
   stops.push(shift.span.end)
   stops
 }

@@ -1,7 +1,7 @@
 // Small things that several screens show about a shift.
 import locale
 import time { Date }
-import ../../share/spans { Minute, Span, moment_of }
+import ../../share/spans { Minute, Span }
 import ../../src/shown { Coworker, Lane, ShownShift }
 import ./times
 
@@ -11,17 +11,15 @@ pub fn name_or_you(person: Coworker) -> Text {
 
 // A time after midnight gets its weekday, or a helper might come a day early.
 pub fn clock_in(shift: ShownShift, minute: Minute) -> Text {
-  (day, clock) = (times.day_of(moment_of(minute), shift.zone), times.clock(minute, shift.zone))
+  (day, clock) = (shift.clock.day_at(minute), times.at(minute, shift.clock))
   if day == first_day(shift) { clock } else { "{locale.date(day, :short_weekday)} {clock}" }
 }
 
 pub fn hours_in(shift: ShownShift, pieces: [Span]) -> Text {
-  locale.list(pieces.map(it => "{clock_in(shift, it.start)} – {times.clock(it.end, shift.zone)}"))
+  locale.list(pieces.map(it => "{clock_in(shift, it.start)} – {times.at(it.end, shift.clock)}"))
 }
 
-pub fn first_day(shift: ShownShift) -> Date {
-  times.day_of(moment_of(shift.span.start), shift.zone)
-}
+pub fn first_day(shift: ShownShift) -> Date { shift.clock.day_at(shift.span.start) }
 
 pub fn my_lane(shift: ShownShift) -> Lane? { shift.lanes.first_where(lane => lane.helper.is_me) }
 

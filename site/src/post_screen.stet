@@ -1,13 +1,13 @@
 // Where a worker posts a shift that they can't make.
 import router
-import time { TimeOfDay }
+import time { Date, TimeOfDay }
 import ../../src/shifts
 import ../../src/workplace
 import ./layout { Field, Shell }
-import ./times
 
 view PostScreen() at "/post" in Shell {
   live zone = await Server.workplace.time_zone()
+  live today = await Server.workplace.today()
 
   <title>"Post a shift"</title>
   <div class="stack slim">
@@ -15,12 +15,11 @@ view PostScreen() at "/post" in Shell {
       <h1>"Post a shift"</h1>
       <p>"Coworkers offer the hours they can take. It stays yours until a manager approves."</p>
     </hgroup>
-    <PostForm zone={@zone else "UTC"}/>
+    <PostForm zone={@zone else "UTC"} today={@today}/>
   </div>
 }
 
-view PostForm(zone: Str) {
-  var opened = Clock.now()
+view PostForm(zone: Str, today: Date) {
   var starts = ""
   var ends = ""
 
@@ -33,7 +32,7 @@ view PostForm(zone: Str) {
   >
     <Field label="Job" name="job" placeholder="Front counter" required autofocus/>
     <div class="fields">
-      <Field label="Day" name="day" type="date" min="{times.day_of(@opened, zone)}" required/>
+      <Field label="Day" name="day" type="date" min="{today}" required/>
       <Field label="Starts" name="starts" type="time" required on.input={@starts = value}/>
       <Field label="Ends" name="ends" type="time" required on.input={@ends = value}/>
     </div>

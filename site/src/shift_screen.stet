@@ -14,11 +14,11 @@ import ./times
 view ShiftScreen(id: Text) at "/shifts/{id}" in Shell {
   live shift = await Server.board.one(id)
 
-  <title>"{@shift.job}, {times.day_name(@shift.span.start, @shift.zone)}"</title>
+  <title>"{@shift.job}, {times.day_name(@shift.span.start, @shift.clock)}"</title>
   <header>
     <hgroup>
       <h1>{@shift.job}</h1>
-      <p>{times.day_and_range(@shift.span, @shift.zone)}</p>
+      <p>{times.day_and_range(@shift.span, @shift.clock)}</p>
     </hgroup>
     if @shift.allowed.has(:cancel) { <CancelButton id={id}/> }
   </header>

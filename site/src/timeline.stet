@@ -6,12 +6,12 @@ import ./times
 
 pub view Timeline(shift: ShownShift) {
   live hours_apart = shift.span.length().ceil_div(9 * 60)
-  live ticks = times.marks(shift.span, shift.zone, @hours_apart * 60)
+  live ticks = times.marks(shift.span, shift.clock, @hours_apart * 60)
 
   <div class="timeline" role="group" aria-label="Timeline">
     <div class="axis" aria-hidden="true">
       for tick in @ticks if percent_at(shift.span, tick) < 92.0 {
-        <span style.left="{percent_at(shift.span, tick)}%">{times.clock(tick, shift.zone)}</span>
+        <span style.left="{percent_at(shift.span, tick)}%">{times.at(tick, shift.clock)}</span>
       }
     </div>
     <strong class="name">"Relay"</strong>

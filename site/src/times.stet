@@ -1,27 +1,23 @@
-// Times in words. Each is on the clock of the zone that's named, in the reader's own style.
+// Times in words. Each is on the workplace's clock, in the reader's own style.
 import locale
-import time { Date }
-import ../../share/spans { Minute, Span, moment_of }
+import ../../share/spans { Minute, Span }
+import ../../share/wall_clock { WallClock }
 
-pub fn clock(minute: Minute, zone: Str) -> Text {
-  locale.moment_time(moment_of(minute), zone: zone)
+pub fn at(minute: Minute, clock: WallClock) -> Text { locale.time(clock.time_at(minute)) }
+
+pub fn range(span: Span, clock: WallClock) -> Text {
+  "{at(span.start, clock)} – {at(span.end, clock)}"
 }
-
-pub fn range(span: Span, zone: Str) -> Text {
-  "{clock(span.start, zone)} – {clock(span.end, zone)}"
-}
-
-pub fn day_of(at: Moment, zone: Str) -> Date { locale.local_date(at, zone) else time.date(at) }
 
 // As in "Tuesday, Mar 2".
-pub fn day_name(minute: Minute, zone: Str) -> Text {
-  day = day_of(moment_of(minute), zone)
+pub fn day_name(minute: Minute, clock: WallClock) -> Text {
+  day = clock.day_at(minute)
   "{locale.date(day, :weekday)}, {locale.date(day, :month_and_day)}"
 }
 
 // The day and the hours, as in "Tuesday, Mar 2 · 9:00 AM – 5:00 PM".
-pub fn day_and_range(span: Span, zone: Str) -> Text {
-  "{day_name(span.start, zone)} · {range(span, zone)}"
+pub fn day_and_range(span: Span, clock: WallClock) -> Text {
+  "{day_name(span.start, clock)} · {range(span, clock)}"
 }
 
 // As in "26h 30m". Hours of work aren't counted in days.
@@ -35,14 +31,14 @@ pub fn length(minutes: Int) -> Text {
 
 pub fn total(parts: [Span]) -> Text { length(parts.sum(part => part.length())) }
 
-// The minutes of the span at which the zone's clocks show a multiple of `step` minutes.
-pub fn marks(span: Span, zone: Str, step: Int) -> List<Minute> {
+// The minutes of the span at which the clock shows a multiple of `step` minutes.
+pub fn marks(span: Span, clock: WallClock, step: Int) -> List<Minute> {
   require step > 0
 
-  offset = (locale.utc_offset(moment_of(span.start), zone) else 0s).ms() / 60_000
   var found = List<Minute>()
   for minute in span.start..span.end {
-    if (minute + offset) % step == 0 { found.push(minute) }
+    shown = clock.time_at(minute)
+    if (shown.hour * 60 + shown.minute) % step == 0 { found.push(minute) }
   }
 
   found

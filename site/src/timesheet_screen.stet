@@ -50,7 +50,7 @@ view Entries(entries: List<Entry>) {
   >
     view cell(entry, field) {
       match field {
-        "starts" => "{times.day_and_range(entry.span, entry.zone)}"
+        "starts" => "{times.day_and_range(entry.span, entry.clock)}"
         "job" => <a href="/shifts/{entry.shift_id}">{entry.job}</a>
         "minutes" => "{times.length(entry.minutes)}"
         else => "{@table.cell_text(entry, field)}"
