@@ -1,11 +1,15 @@
 import test_tabs
+import time { Date }
 import server/scenarios { checkpoint, kill, last_as_reply, set_peer, start, wait }
+import ../share/spans { Span }
 import ./account { signed_in }
 import ./alerts
 import ./approvals { approve_now, reopen_now }
+import ./board
+import ./offers
 import ./people { id_of }
-import ./shifts
-import ./team { offer_hours, post_shift, with_team }
+import ./shifts { NewShift }
+import ./team { new_shift, offer_hours, post_shift, with_team }
 import ./workplace { choose_zone }
 
 with scenarios
@@ -114,6 +118,25 @@ test "a helper whose leg is after midnight is told the right day" with test_tabs
     expect mail_from(() => approve_now(team.mia, id))[1..]
       == ["bo: You're working Tuesday 22:00–02:00.", "cy: You're working Wednesday 02:00–06:00."]
     expect team.cy.open_tab("/mine").is_visible("You're on for Wed 2:00 AM – 6:00 AM.")
+  })
+}
+
+test "a handover in the hour that the clocks repeat says which time is meant" with test_tabs {
+  with_team(team => {
+    choose_zone(team.mia, "Europe/Berlin")
+    night = NewShift { ..new_shift("Desk", 22, 30), day: Date { year: 2027, month: 10, day: 30 } }
+    id = team.ann.send(Server.shifts.post(night))
+    Span { start, end } = team.ann.send(Server.board.one(id)).span
+    team.bo.send(Server.offers.add(id, Span { start, end: start + 330 }))
+    team.cy.send(Server.offers.add(id, Span { start: start + 270, end }))
+    expect mail_from(() => approve_now(team.mia, id))[1..] == [
+      "bo: You're working Saturday 22:00–02:30 (new time).",
+      "cy: You're working Sunday 02:30 (new time)–06:00.",
+    ]
+
+    tab = team.cy.open_tab("/shifts/{id}")
+    expect tab.is_visible("You're on for Sun 2:30 AM (new time) – 6:00 AM.")
+    expect tab.screen().contains("You offered Sun 2:30 AM (old time) – 6:00 AM")
   })
 }
 
