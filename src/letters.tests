@@ -1,7 +1,43 @@
+import time
+import ../share/relay { Piece }
+
 test "nothing is written about a shift that has ended" {
   var db = State {}
   span = Span { start: 100, end: 200 }
   db.shifts.put("till", Shift { owner_id: "ann", job: "Till", note: "", span, zone: "UTC" })
   expect write(db, :decided, "till", "ann", 199) is not none
   expect write(db, :decided, "till", "ann", 200) is none
+}
+
+test "in every zone, helpers whose hours differ are never told the same" {
+  new_year = time.parse("2027-01-01T00:00:00Z") else never
+  for name in tzdata.names() {
+    place = tzdata.load(name) else never
+    spring = place.next_change(new_year) else continue
+    for change in [spring, place.next_change(spring) else spring].map(spans.minute_of) {
+      night = Span { start: change - 180, end: change + 180 }
+      var told = Set<Text>()
+      for handover in night.start + 30..night.end by 30 {
+        db = with_handover(name, night, handover)
+        for helper_id in ["bo", "cy"] {
+          text = write(db, :decided, "desk", helper_id, 0)?.text else never
+          expect not told.has(text)
+          told.add(text)
+        }
+      }
+    }
+  }
+}
+
+fn with_handover(zone_name: Str, span: Span, handover: Minute) -> State {
+  legs: List<Piece> = [
+    Piece { helper_id: "bo", span: Span { ..span, end: handover } },
+    Piece { helper_id: "cy", span: Span { ..span, start: handover } },
+  ]
+
+  status = state.Status.covered(state.Approval { legs, manager_id: "mia", at: Moment.epoch() })
+  shift = Shift { owner_id: "ann", job: "Desk", note: "", span, zone: zone_name }
+  var db = State {}
+  db.shifts.put("desk", Shift { ..shift, offers: legs, status })
+  db
 }

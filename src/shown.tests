@@ -2,6 +2,7 @@
 import test_tabs { BrowserTab, css }
 import server/scenarios { becomes_true, wait }
 import ./approvals { approve_now }
+import ./shifts
 import ./team { offer_hours, post_shift, with_team }
 import ./workplace { choose_zone }
 
@@ -73,5 +74,23 @@ test "the day and the hour marks are the workplace's, even half an hour off UTC'
     tab = team.bo.open_tab("/shifts/{post_shift(team.ann, "Bakery", 3, 6)}")
     expect tab.is_visible("Tuesday, Mar 2 · 3:00 AM – 6:00 AM")
     expect tab.texts(css(".axis span")) == ["3:00 AM", "4:00 AM", "5:00 AM"]
+  })
+}
+
+test "no two times that a helper can choose look alike, however the clocks change" {
+  with_team(team => {
+    (zone, day) = each(
+      ("America/New_York", "2027-03-13"),
+      ("America/New_York", "2027-11-06"),
+      ("America/Santiago", "2027-04-03"),     // at midnight
+      ("Australia/Lord_Howe", "2027-04-03"),  // by half an hour
+    )
+
+    choose_zone(team.mia, zone)
+    owner = team.ann.open_tab("/post")
+    shifts.fill_in(owner, day, "20:00", "06:00")
+    owner.click("Post shift")
+    choices = team.bo.open_tab(owner.address()).texts(css("label:first-child option"))
+    expect choices.size > 36 and Set.of(choices).size == choices.size
   })
 }
