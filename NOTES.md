@@ -38,7 +38,7 @@
 ## Other rules
 - Hours are typed and shown in the workplace's time zone, by the server's rules for it. Nobody can post until it's set, and it can't change while a shift is on the board.
 - A shift lasts up to 24 hours, and starts within a year. If its end isn't later on the clock than its start, it ends on the next day.
-- A time that the clocks skip is refused. One that they repeat means the first.
+- A time that the clocks skip is refused. One that they repeat means the first when it's typed, and is shown and emailed with "(old time)" or "(new time)".
 - Nobody posts two shifts that overlap, unless the first was taken off the board or started without cover.
 - A shift can't be edited. Take it off the board and post it again. A covered one has to be reopened first.
 - The page offers hours by the quarter, and from a shift's exact start or to its exact end.

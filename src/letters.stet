@@ -1,11 +1,12 @@
 // The words of each email. They describe the shift as it is when the email is sent, so one that's
 // been held up can't tell someone to come in for a relay that has since been undone.
-import tzdata
-import zone { Zone }
+import zone
 import ../share/relay
-import ../share/spans { Minute, Span, moment_of }
+import ../share/spans { Minute, Span }
+import ../share/wall_clock { WallClock }
 import ./account
 import ./cover
+import ./local_hours
 import ./state { Shift, State }
 
 pub type Topic = posted | ready | decided
@@ -17,22 +18,22 @@ pub fn write(db: State, topic: Topic, shift_id: Str, reader_id: Str, now: Minute
   shift = try db.shifts.get(shift_id)
   if shift.span.end <= now { return none }
 
-  place = try tzdata.load(shift.zone)
+  clock = local_hours.clock_for(shift.zone, shift.span)
   is_open = shift.status is :open and not shift.has_started(now)
   news = match topic {
     :posted if is_open => Letter("Cover wanted", "A coworker needs cover. Any hours help.")
     :ready if is_open and cover.is_complete(db, shift) =>
       Letter("Ready to approve", "The offers now cover this whole shift.")
     :decided if reader_id == shift.owner_id => for_owner(shift)
-    :decided => for_helper(shift, reader_id, place)
+    :decided => for_helper(shift, reader_id, clock)
     else => return none
   }
 
-  day = place.format("%A, %b %-d", moment_of(shift.span.start))
+  day = zone.format("%A, %b %-d", clock.reading_at(shift.span.start))
   owner = account.name_of(db, shift.owner_id)
   Letter(
     "{news.subject}: {day}",
-    "{news.text}\n\n{owner}'s shift: {shift.job}, {day}, {range(shift.span, place)}",
+    "{news.text}\n\n{owner}'s shift: {shift.job}, {day}, {range(shift.span, clock)}",
   )
 }
 
@@ -46,10 +47,10 @@ fn for_owner(shift: Shift) -> Letter {
   }
 }
 
-fn for_helper(shift: Shift, helper_id: Str, place: Zone) -> Letter {
+fn for_helper(shift: Shift, helper_id: Str, clock: WallClock) -> Letter {
   // Each leg has its own day, since one after midnight isn't on the shift's.
   legs = relay.hours_of(helper_id, shift.approved_legs()).map(leg => {
-    "{place.format("%A", moment_of(leg.start))} {range(leg, place)}"
+    "{zone.format("%A", clock.reading_at(leg.start))} {range(leg, clock)}"
   })
 
   if not legs.is_empty() {
@@ -63,6 +64,10 @@ fn for_helper(shift: Shift, helper_id: Str, place: Zone) -> Letter {
   Letter("You aren't needed", "Thanks for offering. You aren't needed for this shift.")
 }
 
-fn range(span: Span, place: Zone) -> Text {
-  [span.start, span.end].map(minute => place.format("%H:%M", moment_of(minute))).join("–")
+fn range(span: Span, clock: WallClock) -> Text {
+  "{time_at(span.start, clock)}–{time_at(span.end, clock)}"
+}
+
+fn time_at(minute: Minute, clock: WallClock) -> Text {
+  zone.format("%H:%M", clock.reading_at(minute)) + clock.suffix_at(minute)
 }

@@ -1,4 +1,5 @@
 import time
+import tzdata
 import ../share/relay { Piece }
 
 test "nothing is written about a shift that has ended" {

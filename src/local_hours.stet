@@ -36,7 +36,9 @@ fn minute_at(place: Zone, wall: LocalTime, field: Str) -> Minute {
 // No zone changes its clocks twice in one shift.
 pub fn clock_for(zone_name: Str, shift: Span) -> WallClock {
   place = tzdata.load(zone_name) else panic("a zone that a shift was posted in still exists")
-  since = moment_of(shift.start)
+
+  // The shift may start in a stretch that the clocks are repeating, which lasts up to two hours.
+  since = moment_of(shift.start) - 2h
   change = place.next_change(since) else since
   WallClock {
     offset_before: place.offset_at(since).seconds / 60,

@@ -1,4 +1,5 @@
 // Draws a shift from left to right: its relay, its gaps, and a lane for each helper's offers.
+import locale
 import ../../share/spans { Minute, Span }
 import ../../src/shown { Lane, ShownShift }
 import ./parts { color_of, hours_in, name_or_you }
@@ -11,7 +12,9 @@ pub view Timeline(shift: ShownShift) {
   <div class="timeline" role="group" aria-label="Timeline">
     <div class="axis" aria-hidden="true">
       for tick in @ticks if percent_at(shift.span, tick) < 92.0 {
-        <span style.left="{percent_at(shift.span, tick)}%">{times.at(tick, shift.clock)}</span>
+        <span style.left="{percent_at(shift.span, tick)}%">
+          {locale.time(shift.clock.time_at(tick))}
+        </span>
       }
     </div>
     <strong class="name">"Relay"</strong>

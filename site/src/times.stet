@@ -3,7 +3,9 @@ import locale
 import ../../share/spans { Minute, Span }
 import ../../share/wall_clock { WallClock }
 
-pub fn at(minute: Minute, clock: WallClock) -> Text { locale.time(clock.time_at(minute)) }
+pub fn at(minute: Minute, clock: WallClock) -> Text {
+  "{locale.time(clock.time_at(minute))}{clock.suffix_at(minute)}"
+}
 
 pub fn range(span: Span, clock: WallClock) -> Text {
   "{at(span.start, clock)} – {at(span.end, clock)}"
