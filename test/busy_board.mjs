@@ -1,6 +1,6 @@
 #!/usr/bin/env node
 // Fills the built server with a far busier month than a workplace would have, and checks that the
-// board is right and quick. It has 300 shifts, with 8 offers each.
+// board is right and quick. It has 300 shifts, with 8 offers each. Then one worker tries to swamp it.
 import assert from "node:assert/strict"
 import { spawn } from "node:child_process"
 import { setTimeout as sleep } from "node:timers/promises"
@@ -25,10 +25,14 @@ async function until(find) {
   assert.fail(`gave up waiting:\n${log.slice(-2000)}`)
 }
 
-async function send(cookie, path, args = {}) {
+function request(cookie, path, args = {}) {
   const headers = { cookie, origin: site, "content-type": "application/json" }
   const body = JSON.stringify(args)
-  const reply = await fetch(`${site}/_calls/${path}`, { method: "POST", headers, body })
+  return fetch(`${site}/_calls/${path}`, { method: "POST", headers, body })
+}
+
+async function send(cookie, path, args) {
+  const reply = await request(cookie, path, args)
   if (!reply.ok) assert.fail(`${path}: ${await reply.text()}`)
   return reply
 }
@@ -59,6 +63,32 @@ async function postWithOffers(owner, helpers, day) {
   }
 }
 
+const dayAhead = days => new Date(Date.now() + days * 86_400_000).toISOString().slice(0, 10)
+const clock = minute => new Date(minute * 60_000).toISOString().slice(11, 16)
+
+// Tries to post each minute of a day as a shift, and returns how many were accepted.
+async function swamp(owner, day) {
+  for (let minute = 0; minute < 1440; minute++) {
+    const shift = { job: "Till", day, starts: clock(minute), ends: clock(minute + 1) }
+    const reply = await request(owner, "shifts/post", { new: { ...shift, note: "😀".repeat(500) } })
+    const answer = await reply.json()
+    if (reply.ok) continue
+    assert.match(answer.message, /up to 1,000 shifts/)
+    return minute
+  }
+
+  return 1440
+}
+
+async function timedBoard(reader) {
+  const began = performance.now()
+  const board = await call(reader, "board/upcoming")
+  const elapsed = Math.round(performance.now() - began)
+  console.log(`The board of ${board.length} shifts took ${elapsed} ms.`)
+  assert.ok(elapsed < 3000)
+  return board
+}
+
 try {
   await until(() => fetch(`${site}/healthz`).catch(() => null))
   const admin = await signIn("admin@example.com")
@@ -68,17 +98,23 @@ try {
 
   const [owners, helpers] = [workers.slice(0, 10), workers.slice(10)]
   for (let ahead = 1; ahead <= 30; ahead++) {
-    const day = new Date(Date.now() + ahead * 86_400_000).toISOString().slice(0, 10)
+    const day = dayAhead(ahead)
     await Promise.all(owners.map(owner => postWithOffers(owner, helpers, day)))
   }
 
-  const began = performance.now()
-  const board = await call(admin, "board/upcoming")
-  const elapsed = Math.round(performance.now() - began)
-  console.log(`The board of ${board.length} shifts took ${elapsed} ms.`)
+  const board = await timedBoard(admin)
   assert.equal(board.length, 300)
   assert.ok(board.every(shift => shift.stage === "ready" && shift.legs.length === 5))
-  assert.ok(elapsed < 3000)
+
+  // The most that anyone needs is a year off from split shifts.
+  for (let ahead = 1; ahead <= 365; ahead++) {
+    for (const [starts, ends] of [["05:00", "07:00"], ["18:00", "22:00"]]) {
+      await call(owners[0], "shifts/post", { new: { job: "Bar", day: dayAhead(ahead), starts, ends } })
+    }
+  }
+
+  assert.equal(await swamp(helpers[0], dayAhead(2)), 1000)
+  assert.equal((await timedBoard(admin)).length, 300 + 730 + 1000)
 } finally {
   server.kill()
 }
