@@ -57,6 +57,16 @@ pub State is saved_state.Stored {
     )
     proved require kept_owners
 
+    month_ago = minute_of(tx.now) - 30 * 24 * 60
+    tx.guard_rule(
+      "nobody swamps the board",
+      shifts.all_new_values(
+        before.shifts,
+        shift => shift.owner_id,
+        id => after.count_shifts_of(id, since: month_ago) <= 1000,
+      ),
+    )
+
     kept_details = tx.keeps_rule(
       "a shift's owner, hours, job, note and zone never change",
       shifts.all_changes(before.shifts, (_, was, now) => keeps_details(was, now)),
@@ -154,6 +164,11 @@ pub State is saved_state.Stored {
     kept_joined = checks.keeps_rule("one helper's offers never touch", are_joined)
     proved require kept_joined
   }
+}
+
+// This includes those that were taken off the board, since their rows stay and have to be read.
+fn State.count_shifts_of(self, owner_id: Str, since: Int) -> Int {
+  @shifts.all_by(it => it.start).from(since).values().count(shift => shift.owner_id == owner_id)
 }
 
 fn has_valid_relay(row: Shift?) -> Bool {

@@ -19,8 +19,14 @@ fn broken_rule(user_id: Str, role: Role = :worker, make_edit: fn(edit State)) ->
   broken_from(before, user_id, role, make_edit)
 }
 
-fn broken_from(before: State, user_id: Str, role: Role, make_edit: fn(edit State)) -> Text? {
-  var after = copy before, tx = saved_state.fake_tx(user_id, Moment.epoch(), role.rank())
+fn broken_from(
+  before: State,
+  user_id: Str,
+  role: Role,
+  now: Moment = Moment.epoch(),
+  make_edit: fn(edit State),
+) -> Text? {
+  var after = copy before, tx = saved_state.fake_tx(user_id, now, role.rank())
   make_edit(edit after)
   saved_state.run_rules(before, after, edit tx)
   tx.broken_rule.map(rule => "{rule.text()}")
@@ -36,6 +42,26 @@ test "nobody posts a shift in someone else's name" {
   expect broken_rule("bo", db => db.shifts.put("new", shift_of("bo"))) is none
   expect broken_rule("bo", db => db.shifts.put("new", shift_of("ann")))
     == "nobody posts a shift in someone else's name"
+}
+
+test "nobody swamps the board, even with shifts that they take off again" {
+  var before = State { zone: "UTC" }
+  status = each(Status.open, Status.canceled)
+  for i in 0..999 { before.shifts.put("{i}", Shift { ..shift_of("bo"), status }) }
+  expect broken_from(before, "bo", :worker, db => db.shifts.put("new", shift_of("bo"))) is none
+
+  before.shifts.put("last", shift_of("bo"))
+  expect broken_from(before, "bo", :worker, db => db.shifts.put("new", shift_of("bo")))
+    == "nobody swamps the board"
+  expect broken_from(before, "cy", :worker, db => db.shifts.put("new", shift_of("cy"))) is none
+  taken_off = Shift { ..shift_of("bo"), status: :canceled }
+  expect broken_from(before, "bo", :worker, db => db.shifts.put("last", taken_off)) is none
+
+  // They stop counting 30 days after they started.
+  later = Shift { ..shift_of("bo"), span: Span { start: 50_000, end: 50_100 } }
+  now = spans.moment_of(100) + each(720h, 720h + 1m)
+  broken = broken_from(before, "bo", :worker, now: now, db => db.shifts.put("new", later))
+  expect (broken is none) == (now > spans.moment_of(100) + 720h)
 }
 
 test "only the team can change the board" {
