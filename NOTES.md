@@ -40,6 +40,7 @@
 - A shift lasts up to 24 hours, and starts within a year. If its end isn't later on the clock than its start, it ends on the next day.
 - A time that the clocks skip is refused. One that they repeat means the first when it's typed, and is shown and emailed with "(old time)" or "(new time)".
 - Nobody posts two shifts that overlap, unless the first was taken off the board or started without cover.
+- One person may have up to 1,000 shifts that are still to come or started in the last 30 days, including those that were taken off.
 - A shift can't be edited. Take it off the board and post it again. A covered one has to be reopened first.
 - The page offers hours by the quarter, and from a shift's exact start or to its exact end.
 - One person's offers are joined if they touch, and then count as a new offer. Each may have up to six separate ones on a shift.

@@ -41,7 +41,7 @@ That an offer lies within its shift, and isn't from its owner, is checked at run
 - Who is emailed, and the words of emails and refusals.
 - Turning clock times into minutes, including overnight shifts and the nights when the clocks change.
 - People acting at once, lost replies and crashes. These try a sample of the possible orders and faults.
-- A board of 300 shifts with 8 offers each, on the built server.
+- A board of 300 shifts with 8 offers each, on the built server, and then with a year of one person's split shifts and as many as another can post.
 
 ## Reading the code
 NOTES.md has the rules, and the open questions. share/relay.stet builds a relay, and src/cover.stet fits it around people's other shifts. src/state.stet has what's saved, src/rules.stet how that may change, and src/access.stet who may do what. The page starts at site/src/app.stet.

@@ -32,6 +32,10 @@ pub fn legs_of(db: State, shift: Shift) -> List<Piece> {
   }
 
   if shift.status is not :open { return shift.approved_legs() }
+
+  // Otherwise one person's many shifts on one day would each have to look through all the others.
+  if shift.offers.is_empty() { return [] }
+
   parts = free_parts(shift.offers, duties_during(db, shift.span))
   legs = relay.propose(shift.span, parts)
   proof relay.is_whole_without_gaps(shift.span, parts)

@@ -65,6 +65,7 @@ pub State is saved_state.Stored {
         shift => shift.owner_id,
         id => after.count_shifts_of(id, since: month_ago) <= 1000,
       ),
+      message: "You can have up to 1,000 shifts, including recent ones and any that were taken off.",
     )
 
     kept_details = tx.keeps_rule(

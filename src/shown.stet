@@ -93,6 +93,7 @@ fn coworker(db: State, user: User, id: Str) -> Coworker {
 }
 
 fn lanes_of(db: State, user: User, shift: Shift, legs: [Piece]) -> List<Lane> {
+  if shift.offers.is_empty() { return [] }
   duties = if shift.status is :open { cover.duties_during(db, shift.span) } else { [] }
   shift.helper_ids().map(id => Lane {
     helper: coworker(db, user, id),

@@ -52,7 +52,7 @@ test "nobody swamps the board, even with shifts that they take off again" {
 
   before.shifts.put("last", shift_of("bo"))
   expect broken_from(before, "bo", :worker, db => db.shifts.put("new", shift_of("bo")))
-    == "nobody swamps the board"
+    == "You can have up to 1,000 shifts, including recent ones and any that were taken off."
   expect broken_from(before, "cy", :worker, db => db.shifts.put("new", shift_of("cy"))) is none
   taken_off = Shift { ..shift_of("bo"), status: :canceled }
   expect broken_from(before, "bo", :worker, db => db.shifts.put("last", taken_off)) is none
