@@ -9,7 +9,7 @@ import ./board
 import ./offers
 import ./people { id_of }
 import ./shifts { NewShift }
-import ./team { new_shift, offer_hours, post_shift, with_team }
+import ./team { hours, new_shift, offer_hours, post_shift, with_team }
 import ./workplace { choose_zone }
 
 with scenarios
@@ -182,5 +182,20 @@ test "an email that's held up is dropped if its shift no longer needs cover" {
     set_peer("smtp", :ok)
     wait(15m)
     expect since.outgoing_calls("MAIL bo@example.com").map(it => it.body.contains("Bar")) == [true]
+  })
+}
+
+test "offering and withdrawing over and over doesn't flood a manager" {
+  with_team(team => {
+    (id, since) = (post_shift(team.ann, "Till", 9, 17), checkpoint())
+    for _ in 0..30 {
+      offer_hours(team.bo, id, 9, 17)
+      wait(1s)
+      team.bo.send(Server.offers.withdraw(id, hours(9, 17)))
+    }
+
+    expect since.outgoing_calls("MAIL mia@example.com").size == 20
+    expect mail_from(() => offer_hours(team.bo, post_shift(team.ann, "Bar", 18, 22), 18, 22))
+      == ["mia: The offers now cover this whole shift."]
   })
 }
