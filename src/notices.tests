@@ -199,3 +199,36 @@ test "offering and withdrawing over and over doesn't flood a manager" {
       == ["mia: The offers now cover this whole shift."]
   })
 }
+
+type Prank = offer | withdraw | post | take_off
+
+test "no moves that a worker repeats flood anyone, or crowd out other news" (pranks: [Prank; 3]) {
+  set_time_limit(2m)
+  with_team(team => {
+    team.cy.send(Server.alerts.switch(true))
+    till = post_shift(team.ann, "Till", 9, 17)
+    wait(1s)
+
+    since = checkpoint()
+    var bar = ""
+    for round in 0..25 {
+      for prank in pranks {
+        match prank {
+          :offer => _ = team.bo.post_call(Server.offers.add(till, hours(9, 17)))
+          :withdraw => _ = team.bo.post_call(Server.offers.withdraw(till, hours(9, 17)))
+          :post => bar = post_shift(team.bo, "Bar", 24 + round, 25 + round) catch _ { continue }
+          :take_off => _ = team.bo.post_call(Server.shifts.cancel(bar))
+        }
+
+        wait(1s)
+      }
+    }
+
+    for name in ["ann", "cy", "mia"] {
+      expect since.outgoing_calls("MAIL {name}@example.com").size <= 20
+    }
+
+    expect mail_from(() => { _ = post_shift(team.ann, "Van", 18, 22) })
+      == ["cy: A coworker needs cover. Any hours help."]
+  })
+}
