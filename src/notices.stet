@@ -6,6 +6,7 @@ import server/backend { Tx }
 import server/jobs
 import server/mail
 import server/members { Member }
+import server/rate
 import ../share/spans { minute_of }
 import ./letters { Topic }
 import ./mail_settings { Mailer }
@@ -63,6 +64,26 @@ fn send(mailer: Mailer, site_url: Href, notice: Notice) {
     text: "{letter.text}\n\n{link}\n",
   }
 
+  // News of someone's own hours is never dropped.
+  source = match topic {
+    :decided => return deliver(mailer, message)
+    :ready => shift_id
+    :posted => database.state().shifts.get(shift_id)?.owner_id else panic("no shift is removed")
+  }
+
+  receipt = rate.try_charge(repeats, "{reader_id} {source}", 1) else return
+  deliver(mailer, message) catch failure {
+    rate.refund(repeats, take receipt)
+    fail failure
+  }
+
+  rate.commit(take receipt)
+}
+
+// Any worker can post a shift or complete a relay, as often as they like.
+const repeats = rate.Rate { name: "repeated-notices", n: 1, per: 1h, burst: 20 }
+
+fn deliver(mailer: Mailer, take message: smtp.Mail) {
   with mail.Transport = mailer.relay { jobs.require_sent(mail.try_send("", message)) }
 }
 

@@ -232,3 +232,29 @@ test "no moves that a worker repeats flood anyone, or crowd out other news" (pra
       == ["cy: A coworker needs cover. Any hours help."]
   })
 }
+
+test "tries that fail don't count as emails, however long the outage" {
+  with_team(team => {
+    set_peer("smtp", :down)
+    _ = team.ready_shift()
+    wait(20h)
+
+    since = checkpoint()
+    set_peer("smtp", :ok)
+    wait(15m)
+    expect since.outgoing_calls("MAIL mia@example.com").size == 1
+  })
+}
+
+test "a helper is told of every decision, however many there are" {
+  with_team(team => {
+    (id, since) = (team.ready_shift(), checkpoint())
+    for _ in 0..12 {
+      approve_now(team.mia, id)
+      reopen_now(team.mia, id)
+    }
+
+    wait(30s)
+    expect since.outgoing_calls("MAIL bo@example.com").size == 24
+  })
+}
