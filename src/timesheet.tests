@@ -1,6 +1,7 @@
 import test_tabs { css }
 import server/scenarios
 import ./approvals { approve_now }
+import ./people { invited }
 import ./team { offer_hours, post_shift, with_team }
 import ./workplace { choose_zone }
 
@@ -52,5 +53,19 @@ test "the month's last evening counts, though it's the next month in UTC" {
     tab = team.bo.open_tab("/timesheet")
     tab.click("Later")
     expect tab.is_visible("Approved cover in March 2027") and tab.is_visible("Total 7h")
+  })
+}
+
+test "two people with the same name are paid for their own hours" {
+  with_team(team => {
+    id = post_shift(team.ann, "Till", 9, 17)
+    offer_hours(team.bo, id, 9, 14)
+    offer_hours(invited("bo-jones", shown_as: "Bo").0, id, 14, 17)
+    approve_now(team.mia, id)
+
+    tab = team.mia.open_tab("/timesheet")
+    expect tab.texts(css("tbody tr > :first-child")) == ["Bo", "Bo #2"]
+    tab.click("People")
+    expect tab.has_text(css("tr", showing: "bo-jones@example.com"), "Bo #2")
   })
 }
