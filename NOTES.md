@@ -53,4 +53,5 @@
 - Managers are emailed when an offer completes a relay. The owner and everyone who offered are emailed when a shift is approved, reopened or taken off, and a helper when they're turned down. New shifts are emailed to those who ask for them.
 - After 20 emails that one shift is ready, or about one coworker's new shifts, a reader gets at most one more an hour, and the rest are dropped. A restart resets the count. Emails about decisions have no limit.
 - An email says how the shift stands when it's sent. Nobody is emailed about their own doing.
-- The timesheet counts a leg in the month that it starts in. Its filter goes by name, so it puts two people with the same name together.
+- The timesheet counts a leg in the month that it starts in.
+- People with the same name are numbered in the order that they joined, as in "Bo" and "Bo #2". People lists the email address of each.

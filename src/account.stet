@@ -8,9 +8,20 @@ import ./state { database, State }
 
 pub type UserName = state.UserName
 
-pub fn name_of(db: State, user_id: Str) -> Text { db.names.get(user_id) else "" }
+// People with the same name are numbered in the order that they joined, as in "Bo" and "Bo #2".
+pub fn name_of(db: State, user_id: Str) -> Text {
+  name = db.names.get(user_id) else return ""
+  var number = 1
+  for row in db.names.all_with_key(it => it.namesakes, state.namesake_key(name)) {
+    if row.key() == user_id { break }
+    number += 1
+  }
 
-export query my_name(user: User, db: State) -> Text { name_of(db, user.id) }
+  if number == 1 and not name.has('#') { name } else { "{name} #{number}" }
+}
+
+// This has no number, which would tell a stranger who works here.
+export query my_name(user: User, db: State) -> Text { db.names.get(user.id) else "" }
 
 export query is_manager(user: User) -> Bool { roles.is_manager(user.role) }
 export query is_admin(user: User) -> Bool { user.role >= Role.admin.rank() }

@@ -106,3 +106,10 @@ test "whatever names people give, no two are shown alike" (typed: [[NamePart; 2]
 
   expect seen.size == names.size
 }
+
+test "a newcomer can't tell that someone on the team has their name" with scenarios {
+  play(() => {
+    _ = invited("bo-jones", shown_as: "bo")
+    expect joined("bo").send(Server.account.my_name()) == "bo"
+  })
+}

@@ -3,6 +3,7 @@
 part rules
 part valid_state
 
+import unicode
 import server/members
 import server/private_rows { Private }
 import server/saved_state
@@ -83,11 +84,22 @@ pub ShiftIndexes is store.Indexes<Text, Shift> {
   fn add_keys(edit self, _id: Text, shift: Shift) { @start.add(shift.span.start) }
 }
 
+pub data NameIndexes { namesakes: store.Index<Text> }
+
+pub NameIndexes is store.Indexes<Text, UserName> {
+  fn add_keys(edit self, _id: Text, name: UserName) { @namesakes.add(namesake_key(name)) }
+}
+
+// This ignores what follows a #, so that nobody can pass for "Bo #2" by typing that.
+pub fn namesake_key(name: Str) -> Text {
+  unicode.name_key(name.cut('#').0.words().list().join(" "))
+}
+
 pub data Reason { text: Note }
 
 pub type State {
-  // By user id. Show these to others, and not email addresses.
-  pub names: store.Table<Text, UserName> = store.Table(),
+  // By user id. Show these to others by `account.name_of`, and not email addresses.
+  pub names: store.Table<Text, UserName, store.InMemory, NameIndexes> = store.Table(),
   pub shifts: store.Table<Text, Shift, store.InMemory, ShiftIndexes> = store.Table(),  // by id
 
   // Why a shift's owner can't make it, by the shift's id.
