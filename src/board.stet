@@ -1,7 +1,9 @@
 // The shifts that the team can see.
+import zone { Zone }
 import server/backend { Now, User }
 import ../share/spans { minute_of }
 import ./access
+import ./local_hours { clock_for, saved_zone, workplace_zone }
 import ./roles { Role }
 import ./shown { ShownShift, show }
 import ./state { State }
@@ -10,7 +12,9 @@ import ./state { State }
 export query upcoming(user: User, db: State, now: Now) -> List<ShownShift> {
   claim succeeds == (user.role >= Role.worker.rank())
   claim if succeeds {
-    every found in result { is_current(db, user, now, found.id, found) }
+    every found in result {
+      is_current(db, user, now, workplace_zone(db), found.id, found)
+    }
   }
 
   claim every id: Text {
@@ -20,18 +24,31 @@ export query upcoming(user: User, db: State, now: Now) -> List<ShownShift> {
     }
   }
 
-  minute = minute_of(now)
-  access.shifts_since(db, user, minute).map(((id, shift)) => show(db, user, id, shift, minute))
+  // By a rule in rules.stet, every shift on the board is in the workplace's zone.
+  (place, minute) = (workplace_zone(db), minute_of(now))
+  access.shifts_since(db, user, minute)
+    .map(((id, shift)) => show(db, user, id, shift, clock_for(place, shift.span), minute))
 }
 
 export query one(user: User, db: State, now: Now, id: Text) -> ShownShift {
   claim succeeds == (user.role >= Role.worker.rank() and db.shifts.row(id) is not none)
-  claim if succeeds { is_current(db, user, now, id, result) }
+  claim if succeeds and db.shifts.row(id) is some(saved) {
+    is_current(db, user, now, saved_zone(saved.zone), id, result)
+  }
 
-  show(db, user, id, access.shift(db, user, id), minute_of(now))
+  shift = access.shift(db, user, id)
+  show(db, user, id, shift, clock_for(saved_zone(shift.zone), shift.span), minute_of(now))
 }
 
 // This carries the claims of `show` over to what's sent.
-spec fn is_current(db: State, user: User, now: Now, id: Text, sent: ShownShift) -> Bool {
-  db.shifts.row(id) is some(shift) and sent == show(db, user, id, shift, minute_of(now))
+spec fn is_current(
+  db: State,
+  user: User,
+  now: Now,
+  place: Zone,
+  id: Text,
+  sent: ShownShift,
+) -> Bool {
+  db.shifts.row(id) is some(shift)
+    and sent == show(db, user, id, shift, clock_for(place, shift.span), minute_of(now))
 }

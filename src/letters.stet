@@ -18,7 +18,7 @@ pub fn write(db: State, topic: Topic, shift_id: Str, reader_id: Str, now: Minute
   shift = try db.shifts.get(shift_id)
   if shift.span.end <= now { return none }
 
-  clock = local_hours.clock_for(shift.zone, shift.span)
+  clock = local_hours.clock_for(local_hours.saved_zone(shift.zone), shift.span)
   is_open = shift.status is :open and not shift.has_started(now)
   news = match topic {
     :posted if is_open => Letter("Cover wanted", "A coworker needs cover. Any hours help.")

@@ -34,9 +34,7 @@ fn minute_at(place: Zone, wall: LocalTime, field: Str) -> Minute {
 }
 
 // No zone changes its clocks twice in one shift.
-pub fn clock_for(zone_name: Str, shift: Span) -> WallClock {
-  place = tzdata.load(zone_name) else panic("a zone that a shift was posted in still exists")
-
+pub fn clock_for(place: Zone, shift: Span) -> WallClock {
   // The shift may start in a stretch that the clocks are repeating, which lasts up to two hours.
   since = moment_of(shift.start) - 2h
   change = place.next_change(since) else since
@@ -47,8 +45,10 @@ pub fn clock_for(zone_name: Str, shift: Span) -> WallClock {
   }
 }
 
-// This is the day in UTC until the workplace has a zone.
-pub fn today(db: State, now: Moment) -> Date {
-  tzdata.load(db.zone else "UTC")?.to_local(now).date
-    else panic("the workplace's zone still exists")
-}
+// This parses the zone each time, so call it outside a loop where you can.
+pub fn saved_zone(name: Str) -> Zone { tzdata.load(name) else panic("a saved zone still exists") }
+
+// This is UTC until a manager has chosen one.
+pub fn workplace_zone(db: State) -> Zone { saved_zone(db.zone else "UTC") }
+
+pub fn today(db: State, now: Moment) -> Date { workplace_zone(db).to_local(now).date }

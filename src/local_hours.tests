@@ -40,7 +40,7 @@ test "in every zone, a shift's clock agrees with the zone's rules around each ch
     spring = place.next_change(new_year) else new_year
     for change in [spring, place.next_change(spring) else spring].map(minute_of) {
       for start in [-longest_shift, -61, -1, 0, 1, 59, 119].map(later => change + later) {
-        clock = clock_for(name, Span { start, end: start + longest_shift })
+        clock = clock_for(place, Span { start, end: start + longest_shift })
         for minute in [start, start + 1, start + longest_shift - 1, start + longest_shift] {
           expect LocalTime { date: clock.day_at(minute), time: clock.time_at(minute) }
             == place.to_local(moment_of(minute))

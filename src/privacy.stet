@@ -2,6 +2,7 @@
 // they said. Nothing calls this.
 import server/backend { Now, User }
 import ../share/spans { minute_of }
+import ../share/wall_clock { WallClock }
 import ./board
 import ./roles { Role }
 import ./shown { show }
@@ -33,8 +34,11 @@ pub fn board_hides_reason(edit db: State, user: User, now: Now, secret_id: Text)
   db.reasons.remove(secret_id)
   spec minute = minute_of(now)
   prove identical(db.shifts_ending_after(minute), (old db).shifts_ending_after(minute))
-  prove every id: Text, shift: Shift {
-    identical(show(db, user, id, shift, minute), show(old db, user, id, shift, minute))
+  prove every id: Text, shift: Shift, clock: WallClock {
+    identical(
+      show(db, user, id, shift, clock, minute),
+      show(old db, user, id, shift, clock, minute),
+    )
   }
 
   without_reason = outcome(() => board.upcoming(user, db, now))

@@ -6,7 +6,6 @@ import ../share/wall_clock { WallClock }
 import ./access { Action }
 import ./account
 import ./cover
-import ./local_hours
 import ./state { Shift, State, Status }
 
 pub data Coworker { id: Text, name: Text, is_me: Bool }
@@ -44,7 +43,14 @@ pub data ShownShift {
   allowed: List<Action>,
 }
 
-pub fn show(db: State, user: User, id: Str, shift: Shift, now: Minute) -> ShownShift {
+pub fn show(
+  db: State,
+  user: User,
+  id: Str,
+  shift: Shift,
+  clock: WallClock,
+  now: Minute,
+) -> ShownShift {
   spec is_open = shift.status is :open and now < shift.span.start
   claim result.id == id and result.relay.id == id
   claim if is_open or shift.status is :covered(_) { result.relay.legs == cover.legs_of(db, shift) }
@@ -69,7 +75,7 @@ pub fn show(db: State, user: User, id: Str, shift: Shift, now: Minute) -> ShownS
     reason: access.reason(db, user, id),
     owner: coworker(db, user, shift.owner_id),
     span: shift.span,
-    clock: local_hours.clock_for(shift.zone, shift.span),
+    clock,
     stage: stage_of(shift.status, is_missed, has_gaps: not gaps.is_empty()),
     lanes: lanes_of(db, user, shift, legs),
     legs: legs.map(leg => Leg { helper: coworker(db, user, leg.helper_id), span: leg.span }),

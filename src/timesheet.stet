@@ -42,7 +42,8 @@ export query of_month(user: User, db: State, now: Now, wanted: YearMonth?) -> Sh
     invariant every entry in entries { may_be_listed(db, user, entry) }
 
     if shift.span.start > minute_of(until) { break }
-    clock = local_hours.clock_for(shift.zone, shift.span)
+    if shift.status is not :covered(_) { continue }
+    clock = local_hours.clock_for(local_hours.saved_zone(shift.zone), shift.span)
     for leg in shift.approved_legs() {
       invariant every entry in entries { may_be_listed(db, user, entry) }
 
