@@ -69,3 +69,14 @@ test "My hours adds up the legs that someone would work, and not all they offere
     expect tab.texts(css(".posted h3")) == ["Bar", "Bakery"]
   })
 }
+
+test "My hours counts a minute once, though two shifts have it" with scenarios, test_tabs {
+  with_team(team => {
+    _ = post_shift(team.ann, "Till", 9, 17)
+    wait(25h)
+    _ = post_shift(team.ann, "Till", 12, 17)
+    offer_hours(team.ann, post_shift(team.bo, "Bar", 30, 34), 30, 34)
+    offer_hours(team.ann, post_shift(team.cy, "Van", 31, 35), 31, 35)
+    expect team.ann.open_tab("/mine").texts(css("dd")) == ["0h", "5h", "8h"]
+  })
+}
