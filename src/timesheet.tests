@@ -69,3 +69,15 @@ test "two people with the same name are paid for their own hours" {
     expect tab.has_text(css("tr", showing: "bo-jones@example.com"), "Bo #2")
   })
 }
+
+test "two people who work at the same time both count in the total" {
+  with_team(team => {
+    for (owner, helper) in [(team.ann, team.bo), (team.mia, team.cy)] {
+      id = post_shift(owner, "Till", 9, 17)
+      offer_hours(helper, id, 9, 17)
+      approve_now(team.mia, id)
+    }
+
+    expect team.mia.open_tab("/timesheet").is_visible("Total 16h")
+  })
+}

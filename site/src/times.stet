@@ -31,7 +31,17 @@ pub fn length(minutes: Int) -> Text {
   }
 }
 
-pub fn total(parts: [Span]) -> Text { length(parts.sum(part => part.length())) }
+// A minute that's in several parts counts once, since one person can only work it once.
+pub fn total(parts: [Span]) -> Text {
+  var minutes = 0, reached = 0
+  for part in parts.sorted_by(it => it.start) {
+    if part.end <= reached { continue }
+    minutes += part.end - max(part.start, reached)
+    reached = part.end
+  }
+
+  length(minutes)
+}
 
 // The minutes of the span at which the clock shows a multiple of `step` minutes.
 pub fn marks(span: Span, clock: WallClock, step: Int) -> List<Minute> {

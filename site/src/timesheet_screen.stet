@@ -57,7 +57,7 @@ view Entries(entries: List<Entry>) {
       }
     }
     view buttons() {
-      <strong>"Total {times.total(@table.matching_rows().map(entry => entry.span))}"</strong>
+      <strong>"Total {times.length(@table.matching_rows().sum(entry => entry.minutes))}"</strong>
     }
   </data_table.DataTable>
 }
