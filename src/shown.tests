@@ -94,3 +94,24 @@ test "no two times that a helper can choose look alike, however the clocks chang
     expect choices.size > 36 and Set.of(choices).size == choices.size
   })
 }
+
+// The tooltips that appear while someone goes through the screen with Tab.
+fn tips_by_keyboard(tab: BrowserTab) -> Set<Text> {
+  var tips = Set<Text>()
+  for _ in 0..30 {
+    tab.press("tab")
+    wait(1s)
+    for tip in tab.texts(css("[role=tooltip]")) { tips.add(tip) }
+  }
+
+  tips
+}
+
+test "a manager with only a keyboard can read a backup's hours" {
+  with_team(team => {
+    id = post_shift(team.ann, "Till", 9, 17)
+    offer_hours(team.bo, id, 9, 17)
+    offer_hours(team.cy, id, 11, 15)
+    expect tips_by_keyboard(team.mia.open_tab("/shifts/{id}")).has("Cy offers 11:00 AM – 3:00 PM")
+  })
+}
