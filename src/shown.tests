@@ -115,3 +115,19 @@ test "a manager with only a keyboard can read a backup's hours" {
     expect tips_by_keyboard(team.mia.open_tab("/shifts/{id}")).has("Cy offers 11:00 AM – 3:00 PM")
   })
 }
+
+test "the hours in every tooltip are in the relay's list too, or a keyboard can reach them" {
+  with_team(team => {
+    id = post_shift(team.ann, "Till", 8, 18)
+    offer_hours(team.cy, id, 11, 17)
+    offer_hours(team.bo, id, 9, 13)
+    _ = post_shift(team.cy, "Bar", 15, 17)
+    tab = each(team.ann, team.bo, team.mia).open_tab("/shifts/{id}")
+
+    (listed, reached) = (tab.texts(css(".relay .hours")), tips_by_keyboard(tab))
+    var hidden = "[data-tip]"
+    for hours in listed { hidden += ":not([data-tip$=' {hours}'])" }
+    for tip in reached { hidden += ":not([data-tip='{tip}'])" }
+    expect tab.count(css("[data-tip]")) > 0 and tab.count(css(hidden)) == 0
+  })
+}
