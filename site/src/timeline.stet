@@ -46,6 +46,7 @@ pub view RelayStrip(shift: ShownShift) {
   </div>
 }
 
+// Only its tooltip has the hours of an offer or a duty, so those bars take the focus.
 view LaneTrack(shift: ShownShift, lane: Lane, ticks: List<Minute>) {
   live name = lane.helper.name
 
@@ -54,10 +55,10 @@ view LaneTrack(shift: ShownShift, lane: Lane, ticks: List<Minute>) {
       <i class="tick" style.left="{percent_at(shift.span, tick)}%"></i>
     }
     for span in lane.offers key span.start {
-      <Bar shift={shift} span={span} meaning="{@name} offers" class="offer"/>
+      <Bar shift={shift} span={span} meaning="{@name} offers" class="offer" tabindex="0"/>
     }
     for i, span in lane.busy key i {
-      <Bar shift={shift} span={span} meaning="{@name} is busy" class="busy"/>
+      <Bar shift={shift} span={span} meaning="{@name} is busy" class="busy" tabindex="0"/>
     }
     for span in lane.legs key span.start {
       <Bar shift={shift} span={span} meaning="{@name} works" class="leg">
