@@ -307,3 +307,20 @@ test "a press is stopped once if the relay has changed under the manager's eyes"
     expect stage_now(team.ann, id) is :covered
   })
 }
+
+test "a manager is warned that disabling someone leaves them on a shift that has begun"
+    with test_tabs {
+  with_team(team => {
+    id = team.ready_shift()
+    approve_now(team.mia, id)
+    wait(25h)
+
+    tab = team.mia.open_tab("/people")
+    tab.click("Change cy@example.com")
+    tab.click("Disable")
+    expect tab.screen()
+      .contains("They stay on any that has started, so find cover for that yourself.")
+    tab.click("Disable account")
+    expect relay_of(team.ann, id) == [("Bo", hours(9, 14)), ("Cy", hours(14, 17))]
+  })
+}
