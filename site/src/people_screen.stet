@@ -97,7 +97,8 @@ view PersonMenu(person: Person, is_admin: Bool) {
   action disable() {
     skip if running
 
-    detail = "Their offers are removed, and any shift that they were going to cover is reopened."
+    detail = "Their offers are removed, and future shifts that need them are reopened. "
+      + "They stay on any that has started, so find cover for that yourself."
     if await dialog.confirm(
       "Disable {person.name}?",
       detail: detail,
