@@ -20,6 +20,7 @@ export mutation approve(user: User, edit db: State, edit tx: Tx, seen: Seen<Seen
       and seen.value.legs == cover.legs_of(old db, was)
       and cover.is_possible(old db, was, seen.value.legs)
       and db.shifts.row(seen.value.id)?.approved_legs() == seen.value.legs
+      and db.offers_for(seen.value.id) == was.offers
   }
 
   // A manager who has seen the latest proposal can approve it in time, if it's complete.
@@ -136,6 +137,16 @@ export mutation turn_down(user: User, edit db: State, edit tx: Tx, id: Text, hel
 // on them.
 pub fn drop_helper(edit db: State, edit tx: Tx, helper_id: Str) {
   claim db.has_no_plans_for(helper_id, minute_of(tx.now))
+
+  // Nobody else loses an offer, and a shift is only reopened if it needed them.
+  claim every id: Text {
+    if (old db).shifts.row(id) is some(was) {
+      is_needed = any leg in was.approved_legs() { leg.helper_id == helper_id }
+      db.shifts.row(id) is some(left)
+        and (left.status == was.status or (is_needed and left.status is :open))
+        and every offer in was.offers { offer.helper_id == helper_id or left.offers.has(offer) }
+    }
+  }
 
   now = minute_of(tx.now)
   upcoming = db.shifts_ending_after(now)

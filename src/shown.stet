@@ -65,6 +65,19 @@ pub fn show(
     lane.legs == relay.hours_of(lane.helper.id, result.relay.legs)
   }
 
+  // Everyone who has offered has a lane, and nobody is shown another's hours as their own.
+  claim result.span == shift.span and stands_for(result.owner, shift.owner_id, db, user)
+  claim every offer in shift.offers {
+    any lane in result.lanes { lane.helper.id == offer.helper_id }
+  }
+
+  claim every lane in result.lanes {
+    stands_for(lane.helper, lane.helper.id, db, user)
+      and lane.offers == relay.hours_of(lane.helper.id, shift.offers)
+  }
+
+  claim every leg in result.legs { stands_for(leg.helper, leg.helper.id, db, user) }
+
   is_missed = shift.is_missed(now)
   legs = if is_missed { [] } else { cover.legs_of(db, shift) }
   gaps = relay.gaps(shift.span, legs)
@@ -84,6 +97,10 @@ pub fn show(
     relay: SeenRelay(id, shift, legs),
     allowed: Action.all.filter(action => access.refusal(action, user, shift, now) is none),
   }
+}
+
+spec fn stands_for(shown: Coworker, id: Text, db: State, user: User) -> Bool {
+  shown.id == id and shown.name == account.name_of(db, id) and shown.is_me == (id == user.id)
 }
 
 table stage_of(status: Status, is_missed: Bool, has_gaps: Bool) -> Stage {
