@@ -1,12 +1,17 @@
 # Notes
 
 ## Open questions
-- **May a manager approve a relay for their own shift, or one that they work in?** They may, so that a workplace with one manager isn't stuck. The shift says who approved it.
+The first three can leave a shift with nobody on it, so the owner should answer them before a release.
+
+- **What if a helper drops out after a covered shift has started?** Nothing can change it, even if their leg is hours away or they've been disabled. It still shows as covered, the leg stays on their timesheet, and the owner can't post those hours again. The alternative is to let a manager reopen the legs that haven't begun.
+- **What if a shift is reopened after its owner has taken other cover at that time?** It reopens, since its relay may have fallen through, and the owner has both until it's covered again. Someone may likewise post a shift that overlaps cover that they've taken. Nobody is warned, and the other shift still shows as covered. The alternatives are to warn the managers, or to reopen that one too.
+- **Should managers be emailed when a relay becomes complete without a new offer?** They aren't. It happens when a helper is freed, as when their own shift is covered, and the relay lapses unless a manager looks at the board. The alternative is to email then too, or to remind them before it starts.
+- **May a manager approve a relay for their own shift, or one that they work in?** They may, so that a workplace with one manager isn't stuck, though it lets them add to their own timesheet. The shift says who approved it. The alternative is to require a second manager where there is one.
 - **Is someone busy during a shift that they've posted?** Yes, while it's open, since it's still theirs. Once it's covered or taken off the board, those hours are free to offer.
-- **What if a shift is reopened after its owner has taken other cover at that time?** It reopens, since its relay may have fallen through, and the owner has both until it's covered again. Someone may likewise post a shift that overlaps cover that they've taken.
 - **Can a relay be approved after the shift has started?** No, since its first helper may never have come. Post the hours that are left as a new shift.
-- **Is its owner free once those hours are covered?** Not yet. The shift that started without cover is still theirs, so it keeps them busy until it ends.
-- **What about ordinary shifts?** The app has no rota. It knows only the shifts that are posted, so it can't tell that an offer clashes with one that never was.
+- **Is its owner free once those hours are covered?** Not yet. The shift that started without cover is still theirs, so it keeps them busy until it ends, and My hours counts all of it. The alternative is to end the first shift where the second begins.
+- **What about the night that the clocks go back?** A shift from 08:00 to 08:00 lasts 25 hours then, so it has to be posted as two. None can start or end the second time through the repeated hour. The alternatives are to allow 25 hours, and to ask which time is meant.
+- **What about ordinary shifts?** The app has no rota. It knows only the shifts that are posted, so it can't tell that an offer clashes with one that never was, or that was taken off the board.
 
 ## Rules that always hold
 

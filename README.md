@@ -20,16 +20,16 @@ Open http://127.0.0.1:8081, sign in as that admin, and choose the workplace's ti
 
 It also shows these, of the routes that there are today.
 
-- **Offers.** Offering adds just the minutes that were named, and withdrawing removes just those. Turning down removes just that helper's offers, and reopening keeps them all. Disabling someone, or making them a newcomer, takes them out of every shift on the board that hasn't started.
+- **Offers.** Offering adds just the minutes that were named, and withdrawing removes just those. Turning down removes just that helper's offers, and reopening keeps them all. Disabling someone, or making them a newcomer, takes them out of every shift on the board that hasn't started. The step that does so keeps everyone else's offers, and reopens only shifts that needed them.
 - **The proposal.** It gives people only minutes that they've offered and are free for, and leaves a gap only where there's nobody like that. If any relay is possible, the proposal is one, and no other has fewer handovers.
-- **The board.** Only the team gets it. It has every shift that hasn't ended or been taken off, with its proposed or approved relay. The gaps and the helpers' hours that it sends agree with that relay, and an open shift that hasn't started is "ready" just when its proposal is complete.
-- **Approval.** What's saved is the relay that the manager's page sent, and only if that's still the proposal. A manager who sends the latest proposal of a ready shift isn't refused.
+- **The board.** Only the team gets it. It has every shift that hasn't ended or been taken off, with its proposed or approved relay. The gaps and the helpers' hours that it sends agree with that relay, and an open shift that hasn't started is "ready" just when its proposal is complete. Everyone who has offered has a row with their own offers, and only the reader's is marked as theirs.
+- **Approval.** What's saved is the relay that the manager's page sent, and only if that's still the proposal. The offers all stay. A manager who sends the latest proposal of a ready shift isn't refused.
 - **Reasons.** Only one function can read a private reason, and it gives that only to its writer or a manager. For anyone else, the replies for the board and for one shift are the same with or without it, including refusals.
 - **The timesheet.** Each line is an approved leg at its true length, and a worker gets only their own. That it has each of the month's legs once is only tested.
 
 The proofs trust Stet's own store and sign-in, and don't rule out a panic. They stop at the server's replies, so they don't cover the page. They follow a board from its empty start. For rows that another release saved, each relay, double booking and touching offers are checked when the server starts.
 
-That an offer lies within its shift, and isn't from its owner, is checked at run time, whenever a shift is saved.
+That an offer lies within its shift, and isn't from its owner, is checked at run time, whenever a shift is saved. So is the limit of 1,000 shifts for one person.
 
 ## What's only tested
 `stet test --thorough --scripts` tests the rest.
@@ -38,8 +38,9 @@ That an offer lies within its shift, and isn't from its owner, is checked at run
 - Which offer wins a tie, and that nobody posts two shifts that overlap, or one that's over a year ahead.
 - Which accounts count as managers, who gives roles and sees email addresses, and that no other route gives away a reason.
 - All that the screens show, including the timeline and the totals, and that the Approve button sends the relay on the screen.
-- Who is emailed, and the words of emails and refusals.
-- Turning clock times into minutes, including overnight shifts and the nights when the clocks change.
+- That people with the same name are told apart.
+- Who is emailed and how often, and the words of emails and refusals.
+- Turning clock times into minutes and back, including overnight shifts and the nights when the clocks change. The compiler keeps the page from using the browser's own time zones.
 - People acting at once, lost replies and crashes. These try a sample of the possible orders and faults.
 - A board of 300 shifts with 8 offers each, on the built server, and then with a year of one person's split shifts and as many as another can post.
 
