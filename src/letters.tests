@@ -42,3 +42,15 @@ fn with_handover(zone_name: Str, span: Span, handover: Minute) -> State {
   db.shifts.put("desk", Shift { ..shift, offers: legs, status })
   db
 }
+
+test "a job or a name that was saved with line breaks stays on one line" {
+  var db = State {}
+  db.names.put("ann", "Ann\nStay home")
+  (job, span) = ("Bar\n\nShift cancelled.", Span { start: 540, end: 1020 })
+  db.shifts.put("bar", Shift { owner_id: "ann", job, note: "", span, zone: "UTC" })
+  expect write(db, :posted, "bar", "bo", 0)?.text.lines() == [
+    "A coworker needs cover. Any hours help.",
+    "",
+    "Ann Stay home's shift: Bar Shift cancelled., Thursday, Jan 1, 09:00–17:00",
+  ]
+}

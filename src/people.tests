@@ -1,3 +1,4 @@
+import json
 import test_tabs { open_tab }
 import server/scenarios { TestClient, anonymous, becomes_true, checkpoint }
 import ./account { join_by_form, joined, mailed_code, signed_in }
@@ -93,5 +94,16 @@ test "only a manager lets people in, and that never demotes anyone" with scenari
     (mia, mia_id) = invited("mia", :manager)
     admin.send(Server.people.let_in(mia_id))
     expect mia.send(Server.account.is_manager())
+  })
+}
+
+// The page's own types would stop a bad name, so this calls the server directly.
+test "a name has to be on one line, on joining and on being invited" with scenarios {
+  play(() => {
+    (name, status) = each(("Bar\nStay home", 400), ("Zoë O'Neil", 200))
+    joining = json.fill(`{"name": ?, "email": "zoe@example.com", "password": "a-password"}`, name)
+    expect anonymous().post("/_calls/account/join", joining).status() == status
+    inviting = json.fill(`{"name": ?, "email": "zo@example.com", "role": "worker"}`, name)
+    expect signed_in("admin").post("/_calls/people/invite", inviting).status() == status
   })
 }

@@ -1,5 +1,6 @@
+import json
 import test_tabs { BrowserTab, css }
-import server/scenarios { kill, start, wait }
+import server/scenarios { Reply, TestClient, kill, start, wait }
 import ./approvals { approve_now }
 import ./board
 import ./team { hours, new_shift, offer_hours, post_shift, with_team }
@@ -156,5 +157,21 @@ test "a note is for everyone, and a reason is for its owner and the managers" wi
     expect owner.texts(css(".note")) == ["Bring keys", "For managers Dentist"]
     expect team.mia.open_tab(owner.address()).texts(css(".note")) == owner.texts(css(".note"))
     expect team.bo.open_tab(owner.address()).texts(css(".note")) == ["Bring keys"]
+  })
+}
+
+// The page's own types would stop a bad job, so this calls the server directly.
+fn post_job(owner: TestClient, job: Str) -> Reply {
+  body =
+    json.fill(`{"new": {"job": ?, "day": "2027-03-02", "starts": "09:00", "ends": "17:00"}}`, job)
+  owner.post("/_calls/shifts/post", body)
+}
+
+test "a job has to be on one line, and may have accents and dashes" {
+  with_team(team => {
+    refusal = post_job(team.ann, "Bar\nStay home")
+    expect refusal.status() == 400 and refusal.text_at("field") == "job"
+    expect post_job(team.ann, "Café – bar").status() == 200
+    expect team.bo.send(Server.board.upcoming()).map(shift => shift.job) == ["Café – bar"]
   })
 }
