@@ -1,6 +1,7 @@
 // The words of each email. They describe the shift as it is when the email is sent, so one that's
 // been held up can't tell someone to come in for a relay that has since been undone.
 import zone
+import ../share/lines
 import ../share/relay
 import ../share/spans { Minute, Span }
 import ../share/wall_clock { WallClock }
@@ -11,7 +12,12 @@ import ./state { Shift, State }
 
 pub type Topic = posted | ready | decided
 
-pub data Letter { subject: Text, text: Text }
+// Only this file says where an email's lines begin, so no job or name can pass for one of them.
+pub type Line = Text where lines.is_one_line(it)
+
+pub data Letter { subject: Line, paragraphs: List<Line> }
+
+pub fn Letter.text(self) -> Text { @paragraphs.join("\n\n") }
 
 // Returns none if there's no longer anything to say.
 pub fn write(db: State, topic: Topic, shift_id: Str, reader_id: Str, now: Minute) -> Letter? {
@@ -21,9 +27,9 @@ pub fn write(db: State, topic: Topic, shift_id: Str, reader_id: Str, now: Minute
   clock = local_hours.clock_for(local_hours.saved_zone(shift.zone), shift.span)
   is_open = shift.status is :open and not shift.has_started(now)
   news = match topic {
-    :posted if is_open => Letter("Cover wanted", "A coworker needs cover. Any hours help.")
+    :posted if is_open => News("Cover wanted", "A coworker needs cover. Any hours help.")
     :ready if is_open and cover.is_complete(db, shift) =>
-      Letter("Ready to approve", "The offers now cover this whole shift.")
+      News("Ready to approve", "The offers now cover this whole shift.")
     :decided if reader_id == shift.owner_id => for_owner(shift)
     :decided => for_helper(shift, reader_id, clock)
     else => return none
@@ -31,37 +37,37 @@ pub fn write(db: State, topic: Topic, shift_id: Str, reader_id: Str, now: Minute
 
   day = zone.format("%A, %b %-d", clock.reading_at(shift.span.start))
   owner = account.name_of(db, shift.owner_id)
-  Letter(
-    "{news.subject}: {day}",
-    "{news.text}\n\n{owner}'s shift: {shift.job}, {day}, {range(shift.span, clock)}",
-  )
+  details = "{owner}'s shift: {shift.job}, {day}, {range(shift.span, clock)}"
+  Letter { subject: "{news.subject}: {day}", paragraphs: [news.text, details] }
 }
 
-fn Letter.new(subject: Str, text: Str) -> Letter { Letter { subject, text } }
+data News { subject: Text, text: Text }
 
-fn for_owner(shift: Shift) -> Letter {
+fn News.new(subject: Str, text: Str) -> News { News { subject, text } }
+
+fn for_owner(shift: Shift) -> News {
   match shift.status {
-    :covered(_) => Letter("Your shift is covered", "A manager has approved cover for all of it.")
-    :open => Letter("Your shift was reopened", "It's yours again until a new relay is approved.")
-    :canceled => Letter("Your shift is off the board", "It wasn't covered, so it stays with you.")
+    :covered(_) => News("Your shift is covered", "A manager has approved cover for all of it.")
+    :open => News("Your shift was reopened", "It's yours again until a new relay is approved.")
+    :canceled => News("Your shift is off the board", "It wasn't covered, so it stays with you.")
   }
 }
 
-fn for_helper(shift: Shift, helper_id: Str, clock: WallClock) -> Letter {
+fn for_helper(shift: Shift, helper_id: Str, clock: WallClock) -> News {
   // Each leg has its own day, since one after midnight isn't on the shift's.
   legs = relay.hours_of(helper_id, shift.approved_legs()).map(leg => {
     "{zone.format("%A", clock.reading_at(leg.start))} {range(leg, clock)}"
   })
 
   if not legs.is_empty() {
-    return Letter("Relay approved", "You're working {legs.join(" and ")}.")
+    return News("Relay approved", "You're working {legs.join(" and ")}.")
   }
 
   if shift.status is :open and shift.helper_ids().has(helper_id) {
-    return Letter("Your hours are on hold", "This shift was reopened. Your offer still stands.")
+    return News("Your hours are on hold", "This shift was reopened. Your offer still stands.")
   }
 
-  Letter("You aren't needed", "Thanks for offering. You aren't needed for this shift.")
+  News("You aren't needed", "Thanks for offering. You aren't needed for this shift.")
 }
 
 fn range(span: Span, clock: WallClock) -> Text {

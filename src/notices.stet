@@ -61,7 +61,7 @@ fn send(mailer: Mailer, site_url: Href, notice: Notice) {
     sender: smtp.Mailbox { name: "Cover My Shift", address: mailer.sender },
     to: [smtp.Mailbox { name: "", address }],
     subject: letter.subject,
-    text: "{letter.text}\n\n{link}\n",
+    text: "{letter.text()}\n\n{link}\n",
   }
 
   // News of someone's own hours is never dropped.
