@@ -42,6 +42,7 @@ The first three can leave a shift with nobody on it, so the owner should answer 
 
 ## Other rules
 - Hours are typed and shown in the workplace's time zone, by the server's rules for it. Nobody can post until it's set, and it can't change while a shift is on the board.
+- A job or a name is refused if it has a line break of any kind, or a control character such as a tab. One that was saved earlier is kept, and emails show a space there. Direction marks and joiners are allowed, since some languages need them.
 - A shift lasts up to 24 hours, and starts within a year. If its end isn't later on the clock than its start, it ends on the next day.
 - A time that the clocks skip is refused. One that they repeat means the first when it's typed, and is shown and emailed with "(old time)" or "(new time)".
 - Nobody posts two shifts that overlap, unless the first was taken off the board or started without cover.

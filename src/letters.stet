@@ -38,7 +38,10 @@ pub fn write(db: State, topic: Topic, shift_id: Str, reader_id: Str, now: Minute
   day = zone.format("%A, %b %-d", clock.reading_at(shift.span.start))
   owner = account.name_of(db, shift.owner_id)
   details = "{owner}'s shift: {shift.job}, {day}, {range(shift.span, clock)}"
-  Letter { subject: "{news.subject}: {day}", paragraphs: [news.text, details] }
+  Letter {
+    subject: "{news.subject}: {day}",
+    paragraphs: [news.text, details].map(it => lines.flatten(it)),
+  }
 }
 
 data News { subject: Text, text: Text }

@@ -169,8 +169,8 @@ fn post_job(owner: TestClient, job: Str) -> Reply {
 
 test "a job has to be on one line, and may have accents and dashes" {
   with_team(team => {
-    refusal = post_job(team.ann, "Bar\nStay home")
-    expect refusal.status() == 400 and refusal.text_at("field") == "job"
+    refusal = post_job(team.ann, "Bar{each("\n", "\r", "\t", "\u{85}", "\u{2028}")}Stay home")
+    expect refusal.status() == 400 and refusal.text_at("field") == "new.job"
     expect post_job(team.ann, "Café – bar").status() == 200
     expect team.bo.send(Server.board.upcoming()).map(shift => shift.job) == ["Café – bar"]
   })

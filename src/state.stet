@@ -8,16 +8,21 @@ import server/members
 import server/private_rows { Private }
 import server/saved_state
 import server/store
+import ../share/lines
 import ../share/relay { Piece }
 import ../share/spans { Minute, Span, minute_of }
 import ./roles { Role }
 
-// A form shows the message that follows each `where`.
-pub type UserName = Text
+// A form shows the message that follows each `where`. A saved name or job may have line breaks,
+// which earlier releases let in.
+pub type SavedName = Text
   where not it.is_blank() and it.char_count() <= 100, "Enter a name of up to 100 characters."
 
-pub type Job = Text
+pub type SavedJob = Text
   where not it.is_blank() and it.char_count() <= 60, "Name the job, in up to 60 characters."
+
+pub type UserName = SavedName where lines.is_one_line(it), "Enter a name that's on one line."
+pub type Job = SavedJob where lines.is_one_line(it), "Name the job on one line."
 
 pub type Note = Text where it.char_count() <= 500, "Keep this to 500 characters."
 
@@ -33,7 +38,7 @@ fn Status.legs(self) -> List<Piece> {
 
 pub data Shift {
   owner_id: Text,
-  job: Job,
+  job: SavedJob,
   note: Note,
   span: Span,
   zone: Text,                // the time zone that it was posted in
@@ -86,8 +91,8 @@ pub ShiftIndexes is store.Indexes<Text, Shift> {
 
 pub data NameIndexes { namesakes: store.Index<Text> }
 
-pub NameIndexes is store.Indexes<Text, UserName> {
-  fn add_keys(edit self, _id: Text, name: UserName) { @namesakes.add(namesake_key(name)) }
+pub NameIndexes is store.Indexes<Text, SavedName> {
+  fn add_keys(edit self, _id: Text, name: SavedName) { @namesakes.add(namesake_key(name)) }
 }
 
 // This ignores what follows a #, so that nobody can pass for "Bo #2" by typing that.
@@ -99,7 +104,7 @@ pub data Reason { text: Note }
 
 pub type State {
   // By user id. Show these to others by `account.name_of`, and not email addresses.
-  pub names: store.Table<Text, UserName, store.InMemory, NameIndexes> = store.Table(),
+  pub names: store.Table<Text, SavedName, store.InMemory, NameIndexes> = store.Table(),
   pub shifts: store.Table<Text, Shift, store.InMemory, ShiftIndexes> = store.Table(),  // by id
 
   // Why a shift's owner can't make it, by the shift's id.
