@@ -24,10 +24,15 @@ Outbox is jobs.Queue {
   Value = Notice
 }
 
-// Nobody is told twice, or told of their own doing.
+// Nobody is told of their own doing.
 pub fn tell(edit tx: Tx, reader_ids: [Text], topic: Topic, shift_id: Str) {
+  others = reader_ids.filter(id => id != tx.user_id)
+  tell_all(edit tx, others, topic, shift_id)
+}
+
+// Nobody is told twice.
+pub fn tell_all(edit tx: Tx, reader_ids: [Text], topic: Topic, shift_id: Str) {
   for reader_id in Set.of(reader_ids) {
-    if reader_id == tx.user_id { continue }
     Outbox {}.add(edit tx, shift_id, Notice { topic, shift_id, reader_id })
   }
 }

@@ -15,19 +15,26 @@ import ./workplace { choose_zone }
 with scenarios
 
 // Who is emailed because of `step`, and the first line of what each is told.
-fn mail_from(step: fn()) -> List<Text> {
+pub fn all_mail_from(step: fn()) -> List<Text> {
   wait(30s)
   since = checkpoint()
   step()
   wait(30s)
 
   var told = List<Text>()
-  for name in ["ann", "bo", "cy", "mia"] {
-    emails = since.outgoing_calls("MAIL {name}@example.com")
-    expect emails.size <= 1
-    if not emails.is_empty() { told.push("{name}: {last_as_reply(emails).body.lines()[0]}") }
+  for name in ["ann", "bo", "cy", "di", "max", "mia"] {
+    for email in since.outgoing_calls("MAIL {name}@example.com") {
+      told.push("{name}: {last_as_reply([email]).body.lines()[0]}")
+    }
   }
 
+  told.sorted()
+}
+
+// The same, for a step that emails nobody twice.
+pub fn mail_from(step: fn()) -> List<Text> {
+  told = all_mail_from(step)
+  expect Set.of(told.map(line => Text(line.cut(':').0))).size == told.size
   told
 }
 

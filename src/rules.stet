@@ -7,6 +7,10 @@ pub State is saved_state.Stored {
   keeps_jobs = true
   staff_role = Role.manager.rank()  // The lowest rank for an export that takes `Staff`.
 
+  fn add_to_change(before: State, edit after: State, edit tx: saved_state.Tx) {
+    knock_on.tell(before, after, edit tx)
+  }
+
   fn rules(before: State, after: State, edit tx: saved_state.Tx) {
     State { names, shifts, reasons, subscribers, zone } = after
     is_manager = roles.is_manager(tx.role)

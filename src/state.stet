@@ -11,6 +11,7 @@ import server/store
 import ../share/lines
 import ../share/relay { Piece }
 import ../share/spans { Minute, Span, minute_of }
+import ./knock_on
 import ./roles { Role }
 
 // A form shows the message that follows each `where`. A saved name or job may have line breaks,

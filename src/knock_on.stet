@@ -1,0 +1,41 @@
+// What a change to one shift does to others. This looks at every change, so it doesn't matter which
+// route made it.
+import server/backend { Tx }
+import ../share/relay { Piece }
+import ../share/spans { Minute, minute_of }
+import ./cover
+import ./notices
+import ./state { State }
+
+pub fn tell(before: State, after: State, edit tx: Tx) {
+  var freed = List<Piece>()
+  _ = after.shifts.all_changes(before.shifts, (_, was, now) => {
+    kept = now?.duties() else []
+    freed.append((was?.duties() else []).filter(duty => not kept.has(duty)))
+    true
+  })
+
+  // A manager who freed the helper was looking at another shift, so they're told too.
+  for id in completed_by(freed, before, after, minute_of(tx.now)) {
+    managers = notices.manager_ids(tx)
+    notices.tell_all(edit tx, managers, :ready, id)
+  }
+}
+
+// The shifts that needed cover, and are ready now that people no longer have these duties.
+fn completed_by(freed: [Piece], before: State, after: State, now: Minute) -> List<Text> {
+  helped = freed.flat_map(duty => {
+    after.shifts_during(duty.span)
+      .filter(((_, shift)) => shift.offers.any(offer => offer.clashes_with(duty)))
+      .map(((id, _)) => id)
+  })
+
+  var completed = List<Text>()
+  for id in Set.of(helped) {
+    (some(was), some(shift)) = (before.shifts.get(id), after.shifts.get(id)) else continue
+    if was.status is not :open or shift.status is not :open or shift.has_started(now) { continue }
+    if cover.is_complete(after, shift) and not cover.is_complete(before, was) { completed.push(id) }
+  }
+
+  completed
+}
