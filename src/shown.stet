@@ -5,6 +5,7 @@ import ../share/spans { Minute, Span }
 import ../share/wall_clock { WallClock }
 import ./access { Action }
 import ./account
+import ./clashes
 import ./cover
 import ./state { Shift, State, Status }
 
@@ -15,6 +16,9 @@ pub data Coworker { id: Text, name: Text, is_me: Bool }
 pub data Lane { helper: Coworker, offers: List<Span>, legs: List<Span>, busy: List<Span> }
 
 pub data Leg { helper: Coworker, span: Span }
+
+// Hours of this shift for which someone is also due on another.
+pub data Clash { person: Coworker, span: Span }
 
 // What a manager decides on. Their screen may be out of date, so the page sends this back.
 pub data SeenRelay { key id: Text, legs: List<Piece>, approved_at: Moment? }
@@ -38,6 +42,7 @@ pub data ShownShift {
   lanes: List<Lane>,
   legs: List<Leg>,
   gaps: List<Span>,
+  clashes: List<Clash>,
   approved_by: Text,  // a name, which is empty unless the shift is covered
   relay: SeenRelay,
   allowed: List<Action>,
@@ -93,6 +98,8 @@ pub fn show(
     lanes: lanes_of(db, user, shift, legs),
     legs: legs.map(leg => Leg { helper: coworker(db, user, leg.helper_id), span: leg.span }),
     gaps,
+    clashes: clashes.on(db, shift, now)
+      .map(it => Clash { person: coworker(db, user, it.helper_id), span: it.span }),
     approved_by: account.name_of(db, shift.approval()?.manager_id else ""),
     relay: SeenRelay(id, shift, legs),
     allowed: Action.all.filter(action => access.refusal(action, user, shift, now) is none),

@@ -84,10 +84,13 @@ pub fn Shift.helper_ids(self) -> List<Text> {
   ids
 }
 
-pub data ShiftIndexes { start: store.Index<Int> }
+pub data ShiftIndexes { start: store.Index<Int>, covered_start: store.Index<Int> }
 
 pub ShiftIndexes is store.Indexes<Text, Shift> {
-  fn add_keys(edit self, _id: Text, shift: Shift) { @start.add(shift.span.start) }
+  fn add_keys(edit self, _id: Text, shift: Shift) {
+    @start.add(shift.span.start)
+    if shift.status is :covered(_) { @covered_start.add(shift.span.start) }
+  }
 }
 
 pub data NameIndexes { namesakes: store.Index<Text> }
@@ -142,6 +145,12 @@ pub fn State.shifts_during(self, span: Span) -> List<(Text, Shift)> {
   }
 
   near = @shifts.all_by(it => it.start).from(span.start - longest_shift).before(span.end)
+  near.to_list().filter(((_, shift)) => shift.span.overlaps(span))
+}
+
+// The covered ones among those. This doesn't read the open ones, of which anyone can post many.
+pub fn State.covered_during(self, span: Span) -> List<(Text, Shift)> {
+  near = @shifts.all_by(it => it.covered_start).from(span.start - longest_shift).before(span.end)
   near.to_list().filter(((_, shift)) => shift.span.overlaps(span))
 }
 

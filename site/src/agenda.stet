@@ -2,7 +2,7 @@
 import locale
 import time { Date }
 import ../../src/shown { ShownShift }
-import ./parts { StageBadge, first_day, my_lane, my_part }
+import ./parts { ClashWarnings, StageBadge, first_day, my_lane, my_part }
 import ./timeline { RelayStrip }
 import ./times
 
@@ -33,6 +33,7 @@ view ShiftCard(shift: ShownShift) {
       </p>
     </div>
     <RelayStrip shift={shift}/>
+    <ClashWarnings shift={shift}/>
     if my_lane(shift) is some(lane) { <p class="mine">{my_part(shift, lane)}</p> }
   </li>
 }

@@ -1,4 +1,5 @@
 // Small things that several screens show about a shift.
+import icons { Icon }
 import locale
 import time { Date }
 import ../../share/spans { Minute, Span }
@@ -37,6 +38,19 @@ pub view StageBadge(shift: ShownShift) {
     :covered => <span class="badge success">"Covered"</span>
     :canceled => <span class="badge">"Off the board"</span>
     :missed => <span class="badge danger">"Not covered"</span>
+  }
+}
+
+// One warning for each person who is due in two places, with all of their hours.
+pub view ClashWarnings(shift: ShownShift) {
+  for i, clash in shift.clashes key i {
+    id = clash.person.id
+    if shift.clashes[..i].any(earlier => earlier.person.id == id) { continue }
+    hours = shift.clashes.filter(it => it.person.id == id).map(it => it.span)
+    <p class="alert danger clash">
+      <Icon name={icons.triangle_alert}/>
+      "{clash.person.name} is due in two places {hours_in(shift, hours)}."
+    </p>
   }
 }
 

@@ -6,7 +6,7 @@ import ../../src/shifts
 import ../../src/shown { ShownShift }
 import ./helper_card { HelperCard }
 import ./layout { Shell }
-import ./parts { StageBadge, my_lane }
+import ./parts { ClashWarnings, StageBadge, my_lane }
 import ./relay_card { RelayCard }
 import ./timeline { Timeline }
 import ./times
@@ -27,6 +27,7 @@ view ShiftScreen(id: Text) at "/shifts/{id}" in Shell {
       <StageBadge shift={@shift}/>
       <p>{whose_it_is(@shift)}</p>
     </div>
+    <ClashWarnings shift={@shift}/>
     if not @shift.note.is_blank() { <p class="note">{@shift.note}</p> }
     if @shift.reason is some(reason) {
       <p class="note">
