@@ -3,15 +3,30 @@
 import server/backend { Tx }
 import ../share/relay { Piece }
 import ../share/spans { Minute, minute_of }
+import ./clashes
 import ./cover
+import ./letters { Topic }
 import ./notices
-import ./state { State }
+import ./state { Shift, State }
 
 pub fn tell(before: State, after: State, edit tx: Tx) {
   var freed = List<Piece>()
-  _ = after.shifts.all_changes(before.shifts, (_, was, now) => {
-    kept = now?.duties() else []
+  _ = after.shifts.all_changes(before.shifts, (id, was, now) => {
+    shift = now else return true
+    kept = shift.duties()
     freed.append((was?.duties() else []).filter(duty => not kept.has(duty)))
+
+    // Nobody is given cover during an open shift, so a clash can only begin when one opens.
+    if shift.status is :open and was?.status != shift.status {
+      tell_of_clash(
+        after,
+        edit tx,
+        id,
+        shift,
+        if was is none { :posted_clash } else { :reopened_clash },
+      )
+    }
+
     true
   })
 
@@ -20,6 +35,12 @@ pub fn tell(before: State, after: State, edit tx: Tx) {
     managers = notices.manager_ids(tx)
     notices.tell_all(edit tx, managers, :ready, id)
   }
+}
+
+fn tell_of_clash(db: State, edit tx: Tx, id: Str, open: Shift, topic: Topic) {
+  if clashes.on(db, open, minute_of(tx.now)).is_empty() { return }
+  reader_ids = notices.manager_ids(tx) + [open.owner_id]
+  notices.tell(edit tx, reader_ids, topic, id)
 }
 
 // The shifts that needed cover, and are ready now that people no longer have these duties.

@@ -1,5 +1,7 @@
-import server/scenarios { checkpoint, wait }
+import server/scenarios { checkpoint, set_peer, wait }
+import ./alerts
 import ./approvals { approve_now, reopen_now, stage_now }
+import ./clashes { cover_all }
 import ./notices { all_mail_from, mail_from }
 import ./people { id_of, invited }
 import ./shifts
@@ -76,5 +78,78 @@ test "freeing a helper over and over doesn't flood a manager" {
     }
 
     expect since.outgoing_calls("MAIL mia@example.com").size == 20
+  })
+}
+
+// ## Clashes
+
+fn clash_mail(step: fn()) -> List<Text> {
+  all_mail_from(step).filter(line => line.contains("two places"))
+}
+
+test "a clash from a reopening is emailed to its person and the other managers" {
+  with_team(team => {
+    _ = invited("Max", :manager)
+    till = cover_all(team, team.ann, team.cy, "Till", 9, 17)
+    _ = cover_all(team, team.bo, team.ann, "Bar", 12, 20)
+    disabling = Server.people.set_disabled(id_of(team.mia, "cy"), true)
+    told = clash_mail(() => {
+      if each(true, false) { reopen_now(team.mia, till) } else { team.mia.send(disabling) }
+    })
+
+    news = "Ann is due in two places Tuesday 12:00–17:00."
+    expect told == ["ann: {news}", "max: {news}"]
+    expect clash_mail(() => offer_hours(team.mia, till, 9, 10)).is_empty()
+  })
+}
+
+test "a clash from posting is emailed to the managers, and a post that only touches isn't" {
+  with_team(team => {
+    _ = invited("Max", :manager)
+    _ = cover_all(team, team.bo, team.ann, "Bar", 12, 20)
+    expect mail_from(() => { _ = post_shift(team.ann, "Till", 9, 12) }).is_empty()
+
+    news = "Ann is due in two places Tuesday 19:00–20:00."
+    expect mail_from(() => { _ = post_shift(team.ann, "Till", 19, 23) })
+      == ["max: {news}", "mia: {news}"]
+  })
+}
+
+test "an email about a clash that has gone by the time it can be sent is dropped" {
+  with_team(team => {
+    _ = cover_all(team, team.bo, team.ann, "Bar", 12, 20)
+    set_peer("smtp", :down)
+    team.ann.send(Server.shifts.cancel(post_shift(team.ann, "Till", 9, 13)))
+    _ = post_shift(team.ann, "Till", 19, 23)
+    wait(1s)
+    expect clash_mail(() => {
+      set_peer("smtp", :ok)
+      wait(15m)
+    }) == ["mia: Ann is due in two places Tuesday 19:00–20:00."]
+  })
+}
+
+test "clashes from posting have a limit of their own, and those from reopening have none" {
+  with_team(team => {
+    team.mia.send(Server.alerts.switch(true))
+    till = cover_all(team, team.ann, team.cy, "Till", 9, 13)
+    _ = cover_all(team, team.bo, team.ann, "Bar", 12, 20)
+    from_posting = clash_mail(
+      () => for _ in 0..30 {
+        id = post_shift(team.ann, "Van", 19, 23)
+        wait(1s)
+        team.ann.send(Server.shifts.cancel(id))
+      }
+    )
+
+    from_reopening = clash_mail(
+      () => for _ in 0..25 {
+        reopen_now(team.mia, till)
+        wait(1s)
+        approve_now(team.mia, till)
+      }
+    )
+
+    expect from_posting.size == 20 and from_reopening.size == 25
   })
 }

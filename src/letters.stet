@@ -6,11 +6,13 @@ import ../share/relay
 import ../share/spans { Minute, Span }
 import ../share/wall_clock { WallClock }
 import ./account
+import ./clashes
 import ./cover
 import ./local_hours
 import ./state { Shift, State }
 
-pub type Topic = posted | ready | decided
+// The two kinds of clash read the same, but emails about a `posted_clash` have a limit.
+pub type Topic = posted | ready | decided | posted_clash | reopened_clash
 
 // Only this file says where an email's lines begin, so no job or name can pass for one of them.
 pub type Line = Text where lines.is_one_line(it)
@@ -32,6 +34,7 @@ pub fn write(db: State, topic: Topic, shift_id: Str, reader_id: Str, now: Minute
       News("Ready to approve", "The offers now cover this whole shift.")
     :decided if reader_id == shift.owner_id => for_owner(shift)
     :decided => for_helper(shift, reader_id, clock)
+    :posted_clash | :reopened_clash if shift.status is :open => try of_clash(db, shift, clock, now)
     else => return none
   }
 
@@ -57,13 +60,9 @@ fn for_owner(shift: Shift) -> News {
 }
 
 fn for_helper(shift: Shift, helper_id: Str, clock: WallClock) -> News {
-  // Each leg has its own day, since one after midnight isn't on the shift's.
-  legs = relay.hours_of(helper_id, shift.approved_legs()).map(leg => {
-    "{zone.format("%A", clock.reading_at(leg.start))} {range(leg, clock)}"
-  })
-
+  legs = relay.hours_of(helper_id, shift.approved_legs())
   if not legs.is_empty() {
-    return News("Relay approved", "You're working {legs.join(" and ")}.")
+    return News("Relay approved", "You're working {hours(legs, clock)}.")
   }
 
   if shift.status is :open and shift.helper_ids().has(helper_id) {
@@ -71,6 +70,21 @@ fn for_helper(shift: Shift, helper_id: Str, clock: WallClock) -> News {
   }
 
   News("You aren't needed", "Thanks for offering. You aren't needed for this shift.")
+}
+
+fn of_clash(db: State, open: Shift, clock: WallClock, now: Minute) -> News? {
+  shared = clashes.on(db, open, now).map(clash => clash.span)
+  if shared.is_empty() { return none }
+
+  owner = account.name_of(db, open.owner_id)
+  News("Due in two places", "{owner} is due in two places {hours(shared, clock)}.")
+}
+
+// Each span has its own day, since one after midnight isn't on the shift's.
+fn hours(spans: [Span], clock: WallClock) -> Text {
+  spans
+    .map(it => "{zone.format("%A", clock.reading_at(it.start))} {range(it, clock)}")
+    .join(" and ")
 }
 
 fn range(span: Span, clock: WallClock) -> Text {

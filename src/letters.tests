@@ -76,6 +76,10 @@ test "whatever was saved, an email has just the lines that the app wrote" (
   span = Span { start: 540, end: 1020 }
   shift = Shift { owner_id: "ann", job: "Bar" + text_of(job), note: "A\nB", span, zone: "UTC" }
   db.shifts.put("bar", Shift { ..shift, offers: [Piece { helper_id: "bo", span }] })
+  cover = [Piece { helper_id: "ann", span }]
+  status =
+    state.Status.covered(state.Approval { legs: cover, manager_id: "mia", at: Moment.epoch() })
+  db.shifts.put("till", Shift { ..shift, owner_id: "cy", offers: cover, status })
   for topic in Topic.all {
     letter = write(db, topic, "bar", "bo", 0) else never
     breaks = "{letter.subject}{letter.text()}".char_list().filter(c => {

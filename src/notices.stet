@@ -69,14 +69,16 @@ fn send(mailer: Mailer, site_url: Href, notice: Notice) {
     text: "{letter.text()}\n\n{link}\n",
   }
 
-  // News of someone's own hours is never dropped.
+  // News of a decision is never dropped.
   source = match topic {
-    :decided => return deliver(mailer, message)
+    :decided | :reopened_clash => return deliver(mailer, message)
     :ready => shift_id
-    :posted => database.state().shifts.get(shift_id)?.owner_id else panic("no shift is removed")
+    :posted | :posted_clash =>
+      database.state().shifts.get(shift_id)?.owner_id else panic("no shift is removed")
   }
 
-  receipt = rate.try_charge(repeats, "{reader_id} {source}", 1) else return
+  // Each topic has its own count, so that a run of new shifts can't crowd out a clash.
+  receipt = rate.try_charge(repeats, "{reader_id} {topic.name} {source}", 1) else return
   deliver(mailer, message) catch failure {
     rate.refund(repeats, take receipt)
     fail failure
