@@ -125,3 +125,8 @@ pub fn hours_of(helper_id: Str, pieces: [Piece]) -> List<Span> {
   own = pieces.filter(piece => piece.helper_id == helper_id)
   own.map(piece => piece.span).sorted_by(span => span.start)
 }
+
+// The parts of the pieces that are in the span, in the same order.
+pub fn within(span: Span, pieces: [Piece]) -> List<Piece> {
+  pieces.filter_map(piece => Piece { helper_id: piece.helper_id, span: try piece.span.within(span) })
+}

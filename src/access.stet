@@ -39,7 +39,7 @@ pub fn is_on_timesheet(user: User, helper_id: Str) -> Bool {
   helper_id == user.id or roles.is_manager(user.role)
 }
 
-pub type Action = offer | withdraw | turn_down | approve | reopen | cancel
+pub type Action = offer | withdraw | turn_down | approve | reopen | reopen_rest | cancel
 
 // Returns the shift if `user` may do `action` to it. Otherwise the page shows why they may not.
 pub fn shift_to(action: Action, db: State, user: User, id: Str, now: Minute) -> Shift {
@@ -51,14 +51,23 @@ pub fn shift_to(action: Action, db: State, user: User, id: Str, now: Minute) -> 
 // Returns why someone on the team may not do `action`, or none if they may. The page is sent these
 // answers too, so it offers only what the server would allow.
 pub fn refusal(action: Action, user: User, saved: Shift, now: Minute) -> Literal? {
-  if saved.has_started(now) { return "This shift has already started." }
   (is_owner, is_manager) = (saved.owner_id == user.id, roles.is_manager(user.role))
-  refusal_by_person(action, is_owner, is_manager) else refusal_by_status(action, saved.status)
+  refusal_by_time(action, saved.has_started(now), saved.has_ended(now))
+    else refusal_by_person(action, is_owner, is_manager)
+    else refusal_by_status(action, saved.status)
 }
 
 // In these tables, the first row that matches wins.
+table refusal_by_time(action: Action, has_started: Bool, has_ended: Bool) -> Literal? {
+  :reopen_rest | false | _ => "This shift hasn't started, so reopen all of it."
+  :reopen_rest | true | true => "This shift has ended."
+  :reopen_rest | true | false => none
+  _ | true | _ => "This shift has already started."
+  _ | false | _ => none
+}
+
 table refusal_by_person(action: Action, is_owner: Bool, is_manager: Bool) -> Literal? {
-  :turn_down or :approve or :reopen | _     | false => "Only a manager can do that."
+  :turn_down or :approve or :reopen or :reopen_rest | _     | false => "Only a manager can do that."
   :cancel                           | false | false => "That isn't your shift."
   :offer                            | true  | _     => "This is your own shift."
   _                                 | _     | _     => none
@@ -66,9 +75,9 @@ table refusal_by_person(action: Action, is_owner: Bool, is_manager: Bool) -> Lit
 
 table refusal_by_status(action: Action, status: Status) -> Literal? {
   _                    | :canceled   => "This shift is off the board."
-  :reopen              | :open       => "This shift is already open."
+  :reopen or :reopen_rest | :open       => "This shift is already open."
   _                    | :open       => none
-  :withdraw or :reopen | :covered(_) => none
+  :withdraw or :reopen or :reopen_rest | :covered(_) => none
   :cancel              | :covered(_) => "It's covered, so a manager has to reopen it."
   _                    | :covered(_) => "This shift is already covered."
 }

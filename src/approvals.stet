@@ -2,10 +2,11 @@
 import calls { Seen }
 import server/backend { Tx, User }
 import ../share/relay { Piece }
-import ../share/spans { minute_of }
+import ../share/spans { Minute, minute_of }
 import ./access
 import ./account
 import ./cover
+import ./cuts
 import ./notices
 import ./roles { Role }
 import ./shown { SeenRelay }
@@ -118,6 +119,25 @@ export mutation reopen(user: User, edit db: State, edit tx: Tx, seen: Seen<SeenR
   seen.check_unchanged(SeenRelay(id, shift, shift.approved_legs()))
   db.shifts.put(id, Shift { ..shift, status: :open })
   notices.tell_of_decision(edit tx, id, shift)
+}
+
+// Undoes an approval from a minute on, in a shift that's under way. Returns the id of the rest.
+export mutation reopen_rest(
+  user: User,
+  edit db: State,
+  edit tx: Tx,
+  seen: Seen<SeenRelay>,
+  from: Minute,
+) -> Text {
+  (id, now) = (seen.value.id, minute_of(tx.now))
+  shift = access.shift_to(:reopen_rest, db, user, id, now)
+  seen.check_unchanged(SeenRelay(id, shift, shift.approved_legs()))
+  if not (now < from < shift.span.end) {
+    fail calls.invalid("Choose a time that's later than now, and before the shift ends.")
+  }
+
+  leaver_ids = cuts.leavers_of(tx, shift)
+  cuts.cut(edit db, edit tx, id, shift, from, leaver_ids)
 }
 
 // Removes one helper's offers, as when they aren't trained for the job, or have called in sick.

@@ -18,12 +18,13 @@ pub fn tell(before: State, after: State, edit tx: Tx) {
 
     // Nobody is given cover during an open shift, so a clash can only begin when one opens.
     if shift.status is :open and was?.status != shift.status {
+      is_posted = was is none and shift.cut_from is none
       tell_of_clash(
         after,
         edit tx,
         id,
         shift,
-        if was is none { :posted_clash } else { :reopened_clash },
+        if is_posted { :posted_clash } else { :reopened_clash },
       )
     }
 

@@ -13,7 +13,16 @@ pub State is saved_state.Stored {
 
   fn rules(before: State, after: State, edit tx: saved_state.Tx) {
     State { names, shifts, reasons, subscribers, zone } = after
-    is_manager = roles.is_manager(tx.role)
+    (is_manager, minute) = (roles.is_manager(tx.role), minute_of(tx.now))
+
+    // The rules below let off the two halves of a cut, so this one says all that a cut may do.
+    kept_cuts = tx.keeps_rule(
+      "only a manager cuts a shift, and its halves are exactly what it was",
+      shifts.all_changes(before.shifts, (id, was, now) => {
+        not is_cut(was, now) or (is_manager and is_half_of_true_cut(before, after, id, minute))
+      }),
+    )
+    proved require kept_cuts
 
     kept_names = tx.keeps_rule(
       "only a manager can set someone else's name",
@@ -27,19 +36,20 @@ pub State is saved_state.Stored {
 
     kept_clock = tx.keeps_rule(
       "the shifts on the board are in the workplace's time zone",
-      shifts.all_new_values(before.shifts, shift => shift.zone, name => zone == name)
-        and (zone == before.zone or before.shifts_ending_after(minute_of(tx.now)).is_empty()),
+      shifts.all_changes(before.shifts, (_, was, now) => {
+        is_cut(was, now) or now is none or now?.zone == was?.zone or now?.zone == zone
+      }) and (zone == before.zone or before.shifts_ending_after(minute).is_empty()),
     )
     proved require kept_clock
 
     kept_reasons = tx.keeps_rule(
       "only its owner writes a reason",
       reasons.all_old_rows(before.reasons, row => row.owner == tx.user_id)
-        and reasons.all_new_values(before.reasons, row => row.owner, id => id == tx.user_id)
-        and reasons.all_changes(
-          before.reasons,
-          (id, _, _) => shifts.get(id)?.owner_id == tx.user_id,
-        ),
+        and reasons.all_changes(before.reasons, (id, _, now) => {
+          is_rest(before.shifts.get(id), shifts.get(id))
+            or (shifts.get(id)?.owner_id == tx.user_id
+              and (now is none or now?.owner == tx.user_id))
+        }),
     )
     proved require kept_reasons
 
@@ -57,36 +67,44 @@ pub State is saved_state.Stored {
 
     kept_owners = tx.keeps_rule(
       "nobody posts a shift in someone else's name",
-      shifts.all_new_values(before.shifts, shift => shift.owner_id, id => id == tx.user_id),
+      shifts.all_changes(before.shifts, (_, was, now) => {
+        was is not none or is_rest(was, now) or now?.owner_id == tx.user_id
+      }),
     )
     proved require kept_owners
 
-    month_ago = minute_of(tx.now) - 30 * 24 * 60
+    month_ago = minute - 30 * 24 * 60
     tx.guard_rule(
       "nobody swamps the board",
-      shifts.all_new_values(
-        before.shifts,
-        shift => shift.owner_id,
-        id => after.count_shifts_of(id, since: month_ago) <= 1000,
-      ),
+      shifts.all_changes(before.shifts, (_, was, now) => {
+        (none, some(new)) = (was, now) else return true
+        is_rest(was, now) or after.count_shifts_of(new.owner_id, since: month_ago) <= 1000
+      }),
       message: "You can have up to 1,000 shifts, including recent ones and any that were taken off.",
     )
 
     kept_details = tx.keeps_rule(
       "a shift's owner, hours, job, note and zone never change",
-      shifts.all_changes(before.shifts, (_, was, now) => keeps_details(was, now)),
+      shifts.all_changes(
+        before.shifts,
+        (_, was, now) => is_cut(was, now) or keeps_details(was, now),
+      ),
     )
     proved require kept_details
 
     kept_deadline = tx.keeps_rule(
       "a shift doesn't change once it has started",
-      shifts.all_changes(before.shifts, (_, _, now) => starts_after(minute_of(tx.now), now)),
+      shifts.all_changes(
+        before.shifts,
+        (_, was, now) => is_cut(was, now) or starts_after(minute, now),
+      ),
     )
     proved require kept_deadline
 
     kept_offers = tx.keeps_rule(
       "an offer is its helper's, though a manager may remove it",
       shifts.all_changes(before.shifts, (_, was, now) => {
+        if is_cut(was, now) { return true }
         adds_only_own(tx.user_id, offers_of(was), offers_of(now))
           and (is_manager or adds_only_own(tx.user_id, offers_of(now), offers_of(was)))
       }),
@@ -104,7 +122,7 @@ pub State is saved_state.Stored {
     kept_own_shifts = tx.keeps_rule(
       "nobody is given cover during an open shift of their own",
       shifts.all_changes(before.shifts, (_, was, now) => {
-        legs_of(was) == legs_of(now) or not legs_of(now).any(leg => after.is_on_own_shift(leg))
+        adds_no_cover(was, now) or not legs_of(now).any(leg => after.is_on_own_shift(leg))
       }),
     )
     proved require kept_own_shifts
@@ -119,20 +137,20 @@ pub State is saved_state.Stored {
 
     kept_order = tx.keeps_rule(
       "a shift begins open, is only decided while it's open, and stays off the board",
-      shifts.all_changes(before.shifts, (_, was, now) => may_follow(was?.status, now?.status)),
+      shifts.all_changes(before.shifts, (_, was, now) => {
+        is_cut(was, now) or may_follow(was?.status, now?.status)
+      }),
     )
     proved require kept_order
 
     kept_signature = tx.keeps_rule(
       "an approval says who gave it, and when",
-      shifts.all_new_values(
-        before.shifts,
-        shift => shift.approval(),
-        given => {
-          approval = given else return true
-          approval.manager_id == tx.user_id and approval.at == tx.now
-        },
-      ),
+      shifts.all_changes(before.shifts, (_, was, now) => {
+        approval = now?.approval() else return true
+        is_cut(was, now)
+          or was?.approval() == approval
+          or (approval.manager_id == tx.user_id and approval.at == tx.now)
+      }),
     )
     proved require kept_signature
 
@@ -156,14 +174,15 @@ pub State is saved_state.Stored {
     proved require kept_whole
 
     are_apart = after.shifts.all_changes(before.shifts, (id, was, now) => {
-      legs_of(was) == legs_of(now) or not after.double_books(id)
+      adds_no_cover(was, now) or not after.double_books(id)
     })
 
     kept_apart = checks.keeps_rule("nobody covers two shifts at the same time", are_apart)
     proved require kept_apart
 
     are_joined = after.shifts.all_changes(before.shifts, (_, was, now) => {
-      relay.are_apart(offers_of(now)) or not relay.are_apart(offers_of(was))
+      source = if now?.cut_from is some(id) and was is none { before.shifts.get(id) } else { was }
+      relay.are_apart(offers_of(now)) or not relay.are_apart(offers_of(source))
     })
 
     kept_joined = checks.keeps_rule("one helper's offers never touch", are_joined)
@@ -215,6 +234,10 @@ fn legs_of(shift: Shift?) -> List<Piece> { shift?.approved_legs() else [] }
 
 fn offers_of(shift: Shift?) -> List<Piece> { shift?.offers else [] }
 
+fn adds_no_cover(was: Shift?, now: Shift?) -> Bool {
+  legs_of(now).all(leg => relay.is_offered(leg, legs_of(was)))
+}
+
 fn starts_after(minute: Minute, row: Shift?) -> Bool {
   row is some(shift) and minute < shift.span.start
 }
@@ -222,8 +245,11 @@ fn starts_after(minute: Minute, row: Shift?) -> Bool {
 fn keeps_details(was: Shift?, now: Shift?) -> Bool {
   posted = was else return true
   shift = now else return false
+  shift.span == posted.span and shift.cut_from == posted.cut_from and is_same_work(posted, shift)
+}
+
+fn is_same_work(posted: Shift, shift: Shift) -> Bool {
   shift.owner_id == posted.owner_id
-    and shift.span == posted.span
     and shift.job == posted.job
     and shift.note == posted.note
     and shift.zone == posted.zone

@@ -1,5 +1,6 @@
 // What the server saves. rules.stet says how it may change. Rows are held in memory, and each
 // change is synced to a log on disk before the reply is sent.
+part cut_rules
 part rules
 part valid_state
 
@@ -45,12 +46,16 @@ pub data Shift {
   zone: Text,                // the time zone that it was posted in
   offers: List<Piece> = [],  // oldest first
   status: Status = :open,
+  cut_from: Text? = none,  // the shift that this is the rest of
+  rest_id: Text? = none,   // the shift that was last cut from this one
 }
   where span.end - span.start <= longest_shift
     and offers.all(offer => offer.helper_id != owner_id and span.contains(offer.span))
     and status.legs().all(leg => span.contains(leg.span))
 
 pub fn Shift.has_started(self, now: Minute) -> Bool { @span.start <= now }
+
+pub fn Shift.has_ended(self, now: Minute) -> Bool { @span.end <= now }
 
 pub fn Shift.is_missed(self, now: Minute) -> Bool { @status is :open and @has_started(now) }
 

@@ -252,3 +252,79 @@ test "nobody switches someone else's emails" {
   expect broken_rule("bo", db => db.subscribers.put("ann", Moment.epoch()))
     == "nobody switches someone else's emails"
 }
+
+// ## Cuts
+
+const cut_rule = "only a manager cuts a shift, and its halves are exactly what it was"
+
+// Bo is on Ann's shift until minute 150, and then Cy.
+fn under_way() -> State {
+  legs: List<Piece> = [piece("bo", 100, 150), piece("cy", 150, 200)]
+  var db = State { zone: "UTC" }
+  db.shifts.put("till", Shift { ..offered(legs), status: covered_by(legs) })
+  db.reasons.put("till", Private("ann", Reason { text: "Dentist" }))
+  db
+}
+
+// Returns the rule that's broken by cutting that shift at minute 160, and then making this edit.
+fn broken_by_cut(
+  before: State,
+  role: Role = :manager,
+  minute: Minute = 120,
+  spoil: fn(edit State),
+) -> Text? {
+  legs: List<Piece> = [piece("bo", 100, 150), piece("cy", 150, 160)]
+  early = Shift { ..offered(legs), span: Span { start: 100, end: 160 }, status: covered_by(legs) }
+  rest = Shift { ..offered([piece("cy", 160, 200)]), span: Span { start: 160, end: 200 } }
+  broken_from(before, "max", role, now: spans.moment_of(minute), db => {
+    db.shifts.put("till", Shift { ..early, rest_id: "rest" })
+    db.shifts.put("rest", Shift { ..rest, cut_from: "till" })
+    db.reasons.put("rest", Private("ann", Reason { text: "Dentist" }))
+    spoil(edit db)
+  })
+}
+
+test "only a manager cuts a shift, while it's under way and at a minute that hasn't begun" {
+  expect broken_by_cut(under_way(), minute: each(100, 159), _ => {}) is none
+  expect broken_by_cut(under_way(), minute: each(99, 160), _ => {}) == cut_rule
+  expect broken_by_cut(under_way(), role: :worker, _ => {}) == cut_rule
+}
+
+test "a cut loses no minute, doubles none, and changes nothing else" {
+  slip = each(0..13)
+  expect broken_by_cut(under_way(), db => {
+    var early = db.shifts.get("till") else never, rest = db.shifts.get("rest") else never
+    match slip {
+      0 => rest.span.start = 159
+      1 => rest = Shift { ..rest, span: Span { start: 161, end: 200 }, offers: [] }
+      2 => rest.span.end = 201
+      3 => rest.owner_id = "max"
+      4 => rest.job = "Bar"
+      5 => rest.offers.push(piece("bo", 160, 200))
+      6 => rest.status = covered_by(rest.offers)
+      7 => early.status = covered_by([piece("cy", 100, 160)])
+      8 => early.status = :open
+      9 => early.offers.push(piece("max", 100, 160))
+      10 => db.shifts.put("second rest", rest)
+      11 => db.reasons.put("rest", Private("ann", Reason { text: "Beach" }))
+      else => db.reasons.remove("rest")
+    }
+
+    db.shifts.put("till", early)
+    db.shifts.put("rest", rest)
+  }) == cut_rule
+}
+
+test "neither half of a cut comes without the other" {
+  before = under_way()
+  whole = before.shifts.get("till") else never
+  expect broken_by_cut(before, db => db.shifts.remove("rest")) == cut_rule
+  expect broken_by_cut(before, db => db.shifts.put("till", whole)) == cut_rule
+}
+
+test "neither the limit of 1,000 shifts nor a helper's own open shift prevents a cut" {
+  var before = under_way()
+  for i in 0..1000 { before.shifts.put("{i}", shift_of("ann")) }
+  before.shifts.put("cy's", shift_of("cy"))
+  expect broken_by_cut(before, _ => {}) is none
+}

@@ -53,7 +53,7 @@ pub proof fn new_state_is_valid() {
 
 proof fn checking_new_legs_is_enough(before: State, after: State) {
   spec are_new_legs_free = every id: Text {
-    legs_of(before.shifts.row(id)) == legs_of(after.shifts.row(id)) or after.has_no_clash_at(id)
+    adds_no_cover(before.shifts.row(id), after.shifts.row(id)) or after.has_no_clash_at(id)
   }
 
   claim if before.has_no_double_booking() and are_new_legs_free { after.has_no_double_booking() }

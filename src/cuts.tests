@@ -1,0 +1,136 @@
+import calls { Seen }
+import tasks
+import server/scenarios { TestClient, kill, start, wait }
+import ./account { signed_in }
+import ./approvals { approve_now, seen_by, stage_now }
+import ./board
+import ./offers
+import ./people { id_of, invited }
+import ./shifts { NewShift }
+import ./shown { ShownShift }
+import ./team { Team, hours, new_shift, offer_hours, relay_of, with_team }
+import ./timesheet
+
+with scenarios
+
+// Max is a second manager.
+data Till { id: Text, max: TestClient, di: TestClient }
+
+// Ann's shift from 9 to 17, at 10:00. Bo is on until 14 and then Cy, and Di is a backup from 12.
+fn with_till(scene: fn(Team, Till)) {
+  with_team(team => {
+    (max, di) = (invited("Max", :manager).0, invited("Di").0)
+    new = NewShift { ..new_shift("Till", 9, 17), note: "Bring keys", reason: "Dentist" }
+    id = team.ann.send(Server.shifts.post(new))
+    offer_hours(team.bo, id, 9, 14)
+    offer_hours(team.cy, id, 13, 17)
+    offer_hours(di, id, 12, 17)
+    approve_now(team.mia, id)
+    wait(25h)
+    scene(team, Till { id, max, di })
+  })
+}
+
+fn hour(of_day: Int) -> Minute { hours(of_day, of_day + 1).start }
+
+pub fn cut_now(manager: TestClient, id: Text, from: Minute) -> Text {
+  manager.send(Server.approvals.reopen_rest(Seen.of(seen_by(manager, id)), from))
+}
+
+fn offers_on(shift: ShownShift) -> List<(Text, Span)> {
+  shift.lanes.flat_map(lane => lane.offers.map(span => (lane.helper.name, span)))
+}
+
+fn timesheet_of(reader: TestClient) -> List<(Text, Span)> {
+  reader.send(Server.timesheet.of_month(none)).entries.map(entry => (entry.helper, entry.span))
+}
+
+test "the rest of a shift becomes an open one, which someone else can cover" {
+  with_till((team, till) => {
+    rest_id = cut_now(team.mia, till.id, hour(14))
+    kill()
+    start([])
+    [early, rest] = team.ann.send(Server.board.upcoming()) else never
+    expect early.span == hours(9, 14) and early.stage is :covered and early.approved_by == "Mia"
+    expect relay_of(team.ann, till.id) == [("Bo", hours(9, 14))]
+    expect offers_on(early) == [("Bo", hours(9, 14)), ("Di", hours(12, 14)), ("Cy", hours(13, 14))]
+
+    expect rest.id == rest_id and rest.span == hours(14, 17) and rest.stage is :ready
+    expect rest.owner.is_me and rest.job == "Till" and rest.note == "Bring keys"
+    expect offers_on(rest) == [("Cy", hours(14, 17)), ("Di", hours(14, 17))]
+    expect relay_of(team.ann, rest_id) == [("Cy", hours(14, 17))]
+
+    team.cy.send(Server.offers.withdraw(rest_id, hours(14, 17)))
+    approve_now(team.mia, rest_id)
+    expect timesheet_of(team.mia) == [("Bo", hours(9, 14)), ("Di", hours(14, 17))]
+    for (reader, reason) in [(team.ann, "Dentist"), (team.mia, "Dentist"), (team.bo, "")] {
+      expect reader.send(Server.board.upcoming()).all(shift => (shift.reason else "") == reason)
+    }
+  })
+}
+
+test "only a manager cuts a shift, at a minute that's to come, and only the relay that they saw" {
+  with_till((team, till) => {
+    (untouched, seen) = (team.mia.send(Server.board.upcoming()), seen_by(till.max, till.id))
+    for from in [hour(9) + 30, hour(10), hour(17)] {
+      expect cut_now(team.mia, till.id, from) fails e and e.message.contains("later than now")
+    }
+
+    for worker in [team.ann, team.cy] {
+      expect cut_now(worker, till.id, hour(14)) fails e and e.kind is :forbidden
+    }
+
+    expect team.mia.send(Server.board.upcoming()) == untouched
+    _ = cut_now(team.mia, till.id, hour(14))
+    expect till.max.send(Server.approvals.reopen_rest(Seen.of(seen), hour(12))) fails e
+      and e.code == "changed_elsewhere"
+    expect team.mia.send(Server.board.upcoming()).size == 2
+  })
+}
+
+test "a shift can be cut again, at its last minute or the next, but only while it's under way" {
+  with_till((team, till) => {
+    last = cut_now(team.mia, till.id, hour(17) - 1)
+    approve_now(team.mia, last)
+    expect cut_now(team.mia, last, hour(17) - 1) fails e and e.message.contains("hasn't started")
+
+    middle = cut_now(team.mia, till.id, hour(10) + 1)
+    expect team.mia.send(Server.board.upcoming()).map(shift => shift.span.length()) == [61, 418, 1]
+    wait(1m)
+    expect cut_now(team.mia, till.id, hour(12)) fails e and e.message == "This shift has ended."
+    expect cut_now(team.mia, middle, hour(12)) fails e
+      and e.message == "This shift is already open."
+    expect approve_now(team.mia, middle) fails e and e.message == "This shift has already started."
+  })
+}
+
+test "a leg that's under way can be cut short, and the rest has no offer from a leaver" {
+  with_till((team, till) => {
+    (bo_id, untouched) = (id_of(team.mia, "bo"), team.mia.send(Server.board.upcoming()))
+    signed_in("admin")
+      .send(each(Server.people.set_disabled(bo_id, true), Server.people.set_role(bo_id, :newcomer)))
+    expect team.mia.send(Server.board.upcoming()) == untouched
+
+    rest = team.ann.send(Server.board.one(cut_now(team.mia, till.id, hour(11))))
+    expect timesheet_of(team.mia) == [("Bo", hours(9, 11))]
+    expect offers_on(rest) == [("Di", hours(12, 17)), ("Cy", hours(13, 17))]
+    expect rest.span == hours(11, 17) and rest.gaps == [hours(11, 12)]
+    expect relay_of(team.ann, rest.id) == [("Di", hours(12, 17))]
+  })
+}
+
+test "of two cuts at once, exactly one succeeds" {
+  with_till((team, till) => {
+    (seen, managers) = (Seen.of(seen_by(team.mia, till.id)), [team.mia, till.max])
+    simulate(only: [], () => {
+      replies = tasks.map_index(2, i => {
+        managers[i].post_call(Server.approvals.reopen_rest(seen, hour(12 + i)))
+      })
+
+      expect replies.count(reply => reply.status() == 200) == 1
+      at = if replies[0].status() == 200 { 12 } else { 13 }
+      expect team.ann.send(Server.board.upcoming()).map(shift => shift.span)
+        == [hours(9, at), hours(at, 17)]
+    })
+  })
+}
