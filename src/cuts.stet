@@ -2,6 +2,7 @@
 import server/backend { Tx }
 import ../share/relay
 import ../share/spans { Minute, Span }
+import ./notices
 import ./roles
 import ./state { Approval, Shift, State }
 
@@ -38,6 +39,7 @@ pub fn cut(
   })
 
   if db.reasons.get(id) is some(reason) { db.reasons.insert(rest_id, reason) }
+  notices.tell(edit tx, shift.helper_ids() + [shift.owner_id], :cut, rest_id)
   rest_id
 }
 

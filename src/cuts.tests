@@ -1,14 +1,15 @@
 import calls { Seen }
 import tasks
-import server/scenarios { TestClient, kill, start, wait }
+import server/scenarios { TestClient, checkpoint, kill, set_peer, start, wait }
 import ./account { signed_in }
 import ./approvals { approve_now, seen_by, stage_now }
 import ./board
+import ./notices { all_mail_from, mail_from }
 import ./offers
 import ./people { id_of, invited }
 import ./shifts { NewShift }
 import ./shown { ShownShift }
-import ./team { Team, hours, new_shift, offer_hours, relay_of, with_team }
+import ./team { Team, hours, new_shift, offer_hours, post_shift, relay_of, with_team }
 import ./timesheet
 
 with scenarios
@@ -132,5 +133,66 @@ test "of two cuts at once, exactly one succeeds" {
       expect team.ann.send(Server.board.upcoming()).map(shift => shift.span)
         == [hours(9, at), hours(at, 17)]
     })
+  })
+}
+
+// ## Emails
+
+const yours_again = "It's yours again until a new relay is approved."
+
+test "each helper is told which of their hours stand, and which are on hold" {
+  with_till((team, till) => {
+    (since, from_14) = (checkpoint(), "This shift was reopened from 14:00.")
+    expect mail_from(() => { _ = cut_now(team.mia, till.id, hour(14)) }) == [
+      "ann: {yours_again}",
+      "bo: {from_14} Your hours on Tuesday 09:00–14:00 stand. You aren't needed for the rest.",
+      "cy: {from_14} Your hours on Tuesday 14:00–17:00 are on hold.",
+      "di: {from_14} Your hours on Tuesday 14:00–17:00 are on hold.",
+    ]
+    expect since.outgoing_calls("MAIL ann@example.com")[0].body
+      .contains("The rest of Ann's shift: Till, Tuesday, Mar 2, 14:00")
+
+    expect mail_from(() => { _ = cut_now(till.max, till.id, hour(11)) })[1]
+      == "bo: This shift was reopened from 11:00. Your hours on Tuesday 09:00–11:00 stand. "
+        + "Your hours on Tuesday 11:00–14:00 are on hold."
+  })
+}
+
+test "news of a cut is still sent after the early part has ended, as things stand by then" {
+  with_till((team, till) => {
+    set_peer("smtp", :down)
+    approve_now(team.mia, cut_now(team.mia, till.id, hour(10) + 1))
+    wait(5m)
+    told = all_mail_from(() => {
+      set_peer("smtp", :ok)
+      wait(15m)
+    })
+
+    expect told.filter(line => line.starts_with("bo")) == [
+      "bo: This shift was reopened from 10:01. Your hours on Tuesday 09:00–10:01 stand. "
+        + "You're working Tuesday 10:01–14:00.",
+      "bo: You're working Tuesday 10:01–14:00.",
+    ]
+  })
+}
+
+test "a cut can put its owner in two places, and can free a helper for another shift" {
+  with_till((team, till) => {
+    (bar, van) = (post_shift(till.di, "Bar", 15, 20), post_shift(team.bo, "Van", 15, 16))
+    offer_hours(team.ann, bar, 15, 20)
+    approve_now(team.mia, bar)
+    offer_hours(team.cy, van, 15, 16)
+
+    told = all_mail_from(() => { _ = cut_now(team.mia, till.id, hour(14)) })
+    clash = "Ann is due in two places Tuesday 15:00–17:00."
+    is_ready = "The offers now cover this whole shift."
+    expect told.filter(line => not line.contains("reopened from")) == [
+      "ann: {clash}",
+      "ann: {yours_again}",
+      "max: {clash}",
+      "max: {is_ready}",
+      "mia: {is_ready}",
+    ]
+    expect stage_now(team.ann, bar) is :covered and stage_now(team.ann, van) is :ready
   })
 }

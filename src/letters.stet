@@ -11,8 +11,9 @@ import ./cover
 import ./local_hours
 import ./state { Shift, State }
 
-// The two kinds of clash read the same, but emails about a `posted_clash` have a limit.
-pub type Topic = posted | ready | decided | posted_clash | reopened_clash
+// The two kinds of clash read the same, but emails about a `posted_clash` have a limit. A `cut` is
+// about the rest of a shift, since the early part may be over by the time that it's sent.
+pub type Topic = posted | ready | decided | posted_clash | reopened_clash | cut
 
 // Only this file says where an email's lines begin, so no job or name can pass for one of them.
 pub type Line = Text where lines.is_one_line(it)
@@ -32,15 +33,17 @@ pub fn write(db: State, topic: Topic, shift_id: Str, reader_id: Str, now: Minute
     :posted if is_open => News("Cover wanted", "A coworker needs cover. Any hours help.")
     :ready if is_open and cover.is_complete(db, shift) =>
       News("Ready to approve", "The offers now cover this whole shift.")
-    :decided if reader_id == shift.owner_id => for_owner(shift)
+    :decided | :cut if reader_id == shift.owner_id => for_owner(shift)
     :decided => for_helper(shift, reader_id, clock)
     :posted_clash | :reopened_clash if shift.status is :open => try of_clash(db, shift, clock, now)
+    :cut => of_cut(try db.shifts.get(try shift.cut_from), shift, reader_id)
     else => return none
   }
 
   day = zone.format("%A, %b %-d", clock.reading_at(shift.span.start))
   owner = account.name_of(db, shift.owner_id)
-  details = "{owner}'s shift: {shift.job}, {day}, {range(shift.span, clock)}"
+  whose = if topic is :cut { "The rest of {owner}'s shift" } else { "{owner}'s shift" }
+  details = "{whose}: {shift.job}, {day}, {range(shift.span, clock)}"
   Letter {
     subject: "{news.subject}: {day}",
     paragraphs: [news.text, details].map(it => lines.flatten(it)),
@@ -70,6 +73,25 @@ fn for_helper(shift: Shift, helper_id: Str, clock: WallClock) -> News {
   }
 
   News("You aren't needed", "Thanks for offering. You aren't needed for this shift.")
+}
+
+fn of_cut(early: Shift, rest: Shift, helper_id: Str) -> News {
+  clock = local_hours.clock_for(local_hours.saved_zone(early.zone), early.span)
+  var text = "This shift was reopened from {time_at(rest.span.start, clock)}."
+  standing = relay.hours_of(helper_id, early.approved_legs())
+  if not standing.is_empty() { text += " Your hours on {hours(standing, clock)} stand." }
+
+  offered = relay.hours_of(helper_id, rest.offers)
+  approved = relay.hours_of(helper_id, rest.approved_legs())
+  if rest.status is :open and not offered.is_empty() {
+    text += " Your hours on {hours(offered, clock)} are on hold."
+  } else if not approved.is_empty() {
+    text += " You're working {hours(approved, clock)}."
+  } else {
+    text += " You aren't needed for the rest."
+  }
+
+  News("The rest of a shift was reopened", text)
 }
 
 fn of_clash(db: State, open: Shift, clock: WallClock, now: Minute) -> News? {

@@ -75,7 +75,12 @@ test "whatever was saved, an email has just the lines that the app wrote" (
   db.names.put("ann", "Ann" + text_of(name))
   span = Span { start: 540, end: 1020 }
   shift = Shift { owner_id: "ann", job: "Bar" + text_of(job), note: "A\nB", span, zone: "UTC" }
-  db.shifts.put("bar", Shift { ..shift, offers: [Piece { helper_id: "bo", span }] })
+  db.shifts.put("bar", Shift {
+    ..shift,
+    offers: [Piece { helper_id: "bo", span }],
+    cut_from: "till",
+  })
+
   cover = [Piece { helper_id: "ann", span }]
   status =
     state.Status.covered(state.Approval { legs: cover, manager_id: "mia", at: Moment.epoch() })
