@@ -1,5 +1,6 @@
 import calls { Seen }
 import tasks
+import test_tabs { css }
 import server/scenarios { TestClient, checkpoint, kill, set_peer, start, wait }
 import ./account { signed_in }
 import ./approvals { approve_now, seen_by, stage_now }
@@ -194,5 +195,61 @@ test "a cut can put its owner in two places, and can free a helper for another s
       "mia: {is_ready}",
     ]
     expect stage_now(team.ann, bar) is :covered and stage_now(team.ann, van) is :ready
+  })
+}
+
+// ## Through the page
+
+test "a manager reopens the rest from a handover, and approves it" with test_tabs {
+  with_till((team, till) => {
+    expect team.ann.open_tab("/shifts/{till.id}").count(css(".relay form")) == 0
+    tab = team.mia.open_tab("/shifts/{till.id}")
+    tab.click("Reopen the rest")
+    expect tab.screen().contains("2:00 PM – 5:00 PM becomes a new shift, which is Ann's unless")
+    tab.set_network(each(:ok, :lost_reply(1)))
+    tab.click("Reopen")
+    wait(45s)
+    expect tab.is_visible("Tuesday, Mar 2 · 2:00 PM – 5:00 PM")
+    expect team.cy.open_tab("/mine").texts(css(".stats dd")) == ["0h", "3h", "0h"]
+    expect team.ann.open_tab("/mine").texts(css(".stats dd")) == ["0h", "0h", "3h"]
+
+    tab.click("Approve relay")
+    expect timesheet_of(team.mia) == [("Bo", hours(9, 14)), ("Cy", hours(14, 17))]
+  })
+}
+
+test "the page offers the handovers and the quarter hours that are to come" with test_tabs {
+  with_team(team => {
+    (id, handover) = (post_shift(team.ann, "Till", 9, 11), hour(10) + 20)
+    team.bo.send(Server.offers.add(id, Span { start: hour(9), end: handover }))
+    offer_hours(team.cy, id, 10, 11)
+    approve_now(team.mia, id)
+    wait(25h)
+
+    tab = team.mia.open_tab("/shifts/{id}")
+    expect tab.texts(css(".relay option"))
+      == ["10:15 AM", "10:20 AM (handover)", "10:30 AM", "10:45 AM"]
+    tab.type(css(".relay select"), "10:15 AM")
+    tab.click("Reopen the rest")
+    tab.click("Reopen")
+    expect relay_of(team.ann, id) == [("Bo", Span { start: hour(9), end: hour(10) + 15 })]
+    expect team.bo.open_tab("/mine").texts(css(".stats dd")) == ["1h 15m", "0h", "0h"]
+
+    // No choice is left in the early part.
+    tab.visit("/shifts/{id}")
+    expect tab.is_visible("Approved relay") and not tab.is_visible("Reopen the rest")
+  })
+}
+
+test "the time that a manager has chosen stays while the page refreshes" with test_tabs {
+  with_till((team, till) => {
+    tab = team.mia.open_tab("/shifts/{till.id}")
+    tab.type(css(".relay select"), "12:30 PM")
+    wait(16m)
+    _ = post_shift(team.bo, "Bar", 30, 32)
+    wait(5s)
+    expect tab.texts(css(".relay option"))[0] == "10:30 AM"
+    tab.click("Reopen the rest")
+    expect tab.screen().contains("12:30 PM – 5:00 PM becomes a new shift")
   })
 }

@@ -46,6 +46,7 @@ pub data ShownShift {
   approved_by: Text,  // a name, which is empty unless the shift is covered
   relay: SeenRelay,
   allowed: List<Action>,
+  shown_at: Minute,  // by the server's clock
 }
 
 pub fn show(
@@ -103,6 +104,7 @@ pub fn show(
     approved_by: account.name_of(db, shift.approval()?.manager_id else ""),
     relay: SeenRelay(id, shift, legs),
     allowed: Action.all.filter(action => access.refusal(action, user, shift, now) is none),
+    shown_at: now,
   }
 }
 

@@ -1,12 +1,13 @@
 // The relay as a list of who works when, and a manager's decisions about it.
 import calls
 import icons { Icon }
+import router
 import widgets/dialog
 import widgets/menus
-import ../../share/spans { Span }
+import ../../share/spans { Minute, Span }
 import ../../src/approvals
 import ../../src/shown { Coworker, ShownShift }
-import ./parts { color_of, hours_in, name_or_you }
+import ./parts { clock_in, color_of, hours_in, name_or_you }
 import ./times
 
 // A leg, or a gap if it has no helper.
@@ -19,6 +20,16 @@ pub view RelayCard(shift: ShownShift) {
     detail = "It goes back to {shift.owner.name} until you approve another relay."
     if await dialog.confirm("Reopen this shift?", detail: detail, accept: "Reopen") {
       await Server.approvals.reopen(@decision.seen)
+    }
+  }
+
+  fn reopen_rest(from: Minute) {
+    rest = hours_in(shift, [Span { ..shift.span, start: from }])
+    detail = "{rest} becomes a new shift, which is {shift.owner.name}'s unless you approve a relay "
+      + "before it starts. The hours before that stand."
+    if await dialog.confirm("Reopen the rest of this shift?", detail: detail, accept: "Reopen") {
+      rest_id = await Server.approvals.reopen_rest(@decision.seen, from)
+      router.push("/shifts/{rest_id}")
     }
   }
 
@@ -46,7 +57,33 @@ pub view RelayCard(shift: ShownShift) {
       </div>
     }
     if shift.allowed.has(:reopen) { <button on.click={await reopen()}>"Reopen shift"</button> }
+    if shift.allowed.has(:reopen_rest) {
+      <RestForm shift={shift} on.reopen={await reopen_rest(value)}/>
+    }
   </section>
+}
+
+view RestForm(shift: ShownShift, on.reopen: Minute) {
+  live handovers = shift.legs.map(leg => leg.span.start).filter(it => it > shift.shown_at)
+  live quarters = times.marks(shift.span, shift.clock, 15)
+    .filter(it => it > shift.shown_at and not @handovers.has(it))
+
+  // Someone most often drops out of a whole leg, so the next handover is chosen at first.
+  first_choice = @handovers.first() else @quarters.first() else return
+  <form on.submit={await on.reopen(form)}>
+    <label>
+      "Reopen from"
+      <select name="value" value={first_choice}>
+        for minute in (@handovers + @quarters).sorted() key minute {
+          <option value={minute}>
+            "{clock_in(shift, minute)}{if @handovers.has(minute) { " (handover)" } else { "" }}"
+          </option>
+        }
+      </select>
+      <small>"If a helper drops out, the rest of the shift can go back on the board."</small>
+    </label>
+    <footer><button>"Reopen the rest"</button></footer>
+  </form>
 }
 
 view TurnDownMenu(shift: ShownShift) {
