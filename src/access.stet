@@ -59,25 +59,25 @@ pub fn refusal(action: Action, user: User, saved: Shift, now: Minute) -> Literal
 
 // In these tables, the first row that matches wins.
 table refusal_by_time(action: Action, has_started: Bool, has_ended: Bool) -> Literal? {
-  :reopen_rest | false | _ => "This shift hasn't started, so reopen all of it."
-  :reopen_rest | true | true => "This shift has ended."
-  :reopen_rest | true | false => none
-  _ | true | _ => "This shift has already started."
-  _ | false | _ => none
+  :reopen_rest | false | _     => "This shift hasn't started, so reopen all of it."
+  :reopen_rest | true  | true  => "This shift has ended."
+  :reopen_rest | true  | false => none
+  _            | true  | _     => "This shift has already started."
+  _            | false | _     => none
 }
 
 table refusal_by_person(action: Action, is_owner: Bool, is_manager: Bool) -> Literal? {
-  :turn_down or :approve or :reopen or :reopen_rest | _     | false => "Only a manager can do that."
-  :cancel                           | false | false => "That isn't your shift."
-  :offer                            | true  | _     => "This is your own shift."
-  _                                 | _     | _     => none
+  :turn_down or :approve or :reopen or :reopen_rest | _ | false => "Only a manager can do that."
+  :cancel | false | false => "That isn't your shift."
+  :offer  | true  | _     => "This is your own shift."
+  _       | _     | _     => none
 }
 
 table refusal_by_status(action: Action, status: Status) -> Literal? {
-  _                    | :canceled   => "This shift is off the board."
-  :reopen or :reopen_rest | :open       => "This shift is already open."
-  _                    | :open       => none
+  _                                    | :canceled   => "This shift is off the board."
+  :reopen or :reopen_rest              | :open       => "This shift is already open."
+  _                                    | :open       => none
   :withdraw or :reopen or :reopen_rest | :covered(_) => none
-  :cancel              | :covered(_) => "It's covered, so a manager has to reopen it."
-  _                    | :covered(_) => "This shift is already covered."
+  :cancel                              | :covered(_) => "It's covered, so a manager has to reopen it."
+  _                                    | :covered(_) => "This shift is already covered."
 }

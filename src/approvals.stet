@@ -153,8 +153,8 @@ export mutation turn_down(user: User, edit db: State, edit tx: Tx, id: Text, hel
   if shift.helper_ids().has(helper_id) { notices.tell(edit tx, [helper_id], :decided, id) }
 }
 
-// Takes someone who has left the team out of every shift that hasn't started, so that nobody counts
-// on them.
+// Takes someone who has left the team out of every shift that hasn't started, and every leg that
+// hasn't begun, so that nobody counts on them.
 pub fn drop_helper(edit db: State, edit tx: Tx, helper_id: Str) {
   claim db.has_no_plans_for(helper_id, minute_of(tx.now))
 
@@ -179,7 +179,16 @@ pub fn drop_helper(edit db: State, edit tx: Tx, helper_id: Str) {
           and db.shifts.row(key) == without_helper(was, helper_id))
     }
 
-    if shift.has_started(now) or not shift.helper_ids().has(helper_id) { continue }
+    if shift.has_started(now) {
+      leg = shift.approved_legs()
+          .first_where(it => it.helper_id == helper_id and now < it.span.start)
+        else continue
+      leaver_ids = cuts.leavers_of(tx, shift) + [helper_id]
+      _ = cuts.cut(edit db, edit tx, id, shift, leg.span.start, leaver_ids)
+      continue
+    }
+
+    if not shift.helper_ids().has(helper_id) { continue }
     rest = without_helper(shift, helper_id)
     if rest.status != shift.status { notices.tell_of_decision(edit tx, id, rest) }
     db.shifts.put(id, rest)

@@ -308,7 +308,7 @@ test "a press is stopped once if the relay has changed under the manager's eyes"
   })
 }
 
-test "a manager is warned that disabling someone leaves them on a shift that has begun"
+test "a manager is warned that disabling someone leaves them on a leg that has begun"
     with test_tabs {
   with_team(team => {
     id = team.ready_shift()
@@ -316,10 +316,10 @@ test "a manager is warned that disabling someone leaves them on a shift that has
     wait(25h)
 
     tab = team.mia.open_tab("/people")
-    tab.click("Change cy@example.com")
+    tab.click("Change bo@example.com")
     tab.click("Disable")
     expect tab.screen()
-      .contains("They stay on any that has started, so find cover for that yourself.")
+      .contains("They stay on a leg that's under way, so reopen the rest of that shift yourself.")
     tab.click("Disable account")
     expect relay_of(team.ann, id) == [("Bo", hours(9, 14)), ("Cy", hours(14, 17))]
   })

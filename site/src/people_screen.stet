@@ -98,7 +98,9 @@ view PersonMenu(person: Person, is_admin: Bool) {
     skip if running
 
     detail = "Their offers are removed, and future shifts that need them are reopened. "
-      + "They stay on any that has started, so find cover for that yourself."
+      + "A shift that's under way is reopened from their first leg that hasn't begun. "
+      + "What's reopened needs your approval again. "
+      + "They stay on a leg that's under way, so reopen the rest of that shift yourself."
     if await dialog.confirm(
       "Disable {person.name}?",
       detail: detail,
