@@ -1,10 +1,13 @@
 import time { YearMonth }
 import server/access_test { Customer }
-import server/scenarios { anonymous }
+import server/scenarios { anonymous, checkpoint, wait }
 import server/two_worlds
+import ../share/spans { Span, minute_of, moment_of }
 import ./account { joined, signed_in }
 import ./approvals { approve_now }
+import ./cuts { cut_now }
 import ./main { play }
+import ./offers
 import ./people { invited }
 import ./shifts { NewShift }
 import ./team { new_shift, offer_hours, post_shift }
@@ -106,6 +109,16 @@ fn set_up_users(name: Str) -> Customer {
   }
 
   expect user.send(Server.timesheet.of_month(YearMonth.parse("2027-03"))).entries.size == 1
+
+  // Only a shift that's under way can be cut.
+  soon = minute_of(Moment.from_ms(checkpoint().at)) + 2
+  (starts, ends) = (time.time_of_day(moment_of(soon)), time.time_of_day(moment_of(soon + 120)))
+  today = NewShift { job: "{name}'s van", day: time.date(moment_of(soon)), starts, ends }
+  van = user.send(Server.shifts.post(today))
+  manager.send(Server.offers.add(van, Span { start: soon, end: soon + 120 }))
+  approve_now(admin, van)
+  wait(2m)
+  _ = cut_now(admin, van, soon + 60)
 
   Customer {
     people: [user],
