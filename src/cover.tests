@@ -1,11 +1,13 @@
 // Plays drawn steps on the real server and on the model in model.tests. They have to agree on which
-// steps are refused, and on the whole board after each one.
+// steps are refused, on the whole board after each one, and on what a manager is emailed.
 import calls { CallError, Seen }
 import time { TimeOfDay }
-import server/scenarios { TestClient }
+import server/scenarios { TestClient, checkpoint, wait }
+import ../share/spans
 import ./account { signed_in }
 import ./approvals { reopen_now, seen_by }
 import ./board
+import ./cuts { cut_now }
 import ./model { Person, PlainBoard, Slot }
 import ./offers
 import ./people { id_of }
@@ -25,23 +27,28 @@ type Move =
   | approve
   | approve_from_old_screen(Offset)
   | reopen
+  | cut(Offset)
   | turn_down
   | take_off
   | post
   | disable
 
-// `person` is the helper, or whoever takes the shift off. Mia makes the manager's moves.
-data Step { owner: Person, person: Person, move: Move }
+// `part` picks one of the owner's shifts, if theirs has been cut. `person` is the helper, or
+// whoever takes the shift off. Mia makes the manager's moves.
+data Step { owner: Person, part: Offset, person: Person, move: Move }
 
-// `ready_relays` has each relay that has been shown as ready for this person's shift.
-data Player {
-  client: TestClient,
-  id: Text,
-  shift_id: Text = "",
-  ready_relays: List<SeenRelay> = [],
+data Player { client: TestClient, id: Text }
+
+// `ready_relays` has each relay that has been shown as ready for this shift.
+data Post { id: Text = "", ready_relays: List<SeenRelay> = [] }
+
+// `posts` is in the same order as the model's shifts.
+data Game {
+  admin: TestClient,
+  players: List<Player>,
+  posts: List<Post> = Person.all.map(_ => Post {}),
+  plain: PlainBoard = PlainBoard {},
 }
-
-data Game { admin: TestClient, players: List<Player>, plain: PlainBoard = PlainBoard {} }
 
 fn minutes(from: Int, until: Int) -> Span {
   Span { start: hours(9, 10).start + from, end: hours(9, 10).start + until }
@@ -60,41 +67,72 @@ fn is_accepted(send: fn() fails CallError) -> Bool {
 }
 
 fn Game.play(edit self, step: Step) {
-  Step { owner, person, move } = step
+  Step { owner, part, person, move } = step
+  (before, since) = (copy @plain, checkpoint())
+  owned = List.filled_by(@posts.size, at => at).filter(at => @plain.shifts[at].owner == owner)
+  @make(move, pick(owned, part) else never, person)
+  @check()
+
+  wait(1s)
+  var newly_ready = 0, new_clashes = 0
+  for at, shift in @plain.shifts {
+    is_old = at < before.shifts.size
+    if is_old and before.is_waiting(at) and not before.is_ready(at) and @plain.is_ready(at) {
+      newly_ready += 1
+    }
+
+    had_clash = is_old and before.shifts[at].standing is :open and before.clashes(at).size > 0
+    if shift.standing is :open and not had_clash and @plain.clashes(at).size > 0 {
+      new_clashes += 1
+    }
+  }
+
+  // It's the admin who disables people.
+  emails = since.outgoing_calls("MAIL admin@example.com")
+  expect emails.count(it => it.contains("Ready to approve")) == newly_ready
+  expect emails.count(it => it.contains("Due in two places"))
+    == (if move is :disable { 0 } else { new_clashes })
+}
+
+fn Game.make(edit self, move: Move, at: Int, person: Person) {
   (client, mia) = (copy @players[Int(person)].client, copy @players[Int(Person.mia)].client)
-  (at, id) = (Int(owner), copy @players[Int(owner)].shift_id)
+  (shift, id) = (copy @plain.shifts[at], copy @posts[at].id)
   match move {
-    :offer(a, b) => @offer(owner, person, owner.from + min(a, b), owner.from + max(a, b) + 1)
+    :offer(a, b) => @offer(at, person, shift.from + min(a, b), shift.from + max(a, b) + 1)
     :offer_first(length) =>
-      @offer(owner, person, owner.from, min(owner.from + length + 1, owner.until))
+      @offer(at, person, shift.from, min(shift.from + length + 1, shift.until))
     :many_short_offers(drawn) => for (helper, offset, length) in drawn {
-      from = owner.from + offset % (owner.until - owner.from)
-      @offer(owner, helper, from, min(from + length, owner.until))
+      from = shift.from + offset % (shift.until - shift.from)
+      @offer(at, helper, from, min(from + length, shift.until))
       @check()
     }
     :fill_gap => {
       gap = client.send(Server.board.one(id)).gaps.first() else return
-      @offer(owner, person, gap.start - hours(9, 10).start, gap.end - hours(9, 10).start)
+      @offer(at, person, gap.start - hours(9, 10).start, gap.end - hours(9, 10).start)
     }
     :withdraw(choice) => {
-      (from, until) =
-        pick(@plain.shifts[at].stretches(person), choice) else (owner.from, owner.until)
+      (from, until) = pick(shift.stretches(person), choice) else (shift.from, shift.until)
       expect is_accepted(() => client.send(Server.offers.withdraw(id, minutes(from, until))))
-        == @plain.shifts[at].withdraw(person, from, until)
+        == @plain.change(at, it => it.withdraw(person, from, until))
     }
-    :approve => @approve(owner, seen_by(mia, id))
+    :approve => @approve(at, seen_by(mia, id))
     :approve_from_old_screen(choice) => {
-      seen = pick(@players[at].ready_relays, choice) else return
-      @approve(owner, seen)
+      seen = pick(@posts[at].ready_relays, choice) else return
+      @approve(at, seen)
     }
-    :reopen => expect is_accepted(() => reopen_now(mia, id)) == @plain.shifts[at].reopen()
+    :reopen => expect is_accepted(() => reopen_now(mia, id)) == @plain.change(at, it => it.reopen())
+    :cut(offset) => {
+      minute = @plain.now + offset
+      expect is_accepted(() => { _ = cut_now(mia, id, hours(9, 10).start + minute) })
+        == @plain.cut(at, minute)
+    }
     :turn_down => {
       press = Server.approvals.turn_down(id, @players[Int(person)].id)
-      expect is_accepted(() => mia.send(press)) == @plain.shifts[at].turn_down(person)
+      expect is_accepted(() => mia.send(press)) == @plain.change(at, it => it.turn_down(person))
     }
     :take_off => expect is_accepted(() => client.send(Server.shifts.cancel(id)))
-      == @plain.shifts[at].take_off(person)
-    :post => @post(owner)
+      == @plain.change(at, it => it.take_off(person))
+    :post => @post(shift.owner)
     :disable => @disable_and_enable(person)
   }
 }
@@ -104,7 +142,6 @@ fn pick<T: Copy>(choices: [T], choice: Offset) -> T? {
 }
 
 fn Game.post(edit self, owner: Person) {
-  edit player = @players[Int(owner)]
   new = NewShift {
     ..new_shift("Till", 9, 10),
     starts: past_nine(owner.from),
@@ -112,27 +149,25 @@ fn Game.post(edit self, owner: Person) {
   }
 
   expect is_accepted(() => {
-    player.shift_id = player.client.send(Server.shifts.post(new))
-  }) == @plain.shifts[Int(owner)].post()
+    @posts[Int(owner)].id = @players[Int(owner)].client.send(Server.shifts.post(new))
+  }) == @plain.change(Int(owner), it => it.post())
 }
 
-fn Game.offer(edit self, owner: Person, person: Person, from: Int, until: Int) {
-  press = Server.offers.add(@players[Int(owner)].shift_id, minutes(from, until))
+fn Game.offer(edit self, at: Int, person: Person, from: Int, until: Int) {
+  press = Server.offers.add(@posts[at].id, minutes(from, until))
   expect is_accepted(() => @players[Int(person)].client.send(press))
-    == @plain.shifts[Int(owner)].offer(person, from, until)
+    == @plain.change(at, it => it.offer(person, from, until))
 }
 
 // The model doesn't choose among the best relays, so this reads the one that `check` has passed.
-fn Game.approve(edit self, owner: Person, seen: SeenRelay) {
+fn Game.approve(edit self, at: Int, seen: SeenRelay) {
   mia = @players[Int(Person.mia)].client
-  is_approvable = @plain.shifts[Int(owner)].standing is :open
-    and @plain.fewest_handovers(owner) is not none
-    and seen == seen_by(mia, @players[Int(owner)].shift_id)
+  is_approvable = @plain.is_ready(at) and seen == seen_by(mia, @posts[at].id)
   expect is_accepted(() => mia.send(Server.approvals.approve(Seen.of(seen)))) == is_approvable
   if not is_approvable { return }
 
-  @plain.shifts[Int(owner)].standing = :covered
-  @plain.shifts[Int(owner)].approved = Set.of(@slots_of(seen.legs))
+  @plain.shifts[at].standing = :covered
+  @plain.shifts[at].approved = Set.of(@slots_of(seen.legs))
 }
 
 fn Game.disable_and_enable(edit self, person: Person) {
@@ -142,7 +177,7 @@ fn Game.disable_and_enable(edit self, person: Person) {
   }
 
   player.client = signed_in(person.name)
-  for edit shift in @plain.shifts { shift.lose(person) }
+  @plain.lose(person)
 }
 
 fn Game.slots_of(self, legs: [Piece]) -> List<Slot> {
@@ -159,25 +194,43 @@ fn Game.slots_of(self, legs: [Piece]) -> List<Slot> {
 
 fn Game.check(edit self) {
   board_now = @admin.send(Server.board.upcoming())
-  owners = Person.all.filter(owner => @plain.shifts[Int(owner)].standing is not :off_the_board)
-  expect board_now.size == owners.size
-  for owner in owners {
-    shift = board_now.first_where(it => it.id == @players[Int(owner)].shift_id) else never
-    @check_relay(owner, shift)
-    @check_lanes(owner, shift)
+  for rest in @plain.shifts[@posts.size..] {
+    found = board_now.first_where(it => {
+      it.owner.id == @players[Int(rest.owner)].id and it.span == minutes(rest.from, rest.until)
+    })
 
-    edit relays = @players[Int(owner)].ready_relays
+    @posts.push(Post { id: found?.id else never })
+  }
+
+  expect board_now.size
+    == @plain.shifts.count(it => it.standing is not :off_the_board and @plain.now < it.until)
+  for at, plain in @plain.shifts {
+    if plain.standing is :off_the_board or plain.until <= @plain.now { continue }
+    shift = board_now.first_where(it => it.id == @posts[at].id) else never
+    expect shift.span == minutes(plain.from, plain.until)
+    @check_relay(at, shift)
+    @check_lanes(at, shift)
+
+    warned = @slots_of(shift.clashes.map(it => Piece { helper_id: it.person.id, span: it.span }))
+    expect Set.of(warned.filter(slot => slot.minute >= @plain.now)) == @plain.clashes(at)
+
+    edit relays = @posts[at].ready_relays
     if shift.stage is :ready and not relays.has(shift.relay) { relays.push(shift.relay) }
   }
 }
 
-fn Game.check_relay(self, owner: Person, shift: ShownShift) {
-  (plain, slots) = (@plain.shifts[Int(owner)], @slots_of(shift.relay.legs))
-  for minute in owner.from..owner.until {
+fn Game.check_relay(self, at: Int, shift: ShownShift) {
+  (plain, slots) = (@plain.shifts[at], @slots_of(shift.relay.legs))
+  if plain.standing is :open and plain.from <= @plain.now {
+    expect shift.stage is :missed and slots.is_empty()
+    return
+  }
+
+  for minute in plain.from..plain.until {
     in_gaps = shift.gaps.count(gap => gap.start <= hours(9, 10).start + minute < gap.end)
     expect slots.count(slot => slot.minute == minute) + in_gaps == 1
     expect in_gaps == 0
-      or not Person.all.any(person => @plain.can_work(owner, Slot { person, minute }))
+      or not Person.all.any(person => @plain.can_work(at, Slot { person, minute }))
   }
 
   if plain.standing is :covered {
@@ -187,17 +240,17 @@ fn Game.check_relay(self, owner: Person, shift: ShownShift) {
     return
   }
 
-  expect slots.all(slot => @plain.can_work(owner, slot))
-  match @plain.fewest_handovers(owner) {
+  expect slots.all(slot => @plain.can_work(at, slot))
+  match @plain.fewest_handovers(at) {
     some(fewest) => expect shift.stage is :ready and shift.legs.size == fewest + 1
     none => expect shift.stage is :needs_cover
   }
 }
 
-fn Game.check_lanes(self, owner: Person, shift: ShownShift) {
+fn Game.check_lanes(self, at: Int, shift: ShownShift) {
   for person in Person.all {
     lane = shift.lanes.first_where(it => it.helper.id == @players[Int(person)].id)
-    stretches = @plain.shifts[Int(owner)].stretches(person)
+    stretches = @plain.shifts[at].stretches(person)
     expect (lane?.offers else []) == stretches.map(((from, until)) => minutes(from, until))
   }
 }
@@ -214,9 +267,36 @@ test "whatever people do, the server agrees with a plain model" (steps: [Step; 6
   set_time_limit(5m)
   with_team(team => {
     var game = Game(team)
-    for step in steps {
-      game.play(step)
-      game.check()
+    for step in steps { game.play(step) }
+  })
+}
+
+// Drawn steps alone would seldom have a shift covered by the time that it starts.
+fn Game.try_to_cover(edit self, owner: Person, short_offers: [(Person, Offset, Length); 6]) {
+  step = Step { owner, part: 0, person: owner, move: :many_short_offers(short_offers) }
+  @play(step)
+  for person in Person.all[..] + Person.all { @play(Step { ..step, person, move: :fill_gap }) }
+  @play(Step { ..step, move: :approve })
+}
+
+// What happens in one minute, during which someone drops out of the owner's shift.
+data Round { owner: Person, person: Person, cut_at: Offset?, steps: [Step; 3] }
+
+test "whatever people do while shifts are under way, the server agrees with the model" (
+  short_offers: [[(Person, Offset, Length); 6]; 4],
+  rounds: [Round; 14],
+) with scenarios {
+  set_time_limit(5m)
+  with_team(team => {
+    var game = Game(team)
+    for owner in Person.all { game.try_to_cover(owner, short_offers[Int(owner)]) }
+    for minute, Round { owner, person, cut_at, steps } in rounds {
+      wait(spans.moment_of(hours(9, 10).start + minute) - Moment.from_ms(checkpoint().at))
+      game.plain.now = minute
+      move: Move = if cut_at is some(offset) { :cut(offset) } else { :disable }
+      if minute > 1 { game.play(Step { owner, part: 0, person, move }) }
+      for step in steps { game.play(step) }
+      game.play(Step { owner, part: 1, person, move: :approve })
     }
   })
 }

@@ -17,28 +17,36 @@ pub data Slot { person: Person, minute: Int }
 
 pub data PlainShift {
   owner: Person,
+  from: Int,
+  until: Int,
   standing: Standing = :off_the_board,
   offered: Set<Slot> = Set(),
   approved: Set<Slot> = Set(),
 }
 
-pub data PlainBoard { shifts: List<PlainShift> = Person.all.map(owner => PlainShift { owner }) }
+// Each person's own shift comes first, and then the rests of those that were cut. `now` is the last
+// minute that has begun.
+pub data PlainBoard { shifts: List<PlainShift> = Person.all.map(unposted), now: Int = 0 }
 
-pub fn PlainBoard.can_work(self, owner: Person, slot: Slot) -> Bool {
-  @shifts[Int(owner)].offered.has(slot) and not @shifts.any(shift => shift.needs(slot))
+fn unposted(owner: Person) -> PlainShift {
+  PlainShift { owner, from: owner.from, until: owner.until }
+}
+
+pub fn PlainBoard.can_work(self, at: Int, slot: Slot) -> Bool {
+  @shifts[at].offered.has(slot) and not @shifts.any(shift => shift.needs(slot))
 }
 
 fn PlainShift.needs(self, slot: Slot) -> Bool {
   if @standing is not :open { return @approved.has(slot) }
-  slot.person == @owner and @owner.from <= slot.minute < @owner.until
+  slot.person == @owner and @from <= slot.minute < @until
 }
 
 // Returns none if no relay is possible. This isn't greedy: for each minute in turn, it keeps the
 // fewest handovers that could have put each person at work.
-pub fn PlainBoard.fewest_handovers(self, owner: Person) -> Int? {
+pub fn PlainBoard.fewest_handovers(self, at: Int) -> Int? {
   var fewest = Person.all.map(person => (person, 0))
-  for minute in owner.from..owner.until {
-    free = Person.all.filter(person => @can_work(owner, Slot { person, minute }))
+  for minute in @shifts[at].from..@shifts[at].until {
+    free = Person.all.filter(person => @can_work(at, Slot { person, minute }))
     fewest = free.filter_map(person => {
       counts = fewest.map(((last, count)) => if last == person { count } else { count + 1 })
       counts.min().map(count => (person, count))
@@ -48,10 +56,30 @@ pub fn PlainBoard.fewest_handovers(self, owner: Person) -> Int? {
   fewest.map(((_, count)) => count).min()
 }
 
+pub fn PlainBoard.is_waiting(self, at: Int) -> Bool {
+  @shifts[at].standing is :open and @now < @shifts[at].from
+}
+
+pub fn PlainBoard.is_ready(self, at: Int) -> Bool {
+  @is_waiting(at) and @fewest_handovers(at) is not none
+}
+
+// The minutes of this shift, from now on, for which someone is also needed on another.
+pub fn PlainBoard.clashes(self, at: Int) -> Set<Slot> {
+  var found = Set<Slot>()
+  for minute in @now..@shifts[at].until {
+    for slot in Person.all.map(person => Slot { person, minute }) {
+      if @shifts[at].needs(slot) and @shifts.count(it => it.needs(slot)) > 1 { found.add(slot) }
+    }
+  }
+
+  found
+}
+
 // The unbroken runs of minutes that someone has offered, each from its first to just past its last.
 pub fn PlainShift.stretches(self, person: Person) -> List<(Int, Int)> {
   var found = List<(Int, Int)>(), start = 0
-  for minute in @owner.from..=@owner.until {
+  for minute in @from..=@until {
     was_offered = @offered.has(Slot { person, minute: minute - 1 })
     is_offered = @offered.has(Slot { person, minute })
     if is_offered and not was_offered { start = minute }
@@ -63,14 +91,54 @@ pub fn PlainShift.stretches(self, person: Person) -> List<(Int, Int)> {
 
 // ## Changes, each of which returns false if it should be refused
 
+// A shift's own changes, below, are all refused once it has started.
+pub fn PlainBoard.change(edit self, at: Int, make: fn(edit PlainShift) -> Bool) -> Bool {
+  @now < @shifts[at].from and make(edit @shifts[at])
+}
+
+pub fn PlainBoard.cut(edit self, at: Int, minute: Int) -> Bool {
+  whole = copy @shifts[at]
+  if whole.standing is not :covered or not (whole.from <= @now < minute < whole.until) {
+    return false
+  }
+
+  var early = PlainShift { ..whole, until: minute, offered: Set(), approved: Set() }
+  var rest = PlainShift { owner: whole.owner, from: minute, until: whole.until, standing: :open }
+  for slot in whole.offered {
+    if slot.minute < minute { early.offered.add(slot) } else { rest.offered.add(slot) }
+  }
+
+  for slot in whole.approved {
+    if slot.minute < minute { early.approved.add(slot) }
+  }
+
+  @shifts[at] = early
+  @shifts.push(rest)
+  true
+}
+
+pub fn PlainBoard.lose(edit self, person: Person) {
+  for at, shift in copy @shifts {
+    for minute in @now + 1..shift.until {
+      is_on = shift.approved.has(Slot { person, minute })
+      was_on = shift.approved.has(Slot { person, minute: minute - 1 })
+      if is_on and not was_on and @cut(at, minute) { break }
+    }
+  }
+
+  for edit shift in @shifts {
+    if @now < shift.from { shift.lose(person) }
+  }
+}
+
 pub fn PlainShift.post(edit self) -> Bool {
   if @standing is not :off_the_board { return false }
-  self = PlainShift { owner: @owner, standing: :open }
+  self = PlainShift { ..unposted(@owner), standing: :open }
   true
 }
 
 pub fn PlainShift.offer(edit self, person: Person, from: Int, until: Int) -> Bool {
-  if @standing is not :open or person == @owner or until > @owner.until { return false }
+  if @standing is not :open or person == @owner or until > @until { return false }
   size_before = @offered.size
   for minute in from..until { @offered.add(Slot { person, minute }) }
   @offered.size > size_before
@@ -105,8 +173,8 @@ pub fn PlainShift.take_off(edit self, person: Person) -> Bool {
   true
 }
 
-pub fn PlainShift.lose(edit self, person: Person) {
-  for minute in @owner.from..@owner.until {
+fn PlainShift.lose(edit self, person: Person) {
+  for minute in @from..@until {
     @offered.swap_remove(Slot { person, minute })
     if @approved.has(Slot { person, minute }) { _ = @reopen() }
   }
