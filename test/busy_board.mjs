@@ -113,8 +113,14 @@ try {
     }
   }
 
-  assert.equal(await swamp(helpers[0], dayAhead(2)), 1000)
-  assert.equal((await timedBoard(admin)).length, 300 + 730 + 1000)
+  // The swamper has two hours of this relay, so 120 of their posts clash with it.
+  const covered = board[10]
+  await call(admin, "approvals/approve", { seen: covered.relay })
+  const day = new Date(covered.span.start * 60_000).toISOString().slice(0, 10)
+  assert.equal(await swamp(helpers[0], day), 1000)
+  const swamped = await timedBoard(admin)
+  assert.equal(swamped.length, 300 + 730 + 1000)
+  assert.equal(swamped.filter(shift => shift.clashes.length === 1).length, 120 + 1)
 } finally {
   server.kill()
 }
