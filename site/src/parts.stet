@@ -47,10 +47,10 @@ pub view ClashWarnings(shift: ShownShift) {
     id = clash.person.id
     if shift.clashes[..i].any(earlier => earlier.person.id == id) { continue }
     hours = shift.clashes.filter(it => it.person.id == id).map(it => it.span)
-    <p class="alert danger clash">
+    <div class="alert danger clash">
       <Icon name={icons.triangle_alert}/>
       "{clash.person.name} is due in two places {hours_in(shift, hours)}."
-    </p>
+    </div>
   }
 }
 
