@@ -128,5 +128,16 @@ pub fn hours_of(helper_id: Str, pieces: [Piece]) -> List<Span> {
 
 // The parts of the pieces that are in the span, in the same order.
 pub fn within(span: Span, pieces: [Piece]) -> List<Piece> {
-  pieces.filter_map(piece => Piece { helper_id: piece.helper_id, span: try piece.span.within(span) })
+  claim every helper_id: Text, minute: Minute {
+    has_minute(result, helper_id, minute)
+      == (span.start <= minute < span.end and has_minute(pieces, helper_id, minute))
+  }
+
+  claim every part in result { span.contains(part.span) and is_offered(part, pieces) }
+  claim if are_apart(pieces) { are_apart(result) }
+
+  pieces.filter_map(piece => Piece {
+    helper_id: piece.helper_id,
+    span: try piece.span.within(span),
+  })
 }

@@ -124,3 +124,25 @@ proof fn stays_ahead(shift: Span, offers: [Piece], rival: [Piece], count: Size) 
 
   if count > 0 { stays_ahead(shift, offers, rival, count - 1) }
 }
+
+// A relay that's cut short, along with its offers, is a relay for the shorter shift.
+pub proof fn stays_valid_when_cut(shift: Span, offers: [Piece], legs: [Piece], early: Span) {
+  require early.start == shift.start and early.end <= shift.end
+  claim if is_valid(shift, offers, legs) {
+    is_valid(early, within(early, offers), within(early, legs))
+  }
+
+  if is_valid(shift, offers, legs) { cuts_so_far(shift, legs, early, legs.size) }
+  prove legs[..legs.size] == legs
+}
+
+proof fn cuts_so_far(shift: Span, legs: [Piece], early: Span, count: Size) {
+  require runs_through(shift, legs) and early.start == shift.start and count <= legs.size
+
+  spec kept = within(early, legs[..count])
+  claim shift.start <= handover(shift, legs, count)
+  claim handover(early, kept, kept.size) == min(handover(shift, legs, count), early.end)
+  claim every i in 0..kept.size { kept[i].span.start == handover(early, kept, i) }
+
+  if count > 0 { cuts_so_far(shift, legs, early, count - 1) }
+}

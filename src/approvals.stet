@@ -1,4 +1,6 @@
 // A manager's decisions about a relay.
+part approvals_proofs
+
 import calls { Seen }
 import server/backend { Tx, User }
 import ../share/relay { Piece }
@@ -129,6 +131,31 @@ export mutation reopen_rest(
   seen: Seen<SeenRelay>,
   from: Minute,
 ) -> Text {
+  // The cut is where the manager asked, in the relay that they saw. Only leavers lose their offers.
+  claim if succeeds {
+    (old db).shifts.row(seen.value.id) is some(was)
+      and seen.value.legs == was.approved_legs()
+      and db.shifts.row(seen.value.id)?.rest_id == result
+      and db.shifts.row(result) is some(rest)
+      and rest.span.start == from
+      and cuts.keeps_offers(was, rest, cuts.leavers(old tx))
+  }
+
+  // A manager who has seen the latest relay can choose any minute of it that hasn't begun.
+  claim if (old db).shifts.row(seen.value.id) is some(was) and was.status is :covered(approval) {
+    latest = SeenRelay { id: seen.value.id, legs: approval.legs, approved_at: approval.at }
+    is_in_time = was.span.start <= minute_of(tx.now) < from < was.span.end
+    if is_in_time and user.role >= Role.manager.rank() and identical(seen, Seen.of(latest)) {
+      succeeds
+    }
+  }
+
+  claim every id: Text {
+    if succeeds and id != seen.value.id and id != result {
+      db.shifts.row(id) == (old db).shifts.row(id)
+    }
+  }
+
   (id, now) = (seen.value.id, minute_of(tx.now))
   shift = access.shift_to(:reopen_rest, db, user, id, now)
   seen.check_unchanged(SeenRelay(id, shift, shift.approved_legs()))
@@ -136,7 +163,7 @@ export mutation reopen_rest(
     fail calls.invalid("Choose a time that's later than now, and before the shift ends.")
   }
 
-  leaver_ids = cuts.leavers_of(tx, shift)
+  leaver_ids = cuts.leavers(tx)
   cuts.cut(edit db, edit tx, id, shift, from, leaver_ids)
 }
 
@@ -160,7 +187,7 @@ pub fn drop_helper(edit db: State, edit tx: Tx, helper_id: Str) {
 
   // Nobody else loses an offer, and a shift is only reopened if it needed them.
   claim every id: Text {
-    if (old db).shifts.row(id) is some(was) {
+    if (old db).shifts.row(id) is some(was) and not was.has_started(minute_of(tx.now)) {
       is_needed = any leg in was.approved_legs() { leg.helper_id == helper_id }
       db.shifts.row(id) is some(left)
         and (left.status == was.status or (is_needed and left.status is :open))
@@ -168,31 +195,90 @@ pub fn drop_helper(edit db: State, edit tx: Tx, helper_id: Str) {
     }
   }
 
-  now = minute_of(tx.now)
+  // One that has started is only cut where a leg of theirs begins, and only leavers lose offers.
+  claim every id: Text {
+    if (old db).shifts.row(id) is some(was) and was.has_started(minute_of(tx.now)) {
+      db.shifts.row(id) == was
+        or (db.shifts.row(id)?.rest_id is some(rest_id)
+          and db.shifts.row(rest_id) is some(rest)
+          and has_leg_from(was, helper_id, rest.span.start)
+          and cuts.keeps_offers(was, rest, cuts.leavers(old tx) + [helper_id]))
+    }
+  }
+
+  claim only_drops(old db, db, helper_id, minute_of(tx.now))
+
+  (now, leaver_ids) = (minute_of(tx.now), cuts.leavers(tx) + [helper_id])
   upcoming = db.shifts_ending_after(now)
-  for done, (id, shift) in upcoming {
+  for done, (id, _) in upcoming {
     invariant every i in 0..done { not db.counts_on(helper_id, upcoming[i].0, now) }
     invariant every key: Text {
-      db.shifts.row(key) == (old db).shifts.row(key)
-        or ((old db).shifts.row(key) is some(was)
-          and not was.has_started(now)
-          and db.shifts.row(key) == without_helper(was, helper_id))
+      is_untouched(old db, db, key)
+        or (is_settled(old db, db, key, helper_id, leaver_ids, now)
+          and not db.counts_on(helper_id, key, now))
     }
 
+    shift = db.shifts.get(id) else never
+    prove (old db).shifts.row(id) is some(was) and was.status is not :canceled
+    prove shift.status is not :canceled
     if shift.has_started(now) {
-      leg = shift.approved_legs()
-          .first_where(it => it.helper_id == helper_id and now < it.span.start)
-        else continue
-      leaver_ids = cuts.leavers_of(tx, shift) + [helper_id]
-      _ = cuts.cut(edit db, edit tx, id, shift, leg.span.start, leaver_ids)
+      at = next_leg_start(shift, helper_id, now) else continue
+      prove db.counts_on(helper_id, id, now)
+      prove is_untouched(old db, db, id)
+      spec uncut = db
+      rest_id = cuts.cut(edit db, edit tx, id, shift, at, leaver_ids)
+      prove is_untouched(old db, uncut, rest_id)
+      prove is_cut_out(old db, db, id, rest_id, helper_id, leaver_ids, now)
+      proof keeps_no_later_leg(
+        at,
+        shift,
+        db.shifts.row(id) else never,
+        db.shifts.row(rest_id) else never,
+        leaver_ids,
+      )
+      prove not db.counts_on(helper_id, id, now)
+      prove not db.counts_on(helper_id, rest_id, now)
+      prove every key: Text {
+        if is_settled(old db, uncut, key, helper_id, leaver_ids, now)
+            and not is_untouched(old db, uncut, key) {
+          is_settled(old db, db, key, helper_id, leaver_ids, now)
+        }
+      }
+
       continue
     }
 
-    if not shift.helper_ids().has(helper_id) { continue }
+    if not shift.offers.any(offer => offer.helper_id == helper_id) { continue }
+    prove db.counts_on(helper_id, id, now)
+    prove is_untouched(old db, db, id)
     rest = without_helper(shift, helper_id)
     if rest.status != shift.status { notices.tell_of_decision(edit tx, id, rest) }
+    spec unchanged = db
     db.shifts.put(id, rest)
+    prove not db.counts_on(helper_id, id, now)
+    prove every key: Text { key == id or db.shifts.row(key) == unchanged.shifts.row(key) }
+    prove every key: Text {
+      key == id or db.counts_on(helper_id, key, now) == unchanged.counts_on(helper_id, key, now)
+    }
   }
+
+  prove is_all_settled(old db, db, helper_id, leaver_ids, now)
+  prove every id: Text { state.stays_sound(old db, db, id) } by {
+    settling_is_sound(old db, db, id, helper_id, leaver_ids, now)
+  }
+}
+
+fn next_leg_start(shift: Shift, helper_id: Str, now: Minute) -> Minute? {
+  claim every leg in shift.approved_legs() {
+    if leg.helper_id == helper_id and now < leg.span.start {
+      result is some(at) and at <= leg.span.start
+    }
+  }
+
+  claim if result is some(at) { now < at and has_leg_from(shift, helper_id, at) }
+
+  own = shift.approved_legs().filter(leg => leg.helper_id == helper_id and now < leg.span.start)
+  own.map(leg => leg.span.start).min()
 }
 
 // A shift whose approved relay needs that helper is reopened.

@@ -1,10 +1,10 @@
 // Cuts a covered shift that's under way in two, so that the rest of it can be covered again.
 import server/backend { Tx }
 import ../share/relay
-import ../share/spans { Minute, Span }
+import ../share/spans { Minute, Span, minute_of }
 import ./notices
 import ./roles
-import ./state { Approval, Shift, State }
+import ./state { Approval, Shift, State, Status }
 
 // Returns the id of the rest, which has none of the leavers' offers.
 pub fn cut(
@@ -15,38 +15,81 @@ pub fn cut(
   at: Minute,
   leaver_ids: [Text],
 ) -> Text {
-  require shift.span.start < at < shift.span.end
+  require db.shifts.has(id)
+  require shift.status is :covered(_)
+    and shift.span.start <= minute_of(tx.now) < at < shift.span.end
 
-  :covered(approval) = shift.status else panic("only a covered shift is cut")
-  (early, late) = (Span { ..shift.span, end: at }, Span { ..shift.span, start: at })
+  claim (old db).shifts.row(result) is none
+  claim db.shifts.row(id) is some(early)
+    and db.shifts.row(result) is some(rest)
+    and early.rest_id == result
+    and rest.cut_from == id
+    and are_cut_at(at, shift, early, rest, leaver_ids)
+  claim every key: Text {
+    key == id or key == result or db.shifts.row(key) == (old db).shifts.row(key)
+  }
+
+  claim db.reasons.differs_only_at((old db).reasons, result)
+  claim copies_reason(old db, db, id, result)
+
   rest_id = tx.new_id()
-  offers = relay.within(late, shift.offers).filter(offer => not leaver_ids.has(offer.helper_id))
-  db.shifts.insert(rest_id, Shift {
-    ..shift,
-    span: late,
-    offers,
-    status: :open,
-    cut_from: id,
-    rest_id: none,
-  })
-
-  db.shifts.put(id, Shift {
-    ..shift,
-    span: early,
-    offers: relay.within(early, shift.offers),
-    status: :covered(Approval { ..approval, legs: relay.within(early, approval.legs) }),
-    rest_id,
-  })
-
+  (early, rest) = halves(shift, at, leaver_ids, id, rest_id)
+  db.shifts.insert(rest_id, rest)
+  db.shifts.put(id, early)
   if db.reasons.get(id) is some(reason) { db.reasons.insert(rest_id, reason) }
   notices.tell(edit tx, shift.helper_ids() + [shift.owner_id], :cut, rest_id)
   rest_id
 }
 
-// Those who have offered, and are now disabled or newcomers.
-pub fn leavers_of(tx: Tx, shift: Shift) -> List<Text> {
-  shift.helper_ids().filter(id => {
-    member = tx.members.get(id) else return true
-    member.disabled or not roles.is_on_team(member.role)
-  })
+fn halves(whole: Shift, at: Minute, leaver_ids: [Text], id: Text, rest_id: Text) -> (Shift, Shift) {
+  require whole.status is :covered(_) and whole.span.start < at < whole.span.end
+  claim result.0.rest_id == rest_id and result.1.cut_from == id
+  claim are_cut_at(at, whole, result.0, result.1, leaver_ids)
+
+  given = whole.approval() else never
+  (early, late) = (Span { ..whole.span, end: at }, Span { ..whole.span, start: at })
+  proof relay.stays_valid_when_cut(whole.span, whole.offers, given.legs, early)
+  status = Status.covered(Approval { ..given, legs: relay.within(early, given.legs) })
+  offers = relay.within(late, whole.offers).filter(offer => not leaver_ids.has(offer.helper_id))
+  (
+    Shift { ..whole, span: early, offers: relay.within(early, whole.offers), status, rest_id },
+    Shift { ..whole, span: late, offers, status: :open, cut_from: id, rest_id: none },
+  )
+}
+
+pub spec fn copies_reason(before: State, after: State, id: Text, rest_id: Text) -> Bool {
+  match before.reasons.row(id) {
+    some(reason) => before.reasons.row(rest_id) is none and after.reasons.row(rest_id) == reason
+    none => after.reasons.row(rest_id) == before.reasons.row(rest_id)
+  }
+}
+
+// Whether the halves meet at that minute, and are as sound as the whole was.
+pub spec fn are_cut_at(
+  at: Minute,
+  whole: Shift,
+  early: Shift,
+  rest: Shift,
+  leaver_ids: [Text],
+) -> Bool {
+  opaque
+
+  rest.span.start == at
+    and state.are_halves(whole, early, rest)
+    and keeps_offers(whole, rest, leaver_ids)
+    and (state.has_valid_relay(early) or not state.has_valid_relay(whole))
+    and (not relay.are_apart(whole.offers)
+      or (relay.are_apart(early.offers) and relay.are_apart(rest.offers)))
+}
+
+// Whether the rest has what's left of everyone's offers but the leavers', oldest first.
+pub spec fn keeps_offers(whole: Shift, rest: Shift, leaver_ids: [Text]) -> Bool {
+  rest.offers
+    == relay.within(rest.span, whole.offers).filter(it => not leaver_ids.has(it.helper_id))
+}
+
+// Everyone who is disabled or a newcomer.
+pub fn leavers(tx: Tx) -> List<Text> {
+  gone = tx.members.list().items.filter(it => it.disabled or not roles.is_on_team(it.role))
+  gone.map(member => member.id)
 }

@@ -89,6 +89,7 @@ export mutation let_in(staff: Staff, edit _db: State, edit tx: Tx, id: Text) {
 
 export mutation set_role(staff: Staff, edit db: State, edit tx: Tx, id: Text, role: Role) {
   claim if succeeds and role is :newcomer { db.has_no_plans_for(id, minute_of(tx.now)) }
+  claim identical(db, old db) or approvals.only_drops(old db, db, id, minute_of(tx.now))
 
   roles.check_at_least(staff.role, :admin)
   members.set_role(edit tx, id, role.rank(), members.as_staff(staff), database)
@@ -104,6 +105,7 @@ export mutation set_disabled(
   is_disabled: Bool,
 ) {
   claim if succeeds and is_disabled { db.has_no_plans_for(id, minute_of(tx.now)) }
+  claim identical(db, old db) or approvals.only_drops(old db, db, id, minute_of(tx.now))
 
   if is_disabled {
     members.disable(edit tx, id, members.as_staff(staff), database)

@@ -46,7 +46,7 @@ pub State is saved_state.Stored {
       "only its owner writes a reason",
       reasons.all_old_rows(before.reasons, row => row.owner == tx.user_id)
         and reasons.all_changes(before.reasons, (id, _, now) => {
-          is_rest(before.shifts.get(id), shifts.get(id))
+          is_copied_reason(before, after, id)
             or (shifts.get(id)?.owner_id == tx.user_id
               and (now is none or now?.owner == tx.user_id))
         }),
@@ -156,6 +156,7 @@ pub State is saved_state.Stored {
 
     // The tests that break a rule on purpose skip this.
     if not tx.skips_proof {
+      proved require keeps_the_past(before, after, minute)
       proof checking_new_legs_is_enough(before, after)
       proved require if before.has_only_valid_relays() { after.has_only_valid_relays() }
       proved require if before.has_no_double_booking() { after.has_no_double_booking() }
@@ -181,7 +182,7 @@ pub State is saved_state.Stored {
     proved require kept_apart
 
     are_joined = after.shifts.all_changes(before.shifts, (_, was, now) => {
-      source = if now?.cut_from is some(id) and was is none { before.shifts.get(id) } else { was }
+      source = source_of(before, was, now)
       relay.are_apart(offers_of(now)) or not relay.are_apart(offers_of(source))
     })
 
@@ -195,7 +196,7 @@ fn State.count_shifts_of(self, owner_id: Str, since: Int) -> Int {
   @shifts.all_by(it => it.start).from(since).values().count(shift => shift.owner_id == owner_id)
 }
 
-fn has_valid_relay(row: Shift?) -> Bool {
+pub fn has_valid_relay(row: Shift?) -> Bool {
   shift = row else return true
   :covered(approval) = shift.status else return true
   relay.is_valid(shift.span, shift.offers, approval.legs)
@@ -245,7 +246,10 @@ fn starts_after(minute: Minute, row: Shift?) -> Bool {
 fn keeps_details(was: Shift?, now: Shift?) -> Bool {
   posted = was else return true
   shift = now else return false
-  shift.span == posted.span and shift.cut_from == posted.cut_from and is_same_work(posted, shift)
+  is_same_work(posted, shift)
+    and shift.span == posted.span
+    and shift.cut_from == posted.cut_from
+    and shift.rest_id == posted.rest_id
 }
 
 fn is_same_work(posted: Shift, shift: Shift) -> Bool {

@@ -84,6 +84,11 @@ pub fn show(
 
   claim every leg in result.legs { stands_for(leg.helper, leg.helper.id, db, user) }
 
+  // The warnings are just the clashes that were found, each under its person's name.
+  claim result.clashes.map(it => Piece { helper_id: it.person.id, span: it.span })
+    == clashes.on(db, shift, now)
+  claim every clash in result.clashes { stands_for(clash.person, clash.person.id, db, user) }
+
   is_missed = shift.is_missed(now)
   legs = if is_missed { [] } else { cover.legs_of(db, shift) }
   gaps = relay.gaps(shift.span, legs)
@@ -99,8 +104,7 @@ pub fn show(
     lanes: lanes_of(db, user, shift, legs),
     legs: legs.map(leg => Leg { helper: coworker(db, user, leg.helper_id), span: leg.span }),
     gaps,
-    clashes: clashes.on(db, shift, now)
-      .map(it => Clash { person: coworker(db, user, it.helper_id), span: it.span }),
+    clashes: clashes_of(db, user, clashes.on(db, shift, now)),
     approved_by: account.name_of(db, shift.approval()?.manager_id else ""),
     relay: SeenRelay(id, shift, legs),
     allowed: Action.all.filter(action => access.refusal(action, user, shift, now) is none),
@@ -122,6 +126,13 @@ table stage_of(status: Status, is_missed: Bool, has_gaps: Bool) -> Stage {
 
 fn coworker(db: State, user: User, id: Str) -> Coworker {
   Coworker { id, name: account.name_of(db, id), is_me: id == user.id }
+}
+
+fn clashes_of(db: State, user: User, found: [Piece]) -> List<Clash> {
+  claim result.map(it => Piece { helper_id: it.person.id, span: it.span }) == found
+  claim every clash in result { stands_for(clash.person, clash.person.id, db, user) }
+
+  found.map(it => Clash { person: coworker(db, user, it.helper_id), span: it.span })
 }
 
 fn lanes_of(db: State, user: User, shift: Shift, legs: [Piece]) -> List<Lane> {

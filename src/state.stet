@@ -155,6 +155,18 @@ pub fn State.shifts_during(self, span: Span) -> List<(Text, Shift)> {
 
 // The covered ones among those. This doesn't read the open ones, of which anyone can post many.
 pub fn State.covered_during(self, span: Span) -> List<(Text, Shift)> {
+  claim every found in result {
+    @shifts.row(found.0) == found.1 and found.1.status is :covered(_)
+  }
+
+  claim every id: Text {
+    if @shifts.row(id) is some(shift)
+        and shift.status is :covered(_)
+        and shift.span.overlaps(span) {
+      result.has((id, shift))
+    }
+  }
+
   near = @shifts.all_by(it => it.covered_start).from(span.start - longest_shift).before(span.end)
   near.to_list().filter(((_, shift)) => shift.span.overlaps(span))
 }

@@ -15,13 +15,15 @@ pub spec fn State.is_busy(self, person_id: Str, minute: Minute) -> Bool {
   }
 }
 
-// Whether this shift is still to come, and has an offer from the helper. Without one, a valid relay
-// has no leg for them either.
+// Whether this shift is still to come and has an offer from the helper, without which a valid relay
+// has no leg for them either, or is under way and has a leg of theirs that hasn't begun.
 pub spec fn State.counts_on(self, helper_id: Str, id: Text, now: Minute) -> Bool {
   @shifts.row(id) is some(shift)
-    and now < shift.span.start
-    and shift.status is not :canceled
-    and shift.offers.any(offer => offer.helper_id == helper_id)
+    and if now < shift.span.start {
+      shift.status is not :canceled and shift.offers.any(offer => offer.helper_id == helper_id)
+    } else {
+      shift.approved_legs().any(leg => leg.helper_id == helper_id and now < leg.span.start)
+    }
 }
 
 pub spec fn State.has_no_plans_for(self, helper_id: Str, now: Minute) -> Bool {
@@ -44,6 +46,26 @@ spec fn State.has_no_clash_at(self, id: Text) -> Bool {
   every other_id: Text {
     id == other_id or have_no_clash(legs_of(@shifts.row(id)), legs_of(@shifts.row(other_id)))
   }
+}
+
+// Whether each minute that has begun has the same people down to work it, on the same shifts.
+spec fn keeps_the_past(before: State, after: State, now: Minute) -> Bool {
+  every id: Text, person_id: Text, minute: Minute {
+    minute > now or before.is_due(id, person_id, minute) == after.is_due(id, person_id, minute)
+  }
+}
+
+spec fn State.is_due(self, id: Text, person_id: Text, minute: Minute) -> Bool {
+  @shifts.row(id) is some(shift) and relay.has_minute(shift.duties(), person_id, minute)
+}
+
+// Whether the row with this id has changed in a way that can't break an invariant.
+pub spec fn stays_sound(before: State, after: State, id: Text) -> Bool {
+  (was, now) = (before.shifts.row(id), after.shifts.row(id))
+  source = source_of(before, was, now)
+  (has_valid_relay(now) or not has_valid_relay(was))
+    and adds_no_cover(was, now)
+    and (relay.are_apart(offers_of(now)) or not relay.are_apart(offers_of(source)))
 }
 
 pub proof fn new_state_is_valid() {

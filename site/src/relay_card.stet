@@ -70,6 +70,7 @@ view RestForm(shift: ShownShift, on.reopen: Minute) {
 
   // Someone most often drops out of a whole leg, so the next handover is chosen at first.
   first_choice = @handovers.first() else @quarters.first() else return
+
   // allow(unchecked-edit): the time is only a suggestion, and the call checks the relay.
   <form on.submit={await on.reopen(form)}>
     <label>

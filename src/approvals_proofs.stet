@@ -1,0 +1,97 @@
+// What `drop_helper` has done so far, as it goes through the board. None of this runs.
+part of approvals
+
+// This is what the proofs of the store's rules need to know of it.
+pub spec fn only_drops(before: State, after: State, helper_id: Str, now: Minute) -> Bool {
+  after.zone == before.zone
+    and identical(after.names, before.names)
+    and identical(after.subscribers, before.subscribers)
+    and (every id: Text { state.stays_sound(before, after, id) })
+    and any leaver_ids: List<Text> { is_all_settled(before, after, helper_id, leaver_ids, now) }
+}
+
+spec fn is_all_settled(
+  before: State,
+  after: State,
+  helper_id: Str,
+  leaver_ids: [Text],
+  now: Minute,
+) -> Bool {
+  every id: Text {
+    is_untouched(before, after, id) or is_settled(before, after, id, helper_id, leaver_ids, now)
+  }
+}
+
+spec fn has_leg_from(shift: Shift, helper_id: Str, minute: Minute) -> Bool {
+  any leg in shift.approved_legs() { leg.helper_id == helper_id and leg.span.start == minute }
+}
+
+spec fn is_untouched(before: State, after: State, id: Text) -> Bool {
+  after.shifts.row(id) == before.shifts.row(id) and after.reasons.row(id) == before.reasons.row(id)
+}
+
+// Whether this shift has lost the helper's offers, or is one half of a cut that left them out.
+spec fn is_settled(
+  before: State,
+  after: State,
+  id: Text,
+  helper_id: Str,
+  leaver_ids: [Text],
+  now: Minute,
+) -> Bool {
+  shift = after.shifts.row(id) else return false
+  was = before.shifts.row(id) else return shift.cut_from is some(whole_id)
+    and is_cut_out(before, after, whole_id, id, helper_id, leaver_ids, now)
+  if after.reasons.row(id) != before.reasons.row(id) { return false }
+  if not was.has_started(now) { return shift == without_helper(was, helper_id) }
+  shift.rest_id is some(rest_id)
+    and is_cut_out(before, after, id, rest_id, helper_id, leaver_ids, now)
+}
+
+spec fn is_cut_out(
+  before: State,
+  after: State,
+  id: Text,
+  rest_id: Text,
+  helper_id: Str,
+  leaver_ids: [Text],
+  now: Minute,
+) -> Bool {
+  whole = before.shifts.row(id) else return false
+  early = after.shifts.row(id) else return false
+  rest = after.shifts.row(rest_id) else return false
+  before.shifts.row(rest_id) is none
+    and cuts.copies_reason(before, after, id, rest_id)
+    and early.rest_id == rest_id
+    and rest.cut_from == id
+    and whole.span.start <= now < rest.span.start
+    and has_leg_from(whole, helper_id, rest.span.start)
+    and cuts.are_cut_at(rest.span.start, whole, early, rest, leaver_ids)
+}
+
+proof fn keeps_no_later_leg(
+  at: Minute,
+  whole: Shift,
+  early: Shift,
+  rest: Shift,
+  leaver_ids: [Text],
+) {
+  require cuts.are_cut_at(at, whole, early, rest, leaver_ids)
+  claim early.span.start == whole.span.start
+  claim every leg in early.approved_legs() {
+    leg.span.start < at and has_leg_from(whole, leg.helper_id, leg.span.start)
+  }
+}
+
+proof fn settling_is_sound(
+  before: State,
+  after: State,
+  id: Text,
+  helper_id: Str,
+  leaver_ids: [Text],
+  now: Minute,
+) {
+  require is_untouched(before, after, id)
+    or is_settled(before, after, id, helper_id, leaver_ids, now)
+  claim state.stays_sound(before, after, id)
+}
