@@ -133,7 +133,6 @@ pub proof fn stays_valid_when_cut(shift: Span, offers: [Piece], legs: [Piece], e
   }
 
   if is_valid(shift, offers, legs) { cuts_so_far(shift, legs, early, legs.size) }
-  prove legs[..legs.size] == legs
 }
 
 proof fn cuts_so_far(shift: Span, legs: [Piece], early: Span, count: Size) {

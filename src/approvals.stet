@@ -164,7 +164,7 @@ export mutation reopen_rest(
   }
 
   leaver_ids = cuts.leavers(tx)
-  cuts.cut(edit db, edit tx, id, shift, from, leaver_ids)
+  cuts.cut(edit db, edit tx, id, from, leaver_ids)
 }
 
 // Removes one helper's offers, as when they aren't trained for the job, or have called in sick.
@@ -212,60 +212,23 @@ pub fn drop_helper(edit db: State, edit tx: Tx, helper_id: Str) {
   upcoming = db.shifts_ending_after(now)
   for done, (id, _) in upcoming {
     invariant every i in 0..done { not db.counts_on(helper_id, upcoming[i].0, now) }
-    invariant every key: Text {
-      is_untouched(old db, db, key)
-        or (is_settled(old db, db, key, helper_id, leaver_ids, now)
-          and not db.counts_on(helper_id, key, now))
-    }
+    invariant is_partly_dropped(old db, db, helper_id, leaver_ids, now)
 
+    spec so_far = db
     shift = db.shifts.get(id) else never
-    prove (old db).shifts.row(id) is some(was) and was.status is not :canceled
-    prove shift.status is not :canceled
     if shift.has_started(now) {
       at = next_leg_start(shift, helper_id, now) else continue
-      prove db.counts_on(helper_id, id, now)
-      prove is_untouched(old db, db, id)
-      spec uncut = db
-      rest_id = cuts.cut(edit db, edit tx, id, shift, at, leaver_ids)
-      prove is_untouched(old db, uncut, rest_id)
-      prove is_cut_out(old db, db, id, rest_id, helper_id, leaver_ids, now)
-      proof keeps_no_later_leg(
-        at,
-        shift,
-        db.shifts.row(id) else never,
-        db.shifts.row(rest_id) else never,
-        leaver_ids,
-      )
-      prove not db.counts_on(helper_id, id, now)
-      prove not db.counts_on(helper_id, rest_id, now)
-      prove every key: Text {
-        if is_settled(old db, uncut, key, helper_id, leaver_ids, now)
-            and not is_untouched(old db, uncut, key) {
-          is_settled(old db, db, key, helper_id, leaver_ids, now)
-        }
-      }
-
-      continue
-    }
-
-    if not shift.offers.any(offer => offer.helper_id == helper_id) { continue }
-    prove db.counts_on(helper_id, id, now)
-    prove is_untouched(old db, db, id)
-    rest = without_helper(shift, helper_id)
-    if rest.status != shift.status { notices.tell_of_decision(edit tx, id, rest) }
-    spec unchanged = db
-    db.shifts.put(id, rest)
-    prove not db.counts_on(helper_id, id, now)
-    prove every key: Text { key == id or db.shifts.row(key) == unchanged.shifts.row(key) }
-    prove every key: Text {
-      key == id or db.counts_on(helper_id, key, now) == unchanged.counts_on(helper_id, key, now)
+      rest_id = cuts.cut(edit db, edit tx, id, at, leaver_ids)
+      proof cutting_settles(old db, so_far, db, id, rest_id, at, helper_id, leaver_ids, now)
+    } else if shift.offers.any(offer => offer.helper_id == helper_id) {
+      rest = without_helper(shift, helper_id)
+      if rest.status != shift.status { notices.tell_of_decision(edit tx, id, rest) }
+      db.shifts.put(id, rest)
+      proof removing_settles(old db, so_far, db, id, helper_id, leaver_ids, now)
     }
   }
 
-  prove is_all_settled(old db, db, helper_id, leaver_ids, now)
-  prove every id: Text { state.stays_sound(old db, db, id) } by {
-    settling_is_sound(old db, db, id, helper_id, leaver_ids, now)
-  }
+  proof is_sound_so_far(old db, db, helper_id, leaver_ids, now)
 }
 
 fn next_leg_start(shift: Shift, helper_id: Str, now: Minute) -> Minute? {

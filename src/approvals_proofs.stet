@@ -22,6 +22,20 @@ spec fn is_all_settled(
   }
 }
 
+spec fn is_partly_dropped(
+  before: State,
+  after: State,
+  helper_id: Str,
+  leaver_ids: [Text],
+  now: Minute,
+) -> Bool {
+  every id: Text {
+    is_untouched(before, after, id)
+      or (is_settled(before, after, id, helper_id, leaver_ids, now)
+        and not after.counts_on(helper_id, id, now))
+  }
+}
+
 spec fn has_leg_from(shift: Shift, helper_id: Str, minute: Minute) -> Bool {
   any leg in shift.approved_legs() { leg.helper_id == helper_id and leg.span.start == minute }
 }
@@ -67,6 +81,87 @@ spec fn is_cut_out(
     and whole.span.start <= now < rest.span.start
     and has_leg_from(whole, helper_id, rest.span.start)
     and cuts.are_cut_at(rest.span.start, whole, early, rest, leaver_ids)
+}
+
+proof fn cutting_settles(
+  before: State,
+  so_far: State,
+  after: State,
+  id: Text,
+  rest_id: Text,
+  at: Minute,
+  helper_id: Text,
+  leaver_ids: [Text],
+  now: Minute,
+) {
+  require is_partly_dropped(before, so_far, helper_id, leaver_ids, now)
+    and leaver_ids.has(helper_id)
+  require so_far.shifts.row(id) is some(shift)
+    and shift.has_started(now)
+    and next_leg_start(shift, helper_id, now) == at
+  require cuts.has_cut(so_far, after, id, rest_id, at, leaver_ids)
+  claim is_partly_dropped(before, after, helper_id, leaver_ids, now)
+  claim every key: Text {
+    if after.counts_on(helper_id, key, now) { key != id and so_far.counts_on(helper_id, key, now) }
+  }
+
+  whole = so_far.shifts.row(id) else return
+  early = after.shifts.row(id) else return
+  rest = after.shifts.row(rest_id) else return
+  prove so_far.counts_on(helper_id, id, now)
+  prove is_untouched(before, so_far, id) and is_untouched(before, so_far, rest_id)
+  prove is_cut_out(before, after, id, rest_id, helper_id, leaver_ids, now)
+  keeps_no_later_leg(at, whole, early, rest, leaver_ids)
+  prove not after.counts_on(helper_id, id, now)
+  prove not after.counts_on(helper_id, rest_id, now)
+  prove every key: Text {
+    if is_settled(before, so_far, key, helper_id, leaver_ids, now)
+        and not is_untouched(before, so_far, key) {
+      is_settled(before, after, key, helper_id, leaver_ids, now)
+    }
+  }
+}
+
+proof fn removing_settles(
+  before: State,
+  so_far: State,
+  after: State,
+  id: Text,
+  helper_id: Text,
+  leaver_ids: [Text],
+  now: Minute,
+) {
+  require is_partly_dropped(before, so_far, helper_id, leaver_ids, now)
+  require so_far.counts_on(helper_id, id, now)
+  require so_far.shifts.row(id) is some(shift)
+    and not shift.has_started(now)
+    and after.shifts.row(id) == without_helper(shift, helper_id)
+  require after.shifts.differs_only_at(so_far.shifts, id)
+    and identical(after.reasons, so_far.reasons)
+  claim is_partly_dropped(before, after, helper_id, leaver_ids, now)
+  claim every key: Text {
+    if after.counts_on(helper_id, key, now) { key != id and so_far.counts_on(helper_id, key, now) }
+  }
+
+  prove is_untouched(before, so_far, id)
+  prove not after.counts_on(helper_id, id, now)
+  prove every key: Text { key == id or after.shifts.row(key) == so_far.shifts.row(key) }
+}
+
+proof fn is_sound_so_far(
+  before: State,
+  after: State,
+  helper_id: Text,
+  leaver_ids: [Text],
+  now: Minute,
+) {
+  require is_partly_dropped(before, after, helper_id, leaver_ids, now)
+  claim is_all_settled(before, after, helper_id, leaver_ids, now)
+  claim every id: Text { state.stays_sound(before, after, id) }
+
+  prove every id: Text { state.stays_sound(before, after, id) } by {
+    settling_is_sound(before, after, id, helper_id, leaver_ids, now)
+  }
 }
 
 proof fn keeps_no_later_leg(

@@ -1,43 +1,22 @@
 // Cuts a covered shift that's under way in two, so that the rest of it can be covered again.
 import server/backend { Tx }
 import ../share/relay
-import ../share/spans { Minute, Span, minute_of }
+import ../share/spans { Minute, Span }
 import ./notices
 import ./roles
 import ./state { Approval, Shift, State, Status }
 
 // Returns the id of the rest, which has none of the leavers' offers.
-pub fn cut(
-  edit db: State,
-  edit tx: Tx,
-  id: Text,
-  shift: Shift,
-  at: Minute,
-  leaver_ids: [Text],
-) -> Text {
-  require db.shifts.has(id)
-  require shift.status is :covered(_)
-    and shift.span.start <= minute_of(tx.now) < at < shift.span.end
+pub fn cut(edit db: State, edit tx: Tx, id: Text, at: Minute, leaver_ids: [Text]) -> Text {
+  claim has_cut(old db, db, id, result, at, leaver_ids)
 
-  claim (old db).shifts.row(result) is none
-  claim db.shifts.row(id) is some(early)
-    and db.shifts.row(result) is some(rest)
-    and early.rest_id == result
-    and rest.cut_from == id
-    and are_cut_at(at, shift, early, rest, leaver_ids)
-  claim every key: Text {
-    key == id or key == result or db.shifts.row(key) == (old db).shifts.row(key)
-  }
-
-  claim db.reasons.differs_only_at((old db).reasons, result)
-  claim copies_reason(old db, db, id, result)
-
+  whole = db.shifts.get(id) else panic("only a saved shift is cut")
   rest_id = tx.new_id()
-  (early, rest) = halves(shift, at, leaver_ids, id, rest_id)
+  (early, rest) = halves(whole, at, leaver_ids, id, rest_id)
   db.shifts.insert(rest_id, rest)
   db.shifts.put(id, early)
   if db.reasons.get(id) is some(reason) { db.reasons.insert(rest_id, reason) }
-  notices.tell(edit tx, shift.helper_ids() + [shift.owner_id], :cut, rest_id)
+  notices.tell(edit tx, whole.helper_ids() + [whole.owner_id], :cut, rest_id)
   rest_id
 }
 
@@ -55,6 +34,35 @@ fn halves(whole: Shift, at: Minute, leaver_ids: [Text], id: Text, rest_id: Text)
     Shift { ..whole, span: early, offers: relay.within(early, whole.offers), status, rest_id },
     Shift { ..whole, span: late, offers, status: :open, cut_from: id, rest_id: none },
   )
+}
+
+// Everyone who is disabled or a newcomer.
+pub fn leavers(tx: Tx) -> List<Text> {
+  gone = tx.members.list().items.filter(it => it.disabled or not roles.is_on_team(it.role))
+  gone.map(member => member.id)
+}
+
+// Whether the shift with this id has been cut, and no other has changed.
+pub spec fn has_cut(
+  before: State,
+  after: State,
+  id: Text,
+  rest_id: Text,
+  at: Minute,
+  leaver_ids: [Text],
+) -> Bool {
+  whole = before.shifts.row(id) else return false
+  early = after.shifts.row(id) else return false
+  rest = after.shifts.row(rest_id) else return false
+  before.shifts.row(rest_id) is none
+    and early.rest_id == rest_id
+    and rest.cut_from == id
+    and are_cut_at(at, whole, early, rest, leaver_ids)
+    and copies_reason(before, after, id, rest_id)
+    and after.reasons.differs_only_at(before.reasons, rest_id)
+    and every key: Text {
+      key == id or key == rest_id or after.shifts.row(key) == before.shifts.row(key)
+    }
 }
 
 pub spec fn copies_reason(before: State, after: State, id: Text, rest_id: Text) -> Bool {
@@ -86,10 +94,4 @@ pub spec fn are_cut_at(
 pub spec fn keeps_offers(whole: Shift, rest: Shift, leaver_ids: [Text]) -> Bool {
   rest.offers
     == relay.within(rest.span, whole.offers).filter(it => not leaver_ids.has(it.helper_id))
-}
-
-// Everyone who is disabled or a newcomer.
-pub fn leavers(tx: Tx) -> List<Text> {
-  gone = tx.members.list().items.filter(it => it.disabled or not roles.is_on_team(it.role))
-  gone.map(member => member.id)
 }
