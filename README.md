@@ -24,7 +24,7 @@ It also shows these, of the routes that there are today.
 
 - **Offers.** Offering adds just the minutes that were named, and withdrawing removes just those. Turning down removes just that helper's offers, and reopening keeps them all. Disabling someone, or making them a newcomer, takes them out of every shift on the board that hasn't started, and every leg that hasn't begun. In a shift that hasn't started, the step that does so keeps everyone else's offers, and reopens it only if it needed them. It cuts one that has started only where a leg of theirs begins.
 - **Cuts.** A manager's cut is at the minute that they chose, and only if the relay is the one that their page sent. One who sends the latest relay and a minute that's to come isn't refused by the route. The rest has what's left of every offer but the leavers'. Finding who has left, the offers' order of age, and that the limit of 1,000 doesn't get in the way are only tested.
-- **Two places.** From now on, the warnings that are sent with a shift have just the minutes that someone's open shift shares with an approved leg of theirs, under that person's name.
+- **Two places.** Of the minutes that aren't over, a shift's warnings have just those that someone's open shift shares with an approved leg of theirs, under that person's name.
 - **The proposal.** It gives people only minutes that they've offered and are free for, and leaves a gap only where there's nobody like that. If any relay is possible, the proposal is one, and no other has fewer handovers.
 - **The board.** Only the team gets it. It has every shift that hasn't ended or been taken off, with its proposed or approved relay. The gaps and the helpers' hours that it sends agree with that relay, and an open shift that hasn't started is "ready" just when its proposal is complete. Everyone who has offered has a row with their own offers, and only the reader's is marked as theirs.
 - **Approval.** What's saved is the relay that the manager's page sent, and only if that's still the proposal. The offers all stay. A manager who sends the latest proposal of a ready shift isn't refused.
