@@ -8,30 +8,31 @@ None.
 ### Who may see and do what
 - A visitor, and a newcomer whom no manager has let in, see nothing of the board.
 - A worker sees every posted shift, with its offers and its relay. They post their own shifts and take them back, and make and withdraw their own offers.
-- A manager can also turn down an offer, approve a relay, reopen a covered shift or the rest of one, take any shift off the board, let people in and set the workplace's time zone.
+- A manager can also turn down an offer, approve a relay or just its covered hours, reopen a covered shift, one leg or the rest, take any shift off the board, let people in and set the workplace's time zone.
 - An admin can also make managers.
 - Only its owner and the managers see why someone can't make a shift.
 - A worker's timesheet has their own hours, and a manager's has everyone's.
 - Only managers see email addresses.
 
 ### Shifts and offers
-- Nobody posts a shift or offers hours in someone else's name. A cut only moves them.
+- Nobody posts a shift or offers hours in someone else's name. A cut or a split only moves them.
 - A shift's owner, job, note and time zone never change once it's posted.
 - A shift that's been taken off the board never comes back.
 - Offering adds just the minutes that were named, and withdrawing removes just those. One person's offers on a shift never touch.
 - An offer lies within its shift, and is never from the shift's owner.
 - Who was down to work a minute that has begun never changes.
-- A cut, which reopens the rest of a shift, is the only change to a shift's hours, or to a shift that has started.
-- A cut loses no minute and doubles none: the two shifts together are exactly the old one.
+- A cut, which reopens the rest of a shift, and a split, which approves its covered hours or reopens one leg, are the only changes to a shift's hours, or to a shift that has started.
+- A cut or a split loses no minute and doubles none: the parts together are exactly the old shift.
+- Reopening a leg changes who's down to work no other minute.
 
 ### Relays
 - The proposed relay has the fewest handovers that the offers allow, leaving out the hours when a helper is on another shift.
 - A shift stays with its owner until a manager approves a relay.
-- An approved relay covers every minute of the shift exactly once, within the hours offered, also after a cut.
+- An approved relay covers every minute of the shift exactly once, within the hours offered, also in each covered part after a cut or a split.
 - Nothing is approved after its start.
 - Nobody is given a minute that they didn't offer, or have withdrawn.
 - Nobody covers two shifts at the same time, or is given cover during an open shift of their own.
-- A manager only ever approves the relay that they were shown, and the approval names them.
+- A manager only ever approves the relay that they were shown, and the approval names them. A split is refused if the shift's hours or relay aren't those that they were shown.
 
 ## Other rules
 
@@ -42,8 +43,9 @@ None.
 - A shift lasts up to 24 hours, even on the night that the clocks go back, and starts within a year. If its end isn't later on the clock than its start, it ends on the next day.
 - A time that the clocks skip is refused. One that they repeat means the first when it's typed, and is shown and emailed with "(old time)" or "(new time)".
 - Nobody posts two shifts that overlap, unless the first was taken off the board or started without cover.
-- One person may have up to 1,000 shifts that are still to come or started in the last 30 days, including those that were taken off. The rest of a cut shift counts, but is never refused.
+- One person may have up to 1,000 shifts that are still to come or started in the last 30 days, including those that were taken off. Each part of a shift counts, but a cut or a split is never refused for that.
 - A shift can't be edited. Take it off the board and post it again. A covered one has to be reopened first.
+- Taking a shift off the board is refused if its hours have changed since the page showed it.
 - The page offers hours by the quarter, and from a shift's exact start or to its exact end.
 - One person's offers are joined if they touch, and then count as a new offer. Each may have up to six separate ones on a shift.
 - When two offers reach equally far, the older one is chosen.
@@ -55,6 +57,14 @@ None.
 - Turning down an offer removes all of that helper's offers on the shift. They may offer again.
 - The timesheet counts a leg in the month that it starts in.
 - People with the same name are numbered in the order that they joined, as in "Bo" and "Bo #2". People lists the email address of each.
+
+### Splitting
+- On an open shift that hasn't started, whose proposal has a leg and a gap, a manager may approve the covered hours, after confirming who works when and what stays with the owner. Each unbroken run of legs becomes a covered part with exactly those legs, and each gap an open part.
+- On a covered shift, under way or not, a manager may reopen one leg that hasn't begun, after confirming. It becomes an open part without that helper's offer, and its page opens. The legs before it stay one covered part, and so do those after it, with their approval as it was.
+- Reopening a shift's only leg makes no new part.
+- Each part is an ordinary shift with the same owner, job, note and reason, and the offers that fall within it, trimmed, in the same order. The earliest keeps the old link. Parts never rejoin.
+- As after a cut, the new parts from reopening a leg have no offer from anyone who's disabled or a newcomer.
+- On the board, a part says which hours it was first posted as part of. Its page lists all the parts, including any that have ended or been taken off. The halves of a cut are parts too.
 
 ### Dropping out
 - While a covered shift is under way, a manager may cut it at any minute that's later than now and before its end, if its relay is still the one that they were shown. The page offers the handovers and the quarter hours.
@@ -68,10 +78,12 @@ None.
 - Both shifts then warn of it, on the board and on their own pages, with the person's name and each stretch that the open shift shares with a leg of theirs. A stretch is shown whole until it has ended.
 
 ### Emails
-- Managers are emailed whenever a shift goes from needing cover to ready. A shift that's ready as soon as it's reopened or cut never needed cover, so they aren't emailed about that.
-- The owner and everyone who offered are emailed when a shift is approved, reopened, cut or taken off, and a helper when they're turned down. New shifts are emailed to those who ask for them.
+- Managers are emailed whenever a shift goes from needing cover to ready, or is ready as soon as it's reopened, cut or split.
+- The owner and everyone who offered are emailed when a shift is approved, reopened, cut or taken off, and a helper when they're turned down. New shifts are emailed to those who ask for them, but parts aren't.
 - After a cut, a helper is told that their legs before it stand, and that the hours they offered after it are on hold.
-- When someone becomes due in two places, they and the managers are emailed.
+- When the covered hours are approved, the owner and everyone who offered get one email. It tells a helper the hours that they work, and the owner which are still theirs.
+- When a leg is reopened, the owner and everyone who offered any of its minutes get one email. It says what's open again, and which of a helper's hours stand, in any part of the shift.
+- When someone becomes due in two places, they and the managers are emailed. A split doesn't email a clash that was already there.
 - After 20 emails that one shift is ready, about one coworker's new shifts, or about the clashes that those cause, a reader gets at most one more an hour, and the rest are dropped. Each of the three is counted apart, and a restart resets the counts. Emails about decisions have no limit, and nor do those about a clash that a reopening causes.
-- An email says how the shift stands when it's sent.
-- Nobody is emailed about their own doing, except a manager who makes a shift ready by acting on another.
+- An email says how the shift stands when it's sent. If the shift has been cut or split by then, one about a decision or a clash speaks for all the hours that it had.
+- Nobody is emailed about their own doing, except a manager who makes a shift ready from anywhere but that shift's page, as by acting on another or disabling someone.
