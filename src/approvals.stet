@@ -210,6 +210,7 @@ pub fn drop_helper(edit db: State, edit tx: Tx, helper_id: Str) {
 
   (now, leaver_ids) = (minute_of(tx.now), cuts.leavers(tx) + [helper_id])
   upcoming = db.shifts_ending_after(now)
+  var reopened_ids = List<Text>()
   for done, (id, _) in upcoming {
     invariant every i in 0..done { not db.counts_on(helper_id, upcoming[i].0, now) }
     invariant is_partly_dropped(old db, db, helper_id, leaver_ids, now)
@@ -220,15 +221,30 @@ pub fn drop_helper(edit db: State, edit tx: Tx, helper_id: Str) {
       at = next_leg_start(shift, helper_id, now) else continue
       rest_id = cuts.cut(edit db, edit tx, id, at, leaver_ids)
       proof cutting_settles(old db, so_far, db, id, rest_id, at, helper_id, leaver_ids, now)
+      reopened_ids.push(rest_id)
     } else if shift.offers.any(offer => offer.helper_id == helper_id) {
       rest = without_helper(shift, helper_id)
-      if rest.status != shift.status { notices.tell_of_decision(edit tx, id, rest) }
+      if rest.status != shift.status {
+        notices.tell_of_decision(edit tx, id, rest)
+        reopened_ids.push(id)
+      }
+
       db.shifts.put(id, rest)
       proof removing_settles(old db, so_far, db, id, helper_id, leaver_ids, now)
     }
   }
 
   proof is_sound_so_far(old db, db, helper_id, leaver_ids, now)
+  tell_self_if_ready(db, edit tx, reopened_ids)
+}
+
+// Whoever drops a helper isn't looking at these shifts. knock_on.stet tells the other managers.
+fn tell_self_if_ready(db: State, edit tx: Tx, ids: [Text]) {
+  manager_id = copy tx.user_id
+  for id in ids {
+    shift = db.shifts.get(id) else panic("no shift is removed")
+    if cover.is_complete(db, shift) { notices.tell_all(edit tx, [manager_id], :ready, id) }
+  }
 }
 
 fn next_leg_start(shift: Shift, helper_id: Str, now: Minute) -> Minute? {

@@ -77,9 +77,7 @@ fn Game.play(edit self, step: Step) {
   var newly_ready = 0, new_clashes = 0
   for at, shift in @plain.shifts {
     is_old = at < before.shifts.size
-    if is_old and before.is_waiting(at) and not before.is_ready(at) and @plain.is_ready(at) {
-      newly_ready += 1
-    }
+    if not (is_old and before.is_ready(at)) and @plain.is_ready(at) { newly_ready += 1 }
 
     had_clash = is_old and before.shifts[at].standing is :open and before.clashes(at).size > 0
     if shift.standing is :open and not had_clash and @plain.clashes(at).size > 0 {

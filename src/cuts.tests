@@ -147,7 +147,7 @@ test "a helper who leaves before their leg has begun is cut out from its start" 
       else => admin.send(Server.people.set_role(cy_id, :newcomer))
     })
 
-    expect told.map(line => Text(line.cut(':').0)) == ["ann", "bo", "di"]
+    expect told.map(line => Text(line.cut(':').0)) == ["ann", "bo", "di", "max", "mia"]
     [early, rest] = team.mia.send(Server.board.upcoming()) else never
     expect early.span == hours(9, 14) and early.stage is :covered
     expect relay_of(team.ann, till.id) == [("Bo", hours(9, 14))]
@@ -196,6 +196,7 @@ test "a leaver's later legs are all reopened, in each shift that's under way" {
 // ## Emails
 
 const yours_again = "It's yours again until a new relay is approved."
+const is_ready = "The offers now cover this whole shift."
 
 test "each helper is told which of their hours stand, and which are on hold" {
   with_till((team, till) => {
@@ -205,6 +206,7 @@ test "each helper is told which of their hours stand, and which are on hold" {
       "bo: {from_14} Your hours on Tuesday 09:00–14:00 stand. You aren't needed for the rest.",
       "cy: {from_14} Your hours on Tuesday 14:00–17:00 are on hold.",
       "di: {from_14} Your hours on Tuesday 14:00–17:00 are on hold.",
+      "max: {is_ready}",
     ]
     expect since.outgoing_calls("MAIL ann@example.com")[0].body
       .contains("The rest of Ann's shift: Till, Tuesday, Mar 2, 14:00")
@@ -242,11 +244,11 @@ test "a cut can put its owner in two places, and can free a helper for another s
 
     told = all_mail_from(() => { _ = cut_now(team.mia, till.id, hour(14)) })
     clash = "Ann is due in two places Tuesday 15:00–17:00."
-    is_ready = "The offers now cover this whole shift."
     expect told.filter(line => not line.contains("reopened from")) == [
       "ann: {clash}",
       "ann: {yours_again}",
       "max: {clash}",
+      "max: {is_ready}",
       "max: {is_ready}",
       "mia: {is_ready}",
     ]

@@ -26,6 +26,12 @@ pub fn tell(before: State, after: State, edit tx: Tx) {
         shift,
         if is_posted { :posted_clash } else { :reopened_clash },
       )
+
+      // If the manager didn't do this from the shift's page, `drop_helper` tells them too.
+      if cover.is_complete(after, shift) {
+        managers = notices.manager_ids(tx)
+        notices.tell(edit tx, managers, :ready, id)
+      }
     }
 
     true

@@ -81,6 +81,39 @@ test "freeing a helper over and over doesn't flood a manager" {
   })
 }
 
+// ## Ready straight away
+
+test "a shift that's ready as soon as it's reopened is emailed to the other managers" {
+  with_team(team => {
+    (_, id) = (invited("Max", :manager), team.ready_shift())
+    approve_now(team.mia, id)
+    expect managers_mail(() => reopen_now(team.mia, id)) == ["max: {is_ready}"]
+
+    // It has had two of its 20 emails.
+    since = checkpoint()
+    for _ in 0..25 {
+      approve_now(team.mia, id)
+      reopen_now(team.mia, id)
+      wait(1s)
+    }
+
+    expect since.outgoing_calls("MAIL max@example.com").size == 18
+  })
+}
+
+test "a manager who disables a helper is told too, if what's reopened is ready" {
+  with_team(team => {
+    (_, id, has_backup) = (invited("Max", :manager), team.ready_shift(), each(true, false))
+    if has_backup { offer_hours(invited("Di").0, id, 14, 17) }
+    approve_now(team.mia, id)
+    if each(true, false) { wait(25h) }
+
+    disabling = Server.people.set_disabled(id_of(team.mia, "cy"), true)
+    expect managers_mail(() => team.mia.send(disabling))
+      == (if has_backup { ["max: {is_ready}", "mia: {is_ready}"] } else { [] })
+  })
+}
+
 // ## Clashes
 
 fn clash_mail(step: fn()) -> List<Text> {
