@@ -1,16 +1,17 @@
+import calls { Seen }
 import time { YearMonth }
 import server/access_test { Customer }
-import server/scenarios { anonymous, checkpoint, wait }
+import server/scenarios { TestClient, anonymous, checkpoint, wait }
 import server/two_worlds
 import ../share/spans { Span, minute_of, moment_of }
 import ./account { joined, signed_in }
-import ./approvals { approve_now }
+import ./approvals { approve_now, seen_by }
 import ./cuts { cut_now }
 import ./main { play }
 import ./offers
 import ./people { invited }
-import ./shifts { NewShift }
-import ./team { new_shift, offer_hours, post_shift }
+import ./shifts { NewShift, SeenHours }
+import ./team { hours, new_shift, offer_hours, post_shift }
 import ./timesheet
 import ./workplace { choose_zone }
 
@@ -40,7 +41,7 @@ test "only a manager can tell what a worker's email address is" with scenarios {
       () => admin.post_call(Server.people.invite("Ann", "ann@example.com", :worker)),
       () => admin.post_call(Server.people.invite("Ann", "amy@example.com", :worker)),
     )
-    _ = post_shift(bo, "Bar", 9, 17)
+    try_to_decide(bo, post_shift(bo, "Bar", 9, 17))
   })
 }
 
@@ -56,8 +57,18 @@ test "a coworker can't tell why someone can't make a shift, or whether they said
       () => ann.post_call(Server.shifts.post(shift)),
       () => ann.post_call(Server.shifts.post(NewShift { ..shift, reason: "Dentist" })),
     )
-    _ = post_shift(bo, "Bar", 9, 17)
+    try_to_decide(bo, post_shift(bo, "Bar", 9, 17))
   })
+}
+
+// The tests above can't make up a relay or a span by themselves.
+fn try_to_decide(worker: TestClient, id: Text) {
+  seen = seen_by(worker, id)
+  _ = worker.post_call(Server.approvals.approve(Seen.of(seen)))
+  _ = worker.post_call(Server.approvals.reopen(Seen.of(seen)))
+  _ = worker.post_call(Server.approvals.reopen_rest(Seen.of(seen), seen.span.start))
+  _ = worker.post_call(Server.offers.withdraw(id, seen.span))
+  _ = worker.post_call(Server.shifts.cancel(Seen.of(SeenHours { id, span: hours(9, 10) })))
 }
 
 // List what a lower role may use after `except`, so that a route that's added later is refused too.
@@ -98,6 +109,7 @@ fn set_up_users(name: Str) -> Customer {
   for start in [6, 10, 14] {
     id = post_shift(user, "{name}'s till", start, start + 4)
     offer_hours(manager, id, start, start + 4)
+    if start == 6 { manager.send(Server.offers.withdraw(id, hours(6, 10))) }
     if start == 14 { approve_now(admin, id) }
   }
 

@@ -28,7 +28,8 @@ export mutation approve(user: User, edit db: State, edit tx: Tx, seen: Seen<Seen
 
   // A manager who has seen the latest proposal can approve it in time, if it's complete.
   claim if (old db).shifts.row(seen.value.id) is some(was) {
-    latest = SeenRelay { id: seen.value.id, legs: cover.legs_of(old db, was), approved_at: none }
+    legs = cover.legs_of(old db, was)
+    latest = SeenRelay { id: seen.value.id, span: was.span, legs, approved_at: none }
     is_ready = was.status is :open
       and minute_of(tx.now) < was.span.start
       and relay.are_apart(was.offers)
@@ -143,7 +144,8 @@ export mutation reopen_rest(
 
   // A manager who has seen the latest relay can choose any minute of it that hasn't begun.
   claim if (old db).shifts.row(seen.value.id) is some(was) and was.status is :covered(approval) {
-    latest = SeenRelay { id: seen.value.id, legs: approval.legs, approved_at: approval.at }
+    Approval { legs, at, .. } = approval
+    latest = SeenRelay { id: seen.value.id, span: was.span, legs, approved_at: at }
     is_in_time = was.span.start <= minute_of(tx.now) < from < was.span.end
     if is_in_time and user.role >= Role.manager.rank() and identical(seen, Seen.of(latest)) {
       succeeds

@@ -5,7 +5,7 @@ import ./account { signed_in }
 import ./board
 import ./offers
 import ./people { id_of }
-import ./shifts
+import ./shifts { take_off }
 import ./shown { Stage }
 import ./team { hours, offer_hours, post_shift, relay_of, with_team }
 
@@ -90,7 +90,7 @@ test "approval fails if a helper has since posted a shift of their own, while th
     expect team.ann.send(Server.board.one(seen.id)).gaps == [hours(16, 17)]
 
     if each(true, false) {
-      team.cy.send(Server.shifts.cancel(bar))
+      take_off(team.cy, bar)
     } else {
       offer_hours(team.bo, bar, 16, 20)
       approve_now(team.mia, bar)

@@ -1,7 +1,7 @@
 import test_tabs { css }
 import server/scenarios { TestClient, becomes_true, wait }
 import ./approvals { approve_now, reopen_now, stage_now }
-import ./shifts
+import ./shifts { take_off }
 import ./team { Team, offer_hours, post_shift, with_team }
 
 with scenarios, test_tabs
@@ -56,7 +56,7 @@ test "a shift that's posted over its owner's cover warns on both, until it's tak
     warning = "Ann is due in two places 7:00 PM – 8:00 PM."
     expect warnings_at(team.mia, "/") == [warning, warning]
 
-    team.ann.send(Server.shifts.cancel(late))
+    take_off(team.ann, late)
     expect warnings_at(team.mia, "/").is_empty()
     expect warnings_at(team.mia, "/shifts/{late}").is_empty()
   })

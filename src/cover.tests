@@ -11,7 +11,7 @@ import ./cuts { cut_now }
 import ./model { Person, PlainBoard, Slot }
 import ./offers
 import ./people { id_of }
-import ./shifts { NewShift }
+import ./shifts { NewShift, take_off }
 import ./shown { SeenRelay, ShownShift }
 import ./team { Team, hours, new_shift, with_team }
 
@@ -128,8 +128,8 @@ fn Game.make(edit self, move: Move, at: Int, person: Person) {
       press = Server.approvals.turn_down(id, @players[Int(person)].id)
       expect is_accepted(() => mia.send(press)) == @plain.change(at, it => it.turn_down(person))
     }
-    :take_off => expect is_accepted(() => client.send(Server.shifts.cancel(id)))
-      == @plain.change(at, it => it.take_off(person))
+    :take_off =>
+      expect is_accepted(() => take_off(client, id)) == @plain.change(at, it => it.take_off(person))
     :post => @post(shift.owner)
     :disable => @disable_and_enable(person)
   }

@@ -4,7 +4,7 @@ import ./approvals { approve_now, reopen_now, stage_now }
 import ./clashes { cover_all }
 import ./notices { all_mail_from, mail_from }
 import ./people { id_of, invited }
-import ./shifts
+import ./shifts { take_off }
 import ./team { offer_hours, post_shift, with_team }
 
 with scenarios
@@ -27,8 +27,8 @@ test "every manager is told when a shift is ready because its helper's own is co
     since = checkpoint()
     told = managers_mail(() => match each(0..3) {
       0 => approve_now(team.mia, anns)
-      1 => team.ann.send(Server.shifts.cancel(anns))
-      else => team.mia.send(Server.shifts.cancel(anns))
+      1 => take_off(team.ann, anns)
+      else => take_off(team.mia, anns)
     })
 
     expect told == ["max: {is_ready}", "mia: {is_ready}"]
@@ -57,7 +57,7 @@ test "nobody is told if the shift was ready already, still has a gap, or has sta
     offer_hours(team.ann, bos, if case == "gap" { 10 } else { 9 }, 17)
     if case == "ready" { offer_hours(team.cy, bos, 12, 17) }
     if case == "started" { wait(25h) }
-    expect mail_from(() => team.ann.send(Server.shifts.cancel(anns))).is_empty()
+    expect mail_from(() => take_off(team.ann, anns)).is_empty()
   })
 }
 
@@ -74,7 +74,7 @@ test "freeing a helper over and over doesn't flood a manager" {
     offer_hours(team.bo, id, 9, 17)
     for _ in 0..30 {
       wait(1s)
-      team.bo.send(Server.shifts.cancel(post_shift(team.bo, "Bar", 9, 17)))
+      take_off(team.bo, post_shift(team.bo, "Bar", 9, 17))
     }
 
     expect since.outgoing_calls("MAIL mia@example.com").size == 20
@@ -152,7 +152,7 @@ test "an email about a clash that has gone by the time it can be sent is dropped
   with_team(team => {
     _ = cover_all(team, team.bo, team.ann, "Bar", 12, 20)
     set_peer("smtp", :down)
-    team.ann.send(Server.shifts.cancel(post_shift(team.ann, "Till", 9, 13)))
+    take_off(team.ann, post_shift(team.ann, "Till", 9, 13))
     _ = post_shift(team.ann, "Till", 19, 23)
     wait(1s)
     expect clash_mail(() => {
@@ -171,7 +171,7 @@ test "clashes from posting have a limit of their own, and those from reopening h
       () => for _ in 0..30 {
         id = post_shift(team.ann, "Van", 19, 23)
         wait(1s)
-        team.ann.send(Server.shifts.cancel(id))
+        take_off(team.ann, id)
       }
     )
 

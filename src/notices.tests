@@ -8,7 +8,7 @@ import ./approvals { approve_now, reopen_now }
 import ./board
 import ./offers
 import ./people { id_of }
-import ./shifts { NewShift }
+import ./shifts { NewShift, take_off }
 import ./team { hours, new_shift, offer_hours, post_shift, with_team }
 import ./workplace { choose_zone }
 
@@ -64,7 +64,7 @@ test "each helper is told their own hours, and again if the shift is reopened or
       == ["ann: {yours_again}", "bo: {on_hold}", "cy: {on_hold}"]
     expect mail_from(() => team.mia.send(Server.approvals.turn_down(id, id_of(team.mia, "bo"))))
       == ["bo: {not_needed}"]
-    expect mail_from(() => team.mia.send(Server.shifts.cancel(id)))
+    expect mail_from(() => take_off(team.mia, id))
       == ["ann: It wasn't covered, so it stays with you.", "cy: {not_needed}"]
   })
 }
@@ -181,7 +181,7 @@ test "an email that's held up is dropped if its shift no longer needs cover" {
   with_team(team => {
     team.bo.send(Server.alerts.switch(true))
     set_peer("smtp", :down)
-    team.ann.send(Server.shifts.cancel(post_shift(team.ann, "Till", 9, 17)))
+    take_off(team.ann, post_shift(team.ann, "Till", 9, 17))
     _ = post_shift(team.ann, "Bar", 9, 17)
     wait(1s)
 
@@ -224,7 +224,7 @@ test "no moves that a worker repeats flood anyone, or crowd out other news" (pra
           :offer => _ = team.bo.post_call(Server.offers.add(till, hours(9, 17)))
           :withdraw => _ = team.bo.post_call(Server.offers.withdraw(till, hours(9, 17)))
           :post => bar = post_shift(team.bo, "Bar", 24 + round, 25 + round) catch _ { continue }
-          :take_off => _ = team.bo.post_call(Server.shifts.cancel(bar))
+          :take_off => take_off(team.bo, bar) catch _ { continue }
         }
 
         wait(1s)

@@ -1,5 +1,5 @@
 // Putting a shift on the board, and taking it off.
-import calls
+import calls { Seen }
 import time { Date, TimeOfDay }
 import tzdata
 import server/backend { Tx, User }
@@ -61,9 +61,21 @@ fn check_hours(db: State, owner_id: Str, span: Span, now: Minute) {
   }
 }
 
+// A shift's hours as a page showed them. After a cut or a split, the same id has fewer.
+pub data SeenHours { key id: Text, span: Span }
+
 // The row stays, so that someone who had offered can see what became of it.
-export mutation cancel(user: User, edit db: State, edit tx: Tx, id: Text) {
+export mutation cancel(user: User, edit db: State, edit tx: Tx, seen: Seen<SeenHours>) {
+  claim if succeeds { (old db).shifts.row(seen.value.id)?.span == seen.value.span }
+  claim db.shifts.differs_only_at((old db).shifts, seen.value.id)
+
+  id = seen.value.id
   shift = access.shift_to(:cancel, db, user, id, minute_of(tx.now))
+  seen.check_unchanged(
+    SeenHours { id, span: shift.span },
+    "This shift's hours have changed, so it wasn't taken off the board.",
+  )
+
   db.shifts.put(id, Shift { ..shift, status: :canceled })
   notices.tell_of_decision(edit tx, id, shift)
 }

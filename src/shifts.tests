@@ -8,6 +8,11 @@ import ./workplace { choose_zone }
 
 with scenarios
 
+pub fn take_off(client: TestClient, id: Text) {
+  span = client.send(Server.board.one(id)).span
+  client.send(Server.shifts.cancel(Seen.of(SeenHours { id, span })))
+}
+
 pub fn fill_in(tab: BrowserTab, day: Str, starts: Str, ends: Str) {
   tab.type("Job", "Night desk")
   tab.type("Day", day)
@@ -132,10 +137,19 @@ test "a coworker can't take a shift off the board, and nobody can once it's cove
   with_team(team => {
     id = team.ready_shift()
     expect not team.bo.open_tab("/shifts/{id}").is_visible("Take off the board")
-    expect team.bo.send(Server.shifts.cancel(id)) fails e and e.message == "That isn't your shift."
+    expect take_off(team.bo, id) fails e and e.message == "That isn't your shift."
     approve_now(team.mia, id)
-    expect each(team.ann, team.mia).send(Server.shifts.cancel(id)) fails e
+    expect take_off(each(team.ann, team.mia), id) fails e
       and e.message == "It's covered, so a manager has to reopen it."
+  })
+}
+
+test "a shift isn't taken off the board for other hours than those that it has" {
+  with_team(team => {
+    seen = SeenHours { id: team.ready_shift(), span: each(hours(9, 18), hours(8, 17)) }
+    expect each(team.ann, team.mia).send(Server.shifts.cancel(Seen.of(seen))) fails e
+      and e.message == "This shift's hours have changed, so it wasn't taken off the board."
+    expect team.bo.send(Server.board.upcoming()).size == 1
   })
 }
 

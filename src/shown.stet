@@ -21,10 +21,10 @@ pub data Leg { helper: Coworker, span: Span }
 pub data Clash { person: Coworker, span: Span }
 
 // What a manager decides on. Their screen may be out of date, so the page sends this back.
-pub data SeenRelay { key id: Text, legs: List<Piece>, approved_at: Moment? }
+pub data SeenRelay { key id: Text, span: Span, legs: List<Piece>, approved_at: Moment? }
 
 pub fn SeenRelay.new(id: Str, shift: Shift, legs: [Piece]) -> SeenRelay {
-  SeenRelay { id, legs, approved_at: shift.approval()?.at }
+  SeenRelay { id, span: shift.span, legs, approved_at: shift.approval()?.at }
 }
 
 // A shift is `missed` if it started before a relay was approved.
@@ -58,7 +58,7 @@ pub fn show(
   now: Minute,
 ) -> ShownShift {
   spec is_open = shift.status is :open and now < shift.span.start
-  claim result.id == id and result.relay.id == id
+  claim result.id == id and result.relay.id == id and result.relay.span == shift.span
   claim if is_open or shift.status is :covered(_) { result.relay.legs == cover.legs_of(db, shift) }
   claim (result.stage is :covered) == (shift.status is :covered(_))
   claim (result.stage is :ready) == (is_open and relay.runs_through(shift.span, result.relay.legs))

@@ -1,8 +1,9 @@
 // One shift, with its timeline and its relay.
+import calls
 import icons { Icon }
 import widgets/dialog
 import ../../src/board
-import ../../src/shifts
+import ../../src/shifts { SeenHours }
 import ../../src/shown { ShownShift }
 import ./helper_card { HelperCard }
 import ./layout { Shell }
@@ -20,7 +21,7 @@ view ShiftScreen(id: Text) at "/shifts/{id}" in Shell {
       <h1>{@shift.job}</h1>
       <p>{times.day_and_range(@shift.span, @shift.clock)}</p>
     </hgroup>
-    if @shift.allowed.has(:cancel) { <CancelButton id={id}/> }
+    if @shift.allowed.has(:cancel) { <CancelButton shift={@shift}/> }
   </header>
   <section class="card stack">
     <div class="row" role="status">
@@ -43,7 +44,9 @@ view ShiftScreen(id: Text) at "/shifts/{id}" in Shell {
   </div>
 }
 
-view CancelButton(id: Text) {
+view CancelButton(shift: ShownShift) {
+  live decision = calls.deciding_on(SeenHours { id: shift.id, span: shift.span })
+
   fn cancel() {
     detail = "It stays with its owner, and the offers for it lapse."
     if await dialog.confirm(
@@ -52,7 +55,7 @@ view CancelButton(id: Text) {
       accept: "Take it off",
       is_destructive: true,
     ) {
-      await Server.shifts.cancel(id)
+      await Server.shifts.cancel(@decision.seen)
     }
   }
 
