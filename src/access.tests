@@ -10,7 +10,7 @@ import ./cuts { cut_now }
 import ./main { play }
 import ./offers
 import ./people { invited }
-import ./shifts { NewShift, SeenHours }
+import ./shifts { NewShift, take_off }
 import ./team { hours, new_shift, offer_hours, post_shift }
 import ./timesheet
 import ./workplace { choose_zone }
@@ -23,6 +23,7 @@ test "each route keeps users apart" with scenarios {
     :shared("/_calls/account/join"),
     :shared("/_calls/reset/*"),
     :shared_reply("/_calls/board/*"),
+    :shared_input("POST /_calls/board/parts", "id"),
     :shared("/_calls/offers/*"),
     :shared("/_calls/workplace/time_zone"),
   ])
@@ -41,7 +42,7 @@ test "only a manager can tell what a worker's email address is" with scenarios {
       () => admin.post_call(Server.people.invite("Ann", "ann@example.com", :worker)),
       () => admin.post_call(Server.people.invite("Ann", "amy@example.com", :worker)),
     )
-    try_to_decide(bo, post_shift(bo, "Bar", 9, 17))
+    try_the_writes(bo)
   })
 }
 
@@ -57,18 +58,21 @@ test "a coworker can't tell why someone can't make a shift, or whether they said
       () => ann.post_call(Server.shifts.post(shift)),
       () => ann.post_call(Server.shifts.post(NewShift { ..shift, reason: "Dentist" })),
     )
-    try_to_decide(bo, post_shift(bo, "Bar", 9, 17))
+    try_the_writes(bo)
   })
 }
 
 // The tests above can't make up a relay or a span by themselves.
-fn try_to_decide(worker: TestClient, id: Text) {
-  seen = seen_by(worker, id)
+fn try_the_writes(worker: TestClient) {
+  take_off(worker, post_shift(worker, "Bar", 9, 17))
+  seen = seen_by(worker, post_shift(worker, "Bar", 9, 17))
   _ = worker.post_call(Server.approvals.approve(Seen.of(seen)))
   _ = worker.post_call(Server.approvals.reopen(Seen.of(seen)))
   _ = worker.post_call(Server.approvals.reopen_rest(Seen.of(seen), seen.span.start))
-  _ = worker.post_call(Server.offers.withdraw(id, seen.span))
-  _ = worker.post_call(Server.shifts.cancel(Seen.of(SeenHours { id, span: hours(9, 10) })))
+
+  theirs = post_shift(signed_in("admin"), "Bar", 9, 17)
+  offer_hours(worker, theirs, 9, 17)
+  worker.send(Server.offers.withdraw(theirs, hours(9, 17)))
 }
 
 // List what a lower role may use after `except`, so that a route that's added later is refused too.

@@ -3,9 +3,9 @@ import zone { Zone }
 import server/backend { Now, User }
 import ../share/spans { minute_of }
 import ./access
-import ./local_hours { clock_for, saved_zone, workplace_zone }
+import ./local_hours { saved_zone, workplace_zone }
 import ./roles { Role }
-import ./shown { ShownShift, show }
+import ./shown { ShownPart, ShownShift, show, show_part }
 import ./state { State }
 
 // The shifts that haven't ended, soonest first.
@@ -26,8 +26,9 @@ export query upcoming(user: User, db: State, now: Now) -> List<ShownShift> {
 
   // By a rule in rules.stet, every shift on the board is in the workplace's zone.
   (place, minute) = (workplace_zone(db), minute_of(now))
-  access.shifts_since(db, user, minute)
-    .map(((id, shift)) => show(db, user, id, shift, clock_for(place, shift.span), minute))
+  shifts = access.shifts_since(db, user, minute)
+  posted = db.posted_hours(shifts)
+  shifts.map(((id, shift)) => show(db, user, id, shift, posted.get(id), place, minute))
 }
 
 export query one(user: User, db: State, now: Now, id: Text) -> ShownShift {
@@ -37,7 +38,14 @@ export query one(user: User, db: State, now: Now, id: Text) -> ShownShift {
   }
 
   shift = access.shift(db, user, id)
-  show(db, user, id, shift, clock_for(saved_zone(shift.zone), shift.span), minute_of(now))
+  posted = db.posted_hours([(id, shift)])
+  show(db, user, id, shift, posted.get(id), saved_zone(shift.zone), minute_of(now))
+}
+
+// This is empty unless the shift is a part. It includes those that have ended or been taken off.
+export query parts(user: User, db: State, now: Now, id: Text) -> List<ShownPart> {
+  if not access.shift(db, user, id).is_part() { return [] }
+  db.parts_of(id).map(((part_id, part)) => show_part(db, part_id, part, minute_of(now)))
 }
 
 // This carries the claims of `show` over to what's sent.
@@ -50,5 +58,5 @@ spec fn is_current(
   sent: ShownShift,
 ) -> Bool {
   db.shifts.row(id) is some(shift)
-    and sent == show(db, user, id, shift, clock_for(place, shift.span), minute_of(now))
+    and sent == show(db, user, id, shift, sent.part_of, place, minute_of(now))
 }

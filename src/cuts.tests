@@ -1,6 +1,7 @@
 import calls { Seen }
 import tasks
 import test_tabs { css }
+import time { Date }
 import server/scenarios { TestClient, checkpoint, kill, set_peer, start, wait }
 import ./account { signed_in }
 import ./approvals { approve_now, seen_by, stage_now }
@@ -8,10 +9,11 @@ import ./board
 import ./notices { all_mail_from, mail_from }
 import ./offers
 import ./people { id_of, invited }
-import ./shifts { NewShift }
+import ./shifts { NewShift, take_off }
 import ./shown { ShownShift }
 import ./team { Team, hours, new_shift, offer_hours, post_shift, relay_of, with_team }
 import ./timesheet
+import ./workplace { choose_zone }
 
 with scenarios
 
@@ -309,5 +311,54 @@ test "the time that a manager has chosen stays while the page refreshes" with te
     expect tab.texts(css(".relay option"))[0] == "10:30 AM"
     tab.click("Reopen the rest")
     expect tab.screen().contains("12:30 PM – 5:00 PM becomes a new shift")
+  })
+}
+
+// ## Parts
+
+test "each half of a cut lists all the parts, even those that are over or off" with test_tabs {
+  with_till((team, till) => {
+    tab = team.bo.open_tab("/shifts/{till.id}")
+    expect tab.count(css(".parts")) == 0 and team.bo.send(Server.board.parts(till.id)).is_empty()
+    tab.close()
+
+    last = cut_now(team.mia, till.id, hour(14))
+    middle = cut_now(team.mia, till.id, hour(11))
+    approve_now(team.mia, middle)
+    wait(1h)
+    third = cut_now(team.mia, middle, hour(13))
+    take_off(team.ann, last)
+    _ = post_shift(team.ann, "Till", 17, 18)
+
+    expect team.bo.open_tab("/").texts(css(".part-of"))
+      == ["Part of 9:00 AM – 5:00 PM", "Part of 9:00 AM – 5:00 PM"]
+    for id in [till.id, middle, third, last] {
+      page = team.bo.open_tab("/shifts/{id}")
+      expect page.texts(css(".parts h2")) == ["Part of 9:00 AM – 5:00 PM"]
+      expect page.texts(css(".parts a, .parts .badge")) == [
+        "9:00 AM – 11:00 AM", "Covered",
+        "11:00 AM – 1:00 PM", "Covered",
+        "1:00 PM – 2:00 PM", "Ready to approve",
+        "2:00 PM – 5:00 PM", "Off the board",
+      ]
+      page.click("1:00 PM – 2:00 PM")
+      expect page.address() == "/shifts/{third}"
+    }
+  })
+}
+
+test "a part that begins after the clocks change has the hours as they were posted" with test_tabs {
+  with_team(team => {
+    choose_zone(team.mia, "Europe/Berlin")
+    night = NewShift { ..new_shift("Desk", 22, 32), day: Date { year: 2027, month: 3, day: 27 } }
+    id = team.ann.send(Server.shifts.post(night))
+    span = team.ann.send(Server.board.one(id)).span
+    team.bo.send(Server.offers.add(id, span))
+    approve_now(team.mia, id)
+    wait(spans.moment_of(span.start) - Moment.from_ms(checkpoint().at))
+
+    _ = cut_now(signed_in("mia"), id, span.end - 60)
+    expect signed_in("bo").open_tab("/").texts(css(".part-of"))
+      == ["Part of 10:00 PM – 8:00 AM", "Part of Sat 10:00 PM – 8:00 AM"]
   })
 }

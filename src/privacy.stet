@@ -1,8 +1,8 @@
 // Proves that the board tells a coworker nothing about why someone can't make a shift, or whether
 // they said. Nothing calls this.
+import zone { Zone }
 import server/backend { Now, User }
-import ../share/spans { minute_of }
-import ../share/wall_clock { WallClock }
+import ../share/spans { Span, minute_of }
 import ./board
 import ./roles { Role }
 import ./shown { show }
@@ -34,10 +34,10 @@ pub fn board_hides_reason(edit db: State, user: User, now: Now, secret_id: Text)
   db.reasons.remove(secret_id)
   spec minute = minute_of(now)
   prove identical(db.shifts_ending_after(minute), (old db).shifts_ending_after(minute))
-  prove every id: Text, shift: Shift, clock: WallClock {
+  prove every id: Text, shift: Shift, part_of: Span?, place: Zone {
     identical(
-      show(db, user, id, shift, clock, minute),
-      show(old db, user, id, shift, clock, minute),
+      show(db, user, id, shift, part_of, place, minute),
+      show(old db, user, id, shift, part_of, place, minute),
     )
   }
 

@@ -1,4 +1,5 @@
 // A shift as the page shows it to one person.
+import zone { Zone }
 import server/backend { User }
 import ../share/relay { Piece }
 import ../share/spans { Minute, Span }
@@ -7,6 +8,7 @@ import ./access { Action }
 import ./account
 import ./clashes
 import ./cover
+import ./local_hours { clock_for }
 import ./state { Shift, State, Status }
 
 pub data Coworker { id: Text, name: Text, is_me: Bool }
@@ -37,7 +39,8 @@ pub data ShownShift {
   reason: Text?,
   owner: Coworker,
   span: Span,
-  clock: WallClock,
+  part_of: Span?,    // the hours that were first posted, if they've been cut or split
+  clock: WallClock,  // for all of those
   stage: Stage,
   lanes: List<Lane>,
   legs: List<Leg>,
@@ -54,7 +57,8 @@ pub fn show(
   user: User,
   id: Str,
   shift: Shift,
-  clock: WallClock,
+  part_of: Span?,
+  place: Zone,
   now: Minute,
 ) -> ShownShift {
   spec is_open = shift.status is :open and now < shift.span.start
@@ -89,8 +93,7 @@ pub fn show(
     == clashes.on(db, shift, now)
   claim every clash in result.clashes { stands_for(clash.person, clash.person.id, db, user) }
 
-  is_missed = shift.is_missed(now)
-  legs = if is_missed { [] } else { cover.legs_of(db, shift) }
+  legs = shown_legs(db, shift, now)
   gaps = relay.gaps(shift.span, legs)
   ShownShift {
     id,
@@ -99,8 +102,9 @@ pub fn show(
     reason: access.reason(db, user, id),
     owner: coworker(db, user, shift.owner_id),
     span: shift.span,
-    clock,
-    stage: stage_of(shift.status, is_missed, has_gaps: not gaps.is_empty()),
+    part_of,
+    clock: clock_for(place, part_of else shift.span),
+    stage: stage_of(shift.status, shift.is_missed(now), has_gaps: not gaps.is_empty()),
     lanes: lanes_of(db, user, shift, legs),
     legs: legs.map(leg => Leg { helper: coworker(db, user, leg.helper_id), span: leg.span }),
     gaps,
@@ -110,6 +114,19 @@ pub fn show(
     allowed: Action.all.filter(action => access.refusal(action, user, shift, now) is none),
     shown_at: now,
   }
+}
+
+// One line in the list of a shift's parts.
+pub data ShownPart { key id: Text, span: Span, stage: Stage, gaps: List<Span> }
+
+pub fn show_part(db: State, id: Str, part: Shift, now: Minute) -> ShownPart {
+  gaps = relay.gaps(part.span, shown_legs(db, part, now))
+  stage = stage_of(part.status, part.is_missed(now), has_gaps: not gaps.is_empty())
+  ShownPart { id, span: part.span, stage, gaps }
+}
+
+fn shown_legs(db: State, shift: Shift, now: Minute) -> List<Piece> {
+  if shift.is_missed(now) { [] } else { cover.legs_of(db, shift) }
 }
 
 spec fn stands_for(shown: Coworker, id: Text, db: State, user: User) -> Bool {

@@ -46,8 +46,8 @@ pub data Shift {
   zone: Text,                // the time zone that it was posted in
   offers: List<Piece> = [],  // oldest first
   status: Status = :open,
-  cut_from: Text? = none,  // the shift that this is the rest of
-  rest_id: Text? = none,   // the shift that was last cut from this one
+  cut_from: Text? = none,  // the shift that was cut or split to make this one
+  rest_id: Text? = none,   // the part that came next, when this one was last cut or split
 }
   where span.end - span.start <= longest_shift
     and offers.all(offer => offer.helper_id != owner_id and span.contains(offer.span))
@@ -58,6 +58,8 @@ pub fn Shift.has_started(self, now: Minute) -> Bool { @span.start <= now }
 pub fn Shift.has_ended(self, now: Minute) -> Bool { @span.end <= now }
 
 pub fn Shift.is_missed(self, now: Minute) -> Bool { @status is :open and @has_started(now) }
+
+pub fn Shift.is_part(self) -> Bool { @cut_from is not none or @rest_id is not none }
 
 pub fn Shift.approval(self) -> Approval? {
   if @status is :covered(approval) { approval } else { none }
@@ -89,12 +91,17 @@ pub fn Shift.helper_ids(self) -> List<Text> {
   ids
 }
 
-pub data ShiftIndexes { start: store.Index<Int>, covered_start: store.Index<Int> }
+pub data ShiftIndexes {
+  start: store.Index<Int>,
+  covered_start: store.Index<Int>,
+  cut_from: store.Index<Text>,
+}
 
 pub ShiftIndexes is store.Indexes<Text, Shift> {
   fn add_keys(edit self, _id: Text, shift: Shift) {
     @start.add(shift.span.start)
     if shift.status is :covered(_) { @covered_start.add(shift.span.start) }
+    if shift.cut_from is some(whole_id) { @cut_from.add(whole_id) }
   }
 }
 
@@ -169,6 +176,39 @@ pub fn State.covered_during(self, span: Span) -> List<(Text, Shift)> {
 
   near = @shifts.all_by(it => it.covered_start).from(span.start - longest_shift).before(span.end)
   near.to_list().filter(((_, shift)) => shift.span.overlaps(span))
+}
+
+// The shifts that were made by cutting or splitting this one, with their ids.
+fn State.shifts_cut_from(self, id: Text) -> List<(Text, Shift)> {
+  @shifts.all_with_key(it => it.cut_from, id).to_list()
+}
+
+// All that has become of the posted shift that this one is part of, earliest first, with the ids.
+// One that has never been cut or split is its own only part.
+pub fn State.parts_of(self, id: Text) -> List<(Text, Shift)> {
+  var first_id = copy id
+  while @shifts.get(first_id)?.cut_from is some(whole_id) { first_id = whole_id }
+
+  var found = @shifts.get_all([first_id]), done = 0
+  while done < found.size {
+    found.append(@shifts_cut_from(found[done].0))
+    done += 1
+  }
+
+  found.sorted_by(((_, part)) => part.span.start)
+}
+
+// The hours that were first posted, for each of these shifts that's a part, by its id.
+pub fn State.posted_hours(self, shifts: [(Text, Shift)]) -> Map<Text, Span> {
+  var hours = Map<Text, Span>()
+  for (id, shift) in shifts {
+    if not shift.is_part() or hours.has(id) { continue }
+    parts = @parts_of(id)
+    posted = Span { start: parts[0].1.span.start, end: parts[parts.size - 1].1.span.end }
+    for (part_id, _) in parts { hours[part_id] = posted }
+  }
+
+  hours
 }
 
 pub const database = saved_state.Database<State>.new()

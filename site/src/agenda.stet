@@ -2,7 +2,7 @@
 import locale
 import time { Date }
 import ../../src/shown { ShownShift }
-import ./parts { ClashWarnings, StageBadge, first_day, my_lane, my_part }
+import ./parts { ClashWarnings, StageBadge, first_day, my_lane, my_part, part_of }
 import ./timeline { RelayStrip }
 import ./times
 
@@ -25,11 +25,12 @@ view ShiftCard(shift: ShownShift) {
     <div>
       <div class="row top">
         <h3><a href="/shifts/{shift.id}">{shift.job}</a></h3>
-        <StageBadge shift={shift}/>
+        <StageBadge stage={shift.stage} gaps={shift.gaps}/>
       </div>
       <p class="muted">
         <span class="hours">{times.range(shift.span, shift.clock)}</span>
         if shift.owner.is_me { " · Your shift" } else { " · {shift.owner.name}'s shift" }
+        if part_of(shift) is some(words) { " · " <span class="part-of">{words}</span> }
       </p>
     </div>
     <RelayStrip shift={shift}/>

@@ -3,14 +3,15 @@ import icons { Icon }
 import locale
 import time { Date }
 import ../../share/spans { Minute, Span }
-import ../../src/shown { Coworker, Lane, ShownShift }
+import ../../src/shown { Coworker, Lane, ShownShift, Stage }
 import ./times
 
 pub fn name_or_you(person: Coworker) -> Text {
   if person.is_me { "You" } else { person.name }
 }
 
-// A time after midnight gets its weekday, or a helper might come a day early.
+// A time on another day than the shift's start gets its weekday, or a helper might come a day
+// early.
 pub fn clock_in(shift: ShownShift, minute: Minute) -> Text {
   (day, clock) = (shift.clock.day_at(minute), times.at(minute, shift.clock))
   if day == first_day(shift) { clock } else { "{locale.date(day, :short_weekday)} {clock}" }
@@ -31,9 +32,12 @@ pub fn color_of(shift: ShownShift, helper: Coworker) -> Int {
   1 + position % 6
 }
 
-pub view StageBadge(shift: ShownShift) {
-  match shift.stage {
-    :needs_cover => <span class="badge warning">"{times.total(shift.gaps)} to cover"</span>
+// As in "Part of 9:00 AM – 5:00 PM".
+pub fn part_of(shift: ShownShift) -> Text? { "Part of {hours_in(shift, [try shift.part_of])}" }
+
+pub view StageBadge(stage: Stage, gaps: List<Span>) {
+  match stage {
+    :needs_cover => <span class="badge warning">"{times.total(gaps)} to cover"</span>
     :ready => <span class="badge primary">"Ready to approve"</span>
     :covered => <span class="badge success">"Covered"</span>
     :canceled => <span class="badge">"Off the board"</span>

@@ -8,12 +8,14 @@ import ../../src/shown { ShownShift }
 import ./helper_card { HelperCard }
 import ./layout { Shell }
 import ./parts { ClashWarnings, StageBadge, my_lane }
+import ./parts_card { PartsCard }
 import ./relay_card { RelayCard }
 import ./timeline { Timeline }
 import ./times
 
 view ShiftScreen(id: Text) at "/shifts/{id}" in Shell {
   live shift = await Server.board.one(id)
+  live parts = await Server.board.parts(id)
 
   <title>"{@shift.job}, {times.day_name(@shift.span.start, @shift.clock)}"</title>
   <header>
@@ -25,7 +27,7 @@ view ShiftScreen(id: Text) at "/shifts/{id}" in Shell {
   </header>
   <section class="card stack">
     <div class="row" role="status">
-      <StageBadge shift={@shift}/>
+      <StageBadge stage={@shift.stage} gaps={@shift.gaps}/>
       <p>{whose_it_is(@shift)}</p>
     </div>
     <ClashWarnings shift={@shift}/>
@@ -41,6 +43,7 @@ view ShiftScreen(id: Text) at "/shifts/{id}" in Shell {
   <div class="cards">
     if @shift.allowed.has(:offer) or my_lane(@shift) is not none { <HelperCard shift={@shift}/> }
     if @shift.stage is :needs_cover | :ready | :covered { <RelayCard shift={@shift}/> }
+    <PartsCard shift={@shift} parts={@parts}/>
   </div>
 }
 
