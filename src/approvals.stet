@@ -179,7 +179,9 @@ export mutation turn_down(user: User, edit db: State, edit tx: Tx, id: Text, hel
 
   shift = access.shift_to(:turn_down, db, user, id, minute_of(tx.now))
   db.shifts.put(id, without_helper(shift, helper_id))
-  if shift.helper_ids().has(helper_id) { notices.tell(edit tx, [helper_id], :decided, id) }
+  if shift.helper_ids().has(helper_id) {
+    notices.tell(edit tx, [helper_id], :decided, id, hours: shift.span)
+  }
 }
 
 // Takes someone who has left the team out of every shift that hasn't started, and every leg that

@@ -16,7 +16,8 @@ pub fn cut(edit db: State, edit tx: Tx, id: Text, at: Minute, leaver_ids: [Text]
   db.shifts.insert(rest_id, rest)
   db.shifts.put(id, early)
   if db.reasons.get(id) is some(reason) { db.reasons.insert(rest_id, reason) }
-  notices.tell(edit tx, whole.helper_ids() + [whole.owner_id], :cut, rest_id)
+  reader_ids = whole.helper_ids() + [whole.owner_id]
+  notices.tell(edit tx, reader_ids, :cut, rest_id, hours: Span { ..whole.span, start: at })
   rest_id
 }
 

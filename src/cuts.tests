@@ -237,6 +237,28 @@ test "news of a cut is still sent after the early part has ended, as things stan
   })
 }
 
+test "news of an approval that's held up until after a cut speaks for both halves" {
+  with_team(team => {
+    id = team.ready_shift()
+    wait(23h + 50m)
+    set_peer("smtp", :down)
+    approve_now(team.mia, id)
+    wait(10m)
+    _ = cut_now(team.mia, id, hour(12))
+    told = all_mail_from(() => {
+      set_peer("smtp", :ok)
+      wait(15m)
+    })
+
+    expect told.filter(line => not line.contains("reopened from")) == [
+      "ann: A manager has approved cover for some of it. Still yours: Tuesday 12:00–17:00.",
+      "ann: {yours_again}",
+      "bo: You're working Tuesday 09:00–12:00. Your hours on Tuesday 12:00–14:00 are on hold.",
+      "cy: Some of this shift is still open. Your hours on Tuesday 12:00–17:00 are on hold.",
+    ]
+  })
+}
+
 test "a cut can put its owner in two places, and can free a helper for another shift" {
   with_till((team, till) => {
     (bar, van) = (post_shift(till.di, "Bar", 15, 20), post_shift(team.bo, "Van", 15, 16))

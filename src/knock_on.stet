@@ -47,7 +47,7 @@ pub fn tell(before: State, after: State, edit tx: Tx) {
 fn tell_of_clash(db: State, edit tx: Tx, id: Str, open: Shift, topic: Topic) {
   if clashes.on(db, open, minute_of(tx.now)).is_empty() { return }
   reader_ids = notices.manager_ids(tx) + [open.owner_id]
-  notices.tell(edit tx, reader_ids, topic, id)
+  notices.tell(edit tx, reader_ids, topic, id, hours: open.span)
 }
 
 // The shifts that needed cover, and are ready now that people no longer have these duties.

@@ -22,28 +22,42 @@ pub data Letter { subject: Line, paragraphs: List<Line> }
 
 pub fn Letter.text(self) -> Text { @paragraphs.join("\n\n") }
 
-// Returns none if there's no longer anything to say.
-pub fn write(db: State, topic: Topic, shift_id: Str, reader_id: Str, now: Minute) -> Letter? {
+// Returns none if there's no longer anything to say. Given the hours that the shift had when the
+// email was queued, this speaks for every part that they've since become.
+pub fn write(
+  db: State,
+  topic: Topic,
+  shift_id: Str,
+  reader_id: Str,
+  now: Minute,
+  queued_hours: Span? = none,
+) -> Letter? {
   shift = try db.shifts.get(shift_id)
-  if shift.span.end <= now { return none }
+  span = queued_hours else shift.span
+  if span.end <= now { return none }
 
-  clock = local_hours.clock_for(local_hours.saved_zone(shift.zone), shift.span)
+  all_parts = db.parts_of(shift_id).map(((_, part)) => part)
+  parts = all_parts.filter(part => span.contains(part.span))
+  clock = local_hours.clock_for(local_hours.saved_zone(shift.zone), all_parts[0].span)
   is_open = shift.status is :open and not shift.has_started(now)
   news = match topic {
     :posted if is_open => News("Cover wanted", "A coworker needs cover. Any hours help.")
     :ready if is_open and cover.is_complete(db, shift) =>
       News("Ready to approve", "The offers now cover this whole shift.")
-    :decided | :cut if reader_id == shift.owner_id => for_owner(shift)
-    :decided => for_helper(shift, reader_id, clock)
-    :posted_clash | :reopened_clash if shift.status is :open => try of_clash(db, shift, clock, now)
-    :cut => of_cut(try db.shifts.get(try shift.cut_from), shift, reader_id)
+    :decided | :cut if reader_id == shift.owner_id => for_owner(parts, clock)
+    :decided => for_helper(parts, reader_id, clock)
+    :posted_clash | :reopened_clash => try of_clash(db, parts, clock, now)
+    :cut => {
+      start = (try db.shifts.get(try shift.cut_from)).span.start
+      of_cut(all_parts.filter(it => start <= it.span.start < span.start), parts, reader_id, clock)
+    }
     else => return none
   }
 
-  day = zone.format("%A, %b %-d", clock.reading_at(shift.span.start))
+  day = zone.format("%A, %b %-d", clock.reading_at(span.start))
   owner = account.name_of(db, shift.owner_id)
   whose = if topic is :cut { "The rest of {owner}'s shift" } else { "{owner}'s shift" }
-  details = "{whose}: {shift.job}, {day}, {range(shift.span, clock)}"
+  details = "{whose}: {shift.job}, {day}, {range(span, clock)}"
   Letter {
     subject: "{news.subject}: {day}",
     paragraphs: [news.text, details].map(it => lines.flatten(it)),
@@ -54,53 +68,69 @@ data News { subject: Text, text: Text }
 
 fn News.new(subject: Str, text: Str) -> News { News { subject, text } }
 
-fn for_owner(shift: Shift) -> News {
-  match shift.status {
+fn for_owner(parts: [Shift], clock: WallClock) -> News {
+  own = parts.filter(part => part.status is not :covered(_)).map(part => part.span)
+  if 0 < own.size < parts.size {
+    text = "A manager has approved cover for some of it. Still yours: {hours(own, clock)}."
+    return News("Part of your shift is covered", text)
+  }
+
+  match parts[0].status {
     :covered(_) => News("Your shift is covered", "A manager has approved cover for all of it.")
     :open => News("Your shift was reopened", "It's yours again until a new relay is approved.")
     :canceled => News("Your shift is off the board", "It wasn't covered, so it stays with you.")
   }
 }
 
-fn for_helper(shift: Shift, helper_id: Str, clock: WallClock) -> News {
-  legs = relay.hours_of(helper_id, shift.approved_legs())
+fn for_helper(parts: [Shift], helper_id: Str, clock: WallClock) -> News {
+  (legs, offered) = (approved_hours(parts, helper_id), hours_on_hold(parts, helper_id))
+  on_hold = "Your hours on {hours(offered, clock)} are on hold."
   if not legs.is_empty() {
-    return News("Relay approved", "You're working {hours(legs, clock)}.")
+    working = "You're working {hours(legs, clock)}."
+    return News("Relay approved", if offered.is_empty() { working } else { "{working} {on_hold}" })
   }
 
-  if shift.status is :open and shift.helper_ids().has(helper_id) {
-    return News("Your hours are on hold", "This shift was reopened. Your offer still stands.")
+  if offered.is_empty() {
+    News("You aren't needed", "Thanks for offering. You aren't needed for this shift.")
+  } else if parts.size == 1 {
+    News("Your hours are on hold", "This shift was reopened. Your offer still stands.")
+  } else {
+    News("Your hours are on hold", "Some of this shift is still open. {on_hold}")
   }
-
-  News("You aren't needed", "Thanks for offering. You aren't needed for this shift.")
 }
 
-fn of_cut(early: Shift, rest: Shift, helper_id: Str) -> News {
-  clock = local_hours.clock_for(local_hours.saved_zone(early.zone), early.span)
-  var text = "This shift was reopened from {time_at(rest.span.start, clock)}."
-  standing = relay.hours_of(helper_id, early.approved_legs())
+fn of_cut(early: [Shift], rest: [Shift], helper_id: Str, clock: WallClock) -> News {
+  var text = "This shift was reopened from {time_at(rest[0].span.start, clock)}."
+  standing = approved_hours(early, helper_id)
   if not standing.is_empty() { text += " Your hours on {hours(standing, clock)} stand." }
 
-  offered = relay.hours_of(helper_id, rest.offers)
-  approved = relay.hours_of(helper_id, rest.approved_legs())
-  if rest.status is :open and not offered.is_empty() {
+  (approved, offered) = (approved_hours(rest, helper_id), hours_on_hold(rest, helper_id))
+  if not approved.is_empty() { text += " You're working {hours(approved, clock)}." }
+  if not offered.is_empty() {
     text += " Your hours on {hours(offered, clock)} are on hold."
-  } else if not approved.is_empty() {
-    text += " You're working {hours(approved, clock)}."
-  } else {
-    text += " You aren't needed for the rest."
   }
 
+  if approved.is_empty() and offered.is_empty() { text += " You aren't needed for the rest." }
   News("The rest of a shift was reopened", text)
 }
 
-fn of_clash(db: State, open: Shift, clock: WallClock, now: Minute) -> News? {
-  shared = clashes.on(db, open, now).map(clash => clash.span)
+fn of_clash(db: State, parts: [Shift], clock: WallClock, now: Minute) -> News? {
+  shared = open_ones(parts).flat_map(open => clashes.on(db, open, now)).map(clash => clash.span)
   if shared.is_empty() { return none }
 
-  owner = account.name_of(db, open.owner_id)
+  owner = account.name_of(db, parts[0].owner_id)
   News("Due in two places", "{owner} is due in two places {hours(shared, clock)}.")
 }
+
+fn approved_hours(parts: [Shift], helper_id: Str) -> List<Span> {
+  relay.hours_of(helper_id, parts.flat_map(part => part.approved_legs()))
+}
+
+fn hours_on_hold(parts: [Shift], helper_id: Str) -> List<Span> {
+  relay.hours_of(helper_id, open_ones(parts).flat_map(part => part.offers))
+}
+
+fn open_ones(parts: [Shift]) -> List<Shift> { parts.filter(part => part.status is :open) }
 
 // Each span has its own day, since one after midnight isn't on the shift's.
 fn hours(spans: [Span], clock: WallClock) -> Text {

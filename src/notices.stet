@@ -7,13 +7,14 @@ import server/jobs
 import server/mail
 import server/members { Member }
 import server/rate
-import ../share/spans { minute_of }
+import ../share/spans { Span, minute_of }
 import ./letters { Topic }
 import ./mail_settings { Mailer }
 import ./roles
 import ./state { Shift, database }
 
-data Notice { topic: Topic, shift_id: Text, reader_id: Text }
+// With `hours`, the email still speaks for all of those if the shift is split before it's sent.
+data Notice { topic: Topic, shift_id: Text, reader_id: Text, hours: Span? = none }
 
 Notice is Json { is_saved = true }
 
@@ -25,21 +26,21 @@ Outbox is jobs.Queue {
 }
 
 // Nobody is told of their own doing.
-pub fn tell(edit tx: Tx, reader_ids: [Text], topic: Topic, shift_id: Str) {
+pub fn tell(edit tx: Tx, reader_ids: [Text], topic: Topic, shift_id: Str, hours: Span? = none) {
   others = reader_ids.filter(id => id != tx.user_id)
-  tell_all(edit tx, others, topic, shift_id)
+  tell_all(edit tx, others, topic, shift_id, hours: hours)
 }
 
 // Nobody is told twice.
-pub fn tell_all(edit tx: Tx, reader_ids: [Text], topic: Topic, shift_id: Str) {
+pub fn tell_all(edit tx: Tx, reader_ids: [Text], topic: Topic, shift_id: Str, hours: Span? = none) {
   for reader_id in Set.of(reader_ids) {
-    Outbox {}.add(edit tx, shift_id, Notice { topic, shift_id, reader_id })
+    Outbox {}.add(edit tx, shift_id, Notice { topic, shift_id, reader_id, hours })
   }
 }
 
 // Tells a shift's owner, and everyone who has offered, where it now stands.
 pub fn tell_of_decision(edit tx: Tx, shift_id: Str, shift: Shift) {
-  tell(edit tx, shift.helper_ids() + [shift.owner_id], :decided, shift_id)
+  tell(edit tx, shift.helper_ids() + [shift.owner_id], :decided, shift_id, hours: shift.span)
 }
 
 pub fn manager_ids(tx: Tx) -> List<Text> {
@@ -53,12 +54,13 @@ pub fn send_all() {
 }
 
 fn send(mailer: Mailer, site_url: Href, notice: Notice) {
-  Notice { topic, shift_id, reader_id } = notice
+  Notice { topic, shift_id, reader_id, hours } = notice
   reader = database.members().get(reader_id) else return
   if not can_see_board(reader) { return }
 
   now = minute_of(Clock.now())
-  letter = letters.write(database.state(), topic, shift_id, reader_id, now) else return
+  letter = letters.write(database.state(), topic, shift_id, reader_id, now, queued_hours: hours)
+    else return
   address =
     smtp.Address.parse_international(reader.name) else fail jobs.give_up(error.other("bad address"))
   link: Href = "{site_url}/shifts/{shift_id}"
