@@ -84,11 +84,26 @@ pub spec fn are_cut_at(
   opaque
 
   rest.span.start == at
-    and state.are_halves(whole, early, rest)
+    and are_halves(whole, early, rest)
     and keeps_offers(whole, rest, leaver_ids)
     and (state.has_valid_relay(early) or not state.has_valid_relay(whole))
     and (not relay.are_apart(whole.offers)
       or (relay.are_apart(early.offers) and relay.are_apart(rest.offers)))
+}
+
+spec fn are_halves(whole: Shift, early: Shift, rest: Shift) -> Bool {
+  (:covered(given), :covered(kept)) = (whole.status, early.status) else return false
+  early.span.start == whole.span.start
+    and early.span.end == rest.span.start
+    and rest.span.end == whole.span.end
+    and state.is_same_work(whole, early)
+    and state.is_same_work(whole, rest)
+    and early.cut_from == whole.cut_from
+    and rest.rest_id is none
+    and kept == Approval { ..given, legs: relay.within(early.span, given.legs) }
+    and early.offers == relay.within(early.span, whole.offers)
+    and rest.status is :open
+    and rest.offers.all(offer => relay.is_offered(offer, whole.offers))
 }
 
 // Whether the rest has what's left of everyone's offers but the leavers', oldest first.

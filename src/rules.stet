@@ -15,14 +15,15 @@ pub State is saved_state.Stored {
     State { names, shifts, reasons, subscribers, zone } = after
     (is_manager, minute) = (roles.is_manager(tx.role), minute_of(tx.now))
 
-    // The rules below let off the two halves of a cut, so this one says all that a cut may do.
-    kept_cuts = tx.keeps_rule(
-      "only a manager cuts a shift, and its halves are exactly what it was",
+    // The rules below let off the parts of a cut or a split, so this one says all that those may
+    // do.
+    kept_splits = tx.keeps_rule(
+      "only a manager cuts or splits a shift, and its parts are exactly what it was",
       shifts.all_changes(before.shifts, (id, was, now) => {
-        not is_cut(was, now) or (is_manager and is_half_of_true_cut(before, after, id, minute))
+        not is_split(was, now) or (is_manager and is_in_true_split(before, after, id, minute))
       }),
     )
-    proved require kept_cuts
+    proved require kept_splits
 
     kept_names = tx.keeps_rule(
       "only a manager can set someone else's name",
@@ -37,7 +38,7 @@ pub State is saved_state.Stored {
     kept_clock = tx.keeps_rule(
       "the shifts on the board are in the workplace's time zone",
       shifts.all_changes(before.shifts, (_, was, now) => {
-        is_cut(was, now) or now is none or now?.zone == was?.zone or now?.zone == zone
+        is_split(was, now) or now is none or now?.zone == was?.zone or now?.zone == zone
       }) and (zone == before.zone or before.shifts_ending_after(minute).is_empty()),
     )
     proved require kept_clock
@@ -68,7 +69,7 @@ pub State is saved_state.Stored {
     kept_owners = tx.keeps_rule(
       "nobody posts a shift in someone else's name",
       shifts.all_changes(before.shifts, (_, was, now) => {
-        was is not none or is_rest(was, now) or now?.owner_id == tx.user_id
+        was is not none or is_new_part(was, now) or now?.owner_id == tx.user_id
       }),
     )
     proved require kept_owners
@@ -78,7 +79,7 @@ pub State is saved_state.Stored {
       "nobody swamps the board",
       shifts.all_changes(before.shifts, (_, was, now) => {
         (none, some(new)) = (was, now) else return true
-        is_rest(was, now) or after.count_shifts_of(new.owner_id, since: month_ago) <= 1000
+        is_new_part(was, now) or after.count_shifts_of(new.owner_id, since: month_ago) <= 1000
       }),
       message: "You can have up to 1,000 shifts, including recent ones and any that were taken off.",
     )
@@ -87,7 +88,7 @@ pub State is saved_state.Stored {
       "a shift's owner, hours, job, note and zone never change",
       shifts.all_changes(
         before.shifts,
-        (_, was, now) => is_cut(was, now) or keeps_details(was, now),
+        (_, was, now) => is_split(was, now) or keeps_details(was, now),
       ),
     )
     proved require kept_details
@@ -96,7 +97,7 @@ pub State is saved_state.Stored {
       "a shift doesn't change once it has started",
       shifts.all_changes(
         before.shifts,
-        (_, was, now) => is_cut(was, now) or starts_after(minute, now),
+        (_, was, now) => is_split(was, now) or starts_after(minute, now),
       ),
     )
     proved require kept_deadline
@@ -104,7 +105,7 @@ pub State is saved_state.Stored {
     kept_offers = tx.keeps_rule(
       "an offer is its helper's, though a manager may remove it",
       shifts.all_changes(before.shifts, (_, was, now) => {
-        if is_cut(was, now) { return true }
+        if is_split(was, now) { return true }
         adds_only_own(tx.user_id, offers_of(was), offers_of(now))
           and (is_manager or adds_only_own(tx.user_id, offers_of(now), offers_of(was)))
       }),
@@ -122,7 +123,8 @@ pub State is saved_state.Stored {
     kept_own_shifts = tx.keeps_rule(
       "nobody is given cover during an open shift of their own",
       shifts.all_changes(before.shifts, (_, was, now) => {
-        adds_no_cover(was, now) or not legs_of(now).any(leg => after.is_on_own_shift(leg))
+        adds_no_cover(source_of(before, was, now), now)
+          or not legs_of(now).any(leg => after.is_on_own_shift(leg))
       }),
     )
     proved require kept_own_shifts
@@ -138,7 +140,7 @@ pub State is saved_state.Stored {
     kept_order = tx.keeps_rule(
       "a shift begins open, is only decided while it's open, and stays off the board",
       shifts.all_changes(before.shifts, (_, was, now) => {
-        is_cut(was, now) or may_follow(was?.status, now?.status)
+        is_split(was, now) or may_follow(was?.status, now?.status)
       }),
     )
     proved require kept_order
@@ -147,7 +149,7 @@ pub State is saved_state.Stored {
       "an approval says who gave it, and when",
       shifts.all_changes(before.shifts, (_, was, now) => {
         approval = now?.approval() else return true
-        is_cut(was, now)
+        (is_split(was, now) and source_of(before, was, now)?.approval() is not none)
           or was?.approval() == approval
           or (approval.manager_id == tx.user_id and approval.at == tx.now)
       }),
@@ -167,7 +169,7 @@ pub State is saved_state.Stored {
   // A new release also tests these on all the rows that it starts with, as if each were new.
   fn invariants(before: State, after: State, edit checks: saved_state.Checks) {
     are_whole = after.shifts.all_changes(before.shifts, (_, was, now) => {
-      has_valid_relay(now) or not has_valid_relay(was)
+      has_valid_relay(now) or not has_valid_relay(source_of(before, was, now))
     })
 
     kept_whole =
@@ -175,7 +177,7 @@ pub State is saved_state.Stored {
     proved require kept_whole
 
     are_apart = after.shifts.all_changes(before.shifts, (id, was, now) => {
-      adds_no_cover(was, now) or not after.double_books(id)
+      adds_no_cover(source_of(before, was, now), now) or not after.double_books(id)
     })
 
     kept_apart = checks.keeps_rule("nobody covers two shifts at the same time", are_apart)
@@ -252,7 +254,7 @@ fn keeps_details(was: Shift?, now: Shift?) -> Bool {
     and shift.rest_id == posted.rest_id
 }
 
-fn is_same_work(posted: Shift, shift: Shift) -> Bool {
+pub fn is_same_work(posted: Shift, shift: Shift) -> Bool {
   shift.owner_id == posted.owner_id
     and shift.job == posted.job
     and shift.note == posted.note

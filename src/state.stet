@@ -1,7 +1,7 @@
 // What the server saves. rules.stet says how it may change. Rows are held in memory, and each
 // change is synced to a log on disk before the reply is sent.
-part cut_rules
 part rules
+part split_rules
 part valid_state
 
 import unicode

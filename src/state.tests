@@ -255,7 +255,7 @@ test "nobody switches someone else's emails" {
 
 // ## Cuts
 
-const cut_rule = "only a manager cuts a shift, and its halves are exactly what it was"
+const split_rule = "only a manager cuts or splits a shift, and its parts are exactly what it was"
 
 // Bo is on Ann's shift until minute 150, and then Cy.
 fn under_way() -> State {
@@ -286,8 +286,8 @@ fn broken_by_cut(
 
 test "only a manager cuts a shift, while it's under way and at a minute that hasn't begun" {
   expect broken_by_cut(under_way(), minute: each(100, 159), _ => {}) is none
-  expect broken_by_cut(under_way(), minute: each(99, 160), _ => {}) == cut_rule
-  expect broken_by_cut(under_way(), role: :worker, _ => {}) == cut_rule
+  expect broken_by_cut(under_way(), minute: each(99, 160), _ => {}) == split_rule
+  expect broken_by_cut(under_way(), role: :worker, _ => {}) == split_rule
 }
 
 test "a cut loses no minute, doubles none, and changes nothing else" {
@@ -312,14 +312,14 @@ test "a cut loses no minute, doubles none, and changes nothing else" {
 
     db.shifts.put("till", early)
     db.shifts.put("rest", rest)
-  }) == cut_rule
+  }) == split_rule
 }
 
 test "neither half of a cut comes without the other" {
   before = under_way()
   whole = before.shifts.get("till") else never
-  expect broken_by_cut(before, db => db.shifts.remove("rest")) == cut_rule
-  expect broken_by_cut(before, db => db.shifts.put("till", whole)) == cut_rule
+  expect broken_by_cut(before, db => db.shifts.remove("rest")) == split_rule
+  expect broken_by_cut(before, db => db.shifts.put("till", whole)) == split_rule
 }
 
 test "neither the limit of 1,000 shifts nor a helper's own open shift prevents a cut" {
@@ -327,4 +327,104 @@ test "neither the limit of 1,000 shifts nor a helper's own open shift prevents a
   for i in 0..1000 { before.shifts.put("{i}", shift_of("ann")) }
   before.shifts.put("cy's", shift_of("cy"))
   expect broken_by_cut(before, _ => {}) is none
+}
+
+// ## Splits
+
+// Bo, Cy and Di have each offered some of Ann's shift, and may have been approved.
+const thirds: List<Piece> = [piece("bo", 100, 130), piece("cy", 130, 170), piece("di", 170, 200)]
+
+fn unsplit(status: Status) -> State {
+  var db = under_way()
+  db.shifts.put("till", Shift { ..offered(thirds), status })
+  db
+}
+
+// Returns the rule that's broken by leaving just Cy's third open, and then making this edit.
+fn broken_by_split(
+  before: State,
+  user_id: Str = "mia",
+  role: Role = :manager,
+  minute: Minute = 0,
+  spoil: fn(edit State),
+) -> Text? {
+  broken_from(before, user_id, role, now: spans.moment_of(minute), db => {
+    for i, id in ["till", "gap", "last"] {
+      status = if i == 1 { Status.open } else { covered_by([thirds[i]]) }
+      part = Shift { ..offered([thirds[i]]), span: thirds[i].span, status }
+      db.shifts.put(
+        id,
+        if i == 0 { Shift { ..part, rest_id: "gap" } } else { Shift { ..part, cut_from: "till" } },
+      )
+      db.reasons.put(id, Private("ann", Reason { text: "Dentist" }))
+    }
+
+    spoil(edit db)
+  })
+}
+
+test "only a manager splits a shift, before it starts or at a leg that hasn't begun" {
+  (open, covered) = (unsplit(:open), unsplit(covered_by(thirds)))
+  expect broken_by_split(open, _ => {}) is none
+  expect broken_by_split(covered, user_id: "max", minute: each(0, 129), _ => {}) is none
+  expect broken_by_split(open, minute: 100, _ => {}) == split_rule
+  expect broken_by_split(covered, minute: 130, _ => {}) == split_rule
+  expect broken_by_split(unsplit(:canceled), _ => {}) == split_rule
+  expect broken_by_split(each(open, covered), role: :worker, _ => {}) == split_rule
+}
+
+test "a split loses no minute, doubles none, and changes nothing else" {
+  (before, slip) = (unsplit(each(Status.open, covered_by(thirds))), each(0..9))
+  expect broken_by_split(before, db => {
+    var gap = db.shifts.get("gap") else never
+    match slip {
+      0 => gap.span.end = 171
+      1 => gap = Shift { ..gap, span: Span { start: 130, end: 169 }, offers: [] }
+      2 => gap.note = "Bring keys"
+      3 => gap.offers.push(piece("bo", 130, 140))
+      4 => gap.status = :canceled
+      5 => db.shifts.put("second gap", gap)
+      6 => db.shifts.remove("last")
+      7 => db.shifts.put("till", before.shifts.get("till") else never)
+      else => db.reasons.remove("last")
+    }
+
+    db.shifts.put("gap", gap)
+  }) == split_rule
+}
+
+test "a reopened leg leaves the approval of the others as it was" {
+  resigned = Approval { legs: [thirds[2]], manager_id: "max", at: Moment.epoch() }
+  expect broken_by_split(unsplit(covered_by(thirds)), user_id: "max", db => {
+    _ = db.shifts.update("last", last => { last.status = :covered(resigned) })
+  }) == split_rule
+}
+
+test "the covered parts of an open shift are held to the rules of any approval" {
+  expect broken_by_split(unsplit(:open), user_id: "max", _ => {})
+    == "an approval says who gave it, and when"
+  expect broken_by_split(unsplit(:open), db => {
+    _ = db.shifts.update("last", last => { last.status = covered_by([piece("di", 171, 200)]) })
+  }) == "an approved relay covers each minute once, within its offers"
+
+  var before = unsplit(:open)
+  before.shifts.put("other", shift_of("di"))
+  expect broken_by_split(before, _ => {})
+    == "nobody is given cover during an open shift of their own"
+
+  legs: List<Piece> = [piece("di", 100, 200)]
+  before.shifts.put("other", Shift { ..offered(legs), status: covered_by(legs) })
+  expect broken_by_split(before, _ => {}) == "nobody covers two shifts at the same time"
+}
+
+test "a helper's own open shift doesn't prevent the reopening of another's leg" {
+  var before = unsplit(covered_by(thirds))
+  before.shifts.put("di's", shift_of("di"))
+  expect broken_by_split(before, _ => {}) is none
+}
+
+test "the limit of 1,000 shifts doesn't prevent a split" {
+  var before = unsplit(each(Status.open, covered_by(thirds)))
+  for i in 0..999 { before.shifts.put("{i}", shift_of("ann")) }
+  expect broken_by_split(before, _ => {}) is none
 }
