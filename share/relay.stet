@@ -118,6 +118,20 @@ pub fn gaps(shift: Span, legs: [Piece]) -> List<Span> {
   shift.without(legs.map(leg => leg.span))
 }
 
+// Divides the shift into its gaps and its unbroken runs of legs, in order.
+pub fn stretches(shift: Span, legs: [Piece]) -> List<Span> {
+  var found = List<Span>(), start: Minute = shift.start
+  for minute in shift.start + 1..shift.end {
+    if legs.any(leg => leg.span.has(minute)) != legs.any(leg => leg.span.has(start)) {
+      found.push(Span { start, end: minute })
+      start = minute
+    }
+  }
+
+  found.push(Span { start, end: shift.end })
+  found
+}
+
 // The spans of one helper's pieces, earliest first.
 pub fn hours_of(helper_id: Str, pieces: [Piece]) -> List<Span> {
   claim every span: Span { result.has(span) == pieces.has(Piece { helper_id, span }) }

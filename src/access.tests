@@ -11,6 +11,7 @@ import ./main { play }
 import ./offers
 import ./people { invited }
 import ./shifts { NewShift, take_off }
+import ./splits { split_now }
 import ./team { hours, new_shift, offer_hours, post_shift }
 import ./timesheet
 import ./workplace { choose_zone }
@@ -26,6 +27,16 @@ test "each route keeps users apart" with scenarios {
     :shared_input("POST /_calls/board/parts", "id"),
     :shared("/_calls/offers/*"),
     :shared("/_calls/workplace/time_zone"),
+    :untested("/_calls/approvals/approve_covered"),  // See below.
+  ])
+}
+
+// A request that only works once is only tried by everyone else if it's the set-up's last, so each
+// kind of split has a test of its own.
+test "approving the covered hours keeps users apart" with scenarios {
+  set_time_limit(5m)
+  access_test.run(play_with_zone, set_up_split, [
+    :untested("/_calls/* except /_calls/approvals/approve_covered /_calls/timesheet/*"),
   ])
 }
 
@@ -67,6 +78,7 @@ fn try_the_writes(worker: TestClient) {
   take_off(worker, post_shift(worker, "Bar", 9, 17))
   seen = seen_by(worker, post_shift(worker, "Bar", 9, 17))
   _ = worker.post_call(Server.approvals.approve(Seen.of(seen)))
+  _ = worker.post_call(Server.approvals.approve_covered(Seen.of(seen)))
   _ = worker.post_call(Server.approvals.reopen(Seen.of(seen)))
   _ = worker.post_call(Server.approvals.reopen_rest(Seen.of(seen), seen.span.start))
 
@@ -151,4 +163,12 @@ fn set_up_users(name: Str) -> Customer {
     ],
     leavers: [(leaver, admin.new_call(Server.people.set_disabled(leaver_id, true)))],
   }
+}
+
+fn set_up_split(name: Str) -> Customer {
+  customer = set_up_users(name)
+  id = post_shift(customer.people[0], "{name}'s stock", 30, 34)
+  offer_hours(customer.staff[1], id, 30, 32)
+  split_now(customer.staff[0], id)
+  customer
 }

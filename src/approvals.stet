@@ -12,6 +12,7 @@ import ./cuts
 import ./notices
 import ./roles { Role }
 import ./shown { SeenRelay }
+import ./splits
 import ./state { Approval, Shift, State }
 
 export mutation approve(user: User, edit db: State, edit tx: Tx, seen: Seen<SeenRelay>) {
@@ -107,6 +108,29 @@ spec fn is_free(db: State, leg: Piece) -> Bool {
         and not other.approved_legs().any(it => it.clashes_with(leg))
     }
   }
+}
+
+// Approves the legs of a proposal that has gaps. Each gap stays open, as a shift of its own.
+export mutation approve_covered(user: User, edit db: State, edit tx: Tx, seen: Seen<SeenRelay>) {
+  id = seen.value.id
+  shift = access.shift_to(:approve, db, user, id, minute_of(tx.now))
+  legs = cover.legs_of(db, shift)
+  seen.check_unchanged(
+    SeenRelay(id, shift, legs),
+    "This shift's hours or its proposed relay have changed. Look it over, and approve it again.",
+  )
+
+  if legs.is_empty() {
+    fail calls.invalid("Nobody can cover any of this shift yet.")
+  }
+
+  if relay.runs_through(shift.span, legs) {
+    fail calls.invalid("There's no gap in this relay, so approve all of it.")
+  }
+
+  parts = splits.parts_under(Approval { legs, manager_id: user.id, at: tx.now }, shift)
+  _ = splits.save(edit db, edit tx, id, parts)
+  notices.tell_of_decision(edit tx, id, shift)
 }
 
 // Undoes an approval. The shift is its owner's again, and its offers still stand.

@@ -41,11 +41,11 @@ pub fn cut_now(manager: TestClient, id: Text, from: Minute) -> Text {
   manager.send(Server.approvals.reopen_rest(Seen.of(seen_by(manager, id)), from))
 }
 
-fn offers_on(shift: ShownShift) -> List<(Text, Span)> {
+pub fn offers_on(shift: ShownShift) -> List<(Text, Span)> {
   shift.lanes.flat_map(lane => lane.offers.map(span => (lane.helper.name, span)))
 }
 
-fn timesheet_of(reader: TestClient) -> List<(Text, Span)> {
+pub fn timesheet_of(reader: TestClient) -> List<(Text, Span)> {
   reader.send(Server.timesheet.of_month(none)).entries.map(entry => (entry.helper, entry.span))
 }
 

@@ -16,8 +16,9 @@ pub fn tell(before: State, after: State, edit tx: Tx) {
     kept = shift.duties()
     freed.append((was?.duties() else []).filter(duty => not kept.has(duty)))
 
-    // Nobody is given cover during an open shift, so a clash can only begin when one opens.
-    if shift.status is :open and was?.status != shift.status {
+    // Nobody is given cover during an open shift, so a clash can only begin when one opens. A part
+    // of one that was open already is a gap, so it has no new clash, and isn't ready.
+    if shift.status is :open and state.source_of(before, was, now)?.status != shift.status {
       is_posted = was is none and shift.cut_from is none
       tell_of_clash(
         after,

@@ -22,7 +22,7 @@ pub fn all_mail_from(step: fn()) -> List<Text> {
   wait(30s)
 
   var told = List<Text>()
-  for name in ["ann", "bo", "cy", "di", "max", "mia"] {
+  for name in ["ann", "bo", "cy", "di", "ed", "max", "mia"] {
     for email in since.outgoing_calls("MAIL {name}@example.com") {
       told.push("{name}: {last_as_reply([email]).body.lines()[0]}")
     }

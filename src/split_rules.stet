@@ -10,7 +10,7 @@ fn is_split(was: Shift?, now: Shift?) -> Bool {
 fn is_new_part(was: Shift?, now: Shift?) -> Bool { was is none and now?.cut_from is not none }
 
 // The row that this one was made from.
-fn source_of(before: State, was: Shift?, now: Shift?) -> Shift? {
+pub fn source_of(before: State, was: Shift?, now: Shift?) -> Shift? {
   if was is none and now?.cut_from is some(whole_id) { before.shifts.get(whole_id) } else { was }
 }
 

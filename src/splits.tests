@@ -1,0 +1,227 @@
+import calls { Seen }
+import tasks
+import server/scenarios { TestClient, checkpoint, kill, set_peer, start, wait }
+import ./alerts
+import ./approvals { approve_now, reopen_now, seen_by, stage_now }
+import ./board
+import ./clashes { cover_all }
+import ./cuts { offers_on, timesheet_of }
+import ./notices { all_mail_from, mail_from }
+import ./offers
+import ./people { invited }
+import ./shifts { NewShift, SeenHours }
+import ./shown { SeenRelay, ShownShift, Stage }
+import ./team { Team, hours, new_shift, offer_hours, post_shift, relay_of, with_team }
+
+with scenarios
+
+// Max is a second manager.
+data Others { max: TestClient, di: TestClient, ed: TestClient }
+
+fn with_all(scene: fn(Team, Others)) {
+  with_team(team => {
+    scene(team, Others {
+      max: invited("Max", :manager).0,
+      di: invited("Di").0,
+      ed: invited("Ed").0,
+    })
+  })
+}
+
+fn post_till(team: Team) -> Text {
+  new = NewShift { ..new_shift("Till", 9, 17), note: "Bring keys", reason: "Dentist" }
+  team.ann.send(Server.shifts.post(new))
+}
+
+// Nobody has offered 13 to 15.
+fn till_with_gap(team: Team, others: Others) -> Text {
+  id = post_till(team)
+  offer_hours(team.bo, id, 9, 12)
+  offer_hours(team.cy, id, 11, 13)
+  offer_hours(others.di, id, 15, 17)
+  id
+}
+
+fn split_seen(manager: TestClient, seen: SeenRelay) {
+  manager.send(Server.approvals.approve_covered(Seen.of(seen)))
+}
+
+pub fn split_now(manager: TestClient, id: Text) { split_seen(manager, seen_by(manager, id)) }
+
+fn parts_seen_by(viewer: TestClient, id: Text) -> List<ShownShift> {
+  viewer.send(Server.board.parts(id)).map(part => viewer.send(Server.board.one(part.id)))
+}
+
+fn stages_of(viewer: TestClient, id: Text) -> List<(Span, Stage)> {
+  viewer.send(Server.board.parts(id)).map(part => (part.span, part.stage))
+}
+
+const is_ready = "The offers now cover this whole shift."
+const some_covered = "A manager has approved cover for some of it."
+
+// ## Approving the covered hours
+
+test "each run of legs becomes a covered part, and each gap an open one" {
+  with_all((team, others) => {
+    id = till_with_gap(team, others)
+    others.ed.send(Server.alerts.switch(true))
+    expect mail_from(() => split_now(team.mia, id)) == [
+      "ann: {some_covered} Still yours: Tuesday 13:00–15:00.",
+      "bo: You're working Tuesday 09:00–12:00.",
+      "cy: You're working Tuesday 12:00–13:00.",
+      "di: You're working Tuesday 15:00–17:00.",
+    ]
+
+    kill()
+    start([])
+    [early, gap, late] = parts_seen_by(team.ann, id) else never
+    expect early.id == id and early.approved_by == "Mia" and late.approved_by == "Mia"
+    expect relay_of(team.ann, id) == [("Bo", hours(9, 12)), ("Cy", hours(12, 13))]
+    expect offers_on(early) == [("Bo", hours(9, 12)), ("Cy", hours(11, 13))]
+    expect gap.lanes.is_empty() and relay_of(team.ann, late.id) == [("Di", hours(15, 17))]
+    for part in [early, gap, late] {
+      expect part.owner.is_me and part.job == "Till" and part.note == "Bring keys"
+      expect part.part_of == hours(9, 17)
+      expect stages_of(team.bo, part.id)
+        == [(hours(9, 13), :covered), (hours(13, 15), :needs_cover), (hours(15, 17), :covered)]
+    }
+
+    expect timesheet_of(team.mia)
+      == [("Bo", hours(9, 12)), ("Cy", hours(12, 13)), ("Di", hours(15, 17))]
+    for (reader, reason) in [(team.ann, "Dentist"), (team.mia, "Dentist"), (team.bo, "")] {
+      expect parts_seen_by(reader, id).map(part => part.reason else "") == [reason, reason, reason]
+    }
+
+    expect mail_from(() => offer_hours(others.ed, gap.id, 13, 15))
+      == ["max: {is_ready}", "mia: {is_ready}"]
+    approve_now(team.mia, gap.id)
+    expect stages_of(team.bo, id).map(part => part.1) == [:covered, :covered, :covered]
+  })
+}
+
+test "only a manager approves the covered hours, in time, and only those that they saw" {
+  with_all((team, others) => {
+    (id, case) = (till_with_gap(team, others), each("ann", "bo", "late", "less", "more", "hours"))
+    var seen = seen_by(team.mia, id), presser = copy team.mia
+    match case {
+      "ann" => presser = team.ann
+      "bo" => presser = team.bo
+      "late" => wait(24h)
+      "less" => team.cy.send(Server.offers.withdraw(id, hours(11, 13)))
+      "more" => offer_hours(others.ed, id, 13, 14)
+      else => seen.span = hours(9, 18)
+    }
+
+    untouched = team.mia.send(Server.board.upcoming())
+    expect split_seen(presser, seen) fails e and match case {
+      "ann" | "bo" => e.message == "Only a manager can do that."
+      "late" => e.message == "This shift has already started."
+      else => e.code == "changed_elsewhere"
+    }
+
+    expect team.mia.send(Server.board.upcoming()) == untouched
+  })
+}
+
+test "a shift is only split if its proposal has a leg and a gap" {
+  with_team(team => {
+    id = post_till(team)
+    expect split_now(team.mia, id) fails e and e.message.starts_with("Nobody can cover")
+    offer_hours(team.bo, id, 9, 17)
+    expect split_now(team.mia, id) fails e and e.message.starts_with("There's no gap")
+    expect stage_now(team.ann, id) is :ready
+  })
+}
+
+test "of two splits at once, exactly one succeeds" {
+  with_all((team, others) => {
+    (seen, managers) = (seen_by(team.mia, till_with_gap(team, others)), [team.mia, others.max])
+    simulate(only: [], () => {
+      press = Server.approvals.approve_covered(Seen.of(seen))
+      replies = tasks.map_index(2, i => managers[i].post_call(press))
+      expect replies.count(reply => reply.status() == 200) == 1
+    })
+
+    expect team.ann.send(Server.board.upcoming()).size == 3
+  })
+}
+
+test "a split frees its owner in the covered parts, and doesn't email an old clash again" {
+  with_all((team, others) => {
+    door = cover_all(team, invited("Fay").0, team.ann, "Door", 12, 14)
+    (id, bar) = (till_with_gap(team, others), post_shift(others.ed, "Bar", 9, 12))
+    offer_hours(team.ann, bar, 9, 12)
+    expect stage_now(team.ann, bar) is :needs_cover
+    expect [door, id].flat_map(it => warned_hours(team, it)) == [hours(12, 14), hours(12, 14)]
+
+    expect mail_from(() => split_now(team.mia, id)).filter(it => not it.contains("working")) == [
+      "ann: {some_covered} Still yours: Tuesday 13:00–15:00.",
+      "max: {is_ready}",
+      "mia: {is_ready}",
+    ]
+    expect stage_now(team.ann, bar) is :ready and warned_hours(team, door) == [hours(13, 14)]
+    expect parts_seen_by(team.bo, id).map(part => warned_hours(team, part.id))
+      == [[], [hours(13, 14)], []]
+  })
+}
+
+fn warned_hours(team: Team, id: Text) -> List<Span> {
+  team.bo.send(Server.board.one(id)).clashes.map(clash => clash.span)
+}
+
+test "an email about a clash that's held up follows it into the open part" {
+  with_all((team, others) => {
+    _ = cover_all(team, others.ed, team.ann, "Door", 12, 14)
+    wait(30s)
+    set_peer("smtp", :down)
+    split_now(team.mia, till_with_gap(team, others))
+    told = all_mail_from(() => {
+      set_peer("smtp", :ok)
+      wait(15m)
+    })
+
+    news = "Ann is due in two places Tuesday 13:00–14:00."
+    expect told.filter(line => line.contains("two places")) == ["max: {news}", "mia: {news}"]
+  })
+}
+
+test "the old link can be to an open part, which keeps a busy helper's offer" {
+  with_all((team, others) => {
+    (bar, id) = (cover_all(team, others.ed, team.cy, "Bar", 9, 11), post_till(team))
+    offer_hours(team.cy, id, 9, 17)
+    expect mail_from(() => split_now(team.mia, id)) == [
+      "ann: {some_covered} Still yours: Tuesday 09:00–11:00.",
+      "cy: You're working Tuesday 11:00–17:00. Your hours on Tuesday 09:00–11:00 are on hold.",
+    ]
+
+    [open, covered] = parts_seen_by(team.ann, id) else never
+    expect open.id == id and open.span == hours(9, 11) and open.stage is :needs_cover
+    expect offers_on(open) == [("Cy", hours(9, 11))]
+    expect covered.stage is :covered and relay_of(team.ann, covered.id) == [("Cy", hours(11, 17))]
+    expect team.ann.send(Server.shifts.cancel(Seen.of(SeenHours {
+      id,
+      span: hours(9, 17),
+    }))) fails e and e.code == "changed_elsewhere"
+
+    since = checkpoint()
+    reopen_now(team.mia, bar)
+    wait(30s)
+    for (name, of_bar) in [("mia", 0), ("max", 1)] {
+      emails = since.outgoing_calls("MAIL {name}@example.com").filter(it => it.contains(is_ready))
+      expect emails.count(it => it.body.contains("Till, Tuesday, Mar 2, 09:00–11:00")) == 1
+      expect emails.count(it => it.body.contains("Bar")) == of_bar and emails.size == 1 + of_bar
+    }
+  })
+}
+
+test "a manager isn't emailed about their own split, and a backup is told that they aren't needed" {
+  with_team(team => {
+    id = post_shift(team.mia, "Till", 9, 17)
+    offer_hours(team.bo, id, 9, 12)
+    offer_hours(team.cy, id, 9, 12)
+    expect mail_from(() => split_now(team.mia, id)) == [
+      "bo: You're working Tuesday 09:00–12:00.",
+      "cy: Thanks for offering. You aren't needed for this shift.",
+    ]
+  })
+}
