@@ -1,5 +1,6 @@
 import calls { Seen }
 import tasks
+import test_tabs { css }
 import server/scenarios { TestClient, checkpoint, kill, set_peer, start, wait }
 import ./alerts
 import ./approvals { approve_now, reopen_now, seen_by, stage_now }
@@ -223,5 +224,74 @@ test "a manager isn't emailed about their own split, and a backup is told that t
       "bo: You're working Tuesday 09:00–12:00.",
       "cy: Thanks for offering. You aren't needed for this shift.",
     ]
+  })
+}
+
+// ## Through the page
+
+test "a manager confirms who works when, and the covered hours are approved once" with test_tabs {
+  with_all((team, others) => {
+    id = till_with_gap(team, others)
+    expect team.ann.open_tab("/shifts/{id}").count(css(".relay button")) == 0
+    tab = team.mia.open_tab("/shifts/{id}")
+    tab.click("Approve the covered hours")
+    expect tab.screen().contains(
+      "Bo works 9:00 AM – 12:00 PM. Cy works 12:00 PM – 1:00 PM. Di works 3:00 PM – 5:00 PM. "
+        + "Ann keeps 1:00 PM – 3:00 PM, unless"
+    )
+    tab.click("Cancel")
+    expect team.ann.send(Server.board.upcoming()).size == 1
+
+    tab.click("Approve the covered hours")
+    tab.set_network(each(:ok, :lost_reply(1)))
+    tab.click("Approve")
+    wait(45s)
+    expect tab.is_visible("Tuesday, Mar 2 · 9:00 AM – 1:00 PM")
+    expect tab.texts(css(".parts a, .parts .badge")) == [
+      "9:00 AM – 1:00 PM", "Covered",
+      "1:00 PM – 3:00 PM", "2h to cover",
+      "3:00 PM – 5:00 PM", "Covered",
+    ]
+    expect team.bo.open_tab("/").texts(css(".part-of"))
+      == List.filled(3, Text("Part of 9:00 AM – 5:00 PM"))
+    expect team.ann.open_tab("/mine").texts(css(".stats dd")) == ["0h", "0h", "2h"]
+    expect team.cy.open_tab("/mine").texts(css(".stats dd")) == ["1h", "0h", "0h"]
+  })
+}
+
+test "the page only offers a split if there's a leg and a gap" with test_tabs {
+  with_team(team => {
+    id = if each(true, false) { team.ready_shift() } else { post_till(team) }
+    tab = team.mia.open_tab("/shifts/{id}")
+    expect tab.is_visible("Approve relay") and not tab.is_visible("Approve the covered hours")
+  })
+}
+
+test "a relay that changes while a manager is confirming isn't approved" with test_tabs {
+  with_all((team, others) => {
+    id = till_with_gap(team, others)
+    tab = team.mia.open_tab("/shifts/{id}")
+    tab.click("Approve the covered hours")
+    offer_hours(others.ed, id, 13, 14)
+    wait(5s)
+    tab.click("Approve")
+    expect stages_of(team.ann, id).is_empty() and stage_now(team.ann, id) is :needs_cover
+  })
+}
+
+test "a shift that's split while its owner is confirming isn't taken off" with test_tabs {
+  with_team(team => {
+    id = post_till(team)
+    offer_hours(team.cy, id, 11, 17)
+    tab = team.ann.open_tab("/shifts/{id}")
+    tab.click("Take off the board")
+    split_now(team.mia, id)
+    wait(5s)
+    tab.click("Take it off")
+    expect stage_now(team.ann, id) is :needs_cover
+
+    tab.click("Take off the board")
+    tab.click("Take it off")
+    expect stages_of(team.ann, id) == [(hours(9, 11), :canceled), (hours(11, 17), :covered)]
   })
 }

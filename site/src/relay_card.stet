@@ -16,6 +16,15 @@ data Step { helper: Coworker?, span: Span }
 pub view RelayCard(shift: ShownShift) {
   live decision = calls.deciding_on(shift.relay)
 
+  fn approve_covered() {
+    working = shift.legs.map(leg => "{leg.helper.name} works {hours_in(shift, [leg.span])}.")
+    detail = "{working.join(" ")} {shift.owner.name} keeps {hours_in(shift, shift.gaps)}, "
+      + "unless you approve cover for that later. The shift is split into parts, which never rejoin."
+    if await dialog.confirm("Approve the covered hours?", detail: detail, accept: "Approve") {
+      await Server.approvals.approve_covered(@decision.seen)
+    }
+  }
+
   fn reopen() {
     detail = "It goes back to {shift.owner.name} until you approve another relay."
     if await dialog.confirm("Reopen this shift?", detail: detail, accept: "Reopen") {
@@ -53,6 +62,9 @@ pub view RelayCard(shift: ShownShift) {
           <Icon name={icons.check}/>
           "Approve relay"
         </button>
+        if shift.stage is :needs_cover and not shift.legs.is_empty() {
+          <button on.click={await approve_covered()}>"Approve the covered hours"</button>
+        }
         if not shift.lanes.is_empty() { <TurnDownMenu shift={shift}/> }
       </div>
     }
