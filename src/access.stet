@@ -39,7 +39,15 @@ pub fn is_on_timesheet(user: User, helper_id: Str) -> Bool {
   helper_id == user.id or roles.is_manager(user.role)
 }
 
-pub type Action = offer | withdraw | turn_down | approve | reopen | reopen_rest | cancel
+pub type Action =
+  | offer
+  | withdraw
+  | turn_down
+  | approve
+  | reopen
+  | reopen_rest
+  | reopen_leg
+  | cancel
 
 // Returns the shift if `user` may do `action` to it. Otherwise the page shows why they may not.
 pub fn shift_to(action: Action, db: State, user: User, id: Str, now: Minute) -> Shift {
@@ -59,25 +67,27 @@ pub fn refusal(action: Action, user: User, saved: Shift, now: Minute) -> Literal
 
 // In these tables, the first row that matches wins.
 table refusal_by_time(action: Action, has_started: Bool, has_ended: Bool) -> Literal? {
-  :reopen_rest | false | _     => "This shift hasn't started, so reopen all of it."
-  :reopen_rest | true  | true  => "This shift has ended."
-  :reopen_rest | true  | false => none
-  _            | true  | _     => "This shift has already started."
-  _            | false | _     => none
+  :reopen_rest                | false | _     => "This shift hasn't started, so reopen all of it."
+  :reopen_rest or :reopen_leg | true  | true  => "This shift has ended."
+  :reopen_rest or :reopen_leg | true  | false => none
+  _                           | true  | _     => "This shift has already started."
+  _                           | false | _     => none
 }
 
 table refusal_by_person(action: Action, is_owner: Bool, is_manager: Bool) -> Literal? {
-  :turn_down or :approve or :reopen or :reopen_rest | _ | false => "Only a manager can do that."
-  :cancel | false | false => "That isn't your shift."
-  :offer  | true  | _     => "This is your own shift."
-  _       | _     | _     => none
+  :cancel                        | false | false => "That isn't your shift."
+  :offer                         | true  | _     => "This is your own shift."
+  :offer or :withdraw or :cancel | _     | _     => none
+  _                              | _     | false => "Only a manager can do that."
+  _                              | _     | true  => none
 }
 
 table refusal_by_status(action: Action, status: Status) -> Literal? {
-  _                                    | :canceled   => "This shift is off the board."
-  :reopen or :reopen_rest              | :open       => "This shift is already open."
-  _                                    | :open       => none
-  :withdraw or :reopen or :reopen_rest | :covered(_) => none
-  :cancel                              | :covered(_) => "It's covered, so a manager has to reopen it."
-  _                                    | :covered(_) => "This shift is already covered."
+  _                                      | :canceled   => "This shift is off the board."
+  :reopen or :reopen_rest or :reopen_leg | :open       => "This shift is already open."
+  _                                      | :open       => none
+  :reopen or :reopen_rest or :reopen_leg | :covered(_) => none
+  :withdraw                              | :covered(_) => none
+  :cancel                                | :covered(_) => "It's covered, so a manager has to reopen it."
+  _                                      | :covered(_) => "This shift is already covered."
 }

@@ -11,7 +11,7 @@ import ./main { play }
 import ./offers
 import ./people { invited }
 import ./shifts { NewShift, take_off }
-import ./splits { split_now }
+import ./splits { reopen_leg_now, split_now }
 import ./team { hours, new_shift, offer_hours, post_shift }
 import ./timesheet
 import ./workplace { choose_zone }
@@ -28,6 +28,7 @@ test "each route keeps users apart" with scenarios {
     :shared("/_calls/offers/*"),
     :shared("/_calls/workplace/time_zone"),
     :untested("/_calls/approvals/approve_covered"),  // See below.
+    :untested("/_calls/approvals/reopen_leg"),
   ])
 }
 
@@ -40,7 +41,14 @@ test "approving the covered hours keeps users apart" with scenarios {
   ])
 }
 
-// The test above lets a `:shared` route send anything. This one plays a scene twice, changing only
+test "reopening a leg keeps users apart" with scenarios {
+  set_time_limit(5m)
+  access_test.run(play_with_zone, set_up_reopened_leg, [
+    :untested("/_calls/* except /_calls/approvals/reopen_leg /_calls/timesheet/*"),
+  ])
+}
+
+// The first test lets a `:shared` route send anything. This one plays a scene twice, changing only
 // a secret, and fails if any route then sends an outsider something different.
 test "only a manager can tell what a worker's email address is" with scenarios {
   set_time_limit(5m)
@@ -81,6 +89,7 @@ fn try_the_writes(worker: TestClient) {
   _ = worker.post_call(Server.approvals.approve_covered(Seen.of(seen)))
   _ = worker.post_call(Server.approvals.reopen(Seen.of(seen)))
   _ = worker.post_call(Server.approvals.reopen_rest(Seen.of(seen), seen.span.start))
+  _ = worker.post_call(Server.approvals.reopen_leg(Seen.of(seen), seen.span.start))
 
   theirs = post_shift(signed_in("admin"), "Bar", 9, 17)
   offer_hours(worker, theirs, 9, 17)
@@ -170,5 +179,14 @@ fn set_up_split(name: Str) -> Customer {
   id = post_shift(customer.people[0], "{name}'s stock", 30, 34)
   offer_hours(customer.staff[1], id, 30, 32)
   split_now(customer.staff[0], id)
+  customer
+}
+
+fn set_up_reopened_leg(name: Str) -> Customer {
+  customer = set_up_users(name)
+  id = post_shift(customer.people[0], "{name}'s stock", 30, 34)
+  offer_hours(customer.staff[1], id, 30, 34)
+  approve_now(customer.staff[0], id)
+  _ = reopen_leg_now(customer.staff[0], id, hours(30, 34).start)
   customer
 }

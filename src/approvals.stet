@@ -193,6 +193,32 @@ export mutation reopen_rest(
   cuts.cut(edit db, edit tx, id, from, leaver_ids)
 }
 
+// Undoes the approval of the leg that begins at `from`. Returns the id of the part that it becomes.
+export mutation reopen_leg(
+  user: User,
+  edit db: State,
+  edit tx: Tx,
+  seen: Seen<SeenRelay>,
+  from: Minute,
+) -> Text {
+  (id, now) = (seen.value.id, minute_of(tx.now))
+  shift = access.shift_to(:reopen_leg, db, user, id, now)
+  seen.check_unchanged(SeenRelay(id, shift, shift.approved_legs()))
+  approval = shift.approval() else never
+  leg = approval.legs.first_where(it => it.span.start == from)
+    else fail calls.invalid("No leg begins at that time.")
+  if from <= now {
+    fail calls.invalid("That leg has begun, so reopen the rest of the shift instead.")
+  }
+
+  parts = splits.parts_around(leg, approval, shift, cuts.leavers(tx))
+  ids = splits.save(edit db, edit tx, id, parts)
+  open_id = ids[if from == shift.span.start { 0 } else { 1 }]
+  helper_ids = relay.within(leg.span, shift.offers).map(offer => offer.helper_id)
+  notices.tell(edit tx, helper_ids + [shift.owner_id], :leg, open_id, hours: leg.span)
+  open_id
+}
+
 // Removes one helper's offers, as when they aren't trained for the job, or have called in sick.
 export mutation turn_down(user: User, edit db: State, edit tx: Tx, id: Text, helper_id: Text) {
   claim if succeeds {

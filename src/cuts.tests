@@ -35,7 +35,7 @@ fn with_till(scene: fn(Team, Till)) {
   })
 }
 
-fn hour(of_day: Int) -> Minute { hours(of_day, of_day + 1).start }
+pub fn hour(of_day: Int) -> Minute { hours(of_day, of_day + 1).start }
 
 pub fn cut_now(manager: TestClient, id: Text, from: Minute) -> Text {
   manager.send(Server.approvals.reopen_rest(Seen.of(seen_by(manager, id)), from))

@@ -12,8 +12,9 @@ import ./local_hours
 import ./state { Shift, State }
 
 // The two kinds of clash read the same, but emails about a `posted_clash` have a limit. A `cut` is
-// about the rest of a shift, since the early part may be over by the time that it's sent.
-pub type Topic = posted | ready | decided | posted_clash | reopened_clash | cut
+// about the rest of a shift, since the early part may be over by the time that it's sent. A `leg`
+// is about the part that a reopened leg became.
+pub type Topic = posted | ready | decided | posted_clash | reopened_clash | cut | leg
 
 // Only this file says where an email's lines begin, so no job or name can pass for one of them.
 pub type Line = Text where lines.is_one_line(it)
@@ -44,8 +45,10 @@ pub fn write(
     :posted if is_open => News("Cover wanted", "A coworker needs cover. Any hours help.")
     :ready if is_open and cover.is_complete(db, shift) =>
       News("Ready to approve", "The offers now cover this whole shift.")
-    :decided | :cut if reader_id == shift.owner_id => for_owner(parts, clock)
-    :decided => for_helper(parts, reader_id, clock)
+    :leg if parts.all(part => part.status is :open) =>
+      of_leg(parts, all_parts.filter(part => not part.has_ended(now)), span, reader_id, clock)
+    :decided | :cut | :leg if reader_id == shift.owner_id => for_owner(parts, clock)
+    :decided | :leg => for_helper(parts, reader_id, clock)
     :posted_clash | :reopened_clash => try of_clash(db, parts, clock, now)
     :cut => {
       start = (try db.shifts.get(try shift.cut_from)).span.start
@@ -112,6 +115,28 @@ fn of_cut(early: [Shift], rest: [Shift], helper_id: Str, clock: WallClock) -> Ne
 
   if approved.is_empty() and offered.is_empty() { text += " You aren't needed for the rest." }
   News("The rest of a shift was reopened", text)
+}
+
+fn of_leg(
+  reopened: [Shift],
+  all_parts: [Shift],
+  leg: Span,
+  reader_id: Str,
+  clock: WallClock,
+) -> News {
+  var text = "This shift is open again on {hours([leg], clock)}."
+  offered = hours_on_hold(reopened, reader_id)
+  if reader_id == reopened[0].owner_id {
+    text += " Those hours are yours until a new relay is approved."
+  } else if offered.is_empty() {
+    text += " You aren't needed then."
+  } else {
+    text += " Your hours on {hours(offered, clock)} are on hold."
+  }
+
+  standing = approved_hours(all_parts, reader_id)
+  if not standing.is_empty() { text += " Your hours on {hours(standing, clock)} stand." }
+  News("Some of a shift was reopened", text)
 }
 
 fn of_clash(db: State, parts: [Shift], clock: WallClock, now: Minute) -> News? {

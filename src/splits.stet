@@ -1,18 +1,56 @@
 // Splits a shift into the stretches that some legs cover, and those that they leave open.
 import server/backend { Tx }
-import ../share/relay
+import ../share/relay { Piece }
 import ../share/spans { Span }
 import ./state { Approval, Shift, State, Status }
 
 // The parts, earliest first. Those that have a leg get this approval, with just their own legs.
 pub fn parts_under(approval: Approval, whole: Shift) -> List<Shift> {
-  relay.stretches(whole.span, approval.legs).map(span => part_in(span, approval, whole))
+  relay.stretches(whole.span, approval.legs).map(span => {
+    has_leg = approval.legs.any(leg => leg.span.has(span.start))
+    if has_leg { covered_part(span, whole, approval) } else { open_part(span, whole) }
+  })
 }
 
-fn part_in(span: Span, approval: Approval, whole: Shift) -> Shift {
-  legs = relay.within(span, approval.legs)
-  status: Status = if legs.is_empty() { :open } else { :covered(Approval { ..approval, legs }) }
-  Shift { ..whole, span, offers: relay.within(span, whole.offers), status }
+// The parts, earliest first, once this leg of the approval is open again.
+pub fn parts_around(
+  leg: Piece,
+  approval: Approval,
+  whole: Shift,
+  leaver_ids: [Text],
+) -> List<Shift> {
+  var parts = List<Shift>()
+  if whole.span.start < leg.span.start {
+    parts.push(covered_part(Span { ..whole.span, end: leg.span.start }, whole, approval))
+  }
+
+  parts.push(without_spare_offers(open_part(leg.span, whole), leaver_ids + [leg.helper_id]))
+  if leg.span.end < whole.span.end {
+    late = covered_part(Span { ..whole.span, start: leg.span.end }, whole, approval)
+    parts.push(without_spare_offers(late, leaver_ids))
+  }
+
+  parts
+}
+
+fn open_part(span: Span, whole: Shift) -> Shift {
+  Shift { ..whole, span, offers: relay.within(span, whole.offers), status: :open }
+}
+
+fn covered_part(span: Span, whole: Shift, approval: Approval) -> Shift {
+  status = Status.covered(Approval { ..approval, legs: relay.within(span, approval.legs) })
+  Shift { ..open_part(span, whole), status }
+}
+
+// Removes these people's offers, unless they have a leg. A shift that's under way still has the
+// offers of those who have left, but one that's to come mustn't.
+fn without_spare_offers(part: Shift, helper_ids: [Text]) -> Shift {
+  offers = part.offers.filter(offer => {
+    not helper_ids.has(offer.helper_id)
+      or part.approved_legs().any(leg => leg.helper_id == offer.helper_id)
+  })
+
+  Shift { ..part, offers }
 }
 
 // Saves the parts in place of the shift, and returns their ids. The first keeps the shift's.

@@ -1,17 +1,21 @@
 import calls { Seen }
 import tasks
 import test_tabs { css }
+import time { YearMonth }
 import server/scenarios { TestClient, checkpoint, kill, set_peer, start, wait }
+import ../share/spans { Minute }
+import ./account { signed_in }
 import ./alerts
 import ./approvals { approve_now, reopen_now, seen_by, stage_now }
 import ./board
 import ./clashes { cover_all }
-import ./cuts { offers_on, timesheet_of }
+import ./cuts { cut_now, hour, offers_on, timesheet_of }
 import ./notices { all_mail_from, mail_from }
 import ./offers
-import ./people { invited }
+import ./people { id_of, invited }
 import ./shifts { NewShift, SeenHours }
 import ./shown { SeenRelay, ShownShift, Stage }
+import ./timesheet
 import ./team { Team, hours, new_shift, offer_hours, post_shift, relay_of, with_team }
 
 with scenarios
@@ -224,6 +228,221 @@ test "a manager isn't emailed about their own split, and a backup is told that t
       "bo: You're working Tuesday 09:00–12:00.",
       "cy: Thanks for offering. You aren't needed for this shift.",
     ]
+  })
+}
+
+// ## Reopening one leg
+
+pub fn reopen_leg_now(manager: TestClient, id: Text, from: Minute) -> Text {
+  manager.send(Server.approvals.reopen_leg(Seen.of(seen_by(manager, id)), from))
+}
+
+// Max has approved Bo until 12, then Cy, and then Di from 15. Ed is a backup.
+fn till_in_three_legs(team: Team, others: Others) -> Text {
+  id = post_till(team)
+  offer_hours(team.bo, id, 9, 12)
+  offer_hours(team.cy, id, 12, 15)
+  offer_hours(others.di, id, 14, 17)
+  offer_hours(others.ed, id, 12, 14)
+  approve_now(others.max, id)
+  id
+}
+
+test "a reopened leg becomes an open part, and the others stay approved, even once under way" {
+  with_all((team, others) => {
+    id = till_in_three_legs(team, others)
+    approved_at = seen_by(team.mia, id).approved_at
+    wait(each(0s, 25h))
+
+    news = "This shift is open again on Tuesday 12:00–15:00."
+    expect mail_from(() => { _ = reopen_leg_now(team.mia, id, hour(12)) }) == [
+      "ann: {news} Those hours are yours until a new relay is approved.",
+      "cy: {news} You aren't needed then.",
+      "di: {news} Your hours on Tuesday 14:00–15:00 are on hold. "
+        + "Your hours on Tuesday 15:00–17:00 stand.",
+      "ed: {news} Your hours on Tuesday 12:00–14:00 are on hold.",
+      "max: {is_ready}",
+    ]
+
+    expect stages_of(team.bo, id)
+      == [(hours(9, 12), :covered), (hours(12, 15), :ready), (hours(15, 17), :covered)]
+    [early, open, late] = parts_seen_by(team.ann, id) else never
+    expect early.id == id and [early, open, late].all(part => part.reason == "Dentist")
+    expect [early, late].all(it => it.approved_by == "Max" and it.relay.approved_at == approved_at)
+    expect timesheet_of(team.mia) == [("Bo", hours(9, 12)), ("Di", hours(15, 17))]
+    expect offers_on(open) == [("Ed", hours(12, 14)), ("Di", hours(14, 15))]
+    expect relay_of(team.ann, open.id) == [("Ed", hours(12, 14)), ("Di", hours(14, 15))]
+  })
+}
+
+test "the first or the last leg leaves two parts, and the others stay together" {
+  with_all((team, others) => {
+    (id, from) = (till_in_three_legs(team, others), each(9, 15))
+    open_id = reopen_leg_now(team.mia, id, hour(from))
+    expect (open_id == id) == (from == 9)
+    expect stages_of(team.bo, open_id)
+      == if from == 9 {
+        [(hours(9, 12), :needs_cover), (hours(12, 17), :covered)]
+      } else {
+        [(hours(9, 15), :covered), (hours(15, 17), :needs_cover)]
+      }
+  })
+}
+
+test "only a manager reopens a leg, before it begins, and only in the relay that they saw" {
+  with_all((team, others) => {
+    id = till_in_three_legs(team, others)
+    seen = Seen.of(seen_by(others.max, id))
+    expect reopen_leg_now(team.cy, id, hour(12)) fails e and e.kind is :forbidden
+    wait(25h)
+    expect reopen_leg_now(team.mia, id, hour(9)) fails e and e.message.contains("has begun")
+    expect reopen_leg_now(team.mia, id, hour(13)) fails e and e.message.starts_with("No leg")
+    expect reopen_leg_now(team.cy, id, hour(12)) fails e and e.kind is :forbidden
+    wait(2h)
+    expect reopen_leg_now(team.mia, id, hour(12)) fails e and e.message.contains("has begun")
+    expect stages_of(team.ann, id).is_empty() and relay_of(team.ann, id).size == 3
+
+    _ = cut_now(team.mia, id, hour(16))
+    expect others.max.send(Server.approvals.reopen_leg(seen, hour(15))) fails e
+      and e.code == "changed_elsewhere"
+  })
+}
+
+test "of two legs that are reopened at once, exactly one is" {
+  with_all((team, others) => {
+    seen = Seen.of(seen_by(team.mia, till_in_three_legs(team, others)))
+    managers = [team.mia, others.max]
+    simulate(only: [], () => {
+      replies = tasks.map_index(2, i => {
+        managers[i].post_call(Server.approvals.reopen_leg(seen, hour(12 + 3 * i)))
+      })
+
+      expect replies.count(reply => reply.status() == 200) == 1
+      expect timesheet_of(team.mia).size == 2
+    })
+  })
+}
+
+test "disabling a helper still cuts the shift at their leg, and every manager is told it's ready" {
+  with_all((team, others) => {
+    id = till_in_three_legs(team, others)
+    wait(25h)
+    told = mail_from(() => team.mia.send(Server.people.set_disabled(id_of(team.mia, "cy"), true)))
+    expect told.filter(line => line.starts_with("m")) == ["max: {is_ready}", "mia: {is_ready}"]
+    expect stages_of(team.ann, id) == [(hours(9, 12), :covered), (hours(12, 17), :ready)]
+  })
+}
+
+test "a backup who has left a shift that's under way is in neither of its new parts" {
+  with_all((team, others) => {
+    (id, (fay, fay_id)) = (till_in_three_legs(team, others), invited("Fay"))
+    reopen_now(team.mia, id)
+    offer_hours(fay, id, 13, 14)
+    offer_hours(fay, id, 16, 17)
+    approve_now(team.mia, id)
+    wait(25h)
+    signed_in("admin").send(
+      each(Server.people.set_disabled(fay_id, true), Server.people.set_role(fay_id, :newcomer))
+    )
+
+    _ = reopen_leg_now(team.mia, id, hour(12))
+    expect parts_seen_by(team.ann, id).map(part => part.lanes.map(lane => lane.helper.name))
+      == [["Bo"], ["Ed", "Di"], ["Di"]]
+  })
+}
+
+test "a helper keeps their other legs and offers, and is told so, whichever part those are in" {
+  with_team(team => {
+    id = post_till(team)
+    for (from, until) in [(9, 11), (13, 17)] { offer_hours(team.bo, id, from, until) }
+    offer_hours(team.cy, id, 12, 14)
+    split_now(team.mia, id)
+
+    late_id = parts_seen_by(team.ann, id)[2].id
+    expect mail_from(() => { _ = reopen_leg_now(team.mia, late_id, hour(14)) })[1..] == [
+      "bo: This shift is open again on Tuesday 14:00–17:00. You aren't needed then. "
+        + "Your hours on Tuesday 09:00–11:00 stand.",
+    ]
+    expect parts_seen_by(team.ann, id).map(part => offers_on(part))
+      == [[("Bo", hours(9, 11))], [], [("Cy", hours(12, 14)), ("Bo", hours(13, 14))], []]
+  })
+}
+
+test "a reopened leg can put its owner in two places, and can free its helper for another shift" {
+  with_all((team, others) => {
+    id = till_in_three_legs(team, others)
+    _ = cover_all(team, others.ed, team.ann, "Bar", 14, 20)
+    offer_hours(others.di, post_shift(team.mia, "Van", 15, 16), 15, 16)
+
+    told = all_mail_from(() => { _ = reopen_leg_now(team.mia, id, hour(15)) })
+    clash = "Ann is due in two places Tuesday 15:00–17:00."
+    expect told.filter(line => not line.contains("open again"))
+      == ["ann: {clash}", "max: {clash}", "max: {is_ready}", "mia: {is_ready}"]
+  })
+}
+
+test "news of an approval and a reopened leg that's held up says how things stand by then" {
+  with_all((team, others) => {
+    set_peer("smtp", :down)
+    id = till_in_three_legs(team, others)
+    _ = reopen_leg_now(team.mia, id, hour(9))
+    offer_hours(others.ed, id, 9, 12)
+    approve_now(team.mia, id)
+    told = all_mail_from(() => {
+      set_peer("smtp", :ok)
+      wait(15m)
+    })
+
+    expect told.filter(line => line.starts_with("bo") or line.starts_with("di")) == [
+      "bo: Thanks for offering. You aren't needed for this shift.",
+      "bo: Thanks for offering. You aren't needed for this shift.",
+      "di: You're working Tuesday 15:00–17:00.",
+    ]
+  })
+}
+
+// ## Parts of parts
+
+test "the rest of a cut shift can be split, and an open part can start without cover" {
+  with_all((team, others) => {
+    id = post_till(team)
+    offer_hours(team.bo, id, 9, 17)
+    offer_hours(others.di, id, 12, 17)
+    approve_now(team.mia, id)
+    wait(25h)
+    team.mia.send(Server.people.set_disabled(id_of(team.mia, "bo"), true))
+    split_now(team.mia, cut_now(team.mia, id, hour(11)))
+    for part in parts_seen_by(team.ann, id) {
+      expect part.part_of == hours(9, 17)
+      expect stages_of(team.ann, part.id)
+        == [(hours(9, 11), :covered), (hours(11, 12), :needs_cover), (hours(12, 17), :covered)]
+    }
+
+    wait(1h)
+    expect stages_of(team.ann, id).map(part => part.1) == [:covered, :missed, :covered]
+    expect timesheet_of(team.mia) == [("Bo", hours(9, 11)), ("Di", hours(12, 17))]
+  })
+}
+
+test "a part belongs to the day that it starts on, and its only leg makes no new part"
+    with test_tabs {
+  with_team(team => {
+    april = 30 * 24
+    id = post_shift(team.ann, "Till", april - 2, april + 6)
+    offer_hours(team.bo, id, april, april + 6)
+    split_now(team.mia, id)
+    tab = team.cy.open_tab("/")
+    expect tab.texts(css(".agenda h2, .shift .badge, .shift .hours, .part-of")) == [
+      "Wednesday Mar 31", "2h to cover", "10:00 PM – 12:00 AM", "Part of 10:00 PM – 6:00 AM",
+      "Thursday Apr 1", "Covered", "12:00 AM – 6:00 AM", "Part of Wed 10:00 PM – 6:00 AM",
+    ]
+    sheet = team.bo.send(Server.timesheet.of_month(YearMonth.parse("2027-04")))
+    expect sheet.entries.map(entry => entry.minutes) == [360] and timesheet_of(team.bo).is_empty()
+
+    night_id = parts_seen_by(team.ann, id)[1].id
+    expect reopen_leg_now(team.mia, night_id, hour(april)) == night_id
+    parts = parts_seen_by(team.ann, id)
+    expect parts.size == 2 and parts.all(it => it.stage is :needs_cover and it.lanes.is_empty())
   })
 }
 
