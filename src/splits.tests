@@ -514,3 +514,42 @@ test "a shift that's split while its owner is confirming isn't taken off" with t
     expect stages_of(team.ann, id) == [(hours(9, 11), :canceled), (hours(11, 17), :covered)]
   })
 }
+
+test "a manager reopens one leg after confirming, and is taken to its part" with test_tabs {
+  with_all((team, others) => {
+    id = till_in_three_legs(team, others)
+    wait(25h)
+    expect team.cy.open_tab("/shifts/{id}").count(css(".relay button")) == 0
+
+    // Bo's leg has begun.
+    tab = team.mia.open_tab("/shifts/{id}")
+    expect tab.count(css(".relay li button")) == 2
+    tab.click("Reopen this leg: Cy, 12:00 PM – 3:00 PM")
+    expect tab.is_visible("Reopen Cy's leg?")
+    expect tab.screen().contains("12:00 PM – 3:00 PM goes back to Ann unless")
+    tab.click("Cancel")
+    expect stages_of(team.ann, id).is_empty()
+
+    tab.click("Reopen this leg: Cy, 12:00 PM – 3:00 PM")
+    tab.set_network(each(:ok, :lost_reply(1)))
+    tab.click("Reopen")
+    wait(45s)
+    expect tab.is_visible("Tuesday, Mar 2 · 12:00 PM – 3:00 PM")
+    expect tab.texts(css(".parts .badge")) == ["Covered", "Ready to approve", "Covered"]
+    expect others.di.open_tab("/mine").texts(css(".stats dd")) == ["2h", "1h", "0h"]
+
+    tab.click("Approve relay")
+    expect timesheet_of(team.mia).map(entry => entry.0) == ["Bo", "Ed", "Di", "Di"]
+  })
+}
+
+test "a manager can reopen the first leg, which keeps the page's address" with test_tabs {
+  with_all((team, others) => {
+    address = "/shifts/{till_in_three_legs(team, others)}"
+    tab = team.mia.open_tab(address)
+    tab.click("Reopen this leg: Bo, 9:00 AM – 12:00 PM")
+    tab.click("Reopen")
+    expect tab.address() == address and tab.is_visible("Tuesday, Mar 2 · 9:00 AM – 12:00 PM")
+    expect tab.texts(css(".parts .badge")) == ["3h to cover", "Covered"]
+  })
+}

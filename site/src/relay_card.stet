@@ -42,6 +42,16 @@ pub view RelayCard(shift: ShownShift) {
     }
   }
 
+  fn reopen_leg(helper: Coworker, span: Span) {
+    detail =
+      "{hours_in(shift, [span])} goes back to {shift.owner.name} unless you approve new cover "
+        + "before it starts, and {helper.name}'s offer of those hours is removed. Any other legs stand."
+    if await dialog.confirm("Reopen {helper.name}'s leg?", detail: detail, accept: "Reopen") {
+      open_id = await Server.approvals.reopen_leg(@decision.seen, span.start)
+      router.push("/shifts/{open_id}")
+    }
+  }
+
   <section class="card stack relay">
     <hgroup>
       <h2>
@@ -50,7 +60,9 @@ pub view RelayCard(shift: ShownShift) {
       <p>{summary(shift)}</p>
     </hgroup>
     <ol class="list">
-      for step in steps_of(shift) key step.span.start { <StepRow shift={shift} step={step}/> }
+      for step in steps_of(shift) key step.span.start {
+        <StepRow shift={shift} step={step} on.reopen={await reopen_leg(value, step.span)}/>
+      }
     </ol>
     if shift.allowed.has(:approve) {
       <div class="row">
@@ -123,11 +135,26 @@ view TurnDownMenu(shift: ShownShift) {
   </menus.Menu>
 }
 
-view StepRow(shift: ShownShift, step: Step) {
+view StepRow(shift: ShownShift, step: Step, on.reopen: Coworker) {
+  live may_reopen = shift.allowed.has(:reopen_leg) and shift.shown_at < step.span.start
+
   <li>
     if step.helper is some(helper) {
       <i class="dot helper-{color_of(shift, helper)}"></i>
-      <div><strong>{name_or_you(helper)}</strong></div>
+      <div>
+        <strong>{name_or_you(helper)}</strong>
+        if @may_reopen {
+          <small>
+            <button
+              class="link"
+              aria-label="Reopen this leg: {helper.name}, {hours_in(shift, [step.span])}"
+              on.click={await on.reopen(helper)}
+            >
+              "Reopen this leg"
+            </button>
+          </small>
+        }
+      </div>
     } else {
       <i class="dot nobody"></i>
       <div><strong class="warning">"Nobody yet"</strong></div>
