@@ -17,6 +17,8 @@
 .helper-5 { --helper: #96399f }
 .helper-6 { --helper: #5b6779 }
 
+dialog.confirm p { white-space: pre-line }
+
 .sign-in { width: 100%; max-width: 24rem; margin-inline: auto }
 .signed-out { visibility: hidden }
 .sign-in-again { width: 26rem; border: 0; background: none; box-shadow: none }

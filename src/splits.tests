@@ -553,3 +553,16 @@ test "a manager can reopen the first leg, which keeps the page's address" with t
     expect tab.texts(css(".parts .badge")) == ["3h to cover", "Covered"]
   })
 }
+
+test "a helper's choice of hours starts over if the shift is split under it" with test_tabs {
+  with_team(team => {
+    id = post_till(team)
+    offer_hours(team.cy, id, 11, 17)
+    tab = team.bo.open_tab("/shifts/{id}")
+    tab.click("Whole shift")
+    split_now(team.mia, id)
+    wait(5s)
+    tab.click("Offer these hours")
+    expect relay_of(team.ann, id) == [("Bo", hours(9, 11))]
+  })
+}

@@ -7,6 +7,7 @@ ul { display: grid; grid-template-columns: minmax(0, 1fr); gap: .75rem; margin: 
 .shift:hover, .shift:focus-within { border-color: var(--primary) }
 .top { flex-wrap: nowrap; align-items: start; justify-content: space-between }
 .top + p { margin-top: .125rem }
+.part-of { display: inline-block }
 .mine { color: var(--primary-text); font-weight: 500 }
 
 /* The title's link covers the whole card. */

@@ -24,7 +24,7 @@ pub view HelperCard(shift: ShownShift) {
     }
     if shift.allowed.has(:offer) {
       if @lane is none or @is_adding {
-        <OfferForm key={shift.id} shift={shift} on.offered={@is_adding = false}/>
+        <OfferForm key="{shift.id} {shift.span.end}" shift={shift} on.offered={@is_adding = false}/>
       } else {
         <div><button on.click={@is_adding = true}>"Offer more hours"</button></div>
       }

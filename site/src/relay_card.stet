@@ -17,8 +17,8 @@ pub view RelayCard(shift: ShownShift) {
   live decision = calls.deciding_on(shift.relay)
 
   fn approve_covered() {
-    working = shift.legs.map(leg => "{leg.helper.name} works {hours_in(shift, [leg.span])}.")
-    detail = "{working.join(" ")} {shift.owner.name} keeps {hours_in(shift, shift.gaps)}, "
+    working = shift.legs.map(leg => "{leg.helper.name} works {hours_in(shift, [leg.span])}.\n")
+    detail = "{working.join("")}\n{shift.owner.name} keeps {hours_in(shift, shift.gaps)}, "
       + "unless you approve cover for that later. The shift is split into parts, which never rejoin."
     if await dialog.confirm("Approve the covered hours?", detail: detail, accept: "Approve") {
       await Server.approvals.approve_covered(@decision.seen)
