@@ -13,6 +13,7 @@ import ./offers
 import ./people { id_of }
 import ./shifts { NewShift, take_off }
 import ./shown { SeenRelay, ShownShift }
+import ./splits { reopen_leg_now }
 import ./team { Team, hours, new_shift, with_team }
 
 type Offset = Int where 0 <= it <= 7
@@ -26,14 +27,16 @@ type Move =
   | withdraw(Offset)
   | approve
   | approve_from_old_screen(Offset)
+  | approve_covered
   | reopen
+  | reopen_leg(Offset)
   | cut(Offset)
   | turn_down
   | take_off
   | post
   | disable
 
-// `part` picks one of the owner's shifts, if theirs has been cut. `person` is the helper, or
+// `part` picks one of the owner's shifts, if theirs has been split. `person` is the helper, or
 // whoever takes the shift off. Mia makes the manager's moves.
 data Step { owner: Person, part: Offset, person: Person, move: Move }
 
@@ -85,11 +88,11 @@ fn Game.play(edit self, step: Step) {
     }
   }
 
-  // It's the admin who disables people.
+  // It's the admin who disables people. Approving the covered hours only moves a clash.
   emails = since.outgoing_calls("MAIL admin@example.com")
   expect emails.count(it => it.contains("Ready to approve")) == newly_ready
   expect emails.count(it => it.contains("Due in two places"))
-    == (if move is :disable { 0 } else { new_clashes })
+    == (if move is :disable | :approve_covered { 0 } else { new_clashes })
 }
 
 fn Game.make(edit self, move: Move, at: Int, person: Person) {
@@ -119,6 +122,17 @@ fn Game.make(edit self, move: Move, at: Int, person: Person) {
       @approve(at, seen)
     }
     :reopen => expect is_accepted(() => reopen_now(mia, id)) == @plain.change(at, it => it.reopen())
+    :approve_covered => {
+      seen = seen_by(mia, id)
+      proposed = Set.of(@slots_of(seen.legs))
+      expect is_accepted(() => mia.send(Server.approvals.approve_covered(Seen.of(seen))))
+        == @plain.approve_covered(at, proposed)
+    }
+    :reopen_leg(choice) => {
+      leg = pick(seen_by(mia, id).legs, choice) else return
+      expect is_accepted(() => { _ = reopen_leg_now(mia, id, leg.span.start) })
+        == @plain.reopen_leg(at, leg.span.start - hours(9, 10).start)
+    }
     :cut(offset) => {
       minute = @plain.now + offset
       expect is_accepted(() => { _ = cut_now(mia, id, hours(9, 10).start + minute) })
@@ -148,7 +162,7 @@ fn Game.post(edit self, owner: Person) {
 
   expect is_accepted(() => {
     @posts[Int(owner)].id = @players[Int(owner)].client.send(Server.shifts.post(new))
-  }) == @plain.change(Int(owner), it => it.post())
+  }) == @plain.post(owner)
 }
 
 fn Game.offer(edit self, at: Int, person: Person, from: Int, until: Int) {
@@ -206,6 +220,8 @@ fn Game.check(edit self) {
     if plain.standing is :off_the_board or plain.until <= @plain.now { continue }
     shift = board_now.first_where(it => it.id == @posts[at].id) else never
     expect shift.span == minutes(plain.from, plain.until)
+    posted = minutes(plain.owner.from, plain.owner.until)
+    expect shift.part_of == (if shift.span == posted { none } else { some(posted) })
     @check_relay(at, shift)
     @check_lanes(at, shift)
 
@@ -277,8 +293,10 @@ fn Game.try_to_cover(edit self, owner: Person, short_offers: [(Person, Offset, L
   @play(Step { ..step, move: :approve })
 }
 
+type DropOut = cut(Offset) | reopen_leg(Offset) | disable
+
 // What happens in one minute, during which someone drops out of the owner's shift.
-data Round { owner: Person, person: Person, cut_at: Offset?, steps: [Step; 3] }
+data Round { owner: Person, person: Person, drop_out: DropOut, steps: [Step; 3] }
 
 test "whatever people do while shifts are under way, the server agrees with the model" (
   short_offers: [[(Person, Offset, Length); 6]; 4],
@@ -288,13 +306,20 @@ test "whatever people do while shifts are under way, the server agrees with the 
   with_team(team => {
     var game = Game(team)
     for owner in Person.all { game.try_to_cover(owner, short_offers[Int(owner)]) }
-    for minute, Round { owner, person, cut_at, steps } in rounds {
+    for minute, Round { owner, person, drop_out, steps } in rounds {
       wait(spans.moment_of(hours(9, 10).start + minute) - Moment.from_ms(checkpoint().at))
       game.plain.now = minute
-      move: Move = if cut_at is some(offset) { :cut(offset) } else { :disable }
+      move: Move = match drop_out {
+        :cut(offset) => :cut(offset)
+        :reopen_leg(choice) => :reopen_leg(choice)
+        :disable => :disable
+      }
+
       if minute > 1 { game.play(Step { owner, part: 0, person, move }) }
       for step in steps { game.play(step) }
-      game.play(Step { owner, part: 1, person, move: :approve })
+      for approval in [Move.approve, Move.approve_covered] {
+        game.play(Step { owner, part: 1, person, move: approval })
+      }
     }
   })
 }

@@ -24,8 +24,8 @@ pub data PlainShift {
   approved: Set<Slot> = Set(),
 }
 
-// Each person's own shift comes first, and then the rests of those that were cut. `now` is the last
-// minute that has begun.
+// Each person's own shift comes first, and then the later parts of those that were cut or split.
+// `now` is the last minute that has begun.
 pub data PlainBoard { shifts: List<PlainShift> = Person.all.map(unposted), now: Int = 0 }
 
 fn unposted(owner: Person) -> PlainShift {
@@ -117,6 +117,61 @@ pub fn PlainBoard.cut(edit self, at: Int, minute: Int) -> Bool {
   true
 }
 
+// The model doesn't choose among the best relays, so it's given the proposal.
+pub fn PlainBoard.approve_covered(edit self, at: Int, proposed: Set<Slot>) -> Bool {
+  if not @is_waiting(at) or @is_ready(at) or proposed.size == 0 { return false }
+  @shifts[at].approved = proposed
+  @split(at)
+  true
+}
+
+pub fn PlainBoard.reopen_leg(edit self, at: Int, from: Int) -> Bool {
+  edit shift = @shifts[at]
+  person = Person.all.first_where(it => shift.approved.has(Slot { person: it, minute: from }))
+    else return false
+  if from <= @now or shift.approved.has(Slot { person, minute: from - 1 }) { return false }
+
+  var slot = Slot { person, minute: from }
+  while shift.approved.has(slot) {
+    shift.approved.swap_remove(slot)
+    shift.offered.swap_remove(slot)
+    slot.minute += 1
+  }
+
+  @split(at)
+  true
+}
+
+// Begins a new part at each minute that's approved when the last wasn't, or the other way round.
+fn PlainBoard.split(edit self, at: Int) {
+  whole = copy @shifts[at]
+  var parts = List<PlainShift>()
+  for minute in whole.from..whole.until {
+    slots = Person.all.map(person => Slot { person, minute })
+    standing: Standing = if slots.any(it => whole.approved.has(it)) { :covered } else { :open }
+    if parts.last()?.standing != standing {
+      parts.push(PlainShift { owner: whole.owner, from: minute, until: minute, standing })
+    }
+
+    edit part = parts[parts.size - 1]
+    part.until += 1
+    for slot in slots {
+      if whole.offered.has(slot) { part.offered.add(slot) }
+      if whole.approved.has(slot) { part.approved.add(slot) }
+    }
+  }
+
+  @shifts[at] = parts[0]
+  @shifts.extend(parts[1..])
+}
+
+pub fn PlainBoard.post(edit self, owner: Person) -> Bool {
+  if owner.from <= @now { return false }
+  if @shifts.any(it => it.owner == owner and it.standing is not :off_the_board) { return false }
+  @shifts[Int(owner)] = PlainShift { ..unposted(owner), standing: :open }
+  true
+}
+
 pub fn PlainBoard.lose(edit self, person: Person) {
   for at, shift in copy @shifts {
     for minute in @now + 1..shift.until {
@@ -129,12 +184,6 @@ pub fn PlainBoard.lose(edit self, person: Person) {
   for edit shift in @shifts {
     if @now < shift.from { shift.lose(person) }
   }
-}
-
-pub fn PlainShift.post(edit self) -> Bool {
-  if @standing is not :off_the_board { return false }
-  self = PlainShift { ..unposted(@owner), standing: :open }
-  true
 }
 
 pub fn PlainShift.offer(edit self, person: Person, from: Int, until: Int) -> Bool {
