@@ -1,6 +1,7 @@
 #!/usr/bin/env node
 // Fills the built server with a far busier month than a workplace would have, and checks that the
-// board is right and quick. It has 300 shifts, with 8 offers each. Then one worker tries to swamp it.
+// board is right and quick. It has 300 shifts, with 8 offers each. Then one worker tries to swamp it,
+// and a shift is split into as many parts as there can be.
 import assert from "node:assert/strict"
 import { spawn } from "node:child_process"
 import { setTimeout as sleep } from "node:timers/promises"
@@ -80,13 +81,35 @@ async function swamp(owner, day) {
   return 1440
 }
 
-async function timedBoard(reader) {
+async function timed(reader, path, args, limit = 3000) {
   const began = performance.now()
-  const board = await call(reader, "board/upcoming")
+  const reply = await call(reader, path, args)
   const elapsed = Math.round(performance.now() - began)
-  console.log(`The board of ${board.length} shifts took ${elapsed} ms.`)
-  assert.ok(elapsed < 3000)
-  return board
+  console.log(`${path} took ${elapsed} ms${Array.isArray(reply) ? `, for ${reply.length} shifts` : ""}.`)
+  assert.ok(elapsed < limit)
+  return reply
+}
+
+const timedBoard = reader => timed(reader, "board/upcoming")
+
+// Every other minute of a 24-hour shift is offered, which takes 120 people with six offers each.
+async function splitByTheMinute(admin, owner, helpers, day) {
+  const note = "😀".repeat(500)
+  const shift = { job: "Desk", day, starts: "00:00", ends: "00:00", note, reason: note }
+  const id = await call(owner, "shifts/post", { new: shift })
+  for (let i = 0; i < 720; i++) {
+    const start = Date.parse(day) / 60_000 + 2 * i
+    await call(helpers[i % 120], "offers/add", { id, span: { start, end: start + 1 } })
+  }
+
+  const seen = (await call(admin, "board/one", { id })).relay
+  await timed(admin, "approvals/approve_covered", { seen }, 10_000)
+  const parts = await timed(admin, "board/parts", { id })
+  assert.equal(parts.length, 1440)
+  assert.ok(parts.every((part, i) => part.stage === (i % 2 ? "needs_cover" : "covered")))
+
+  const { relay, span } = await timed(admin, "board/one", { id: parts[720].id })
+  await timed(admin, "approvals/reopen_leg", { seen: relay, from: span.start })
 }
 
 try {
@@ -121,6 +144,11 @@ try {
   const swamped = await timedBoard(admin)
   assert.equal(swamped.length, 300 + 730 + 1000)
   assert.equal(swamped.filter(shift => shift.clashes.length === 1).length, 120 + 1)
+
+  for (let i = workers.length; i < 122; i++) workers.push(await invite(admin, `worker${i}`))
+  await splitByTheMinute(admin, workers[1], workers.slice(2), dayAhead(40))
+  const splintered = await timed(admin, "board/upcoming", {}, 10_000)
+  assert.equal(splintered.filter(shift => shift.part_of).length, 1440)
 } finally {
   server.kill()
 }
