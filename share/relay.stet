@@ -20,6 +20,7 @@ pub fn Piece.joins(self, other: Piece) -> Bool {
 // nobody has offered a stretch, the legs leave a gap and go on after it.
 pub fn propose(shift: Span, offers: [Piece]) -> List<Piece> {
   claim every leg in result { shift.contains(leg.span) and is_offered(leg, offers) }
+  claim are_in_order(result)
   claim every i in 0..result.size {
     is_best_leg(shift, offers, handover(shift, result, i), result[i])
   }
@@ -37,6 +38,7 @@ pub fn propose(shift: Span, offers: [Piece]) -> List<Piece> {
   while reached < shift.end {
     invariant shift.start <= handover(shift, legs, legs.size) <= reached
     invariant every leg in legs { shift.contains(leg.span) and is_offered(leg, offers) }
+    invariant are_in_order(legs) and every leg in legs { leg.span.end <= reached }
     invariant every i in 0..legs.size {
       is_best_leg(shift, offers, handover(shift, legs, i), legs[i])
     }
@@ -120,8 +122,15 @@ pub fn gaps(shift: Span, legs: [Piece]) -> List<Span> {
 
 // Divides the shift into its gaps and its unbroken runs of legs, in order.
 pub fn stretches(shift: Span, legs: [Piece]) -> List<Span> {
+  claim divide(shift.start, shift.end, result)
+  claim every span in result { is_unbroken(span.start, span.end, legs) }
+
   var found = List<Span>(), start: Minute = shift.start
   for minute in shift.start + 1..shift.end {
+    invariant shift.start <= start < minute and divide(shift.start, start, found)
+    invariant every span in found { is_unbroken(span.start, span.end, legs) }
+    invariant is_unbroken(start, minute, legs)
+
     if legs.any(leg => leg.span.has(minute)) != legs.any(leg => leg.span.has(start)) {
       found.push(Span { start, end: minute })
       start = minute

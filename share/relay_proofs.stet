@@ -125,23 +125,87 @@ proof fn stays_ahead(shift: Span, offers: [Piece], rival: [Piece], count: Size) 
   if count > 0 { stays_ahead(shift, offers, rival, count - 1) }
 }
 
-// A relay that's cut short, along with its offers, is a relay for the shorter shift.
-pub proof fn stays_valid_when_cut(shift: Span, offers: [Piece], legs: [Piece], early: Span) {
-  require early.start == shift.start and early.end <= shift.end
-  claim if is_valid(shift, offers, legs) {
-    is_valid(early, within(early, offers), within(early, legs))
-  }
-
-  if is_valid(shift, offers, legs) { cuts_so_far(shift, legs, early, legs.size) }
+// Whether the spans are in order, and have each of these minutes once, and no other.
+pub spec fn divide(from: Minute, until: Minute, spans: [Span]) -> Bool {
+  (every span in spans { from <= span.start and span.end <= until })
+    and (every j in 0..spans.size {
+      every i in 0..j { spans[i].end <= spans[j].start }
+    })
+    and (spans.is_empty() or spans[0].start == from)
+    and every minute: Minute {
+      if from <= minute < until {
+        any span in spans { span.start <= minute < span.end }
+      }
+    }
 }
 
-proof fn cuts_so_far(shift: Span, legs: [Piece], early: Span, count: Size) {
-  require runs_through(shift, legs) and early.start == shift.start and count <= legs.size
+// Whether someone has all of these minutes, or nobody has any.
+pub spec fn is_unbroken(from: Minute, until: Minute, legs: [Piece]) -> Bool {
+  every minute: Minute {
+    if from <= minute < until { is_anyones(legs, minute) == is_anyones(legs, from) }
+  }
+}
 
-  spec kept = within(early, legs[..count])
-  claim shift.start <= handover(shift, legs, count)
-  claim handover(early, kept, kept.size) == min(handover(shift, legs, count), early.end)
-  claim every i in 0..kept.size { kept[i].span.start == handover(early, kept, i) }
+pub spec fn are_in_order(legs: [Piece]) -> Bool {
+  every j in 0..legs.size {
+    every i in 0..j { legs[i].span.end <= legs[j].span.start }
+  }
+}
 
-  if count > 0 { cuts_so_far(shift, legs, early, count - 1) }
+pub spec fn fill(span: Span, legs: [Piece]) -> Bool {
+  every minute: Minute {
+    if span.start <= minute < span.end { is_anyones(legs, minute) }
+  }
+}
+
+// A relay that's cut short at either end, along with its offers, is a relay for the shorter shift.
+pub proof fn stays_valid_when_cut(shift: Span, offers: [Piece], legs: [Piece], part: Span) {
+  require shift.contains(part)
+  claim if is_valid(shift, offers, legs) {
+    is_valid(part, within(part, offers), within(part, legs))
+  }
+
+  if is_valid(shift, offers, legs) {
+    fills_so_far(shift, legs, legs.size)
+    is_valid_where_filled(part, offers, legs)
+  }
+}
+
+proof fn fills_so_far(shift: Span, legs: [Piece], count: Size) {
+  require runs_through(shift, legs) and count <= legs.size
+  claim every j in 0..count {
+    every i in 0..j { legs[i].span.end <= legs[j].span.start }
+  }
+
+  claim every i in 0..count { legs[i].span.end <= handover(shift, legs, count) }
+  claim every minute: Minute {
+    if shift.start <= minute < handover(shift, legs, count) { is_anyones(legs, minute) }
+  }
+
+  if count > 0 { fills_so_far(shift, legs, count - 1) }
+}
+
+// Legs that have gaps elsewhere are still a relay for any stretch that they fill.
+pub proof fn is_valid_where_filled(part: Span, offers: [Piece], legs: [Piece]) {
+  require are_in_order(legs) and fill(part, legs)
+  require every leg in legs { is_offered(leg, offers) }
+  claim is_valid(part, within(part, offers), within(part, legs))
+
+  cuts_so_far(legs, part, legs.size)
+  prove is_anyones(legs, part.end - 1)
+}
+
+proof fn cuts_so_far(legs: [Piece], part: Span, count: Size) {
+  require are_in_order(legs) and fill(part, legs) and count <= legs.size
+
+  spec kept = within(part, legs[..count])
+  claim handover(part, kept, kept.size) == handover(part, legs, count).clamp(part.start, part.end)
+  claim every i in 0..kept.size { kept[i].span.start == handover(part, kept, i) }
+
+  if count > 0 {
+    cuts_so_far(legs, part, count - 1)
+    reached = max(handover(part, legs, count - 1), part.start)
+    prove reached >= part.end or is_anyones(legs, reached)
+    prove reached >= part.end or legs[count - 1].span.start <= reached
+  }
 }

@@ -112,6 +112,30 @@ spec fn is_free(db: State, leg: Piece) -> Bool {
 
 // Approves the legs of a proposal that has gaps. Each gap stays open, as a shift of its own.
 export mutation approve_covered(user: User, edit db: State, edit tx: Tx, seen: Seen<SeenRelay>) {
+  // The parts are the runs of legs and the gaps that the manager saw, which are still the proposal.
+  claim if succeeds {
+    approval = Approval { legs: seen.value.legs, manager_id: user.id, at: tx.now }
+    (old db).shifts.row(seen.value.id) is some(was)
+      and was.status is :open
+      and seen.value.span == was.span
+      and seen.value.legs == cover.legs_of(old db, was)
+      and splits.has_approved(old db, db, seen.value.id, approval)
+      and splits.only_splits(old db, db, seen.value.id)
+  }
+
+  // A manager who has seen the latest proposal can do this in time, if it has a leg and a gap.
+  claim if (old db).shifts.row(seen.value.id) is some(was) {
+    legs = cover.legs_of(old db, was)
+    latest = SeenRelay { id: seen.value.id, span: was.span, legs, approved_at: none }
+    is_partly_covered = was.status is :open
+      and minute_of(tx.now) < was.span.start
+      and not legs.is_empty()
+      and not relay.gaps(was.span, legs).is_empty()
+    if is_partly_covered and user.role >= Role.manager.rank() and identical(seen, Seen.of(latest)) {
+      succeeds
+    }
+  }
+
   id = seen.value.id
   shift = access.shift_to(:approve, db, user, id, minute_of(tx.now))
   legs = cover.legs_of(db, shift)
@@ -124,12 +148,14 @@ export mutation approve_covered(user: User, edit db: State, edit tx: Tx, seen: S
     fail calls.invalid("Nobody can cover any of this shift yet.")
   }
 
-  if relay.runs_through(shift.span, legs) {
+  if relay.gaps(shift.span, legs).is_empty() {
     fail calls.invalid("There's no gap in this relay, so approve all of it.")
   }
 
-  parts = splits.parts_under(Approval { legs, manager_id: user.id, at: tx.now }, shift)
-  _ = splits.save(edit db, edit tx, id, parts)
+  approval = Approval { legs, manager_id: user.id, at: tx.now }
+  parts = splits.parts_under(approval, shift)
+  ids = splits.save(edit db, edit tx, id, parts)
+  proof splits.approving_is_sound(old db, db, id, shift, approval, parts, ids, minute_of(tx.now))
   notices.tell_of_decision(edit tx, id, shift)
 }
 
@@ -201,6 +227,35 @@ export mutation reopen_leg(
   seen: Seen<SeenRelay>,
   from: Minute,
 ) -> Text {
+  // What's open is the leg that the manager chose, in the relay that they saw.
+  claim if succeeds {
+    (old db).shifts.row(seen.value.id) is some(was)
+      and seen.value.span == was.span
+      and seen.value.legs == was.approved_legs()
+      and splits.only_splits(old db, db, seen.value.id)
+      and any leg in seen.value.legs {
+        leg.span.start == from
+          and splits.has_reopened(old db, db, seen.value.id, result, leg, cuts.leavers(old tx))
+      }
+  }
+
+  // Nobody gains or loses any other minute of work.
+  claim every person_id: Text, minute: Minute {
+    if succeeds and not db.has_minute(result, minute) {
+      db.is_busy(person_id, minute) == (old db).is_busy(person_id, minute)
+    }
+  }
+
+  // A manager who has seen the latest relay can choose any leg that hasn't begun.
+  claim if (old db).shifts.row(seen.value.id) is some(was) and was.status is :covered(approval) {
+    Approval { legs, at, .. } = approval
+    latest = SeenRelay { id: seen.value.id, span: was.span, legs, approved_at: at }
+    is_in_time = minute_of(tx.now) < from and any leg in legs { leg.span.start == from }
+    if is_in_time and user.role >= Role.manager.rank() and identical(seen, Seen.of(latest)) {
+      succeeds
+    }
+  }
+
   (id, now) = (seen.value.id, minute_of(tx.now))
   shift = access.shift_to(:reopen_leg, db, user, id, now)
   seen.check_unchanged(SeenRelay(id, shift, shift.approved_legs()))
@@ -211,9 +266,12 @@ export mutation reopen_leg(
     fail calls.invalid("That leg has begun, so reopen the rest of the shift instead.")
   }
 
-  parts = splits.parts_around(leg, approval, shift, cuts.leavers(tx))
+  leaver_ids = cuts.leavers(tx)
+  parts = splits.parts_around(leg, approval, shift, leaver_ids)
   ids = splits.save(edit db, edit tx, id, parts)
   open_id = ids[if from == shift.span.start { 0 } else { 1 }]
+  proof splits.reopening_is_sound(old db, db, id, shift, approval, leg, leaver_ids, parts, ids, now)
+  proof splits.keeps_other_minutes(old db, db, id, open_id, leg, leaver_ids)
   helper_ids = relay.within(leg.span, shift.offers).map(offer => offer.helper_id)
   notices.tell(edit tx, helper_ids + [shift.owner_id], :leg, open_id, hours: leg.span)
   open_id

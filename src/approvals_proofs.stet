@@ -7,6 +7,7 @@ pub spec fn only_drops(before: State, after: State, helper_id: Str, now: Minute)
     and identical(after.names, before.names)
     and identical(after.subscribers, before.subscribers)
     and (every id: Text { state.stays_sound(before, after, id) })
+    and state.has_only_true_splits(before, after, now)
     and any leaver_ids: List<Text> { is_all_settled(before, after, helper_id, leaver_ids, now) }
 }
 
@@ -158,10 +159,44 @@ proof fn is_sound_so_far(
   require is_partly_dropped(before, after, helper_id, leaver_ids, now)
   claim is_all_settled(before, after, helper_id, leaver_ids, now)
   claim every id: Text { state.stays_sound(before, after, id) }
+  claim state.has_only_true_splits(before, after, now)
+
+  prove every id: Text {
+    if state.is_split(before.shifts.row(id), after.shifts.row(id)) {
+      state.is_in_true_split(before, after, id, now)
+    }
+  } by {
+    cutting_is_true(before, after, id, helper_id, leaver_ids, now)
+  }
 
   prove every id: Text { state.stays_sound(before, after, id) } by {
     settling_is_sound(before, after, id, helper_id, leaver_ids, now)
   }
+}
+
+proof fn cutting_is_true(
+  before: State,
+  after: State,
+  id: Text,
+  helper_id: Text,
+  leaver_ids: [Text],
+  now: Minute,
+) {
+  require is_all_settled(before, after, helper_id, leaver_ids, now)
+  require state.is_split(before.shifts.row(id), after.shifts.row(id))
+  claim state.is_in_true_split(before, after, id, now)
+
+  half = after.shifts.row(id) else return
+  is_rest = before.shifts.row(id) is none
+  whole_id = (if is_rest { half.cut_from } else { some(id) }) else return
+  rest_id = (if is_rest { some(id) } else { half.rest_id }) else return
+  prove is_cut_out(before, after, whole_id, rest_id, helper_id, leaver_ids, now)
+  prove every key: Text {
+    state.is_made_from(before, after, key, whole_id) == (key == whole_id or key == rest_id)
+  }
+
+  at = after.shifts.row(rest_id)?.span.start else return
+  cuts.is_a_true_split(before, after, whole_id, rest_id, at, leaver_ids, now)
 }
 
 proof fn keeps_no_later_leg(

@@ -3,7 +3,7 @@ import zone { Zone }
 import server/backend { Now, User }
 import ../share/spans { minute_of }
 import ./access
-import ./local_hours { saved_zone, workplace_zone }
+import ./local_hours { clock_for, saved_zone, workplace_zone }
 import ./roles { Role }
 import ./shown { ShownPart, ShownShift, show, show_part }
 import ./state { State }
@@ -28,7 +28,10 @@ export query upcoming(user: User, db: State, now: Now) -> List<ShownShift> {
   (place, minute) = (workplace_zone(db), minute_of(now))
   shifts = access.shifts_since(db, user, minute)
   posted = db.posted_hours(shifts)
-  shifts.map(((id, shift)) => show(db, user, id, shift, posted.get(id), place, minute))
+  shifts.map(((id, shift)) => {
+    part_of = posted.get(id)
+    show(db, user, id, shift, part_of, clock_for(place, part_of else shift.span), minute)
+  })
 }
 
 export query one(user: User, db: State, now: Now, id: Text) -> ShownShift {
@@ -38,8 +41,9 @@ export query one(user: User, db: State, now: Now, id: Text) -> ShownShift {
   }
 
   shift = access.shift(db, user, id)
-  posted = db.posted_hours([(id, shift)])
-  show(db, user, id, shift, posted.get(id), saved_zone(shift.zone), minute_of(now))
+  part_of = db.posted_hours([(id, shift)]).get(id)
+  clock = clock_for(saved_zone(shift.zone), part_of else shift.span)
+  show(db, user, id, shift, part_of, clock, minute_of(now))
 }
 
 // This is empty unless the shift is a part. It includes those that have ended or been taken off.
@@ -57,6 +61,7 @@ spec fn is_current(
   id: Text,
   sent: ShownShift,
 ) -> Bool {
-  db.shifts.row(id) is some(shift)
-    and sent == show(db, user, id, shift, sent.part_of, place, minute_of(now))
+  shift = db.shifts.row(id) else return false
+  clock = clock_for(place, sent.part_of else shift.span)
+  sent == show(db, user, id, shift, sent.part_of, clock, minute_of(now))
 }

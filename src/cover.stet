@@ -9,6 +9,8 @@ import ./state { Shift, State }
 pub fn legs_of(db: State, shift: Shift) -> List<Piece> {
   claim if shift.status is :covered(approval) { result == approval.legs }
 
+  claim if shift.status is :open { may_be_proposed(db, shift, result) }
+
   // Nobody is proposed for a minute that they can't work, and none that they can is left as a gap.
   claim every leg in result {
     if shift.status is :open { can_work_leg(db, shift, leg) }

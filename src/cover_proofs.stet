@@ -16,6 +16,13 @@ pub spec fn is_possible(db: State, shift: Shift, legs: [Piece]) -> Bool {
   relay.runs_through(shift.span, legs) and every leg in legs { can_work_leg(db, shift, leg) }
 }
 
+// Whether the legs could all be worked, one after another. They may leave gaps.
+pub spec fn may_be_proposed(db: State, shift: Shift, legs: [Piece]) -> Bool {
+  relay.are_in_order(legs) and every leg in legs {
+    relay.is_offered(leg, shift.offers) and can_work_leg(db, shift, leg)
+  }
+}
+
 // Cutting out the busy hours leaves each leg that could be worked in one piece.
 proof fn stays_whole(db: State, shift: Shift, leg: Piece) {
   require relay.are_apart(shift.offers) and can_work_leg(db, shift, leg)

@@ -111,3 +111,31 @@ pub spec fn keeps_offers(whole: Shift, rest: Shift, leaver_ids: [Text]) -> Bool 
   rest.offers
     == relay.within(rest.span, whole.offers).filter(it => not leaver_ids.has(it.helper_id))
 }
+
+// A cut is a split into two, so the store's rules allow it.
+pub proof fn is_a_true_split(
+  before: State,
+  after: State,
+  id: Text,
+  rest_id: Text,
+  at: Minute,
+  leaver_ids: [Text],
+  now: Minute,
+) {
+  require before.shifts.row(id) is some(whole)
+    and after.shifts.row(id) is some(early)
+    and after.shifts.row(rest_id) is some(rest)
+    and early.rest_id == rest_id
+    and whole.span.start <= now < at
+    and are_cut_at(at, whole, early, rest, leaver_ids)
+  require before.shifts.row(rest_id) is none and copies_reason(before, after, id, rest_id)
+  require every key: Text {
+    state.is_made_from(before, after, key, id) == (key == id or key == rest_id)
+  }
+
+  claim state.is_in_true_split(before, after, id, now)
+  claim state.is_in_true_split(before, after, rest_id, now)
+
+  prove state.is_made_from(before, after, id, id) and state.is_made_from(before, after, rest_id, id)
+  prove state.has_each_minute_once(before, after, id)
+}

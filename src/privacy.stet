@@ -1,8 +1,8 @@
 // Proves that the board tells a coworker nothing about why someone can't make a shift, or whether
 // they said. Nothing calls this.
-import zone { Zone }
 import server/backend { Now, User }
 import ../share/spans { Span, minute_of }
+import ../share/wall_clock { WallClock }
 import ./board
 import ./roles { Role }
 import ./shown { show }
@@ -34,10 +34,14 @@ pub fn board_hides_reason(edit db: State, user: User, now: Now, secret_id: Text)
   db.reasons.remove(secret_id)
   spec minute = minute_of(now)
   prove identical(db.shifts_ending_after(minute), (old db).shifts_ending_after(minute))
-  prove every id: Text, shift: Shift, part_of: Span?, place: Zone {
+  prove every shifts: List<(Text, Shift)> {
+    identical(db.posted_hours(shifts), (old db).posted_hours(shifts))
+  }
+
+  prove every id: Text, shift: Shift, part_of: Span?, clock: WallClock {
     identical(
-      show(db, user, id, shift, part_of, place, minute),
-      show(old db, user, id, shift, part_of, place, minute),
+      show(db, user, id, shift, part_of, clock, minute),
+      show(old db, user, id, shift, part_of, clock, minute),
     )
   }
 

@@ -20,7 +20,10 @@ pub State is saved_state.Stored {
     kept_splits = tx.keeps_rule(
       "only a manager cuts or splits a shift, and its parts are exactly what it was",
       shifts.all_changes(before.shifts, (id, was, now) => {
-        not is_split(was, now) or (is_manager and is_in_true_split(before, after, id, minute))
+        if not is_split(was, now) { return true }
+        is_manager
+          and is_true_part(before, after, id, minute)
+          and (was is none or is_shared_out(before, after, id))
       }),
     )
     proved require kept_splits
@@ -159,7 +162,7 @@ pub State is saved_state.Stored {
     // The tests that break a rule on purpose skip this.
     if not tx.skips_proof {
       proved require keeps_the_past(before, after, minute)
-      proof checking_new_legs_is_enough(before, after)
+      proof checking_new_legs_is_enough(before, after, minute)
       proved require if before.has_only_valid_relays() { after.has_only_valid_relays() }
       proved require if before.has_no_double_booking() { after.has_no_double_booking() }
       proved require if before.has_only_joined_offers() { after.has_only_joined_offers() }

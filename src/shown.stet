@@ -1,5 +1,4 @@
 // A shift as the page shows it to one person.
-import zone { Zone }
 import server/backend { User }
 import ../share/relay { Piece }
 import ../share/spans { Minute, Span }
@@ -8,7 +7,6 @@ import ./access { Action }
 import ./account
 import ./clashes
 import ./cover
-import ./local_hours { clock_for }
 import ./state { Shift, State, Status }
 
 pub data Coworker { id: Text, name: Text, is_me: Bool }
@@ -58,7 +56,7 @@ pub fn show(
   id: Str,
   shift: Shift,
   part_of: Span?,
-  place: Zone,
+  clock: WallClock,
   now: Minute,
 ) -> ShownShift {
   spec is_open = shift.status is :open and now < shift.span.start
@@ -103,7 +101,7 @@ pub fn show(
     owner: coworker(db, user, shift.owner_id),
     span: shift.span,
     part_of,
-    clock: clock_for(place, part_of else shift.span),
+    clock,
     stage: stage_of(shift.status, shift.is_missed(now), has_gaps: not gaps.is_empty()),
     lanes: lanes_of(db, user, shift, legs),
     legs: legs.map(leg => Leg { helper: coworker(db, user, leg.helper_id), span: leg.span }),

@@ -3,7 +3,7 @@
 part of state
 
 // Whether this change to a row is made as one part of a split.
-fn is_split(was: Shift?, now: Shift?) -> Bool {
+pub fn is_split(was: Shift?, now: Shift?) -> Bool {
   is_new_part(was, now) or (now?.rest_id is not none and was?.span != now?.span)
 }
 
@@ -14,14 +14,14 @@ pub fn source_of(before: State, was: Shift?, now: Shift?) -> Shift? {
   if was is none and now?.cut_from is some(whole_id) { before.shifts.get(whole_id) } else { was }
 }
 
-fn is_in_true_split(before: State, after: State, id: Text, now: Minute) -> Bool {
+// This judges one row. `is_shared_out` judges them together.
+fn is_true_part(before: State, after: State, id: Text, now: Minute) -> Bool {
   part = after.shifts.get(id) else return false
   if before.shifts.get(id) is some(whole) {
     rest_id = part.rest_id else return false
     return is_first_part(whole, part, now)
       and not before.shifts.has(rest_id)
       and after.shifts.get(rest_id)?.cut_from == id
-      and is_shared_out(before, after, id)
   }
 
   whole_id = part.cut_from else return false
@@ -31,7 +31,7 @@ fn is_in_true_split(before: State, after: State, id: Text, now: Minute) -> Bool 
     and (not before.reasons.has(whole_id) or after.reasons.get(id) == before.reasons.get(whole_id))
 }
 
-fn is_first_part(whole: Shift, part: Shift, now: Minute) -> Bool {
+pub fn is_first_part(whole: Shift, part: Shift, now: Minute) -> Bool {
   is_part_of(whole, part, now)
     and part.span.start == whole.span.start
     and part.cut_from == whole.cut_from
@@ -42,8 +42,9 @@ fn is_later_part(whole: Shift, part: Shift, now: Minute) -> Bool {
   is_part_of(whole, part, now) and now < part.span.start and part.rest_id is none
 }
 
-fn is_part_of(whole: Shift, part: Shift, now: Minute) -> Bool {
+pub fn is_part_of(whole: Shift, part: Shift, now: Minute) -> Bool {
   whole.span.contains(part.span)
+    and now < part.span.end
     and is_same_work(whole, part)
     and part.offers.all(offer => relay.is_offered(offer, whole.offers))
     and match (whole.status, part.status) {
@@ -60,12 +61,40 @@ fn is_part_of(whole: Shift, part: Shift, now: Minute) -> Bool {
 
 // Whether each minute that the shift had is in exactly one of its parts, and one of those is open.
 fn is_shared_out(before: State, after: State, id: Text) -> Bool {
-  (some(whole), some(first)) = (before.shifts.get(id), after.shifts.get(id)) else return false
-  var parts = after.shifts_cut_from(id).filter(((key, _)) => not before.shifts.has(key))
-  parts.push((id, first))
-  whole.span.without(parts.map(((_, part)) => part.span)).is_empty()
-    and parts.all(a => parts.all(b => not a.1.span.overlaps(b.1.span) or a.0 == b.0))
+  claim result == has_each_minute_once(before, after, id)
+
+  whole = before.shifts.get(id) else return false
+  if not after.shifts.has(id) { return false }
+  parts = parts_made_from(before, after, id)
+  if whole.span.without(parts.map(((_, part)) => part.span)).first() is some(lost) {
+    prove whole.span.has(lost.start) and every found in parts { not found.1.span.has(lost.start) }
+    return false
+  }
+
+  prove every minute: Minute {
+    if whole.span.has(minute) {
+      any found in parts { after.has_minute(found.0, minute) }
+    }
+  }
+
+  parts.all(a => parts.all(b => not a.1.span.overlaps(b.1.span) or a.0 == b.0))
     and parts.any(((_, part)) => part.status is :open)
+}
+
+fn parts_made_from(before: State, after: State, id: Text) -> List<(Text, Shift)> {
+  claim every found in result {
+    after.shifts.row(found.0) == found.1 and is_made_from(before, after, found.0, id)
+  }
+
+  claim every key: Text {
+    if after.shifts.row(key) is some(part) and is_made_from(before, after, key, id) {
+      result.has((key, part))
+    }
+  }
+
+  var parts = after.shifts_cut_from(id).filter(((key, _)) => not before.shifts.has(key))
+  if after.shifts.get(id) is some(first) { parts.push((id, first)) }
+  parts
 }
 
 fn is_copied_reason(before: State, after: State, id: Text) -> Bool {

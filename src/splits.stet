@@ -1,11 +1,18 @@
 // Splits a shift into the stretches that some legs cover, and those that they leave open.
+part splits_proofs
+
 import server/backend { Tx }
 import ../share/relay { Piece }
-import ../share/spans { Span }
+import ../share/spans { Minute, Span }
+import ./cover
+import ./cuts
 import ./state { Approval, Shift, State, Status }
 
 // The parts, earliest first. Those that have a leg get this approval, with just their own legs.
 pub fn parts_under(approval: Approval, whole: Shift) -> List<Shift> {
+  claim divide(whole, result) and result[0].cut_from == whole.cut_from
+  claim every part in result { is_under(approval, whole, part) }
+
   relay.stretches(whole.span, approval.legs).map(span => {
     has_leg = approval.legs.any(leg => leg.span.has(span.start))
     if has_leg { covered_part(span, whole, approval) } else { open_part(span, whole) }
@@ -19,6 +26,11 @@ pub fn parts_around(
   whole: Shift,
   leaver_ids: [Text],
 ) -> List<Shift> {
+  require whole.span.contains(leg.span)
+  claim divide(whole, result) and result[0].cut_from == whole.cut_from
+  claim every part in result { is_around(leg, approval, whole, leaver_ids, part) }
+  claim result.get(if leg.span.start == whole.span.start { 0 } else { 1 })?.span == leg.span
+
   var parts = List<Shift>()
   if whole.span.start < leg.span.start {
     parts.push(covered_part(Span { ..whole.span, end: leg.span.start }, whole, approval))
@@ -55,8 +67,14 @@ fn without_spare_offers(part: Shift, helper_ids: [Text]) -> Shift {
 
 // Saves the parts in place of the shift, and returns their ids. The first keeps the shift's.
 pub fn save(edit db: State, edit tx: Tx, id: Text, parts: [Shift]) -> List<Text> {
+  require db.shifts.has(id) and parts.size > 0
+  claim has_saved(old db, db, id, parts, result)
+
   var ids: List<Text> = [id]
-  for part in parts[1..] {
+  for done, part in parts[1..] {
+    invariant ids.size == done + 1 and has_added(old db, db, id, parts, ids)
+    invariant db.shifts.row(id) == (old db).shifts.row(id)
+
     part_id = tx.new_id()
     db.shifts.insert(part_id, Shift { ..part, cut_from: id, rest_id: none })
     if db.reasons.get(id) is some(reason) { db.reasons.insert(part_id, reason) }

@@ -180,6 +180,11 @@ pub fn State.covered_during(self, span: Span) -> List<(Text, Shift)> {
 
 // The shifts that were made by cutting or splitting this one, with their ids.
 fn State.shifts_cut_from(self, id: Text) -> List<(Text, Shift)> {
+  claim every found in result { @shifts.row(found.0) == found.1 and found.1.cut_from == id }
+  claim every key: Text {
+    if @shifts.row(key) is some(shift) and shift.cut_from == id { result.has((key, shift)) }
+  }
+
   @shifts.all_with_key(it => it.cut_from, id).to_list()
 }
 
