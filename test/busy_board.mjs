@@ -149,6 +149,16 @@ try {
   await splitByTheMinute(admin, workers[1], workers.slice(2), dayAhead(40))
   const splintered = await timed(admin, "board/upcoming", {}, 10_000)
   assert.equal(splintered.filter(shift => shift.part_of).length, 1440)
+
+  // Those parts put their owner over the limit, which stops a post but not another split.
+  assert.equal(await swamp(workers[1], dayAhead(50)), 0)
+  const { id, lanes } = board.findLast(shift => shift.owner.name === "worker1")
+  await call(admin, "approvals/turn_down", { id, helper_id: lanes[0].helper.id })
+  await call(admin, "approvals/approve_covered", { seen: (await call(admin, "board/one", { id })).relay })
+  const [, late] = await call(admin, "board/parts", { id })
+  const { relay } = await call(admin, "board/one", { id: late.id })
+  await call(admin, "approvals/reopen_leg", { seen: relay, from: relay.legs[1].span.start })
+  assert.equal((await call(admin, "board/parts", { id })).length, 4)
 } finally {
   server.kill()
 }
