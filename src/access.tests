@@ -48,7 +48,7 @@ test "reopening a leg keeps users apart" with scenarios {
   ])
 }
 
-// The first test lets a `:shared` route send anything. This one plays a scene twice, changing only
+// The access test lets a `:shared` route send anything. This one plays a scene twice, changing only
 // a secret, and fails if any route then sends an outsider something different.
 test "only a manager can tell what a worker's email address is" with scenarios {
   set_time_limit(5m)
