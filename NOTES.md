@@ -8,7 +8,7 @@ None.
 ### Who may see and do what
 - A visitor, and a newcomer whom no manager has let in, see nothing of the board.
 - A worker sees every posted shift, with its offers and its relay. They post their own shifts and take them back, and make and withdraw their own offers.
-- A manager can also turn down an offer, approve a relay or just its covered hours, reopen a covered shift, one leg or the rest, take any shift off the board, let people in and set the workplace's time zone.
+- A manager can also turn down an offer, approve a relay or just its covered hours, move a handover, reopen a covered shift, one leg or the rest, take any shift off the board, let people in and set the workplace's time zone.
 - An admin can also make managers.
 - Only its owner and the managers see why someone can't make a shift.
 - A worker's timesheet has their own hours, and a manager's has everyone's.
@@ -32,7 +32,8 @@ None.
 - Nothing is approved after its start.
 - Nobody is given a minute that they didn't offer, or have withdrawn.
 - Nobody covers two shifts at the same time, or is given cover during an open shift of their own.
-- A manager only ever approves the relay that they were shown, and the approval names them. A split is refused if the shift's hours or relay aren't those that they were shown.
+- A manager only ever approves the relay that they were shown, and the approval names them. A split or a move is refused if the shift's hours or relay aren't those that they were shown.
+- Moving a handover changes who works only the minutes between its old time and its new one. The shift is still covered exactly once in every minute, by the same people in the same order.
 
 ## Other rules
 
@@ -57,6 +58,13 @@ None.
 - Turning down an offer removes all of that helper's offers on the shift. They may offer again.
 - The timesheet counts a leg in the month that it starts in.
 - People with the same name are numbered in the order that they joined, as in "Bo" and "Bo #2". People lists the email address of each.
+
+### Moving a handover
+- On a covered shift that hasn't started, a manager may move one handover to any other minute, after confirming both helpers' new hours. Each of the two legs keeps at least a minute, and stays within its helper's offer. The offers and the other legs don't change.
+- The helper who gains minutes has to be free for them: not covering another shift then, and not on an open shift of their own. A clash in minutes that someone already had doesn't stop a move.
+- The shift then counts as approved by that manager, at that time. Its other parts keep their own approvals.
+- For each handover, a manager's page lists the quarter hours that it can be moved to, or says that there are none. Any other minute can be typed.
+- Proposals take no account of a move, so reopening the whole shift forgets it. Reopening a leg or the rest uses the legs as they were moved.
 
 ### Splitting
 - On an open shift that hasn't started, whose proposal has a leg and a gap, a manager may approve the covered hours, after confirming who works when and what stays with the owner. Each unbroken run of legs becomes a covered part with exactly those legs, and each gap an open part.
@@ -83,6 +91,7 @@ None.
 - After a cut, a helper is told that their legs before it stand, and that the hours they offered after it are on hold.
 - When the covered hours are approved, the owner and everyone who offered get one email. It tells a helper the hours that they work, and the owner which are still theirs.
 - When a leg is reopened, the owner and everyone who offered any of its minutes get one email. It says what's open again, and which of a helper's hours stand, in any part of the shift.
+- When a handover is moved, just its two helpers are emailed about it, with all the hours that they now work on that shift. If that frees one of them and makes another shift ready, the managers are told of that shift as usual.
 - When someone becomes due in two places, they and the managers are emailed. A split doesn't email a clash that was already there.
 - After 20 emails that one shift is ready, about one coworker's new shifts, or about the clashes that those cause, a reader gets at most one more an hour, and the rest are dropped. Each of the three is counted apart, and a restart resets the counts. Emails about decisions have no limit, and nor do those about a clash that a reopening causes.
 - An email says how the shift stands when it's sent. If the shift has been cut or split by then, one about a decision or a clash speaks for all the hours that it had.
