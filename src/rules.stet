@@ -126,8 +126,9 @@ pub State is saved_state.Stored {
     kept_own_shifts = tx.keeps_rule(
       "nobody is given cover during an open shift of their own",
       shifts.all_changes(before.shifts, (_, was, now) => {
-        adds_no_cover(source_of(before, was, now), now)
-          or not legs_of(now).any(leg => after.is_on_own_shift(leg))
+        source = source_of(before, was, now)
+        adds_no_cover(source, now)
+          or not added_cover(source, now).any(piece => after.is_on_own_shift(piece))
       }),
     )
     proved require kept_own_shifts
@@ -141,9 +142,9 @@ pub State is saved_state.Stored {
     proved require kept_status
 
     kept_order = tx.keeps_rule(
-      "a shift begins open, is only decided while it's open, and stays off the board",
+      "a shift begins open, stays off the board, and has to be reopened unless one handover moves",
       shifts.all_changes(before.shifts, (_, was, now) => {
-        is_split(was, now) or may_follow(was?.status, now?.status)
+        is_split(was, now) or may_follow(was?.status, now?.status) or moves_one_handover(was, now)
       }),
     )
     proved require kept_order
@@ -180,7 +181,9 @@ pub State is saved_state.Stored {
     proved require kept_whole
 
     are_apart = after.shifts.all_changes(before.shifts, (id, was, now) => {
-      adds_no_cover(source_of(before, was, now), now) or not after.double_books(id)
+      adds_no_cover(source_of(before, was, now), now)
+        or not after.double_books(id)
+        or before.double_books(id)
     })
 
     kept_apart = checks.keeps_rule("nobody covers two shifts at the same time", are_apart)
@@ -244,6 +247,11 @@ fn adds_no_cover(was: Shift?, now: Shift?) -> Bool {
   legs_of(now).all(leg => relay.is_offered(leg, legs_of(was)))
 }
 
+// The stretches of the legs that their helpers didn't have before.
+fn added_cover(was: Shift?, now: Shift?) -> List<Piece> {
+  cover.free_parts(legs_of(now), legs_of(was))
+}
+
 fn starts_after(minute: Minute, row: Shift?) -> Bool {
   row is some(shift) and minute < shift.span.start
 }
@@ -268,6 +276,19 @@ fn may_follow(was: Status?, now: Status?) -> Bool {
   match (was, now) {
     (none, some(:open)) | (some(:open), some(_)) | (some(:covered(_)), some(:open)) => true
     else => was == now
+  }
+}
+
+// Whether the same people work in the same order, with the same offers, and just one handover is
+// at another time.
+fn moves_one_handover(was: Shift?, now: Shift?) -> Bool {
+  (given, moved) = (legs_of(was), legs_of(now))
+  offers_of(now) == offers_of(was) and moved.size == given.size and any at in 1..given.size {
+    moved[at].span.start != given[at].span.start and every i in 0..given.size {
+      moved[i].helper_id == given[i].helper_id
+        and (i == at or moved[i].span.start == given[i].span.start)
+        and (i == at - 1 or moved[i].span.end == given[i].span.end)
+    }
   }
 }
 

@@ -12,6 +12,7 @@ import server/store
 import ../share/lines
 import ../share/relay { Piece }
 import ../share/spans { Minute, Span, minute_of }
+import ./cover
 import ./knock_on
 import ./roles { Role }
 

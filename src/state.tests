@@ -200,16 +200,18 @@ fn broken_by_move(user_id: Str, role: Role, from: Status, to: Status) -> Text? {
   broken_from(before, user_id, role, db => db.shifts.put("ann's", Shift { ..shift, status: to }))
 }
 
+const order_rule =
+  "a shift begins open, stays off the board, and has to be reopened unless one handover moves"
+
 test "a shift begins open, is only decided while it's open, and stays off the board" {
-  rule = "a shift begins open, is only decided while it's open, and stays off the board"
   (by_bo, by_cy) = (covered_by([piece("bo", 100, 200)]), covered_by([piece("cy", 100, 200)]))
   expect broken_by_move("mia", :manager, by_bo, :open) is none
-  expect broken_by_move("ann", :worker, :canceled, :open) == rule
-  expect broken_by_move("mia", :manager, :canceled, each(Status.open, by_bo)) == rule
-  expect broken_by_move("mia", :manager, by_bo, each(Status.canceled, by_cy)) == rule
+  expect broken_by_move("ann", :worker, :canceled, :open) == order_rule
+  expect broken_by_move("mia", :manager, :canceled, each(Status.open, by_bo)) == order_rule
+  expect broken_by_move("mia", :manager, by_bo, each(Status.canceled, by_cy)) == order_rule
 
   never_open = Shift { ..shift_of("bo"), status: :canceled }
-  expect broken_rule("bo", db => db.shifts.put("new", never_open)) == rule
+  expect broken_rule("bo", db => db.shifts.put("new", never_open)) == order_rule
 }
 
 test "only a manager undoes an approval" {
@@ -230,7 +232,7 @@ test "an approval says who gave it, and when" {
     :worker,
     :covered(given),
     :covered(Approval { ..given, manager_id: "ann" }),
-  ) == "a shift begins open, is only decided while it's open, and stays off the board"
+  ) == order_rule
 }
 
 test "only its owner writes a reason" {
@@ -427,4 +429,80 @@ test "the limit of 1,000 shifts doesn't prevent a split" {
   var before = unsplit(each(Status.open, covered_by(thirds)))
   for i in 0..999 { before.shifts.put("{i}", shift_of("ann")) }
   expect broken_by_split(before, _ => {}) is none
+}
+
+// ## Handovers
+
+// Bo, Cy and Di have each offered all of Ann's shift, and work a third of it.
+fn in_thirds() -> State {
+  offers = ["bo", "cy", "di"].map(id => piece(id, 100, 200))
+  var db = State {}
+  db.shifts.put("till", Shift { ..offered(offers), status: covered_by(thirds) })
+  db
+}
+
+fn handing_over_at(first: Int, second: Int) -> List<Piece> {
+  [piece("bo", 100, first), piece("cy", first, second), piece("di", second, 200)]
+}
+
+// Returns the rule that's broken by giving that shift these legs, in Mia's name.
+fn broken_by_legs(
+  before: State,
+  legs: List<Piece>,
+  user_id: Str = "mia",
+  role: Role = :manager,
+) -> Text? {
+  broken_from(before, user_id, role, db => {
+    _ = db.shifts.update("till", shift => { shift.status = covered_by(legs) })
+  })
+}
+
+test "only a manager moves a handover, in their own name, and before the shift starts" {
+  legs = each(handing_over_at(101, 170), handing_over_at(130, 199))
+  expect broken_by_legs(in_thirds(), legs) is none
+  expect broken_by_legs(in_thirds(), legs, role: :worker)
+    == "only a manager changes who covers a shift"
+  expect broken_by_legs(in_thirds(), legs, user_id: "max")
+    == "an approval says who gave it, and when"
+  expect broken_from(in_thirds(), "mia", :manager, now: spans.moment_of(100), db => {
+    _ = db.shifts.update("till", shift => { shift.status = covered_by(legs) })
+  }) == "a shift doesn't change once it has started"
+}
+
+test "a move changes one handover, and keeps the people, their order and the offers" {
+  legs: List<Piece> = each(
+    handing_over_at(120, 180),
+    [piece("cy", 100, 120), piece("bo", 120, 170), thirds[2]],
+    [piece("bo", 100, 170), thirds[2]],
+    [piece("bo", 100, 120), piece("di", 120, 130), thirds[1], thirds[2]],
+  )
+  expect broken_by_legs(in_thirds(), legs) == order_rule
+  expect broken_from(in_thirds(), "mia", :manager, db => {
+    _ = db.shifts.update("till", shift => {
+      shift.status = covered_by(handing_over_at(120, 170))
+      shift.offers.push(piece("mia", 100, 200))
+    })
+  }) == order_rule
+}
+
+test "a moved handover leaves no gap, and stays within the offers" {
+  rule = "an approved relay covers each minute once, within its offers"
+  expect broken_by_legs(in_thirds(), [thirds[0], piece("cy", each(129, 131), 170), thirds[2]])
+    == rule
+  expect broken_by_legs(unsplit(covered_by(thirds)), handing_over_at(each(129, 131), 170)) == rule
+}
+
+test "a move gives nobody a minute of another shift, but leaves a clash that they had" {
+  var before = in_thirds()
+  before.shifts.put("cy's", Shift { ..shift_of("cy"), span: Span { start: 160, end: 170 } })
+  before.shifts.put("cy's early", Shift { ..shift_of("cy"), span: Span { start: 100, end: 120 } })
+  legs: List<Piece> = [piece("cy", 180, 200)]
+  before.shifts.put("bar", Shift { ..offered(legs), span: legs[0].span, status: covered_by(legs) })
+
+  expect broken_by_legs(before, handing_over_at(each(120, 140), 170)) is none
+  expect broken_by_legs(before, handing_over_at(130, each(165, 180))) is none
+  expect broken_by_legs(before, handing_over_at(119, 170))
+    == "nobody is given cover during an open shift of their own"
+  expect broken_by_legs(before, handing_over_at(130, 181))
+    == "nobody covers two shifts at the same time"
 }
