@@ -141,6 +141,16 @@ pub fn stretches(shift: Span, legs: [Piece]) -> List<Span> {
   found
 }
 
+// The legs, with the one at this position taking over from the one before it at `to`.
+pub fn with_handover(legs: [Piece], position: Int, to: Minute) -> List<Piece> {
+  require 0 < position < legs.size and legs[position - 1].span.start < to < legs[position].span.end
+
+  var moved: List<Piece> = legs
+  moved[position - 1].span.end = to
+  moved[position].span.start = to
+  moved
+}
+
 // The spans of one helper's pieces, earliest first.
 pub fn hours_of(helper_id: Str, pieces: [Piece]) -> List<Span> {
   claim every span: Span { result.has(span) == pieces.has(Piece { helper_id, span }) }

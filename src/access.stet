@@ -44,6 +44,7 @@ pub type Action =
   | withdraw
   | turn_down
   | approve
+  | move_handover
   | reopen
   | reopen_rest
   | reopen_leg
@@ -85,9 +86,10 @@ table refusal_by_person(action: Action, is_owner: Bool, is_manager: Bool) -> Lit
 table refusal_by_status(action: Action, status: Status) -> Literal? {
   _                                      | :canceled   => "This shift is off the board."
   :reopen or :reopen_rest or :reopen_leg | :open       => "This shift is already open."
+  :move_handover                         | :open       => "This shift is open, so it has no handover to move."
   _                                      | :open       => none
   :reopen or :reopen_rest or :reopen_leg | :covered(_) => none
-  :withdraw                              | :covered(_) => none
+  :withdraw or :move_handover            | :covered(_) => none
   :cancel                                | :covered(_) => "It's covered, so a manager has to reopen it."
   _                                      | :covered(_) => "This shift is already covered."
 }

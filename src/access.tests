@@ -7,6 +7,7 @@ import ../share/spans { Span, minute_of, moment_of }
 import ./account { joined, signed_in }
 import ./approvals { approve_now, seen_by }
 import ./cuts { cut_now }
+import ./handovers { move_now }
 import ./main { play }
 import ./offers
 import ./people { invited }
@@ -29,11 +30,12 @@ test "each route keeps users apart" with scenarios {
     :shared("/_calls/workplace/time_zone"),
     :untested("/_calls/approvals/approve_covered"),  // See below.
     :untested("/_calls/approvals/reopen_leg"),
+    :untested("/_calls/approvals/move_handover"),
   ])
 }
 
 // A request that only works once is only tried by everyone else if it's the set-up's last, so each
-// kind of split has a test of its own.
+// kind of split has a test of its own, and so does a move.
 test "approving the covered hours keeps users apart" with scenarios {
   set_time_limit(5m)
   access_test.run(play_with_zone, set_up_split, [
@@ -45,6 +47,13 @@ test "reopening a leg keeps users apart" with scenarios {
   set_time_limit(5m)
   access_test.run(play_with_zone, set_up_reopened_leg, [
     :untested("/_calls/* except /_calls/approvals/reopen_leg /_calls/timesheet/*"),
+  ])
+}
+
+test "moving a handover keeps users apart" with scenarios {
+  set_time_limit(5m)
+  access_test.run(play_with_zone, set_up_move, [
+    :untested("/_calls/* except /_calls/approvals/move_handover /_calls/timesheet/*"),
   ])
 }
 
@@ -90,6 +99,9 @@ fn try_the_writes(worker: TestClient) {
   _ = worker.post_call(Server.approvals.reopen(Seen.of(seen)))
   _ = worker.post_call(Server.approvals.reopen_rest(Seen.of(seen), seen.span.start))
   _ = worker.post_call(Server.approvals.reopen_leg(Seen.of(seen), seen.span.start))
+  _ = worker.post_call(
+    Server.approvals.move_handover(Seen.of(seen), seen.span.start, seen.span.end)
+  )
 
   theirs = post_shift(signed_in("admin"), "Bar", 9, 17)
   offer_hours(worker, theirs, 9, 17)
@@ -188,5 +200,15 @@ fn set_up_reopened_leg(name: Str) -> Customer {
   offer_hours(customer.staff[1], id, 30, 34)
   approve_now(customer.staff[0], id)
   _ = reopen_leg_now(customer.staff[0], id, hours(30, 34).start)
+  customer
+}
+
+fn set_up_move(name: Str) -> Customer {
+  customer = set_up_users(name)
+  id = post_shift(customer.people[0], "{name}'s stock", 30, 34)
+  offer_hours(customer.staff[1], id, 30, 33)
+  offer_hours(invited("helper-{name.first_bytes(1)}").0, id, 31, 34)
+  approve_now(customer.staff[0], id)
+  move_now(customer.staff[0], id, hours(30, 33).end, hours(30, 32).end)
   customer
 }

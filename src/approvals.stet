@@ -9,6 +9,7 @@ import ./access
 import ./account
 import ./cover
 import ./cuts
+import ./handovers
 import ./notices
 import ./roles { Role }
 import ./shown { SeenRelay }
@@ -157,6 +158,31 @@ export mutation approve_covered(user: User, edit db: State, edit tx: Tx, seen: S
   ids = splits.save(edit db, edit tx, id, parts)
   proof splits.approving_is_sound(old db, db, id, shift, approval, parts, ids, minute_of(tx.now))
   notices.tell_of_decision(edit tx, id, shift)
+}
+
+// Moves the handover that's at `from`. The shift then counts as approved by this manager.
+export mutation move_handover(
+  user: User,
+  edit db: State,
+  edit tx: Tx,
+  seen: Seen<SeenRelay>,
+  from: Minute,
+  to: Minute,
+) {
+  id = seen.value.id
+  shift = access.shift_to(:move_handover, db, user, id, minute_of(tx.now))
+  given = shift.approved_legs()
+  seen.check_unchanged(
+    SeenRelay(id, shift, given),
+    "This shift's hours or its relay have changed. Look it over, and move the handover again.",
+  )
+
+  position = given.find_where(leg => leg.span.start == from) else 0
+  if position == 0 { fail calls.invalid("There's no handover at that time.") }
+
+  legs = handovers.move(db, shift, position, to)
+  approval = Approval { legs, manager_id: user.id, at: tx.now }
+  db.shifts.put(id, Shift { ..shift, status: :covered(approval) })
 }
 
 // Undoes an approval. The shift is its owner's again, and its offers still stand.

@@ -1,0 +1,241 @@
+import calls { Seen }
+import tasks
+import time { YearMonth }
+import server/scenarios { TestClient, kill, start, wait }
+import ./approvals { approve_now, reopen_now, seen_by }
+import ./board
+import ./clashes { cover_all }
+import ./cuts { cut_now, hour, offers_on, timesheet_of }
+import ./people { invited }
+import ./splits { reopen_leg_now, split_now }
+import ./team { Team, hours, offer_hours, post_shift, relay_of, with_team }
+import ./timesheet
+
+with scenarios
+
+// Ann's shift from 9 to 17. Max is a second manager.
+data Till { id: Text, max: TestClient, di: TestClient }
+
+fn with_open_till(scene: fn(Team, Till)) {
+  with_team(team => {
+    (max, di) = (invited("Max", :manager).0, invited("Di").0)
+    scene(team, Till { id: post_shift(team.ann, "Till", 9, 17), max, di })
+  })
+}
+
+// Max has approved Bo until 16, and then Cy, who offered from 12.
+fn with_till(scene: fn(Team, Till)) {
+  with_open_till((team, till) => {
+    offer_hours(team.bo, till.id, 9, 16)
+    offer_hours(team.cy, till.id, 12, 17)
+    approve_now(till.max, till.id)
+    scene(team, till)
+  })
+}
+
+pub fn move_now(manager: TestClient, id: Text, from: Minute, to: Minute) {
+  manager.send(Server.approvals.move_handover(Seen.of(seen_by(manager, id)), from, to))
+}
+
+fn bo_then_cy(handover: Minute) -> List<(Text, Span)> {
+  [("Bo", Span { start: hour(9), end: handover }), ("Cy", Span { start: handover, end: hour(17) })]
+}
+
+test "the two legs meet at the new time, in the mover's name, and can be moved again" {
+  with_till((team, till) => {
+    to = each(hour(12), hour(13), hour(13) + 7, hour(16) - 1)
+    move_now(team.mia, till.id, hour(16), to)
+    kill()
+    start([])
+    [shift] = team.ann.send(Server.board.upcoming()) else never
+    expect shift.stage is :covered and shift.approved_by == "Mia"
+    expect offers_on(shift) == [("Bo", hours(9, 16)), ("Cy", hours(12, 17))]
+    expect relay_of(team.ann, till.id) == bo_then_cy(to)
+    expect timesheet_of(team.mia) == bo_then_cy(to)
+
+    move_now(till.max, till.id, to, hour(14) + 30)
+    expect timesheet_of(team.mia) == bo_then_cy(hour(14) + 30)
+    expect team.ann.send(Server.board.one(till.id)).approved_by == "Max"
+  })
+}
+
+test "a move that can't be made says why, and changes nothing" {
+  with_till((team, till) => {
+    untouched = seen_by(team.mia, till.id)
+    for (from, to, why) in [
+      (hour(16), hour(12) - 1, "Cy didn't offer all of those hours"),
+      (hour(16), hour(16), "The handover is already at that time."),
+      (hour(16), hour(16) + 1, "Bo didn't offer all of those hours"),
+      (hour(16), hour(9), "Both helpers have to keep at least a minute."),
+      (hour(16), hour(17), "Both helpers have to keep at least a minute."),
+      (hour(16), hour(40), "Both helpers have to keep at least a minute."),
+      (hour(9), hour(13), "There's no handover at that time."),
+      (hour(15), hour(13), "There's no handover at that time."),
+      (hour(17), hour(13), "There's no handover at that time."),
+    ] {
+      expect move_now(team.mia, till.id, from, to) fails e and e.message.starts_with(why)
+    }
+
+    expect seen_by(team.mia, till.id) == untouched
+  })
+}
+
+test "only a manager moves a handover, in time, and only in the relay that they saw" {
+  with_till((team, till) => {
+    case = each("ann", "bo", "cy", "late", "moved", "moved back", "hours", "reopened")
+    var seen = seen_by(team.mia, till.id), presser = copy team.mia
+    wait(1s)
+    match case {
+      "ann" => presser = team.ann
+      "bo" => presser = team.bo
+      "cy" => presser = team.cy
+      "late" => wait(24h)
+      "moved" | "moved back" => move_now(till.max, till.id, hour(16), hour(14))
+      "hours" => seen.span = hours(9, 18)
+      else => reopen_now(till.max, till.id)
+    }
+
+    if case == "moved back" { move_now(till.max, till.id, hour(14), hour(16)) }
+    untouched = team.mia.send(Server.board.upcoming())
+    expect presser.send(Server.approvals.move_handover(Seen.of(seen), hour(16), hour(13))) fails e
+      and match case {
+        "ann" | "bo" | "cy" => e.message == "Only a manager can do that."
+        "late" => e.message == "This shift has already started."
+        "reopened" => e.message == "This shift is open, so it has no handover to move."
+        else => e.code == "changed_elsewhere"
+      }
+
+    expect team.mia.send(Server.board.upcoming()) == untouched
+  })
+}
+
+test "of two moves at once, exactly one succeeds" {
+  with_till((team, till) => {
+    (seen, managers) = (Seen.of(seen_by(team.mia, till.id)), [team.mia, till.max])
+    simulate(only: [], () => {
+      replies = tasks.map_index(2, i => {
+        managers[i].post_call(Server.approvals.move_handover(seen, hour(16), hour(13 + i)))
+      })
+
+      expect replies.count(reply => reply.status() == 200) == 1
+      winner = replies.find_where(reply => reply.status() == 200) else never
+      expect relay_of(team.ann, till.id) == bo_then_cy(hour(13 + winner))
+    })
+  })
+}
+
+// ## Other shifts
+
+test "a helper isn't given a minute of their other cover, or of their own open shift" {
+  with_till((team, till) => {
+    if each(true, false) {
+      _ = cover_all(team, till.di, team.cy, "Bar", 11, 14)
+    } else {
+      _ = post_shift(team.cy, "Bar", 11, 14)
+    }
+
+    expect move_now(team.mia, till.id, hour(16), each(hour(12), hour(14) - 1)) fails e
+      and e.message == "Cy is already on Bar at that time, so the handover wasn't moved."
+    move_now(team.mia, till.id, hour(16), hour(14))
+
+    _ = post_shift(team.bo, "Van", 15, 18)
+    expect move_now(team.mia, till.id, hour(14), hour(15) + 1) fails e
+      and e.message.starts_with("Bo is already on Van")
+    move_now(team.mia, till.id, hour(14), hour(15))
+  })
+}
+
+test "a clash that was already there doesn't stop a move, and a move can end it" {
+  with_till((team, till) => {
+    _ = post_shift(team.bo, "Van", 14, 16)
+    _ = post_shift(team.cy, "Bar", 16, 20)
+    move_now(team.mia, till.id, hour(16), hour(14))
+    expect team.ann.send(Server.board.one(till.id)).clashes.map(it => (it.person.name, it.span))
+      == [("Cy", hours(16, 17))]
+  })
+}
+
+test "a move and an approval that need the same helper at once don't both succeed" {
+  with_till((team, till) => {
+    bar = post_shift(till.di, "Bar", 12, 14)
+    offer_hours(team.cy, bar, 12, 14)
+    (of_till, of_bar) = (Seen.of(seen_by(team.mia, till.id)), Seen.of(seen_by(till.max, bar)))
+    simulate(only: [], () => {
+      replies = tasks.map_index(2, i => match i {
+        0 => team.mia.post_call(Server.approvals.move_handover(of_till, hour(16), hour(13)))
+        else => till.max.post_call(Server.approvals.approve(of_bar))
+      })
+
+      expect replies.count(reply => reply.status() == 200) == 1
+      expect replies.any(reply => reply.contains("Cy is already on"))
+    })
+  })
+}
+
+// ## Reopening, parts and months
+
+test "reopening a leg or the rest uses the moved legs, and reopening it all forgets the move" {
+  with_till((team, till) => {
+    move_now(team.mia, till.id, hour(16), hour(13))
+    match each("leg", "rest", "all") {
+      "leg" => {
+        open_id = reopen_leg_now(team.mia, till.id, hour(13))
+        expect timesheet_of(team.mia) == [("Bo", hours(9, 13))]
+        expect relay_of(team.ann, open_id) == [("Bo", hours(13, 16))]
+        open = team.ann.send(Server.board.one(open_id))
+        expect open.span == hours(13, 17) and open.gaps == [hours(16, 17)]
+      }
+      "rest" => {
+        wait(25h)
+        _ = cut_now(team.mia, till.id, hour(15))
+        expect timesheet_of(team.mia) == [("Bo", hours(9, 13)), ("Cy", hours(13, 15))]
+      }
+      else => {
+        reopen_now(team.mia, till.id)
+        expect relay_of(team.ann, till.id) == bo_then_cy(hour(16))
+      }
+    }
+  })
+}
+
+test "a handover moves in a part that hasn't started, and the other parts stay as they were" {
+  with_open_till((team, till) => {
+    offer_hours(team.bo, till.id, 9, 10)
+    offer_hours(team.cy, till.id, 11, 16)
+    offer_hours(till.di, till.id, 13, 17)
+    split_now(till.max, till.id)
+    wait(24h + 30m)
+    late_id = team.ann.send(Server.board.parts(till.id))[2].id
+    move_now(team.mia, late_id, hour(16), hour(14))
+    expect relay_of(team.ann, late_id) == [("Cy", hours(11, 14)), ("Di", hours(14, 17))]
+    expect team.ann.send(Server.board.upcoming()).map(part => (part.span, part.approved_by))
+      == [(hours(9, 10), "Max"), (hours(10, 11), ""), (hours(11, 17), "Mia")]
+    expect team.ann.send(Server.board.parts(late_id)).size == 3
+  })
+}
+
+fn paid_in(month: Str, reader: TestClient) -> List<(Text, Int)> {
+  sheet = reader.send(Server.timesheet.of_month(YearMonth.parse(month)))
+  sheet.entries.map(entry => (entry.helper, entry.minutes))
+}
+
+const april = 30 * 24
+
+// From 22:00 on March 31 until 06:00, with Bo until 04:00 and then Cy, who offered from 23:00.
+fn cover_night(team: Team) -> Text {
+  id = post_shift(team.ann, "Desk", april - 2, april + 6)
+  offer_hours(team.bo, id, april - 2, april + 4)
+  offer_hours(team.cy, id, april - 1, april + 6)
+  approve_now(team.mia, id)
+  id
+}
+
+test "a leg whose start is moved into another month is paid in that one" {
+  with_team(team => {
+    id = cover_night(team)
+    expect paid_in("2027-04", team.mia) == [("Cy", 120)]
+    move_now(team.mia, id, hour(april + 4), hour(april - 1))
+    expect paid_in("2027-03", team.mia) == [("Bo", 60), ("Cy", 420)]
+    expect paid_in("2027-04", team.mia).is_empty()
+  })
+}
