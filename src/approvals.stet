@@ -183,6 +183,8 @@ export mutation move_handover(
   legs = handovers.move(db, shift, position, to)
   approval = Approval { legs, manager_id: user.id, at: tx.now }
   db.shifts.put(id, Shift { ..shift, status: :covered(approval) })
+  helper_ids = [legs[position - 1].helper_id, legs[position].helper_id]
+  notices.tell(edit tx, helper_ids, :moved, id, hours: shift.span)
 }
 
 // Undoes an approval. The shift is its owner's again, and its offers still stand.

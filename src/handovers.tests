@@ -1,11 +1,12 @@
 import calls { Seen }
 import tasks
 import time { YearMonth }
-import server/scenarios { TestClient, kill, start, wait }
+import server/scenarios { TestClient, kill, set_peer, start, wait }
 import ./approvals { approve_now, reopen_now, seen_by }
 import ./board
 import ./clashes { cover_all }
 import ./cuts { cut_now, hour, offers_on, timesheet_of }
+import ./notices { all_mail_from, mail_from }
 import ./people { invited }
 import ./splits { reopen_leg_now, split_now }
 import ./team { Team, hours, offer_hours, post_shift, relay_of, with_team }
@@ -62,7 +63,7 @@ test "the two legs meet at the new time, in the mover's name, and can be moved a
 test "a move that can't be made says why, and changes nothing" {
   with_till((team, till) => {
     untouched = seen_by(team.mia, till.id)
-    for (from, to, why) in [
+    refusals = [
       (hour(16), hour(12) - 1, "Cy didn't offer all of those hours"),
       (hour(16), hour(16), "The handover is already at that time."),
       (hour(16), hour(16) + 1, "Bo didn't offer all of those hours"),
@@ -72,9 +73,13 @@ test "a move that can't be made says why, and changes nothing" {
       (hour(9), hour(13), "There's no handover at that time."),
       (hour(15), hour(13), "There's no handover at that time."),
       (hour(17), hour(13), "There's no handover at that time."),
-    ] {
-      expect move_now(team.mia, till.id, from, to) fails e and e.message.starts_with(why)
-    }
+    ]
+
+    expect mail_from(() => {
+      for (from, to, why) in refusals {
+        expect move_now(team.mia, till.id, from, to) fails e and e.message.starts_with(why)
+      }
+    }).is_empty()
 
     expect seen_by(team.mia, till.id) == untouched
   })
@@ -124,7 +129,105 @@ test "of two moves at once, exactly one succeeds" {
   })
 }
 
+// ## Emails
+
+const working = "A handover moved. You're working Tuesday"
+
+test "just the two helpers are told their hours, once, even if the call is sent again" {
+  with_till((team, till) => {
+    press = Server.approvals.move_handover(Seen.of(seen_by(team.mia, till.id)), hour(16), hour(13))
+    same_call = team.mia.with_header("idempotency-key", "first-press")
+    expect mail_from(() => {
+      for _ in 0..2 { same_call.send(press) }
+    }) == ["bo: {working} 09:00–13:00.", "cy: {working} 13:00–17:00."]
+  })
+}
+
+test "a manager isn't told of their own move, and nor is the helper of another leg" {
+  with_open_till((team, till) => {
+    offer_hours(team.bo, till.id, 9, 13)
+    offer_hours(team.mia, till.id, 11, 16)
+    offer_hours(till.di, till.id, 14, 17)
+    approve_now(till.max, till.id)
+    expect mail_from(() => move_now(team.mia, till.id, hour(16), hour(14)))
+      == ["di: {working} 14:00–17:00."]
+
+    handover = hour(11) + 30
+    expect mail_from(() => move_now(team.mia, till.id, hour(13), handover))
+      == ["bo: {working} 09:00–11:30."]
+    expect relay_of(team.ann, till.id) == [
+      ("Bo", Span { start: hour(9), end: handover }),
+      ("Mia", Span { start: handover, end: hour(14) }),
+      ("Di", hours(14, 17)),
+    ]
+  })
+}
+
+// Bo is on until 12, and again from 14. Cy is on in between, and offered from 11.
+fn approve_bo_twice(team: Team, till: Till) {
+  for (from, until) in [(9, 12), (14, 17)] { offer_hours(team.bo, till.id, from, until) }
+  offer_hours(team.cy, till.id, 11, 14)
+  approve_now(till.max, till.id)
+}
+
+test "a helper with two legs is told of both" {
+  with_open_till((team, till) => {
+    approve_bo_twice(team, till)
+    expect mail_from(() => move_now(team.mia, till.id, hour(12), hour(11)))
+      == ["bo: {working} 09:00–11:00 and Tuesday 14:00–17:00.", "cy: {working} 11:00–14:00."]
+  })
+}
+
+test "news of a move that's held up says how things stand by then" {
+  with_till((team, till) => {
+    wait(30s)
+    set_peer("smtp", :down)
+    move_now(team.mia, till.id, hour(16), hour(13))
+    is_whole = each(true, false)
+    if is_whole {
+      reopen_now(team.mia, till.id)
+    } else {
+      _ = reopen_leg_now(team.mia, till.id, hour(9))
+    }
+
+    told = all_mail_from(() => {
+      set_peer("smtp", :ok)
+      wait(15m)
+    })
+
+    expect told.filter(line => line.starts_with("cy: A handover"))
+      == if is_whole {
+        ["cy: A handover moved. This shift was reopened. Your offer still stands."]
+      } else {
+        ["cy: {working} 13:00–17:00. Your hours on Tuesday 12:00–13:00 are on hold."]
+      }
+  })
+}
+
+test "news of a move is never dropped, however many there are" {
+  with_till((team, till) => {
+    told = all_mail_from(() => {
+      for i in 0..25 { move_now(team.mia, till.id, hour(16) - i, hour(16) - i - 1) }
+    })
+
+    expect told.size == 50
+  })
+}
+
 // ## Other shifts
+
+test "a move that frees a helper for another shift tells the managers that it's ready" {
+  with_till((team, till) => {
+    offer_hours(team.bo, post_shift(till.di, "Bar", 14, 16), 14, 16)
+    is_ready = "The offers now cover this whole shift."
+    expect mail_from(() => move_now(team.mia, till.id, hour(16), hour(14))) == [
+      "bo: {working} 09:00–14:00.",
+      "cy: {working} 14:00–17:00.",
+      "max: {is_ready}",
+      "mia: {is_ready}",
+    ]
+  })
+}
 
 test "a helper isn't given a minute of their other cover, or of their own open shift" {
   with_till((team, till) => {

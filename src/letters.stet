@@ -14,7 +14,7 @@ import ./state { Shift, State }
 // The two kinds of clash read the same, but emails about a `posted_clash` have a limit. A `cut` is
 // about the rest of a shift, since the early part may be over by the time that it's sent. A `leg`
 // is about the part that a reopened leg became.
-pub type Topic = posted | ready | decided | posted_clash | reopened_clash | cut | leg
+pub type Topic = posted | ready | decided | posted_clash | reopened_clash | cut | leg | moved
 
 // Only this file says where an email's lines begin, so no job or name can pass for one of them.
 pub type Line = Text where lines.is_one_line(it)
@@ -49,6 +49,8 @@ pub fn write(
       of_leg(parts, all_parts.filter(part => not part.has_ended(now)), span, reader_id, clock)
     :decided | :cut | :leg if reader_id == shift.owner_id => for_owner(parts, clock)
     :decided | :leg => for_helper(parts, reader_id, clock)
+    :moved =>
+      News("A handover moved", "A handover moved. {for_helper(parts, reader_id, clock).text}")
     :posted_clash | :reopened_clash => try of_clash(db, parts, clock, now)
     :cut => {
       start = (try db.shifts.get(try shift.cut_from)).span.start

@@ -73,7 +73,7 @@ fn send(mailer: Mailer, site_url: Href, notice: Notice) {
 
   // News of a decision is never dropped.
   source = match topic {
-    :decided | :cut | :leg | :reopened_clash => return deliver(mailer, message)
+    :decided | :cut | :leg | :moved | :reopened_clash => return deliver(mailer, message)
     :ready => shift_id
     :posted | :posted_clash =>
       database.state().shifts.get(shift_id)?.owner_id else panic("no shift is removed")
