@@ -26,6 +26,7 @@ test "each route keeps users apart" with scenarios {
     :shared("/_calls/reset/*"),
     :shared_reply("/_calls/board/*"),
     :shared_input("POST /_calls/board/parts", "id"),
+    :shared_input("POST /_calls/board/leeways", "id"),
     :shared("/_calls/offers/*"),
     :shared("/_calls/workplace/time_zone"),
     :untested("/_calls/approvals/approve_covered"),  // See below.

@@ -3,6 +3,7 @@ import zone { Zone }
 import server/backend { Now, User }
 import ../share/spans { minute_of }
 import ./access
+import ./handovers { Leeway }
 import ./local_hours { clock_for, saved_zone, workplace_zone }
 import ./roles { Role }
 import ./shown { ShownPart, ShownShift, show, show_part }
@@ -50,6 +51,13 @@ export query one(user: User, db: State, now: Now, id: Text) -> ShownShift {
 export query parts(user: User, db: State, now: Now, id: Text) -> List<ShownPart> {
   if not access.shift(db, user, id).is_part() { return [] }
   db.parts_of(id).map(((part_id, part)) => show_part(db, part_id, part, minute_of(now)))
+}
+
+// How far each handover could be moved. This is empty unless the reader may move them.
+export query leeways(user: User, db: State, now: Now, id: Text) -> List<Leeway> {
+  shift = access.shift(db, user, id)
+  if access.refusal(:move_handover, user, shift, minute_of(now)) is not none { return [] }
+  handovers.leeways(db, shift)
 }
 
 // This carries the claims of `show` over to what's sent.

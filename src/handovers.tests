@@ -1,7 +1,8 @@
 import calls { Seen }
 import tasks
+import test_tabs { BrowserTab, css }
 import time { YearMonth }
-import server/scenarios { TestClient, kill, set_peer, start, wait }
+import server/scenarios { TestClient, becomes_true, kill, set_peer, start, wait }
 import ./approvals { approve_now, reopen_now, seen_by }
 import ./board
 import ./clashes { cover_all }
@@ -340,5 +341,139 @@ test "a leg whose start is moved into another month is paid in that one" {
     move_now(team.mia, id, hour(april + 4), hour(april - 1))
     expect paid_in("2027-03", team.mia) == [("Bo", 60), ("Cy", 420)]
     expect paid_in("2027-04", team.mia).is_empty()
+  })
+}
+
+// ## Through the page
+
+const new_time = "New time: Bo to Cy"
+const move_button = "Move handover: Bo to Cy"
+
+test "a manager picks a quarter hour and confirms both helpers' hours, and can do so again"
+    with test_tabs {
+  with_till((team, till) => {
+    address = "/shifts/{till.id}"
+    expect [team.ann, team.bo].all(it => it.open_tab(address).count(css(".handover")) == 0)
+    (tab, bos_hours, cys_hours) =
+      (team.mia.open_tab(address), team.bo.open_tab("/mine"), team.cy.open_tab("/mine"))
+    expect tab.is_visible("Bo to Cy at 4:00 PM")
+    expect quarters_in(tab)
+      == ["12", "1", "2", "3"].flat_map(h => ["00", "15", "30", "45"].map(m => "{h}:{m} PM"))
+
+    tab.type(new_time, "1:00 PM")
+    tab.click(move_button)
+    expect tab.is_visible("Move the handover to 1:00 PM?")
+    expect tab.screen().contains("Bo works 9:00 AM – 1:00 PM. Cy works 1:00 PM – 5:00 PM.")
+    tab.click("Cancel")
+    expect relay_of(team.ann, till.id) == bo_then_cy(hour(16))
+
+    expect mail_from(() => {
+      tab.click(move_button)
+      tab.set_network(each(:ok, :lost_reply(1)))
+      tab.click("Move")
+      wait(45s)
+    }) == ["bo: {working} 09:00–13:00.", "cy: {working} 13:00–17:00."]
+
+    expect tab.is_visible("Mia approved this cover for Ann.")
+    expect tab.texts(css(".relay .hours")) == ["9:00 AM – 1:00 PM", "1:00 PM – 5:00 PM"]
+    expect [bos_hours, cys_hours].map(it => it.texts(css(".stats dd"))[0]) == ["4h", "4h"]
+    expect quarters_in(tab).has("4:00 PM") and not quarters_in(tab).has("1:00 PM")
+
+    tab.type(new_time, "2:30 PM")
+    tab.click(move_button)
+    tab.click("Move")
+    wait(5s)
+    expect [bos_hours, cys_hours].map(it => it.texts(css(".stats dd"))[0]) == ["5h 30m", "2h 30m"]
+
+    tab.click("Reopen this leg: Cy, 2:30 PM – 5:00 PM")
+    tab.click("Reopen")
+    expect timesheet_of(team.mia) == bo_then_cy(hour(14) + 30)[..1]
+  })
+}
+
+fn quarters_in(tab: BrowserTab) -> List<Text> { tab.texts(css(".handover option")) }
+
+test "the page leaves out the times at which the helper is on another shift" with test_tabs {
+  with_till((team, till) => {
+    tab = team.mia.open_tab("/shifts/{till.id}")
+    _ = cover_all(team, till.di, team.cy, "Bar", 14, 15)
+    wait(5s)
+    expect quarters_in(tab) == ["3:00 PM", "3:15 PM", "3:30 PM", "3:45 PM"]
+  })
+}
+
+test "each handover is listed, and the page says so if one has no other time" with test_tabs {
+  with_open_till((team, till) => {
+    approve_bo_twice(team, till)
+    tab = team.mia.open_tab("/shifts/{till.id}")
+    expect tab.texts(css(".handover strong")) == ["Bo to Cy at 12:00 PM", "Cy to Bo at 2:00 PM"]
+    expect quarters_in(tab) == ["11:00 AM", "11:15 AM", "11:30 AM", "11:45 AM"]
+    expect tab.has_text(
+      css(".handover", showing: "Cy to Bo"),
+      "There's no other time for this handover.",
+    )
+    tab.click(move_button)
+    expect tab.screen()
+      .contains("Bo works 9:00 AM – 11:00 AM and 2:00 PM – 5:00 PM. Cy works 11:00 AM")
+  })
+}
+
+test "a shift that one person covers, or that's open or under way, has no handover to move"
+    with test_tabs {
+  with_open_till((team, till) => {
+    case = each("alone", "open", "under way")
+    offer_hours(team.bo, till.id, 9, if case == "alone" { 17 } else { 16 })
+    offer_hours(team.cy, till.id, 12, 17)
+    if case != "open" { approve_now(till.max, till.id) }
+    if case == "under way" { wait(24h) }
+    tab = team.mia.open_tab("/shifts/{till.id}")
+    expect tab.count(css(".relay")) == 1 and not tab.screen().contains("Handovers")
+    expect tab.count(css(".handover")) == 0
+    expect move_now(team.mia, till.id, hour(16), hour(13)) fails e
+      and e.kind is :invalid | :forbidden
+  })
+}
+
+test "a press is stopped once if another manager has moved the handover since the page loaded"
+    with test_tabs {
+  with_till((team, till) => {
+    tab = team.mia.open_tab("/shifts/{till.id}")
+    move_now(till.max, till.id, hour(16), hour(14))
+    wait(5s)
+    for handover in [hour(14), hour(13)] {
+      tab.type(new_time, "1:00 PM")
+      tab.click(move_button)
+      tab.click("Move")
+      expect relay_of(team.ann, till.id) == bo_then_cy(handover)
+      expect tab.screen().contains("this has changed since you opened it") == (handover == hour(14))
+    }
+  })
+}
+
+test "a manager is told if the relay changes while they're confirming a move" with test_tabs {
+  with_till((team, till) => {
+    tab = team.mia.open_tab("/shifts/{till.id}")
+    tab.click(move_button)
+    if each(true, false) {
+      reopen_now(till.max, till.id)
+    } else {
+      move_now(till.max, till.id, hour(16), hour(14))
+    }
+
+    wait(2s)
+    expect tab.screen().contains("This page changed before you could answer")
+    expect tab.count(css("dialog")) == 0
+  })
+}
+
+test "a move that another overtakes on its way is refused, and says why" with test_tabs {
+  with_till((team, till) => {
+    tab = team.mia.open_tab("/shifts/{till.id}")
+    tab.click(move_button)
+    tab.set_network(:late_request(2s))
+    tab.click("Move")
+    move_now(till.max, till.id, hour(16), hour(14))
+    expect becomes_true(10s, () => tab.screen().contains("its relay have changed"))
+    expect relay_of(team.ann, till.id) == bo_then_cy(hour(14))
   })
 }

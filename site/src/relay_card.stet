@@ -4,16 +4,19 @@ import icons { Icon }
 import router
 import widgets/dialog
 import widgets/menus
+import ../../share/relay
 import ../../share/spans { Minute, Span }
 import ../../src/approvals
+import ../../src/handovers { Leeway }
 import ../../src/shown { Coworker, ShownShift }
+import ./handover_form { HandoverForm }
 import ./parts { clock_in, color_of, hours_in, name_or_you }
 import ./times
 
 // A leg, or a gap if it has no helper.
 data Step { helper: Coworker?, span: Span }
 
-pub view RelayCard(shift: ShownShift) {
+pub view RelayCard(shift: ShownShift, leeways: List<Leeway>) {
   live decision = calls.deciding_on(shift.relay)
 
   fn approve_covered() {
@@ -22,6 +25,21 @@ pub view RelayCard(shift: ShownShift) {
       + "unless you approve cover for that later. The shift is split into parts, which never rejoin."
     if await dialog.confirm("Approve the covered hours?", detail: detail, accept: "Approve") {
       await Server.approvals.approve_covered(@decision.seen)
+    }
+  }
+
+  // The handover is the one before the leg at this position.
+  fn move_handover(position: Int, to: Minute) {
+    (early, late) = (shift.legs[position - 1], shift.legs[position])
+    moved = relay.with_handover(shift.relay.legs, position, to)
+    working = [early.helper, late.helper].map(helper => {
+      "{helper.name} works {hours_in(shift, relay.hours_of(helper.id, moved))}.\n"
+    })
+
+    detail = "{working.join("")}\nThe shift then counts as approved by you."
+    question = "Move the handover to {clock_in(shift, to)}?"
+    if await dialog.confirm(question, detail: detail, accept: "Move") {
+      await Server.approvals.move_handover(@decision.seen, late.span.start, to)
     }
   }
 
@@ -64,6 +82,19 @@ pub view RelayCard(shift: ShownShift) {
         <StepRow shift={shift} step={step} on.reopen={await reopen_leg(value, step.span)}/>
       }
     </ol>
+    if not leeways.is_empty() { <h3>"Handovers"</h3> }
+    for leeway in leeways {
+      // The two come from separate queries, so one may be newer for a moment.
+      position = shift.legs.find_where(leg => leg.span.start == leeway.at) else continue
+      giver = shift.legs.get(position - 1)?.helper else continue
+      <HandoverForm
+        shift={shift}
+        leeway={leeway}
+        giver={giver}
+        taker={shift.legs[position].helper}
+        on.move={await move_handover(position, value)}
+      />
+    }
     if shift.allowed.has(:approve) {
       <div class="row">
         <button

@@ -16,6 +16,7 @@ import ./times
 view ShiftScreen(id: Text) at "/shifts/{id}" in Shell {
   live shift = await Server.board.one(id)
   live parts = await Server.board.parts(id)
+  live leeways = await Server.board.leeways(id)
 
   <title>"{@shift.job}, {times.day_name(@shift.span.start, @shift.clock)}"</title>
   <header>
@@ -42,7 +43,9 @@ view ShiftScreen(id: Text) at "/shifts/{id}" in Shell {
   </section>
   <div class="cards">
     if @shift.allowed.has(:offer) or my_lane(@shift) is not none { <HelperCard shift={@shift}/> }
-    if @shift.stage is :needs_cover | :ready | :covered { <RelayCard shift={@shift}/> }
+    if @shift.stage is :needs_cover | :ready | :covered {
+      <RelayCard shift={@shift} leeways={@leeways}/>
+    }
     <PartsCard shift={@shift} parts={@parts}/>
   </div>
 }
