@@ -63,7 +63,7 @@ None.
 - On a covered shift that hasn't started, a manager may move one handover to any other minute, after confirming both helpers' new hours. Each of the two legs keeps at least a minute, and stays within its helper's offer. The offers and the other legs don't change.
 - The helper who gains minutes has to be free for them: not covering another shift then, and not on an open shift of their own. A clash in minutes that someone already had doesn't stop a move.
 - The shift then counts as approved by that manager, at that time. Its other parts keep their own approvals.
-- For each handover, a manager's page lists the quarter hours that it can be moved to, or says that there are none. Any other minute can be typed.
+- For each handover, a manager's page lists the quarter hours that it can be moved to, or says that there are none. Any other minute can be typed. A time that the clocks repeat means the first one that the handover can be moved to.
 - Proposals take no account of a move, so reopening the whole shift forgets it. Reopening a leg or the rest uses the legs as they were moved.
 
 ### Splitting

@@ -8,6 +8,7 @@ import ./board
 import ./clashes { cover_all }
 import ./cuts { cut_now, hour, offers_on, timesheet_of }
 import ./notices { all_mail_from, mail_from }
+import ./offers
 import ./people { invited }
 import ./splits { reopen_leg_now, split_now }
 import ./team { Team, hours, offer_hours, post_shift, relay_of, with_team }
@@ -346,7 +347,8 @@ test "a leg whose start is moved into another month is paid in that one" {
 
 // ## Through the page
 
-const new_time = "New time: Bo to Cy"
+const new_time = "Move to: Bo to Cy"
+const typed_time = "Or type a time: Bo to Cy"
 const move_button = "Move handover: Bo to Cy"
 
 test "a manager picks a quarter hour and confirms both helpers' hours, and can do so again"
@@ -356,7 +358,7 @@ test "a manager picks a quarter hour and confirms both helpers' hours, and can d
     expect [team.ann, team.bo].all(it => it.open_tab(address).count(css(".handover")) == 0)
     (tab, bos_hours, cys_hours) =
       (team.mia.open_tab(address), team.bo.open_tab("/mine"), team.cy.open_tab("/mine"))
-    expect tab.is_visible("Bo to Cy at 4:00 PM")
+    expect tab.is_visible("Handover from Bo to Cy at 4:00 PM")
     expect quarters_in(tab)
       == ["12", "1", "2", "3"].flat_map(h => ["00", "15", "30", "45"].map(m => "{h}:{m} PM"))
 
@@ -393,6 +395,57 @@ test "a manager picks a quarter hour and confirms both helpers' hours, and can d
 
 fn quarters_in(tab: BrowserTab) -> List<Text> { tab.texts(css(".handover option")) }
 
+test "a manager can type any other minute, and is told why one can't be had" with test_tabs {
+  with_till((team, till) => {
+    tab = team.mia.open_tab("/shifts/{till.id}")
+    tab.type(typed_time, each("11:59", "16:00", "16:01", "03:00"))
+    tab.click(move_button)
+    expect tab.screen().contains("Choose another time from 12:00 PM to 4:00 PM. Both helpers")
+    expect tab.count(css("dialog")) == 0
+
+    tab.type(typed_time, "13:07")
+    tab.click(move_button)
+    expect tab.screen().contains("Bo works 9:00 AM – 1:07 PM. Cy works 1:07 PM – 5:00 PM.")
+    tab.click("Move")
+    expect relay_of(team.ann, till.id) == bo_then_cy(hour(13) + 7)
+    expect tab.value(typed_time) == ""
+
+    // Picking from the list afterward takes the place of what was typed.
+    tab.type(typed_time, "13:08")
+    tab.type(new_time, "2:00 PM")
+    tab.click(move_button)
+    expect tab.is_visible("Move the handover to 2:00 PM?")
+  })
+}
+
+test "on a night shift, a typed time is on whichever day the handover can be" with test_tabs {
+  with_team(team => {
+    id = cover_night(team)
+    (typed, to) = each(("23:05", hour(april - 1) + 5), ("00:05", hour(april) + 5))
+    tab = team.mia.open_tab("/shifts/{id}")
+    expect quarters_in(tab)[3..5] == ["11:45 PM", "Thu 12:00 AM"]
+    tab.type(typed_time, typed)
+    tab.click(move_button)
+    tab.click("Move")
+    expect relay_of(team.ann, id)[1] == ("Cy", Span { start: to, end: hour(april + 6) })
+  })
+}
+
+test "a handover that has no quarter hour to move to can still be moved by a few minutes"
+    with test_tabs {
+  with_open_till((team, till) => {
+    offer_hours(team.bo, till.id, 9, 13)
+    team.cy.send(Server.offers.add(till.id, Span { start: hour(13) - 10, end: hour(17) }))
+    approve_now(till.max, till.id)
+    tab = team.mia.open_tab("/shifts/{till.id}")
+    expect tab.is_visible("There's no quarter hour that it can be moved to.")
+    tab.type(typed_time, "12:50")
+    tab.click(move_button)
+    tab.click("Move")
+    expect relay_of(team.ann, till.id) == bo_then_cy(hour(13) - 10)
+  })
+}
+
 test "the page leaves out the times at which the helper is on another shift" with test_tabs {
   with_till((team, till) => {
     tab = team.mia.open_tab("/shifts/{till.id}")
@@ -406,7 +459,8 @@ test "each handover is listed, and the page says so if one has no other time" wi
   with_open_till((team, till) => {
     approve_bo_twice(team, till)
     tab = team.mia.open_tab("/shifts/{till.id}")
-    expect tab.texts(css(".handover strong")) == ["Bo to Cy at 12:00 PM", "Cy to Bo at 2:00 PM"]
+    expect tab.texts(css(".handover h3"))
+      == ["Handover from Bo to Cy at 12:00 PM", "Handover from Cy to Bo at 2:00 PM"]
     expect quarters_in(tab) == ["11:00 AM", "11:15 AM", "11:30 AM", "11:45 AM"]
     expect tab.has_text(
       css(".handover", showing: "Cy to Bo"),
@@ -427,8 +481,7 @@ test "a shift that one person covers, or that's open or under way, has no handov
     if case != "open" { approve_now(till.max, till.id) }
     if case == "under way" { wait(24h) }
     tab = team.mia.open_tab("/shifts/{till.id}")
-    expect tab.count(css(".relay")) == 1 and not tab.screen().contains("Handovers")
-    expect tab.count(css(".handover")) == 0
+    expect tab.count(css(".relay")) == 1 and tab.count(css(".handover")) == 0
     expect move_now(team.mia, till.id, hour(16), hour(13)) fails e
       and e.kind is :invalid | :forbidden
   })

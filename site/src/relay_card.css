@@ -3,5 +3,3 @@
 .length { min-width: 3.25rem; text-align: end }
 .relay .hours { max-width: 50%; white-space: normal; text-align: end }
 select { max-width: 16rem }
-.handover { display: grid; gap: .375rem }
-.handover select { width: auto }

@@ -82,7 +82,6 @@ pub view RelayCard(shift: ShownShift, leeways: List<Leeway>) {
         <StepRow shift={shift} step={step} on.reopen={await reopen_leg(value, step.span)}/>
       }
     </ol>
-    if not leeways.is_empty() { <h3>"Handovers"</h3> }
     for leeway in leeways {
       // The two come from separate queries, so one may be newer for a moment.
       position = shift.legs.find_where(leg => leg.span.start == leeway.at) else continue
