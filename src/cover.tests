@@ -8,6 +8,7 @@ import ./account { signed_in }
 import ./approvals { reopen_now, seen_by }
 import ./board
 import ./cuts { cut_now }
+import ./handovers { move_now }
 import ./model { Person, PlainBoard, Slot }
 import ./offers
 import ./people { id_of }
@@ -18,6 +19,7 @@ import ./team { Team, hours, new_shift, with_team }
 
 type Offset = Int where 0 <= it <= 7
 type Length = Int where 1 <= it <= 4
+type Nudge = Int where -3 <= it <= 3
 
 type Move =
   | offer(Offset, Offset)
@@ -28,6 +30,7 @@ type Move =
   | approve
   | approve_from_old_screen(Offset)
   | approve_covered
+  | move_handover(Offset, Nudge)
   | reopen
   | reopen_leg(Offset)
   | cut(Offset)
@@ -127,6 +130,13 @@ fn Game.make(edit self, move: Move, at: Int, person: Person) {
       proposed = Set.of(@slots_of(seen.legs))
       expect is_accepted(() => mia.send(Server.approvals.approve_covered(Seen.of(seen))))
         == @plain.approve_covered(at, proposed)
+    }
+    :move_handover(choice, nudge) => {
+      @check_leeways(at)
+      leg = pick(seen_by(mia, id).legs.reversed(), choice) else return
+      from = leg.span.start - hours(9, 10).start
+      expect is_accepted(() => move_now(mia, id, leg.span.start, leg.span.start + nudge))
+        == @plain.move_handover(at, from, from + nudge)
     }
     :reopen_leg(choice) => {
       leg = pick(seen_by(mia, id).legs, choice) else return
@@ -269,6 +279,18 @@ fn Game.check_lanes(self, at: Int, shift: ShownShift) {
   }
 }
 
+// A manager's page offers just the moves that the model would accept.
+fn Game.check_leeways(self, at: Int) {
+  (leeways, nine) = (@admin.send(Server.board.leeways(@posts[at].id)), hours(9, 10).start)
+  for from in 0..16 {
+    for to in 0..16 {
+      var trial = copy @plain
+      is_listed = leeways.any(it => it.at == nine + from and it.times.has(nine + to))
+      expect trial.move_handover(at, from, to) == (is_listed and to != from)
+    }
+  }
+}
+
 fn Game.new(team: Team) -> Game {
   clients = [team.ann, team.bo, team.cy, team.mia]
   players = Person.all.map(it => Player { client: clients[Int(it)], id: id_of(team.mia, it.name) })
@@ -291,6 +313,32 @@ fn Game.try_to_cover(edit self, owner: Person, short_offers: [(Person, Offset, L
   @play(step)
   for person in Person.all[..] + Person.all { @play(Step { ..step, person, move: :fill_gap }) }
   @play(Step { ..step, move: :approve })
+}
+
+// Drawn offers would seldom leave a handover room to move, so Ann's shift has three that overlap.
+// The other shifts come and go, which makes her helpers busy or frees them.
+test "however handovers are moved, the server agrees with the model" (
+  reach: [Length; 3],
+  rounds: [(Step, [(Offset, Nudge); 5]); 6],
+) with scenarios {
+  set_time_limit(5m)
+  with_team(team => {
+    var game = Game(team)
+    ann = Step { owner: :ann, part: 0, person: :mia, move: :approve }
+    for owner in Person.all[1..] { game.play(Step { ..ann, owner, move: :take_off }) }
+    game.offer(0, :bo, 1, 3 + reach[0])
+    game.offer(0, :cy, reach[1], 8)
+    game.offer(0, :mia, 4 + reach[2], 9)
+    for (step, moves) in rounds {
+      game.play(ann)
+      game.play(Step { ..step, move: :post })
+      for (choice, nudge) in moves {
+        game.play(Step { ..ann, move: :move_handover(choice, nudge) })
+      }
+
+      game.play(step)
+    }
+  })
 }
 
 type DropOut = cut(Offset) | reopen_leg(Offset) | disable

@@ -10,6 +10,7 @@ import ./cuts { cut_now, hour, offers_on, timesheet_of }
 import ./notices { all_mail_from, mail_from }
 import ./offers
 import ./people { invited }
+import ./shifts { take_off }
 import ./splits { reopen_leg_now, split_now }
 import ./team { Team, hours, offer_hours, post_shift, relay_of, with_team }
 import ./timesheet
@@ -247,6 +248,23 @@ test "a helper isn't given a minute of their other cover, or of their own open s
     expect move_now(team.mia, till.id, hour(14), hour(15) + 1) fails e
       and e.message.starts_with("Bo is already on Van")
     move_now(team.mia, till.id, hour(14), hour(15))
+  })
+}
+
+test "each leg keeps a minute, even if the other helper offered all of it and is now free" {
+  with_open_till((team, till) => {
+    own_ids = [post_shift(team.bo, "Van", 13, 17), post_shift(team.cy, "Bar", 9, 13)]
+    for helper in [team.bo, team.cy] { offer_hours(helper, till.id, 9, 17) }
+    approve_now(till.max, till.id)
+    for id in own_ids { take_off(team.mia, id) }
+    expect team.mia.send(Server.board.leeways(till.id)).map(leeway => leeway.times)
+      == [Span { start: hour(9) + 1, end: hour(17) }]
+    for (to, too_far) in [(hour(9) + 1, hour(9)), (hour(17) - 1, hour(17))] {
+      from = relay_of(team.ann, till.id)[1].1.start
+      expect move_now(team.mia, till.id, from, too_far) fails e and e.message.starts_with("Both")
+      move_now(team.mia, till.id, from, to)
+      expect relay_of(team.ann, till.id) == bo_then_cy(to)
+    }
   })
 }
 

@@ -142,6 +142,31 @@ pub fn PlainBoard.reopen_leg(edit self, at: Int, from: Int) -> Bool {
   true
 }
 
+// The one who gains takes over each minute between the two times, and the other keeps the next.
+pub fn PlainBoard.move_handover(edit self, at: Int, from: Int, to: Int) -> Bool {
+  shift = copy @shifts[at]
+  (some(giver), some(taker)) = (shift.worker_at(from - 1), shift.worker_at(from)) else return false
+  if shift.from <= @now or giver == taker or to == from { return false }
+
+  (gainer, loser, kept) = if from < to { (giver, taker, to) } else { (taker, giver, to - 1) }
+  if shift.worker_at(kept) != loser { return false }
+  for minute in min(from, to)..max(from, to) {
+    is_free = @can_work(at, Slot { person: gainer, minute })
+    if not is_free or shift.worker_at(minute) != loser { return false }
+  }
+
+  for minute in min(from, to)..max(from, to) {
+    @shifts[at].approved.swap_remove(Slot { person: loser, minute })
+    @shifts[at].approved.add(Slot { person: gainer, minute })
+  }
+
+  true
+}
+
+fn PlainShift.worker_at(self, minute: Int) -> Person? {
+  Person.all.first_where(person => @approved.has(Slot { person, minute }))
+}
+
 // Begins a new part at each minute that's approved when the last wasn't, or the other way round.
 fn PlainBoard.split(edit self, at: Int) {
   whole = copy @shifts[at]
