@@ -1,7 +1,7 @@
 #!/usr/bin/env node
 // Fills the built server with a far busier month than a workplace would have, and checks that the
 // board is right and quick. It has 300 shifts, with 8 offers each. Then one worker tries to swamp it,
-// and a shift is split into as many parts as there can be.
+// a shift is split into as many parts as there can be, and a handover is moved in a very long relay.
 import assert from "node:assert/strict"
 import { spawn } from "node:child_process"
 import { setTimeout as sleep } from "node:timers/promises"
@@ -85,7 +85,7 @@ async function timed(reader, path, args, limit = 3000) {
   const began = performance.now()
   const reply = await call(reader, path, args)
   const elapsed = Math.round(performance.now() - began)
-  console.log(`${path} took ${elapsed} ms${Array.isArray(reply) ? `, for ${reply.length} shifts` : ""}.`)
+  console.log(`${path} took ${elapsed} ms${Array.isArray(reply) ? `, for ${reply.length} rows` : ""}.`)
   assert.ok(elapsed < limit)
   return reply
 }
@@ -110,6 +110,26 @@ async function splitByTheMinute(admin, owner, helpers, day) {
 
   const { relay, span } = await timed(admin, "board/one", { id: parts[720].id })
   await timed(admin, "approvals/reopen_leg", { seen: relay, from: span.start })
+}
+
+// The same people each offer three minutes at a time, which makes a relay of 720 legs.
+async function moveInLongRelay(admin, owner, helpers, day) {
+  const id = await call(owner, "shifts/post", { new: { job: "Desk", day, starts: "00:00", ends: "00:00" } })
+  const midnight = Date.parse(day) / 60_000
+  for (let i = 0; i < 720; i++) {
+    const span = { start: midnight + Math.max(2 * i - 1, 0), end: midnight + 2 * i + 2 }
+    await call(helpers[i % 120], "offers/add", { id, span })
+  }
+
+  await call(admin, "approvals/approve", { seen: (await call(admin, "board/one", { id })).relay })
+  const leeways = await timed(admin, "board/leeways", { id })
+  assert.equal(leeways.length, 719)
+  assert.ok(leeways.every(({ at, times }) => times.start === at - 1 && times.end === at + 1))
+
+  const [seen, from] = [(await call(admin, "board/one", { id })).relay, leeways[718].at]
+  await timed(admin, "approvals/move_handover", { seen, from, to: from - 1 })
+  const { legs } = await call(admin, "board/one", { id })
+  assert.deepEqual(legs.slice(-2).map(leg => leg.span.end - leg.span.start), [1, 3])
 }
 
 try {
@@ -159,6 +179,8 @@ try {
   const { relay } = await call(admin, "board/one", { id: late.id })
   await call(admin, "approvals/reopen_leg", { seen: relay, from: relay.legs[1].span.start })
   assert.equal((await call(admin, "board/parts", { id })).length, 4)
+
+  await moveInLongRelay(admin, await invite(admin, "owner"), workers.slice(2), dayAhead(45))
 } finally {
   server.kill()
 }
