@@ -171,6 +171,13 @@ pub proof fn stays_valid_when_cut(shift: Span, offers: [Piece], legs: [Piece], p
   }
 }
 
+pub proof fn runs_in_order(shift: Span, legs: [Piece]) {
+  require runs_through(shift, legs)
+  claim are_in_order(legs)
+
+  fills_so_far(shift, legs, legs.size)
+}
+
 proof fn fills_so_far(shift: Span, legs: [Piece], count: Size) {
   require runs_through(shift, legs) and count <= legs.size
   claim every j in 0..count {

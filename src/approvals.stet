@@ -169,6 +169,44 @@ export mutation move_handover(
   from: Minute,
   to: Minute,
 ) {
+  // Just that handover moves, in the relay that the manager saw. It's still a relay, of the same
+  // people in the same order, and all else that changes is who approved it and when.
+  claim if succeeds {
+    (old db).shifts.row(seen.value.id) is some(was)
+      and db.shifts.row(seen.value.id) is some(now)
+      and now.status is :covered(approval)
+      and seen.value.span == was.span
+      and seen.value.legs == was.approved_legs()
+      and from != to
+      and (any leg in approval.legs { leg.span.start == to })
+      and handovers.has_moved(seen.value.legs, approval.legs, from, to)
+      and relay.is_valid(was.span, was.offers, approval.legs)
+      and approval.manager_id == user.id
+      and approval.at == tx.now
+      and now == Shift { ..was, status: now.status }
+  }
+
+  // Nobody gains or loses any other minute, or is given one in which they had somewhere to be.
+  claim if succeeds and db.shifts.row(seen.value.id) is some(now) {
+    handovers.keeps_other_minutes(seen.value.legs, now.approved_legs(), from, to)
+      and (old db).adds_only_free_minutes(seen.value.legs, now.approved_legs())
+  }
+
+  // A manager who has seen the latest relay can make any move that's possible, and no other.
+  claim if (old db).shifts.row(seen.value.id) is some(was) and was.status is :covered(approval) {
+    Approval { legs, at, .. } = approval
+    latest = SeenRelay { id: seen.value.id, span: was.span, legs, approved_at: at }
+    is_allowed = minute_of(tx.now) < was.span.start and user.role >= Role.manager.rank()
+    is_sound = state.has_valid_relay(was) and relay.are_apart(was.offers)
+    if is_allowed and is_sound and identical(seen, Seen.of(latest)) {
+      succeeds == any i in 1..legs.size {
+        legs[i].span.start == from and handovers.is_possible(old db, was, i, to)
+      }
+    }
+  }
+
+  claim db.shifts.differs_only_at((old db).shifts, seen.value.id)
+
   id = seen.value.id
   shift = access.shift_to(:move_handover, db, user, id, minute_of(tx.now))
   given = shift.approved_legs()
@@ -183,6 +221,7 @@ export mutation move_handover(
   legs = handovers.move(db, shift, position, to)
   approval = Approval { legs, manager_id: user.id, at: tx.now }
   db.shifts.put(id, Shift { ..shift, status: :covered(approval) })
+  proof state.adding_free_minutes_is_sound(old db, db, id)
   helper_ids = [legs[position - 1].helper_id, legs[position].helper_id]
   notices.tell(edit tx, helper_ids, :moved, id, hours: shift.span)
 }

@@ -1,6 +1,7 @@
 // The shifts that the team can see.
 import zone { Zone }
 import server/backend { Now, User }
+import ../share/relay
 import ../share/spans { minute_of }
 import ./access
 import ./handovers { Leeway }
@@ -55,6 +56,13 @@ export query parts(user: User, db: State, now: Now, id: Text) -> List<ShownPart>
 
 // How far each handover could be moved. This is empty unless the reader may move them.
 export query leeways(user: User, db: State, now: Now, id: Text) -> List<Leeway> {
+  claim if db.shifts.row(id) is some(saved) and user.role >= Role.manager.rank() {
+    is_sound = state.has_valid_relay(saved) and relay.are_apart(saved.offers)
+    if is_sound and minute_of(now) < saved.span.start {
+      succeeds and handovers.are_exact(db, saved, result)
+    }
+  }
+
   shift = access.shift(db, user, id)
   if access.refusal(:move_handover, user, shift, minute_of(now)) is not none { return [] }
   handovers.leeways(db, shift)

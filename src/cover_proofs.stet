@@ -5,7 +5,7 @@ pub spec fn can_work(db: State, shift: Shift, helper_id: Str, minute: Minute) ->
   has_minute(shift.offers, helper_id, minute) and not db.is_busy(helper_id, minute)
 }
 
-spec fn can_work_leg(db: State, shift: Shift, leg: Piece) -> Bool {
+pub spec fn can_work_leg(db: State, shift: Shift, leg: Piece) -> Bool {
   every minute: Minute {
     if leg.span.start <= minute < leg.span.end { can_work(db, shift, leg.helper_id, minute) }
   }
@@ -24,7 +24,7 @@ pub spec fn may_be_proposed(db: State, shift: Shift, legs: [Piece]) -> Bool {
 }
 
 // Cutting out the busy hours leaves each leg that could be worked in one piece.
-proof fn stays_whole(db: State, shift: Shift, leg: Piece) {
+pub proof fn stays_whole(db: State, shift: Shift, leg: Piece) {
   require relay.are_apart(shift.offers) and can_work_leg(db, shift, leg)
   claim relay.is_offered(leg, free_parts(shift.offers, duties_during(db, shift.span)))
 

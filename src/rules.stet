@@ -127,8 +127,7 @@ pub State is saved_state.Stored {
       "nobody is given cover during an open shift of their own",
       shifts.all_changes(before.shifts, (_, was, now) => {
         source = source_of(before, was, now)
-        adds_no_cover(source, now)
-          or not added_cover(source, now).any(piece => after.is_on_own_shift(piece))
+        adds_no_cover(source, now) or not after.adds_cover_on_own_shift(source, now)
       }),
     )
     proved require kept_own_shifts
@@ -235,6 +234,19 @@ fn State.is_on_own_shift(self, leg: Piece) -> Bool {
   @shifts_during(leg.span).any(((_, shift)) => keeps_owner_from(shift, leg))
 }
 
+// This looks at just the minutes that their helpers didn't have before.
+fn State.adds_cover_on_own_shift(self, was: Shift?, now: Shift?) -> Bool {
+  claim result == any id: Text, minute: Minute {
+    @shifts.row(id) is some(own)
+      and own.status is :open
+      and own.span.start <= minute < own.span.end
+      and relay.has_minute(legs_of(now), own.owner_id, minute)
+      and not relay.has_minute(legs_of(was), own.owner_id, minute)
+  }
+
+  cover.free_parts(legs_of(now), legs_of(was)).any(piece => @is_on_own_shift(piece))
+}
+
 fn keeps_owner_from(shift: Shift, leg: Piece) -> Bool {
   shift.status is :open and shift.owner_id == leg.helper_id and shift.span.overlaps(leg.span)
 }
@@ -245,11 +257,6 @@ fn offers_of(shift: Shift?) -> List<Piece> { shift?.offers else [] }
 
 fn adds_no_cover(was: Shift?, now: Shift?) -> Bool {
   legs_of(now).all(leg => relay.is_offered(leg, legs_of(was)))
-}
-
-// The stretches of the legs that their helpers didn't have before.
-fn added_cover(was: Shift?, now: Shift?) -> List<Piece> {
-  cover.free_parts(legs_of(now), legs_of(was))
 }
 
 fn starts_after(minute: Minute, row: Shift?) -> Bool {

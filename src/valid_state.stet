@@ -150,6 +150,41 @@ proof fn checking_new_legs_is_enough(before: State, after: State, now: Minute) {
   }
 }
 
+// Whether nobody has gained a minute in which they had somewhere to be.
+pub spec fn State.adds_only_free_minutes(self, given: [Piece], moved: [Piece]) -> Bool {
+  every person_id: Text, minute: Minute {
+    if relay.has_minute(moved, person_id, minute)
+        and not relay.has_minute(given, person_id, minute) {
+      not @is_busy(person_id, minute)
+    }
+  }
+}
+
+// New legs for one shift only need checking in the minutes that they add.
+pub proof fn adding_free_minutes_is_sound(before: State, after: State, id: Text) {
+  spec given = legs_of(before.shifts.row(id))
+  spec moved = legs_of(after.shifts.row(id))
+
+  require after.shifts.differs_only_at(before.shifts, id)
+  require before.adds_only_free_minutes(given, moved)
+
+  claim if before.has_no_clash_at(id) { after.has_no_clash_at(id) }
+
+  prove every other_id: Text {
+    every a in moved {
+      every b in legs_of(before.shifts.row(other_id)) {
+        id == other_id or not before.has_no_clash_at(id) or not a.clashes_with(b)
+      }
+    }
+  } by {
+    if a.clashes_with(b) {
+      minute = max(a.span.start, b.span.start)
+      prove relay.has_minute(moved, a.helper_id, minute) and before.is_busy(a.helper_id, minute)
+      prove relay.has_minute(given, a.helper_id, minute)
+    }
+  }
+}
+
 spec fn have_no_clash(legs: [Piece], other_legs: [Piece]) -> Bool {
   every a in legs {
     every b in other_legs {
