@@ -490,6 +490,17 @@ test "each handover is listed, and the page says so if one has no other time" wi
   })
 }
 
+test "two offers that only meet leave their handover no other time" with test_tabs {
+  with_open_till((team, till) => {
+    offer_hours(team.bo, till.id, 9, 13)
+    offer_hours(team.cy, till.id, 13, 17)
+    approve_now(till.max, till.id)
+    tab = team.mia.open_tab("/shifts/{till.id}")
+    expect tab.is_visible("There's no other time for this handover.")
+    expect tab.count(css(".handover button")) == 0
+  })
+}
+
 test "a shift that one person covers, or that's open or under way, has no handover to move"
     with test_tabs {
   with_open_till((team, till) => {
