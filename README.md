@@ -10,41 +10,53 @@ Open http://127.0.0.1:8081, sign in as that admin, and choose the workplace's ti
 `stet prove --thorough` shows that no change that the server makes can break these, even by a route that's added later.
 
 - An approved relay covers every minute of its shift exactly once, and gives each helper only minutes that they're still offering.
-- Nobody is in two approved relays at the same time, or is given cover during an open shift of their own. They may still post such a shift afterward, or have one reopened, and both shifts then warn of it.
-- Only a manager approves a relay, moves a handover or undoes an approval. An approval says who gave it or last moved a handover, and when, which a cut or a reopened leg leaves as it was.
-- Nobody posts a shift or offers hours in someone else's name. Only that person or a manager can take either away. Each part of a shift keeps its owner, and has no offer that wasn't made on the whole.
+- Nobody is in two approved relays at the same time, or is given cover during an open shift of their own. They may still post such a shift afterward, or have one reopened.
+- Only a manager approves a relay, moves a handover or undoes an approval.
+- An approval records who gave it, or who last moved a handover, and when. A cut or a reopened leg leaves that as it was.
+- Nobody posts a shift or offers hours in someone else's name. Only that person or a manager can take either away.
 - One person's offers on a shift never touch or overlap.
-- A shift's owner, job, note and zone never change. Cuts and splits are the only changes to its hours, or to a shift that has started.
+- A shift's owner, job, note and time zone never change. Cuts and splits are the only changes to its hours, or to a shift that has started.
 - Who was down to work a minute that has begun never changes.
-- Only a manager cuts or splits a shift. Each of its minutes is then in exactly one part, and the parts have no others. They have the same owner, job, note and reason, the earliest keeps the link, and at least one is open.
-- An open shift is only split before it starts. In a covered one, an open part hasn't begun, and is either one leg or the rest of a shift that's under way. Its covered parts keep their legs.
-- A shift that's off the board stays off. A covered one has to be reopened before it's taken off or given another relay, unless just one handover moves, with the same people, order and offers.
-- A shift is posted in the workplace's time zone, which doesn't change while any is on the board.
+- Only a manager cuts or splits a shift. The parts together are exactly the old shift, with no minute lost or doubled. The earliest keeps the link, and at least one is open.
+- Each part has the shift's owner, job, note and reason, and no offer that wasn't made on the whole.
+- An open shift is only split before it starts.
+- Cutting or splitting a covered shift only opens hours that haven't begun: a whole leg, or the rest of a shift that's under way. The other hours keep their helpers.
+- A covered shift has to be reopened before it's taken off the board or given another relay. Moving one handover needs no reopening, and keeps the same people, order and offers.
+- A shift that's off the board stays off.
+- A shift is posted in the workplace's time zone, which doesn't change while any shift is on the board.
 
-It also shows these, of the routes that there are today.
+It also shows these, of the routes that there are today. A *leaver* is someone who has been disabled or made a newcomer.
 
-- **Offers.** Offering adds just the minutes that were named, and withdrawing removes just those. Turning down removes just that helper's offers, and reopening a whole shift keeps them all. Disabling someone, or making them a newcomer, takes them out of every shift on the board that hasn't started, and every leg that hasn't begun. In a shift that hasn't started, the step that does so keeps everyone else's offers, and reopens it only if it needed them. It cuts one that has started only where a leg of theirs begins.
-- **Cuts.** A manager's cut is at the minute that they chose, and only if the relay is the one that their page sent. One who sends the latest relay and a minute that's to come isn't refused by the route. The first half keeps its legs and offers up to the cut. The rest is open, and has what's left of every offer but the leavers'. Finding who has left, the offers' order of age, and that the limit of 1,000 doesn't get in the way are only tested.
-- **Approving the covered hours.** It's only done if the hours and the relay that the page sent are still the shift's and its proposal. Each part is covered by just those legs, or is open and has none of their minutes, and has the offers that fall in it. No other shift changes. A manager who sends the latest proposal in time isn't refused by the route, if it has a leg and a gap. That each run of legs and each gap makes just one part is only tested.
-- **Reopening a leg.** It's only done if the hours and the relay are the ones that the page sent. Just the chosen leg is opened, without its helper's offer, and nobody gains or loses any other minute of work. Other offers stay, apart from leavers'. A manager who sends the latest relay and a leg that hasn't begun isn't refused by the route. As with a cut, finding who has left, and that the limit doesn't get in the way of either split, are only tested.
-- **Moving a handover.** It's only done if the hours and the relay are the ones that the page sent. The chosen handover goes to the chosen minute, and nobody gains or loses a minute that isn't between its old time and its new one. The same people still cover every minute once, in the same order. The approval then names that manager, and nothing else changes. A manager who sends the latest relay before the shift starts is refused by the route just if the time is the same, a leg would be left without a minute, or the helper who gains a minute didn't offer it or is on another shift then. For each handover, the server gives the page exactly the minutes that it can be moved to. Picking out the quarter hours, and finding the minute that was typed, are only tested.
-- **Taking a shift off.** It's only done if the shift has the hours that the page sent.
-- **Two places.** Of the minutes that aren't over, a shift's warnings have just those that someone's open shift shares with an approved leg of theirs, under that person's name.
+- **Offers.** Offering adds just the minutes that were named, and withdrawing removes just those. Turning down removes just that helper's offers, and reopening a whole shift keeps them all.
 - **The proposal.** It gives people only minutes that they've offered and are free for, and leaves a gap only where there's nobody like that. If any relay is possible, the proposal is one, and no other has fewer handovers.
-- **The board.** Only the team gets it. It has every shift that hasn't ended or been taken off, with its proposed or approved relay. The gaps and the helpers' hours that it sends agree with that relay, and an open shift that hasn't started is "ready" just when its proposal is complete. Everyone who has offered has a row with their own offers, and only the reader's is marked as theirs.
-- **Approval.** What's saved is the relay that the manager's page sent, and only if that's still the proposal. The offers all stay. A manager who sends the latest proposal of a ready shift isn't refused.
-- **Reasons.** Only one function can read a private reason, and it gives that only to its writer or a manager. For anyone else, the replies for the board and for one shift are the same with or without it, including refusals.
-- **The timesheet.** Each line is an approved leg at its true length, and a worker gets only their own. That it has each of the month's legs once is only tested.
+- **Stale pages.** Approving, cutting, reopening a leg and moving a handover are refused unless the relay that the page sent is still the current one. Taking a shift off is refused unless it still has the hours that the page sent.
+- **Approval.** What's saved is the proposal, and the offers all stay.
+- **Approving the covered hours.** Each part is either covered by the proposal's legs, or is open and has none of their minutes. It has the offers that fall in it, and no other shift changes. That each run of legs and each gap makes just one part is only tested.
+- **Cuts.** The cut is at the minute that the manager chose. The first half keeps its legs and offers up to there. The rest is open, and has what's left of every offer but the leavers'.
+- **Reopening a leg.** Just the chosen leg is opened, without its helper's offer, and nobody gains or loses any other minute of work. Other offers stay, apart from leavers'.
+- **Moving a handover.** The chosen handover goes to the chosen minute. Only the minutes between its old time and its new one change hands, and the same people still cover every minute once, in the same order. The approval then names that manager, and no other shift changes.
+- **Where a handover can go.** A move is possible just when the time is new, both legs keep a minute, and the helper who gains minutes offered them and is free. The server gives a manager's page exactly those times. Picking out the quarter hours, and finding the minute that was typed, are only tested.
+- **A manager isn't refused for nothing.** With an up-to-date page, and in time, they can approve a ready relay, or the covered hours of one that has a leg and a gap. They can also cut at any minute that's to come, reopen any leg that hasn't begun, and make any possible move. That the limit of 1,000 shifts never gets in the way is only tested.
+- **When someone becomes a leaver.** They're taken out of every shift on the board that hasn't started, and every leg that hasn't begun. A shift that hasn't started keeps everyone else's offers, and is only reopened if it needed them. One that's under way is only cut where a leg of theirs begins.
+- **Being due in two places.** Both shifts warn of each minute that someone's open shift shares with an approved leg of theirs, under that person's name, until it's over. They warn of no other minute that's to come.
+- **The board.** Only the team gets it. It has every shift that hasn't ended or been taken off. Each shift's gaps and helpers' hours agree with its proposed or approved relay, and an open one that hasn't started is "ready" just when its proposal is complete. Everyone who has offered has a row with their own offers, and only the reader's is marked as theirs.
+- **Reasons.** The code that reads a private reason gives it only to its writer or a manager. For anyone else, the board and a shift's details are the same with or without it, and so are their refusals. That no other route gives it away is only tested.
+- **The timesheet.** Each line is an approved leg at its true length, and a worker gets only their own. That a month has just its own legs, each once, is only tested.
 
-The proofs trust Stet's own store and sign-in, and don't rule out a panic. They stop at the server's replies, so they don't cover the page. They follow a board from its empty start. For rows that another release saved, each relay, double booking and touching offers are checked when the server starts.
+Where the proofs stop:
 
-That an offer lies within its shift, and isn't from its owner, is checked at run time, whenever a shift is saved. So is the limit of 1,000 shifts for one person. That a new job or name is on one line is checked on every call, and each paragraph of an email about a shift is checked as it's written.
+- They end at the server's replies, so they don't cover the page or the emails.
+- For a cut or a reopened leg, finding who the leavers are is only tested.
+- They trust Stet's own store and sign-in, and don't rule out a panic.
+- They follow a board from its empty start. If another release saved the data, the server checks it at startup for broken relays, double bookings and offers that touch.
+
+A few rules are checked on every call instead. An offer lies within its shift and isn't from its owner, a post keeps to the limit of 1,000 shifts for one person, and a new job or name is on one line. So is each paragraph of an email about a shift.
 
 ## What's only tested
 `stet test --thorough --scripts` tests the rest.
 
 - That valid posts, offers, withdrawals and the other changes are accepted. Drawn steps by four people are compared, minute by minute, with a plain model, before the shifts start and while they're under way.
-- Which offer wins a tie, and that nobody posts two shifts that overlap, or one that's over a year ahead.
+- Which offer wins a tie, also after a cut, and that nobody posts two shifts that overlap, or one that's over a year ahead.
 - Which accounts count as managers, who gives roles and sees email addresses, and that no other route gives away a reason.
 - All that the screens show, including the timeline and the totals, that the Approve button sends the relay on the screen, and that a move is confirmed with the hours that it gives.
 - Finding a shift's parts, how each of them stands in their list, and the hours that were first posted.
