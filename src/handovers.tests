@@ -181,6 +181,20 @@ test "a helper with two legs is told of both" {
   })
 }
 
+test "a helper is told of their hours in the other parts that haven't ended" {
+  with_open_till((team, till) => {
+    offer_hours(team.bo, till.id, 9, 10)
+    offer_hours(team.cy, till.id, 11, 16)
+    offer_hours(team.bo, till.id, 13, 17)
+    split_now(till.max, till.id)
+    late_id = team.ann.send(Server.board.parts(till.id))[2].id
+    (delay, bos) = each((0s, "09:00–10:00 and Tuesday 14:00–17:00"), (25h + 30m, "14:00–17:00"))
+    wait(delay)
+    expect mail_from(() => move_now(team.mia, late_id, hour(16), hour(14)))
+      == ["bo: {working} {bos}.", "cy: {working} 11:00–14:00."]
+  })
+}
+
 test "news of a move that's held up says how things stand by then" {
   with_till((team, till) => {
     wait(30s)

@@ -446,6 +446,73 @@ test "a part belongs to the day that it starts on, and its only leg makes no new
   })
 }
 
+// ## News of one part
+
+// The subject and the text of the one email that `step` sends to this person.
+fn letter_to(name: Str, step: fn()) -> (Text, List<Text>) {
+  wait(30s)
+  since = checkpoint()
+  step()
+  wait(30s)
+  [email] = since.outgoing_calls("MAIL {name}@example.com") else panic("not just one email")
+  (email.header("subject"), email.body.lines()[..3].map(line => Text(line)))
+}
+
+test "an owner is told what's still theirs, until every part is covered" {
+  with_team(team => {
+    id = post_till(team)
+    offer_hours(team.bo, id, 10, 13)
+    split_now(team.mia, id)
+    offer_hours(team.cy, id, 9, 10)
+    (subject, text) = letter_to("ann", () => approve_now(team.mia, id))
+    expect subject == "Part of your shift is covered: Tuesday, Mar 2"
+    expect text == [
+      "{some_covered} Still yours: Tuesday 13:00–17:00.",
+      "",
+      "Part of Ann's shift: Till, Tuesday, Mar 2, 09:00–10:00",
+    ]
+
+    late_id = parts_seen_by(team.ann, id)[2].id
+    offer_hours(team.bo, late_id, 13, 17)
+    expect mail_from(() => approve_now(team.mia, late_id)) == [
+      "ann: A manager has approved cover for this part of your shift, so all of it is covered.",
+      "bo: You're working Tuesday 10:00–13:00 and Tuesday 13:00–17:00.",
+    ]
+  })
+}
+
+// Ed has taken over Cy's leg, from 12 to 15, and is waiting for approval. Di works from 15.
+fn middle_for_ed(team: Team, others: Others) -> Text {
+  id = post_till(team)
+  offer_hours(team.bo, id, 9, 12)
+  offer_hours(team.cy, id, 12, 15)
+  offer_hours(others.di, id, 14, 17)
+  approve_now(team.mia, id)
+  middle_id = reopen_leg_now(team.mia, id, hour(12))
+  offer_hours(others.ed, middle_id, 12, 15)
+  middle_id
+}
+
+test "a helper who isn't needed for one part is told of the hours that they work in another" {
+  with_all((team, others) => {
+    middle_id = middle_for_ed(team, others)
+    (subject, text) = letter_to("di", () => approve_now(team.mia, middle_id))
+    expect subject == "Your other hours stand: Tuesday, Mar 2"
+    expect text[0] == "You aren't needed for this part. You're still working Tuesday 15:00–17:00."
+  })
+}
+
+test "a helper's pages say that it's just this part that doesn't need them" with test_tabs {
+  with_all((team, others) => {
+    middle_id = middle_for_ed(team, others)
+    approve_now(team.mia, middle_id)
+    not_needed = "You aren't needed for this part."
+    expect others.di.open_tab("/shifts/{middle_id}").texts(css(".verdict")) == [not_needed]
+    expect others.di.open_tab("/mine").texts(css(".mine"))
+      == [not_needed, "You're on for 3:00 PM – 5:00 PM."]
+  })
+}
+
 // ## Through the page
 
 test "a manager confirms who works when, and the covered hours are approved once" with test_tabs {
