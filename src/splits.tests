@@ -13,7 +13,7 @@ import ./cuts { cut_now, hour, offers_on, timesheet_of }
 import ./notices { all_mail_from, mail_from }
 import ./offers
 import ./people { id_of, invited }
-import ./shifts { NewShift, SeenHours }
+import ./shifts { NewShift, SeenHours, take_off }
 import ./shown { SeenRelay, ShownShift, Stage }
 import ./timesheet
 import ./team { Team, hours, new_shift, offer_hours, post_shift, relay_of, with_team }
@@ -511,6 +511,53 @@ test "a helper's pages say that it's just this part that doesn't need them" with
     expect others.di.open_tab("/mine").texts(css(".mine"))
       == [not_needed, "You're on for 3:00 PM – 5:00 PM."]
   })
+}
+
+fn speaks_of_whole(text: Str) -> Bool {
+  ["this shift", "the shift", "whole shift", "reopen shift"].any(
+    words => text.lower_ascii().contains(words)
+  )
+}
+
+// The part is from 9 to 13, and Mia is its backup.
+test "however a part stands, no page, dialog or refusal calls it the shift" with test_tabs {
+  set_time_limit(2m)
+  with_team(team => {
+    id = post_till(team)
+    offer_hours(team.bo, id, 9, 12)
+    offer_hours(team.cy, id, 10, 13)
+    offer_hours(team.mia, id, 10, 11)
+    split_now(team.mia, id)
+    (is_open, is_off) = each((false, false), (true, false), (true, true))
+    if is_open { reopen_now(team.mia, id) }
+    if is_off { take_off(team.mia, id) }
+    wait(each(0s, 25h, 30h))
+
+    for reader in [team.ann, team.bo, team.mia] {
+      tab = reader.open_tab("/shifts/{id}")
+      for button in tab.texts(css("main button")).filter(it => opens_more(it)) {
+        tab.click(button)
+        expect not speaks_of_whole(tab.screen())
+        if tab.is_visible("Cancel") { tab.click("Cancel") }
+      }
+
+      expect not speaks_of_whole(tab.screen() + reader.open_tab("/mine").screen())
+      seen = Seen.of(seen_by(reader, id))
+      for reply in [
+        reader.post_call(Server.offers.add(id, hours(9, 17))),
+        reader.post_call(Server.approvals.reopen_rest(seen, hour(17))),
+        reader.post_call(Server.approvals.reopen_leg(seen, hour(if is_open { 9 } else { 10 }))),
+        reader.post_call(Server.approvals.move_handover(seen, hour(9), hour(10))),
+      ] {
+        expect reply.status() >= 400 and not speaks_of_whole(reply.text_at("message"))
+      }
+    }
+  })
+}
+
+fn opens_more(button: Str) -> Bool {
+  button != "Reopen this leg"
+    and ["Reopen", "Take", "Move", "Offer more"].any(it => button.starts_with(it))
 }
 
 // ## Through the page
