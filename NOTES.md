@@ -35,6 +35,9 @@ None.
 - A manager only ever approves the relay that they were shown, and the approval names them. A split or a move is refused if the shift's hours or relay aren't those that they were shown.
 - Moving a handover changes who works only the minutes between its old time and its new one. The shift is still covered exactly once in every minute, by the same people in the same order.
 
+### What people are told
+- No email or page tells someone that they're free of hours that they're down to work.
+
 ## Other rules
 
 ### Posting, offering and approving
@@ -88,10 +91,12 @@ None.
 ### Emails
 - Managers are emailed whenever a shift goes from needing cover to ready, or is ready as soon as it's reopened, cut or split.
 - The owner and everyone who offered are emailed when a shift is approved, reopened, cut or taken off, and a helper when they're turned down. New shifts are emailed to those who ask for them, but parts aren't.
-- After a cut, a helper is told that their legs before it stand, and that the hours they offered after it are on hold.
-- When the covered hours are approved, the owner and everyone who offered get one email. It tells a helper the hours that they work, and the owner which are still theirs.
-- When a leg is reopened, the owner and everyone who offered any of its minutes get one email. It says what's open again, and which of a helper's hours stand, in any part of the shift.
-- When a handover is moved, just its two helpers are emailed about it, with all the hours that they now work on that shift. If that frees one of them and makes another shift ready, the managers are told of that shift as usual.
+- An email about a decision gives its reader's hours in every part that hasn't ended. The owner's are those of the parts that are open or off the board. A helper's are their approved legs, and their offers on open parts that haven't started, which are *on hold*.
+- It says that the shift is covered, or that a helper isn't needed for it, only if that's true of all those parts. Any email about just some of a shift says so in its last line.
+- After a cut, a helper is told that their legs before it stand, unless that part has ended, and that the hours they offered after it are on hold.
+- When the covered hours are approved, the owner and everyone who offered get one email.
+- When a leg is reopened, the owner and everyone who offered any of its minutes get one email. It says what's open again.
+- When a handover is moved, just its two helpers are emailed about it. If that frees one of them and makes another shift ready, the managers are told of that shift as usual.
 - When someone becomes due in two places, they and the managers are emailed. A split doesn't email a clash that was already there.
 - After 20 emails that one shift is ready, about one coworker's new shifts, or about the clashes that those cause, a reader gets at most one more an hour, and the rest are dropped. Each of the three is counted apart, and a restart resets the counts. Emails about decisions have no limit, and nor do those about a clash that a reopening causes.
 - An email says how the shift stands when it's sent. If the shift has been cut or split by then, one about a decision or a clash speaks for all the hours that it had.

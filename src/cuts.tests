@@ -197,24 +197,25 @@ test "a leaver's later legs are all reopened, in each shift that's under way" {
 
 // ## Emails
 
-const yours_again = "It's yours again until a new relay is approved."
+const yours_again = "This part is yours again until a new relay is approved. Still yours: Tuesday"
 const is_ready = "The offers now cover this whole shift."
+const part_is_ready = "The offers now cover this whole part."
 
 test "each helper is told which of their hours stand, and which are on hold" {
   with_till((team, till) => {
     (since, from_14) = (checkpoint(), "This shift was reopened from 14:00.")
     expect mail_from(() => { _ = cut_now(team.mia, till.id, hour(14)) }) == [
-      "ann: {yours_again}",
+      "ann: {yours_again} 14:00–17:00.",
       "bo: {from_14} Your hours on Tuesday 09:00–14:00 stand. You aren't needed for the rest.",
       "cy: {from_14} Your hours on Tuesday 14:00–17:00 are on hold.",
       "di: {from_14} Your hours on Tuesday 14:00–17:00 are on hold.",
-      "max: {is_ready}",
+      "max: {part_is_ready}",
     ]
     expect since.outgoing_calls("MAIL ann@example.com")[0].body
       .contains("The rest of Ann's shift: Till, Tuesday, Mar 2, 14:00")
 
     expect mail_from(() => { _ = cut_now(till.max, till.id, hour(11)) })[1]
-      == "bo: This shift was reopened from 11:00. Your hours on Tuesday 09:00–11:00 stand. "
+      == "bo: This shift was reopened from 11:00 until 14:00. Your hours on Tuesday 09:00–11:00 stand. "
         + "Your hours on Tuesday 11:00–14:00 are on hold."
   })
 }
@@ -230,8 +231,7 @@ test "news of a cut is still sent after the early part has ended, as things stan
     })
 
     expect told.filter(line => line.starts_with("bo")) == [
-      "bo: This shift was reopened from 10:01. Your hours on Tuesday 09:00–10:01 stand. "
-        + "You're working Tuesday 10:01–14:00.",
+      "bo: This shift was reopened from 10:01. You're working Tuesday 10:01–14:00.",
       "bo: You're working Tuesday 10:01–14:00.",
     ]
   })
@@ -252,7 +252,7 @@ test "news of an approval that's held up until after a cut speaks for both halve
 
     expect told.filter(line => not line.contains("reopened from")) == [
       "ann: A manager has approved cover for some of it. Still yours: Tuesday 12:00–17:00.",
-      "ann: {yours_again}",
+      "ann: {yours_again} 12:00–17:00.",
       "bo: You're working Tuesday 09:00–12:00. Your hours on Tuesday 12:00–14:00 are on hold.",
       "cy: Some of this shift is still open. Your hours on Tuesday 12:00–17:00 are on hold.",
     ]
@@ -270,9 +270,9 @@ test "a cut can put its owner in two places, and can free a helper for another s
     clash = "Ann is due in two places Tuesday 15:00–17:00."
     expect told.filter(line => not line.contains("reopened from")) == [
       "ann: {clash}",
-      "ann: {yours_again}",
+      "ann: {yours_again} 14:00–17:00.",
       "max: {clash}",
-      "max: {is_ready}",
+      "max: {part_is_ready}",
       "max: {is_ready}",
       "mia: {is_ready}",
     ]

@@ -106,11 +106,12 @@ test "a manager who disables a helper is told too, if what's reopened is ready" 
     (_, id, has_backup) = (invited("Max", :manager), team.ready_shift(), each(true, false))
     if has_backup { offer_hours(invited("Di").0, id, 14, 17) }
     approve_now(team.mia, id)
-    if each(true, false) { wait(25h) }
+    (delay, news) = each((25h, "The offers now cover this whole part."), (0s, is_ready))
+    wait(delay)
 
     disabling = Server.people.set_disabled(id_of(team.mia, "cy"), true)
     expect managers_mail(() => team.mia.send(disabling))
-      == (if has_backup { ["max: {is_ready}", "mia: {is_ready}"] } else { [] })
+      == (if has_backup { ["max: {news}", "mia: {news}"] } else { [] })
   })
 }
 

@@ -37,127 +37,219 @@ pub fn write(
   span = queued_hours else shift.span
   if span.end <= now { return none }
 
-  all_parts = db.parts_of(shift_id).map(((_, part)) => part)
-  parts = all_parts.filter(part => span.contains(part.span))
-  clock = local_hours.clock_for(local_hours.saved_zone(shift.zone), all_parts[0].span)
+  outlook = Outlook(db, shift_id, span, now)
   is_open = shift.status is :open and not shift.has_started(now)
+  is_owner = reader_id == shift.owner_id
   news = match topic {
     :posted if is_open => News("Cover wanted", "A coworker needs cover. Any hours help.")
     :ready if is_open and cover.is_complete(db, shift) =>
-      News("Ready to approve", "The offers now cover this whole shift.")
-    :leg if parts.all(part => part.status is :open) =>
-      of_leg(parts, all_parts.filter(part => not part.has_ended(now)), span, reader_id, clock)
-    :decided | :cut | :leg if reader_id == shift.owner_id => for_owner(parts, clock)
-    :decided | :leg => for_helper(parts, reader_id, clock)
-    :moved =>
-      News("A handover moved", "A handover moved. {for_helper(parts, reader_id, clock).text}")
-    :posted_clash | :reopened_clash => try of_clash(db, parts, clock, now)
-    :cut => {
-      start = (try db.shifts.get(try shift.cut_from)).span.start
-      of_cut(all_parts.filter(it => start <= it.span.start < span.start), parts, reader_id, clock)
-    }
+      News("Ready to approve", "The offers now cover this whole {outlook.noun()}.")
+    :leg if outlook.is_all_open() => of_leg(outlook, reader_id, is_owner)
+    :decided | :cut | :leg if is_owner => for_owner(outlook)
+    :decided | :leg => for_helper(outlook, reader_id)
+    :moved => News("A handover moved", "A handover moved. {for_helper(outlook, reader_id).text}")
+    :posted_clash | :reopened_clash => try of_clash(db, outlook)
+    :cut => of_cut(outlook, reader_id)
     else => return none
   }
 
-  day = zone.format("%A, %b %-d", clock.reading_at(span.start))
+  day = zone.format("%A, %b %-d", outlook.clock.reading_at(span.start))
+  extent = if topic is :cut and outlook.runs_to_end() {
+    "The rest of "
+  } else if span != outlook.posted {
+    "Part of "
+  } else {
+    ""
+  }
+
   owner = account.name_of(db, shift.owner_id)
-  whose = if topic is :cut { "The rest of {owner}'s shift" } else { "{owner}'s shift" }
-  details = "{whose}: {shift.job}, {day}, {range(span, clock)}"
+  details = "{extent}{owner}'s shift: {shift.job}, {day}, {range(span, outlook.clock)}"
   Letter {
     subject: "{news.subject}: {day}",
     paragraphs: [news.text, details].map(it => lines.flatten(it)),
   }
 }
 
+// The news is about `span`, which may be just some of the hours that were `posted`. `parts` has all
+// of those that haven't ended, since the reader may be due in any of them.
+data Outlook {
+  span: Span,
+  posted: Span,
+  parts: List<Shift>,
+  is_split: Bool,
+  clock: WallClock,
+  now: Minute,
+}
+
+fn Outlook.new(db: State, shift_id: Str, span: Span, now: Minute) -> Outlook {
+  all = db.parts_of(shift_id).map(((_, part)) => part)
+  Outlook {
+    span,
+    posted: all[0].span.stretched_over(all[all.size - 1].span),
+    parts: all.filter(part => not part.has_ended(now)),
+    is_split: all.size > 1,
+    clock: local_hours.clock_for(local_hours.saved_zone(all[0].zone), all[0].span),
+    now,
+  }
+}
+
+fn Outlook.inside(self) -> List<Shift> { @parts.filter(part => @span.contains(part.span)) }
+
+fn Outlook.outside(self) -> List<Shift> { @parts.filter(part => not @span.contains(part.span)) }
+
+// Whether all of the news's hours are open, and none is in a part that has ended.
+fn Outlook.is_all_open(self) -> Bool {
+  @inside().sum(part => if part.status is :open { part.span.length() } else { 0 }) == @span.length()
+}
+
+fn Outlook.noun(self) -> Literal {
+  if @span == @posted { "shift" } else { "part" }
+}
+
+fn Outlook.runs_to_end(self) -> Bool { @span.end == @posted.end }
+
+// As in " Still yours: Tuesday 13:00–17:00.", or nothing if there are no such hours.
+fn Outlook.sentence(self, before: Str, spans: [Span], after: Str = "") -> Text {
+  if spans.is_empty() { "" } else { " {before} {hours(spans, @clock)}{after}." }
+}
+
+// A part that has started can't be approved, so nobody is kept waiting for it.
+fn Outlook.hours_on_hold(self, helper_id: Str) -> List<Span> {
+  waiting = @parts.filter(part => part.status is :open and not part.has_started(@now))
+  relay.hours_of(helper_id, waiting.flat_map(part => part.offers))
+}
+
+fn Outlook.on_hold(self, helper_id: Str) -> Text {
+  @sentence("Your hours on", @hours_on_hold(helper_id), after: " are on hold")
+}
+
+// The hours that a helper works, and those that are on hold.
+fn Outlook.plans_for(self, helper_id: Str) -> List<Span> {
+  approved_hours(@parts, helper_id) + @hours_on_hold(helper_id)
+}
+
+fn Outlook.needs(self, helper_id: Str) -> Bool {
+  @plans_for(helper_id).any(it => it.overlaps(@span))
+}
+
 data News { subject: Text, text: Text }
 
 fn News.new(subject: Str, text: Str) -> News { News { subject, text } }
 
-fn for_owner(parts: [Shift], clock: WallClock) -> News {
-  own = parts.filter(part => part.status is not :covered(_)).map(part => part.span)
-  if 0 < own.size < parts.size {
-    text = "A manager has approved cover for some of it. Still yours: {hours(own, clock)}."
+fn for_owner(outlook: Outlook) -> News {
+  (inside, own) = (outlook.inside(), owners_hours(outlook.parts))
+  is_whole = outlook.span == outlook.posted
+  if own.is_empty() {
+    extent = if is_whole { "all of it" } else { "this part of your shift, so all of it is covered" }
+    return News("Your shift is covered", "A manager has approved cover for {extent}.")
+  }
+
+  still_yours = if outlook.is_split { outlook.sentence("Still yours:", own) } else { "" }
+  if inside.any(part => part.status is :covered(_)) {
+    text = "A manager has approved cover for some of it.{still_yours}"
     return News("Part of your shift is covered", text)
   }
 
-  match parts[0].status {
-    :covered(_) => News("Your shift is covered", "A manager has approved cover for all of it.")
-    :open => News("Your shift was reopened", "It's yours again until a new relay is approved.")
-    :canceled => News("Your shift is off the board", "It wasn't covered, so it stays with you.")
-  }
-}
-
-fn for_helper(parts: [Shift], helper_id: Str, clock: WallClock) -> News {
-  (legs, offered) = (approved_hours(parts, helper_id), hours_on_hold(parts, helper_id))
-  on_hold = "Your hours on {hours(offered, clock)} are on hold."
-  if not legs.is_empty() {
-    working = "You're working {hours(legs, clock)}."
-    return News("Relay approved", if offered.is_empty() { working } else { "{working} {on_hold}" })
-  }
-
-  if offered.is_empty() {
-    News("You aren't needed", "Thanks for offering. You aren't needed for this shift.")
-  } else if parts.size == 1 {
-    News("Your hours are on hold", "This shift was reopened. Your offer still stands.")
+  (yours, it, it_is) = if is_whole {
+    ("Your shift", "It", "It's")
   } else {
-    News("Your hours are on hold", "Some of this shift is still open. {on_hold}")
+    ("Part of your shift", "This part", "This part is")
+  }
+
+  if inside[0].status is :open {
+    News("{yours} was reopened", "{it_is} yours again until a new relay is approved.{still_yours}")
+  } else {
+    News("{yours} is off the board", "{it} wasn't covered, so it stays with you.{still_yours}")
   }
 }
 
-fn of_cut(early: [Shift], rest: [Shift], helper_id: Str, clock: WallClock) -> News {
-  var text = "This shift was reopened from {time_at(rest[0].span.start, clock)}."
-  standing = approved_hours(early, helper_id)
-  if not standing.is_empty() { text += " Your hours on {hours(standing, clock)} stand." }
-
-  (approved, offered) = (approved_hours(rest, helper_id), hours_on_hold(rest, helper_id))
-  if not approved.is_empty() { text += " You're working {hours(approved, clock)}." }
-  if not offered.is_empty() {
-    text += " Your hours on {hours(offered, clock)} are on hold."
+fn for_helper(outlook: Outlook, helper_id: Str) -> News {
+  (legs, on_hold) = (approved_hours(outlook.parts, helper_id), outlook.on_hold(helper_id))
+  if legs.any(leg => leg.overlaps(outlook.span)) {
+    return News("Relay approved", "You're working {hours(legs, outlook.clock)}.{on_hold}")
   }
 
-  if approved.is_empty() and offered.is_empty() { text += " You aren't needed for the rest." }
-  News("The rest of a shift was reopened", text)
+  if outlook.plans_for(helper_id).is_empty() {
+    return News("You aren't needed", "Thanks for offering. You aren't needed for this shift.")
+  }
+
+  if not outlook.is_split {
+    return News("Your hours are on hold", "This shift was reopened. Your offer still stands.")
+  }
+
+  lead = if not outlook.needs(helper_id) {
+    "You aren't needed for this part."
+  } else if outlook.inside().any(part => part.span == outlook.span) {
+    "This part was reopened."
+  } else {
+    "Some of this shift is still open."
+  }
+
+  subject = if legs.is_empty() { "Your hours are on hold" } else { "Your other hours stand" }
+  News(subject, "{lead}{outlook.sentence("You're still working", legs)}{on_hold}")
 }
 
-fn of_leg(
-  reopened: [Shift],
-  all_parts: [Shift],
-  leg: Span,
-  reader_id: Str,
-  clock: WallClock,
-) -> News {
-  var text = "This shift is open again on {hours([leg], clock)}."
-  offered = hours_on_hold(reopened, reader_id)
-  if reader_id == reopened[0].owner_id {
+fn of_cut(outlook: Outlook, helper_id: Str) -> News {
+  var text = "This shift was reopened from {time_at(outlook.span.start, outlook.clock)}"
+  text += if outlook.runs_to_end() {
+    "."
+  } else {
+    " until {time_at(outlook.span.end, outlook.clock)}."
+  }
+
+  text += outlook.sentence(
+    "Your hours on",
+    approved_hours(outlook.outside(), helper_id),
+    after: " stand",
+  )
+  text += outlook.sentence("You're working", approved_hours(outlook.inside(), helper_id))
+  text += outlook.on_hold(helper_id)
+
+  (subject, reopened) = if outlook.runs_to_end() {
+    ("The rest of a shift was reopened", "the rest")
+  } else {
+    ("Some of a shift was reopened", "this part")
+  }
+
+  if not outlook.needs(helper_id) { text += " You aren't needed for {reopened}." }
+  News(subject, text)
+}
+
+fn of_leg(outlook: Outlook, reader_id: Str, is_owner: Bool) -> News {
+  var text = "This shift is open again on {hours([outlook.span], outlook.clock)}."
+  if is_owner {
     text += " Those hours are yours until a new relay is approved."
-  } else if offered.is_empty() {
-    text += " You aren't needed then."
+    text += outlook.sentence("Also yours:", owners_hours(outlook.outside()))
   } else {
-    text += " Your hours on {hours(offered, clock)} are on hold."
+    if not outlook.needs(reader_id) { text += " You aren't needed then." }
+    text += outlook.on_hold(reader_id)
+    text += outlook.sentence(
+      "Your hours on",
+      approved_hours(outlook.parts, reader_id),
+      after: " stand",
+    )
   }
 
-  standing = approved_hours(all_parts, reader_id)
-  if not standing.is_empty() { text += " Your hours on {hours(standing, clock)} stand." }
   News("Some of a shift was reopened", text)
 }
 
-fn of_clash(db: State, parts: [Shift], clock: WallClock, now: Minute) -> News? {
-  shared = open_ones(parts).flat_map(open => clashes.on(db, open, now)).map(clash => clash.span)
+fn of_clash(db: State, outlook: Outlook) -> News? {
+  open = outlook.inside().filter(part => part.status is :open)
+  shared = open.flat_map(part => clashes.on(db, part, outlook.now)).map(clash => clash.span)
   if shared.is_empty() { return none }
 
-  owner = account.name_of(db, parts[0].owner_id)
-  News("Due in two places", "{owner} is due in two places {hours(shared, clock)}.")
+  owner = account.name_of(db, open[0].owner_id)
+  News("Due in two places", "{owner} is due in two places {hours(shared, outlook.clock)}.")
 }
 
 fn approved_hours(parts: [Shift], helper_id: Str) -> List<Span> {
   relay.hours_of(helper_id, parts.flat_map(part => part.approved_legs()))
 }
 
-fn hours_on_hold(parts: [Shift], helper_id: Str) -> List<Span> {
-  relay.hours_of(helper_id, open_ones(parts).flat_map(part => part.offers))
+// A part that was taken off the board stays with its owner too.
+fn owners_hours(parts: [Shift]) -> List<Span> {
+  parts.filter(part => part.status is not :covered(_)).map(part => part.span)
 }
-
-fn open_ones(parts: [Shift]) -> List<Shift> { parts.filter(part => part.status is :open) }
 
 // Each span has its own day, since one after midnight isn't on the shift's.
 fn hours(spans: [Span], clock: WallClock) -> Text {

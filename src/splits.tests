@@ -62,6 +62,7 @@ fn stages_of(viewer: TestClient, id: Text) -> List<(Span, Stage)> {
 }
 
 const is_ready = "The offers now cover this whole shift."
+const part_is_ready = "The offers now cover this whole part."
 const some_covered = "A manager has approved cover for some of it."
 
 // ## Approving the covered hours
@@ -98,7 +99,7 @@ test "each run of legs becomes a covered part, and each gap an open one" {
     }
 
     expect mail_from(() => offer_hours(others.ed, gap.id, 13, 15))
-      == ["max: {is_ready}", "mia: {is_ready}"]
+      == ["max: {part_is_ready}", "mia: {part_is_ready}"]
     approve_now(team.mia, gap.id)
     expect stages_of(team.bo, id).map(part => part.1) == [:covered, :covered, :covered]
   })
@@ -212,7 +213,8 @@ test "the old link can be to an open part, which keeps a busy helper's offer" {
     reopen_now(team.mia, bar)
     wait(30s)
     for (name, of_bar) in [("mia", 0), ("max", 1)] {
-      emails = since.outgoing_calls("MAIL {name}@example.com").filter(it => it.contains(is_ready))
+      emails =
+        since.outgoing_calls("MAIL {name}@example.com").filter(it => it.contains("now cover"))
       expect emails.count(it => it.body.contains("Till, Tuesday, Mar 2, 09:00–11:00")) == 1
       expect emails.count(it => it.body.contains("Bar")) == of_bar and emails.size == 1 + of_bar
     }
@@ -261,7 +263,7 @@ test "a reopened leg becomes an open part, and the others stay approved, even on
       "di: {news} Your hours on Tuesday 14:00–15:00 are on hold. "
         + "Your hours on Tuesday 15:00–17:00 stand.",
       "ed: {news} Your hours on Tuesday 12:00–14:00 are on hold.",
-      "max: {is_ready}",
+      "max: {part_is_ready}",
     ]
 
     expect stages_of(team.bo, id)
@@ -328,7 +330,8 @@ test "disabling a helper still cuts the shift at their leg, and every manager is
     id = till_in_three_legs(team, others)
     wait(25h)
     told = mail_from(() => team.mia.send(Server.people.set_disabled(id_of(team.mia, "cy"), true)))
-    expect told.filter(line => line.starts_with("m")) == ["max: {is_ready}", "mia: {is_ready}"]
+    expect told.filter(line => line.starts_with("m"))
+      == ["max: {part_is_ready}", "mia: {part_is_ready}"]
     expect stages_of(team.ann, id) == [(hours(9, 12), :covered), (hours(12, 17), :ready)]
   })
 }
