@@ -75,6 +75,7 @@ None.
 - Reopening a shift's only leg makes no new part.
 - Each part is an ordinary shift with the same owner, job, note and reason, and the offers that fall within it, trimmed, in the same order. The earliest keeps the old link. Parts never rejoin.
 - As after a cut, the new parts from reopening a leg have no offer from anyone who's disabled or a newcomer.
+- Pages, dialogs and refusals say "part" in place of "shift" when they mean only that.
 - On the board, a part says which hours it was first posted as part of. Its page lists all the parts, including any that have ended or been taken off. The halves of a cut are parts too.
 
 ### Dropping out

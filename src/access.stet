@@ -59,11 +59,13 @@ pub fn shift_to(action: Action, db: State, user: User, id: Str, now: Minute) -> 
 
 // Returns why someone on the team may not do `action`, or none if they may. The page is sent these
 // answers too, so it offers only what the server would allow.
-pub fn refusal(action: Action, user: User, saved: Shift, now: Minute) -> Literal? {
+pub fn refusal(action: Action, user: User, saved: Shift, now: Minute) -> Text? {
   (is_owner, is_manager) = (saved.owner_id == user.id, roles.is_manager(user.role))
-  refusal_by_time(action, saved.has_started(now), saved.has_ended(now))
+  why = refusal_by_time(action, saved.has_started(now), saved.has_ended(now))
     else refusal_by_person(action, is_owner, is_manager)
     else refusal_by_status(action, saved.status)
+    else return none
+  why.replace("This shift", "This {saved.noun()}")
 }
 
 // In these tables, the first row that matches wins.

@@ -146,7 +146,7 @@ export mutation approve_covered(user: User, edit db: State, edit tx: Tx, seen: S
   )
 
   if legs.is_empty() {
-    fail calls.invalid("Nobody can cover any of this shift yet.")
+    fail calls.invalid("Nobody can cover any of this {shift.noun()} yet.")
   }
 
   if relay.gaps(shift.span, legs).is_empty() {
@@ -279,7 +279,7 @@ export mutation reopen_rest(
   shift = access.shift_to(:reopen_rest, db, user, id, now)
   seen.check_unchanged(SeenRelay(id, shift, shift.approved_legs()))
   if not (now < from < shift.span.end) {
-    fail calls.invalid("Choose a time that's later than now, and before the shift ends.")
+    fail calls.invalid("Choose a time that's later than now, and before the {shift.noun()} ends.")
   }
 
   leaver_ids = cuts.leavers(tx)
@@ -330,7 +330,7 @@ export mutation reopen_leg(
   leg = approval.legs.first_where(it => it.span.start == from)
     else fail calls.invalid("No leg begins at that time.")
   if from <= now {
-    fail calls.invalid("That leg has begun, so reopen the rest of the shift instead.")
+    fail calls.invalid("That leg has begun, so reopen the rest of the {shift.noun()} instead.")
   }
 
   leaver_ids = cuts.leavers(tx)

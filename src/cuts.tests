@@ -101,10 +101,9 @@ test "a shift can be cut again, at its last minute or the next, but only while i
     middle = cut_now(team.mia, till.id, hour(10) + 1)
     expect team.mia.send(Server.board.upcoming()).map(shift => shift.span.length()) == [61, 418, 1]
     wait(1m)
-    expect cut_now(team.mia, till.id, hour(12)) fails e and e.message == "This shift has ended."
-    expect cut_now(team.mia, middle, hour(12)) fails e
-      and e.message == "This shift is already open."
-    expect approve_now(team.mia, middle) fails e and e.message == "This shift has already started."
+    expect cut_now(team.mia, till.id, hour(12)) fails e and e.message == "This part has ended."
+    expect cut_now(team.mia, middle, hour(12)) fails e and e.message == "This part is already open."
+    expect approve_now(team.mia, middle) fails e and e.message == "This part has already started."
   })
 }
 

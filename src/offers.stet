@@ -69,9 +69,7 @@ pub type Forecast =
 
 export query forecast(user: User, db: State, now: Now, id: Text, span: Span) -> Forecast {
   shift = access.shift(db, user, id)
-  if access.refusal(:offer, user, shift, minute_of(now)) is some(reason) {
-    return :refused("{reason}")
-  }
+  if access.refusal(:offer, user, shift, minute_of(now)) is some(reason) { return :refused(reason) }
 
   offer = Piece { helper_id: user.id, span }
   offers = with_offer(shift, offer) catch refusal { return :refused(refusal.message) }
@@ -113,7 +111,7 @@ fn with_offer(shift: Shift, new: Piece) -> List<Piece> {
       and shift.offers.count(it => it.helper_id == new.helper_id and not it.joins(new)) < 6)
 
   if not shift.span.contains(new.span) {
-    fail calls.invalid("Those hours aren't all in the shift.")
+    fail calls.invalid("Those hours aren't all in the {shift.noun()}.")
   }
 
   if relay.is_offered(new, shift.offers) {

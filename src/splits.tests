@@ -539,7 +539,7 @@ test "however a part stands, no page, dialog or refusal calls it the shift" with
     for reader in [team.ann, team.bo, team.mia] {
       tab = reader.open_tab("/shifts/{id}")
       for button in tab.texts(css("main button")).filter(it => opens_more(it)) {
-        tab.click(button)
+        tab.click(css("main button", text: button))
         expect not speaks_of_whole(tab.screen())
         if tab.is_visible("Cancel") { tab.click("Cancel") }
       }

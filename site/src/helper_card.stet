@@ -3,7 +3,7 @@ import ../../share/spans { Span }
 import ../../src/offers
 import ../../src/shown { ShownShift }
 import ./offer_form { OfferForm }
-import ./parts { hours_in, my_lane, my_part }
+import ./parts { hours_in, my_lane, my_part, noun }
 
 pub view HelperCard(shift: ShownShift) {
   live lane = my_lane(shift)
@@ -41,7 +41,7 @@ view OfferRow(shift: ShownShift, span: Span) {
     <div>
       "You offered {@hours}"
       if @is_promised and shift.allowed.has(:withdraw) {
-        <small>"If you can't make it after all, ask a manager to reopen the shift."</small>
+        <small>"If you can't make it after all, ask a manager to reopen the {noun(shift)}."</small>
       }
     </div>
     if shift.allowed.has(:withdraw) and not @is_promised {

@@ -32,6 +32,9 @@ pub fn color_of(shift: ShownShift, helper: Coworker) -> Int {
   1 + position % 6
 }
 
+// What to call it, so that words about one part aren't taken for the whole shift.
+pub fn noun(shift: ShownShift) -> Literal { if shift.part_of is none { "shift" } else { "part" } }
+
 // As in "Part of 9:00 AM – 5:00 PM".
 pub fn part_of(shift: ShownShift) -> Text? { "Part of {hours_in(shift, [try shift.part_of])}" }
 
@@ -70,10 +73,11 @@ pub fn my_part(shift: ShownShift, lane: Lane) -> Text {
     }
   }
 
-  if not is_open { return "You aren't needed for this shift." }
+  if not is_open { return "You aren't needed for this {noun(shift)}." }
   if lane.offers.all(offer => offer.without(lane.busy).is_empty()) {
     return "You're on another shift for all the hours you offered."
   }
 
-  "You're a backup, since the relay doesn't need your hours right now."
+  whose = if shift.part_of is none { "the" } else { "this part's" }
+  "You're a backup, since {whose} relay doesn't need your hours right now."
 }

@@ -10,7 +10,7 @@ import ../../src/approvals
 import ../../src/handovers { Leeway }
 import ../../src/shown { Coworker, ShownShift }
 import ./handover_form { HandoverForm }
-import ./parts { clock_in, color_of, hours_in, name_or_you }
+import ./parts { clock_in, color_of, hours_in, name_or_you, noun }
 import ./times
 
 // A leg, or a gap if it has no helper.
@@ -22,7 +22,8 @@ pub view RelayCard(shift: ShownShift, leeways: List<Leeway>) {
   fn approve_covered() {
     working = shift.legs.map(leg => "{leg.helper.name} works {hours_in(shift, [leg.span])}.\n")
     detail = "{working.join("")}\n{shift.owner.name} keeps {hours_in(shift, shift.gaps)}, "
-      + "unless you approve cover for that later. The shift is split into parts, which never rejoin."
+      + "unless you approve cover for that later. "
+      + "The {noun(shift)} is split into parts, which never rejoin."
     if await dialog.confirm("Approve the covered hours?", detail: detail, accept: "Approve") {
       await Server.approvals.approve_covered(@decision.seen)
     }
@@ -36,7 +37,7 @@ pub view RelayCard(shift: ShownShift, leeways: List<Leeway>) {
       "{helper.name} works {hours_in(shift, relay.hours_of(helper.id, moved))}.\n"
     })
 
-    detail = "{working.join("")}\nThe shift then counts as approved by you."
+    detail = "{working.join("")}\nThe {noun(shift)} then counts as approved by you."
     question = "Move the handover to {clock_in(shift, to)}?"
     if await dialog.confirm(question, detail: detail, accept: "Move") {
       await Server.approvals.move_handover(@decision.seen, late.span.start, to)
@@ -45,7 +46,7 @@ pub view RelayCard(shift: ShownShift, leeways: List<Leeway>) {
 
   fn reopen() {
     detail = "It goes back to {shift.owner.name} until you approve another relay."
-    if await dialog.confirm("Reopen this shift?", detail: detail, accept: "Reopen") {
+    if await dialog.confirm("Reopen this {noun(shift)}?", detail: detail, accept: "Reopen") {
       await Server.approvals.reopen(@decision.seen)
     }
   }
@@ -54,7 +55,8 @@ pub view RelayCard(shift: ShownShift, leeways: List<Leeway>) {
     rest = hours_in(shift, [Span { ..shift.span, start: from }])
     detail = "{rest} becomes a new shift, which is {shift.owner.name}'s unless you approve a relay "
       + "before it starts. The hours before that stand."
-    if await dialog.confirm("Reopen the rest of this shift?", detail: detail, accept: "Reopen") {
+    question = "Reopen the rest of this {noun(shift)}?"
+    if await dialog.confirm(question, detail: detail, accept: "Reopen") {
       rest_id = await Server.approvals.reopen_rest(@decision.seen, from)
       router.push("/shifts/{rest_id}")
     }
@@ -110,7 +112,7 @@ pub view RelayCard(shift: ShownShift, leeways: List<Leeway>) {
         if not shift.lanes.is_empty() { <TurnDownMenu shift={shift}/> }
       </div>
     }
-    if shift.allowed.has(:reopen) { <button on.click={await reopen()}>"Reopen shift"</button> }
+    if shift.allowed.has(:reopen) { <button on.click={await reopen()}>"Reopen {noun(shift)}"</button> }
     if shift.allowed.has(:reopen_rest) {
       <RestForm shift={shift} on.reopen={await reopen_rest(value)}/>
     }
@@ -136,7 +138,7 @@ view RestForm(shift: ShownShift, on.reopen: Minute) {
           </option>
         }
       </select>
-      <small>"If a helper drops out, the rest of the shift can go back on the board."</small>
+      <small>"If a helper drops out, the rest of the {noun(shift)} can go back on the board."</small>
     </label>
     <footer><button>"Reopen the rest"</button></footer>
   </form>

@@ -7,7 +7,7 @@ import ../../src/shifts { SeenHours }
 import ../../src/shown { ShownShift }
 import ./helper_card { HelperCard }
 import ./layout { Shell }
-import ./parts { ClashWarnings, StageBadge, my_lane }
+import ./parts { ClashWarnings, StageBadge, my_lane, noun }
 import ./parts_card { PartsCard }
 import ./relay_card { RelayCard }
 import ./timeline { Timeline }
@@ -56,7 +56,7 @@ view CancelButton(shift: ShownShift) {
   fn cancel() {
     detail = "It stays with its owner, and the offers for it lapse."
     if await dialog.confirm(
-      "Take this shift off the board?",
+      "Take this {noun(shift)} off the board?",
       detail: detail,
       accept: "Take it off",
       is_destructive: true,
@@ -71,9 +71,9 @@ view CancelButton(shift: ShownShift) {
 fn whose_it_is(shift: ShownShift) -> Text {
   owner = if shift.owner.is_me { "you" } else { shift.owner.name }
   match shift.stage {
-    :needs_cover | :ready => "This shift stays with {owner} until a manager approves a relay."
+    :needs_cover | :ready => "This {noun(shift)} stays with {owner} until a manager approves a relay."
     :covered => "{shift.approved_by} approved this cover for {owner}."
-    :canceled => "This shift no longer needs cover."
-    :missed => "No relay was approved in time, so this shift stayed with {owner}."
+    :canceled => "This {noun(shift)} no longer needs cover."
+    :missed => "No relay was approved in time, so this {noun(shift)} stayed with {owner}."
   }
 }
