@@ -7,7 +7,7 @@ import ./approvals { approve_now, reopen_now, seen_by }
 import ./board
 import ./clashes { cover_all }
 import ./cuts { cut_now, hour, offers_on, timesheet_of }
-import ./notices { all_mail_from, mail_from }
+import ./notices { all_mail_from, mail_from, refuse_mail_to }
 import ./offers
 import ./people { invited }
 import ./shifts { take_off }
@@ -218,6 +218,22 @@ test "news of a move that's held up says how things stand by then" {
       } else {
         ["cy: {working} 13:00–17:00. Your hours on Tuesday 12:00–13:00 are on hold."]
       }
+  })
+}
+
+test "news of a move outlasts a full mailbox and a restart, and holds up nobody else's" {
+  with_till((team, till) => {
+    expect mail_from(() => {
+      refuse_mail_to("cy", 550)
+      move_now(team.mia, till.id, hour(16), hour(13))
+    }) == ["bo: {working} 09:00–13:00."]
+
+    expect mail_from(() => {
+      kill()
+      set_peer("smtp", :ok)
+      start([])
+      wait(14m)
+    }) == ["cy: {working} 13:00–17:00."]
   })
 }
 

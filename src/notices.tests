@@ -1,6 +1,8 @@
 import test_tabs
 import time { Date }
-import server/scenarios { checkpoint, kill, last_as_reply, set_peer, start, wait }
+import server/scenarios {
+  Behavior, checkpoint, kill, last_as_reply, set_peer, set_peer_behavior, start, wait,
+}
 import ../share/spans { Span }
 import ./account { signed_in }
 import ./alerts
@@ -36,6 +38,11 @@ pub fn mail_from(step: fn()) -> List<Text> {
   told = all_mail_from(step)
   expect Set.of(told.map(line => Text(line.cut(':').0))).size == told.size
   told
+}
+
+// Has the relay answer this person's address with that code. A full mailbox often gets 550.
+pub fn refuse_mail_to(name: Str, code: Int) {
+  set_peer_behavior("smtp", Behavior { response: :status(code), path: "{name}@example.com" })
 }
 
 const not_needed = "Thanks for offering. You aren't needed for this shift."
