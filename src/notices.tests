@@ -8,10 +8,13 @@ import ./account { signed_in }
 import ./alerts
 import ./approvals { approve_now, reopen_now }
 import ./board
+import ./cuts { cut_now, hour }
+import ./handovers { move_now }
 import ./offers
 import ./people { id_of }
 import ./shifts { NewShift, take_off }
-import ./team { hours, new_shift, offer_hours, post_shift, with_team }
+import ./splits { reopen_leg_now, split_now }
+import ./team { Team, hours, new_shift, offer_hours, post_shift, with_team }
 import ./workplace { choose_zone }
 
 with scenarios
@@ -270,5 +273,100 @@ test "a helper is told of every decision, however many there are" {
 
     wait(30s)
     expect since.outgoing_calls("MAIL bo@example.com").size == 24
+  })
+}
+
+// ## Mail that the relay refuses
+
+type Decision = approve | approve_covered | turn_down | take_off | reopen | reopen_leg | move | cut
+
+// Ann's shift is on Saturday, so it outlasts three days of tries. Bo offers until 14, and Cy
+// from 12.
+fn saturday_shift(team: Team, until: Int) -> Text {
+  id = post_shift(team.ann, "Till", saturday + 9, saturday + until)
+  offer_hours(team.bo, id, saturday + 9, saturday + 14)
+  offer_hours(team.cy, id, saturday + 12, saturday + 17)
+  id
+}
+
+const saturday = 4 * 24
+
+// The relay refuses Cy's address from just before a decision that he's to be told of.
+fn decide_unheard(team: Team, decision: Decision, code: Int) {
+  id = saturday_shift(team, if decision is :approve_covered { 18 } else { 17 })
+  if decision is :reopen | :reopen_leg | :move | :cut { approve_now(team.mia, id) }
+  wait(if decision is :cut { 121h } else { 30s })
+  refuse_mail_to("cy", code)
+  match decision {
+    :approve => approve_now(team.mia, id)
+    :approve_covered => split_now(team.mia, id)
+    :turn_down => team.mia.send(Server.approvals.turn_down(id, id_of(team.mia, "cy")))
+    :take_off => take_off(team.mia, id)
+    :reopen => reopen_now(team.mia, id)
+    :reopen_leg => _ = reopen_leg_now(team.mia, id, hour(saturday + 14))
+    :move => move_now(team.mia, id, hour(saturday + 14), hour(saturday + 13))
+    :cut => _ = cut_now(team.mia, id, hour(saturday + 13))
+  }
+}
+
+// How many emails Cy gets in the quarter hour after the relay stops refusing him.
+fn count_after(refused_for: Duration) -> Int {
+  since = checkpoint()
+  wait(refused_for)
+  set_peer("smtp", :ok)
+  wait(15m)
+  since.outgoing_calls("MAIL cy@example.com").size
+}
+
+test "news of every kind of decision arrives once, soon after the relay stops refusing it" {
+  set_time_limit(2m)
+  with_team(team => {
+    decide_unheard(team, each(Decision.all), 550)
+    expect count_after(each(1m, 3h)) == 1
+  })
+}
+
+test "whatever the refusal, news of a decision is still tried every quarter hour on the third day" {
+  set_time_limit(2m)
+  with_team(team => {
+    decide_unheard(team, :move, each(421, 450, 451, 452, 500, 501, 530, 550, 551, 552, 553, 554))
+    expect count_after(each(20m, 71h)) == 1
+  })
+}
+
+test "the tries stop after about three days, or once the hours have ended" {
+  with_team(team => {
+    (decision, refused_for) = each((Decision.move, 74h), (Decision.cut, 7h + 15m))
+    decide_unheard(team, decision, each(450, 550))
+    wait(refused_for)
+    since = checkpoint()
+    wait(1h)
+    expect not since.was_logged("shift-notices") and count_after(0s) == 0
+  })
+}
+
+test "many refused emails hold up nobody else's, and are all sent in the end" {
+  with_team(team => {
+    id = saturday_shift(team, 17)
+    approve_now(team.mia, id)
+    wait(30s)
+    refuse_mail_to("cy", 550)
+    for i in 0..40 {
+      since = checkpoint()
+      move_now(team.mia, id, hour(saturday + 14) - i, hour(saturday + 14) - i - 1)
+      wait(2s)
+      expect since.outgoing_calls("MAIL bo@example.com").size == 1
+    }
+
+    expect count_after(1h) == 40
+  })
+}
+
+test "a refused email that a shift wants cover isn't tried again" {
+  with_team(team => {
+    team.cy.send(Server.alerts.switch(true))
+    refuse_mail_to("cy", 550)
+    _ = post_shift(team.ann, "Till", 9, 17)
+    expect count_after(1m) == 0
   })
 }
