@@ -100,5 +100,6 @@ None.
 - When a handover is moved, just its two helpers are emailed about it. If that frees one of them and makes another shift ready, the managers are told of that shift as usual.
 - When someone becomes due in two places, they and the managers are emailed. A split doesn't email a clash that was already there.
 - After 20 emails that one shift is ready, about one coworker's new shifts, or about the clashes that those cause, a reader gets at most one more an hour, and the rest are dropped. Each of the three is counted apart, and a restart resets the counts. Emails about decisions have no limit, and nor do those about a clash that a reopening causes.
+- Whatever the mail relay's refusal, an email about a decision, or about a clash that a reopening causes, is tried again at least every quarter hour, for about three days or until its hours have ended. Any other email is given up if the relay says that the address or the message is bad.
 - An email says how the shift stands when it's sent. If the shift has been cut or split by then, one about a decision or a clash speaks for all the hours that it had.
 - Nobody is emailed about their own doing, except a manager who makes a shift ready from anywhere but that shift's page, as by acting on another or disabling someone.

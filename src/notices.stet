@@ -73,7 +73,7 @@ fn send(mailer: Mailer, site_url: Href, notice: Notice) {
 
   // News of a decision is never dropped.
   source = match topic {
-    :decided | :cut | :leg | :moved | :reopened_clash => return deliver(mailer, message)
+    :decided | :cut | :leg | :moved | :reopened_clash => return insist(mailer, message)
     :ready => shift_id
     :posted | :posted_clash =>
       database.state().shifts.get(shift_id)?.owner_id else panic("no shift is removed")
@@ -81,7 +81,7 @@ fn send(mailer: Mailer, site_url: Href, notice: Notice) {
 
   // Each topic has its own count, so that a run of new shifts can't crowd out a clash.
   receipt = rate.try_charge(repeats, "{reader_id} {topic.name} {source}", 1) else return
-  deliver(mailer, message) catch failure {
+  jobs.require_sent(try_send(mailer, message)) catch failure {
     rate.refund(repeats, take receipt)
     fail failure
   }
@@ -92,8 +92,16 @@ fn send(mailer: Mailer, site_url: Href, notice: Notice) {
 // Any worker can post a shift or complete a relay, as often as they like.
 const repeats = rate.Rate { name: "repeated-notices", n: 1, per: 1h, burst: 20 }
 
-fn deliver(mailer: Mailer, take message: smtp.Mail) {
-  with mail.Transport = mailer.relay { jobs.require_sent(mail.try_send("", message)) }
+// A relay may refuse a full mailbox just as it does an address that doesn't exist. So this fails as
+// it would in an outage, which has the queue try again for three days.
+fn insist(mailer: Mailer, take message: smtp.Mail) {
+  verdict = try_send(mailer, message)
+  if verdict is :give_up(refusal, _) { fail error.other("{refusal}") }
+  jobs.require_sent(verdict)
+}
+
+fn try_send(mailer: Mailer, take message: smtp.Mail) -> error.Verdict<Text> {
+  with mail.Transport = mailer.relay { mail.try_send("", message) }
 }
 
 fn can_see_board(member: Member) -> Bool {
