@@ -1,6 +1,6 @@
 import calls { Seen }
 import tasks
-import test_tabs { css }
+import test_tabs { BrowserTab, css }
 import time { YearMonth }
 import server/scenarios { TestClient, checkpoint, kill, set_peer, start, wait }
 import ../share/spans { Minute }
@@ -681,5 +681,88 @@ test "a helper's choice of hours starts over if the shift is split under it" wit
     wait(5s)
     tab.click("Offer these hours")
     expect relay_of(team.ann, id) == [("Bo", hours(9, 11))]
+  })
+}
+
+// ## Taking an offer away just after a split
+
+const hours_changed = "This shift's hours have changed, so the offer wasn't turned down."
+const was_split = "This shift was split, so nothing was withdrawn."
+
+// Leaves the manager at the dialog that asks them to confirm.
+fn begin_turning_down(manager: TestClient, id: Text, name: Str) -> BrowserTab {
+  tab = manager.open_tab("/shifts/{id}")
+  tab.click("Turn down an offer")
+  tab.click("{name}'s offer")
+  tab
+}
+
+test "a turn-down is refused if the shift is split while it's being confirmed" with test_tabs {
+  with_all((team, others) => {
+    _ = cover_all(team, others.ed, team.cy, "Bar", 9, 11)
+    (name, helper, from, until) =
+      each(("Cy", team.cy, 9, 17), ("Bo", team.bo, 11, 17), ("Bo", team.bo, 9, 11))
+    id = post_till(team)
+    offer_hours(helper, id, from, until)
+    tab = begin_turning_down(team.mia, id, name)
+    split_now(others.max, id)
+
+    untouched = parts_seen_by(team.ann, id).map(part => (part.relay, offers_on(part)))
+    expect mail_from(() => {
+      tab.click("Turn down")
+      expect tab.screen().contains(hours_changed)
+    }).is_empty()
+
+    expect parts_seen_by(team.ann, id).map(part => (part.relay, offers_on(part))) == untouched
+  })
+}
+
+test "a helper who is turned down for one part is told that they still work another"
+    with test_tabs {
+  with_all((team, others) => {
+    _ = cover_all(team, others.ed, team.cy, "Bar", 9, 11)
+    id = post_till(team)
+    offer_hours(team.cy, id, 9, 17)
+    split_now(others.max, id)
+    tab = begin_turning_down(team.mia, id, "Cy")
+    expect mail_from(() => tab.click("Turn down"))
+      == ["cy: You aren't needed for this part. You're still working Tuesday 11:00–17:00."]
+    expect parts_seen_by(team.ann, id).map(part => offers_on(part)) == [[], [("Cy", hours(11, 17))]]
+  })
+}
+
+test "a withdrawal that crosses a split is told so, with any hours that it left approved"
+    with test_tabs {
+  with_all((team, others) => {
+    id = post_till(team)
+    offer_hours(team.bo, id, 11, 17)
+    offer_hours(others.di, id, 12, 14)
+    (bos, dis) = (team.bo.open_tab("/shifts/{id}"), others.di.open_tab("/shifts/{id}"))
+    for tab in [bos, dis] { tab.set_network(:late_request(2s)) }
+    bos.click("Withdraw 11:00 AM – 5:00 PM")
+    dis.click("Withdraw 12:00 PM – 2:00 PM")
+    split_now(others.max, id)
+    wait(5s)
+    expect bos.screen().contains("{was_split} You're approved for Tuesday 11:00–17:00.")
+    expect dis.screen().contains(was_split) and not dis.screen().contains("approved for")
+
+    late_id = parts_seen_by(team.ann, id)[1].id
+    expect offers_on(team.ann.send(Server.board.one(late_id)))
+      == [("Bo", hours(11, 17)), ("Di", hours(12, 14))]
+    others.di.open_tab("/shifts/{late_id}").click("Withdraw 12:00 PM – 2:00 PM")
+    expect offers_on(team.ann.send(Server.board.one(late_id))) == [("Bo", hours(11, 17))]
+  })
+}
+
+test "an offer that a split left whole in the earliest part is withdrawn as on any shift" {
+  with_all((team, others) => {
+    id = till_with_gap(team, others)
+    offer_hours(others.ed, id, 10, 11)
+    split_now(team.mia, id)
+    others.ed.send(Server.offers.withdraw(id, hours(10, 11)))
+    expect others.ed.send(Server.offers.withdraw(id, hours(10, 11))) fails e
+      and e.message == "You've already changed or withdrawn that offer."
+    expect team.bo.send(Server.offers.withdraw(id, hours(9, 12))) fails e
+      and e.message.starts_with("Those hours have been approved.")
   })
 }
