@@ -12,6 +12,7 @@ import ./cuts
 import ./handovers
 import ./notices
 import ./roles { Role }
+import ./shifts { SeenHours }
 import ./shown { SeenRelay }
 import ./splits
 import ./state { Approval, Shift, State }
@@ -345,13 +346,29 @@ export mutation reopen_leg(
 }
 
 // Removes one helper's offers, as when they aren't trained for the job, or have called in sick.
-export mutation turn_down(user: User, edit db: State, edit tx: Tx, id: Text, helper_id: Text) {
+export mutation turn_down(
+  user: User,
+  edit db: State,
+  edit tx: Tx,
+  seen: Seen<SeenHours>,
+  helper_id: Text,
+) {
   claim if succeeds {
-    db.offers_for(id) == (old db).offers_for(id).filter(offer => offer.helper_id != helper_id)
+    db.offers_for(seen.value.id)
+      == (old db).offers_for(seen.value.id).filter(offer => offer.helper_id != helper_id)
   }
 
-  claim db.shifts.differs_only_at((old db).shifts, id)
+  // The shift still has all the hours that the manager was shown, and the helper has none of them.
+  claim if succeeds {
+    db.shifts.row(seen.value.id) is some(now)
+      and now.span == seen.value.span
+      and every piece in now.offers + now.approved_legs() { piece.helper_id != helper_id }
+  }
 
+  claim if fails { identical(db, old db) and notices.tell never called }
+  claim db.shifts.differs_only_at((old db).shifts, seen.value.id)
+
+  id = seen.value.id
   shift = access.shift_to(:turn_down, db, user, id, minute_of(tx.now))
   db.shifts.put(id, without_helper(shift, helper_id))
   if shift.helper_ids().has(helper_id) {

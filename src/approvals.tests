@@ -25,6 +25,11 @@ fn approve_seen(manager: TestClient, seen: SeenRelay) {
 
 pub fn approve_now(manager: TestClient, id: Text) { approve_seen(manager, seen_by(manager, id)) }
 
+pub fn turn_down_now(manager: TestClient, id: Text, helper_id: Text) {
+  seen = Seen.of(SeenHours { id, span: seen_by(manager, id).span })
+  manager.send(Server.approvals.turn_down(seen, helper_id))
+}
+
 pub fn stage_now(viewer: TestClient, id: Text) -> Stage { viewer.send(Server.board.one(id)).stage }
 
 test "only a manager approves a relay, which then stays as it is" {
@@ -253,8 +258,7 @@ test "someone who leaves is taken out of the relays to come, but not one that ha
 test "a manager turns down an offer, and the relay is worked out without it" with test_tabs {
   with_team(team => {
     id = team.ready_shift()
-    expect team.ann.send(Server.approvals.turn_down(id, id_of(team.mia, "bo"))) fails e
-      and e.kind is :forbidden
+    expect turn_down_now(team.ann, id, id_of(team.mia, "bo")) fails e and e.kind is :forbidden
 
     tab = team.mia.open_tab("/shifts/{id}")
     tab.click("Turn down an offer")

@@ -9,10 +9,10 @@ import ./approvals { reopen_now, seen_by }
 import ./board
 import ./cuts { cut_now }
 import ./handovers { move_now }
-import ./model { Person, PlainBoard, Slot }
+import ./model { Person, PlainBoard, PlainShift, Slot }
 import ./offers
 import ./people { id_of }
-import ./shifts { NewShift, take_off }
+import ./shifts { NewShift, SeenHours, take_off }
 import ./shown { SeenRelay, ShownShift }
 import ./splits { reopen_leg_now }
 import ./team { Team, hours, new_shift, with_team }
@@ -148,10 +148,7 @@ fn Game.make(edit self, move: Move, at: Int, person: Person) {
       expect is_accepted(() => { _ = cut_now(mia, id, hours(9, 10).start + minute) })
         == @plain.cut(at, minute)
     }
-    :turn_down => {
-      press = Server.approvals.turn_down(id, @players[Int(person)].id)
-      expect is_accepted(() => mia.send(press)) == @plain.change(at, it => it.turn_down(person))
-    }
+    :turn_down => @turn_down(at, person, shift)
     :take_off =>
       expect is_accepted(() => take_off(client, id)) == @plain.change(at, it => it.take_off(person))
     :post => @post(shift.owner)
@@ -190,6 +187,13 @@ fn Game.approve(edit self, at: Int, seen: SeenRelay) {
 
   @plain.shifts[at].standing = :covered
   @plain.shifts[at].approved = Set.of(@slots_of(seen.legs))
+}
+
+fn Game.turn_down(edit self, at: Int, person: Person, shown: PlainShift) {
+  seen = Seen.of(SeenHours { id: @posts[at].id, span: minutes(shown.from, shown.until) })
+  press = Server.approvals.turn_down(seen, @players[Int(person)].id)
+  expect is_accepted(() => @players[Int(Person.mia)].client.send(press))
+    == @plain.change(at, it => it.turn_down(person, shown))
 }
 
 fn Game.disable_and_enable(edit self, person: Person) {
@@ -337,6 +341,56 @@ test "however handovers are moved, the server agrees with the model" (
       }
 
       game.play(step)
+    }
+  })
+}
+
+// A refusal of an offer that has been split up says so, and names each of the helper's legs.
+fn Game.withdraw_late(edit self, person: Person, from: Int, until: Int) {
+  press = Server.offers.withdraw(@posts[0].id, minutes(from, until))
+  reply = @players[Int(person)].client.post_call(press)
+  expect (reply.status() == 200) == @plain.change(0, it => it.withdraw(person, from, until))
+  if until <= @plain.shifts[0].until { return }
+
+  message = reply.text_at("message")
+  expect message.contains("was split") and not message.contains("already")
+  var named = Set<Int>()
+  for word in message.words() {
+    (start, some(end)) = word.cut_text("–") else continue
+    for minute in (start[3..5].to_int() else never)..(end[3..5].to_int() else never) {
+      named.add(minute)
+    }
+  }
+
+  for minute in 0..16 {
+    is_on = @plain.shifts.any(it => it.owner is :ann and it.approved.has(Slot { person, minute }))
+    expect named.has(minute) == is_on
+  }
+}
+
+// Everyone's page still shows Ann's shift as it was before the changes.
+test "whatever a late turn-down or withdrawal crosses, the server agrees with the model" (
+  short_offers: [(Person, Offset, Length); 6],
+  leg: Offset,
+  later: [Step; 3],
+) with scenarios {
+  set_time_limit(5m)
+  with_team(team => {
+    var game = Game(team)
+    ann = Step { owner: :ann, part: 0, person: :mia, move: :many_short_offers(short_offers) }
+    for owner in [Person.bo, Person.mia] { game.play(Step { ..ann, owner, move: :take_off }) }
+    game.play(ann)
+
+    shown = copy game.plain.shifts[0]
+    for move in [Move.approve_covered, :approve, :reopen_leg(leg)][..1 + leg % 3] {
+      game.play(Step { ..ann, move })
+    }
+
+    for step in later { game.play(Step { ..step, owner: :ann }) }
+    for person in Person.all {
+      for (from, until) in shown.stretches(person) { game.withdraw_late(person, from, until) }
+      game.turn_down(0, person, shown)
+      game.check()
     }
   })
 }

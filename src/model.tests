@@ -228,8 +228,9 @@ pub fn PlainShift.withdraw(edit self, person: Person, from: Int, until: Int) -> 
   true
 }
 
-pub fn PlainShift.turn_down(edit self, person: Person) -> Bool {
-  if @standing is not :open { return false }
+// `shown` is the shift as the manager's page had it.
+pub fn PlainShift.turn_down(edit self, person: Person, shown: PlainShift) -> Bool {
+  if @standing is not :open or (@from, @until) != (shown.from, shown.until) { return false }
   @lose(person)
   true
 }

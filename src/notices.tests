@@ -6,7 +6,7 @@ import server/scenarios {
 import ../share/spans { Span }
 import ./account { signed_in }
 import ./alerts
-import ./approvals { approve_now, reopen_now }
+import ./approvals { approve_now, reopen_now, turn_down_now }
 import ./board
 import ./cuts { cut_now, hour }
 import ./handovers { move_now }
@@ -72,7 +72,7 @@ test "each helper is told their own hours, and again if the shift is reopened or
     ]
     expect mail_from(() => reopen_now(team.mia, id))
       == ["ann: {yours_again}", "bo: {on_hold}", "cy: {on_hold}"]
-    expect mail_from(() => team.mia.send(Server.approvals.turn_down(id, id_of(team.mia, "bo"))))
+    expect mail_from(() => turn_down_now(team.mia, id, id_of(team.mia, "bo")))
       == ["bo: {not_needed}"]
     expect mail_from(() => take_off(team.mia, id))
       == ["ann: It wasn't covered, so it stays with you.", "cy: {not_needed}"]
@@ -121,9 +121,9 @@ test "a backup is told of the approval, and nobody is told when they leave" {
 
 test "a helper who is turned down twice is told once" {
   with_team(team => {
-    press = Server.approvals.turn_down(team.ready_shift(), id_of(team.mia, "bo"))
-    expect mail_from(() => team.mia.send(press)) == ["bo: {not_needed}"]
-    expect mail_from(() => team.mia.send(press)).is_empty()
+    (id, bo_id) = (team.ready_shift(), id_of(team.mia, "bo"))
+    expect mail_from(() => turn_down_now(team.mia, id, bo_id)) == ["bo: {not_needed}"]
+    expect mail_from(() => turn_down_now(team.mia, id, bo_id)).is_empty()
   })
 }
 
@@ -173,7 +173,7 @@ test "an email that's held up lasts through a restart, and says how things stand
     id = team.ready_shift()
     approve_now(team.mia, id)
     reopen_now(team.mia, id)
-    team.mia.send(Server.approvals.turn_down(id, id_of(team.mia, "cy")))
+    turn_down_now(team.mia, id, id_of(team.mia, "cy"))
     wait(1s)
     kill()
 
@@ -300,7 +300,7 @@ fn decide_unheard(team: Team, decision: Decision, code: Int) {
   match decision {
     :approve => approve_now(team.mia, id)
     :approve_covered => split_now(team.mia, id)
-    :turn_down => team.mia.send(Server.approvals.turn_down(id, id_of(team.mia, "cy")))
+    :turn_down => turn_down_now(team.mia, id, id_of(team.mia, "cy"))
     :take_off => take_off(team.mia, id)
     :reopen => reopen_now(team.mia, id)
     :reopen_leg => _ = reopen_leg_now(team.mia, id, hour(saturday + 14))

@@ -172,8 +172,8 @@ try {
 
   // Those parts put their owner over the limit, which stops a post but not another split.
   assert.equal(await swamp(workers[1], dayAhead(50)), 0)
-  const { id, lanes } = board.findLast(shift => shift.owner.name === "worker1")
-  await call(admin, "approvals/turn_down", { id, helper_id: lanes[0].helper.id })
+  const { id, span, lanes } = board.findLast(shift => shift.owner.name === "worker1")
+  await call(admin, "approvals/turn_down", { seen: { id, span }, helper_id: lanes[0].helper.id })
   await call(admin, "approvals/approve_covered", { seen: (await call(admin, "board/one", { id })).relay })
   const [, late] = await call(admin, "board/parts", { id })
   const { relay } = await call(admin, "board/one", { id: late.id })

@@ -8,6 +8,7 @@ import ../../share/relay
 import ../../share/spans { Minute, Span }
 import ../../src/approvals
 import ../../src/handovers { Leeway }
+import ../../src/shifts { SeenHours }
 import ../../src/shown { Coworker, ShownShift }
 import ./handover_form { HandoverForm }
 import ./parts { clock_in, color_of, hours_in, name_or_you, noun }
@@ -148,12 +149,14 @@ view TurnDownMenu(shift: ShownShift) {
   action turn_down(helper: Coworker) {
     skip if running
 
+    // The page goes on following the shift while the dialog is open.
+    seen = calls.Seen.of(SeenHours { id: shift.id, span: shift.span })
     if await dialog.confirm(
       "Turn down {helper.name}'s offer?",
       accept: "Turn down",
       is_destructive: true,
     ) {
-      await Server.approvals.turn_down(shift.id, helper.id)
+      await Server.approvals.turn_down(seen, helper.id)
     }
   }
 
