@@ -19,6 +19,7 @@ None.
 - A shift's owner, job, note and time zone never change once it's posted.
 - A shift that's been taken off the board never comes back.
 - Offering adds just the minutes that were named, and withdrawing removes just those. One person's offers on a shift never touch.
+- An accepted turn-down removes that helper from all the hours that the manager was shown. A refused one changes nothing.
 - An offer lies within its shift, and is never from the shift's owner.
 - Who was down to work a minute that has begun never changes.
 - A cut, which reopens the rest of a shift, and a split, which approves its covered hours or reopens one leg, are the only changes to a shift's hours, or to a shift that has started.
@@ -49,7 +50,7 @@ None.
 - Nobody posts two shifts that overlap, unless the first was taken off the board or started without cover.
 - One person may have up to 1,000 shifts that are still to come or started in the last 30 days, including those that were taken off. Each part of a shift counts, but a cut or a split is never refused for that.
 - A shift can't be edited. Take it off the board and post it again. A covered one has to be reopened first.
-- Taking a shift off the board is refused if its hours have changed since the page showed it.
+- Taking a shift off the board, or turning down an offer, is refused if the shift's hours have changed since the page showed them. The turn-down's dialog names those hours.
 - The page offers hours by the quarter, and from a shift's exact start or to its exact end.
 - One person's offers are joined if they touch, and then count as a new offer. Each may have up to six separate ones on a shift.
 - When two offers reach equally far, the older one is chosen.
@@ -72,6 +73,7 @@ None.
 ### Splitting
 - On an open shift that hasn't started, whose proposal has a leg and a gap, a manager may approve the covered hours, after confirming who works when and what stays with the owner. Each unbroken run of legs becomes a covered part with exactly those legs, and each gap an open part.
 - On a covered shift, under way or not, a manager may reopen one leg that hasn't begun, after confirming. It becomes an open part without that helper's offer, and its page opens. The legs before it stay one covered part, and so do those after it, with their approval as it was.
+- Withdrawing an offer from a page that showed it before a split is refused, unless the split left it whole in the earliest part. The refusal says that the shift was split, and names the helper's approved hours in the parts that haven't ended.
 - Reopening a shift's only leg makes no new part.
 - Each part is an ordinary shift with the same owner, job, note and reason, and the offers that fall within it, trimmed, in the same order. The earliest keeps the old link. Parts never rejoin.
 - As after a cut, the new parts from reopening a leg have no offer from anyone who's disabled or a newcomer.

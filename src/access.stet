@@ -1,11 +1,12 @@
 // Who may see and do what. Queries and mutations get their rows from these functions, and don't
 // test the user themselves.
 
-import calls
+import calls { Seen }
 import server/backend { User }
 import server/private_rows
 import ../share/spans { Minute }
 import ./roles
+import ./shifts { SeenHours }
 import ./state { Shift, State, Status }
 
 pub fn check_on_team(user: User) {
@@ -55,6 +56,26 @@ pub fn shift_to(action: Action, db: State, user: User, id: Str, now: Minute) -> 
   saved = shift(db, user, id)
   if refusal(action, user, saved, now) is some(why) { fail calls.forbidden(why) }
   saved
+}
+
+// The same, for a decision about all the hours that the page showed. If those have changed, that's
+// the reason that's given, since any other would speak of just the earliest part.
+pub fn seen_shift_to(
+  action: Action,
+  db: State,
+  user: User,
+  seen: Seen<SeenHours>,
+  now: Minute,
+  outcome: Str,
+) -> Shift {
+  id = seen.value.id
+  saved = shift(db, user, id)
+  if refusal_by_person(action, saved.owner_id == user.id, roles.is_manager(user.role)) is none {
+    current = SeenHours { id, span: saved.span }
+    seen.check_unchanged(current, "This shift's hours have changed, so {outcome}.")
+  }
+
+  shift_to(action, db, user, id, now)
 }
 
 // Returns why someone on the team may not do `action`, or none if they may. The page is sent these

@@ -360,16 +360,16 @@ export mutation turn_down(
 
   // The shift still has all the hours that the manager was shown, and the helper has none of them.
   claim if succeeds {
-    db.shifts.row(seen.value.id) is some(now)
-      and now.span == seen.value.span
-      and every piece in now.offers + now.approved_legs() { piece.helper_id != helper_id }
+    db.shifts.row(seen.value.id) is some(left)
+      and left.span == seen.value.span
+      and every piece in left.offers + left.approved_legs() { piece.helper_id != helper_id }
   }
 
   claim if fails { identical(db, old db) and notices.tell never called }
   claim db.shifts.differs_only_at((old db).shifts, seen.value.id)
 
-  id = seen.value.id
-  shift = access.shift_to(:turn_down, db, user, id, minute_of(tx.now))
+  (id, now) = (seen.value.id, minute_of(tx.now))
+  shift = access.seen_shift_to(:turn_down, db, user, seen, now, "the offer wasn't turned down")
   db.shifts.put(id, without_helper(shift, helper_id))
   if shift.helper_ids().has(helper_id) {
     notices.tell(edit tx, [helper_id], :decided, id, hours: shift.span)

@@ -8,7 +8,7 @@ import ../share/wall_clock { WallClock }
 import ./account
 import ./clashes
 import ./cover
-import ./local_hours
+import ./local_hours { in_words, range, time_at }
 import ./state { Shift, State }
 
 // The two kinds of clash read the same, but emails about a `posted_clash` have a limit. A `cut` is
@@ -110,7 +110,7 @@ fn Outlook.runs_to_end(self) -> Bool { @span.end == @posted.end }
 
 // As in " Still yours: Tuesday 13:00–17:00.", or nothing if there are no such hours.
 fn Outlook.sentence(self, before: Str, spans: [Span], after: Str = "") -> Text {
-  if spans.is_empty() { "" } else { " {before} {hours(spans, @clock)}{after}." }
+  if spans.is_empty() { "" } else { " {before} {in_words(spans, @clock)}{after}." }
 }
 
 // A part that has started can't be approved, so nobody is kept waiting for it.
@@ -166,7 +166,7 @@ fn for_owner(outlook: Outlook) -> News {
 fn for_helper(outlook: Outlook, helper_id: Str) -> News {
   (legs, on_hold) = (approved_hours(outlook.parts, helper_id), outlook.on_hold(helper_id))
   if legs.any(leg => leg.overlaps(outlook.span)) {
-    return News("Relay approved", "You're working {hours(legs, outlook.clock)}.{on_hold}")
+    return News("Relay approved", "You're working {in_words(legs, outlook.clock)}.{on_hold}")
   }
 
   if outlook.plans_for(helper_id).is_empty() {
@@ -216,7 +216,7 @@ fn of_cut(outlook: Outlook, helper_id: Str) -> News {
 }
 
 fn of_leg(outlook: Outlook, reader_id: Str, is_owner: Bool) -> News {
-  var text = "This shift is open again on {hours([outlook.span], outlook.clock)}."
+  var text = "This shift is open again on {in_words([outlook.span], outlook.clock)}."
   if is_owner {
     text += " Those hours are yours until a new relay is approved."
     text += outlook.sentence("Also yours:", owners_hours(outlook.outside()))
@@ -239,7 +239,7 @@ fn of_clash(db: State, outlook: Outlook) -> News? {
   if shared.is_empty() { return none }
 
   owner = account.name_of(db, open[0].owner_id)
-  News("Due in two places", "{owner} is due in two places {hours(shared, outlook.clock)}.")
+  News("Due in two places", "{owner} is due in two places {in_words(shared, outlook.clock)}.")
 }
 
 fn approved_hours(parts: [Shift], helper_id: Str) -> List<Span> {
@@ -249,19 +249,4 @@ fn approved_hours(parts: [Shift], helper_id: Str) -> List<Span> {
 // A part that was taken off the board stays with its owner too.
 fn owners_hours(parts: [Shift]) -> List<Span> {
   parts.filter(part => part.status is not :covered(_)).map(part => part.span)
-}
-
-// Each span has its own day, since one after midnight isn't on the shift's.
-fn hours(spans: [Span], clock: WallClock) -> Text {
-  spans
-    .map(it => "{zone.format("%A", clock.reading_at(it.start))} {range(it, clock)}")
-    .join(" and ")
-}
-
-fn range(span: Span, clock: WallClock) -> Text {
-  "{time_at(span.start, clock)}–{time_at(span.end, clock)}"
-}
-
-fn time_at(minute: Minute, clock: WallClock) -> Text {
-  zone.format("%H:%M", clock.reading_at(minute)) + clock.suffix_at(minute)
 }

@@ -52,3 +52,18 @@ pub fn saved_zone(name: Str) -> Zone { tzdata.load(name) else panic("a saved zon
 pub fn workplace_zone(db: State) -> Zone { saved_zone(db.zone else "UTC") }
 
 pub fn today(db: State, now: Moment) -> Date { workplace_zone(db).to_local(now).date }
+
+// Each span has its own day, since one after midnight isn't on the shift's.
+pub fn in_words(spans: [Span], clock: WallClock) -> Text {
+  spans
+    .map(it => "{zone.format("%A", clock.reading_at(it.start))} {range(it, clock)}")
+    .join(" and ")
+}
+
+pub fn range(span: Span, clock: WallClock) -> Text {
+  "{time_at(span.start, clock)}–{time_at(span.end, clock)}"
+}
+
+pub fn time_at(minute: Minute, clock: WallClock) -> Text {
+  zone.format("%H:%M", clock.reading_at(minute)) + clock.suffix_at(minute)
+}

@@ -5,6 +5,7 @@ import ../share/relay { Piece, are_apart, has_minute }
 import ../share/spans { Minute, Span, minute_of }
 import ./access
 import ./cover
+import ./local_hours
 import ./notices
 import ./state { Shift, State }
 
@@ -45,6 +46,7 @@ export mutation withdraw(user: User, edit db: State, edit tx: Tx, id: Text, span
 
   claim db.shifts.differs_only_at((old db).shifts, id)
 
+  check_not_split(db, user, id, span, minute_of(tx.now))
   shift = access.shift_to(:withdraw, db, user, id, minute_of(tx.now))
   offer = Piece { helper_id: user.id, span }
   if not shift.offers.has(offer) {
@@ -57,6 +59,26 @@ export mutation withdraw(user: User, edit db: State, edit tx: Tx, id: Text, span
   }
 
   db.shifts.put(id, Shift { ..shift, offers })
+}
+
+// The earliest part keeps a shift's id, so an offer that goes on past it is from before a split.
+fn check_not_split(db: State, user: User, id: Text, offer: Span, now: Minute) {
+  shift = access.shift(db, user, id)
+  if shift.rest_id is none or offer.end <= shift.span.end { return }
+
+  parts = db.parts_of(id).map(((_, part)) => part)
+  legs = parts.filter(part => not part.has_ended(now)).flat_map(part => part.approved_legs())
+  own = relay.hours_of(user.id, legs)
+  clock = local_hours.clock_for(local_hours.saved_zone(shift.zone), parts[0].span)
+  approved = if own.is_empty() {
+    ""
+  } else {
+    " You're approved for {local_hours.in_words(own, clock)}."
+  }
+
+  fail calls.invalid(
+    "This shift was split, so nothing was withdrawn.{approved} Each part has its own page."
+  )
 }
 
 // What would come of an offer, as things stand. `legs` are the hours that its helper would work.

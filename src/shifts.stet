@@ -70,12 +70,14 @@ export mutation cancel(user: User, edit db: State, edit tx: Tx, seen: Seen<SeenH
   claim db.shifts.differs_only_at((old db).shifts, seen.value.id)
 
   id = seen.value.id
-  shift = access.shift_to(:cancel, db, user, id, minute_of(tx.now))
-  seen.check_unchanged(
-    SeenHours { id, span: shift.span },
-    "This shift's hours have changed, so it wasn't taken off the board.",
+  shift = access.seen_shift_to(
+    :cancel,
+    db,
+    user,
+    seen,
+    minute_of(tx.now),
+    "it wasn't taken off the board",
   )
-
   db.shifts.put(id, Shift { ..shift, status: :canceled })
   notices.tell_of_decision(edit tx, id, shift)
 }

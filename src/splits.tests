@@ -632,6 +632,16 @@ test "a shift that's split while its owner is confirming isn't taken off" with t
   })
 }
 
+test "an owner who takes off a shift that has been split isn't told that it's covered" {
+  with_all((team, others) => {
+    seen = Seen.of(SeenHours { id: till_with_gap(team, others), span: hours(9, 17) })
+    split_now(team.mia, seen.value.id)
+    expect team.ann.send(Server.shifts.cancel(seen)) fails e
+      and e.message == "This shift's hours have changed, so it wasn't taken off the board."
+    expect team.bo.send(Server.shifts.cancel(seen)) fails e and e.kind is :forbidden
+  })
+}
+
 test "a manager reopens one leg after confirming, and is taken to its part" with test_tabs {
   with_all((team, others) => {
     id = till_in_three_legs(team, others)
@@ -725,6 +735,7 @@ test "a helper who is turned down for one part is told that they still work anot
     offer_hours(team.cy, id, 9, 17)
     split_now(others.max, id)
     tab = begin_turning_down(team.mia, id, "Cy")
+    expect tab.is_visible("This is for all of this part, 9:00 AM – 11:00 AM.")
     expect mail_from(() => tab.click("Turn down"))
       == ["cy: You aren't needed for this part. You're still working Tuesday 11:00–17:00."]
     expect parts_seen_by(team.ann, id).map(part => offers_on(part)) == [[], [("Cy", hours(11, 17))]]

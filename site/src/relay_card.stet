@@ -153,6 +153,7 @@ view TurnDownMenu(shift: ShownShift) {
     seen = calls.Seen.of(SeenHours { id: shift.id, span: shift.span })
     if await dialog.confirm(
       "Turn down {helper.name}'s offer?",
+      detail: "This is for all of this {noun(shift)}, {hours_in(shift, [shift.span])}.",
       accept: "Turn down",
       is_destructive: true,
     ) {
