@@ -2,6 +2,7 @@
 import test_tabs { BrowserTab, css }
 import server/scenarios { becomes_true, wait }
 import ./approvals { approve_now }
+import ./people { invited }
 import ./shifts
 import ./team { offer_hours, post_shift, with_team }
 import ./workplace { choose_zone }
@@ -129,5 +130,26 @@ test "the hours in every tooltip are in the relay's list too, or a keyboard can 
     for hours in listed { hidden += ":not([data-tip$=' {hours}'])" }
     for tip in reached { hidden += ":not([data-tip='{tip}'])" }
     expect tab.count(css("[data-tip]")) > 0 and tab.count(css(hidden)) == 0
+  })
+}
+
+test "a coworker who is named You isn't taken for the reader" {
+  with_team(team => {
+    (you, id) = (invited("yu", shown_as: "You").0, post_shift(team.ann, "Till", 9, 17))
+    offer_hours(you, id, 9, 17)
+    approve_now(team.mia, id)
+    for (reader, name) in [(team.bo, "You #1"), (team.mia, "You #1"), (you, "You")] {
+      tab = reader.open_tab("/shifts/{id}")
+      expect tab.texts(css("span.name, .strip .bar, .relay li strong")) == [name, name, name]
+      expect reader.open_tab("/").texts(css(".strip .bar")) == [name]
+    }
+  })
+}
+
+test "an owner who is named you isn't taken for the reader" {
+  with_team(team => {
+    id = post_shift(invited("yu", shown_as: "you").0, "Till", 9, 17)
+    expect team.bo.open_tab("/shifts/{id}")
+      .is_visible("This shift stays with you #1 until a manager approves a relay.")
   })
 }
