@@ -107,6 +107,41 @@ test "whatever names people give, no two are shown alike" (typed: [[NamePart; 2]
   expect seen.size == names.size
 }
 
+// Nobody sees any of these on a page. The last two could only be saved by an earlier release.
+table Unseen  | text: Str {
+  nothing     | ""
+  space       | " "
+  fixed_space | "\u{a0}"
+  joiner      | "\u{200d}"
+  mark        | "\u{200f}"
+  line_break  | "\n"
+  control     | "\u{1}"
+}
+
+data Spelling { before: Unseen, capitals: [Bool; 3], is_joined: Bool, after: [Unseen; 2] }
+
+test "however a saved name spells You, it's shown with more than that" (spellings: [Spelling; 4]) {
+  var db = State {}
+  for i, Spelling { before, capitals, is_joined, after } in spellings {
+    letters = List.filled_by(3, at => Text((if capitals[at] { "YOU" } else { "you" })[at..at + 1]))
+    word = letters.join(if is_joined { Unseen.joiner.text } else { "" })
+    name = "{before.text}{word}{after[0].text}{after[1].text}"
+    db.names.insert("{i}", name)
+
+    var seen = name_of(db, "{i}")
+    expect seen.starts_with(name)
+    for unseen in Unseen.all[1..] { seen = seen.replace(unseen.text, "") }
+    expect seen.lower_ascii() != "you"
+  }
+}
+
+test "a name that only begins like You is shown as it is" {
+  var db = State {}
+  name = each("Young", "You Li", "Yo")
+  db.names.insert("0", name)
+  expect name_of(db, "0") == name
+}
+
 test "a newcomer can't tell that someone on the team has their name" with scenarios {
   play(() => {
     _ = invited("bo-jones", shown_as: "bo")
