@@ -38,6 +38,7 @@ None.
 
 ### What people are told
 - No email or page tells someone that they're free of hours that they're down to work.
+- Only the reader is ever shown as plain "You".
 
 ## Other rules
 
@@ -61,7 +62,7 @@ None.
 - A helper can't withdraw hours that have been approved. A manager reopens the shift, and its offers still stand.
 - Turning down an offer removes all of that helper's offers on the shift. They may offer again.
 - The timesheet counts a leg in the month that it starts in.
-- People with the same name are numbered in the order that they joined, as in "Bo" and "Bo #2". People lists the email address of each.
+- People with the same name are numbered in the order that they joined, as in "Bo" and "Bo #2". People lists the email address of each. Someone whose name reads as "You", in any capitals, always has a number, as in "You #1".
 
 ### Moving a handover
 - On a covered shift that hasn't started, a manager may move one handover to any other minute, after confirming both helpers' new hours. Each of the two legs keeps at least a minute, and stays within its helper's offer. The offers and the other legs don't change.

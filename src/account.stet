@@ -1,7 +1,9 @@
 // Joining, signing in, and a user's own account.
 import calls
+import unicode
 import server/backend { Password, Session, User }
 import ../share/joining { anyone_may_join }
+import ../share/lines
 import ./account_mail
 import ./roles { Role }
 import ./state { database, State }
@@ -17,7 +19,14 @@ pub fn name_of(db: State, user_id: Str) -> Text {
     number += 1
   }
 
-  if number == 1 and not name.has('#') { name } else { "{name} #{number}" }
+  is_clear = number == 1 and not name.has('#') and not reads_as_you(name)
+  if is_clear { name } else { "{name} #{number}" }
+}
+
+// A page calls its reader "You", so everyone has a namesake in someone who's called that.
+fn reads_as_you(name: Str) -> Bool {
+  visible = unicode.split_where(name, unicode.is_default_ignorable).join("")
+  unicode.equals_no_case(unicode.trim(lines.flatten(visible)), "you")
 }
 
 // This has no number, which would tell a stranger who works here.
