@@ -132,6 +132,21 @@ test "of two moves at once, exactly one succeeds" {
   })
 }
 
+test "the first half of a cut doesn't claim the fewest handovers" with test_tabs {
+  with_open_till((team, till) => {
+    offer_hours(team.bo, till.id, 9, 16)
+    offer_hours(team.cy, till.id, 12, 17)
+    tab = team.mia.open_tab("/shifts/{till.id}")
+    expect tab.texts(css(".relay hgroup p")) == ["1 handover, the fewest that the offers allowed."]
+    approve_now(team.mia, till.id)
+    move_now(team.mia, till.id, hour(16), hour(13))
+    wait(25h)
+    _ = cut_now(team.mia, till.id, hour(15))
+    tab.reload()
+    expect tab.texts(css(".relay hgroup p")) == ["1 handover."]
+  })
+}
+
 // ## Emails
 
 const working = "A handover moved. You're working Tuesday"
