@@ -1,9 +1,12 @@
 // These read back what a shift's screen draws.
 import test_tabs { BrowserTab, css }
 import server/scenarios { becomes_true, wait }
-import ./approvals { approve_now }
+import ./approvals { approve_now, reopen_now, stage_now }
+import ./cuts { cut_now, hour }
+import ./handovers { move_now }
 import ./people { invited }
 import ./shifts
+import ./splits { reopen_leg_now, split_now }
 import ./team { offer_hours, post_shift, with_team }
 import ./workplace { choose_zone }
 
@@ -151,5 +154,42 @@ test "an owner who is named you isn't taken for the reader" {
     id = post_shift(invited("yu", shown_as: "you").0, "Till", 9, 17)
     expect team.bo.open_tab("/shifts/{id}")
       .is_visible("This shift stays with you #1 until a manager approves a relay.")
+  })
+}
+
+table Afterward | summary: Str {
+  nothing       | "2 handovers."
+  move          | "2 handovers."
+  cut           | "1 handover."
+  reopen_leg    | "1 handover."
+  reopen        | "2 handovers, the fewest that the offers allowed."
+}
+
+test "whatever becomes of a relay, only a proposal claims the fewest handovers" {
+  with_team(team => {
+    id = post_shift(team.ann, "Till", 9, each(17, 18))
+    for (helper, from, until) in [(team.bo, 9, 14), (team.cy, 11, 16), (team.mia, 15, 17)] {
+      offer_hours(helper, id, from, until)
+    }
+
+    if stage_now(team.ann, id) is :ready {
+      approve_now(team.mia, id)
+    } else {
+      split_now(team.mia, id)
+    }
+
+    afterward = each(Afterward.all)
+    match afterward {
+      :nothing => {}
+      :move => move_now(team.mia, id, hour(14), hour(12))
+      :reopen_leg => _ = reopen_leg_now(team.mia, id, hour(16))
+      :reopen => reopen_now(team.mia, id)
+      :cut => {
+        wait(25h)
+        _ = cut_now(team.mia, id, hour(15))
+      }
+    }
+
+    expect team.ann.open_tab("/shifts/{id}").texts(css(".relay hgroup p")) == [afterward.summary]
   })
 }
