@@ -54,6 +54,7 @@ None.
 - Taking a shift off the board, or turning down an offer, is refused if the shift's hours have changed since the page showed them. The turn-down's dialog names those hours.
 - The page offers hours by the quarter, and from a shift's exact start or to its exact end.
 - One person's offers are joined if they touch, and then count as a new offer. Each may have up to six separate ones on a shift.
+- Only a proposal says that it has the fewest handovers. An approved relay just gives the number.
 - When two offers reach equally far, the older one is chosen.
 - A helper may be in the proposals for two shifts at the same time. Approving one takes those hours out of the other.
 - An open shift keeps its owner busy until it ends, even if it started without cover.

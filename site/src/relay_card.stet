@@ -212,5 +212,8 @@ fn summary(shift: ShownShift) -> Text {
   }
 
   if shift.legs.size == 1 { return "One person takes it all, with no handovers." }
-  "{(shift.legs.size - 1).with_noun("handover", "handovers")}, the fewest that the offers allowed."
+
+  // An approved relay may since have been moved or cut, so only a proposal is sure to have the fewest.
+  count = (shift.legs.size - 1).with_noun("handover", "handovers")
+  if shift.stage is :covered { "{count}." } else { "{count}, the fewest that the offers allowed." }
 }
