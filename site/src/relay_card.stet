@@ -149,7 +149,7 @@ view TurnDownMenu(shift: ShownShift) {
   action turn_down(helper: Coworker) {
     skip if running
 
-    // The page goes on following the shift while the dialog is open.
+    // allow(unchecked-edit): the dialog names these hours, and the server says if they've changed.
     seen = calls.Seen.of(SeenHours { id: shift.id, span: shift.span })
     if await dialog.confirm(
       "Turn down {helper.name}'s offer?",
