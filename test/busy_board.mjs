@@ -108,8 +108,14 @@ async function splitByTheMinute(admin, owner, helpers, day) {
   assert.equal(parts.length, 1440)
   assert.ok(parts.every((part, i) => part.stage === (i % 2 ? "needs_cover" : "covered")))
 
+  // A withdrawal that crosses the split names all six of the helper's legs.
+  const late = await request(helpers[1], "offers/withdraw", { id, span: parts[2].span })
+  assert.match((await late.json()).message, /was split.* approved for( \w+ \S+( and)?){6} Each/)
+
+  // The owner's email lists every other part that's theirs.
   const { relay, span } = await timed(admin, "board/one", { id: parts[720].id })
   await timed(admin, "approvals/reopen_leg", { seen: relay, from: span.start })
+  await until(() => log.includes("Also yours:"))
 }
 
 // The same people each offer three minutes at a time, which makes a relay of 720 legs.
