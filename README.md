@@ -6,6 +6,13 @@ A shift board for one workplace. A worker posts a shift that they can't make, an
 
 Open http://127.0.0.1:8081, sign in as that admin, and choose the workplace's time zone. Then invite your team under People, or let them in there once they've joined. `stet run` prints each email instead of sending it, and needs Node 22.15 or later. Admins make managers, and can demote or disable each other.
 
+## Limits
+- A helper can't withdraw the unused hours of an approved offer, and a move may give them those hours.
+- A slow mail relay can deliver emails out of order.
+- Someone who's disabled isn't told what they lost, even if they're enabled again.
+- Open hours stay with an owner who's disabled, with no warning.
+- A typed time that the clocks repeat means the first possible one.
+
 ## What's proved
 `stet prove --thorough` shows that no change that the server makes can break these, even by a route that's added later.
 
@@ -29,7 +36,8 @@ It also shows these, of the routes that there are today. A *leaver* is someone w
 
 - **Offers.** Offering adds just the minutes that were named, and withdrawing removes just those. Turning down removes just that helper's offers, and reopening a whole shift keeps them all.
 - **The proposal.** It gives people only minutes that they've offered and are free for, and leaves a gap only where there's nobody like that. If any relay is possible, the proposal is one, and no other has fewer handovers.
-- **Stale pages.** Approving, cutting, reopening a leg and moving a handover are refused unless the relay that the page sent is still the current one. Taking a shift off is refused unless it still has the hours that the page sent.
+- **Stale pages.** Approving, cutting, reopening a leg and moving a handover are refused unless the relay that the page sent is still the current one. Taking a shift off, or turning down an offer, is refused unless it still has the hours that the page sent.
+- **Turning down.** If it's accepted, the helper has no offer or leg left in that shift, which is all the hours that the page sent. If it's refused, no shift changes and no email is queued.
 - **Approval.** What's saved is the proposal, and the offers all stay.
 - **Approving the covered hours.** Each part is either covered by the proposal's legs, or is open and has none of their minutes. It has the offers that fall in it, and no other shift changes. That each run of legs and each gap makes just one part is only tested.
 - **Cuts.** The cut is at the minute that the manager chose. The first half keeps its legs and offers up to there. The rest is open, and has what's left of every offer but the leavers'.
@@ -58,10 +66,13 @@ A few rules are checked on every call instead. An offer lies within its shift an
 - That valid posts, offers, withdrawals and the other changes are accepted. Drawn steps by four people are compared, minute by minute, with a plain model, before the shifts start and while they're under way.
 - Which offer wins a tie, also after a cut, and that nobody posts two shifts that overlap, or one that's over a year ahead.
 - Which accounts count as managers, who gives roles and sees email addresses, and that no other route gives away a reason.
-- All that the screens show, including the timeline and the totals, that the Approve button sends the relay on the screen, and that a move is confirmed with the hours that it gives.
+- All that the screens show, including the timeline and the totals, that the Approve button sends the relay on the screen, that a turn-down sends the hours in its dialog, and that a move is confirmed with the hours that it gives.
 - Finding a shift's parts, how each of them stands in their list, and the hours that were first posted.
-- That people with the same name are told apart.
+- That people with the same name are told apart, and that only the reader is shown as plain "You".
 - Who is emailed and how often, including when a shift becomes ready or a clash begins, and the words of emails and refusals.
+- That an email about a decision gives its reader's hours in every part that hasn't ended, on drawn parts, and that pages don't call a part the shift.
+- That a withdrawal which crosses a split says so, and names the helper's approved hours.
+- That an email about a decision is tried again for three days, whatever code the mail relay refuses it with.
 - Turning clock times into minutes and back, including overnight shifts and the nights when the clocks change. The compiler keeps the page from using the browser's own time zones.
 - People acting at once, lost replies and crashes. These try a sample of the possible orders and faults.
 - A board of 300 shifts with 8 offers each, on the built server, and then with a year of one person's twice-daily shifts and as many as another can post, some of which clash with their cover. A 24-hour shift is then split into 1,440 parts, and a handover is moved in a relay of 720 legs.
