@@ -97,7 +97,7 @@ None.
 - Managers are emailed whenever a shift goes from needing cover to ready, or is ready as soon as it's reopened, cut or split.
 - The owner and everyone who offered are emailed when a shift is approved, reopened, cut or taken off, and a helper when they're turned down. New shifts are emailed to those who ask for them, but parts aren't.
 - An email about a decision gives its reader's hours in every part that hasn't ended. The owner's are those of the parts that are open or off the board. A helper's are their approved legs, and their offers on open parts that haven't started, which are *on hold*.
-- It says that the shift is covered, or that a helper isn't needed for it, only if that's true of all those parts. Any email about just some of a shift says so in its last line.
+- It says that the shift is covered, or that a helper isn't needed for it, only if that's true of all those parts. Any email about just some of a shift calls it "Part of" or "The rest of" that shift.
 - After a cut, a helper is told that their legs before it stand, unless that part has ended, and that the hours they offered after it are on hold.
 - When the covered hours are approved, the owner and everyone who offered get one email.
 - When a leg is reopened, the owner and everyone who offered any of its minutes get one email. It says what's open again.

@@ -75,7 +75,7 @@ A few rules are checked on every call instead. An offer lies within its shift an
 - That an email about a decision is tried again for three days, whatever code the mail relay refuses it with.
 - Turning clock times into minutes and back, including overnight shifts and the nights when the clocks change. The compiler keeps the page from using the browser's own time zones.
 - People acting at once, lost replies and crashes. These try a sample of the possible orders and faults.
-- A board of 300 shifts with 8 offers each, on the built server, and then with a year of one person's twice-daily shifts and as many as another can post, some of which clash with their cover. A 24-hour shift is then split into 1,440 parts, and a handover is moved in a relay of 720 legs.
+- A board of 300 shifts with 8 offers each, on the built server, and then with a year of one person's twice-daily shifts and as many as another can post, some of which clash with their cover. A 24-hour shift is then split into 1,440 parts, a withdrawal crosses that split, and a handover is moved in a relay of 720 legs.
 
 ## Reading the code
 NOTES.md has the rules. share/relay.stet builds a relay, and src/cover.stet fits it around people's other shifts. src/cuts.stet cuts a shift, src/splits.stet splits one, src/handovers.stet moves a handover, src/clashes.stet finds who is due in two places, and src/knock_on.stet emails what one shift's change does to others. src/state.stet has what's saved, src/rules.stet and src/split_rules.stet how that may change, and src/access.stet who may do what. The page starts at site/src/app.stet.

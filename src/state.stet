@@ -63,7 +63,9 @@ pub fn Shift.is_missed(self, now: Minute) -> Bool { @status is :open and @has_st
 pub fn Shift.is_part(self) -> Bool { @cut_from is not none or @rest_id is not none }
 
 // What to call it, so that words about one part aren't taken for the whole shift.
-pub fn Shift.noun(self) -> Literal { if @is_part() { "part" } else { "shift" } }
+pub fn Shift.noun(self) -> Literal {
+  if @is_part() { "part" } else { "shift" }
+}
 
 pub fn Shift.approval(self) -> Approval? {
   if @status is :covered(approval) { approval } else { none }

@@ -33,7 +33,9 @@ pub fn color_of(shift: ShownShift, helper: Coworker) -> Int {
 }
 
 // What to call it, so that words about one part aren't taken for the whole shift.
-pub fn noun(shift: ShownShift) -> Literal { if shift.part_of is none { "shift" } else { "part" } }
+pub fn noun(shift: ShownShift) -> Literal {
+  if shift.part_of is none { "shift" } else { "part" }
+}
 
 // As in "Part of 9:00 AM – 5:00 PM".
 pub fn part_of(shift: ShownShift) -> Text? { "Part of {hours_in(shift, [try shift.part_of])}" }

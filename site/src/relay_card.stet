@@ -113,7 +113,9 @@ pub view RelayCard(shift: ShownShift, leeways: List<Leeway>) {
         if not shift.lanes.is_empty() { <TurnDownMenu shift={shift}/> }
       </div>
     }
-    if shift.allowed.has(:reopen) { <button on.click={await reopen()}>"Reopen {noun(shift)}"</button> }
+    if shift.allowed.has(:reopen) {
+      <button on.click={await reopen()}>"Reopen {noun(shift)}"</button>
+    }
     if shift.allowed.has(:reopen_rest) {
       <RestForm shift={shift} on.reopen={await reopen_rest(value)}/>
     }
@@ -139,7 +141,9 @@ view RestForm(shift: ShownShift, on.reopen: Minute) {
           </option>
         }
       </select>
-      <small>"If a helper drops out, the rest of the {noun(shift)} can go back on the board."</small>
+      <small>
+        "If a helper drops out, the rest of the {noun(shift)} can go back on the board."
+      </small>
     </label>
     <footer><button>"Reopen the rest"</button></footer>
   </form>
@@ -213,7 +217,7 @@ fn summary(shift: ShownShift) -> Text {
 
   if shift.legs.size == 1 { return "One person takes it all, with no handovers." }
 
-  // An approved relay may since have been moved or cut, so only a proposal is sure to have the fewest.
+  // An approved relay may have been moved or cut, so only a proposal is sure to have the fewest.
   count = (shift.legs.size - 1).with_noun("handover", "handovers")
   if shift.stage is :covered { "{count}." } else { "{count}, the fewest that the offers allowed." }
 }

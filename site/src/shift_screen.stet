@@ -71,7 +71,8 @@ view CancelButton(shift: ShownShift) {
 fn whose_it_is(shift: ShownShift) -> Text {
   owner = if shift.owner.is_me { "you" } else { shift.owner.name }
   match shift.stage {
-    :needs_cover | :ready => "This {noun(shift)} stays with {owner} until a manager approves a relay."
+    :needs_cover | :ready =>
+      "This {noun(shift)} stays with {owner} until a manager approves a relay."
     :covered => "{shift.approved_by} approved this cover for {owner}."
     :canceled => "This {noun(shift)} no longer needs cover."
     :missed => "No relay was approved in time, so this {noun(shift)} stayed with {owner}."
