@@ -4,18 +4,17 @@ import server/access_test { Customer }
 import server/scenarios { TestClient, anonymous, checkpoint, wait }
 import server/two_worlds
 import ../share/spans { Span, minute_of, moment_of }
-import ./account { joined, signed_in }
-import ./approvals { approve_now, seen_by }
-import ./cuts { cut_now }
-import ./handovers { move_now }
+import ./approvals
 import ./main { play }
 import ./offers
-import ./people { invited }
-import ./shifts { NewShift, take_off }
-import ./splits { reopen_leg_now, split_now }
-import ./team { hours, new_shift, offer_hours, post_shift }
+import ./people
+import ./shifts { NewShift }
 import ./timesheet
-import ./workplace { choose_zone }
+import ./scenes/steps {
+  approve_now, choose_zone, cut_now, hours, move_now, new_shift, offer_hours, post_shift,
+  reopen_leg_now, seen_by, split_now, take_off,
+}
+import ./scenes/users { invited, joined, signed_in }
 
 // This fails if a user can see or change what's another's, or use what's only for staff. It finds
 // each export by itself. What the app is meant to share is listed here.

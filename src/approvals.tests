@@ -1,36 +1,17 @@
 import tasks
 import test_tabs { css }
 import server/scenarios { TestClient, becomes_true, wait }
-import ./account { signed_in }
 import ./board
 import ./offers
-import ./people { id_of }
-import ./shifts { take_off }
-import ./shown { Stage }
-import ./team { hours, offer_hours, post_shift, relay_of, with_team }
+import ./people
+import ./scenes/steps {
+  approve_now, approve_seen, hours, offer_hours, post_shift, relay_of, reopen_now, seen_by,
+  stage_now, take_off, turn_down_now,
+}
+import ./scenes/team { with_team }
+import ./scenes/users { id_of, signed_in }
 
 with scenarios
-
-pub fn seen_by(viewer: TestClient, id: Text) -> SeenRelay {
-  viewer.send(Server.board.one(id)).relay
-}
-
-pub fn reopen_now(manager: TestClient, id: Text) {
-  manager.send(Server.approvals.reopen(Seen.of(seen_by(manager, id))))
-}
-
-fn approve_seen(manager: TestClient, seen: SeenRelay) {
-  manager.send(Server.approvals.approve(Seen.of(seen)))
-}
-
-pub fn approve_now(manager: TestClient, id: Text) { approve_seen(manager, seen_by(manager, id)) }
-
-pub fn turn_down_now(manager: TestClient, id: Text, helper_id: Text) {
-  seen = Seen.of(SeenHours { id, span: seen_by(manager, id).span })
-  manager.send(Server.approvals.turn_down(seen, helper_id))
-}
-
-pub fn stage_now(viewer: TestClient, id: Text) -> Stage { viewer.send(Server.board.one(id)).stage }
 
 test "only a manager approves a relay, which then stays as it is" {
   with_team(team => {

@@ -1,12 +1,10 @@
 import test_tabs
 import test_tabs { css }
 import server/scenarios { anonymous, wait }
-import ./approvals { approve_now }
-import ./team { offer_hours, post_shift, with_team }
-import ./people { invited }
-import ./account { signed_in }
 import ./main { play }
-import ./workplace { choose_zone }
+import ./scenes/steps { approve_now, choose_zone, offer_hours, post_shift }
+import ./scenes/team { with_team }
+import ./scenes/users { invited, signed_in }
 
 test "a new board is empty, and a visitor can't see it" with scenarios, test_tabs {
   play(() => {

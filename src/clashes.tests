@@ -1,25 +1,9 @@
 import test_tabs { css }
 import server/scenarios { TestClient, becomes_true, wait }
-import ./approvals { approve_now, reopen_now, stage_now }
-import ./shifts { take_off }
-import ./team { Team, offer_hours, post_shift, with_team }
+import ./scenes/steps { approve_now, post_shift, reopen_now, stage_now, take_off }
+import ./scenes/team { cover_all, with_team }
 
 with scenarios, test_tabs
-
-// Posts a shift, and has the helper approved for all of it.
-pub fn cover_all(
-  team: Team,
-  owner: TestClient,
-  helper: TestClient,
-  job: Str,
-  from: Int,
-  until: Int,
-) -> Text {
-  id = post_shift(owner, job, from, until)
-  offer_hours(helper, id, from, until)
-  approve_now(team.mia, id)
-  id
-}
 
 fn warnings_at(viewer: TestClient, address: Str) -> List<Text> {
   tab = viewer.open_tab(address)

@@ -4,18 +4,18 @@ import calls { CallError, Seen }
 import time { TimeOfDay }
 import server/scenarios { TestClient, checkpoint, wait }
 import ../share/spans
-import ./account { signed_in }
-import ./approvals { reopen_now, seen_by }
+import ./approvals
 import ./board
-import ./cuts { cut_now }
-import ./handovers { move_now }
 import ./model { Person, PlainBoard, PlainShift, Slot }
 import ./offers
-import ./people { id_of }
-import ./shifts { NewShift, SeenHours, take_off }
+import ./people
+import ./shifts { NewShift, SeenHours }
 import ./shown { SeenRelay, ShownShift }
-import ./splits { reopen_leg_now }
-import ./team { Team, hours, new_shift, with_team }
+import ./scenes/steps {
+  cut_now, hours, move_now, new_shift, reopen_leg_now, reopen_now, seen_by, take_off,
+}
+import ./scenes/team { Team, with_team }
+import ./scenes/users { id_of, signed_in }
 
 type Offset = Int where 0 <= it <= 7
 type Length = Int where 1 <= it <= 4

@@ -3,17 +3,18 @@ import tasks
 import test_tabs { css }
 import time { Date }
 import server/scenarios { TestClient, checkpoint, kill, set_peer, start, wait }
-import ./account { signed_in }
-import ./approvals { approve_now, seen_by, stage_now }
+import ./approvals
 import ./board
-import ./notices { all_mail_from, mail_from }
 import ./offers
-import ./people { id_of, invited }
-import ./shifts { NewShift, take_off }
-import ./shown { ShownShift }
-import ./team { Team, hours, new_shift, offer_hours, post_shift, relay_of, with_team }
-import ./timesheet
-import ./workplace { choose_zone }
+import ./people
+import ./shifts { NewShift }
+import ./scenes/inbox { all_mail_from, mail_from, part_is_ready, shift_is_ready }
+import ./scenes/steps {
+  approve_now, choose_zone, cut_now, hour, hours, new_shift, offer_hours, offers_on, post_shift,
+  relay_of, seen_by, stage_now, take_off, timesheet_of,
+}
+import ./scenes/team { Team, with_team }
+import ./scenes/users { id_of, invited, signed_in }
 
 with scenarios
 
@@ -33,20 +34,6 @@ fn with_till(scene: fn(Team, Till)) {
     wait(25h)
     scene(team, Till { id, max, di })
   })
-}
-
-pub fn hour(of_day: Int) -> Minute { hours(of_day, of_day + 1).start }
-
-pub fn cut_now(manager: TestClient, id: Text, from: Minute) -> Text {
-  manager.send(Server.approvals.reopen_rest(Seen.of(seen_by(manager, id)), from))
-}
-
-pub fn offers_on(shift: ShownShift) -> List<(Text, Span)> {
-  shift.lanes.flat_map(lane => lane.offers.map(span => (lane.helper.name, span)))
-}
-
-pub fn timesheet_of(reader: TestClient) -> List<(Text, Span)> {
-  reader.send(Server.timesheet.of_month(none)).entries.map(entry => (entry.helper, entry.span))
 }
 
 test "the rest of a shift becomes an open one, which someone else can cover" {
@@ -197,8 +184,6 @@ test "a leaver's later legs are all reopened, in each shift that's under way" {
 // ## Emails
 
 const yours_again = "This part is yours again until a new relay is approved. Still yours: Tuesday"
-const is_ready = "The offers now cover this whole shift."
-const part_is_ready = "The offers now cover this whole part."
 
 test "each helper is told which of their hours stand, and which are on hold" {
   with_till((team, till) => {
@@ -272,8 +257,8 @@ test "a cut can put its owner in two places, and can free a helper for another s
       "ann: {yours_again} 14:00–17:00.",
       "max: {clash}",
       "max: {part_is_ready}",
-      "max: {is_ready}",
-      "mia: {is_ready}",
+      "max: {shift_is_ready}",
+      "mia: {shift_is_ready}",
     ]
     expect stage_now(team.ann, bar) is :covered and stage_now(team.ann, van) is :ready
   })

@@ -3,17 +3,17 @@ import tasks
 import test_tabs { BrowserTab, css }
 import time { YearMonth }
 import server/scenarios { TestClient, becomes_true, kill, set_peer, start, wait }
-import ./approvals { approve_now, reopen_now, seen_by }
+import ./approvals
 import ./board
-import ./clashes { cover_all }
-import ./cuts { cut_now, hour, offers_on, timesheet_of }
-import ./notices { all_mail_from, mail_from, refuse_mail_to }
 import ./offers
-import ./people { invited }
-import ./shifts { take_off }
-import ./splits { reopen_leg_now, split_now }
-import ./team { Team, hours, offer_hours, post_shift, relay_of, with_team }
 import ./timesheet
+import ./scenes/inbox { all_mail_from, mail_from, refuse_mail_to, shift_is_ready }
+import ./scenes/steps {
+  approve_now, cut_now, hour, hours, move_now, offer_hours, offers_on, post_shift, relay_of,
+  reopen_leg_now, reopen_now, seen_by, split_now, take_off, timesheet_of,
+}
+import ./scenes/team { Team, cover_all, with_team }
+import ./scenes/users { invited }
 
 with scenarios
 
@@ -35,10 +35,6 @@ fn with_till(scene: fn(Team, Till)) {
     approve_now(till.max, till.id)
     scene(team, till)
   })
-}
-
-pub fn move_now(manager: TestClient, id: Text, from: Minute, to: Minute) {
-  manager.send(Server.approvals.move_handover(Seen.of(seen_by(manager, id)), from, to))
 }
 
 fn bo_then_cy(handover: Minute) -> List<(Text, Span)> {
@@ -267,12 +263,11 @@ test "news of a move is never dropped, however many there are" {
 test "a move that frees a helper for another shift tells the managers that it's ready" {
   with_till((team, till) => {
     offer_hours(team.bo, post_shift(till.di, "Bar", 14, 16), 14, 16)
-    is_ready = "The offers now cover this whole shift."
     expect mail_from(() => move_now(team.mia, till.id, hour(16), hour(14))) == [
       "bo: {working} 09:00–14:00.",
       "cy: {working} 14:00–17:00.",
-      "max: {is_ready}",
-      "mia: {is_ready}",
+      "max: {shift_is_ready}",
+      "mia: {shift_is_ready}",
     ]
   })
 }

@@ -1,15 +1,12 @@
 import server/scenarios { checkpoint, set_peer, wait }
 import ./alerts
-import ./approvals { approve_now, reopen_now, stage_now }
-import ./clashes { cover_all }
-import ./notices { all_mail_from, mail_from }
-import ./people { id_of, invited }
-import ./shifts { take_off }
-import ./team { offer_hours, post_shift, with_team }
+import ./people
+import ./scenes/inbox { all_mail_from, mail_from, part_is_ready, shift_is_ready }
+import ./scenes/steps { approve_now, offer_hours, post_shift, reopen_now, stage_now, take_off }
+import ./scenes/team { cover_all, with_team }
+import ./scenes/users { id_of, invited }
 
 with scenarios
-
-const is_ready = "The offers now cover this whole shift."
 
 fn managers_mail(step: fn()) -> List<Text> {
   all_mail_from(step).filter(line => line.starts_with("max") or line.starts_with("mia"))
@@ -31,7 +28,7 @@ test "every manager is told when a shift is ready because its helper's own is co
       else => take_off(team.mia, anns)
     })
 
-    expect told == ["max: {is_ready}", "mia: {is_ready}"]
+    expect told == ["max: {shift_is_ready}", "mia: {shift_is_ready}"]
     expect since.outgoing_calls("MAIL mia@example.com")[0].contains("Bo's shift: Bar")
   })
 }
@@ -46,7 +43,7 @@ test "a manager is told when a reopening frees the helper that another shift nee
       if each(true, false) { reopen_now(team.mia, till) } else { team.mia.send(disabling) }
     })
 
-    expect told == ["mia: {is_ready}"]
+    expect told == ["mia: {shift_is_ready}"]
   })
 }
 
@@ -64,7 +61,7 @@ test "nobody is told if the shift was ready already, still has a gap, or has sta
 test "a manager isn't told of a relay that their own offer completes" {
   with_team(team => {
     (_, id) = (invited("Max", :manager), post_shift(team.ann, "Till", 9, 17))
-    expect mail_from(() => offer_hours(team.mia, id, 9, 17)) == ["max: {is_ready}"]
+    expect mail_from(() => offer_hours(team.mia, id, 9, 17)) == ["max: {shift_is_ready}"]
   })
 }
 
@@ -87,7 +84,7 @@ test "a shift that's ready as soon as it's reopened is emailed to the other mana
   with_team(team => {
     (_, id) = (invited("Max", :manager), team.ready_shift())
     approve_now(team.mia, id)
-    expect managers_mail(() => reopen_now(team.mia, id)) == ["max: {is_ready}"]
+    expect managers_mail(() => reopen_now(team.mia, id)) == ["max: {shift_is_ready}"]
 
     // It has had two of its 20 emails.
     since = checkpoint()
@@ -106,7 +103,7 @@ test "a manager who disables a helper is told too, if what's reopened is ready" 
     (_, id, has_backup) = (invited("Max", :manager), team.ready_shift(), each(true, false))
     if has_backup { offer_hours(invited("Di").0, id, 14, 17) }
     approve_now(team.mia, id)
-    (delay, news) = each((25h, "The offers now cover this whole part."), (0s, is_ready))
+    (delay, news) = each((25h, part_is_ready), (0s, shift_is_ready))
     wait(delay)
 
     disabling = Server.people.set_disabled(id_of(team.mia, "cy"), true)

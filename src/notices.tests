@@ -4,49 +4,20 @@ import server/scenarios {
   Behavior, checkpoint, kill, last_as_reply, set_peer, set_peer_behavior, start, wait,
 }
 import ../share/spans { Span }
-import ./account { signed_in }
 import ./alerts
-import ./approvals { approve_now, reopen_now, turn_down_now }
 import ./board
-import ./cuts { cut_now, hour }
-import ./handovers { move_now }
 import ./offers
-import ./people { id_of }
-import ./shifts { NewShift, take_off }
-import ./splits { reopen_leg_now, split_now }
-import ./team { Team, hours, new_shift, offer_hours, post_shift, with_team }
-import ./workplace { choose_zone }
+import ./people
+import ./shifts { NewShift }
+import ./scenes/inbox { mail_from, refuse_mail_to, shift_is_ready }
+import ./scenes/steps {
+  approve_now, choose_zone, cut_now, hour, hours, move_now, new_shift, offer_hours, post_shift,
+  reopen_leg_now, reopen_now, split_now, take_off, turn_down_now,
+}
+import ./scenes/team { Team, with_team }
+import ./scenes/users { id_of, signed_in }
 
 with scenarios
-
-// Who is emailed because of `step`, and the first line of what each is told.
-pub fn all_mail_from(step: fn()) -> List<Text> {
-  wait(30s)
-  since = checkpoint()
-  step()
-  wait(30s)
-
-  var told = List<Text>()
-  for name in ["ann", "bo", "cy", "di", "ed", "max", "mia"] {
-    for email in since.outgoing_calls("MAIL {name}@example.com") {
-      told.push("{name}: {last_as_reply([email]).body.lines()[0]}")
-    }
-  }
-
-  told.sorted()
-}
-
-// The same, for a step that emails nobody twice.
-pub fn mail_from(step: fn()) -> List<Text> {
-  told = all_mail_from(step)
-  expect Set.of(told.map(line => Text(line.cut(':').0))).size == told.size
-  told
-}
-
-// Has the relay answer this person's address with that code. A full mailbox often gets 550.
-pub fn refuse_mail_to(name: Str, code: Int) {
-  set_peer_behavior("smtp", Behavior { response: :status(code), path: "{name}@example.com" })
-}
 
 const not_needed = "Thanks for offering. You aren't needed for this shift."
 const on_hold = "This shift was reopened. Your offer still stands."
@@ -56,8 +27,7 @@ test "managers are told of the offer that completes a relay, and of no other" {
   with_team(team => {
     id = post_shift(team.ann, "Till", 9, 17)
     expect mail_from(() => offer_hours(team.bo, id, 9, 14)).is_empty()
-    expect mail_from(() => offer_hours(team.cy, id, 12, 17))
-      == ["mia: The offers now cover this whole shift."]
+    expect mail_from(() => offer_hours(team.cy, id, 12, 17)) == ["mia: {shift_is_ready}"]
     expect mail_from(() => offer_hours(team.bo, id, 14, 15)).is_empty()
   })
 }
@@ -213,7 +183,7 @@ test "offering and withdrawing over and over doesn't flood a manager" {
 
     expect since.outgoing_calls("MAIL mia@example.com").size == 20
     expect mail_from(() => offer_hours(team.bo, post_shift(team.ann, "Bar", 18, 22), 18, 22))
-      == ["mia: The offers now cover this whole shift."]
+      == ["mia: {shift_is_ready}"]
   })
 }
 

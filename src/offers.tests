@@ -1,11 +1,10 @@
 import tasks
 import test_tabs { css }
 import server/scenarios { TestClient, becomes_true, wait }
-import ./account { joined }
-import ./approvals { approve_now }
 import ./board
-import ./team { hours, offer_hours, post_shift, relay_of, with_team }
-import ./shifts
+import ./scenes/steps { approve_now, fill_in, hours, offer_hours, post_shift, relay_of }
+import ./scenes/team { with_team }
+import ./scenes/users { joined }
 
 with scenarios
 
@@ -150,7 +149,7 @@ test "a helper is told when their hours can't be used, or are no time at all" wi
 test "an overnight shift at odd minutes can be covered exactly" with test_tabs {
   with_team(team => {
     owner = team.ann.open_tab("/post")
-    shifts.fill_in(owner, "2027-03-02", "21:50", "06:05")
+    fill_in(owner, "2027-03-02", "21:50", "06:05")
     owner.click("Post shift")
     expect not owner.is_visible("Offer these hours")
 

@@ -1,26 +1,13 @@
 import json
 import test_tabs { open_tab }
 import server/scenarios { TestClient, anonymous, becomes_true, checkpoint }
-import ./account { join_by_form, joined, mailed_code, signed_in }
+import ./account
 import ./main { play }
 import ./people
 import ./reset
 import ./roles { Role }
 import ./board
-
-// Returns someone whom the admin has invited, and their account's id.
-pub fn invited(name: Str, role: Role = :worker, shown_as: Text? = none) -> (TestClient, Text) {
-  (admin, since) = (signed_in("admin"), checkpoint())
-  admin.send(Server.people.invite(shown_as else name, "{name.lower_ascii()}@example.com", role))
-  anonymous().send(Server.reset.set_password(mailed_code(name, since), "a-password"))
-  (signed_in(name), id_of(admin, name))
-}
-
-pub fn id_of(staff: TestClient, name: Str) -> Text {
-  everyone = staff.send(Server.people.list())
-  copy (everyone.first_where(it => it.email == "{name.lower_ascii()}@example.com")
-    else panic("not listed")).id
-}
+import ./scenes/users { id_of, invited, join_by_form, joined, mailed_code, signed_in }
 
 test "an admin invites someone as a manager, demotes them, and disables them"
     with scenarios, test_tabs {

@@ -1,24 +1,13 @@
 import json
 import test_tabs { BrowserTab, css }
 import server/scenarios { Reply, TestClient, kill, start, wait }
-import ./approvals { approve_now }
 import ./board
-import ./team { hours, new_shift, offer_hours, post_shift, with_team }
-import ./workplace { choose_zone }
+import ./scenes/steps {
+  approve_now, choose_zone, fill_in, hours, new_shift, offer_hours, post_shift, take_off,
+}
+import ./scenes/team { with_team }
 
 with scenarios
-
-pub fn take_off(client: TestClient, id: Text) {
-  span = client.send(Server.board.one(id)).span
-  client.send(Server.shifts.cancel(Seen.of(SeenHours { id, span })))
-}
-
-pub fn fill_in(tab: BrowserTab, day: Str, starts: Str, ends: Str) {
-  tab.type("Job", "Night desk")
-  tab.type("Day", day)
-  tab.type("Starts", starts)
-  tab.type("Ends", ends)
-}
 
 test "a shift is typed and shown on the workplace's clock, and not the device's" with test_tabs {
   with_team(team => {

@@ -1,14 +1,12 @@
 // These read back what a shift's screen draws.
 import test_tabs { BrowserTab, css }
 import server/scenarios { becomes_true, wait }
-import ./approvals { approve_now, reopen_now, stage_now }
-import ./cuts { cut_now, hour }
-import ./handovers { move_now }
-import ./people { invited }
-import ./shifts
-import ./splits { reopen_leg_now, split_now }
-import ./team { offer_hours, post_shift, with_team }
-import ./workplace { choose_zone }
+import ./scenes/steps {
+  approve_now, choose_zone, cut_now, fill_in, hour, move_now, offer_hours, post_shift,
+  reopen_leg_now, reopen_now, split_now, stage_now,
+}
+import ./scenes/team { with_team }
+import ./scenes/users { invited }
 
 with scenarios, test_tabs
 
@@ -92,7 +90,7 @@ test "no two times that a helper can choose look alike, however the clocks chang
 
     choose_zone(team.mia, zone)
     owner = team.ann.open_tab("/post")
-    shifts.fill_in(owner, day, "20:00", "06:00")
+    fill_in(owner, day, "20:00", "06:00")
     owner.click("Post shift")
     choices = team.bo.open_tab(owner.address()).texts(css("label:first-child option"))
     expect choices.size > 36 and Set.of(choices).size == choices.size

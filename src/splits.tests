@@ -4,19 +4,23 @@ import test_tabs { BrowserTab, css }
 import time { YearMonth }
 import server/scenarios { TestClient, checkpoint, kill, set_peer, start, wait }
 import ../share/spans { Minute }
-import ./account { signed_in }
 import ./alerts
-import ./approvals { approve_now, reopen_now, seen_by, stage_now }
+import ./approvals
 import ./board
-import ./clashes { cover_all }
-import ./cuts { cut_now, hour, offers_on, timesheet_of }
-import ./notices { all_mail_from, mail_from }
 import ./offers
-import ./people { id_of, invited }
-import ./shifts { NewShift, SeenHours, take_off }
-import ./shown { SeenRelay, ShownShift, Stage }
+import ./people
+import ./shifts { NewShift, SeenHours }
 import ./timesheet
-import ./team { Team, hours, new_shift, offer_hours, post_shift, relay_of, with_team }
+import ./scenes/inbox {
+  all_mail_from, letter_to, mail_from, part_is_ready, shift_is_ready, some_covered,
+}
+import ./scenes/steps {
+  approve_now, cut_now, hour, hours, new_shift, offer_hours, offers_on, parts_seen_by, post_shift,
+  relay_of, reopen_leg_now, reopen_now, seen_by, split_now, split_seen, stage_now, stages_of,
+  take_off, timesheet_of,
+}
+import ./scenes/team { Team, cover_all, with_team }
+import ./scenes/users { id_of, invited, signed_in }
 
 with scenarios
 
@@ -46,24 +50,6 @@ fn till_with_gap(team: Team, others: Others) -> Text {
   offer_hours(others.di, id, 15, 17)
   id
 }
-
-fn split_seen(manager: TestClient, seen: SeenRelay) {
-  manager.send(Server.approvals.approve_covered(Seen.of(seen)))
-}
-
-pub fn split_now(manager: TestClient, id: Text) { split_seen(manager, seen_by(manager, id)) }
-
-fn parts_seen_by(viewer: TestClient, id: Text) -> List<ShownShift> {
-  viewer.send(Server.board.parts(id)).map(part => viewer.send(Server.board.one(part.id)))
-}
-
-fn stages_of(viewer: TestClient, id: Text) -> List<(Span, Stage)> {
-  viewer.send(Server.board.parts(id)).map(part => (part.span, part.stage))
-}
-
-const is_ready = "The offers now cover this whole shift."
-const part_is_ready = "The offers now cover this whole part."
-const some_covered = "A manager has approved cover for some of it."
 
 // ## Approving the covered hours
 
@@ -162,8 +148,8 @@ test "a split frees its owner in the covered parts, and doesn't email an old cla
 
     expect mail_from(() => split_now(team.mia, id)).filter(it => not it.contains("working")) == [
       "ann: {some_covered} Still yours: Tuesday 13:00–15:00.",
-      "max: {is_ready}",
-      "mia: {is_ready}",
+      "max: {shift_is_ready}",
+      "mia: {shift_is_ready}",
     ]
     expect stage_now(team.ann, bar) is :ready and warned_hours(team, door) == [hours(13, 14)]
     expect parts_seen_by(team.bo, id).map(part => warned_hours(team, part.id))
@@ -234,10 +220,6 @@ test "a manager isn't emailed about their own split, and a backup is told that t
 }
 
 // ## Reopening one leg
-
-pub fn reopen_leg_now(manager: TestClient, id: Text, from: Minute) -> Text {
-  manager.send(Server.approvals.reopen_leg(Seen.of(seen_by(manager, id)), from))
-}
 
 // Max has approved Bo until 12, then Cy, and then Di from 15. Ed is a backup.
 fn till_in_three_legs(team: Team, others: Others) -> Text {
@@ -380,7 +362,7 @@ test "a reopened leg can put its owner in two places, and can free its helper fo
     told = all_mail_from(() => { _ = reopen_leg_now(team.mia, id, hour(15)) })
     clash = "Ann is due in two places Tuesday 15:00–17:00."
     expect told.filter(line => not line.contains("open again"))
-      == ["ann: {clash}", "max: {clash}", "max: {is_ready}", "mia: {is_ready}"]
+      == ["ann: {clash}", "max: {clash}", "max: {shift_is_ready}", "mia: {shift_is_ready}"]
   })
 }
 
@@ -450,16 +432,6 @@ test "a part belongs to the day that it starts on, and its only leg makes no new
 }
 
 // ## News of one part
-
-// The subject and the text of the one email that `step` sends to this person.
-fn letter_to(name: Str, step: fn()) -> (Text, List<Text>) {
-  wait(30s)
-  since = checkpoint()
-  step()
-  wait(30s)
-  [email] = since.outgoing_calls("MAIL {name}@example.com") else panic("not just one email")
-  (email.header("subject"), email.body.lines()[..3].map(line => Text(line)))
-}
 
 test "an owner is told what's still theirs, until every part is covered" {
   with_team(team => {

@@ -1,9 +1,8 @@
 import test_tabs { css }
 import server/scenarios
-import ./approvals { approve_now }
-import ./people { invited }
-import ./team { offer_hours, post_shift, with_team }
-import ./workplace { choose_zone }
+import ./scenes/steps { approve_now, choose_zone, offer_hours, post_shift }
+import ./scenes/team { with_team }
+import ./scenes/users { invited }
 
 with scenarios, test_tabs
 

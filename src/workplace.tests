@@ -1,14 +1,8 @@
 import test_tabs { open_blank_tab, role }
 import server/scenarios { TestClient }
-import ./account { sign_in_by_form }
 import ./main { play }
-import ./people { invited }
-import ./team { post_shift }
-
-pub fn choose_zone(manager: TestClient, name: Text) {
-  saved = manager.send(Server.workplace.time_zone())
-  _ = manager.send(Server.workplace.set_time_zone(Edit.of(saved, name)))
-}
+import ./scenes/steps { choose_zone, post_shift }
+import ./scenes/users { invited, sign_in_by_form }
 
 test "the board asks a manager for the time zone, and suggests their device's"
     with scenarios, test_tabs {
