@@ -9,13 +9,14 @@ import ./scenes/steps {
   stage_now, take_off, turn_down_now,
 }
 import ./scenes/team { with_team }
+import ./scenes/till { ready_till }
 import ./scenes/users { id_of, signed_in }
 
 with scenarios
 
 test "only a manager approves a relay, which then stays as it is" {
   with_team(team => {
-    id = team.ready_shift()
+    id = ready_till(team)
     expect approve_now(each(team.ann, team.bo), id) fails e
       and e.message == "Only a manager can do that."
     expect stage_now(team.ann, id) is :ready
@@ -33,7 +34,7 @@ test "only a manager approves a relay, which then stays as it is" {
 
 test "an offer that the approved relay doesn't use can still be withdrawn" {
   with_team(team => {
-    id = team.ready_shift()
+    id = ready_till(team)
     offer_hours(team.cy, id, 9, 10)
     approve_now(team.mia, id)
     team.cy.send(Server.offers.withdraw(id, hours(9, 10)))
@@ -43,7 +44,7 @@ test "an offer that the approved relay doesn't use can still be withdrawn" {
 
 test "approval fails if an offer has since been withdrawn" {
   with_team(team => {
-    seen = seen_by(team.mia, team.ready_shift())
+    seen = seen_by(team.mia, ready_till(team))
     team.cy.send(Server.offers.withdraw(seen.id, hours(12, 17)))
     offer_hours(team.cy, seen.id, 12, 16)
     expect approve_seen(team.mia, seen) fails e
@@ -54,7 +55,7 @@ test "approval fails if an offer has since been withdrawn" {
 
 test "approval fails if a helper is now covering another shift at that time" {
   with_team(team => {
-    seen = seen_by(team.mia, team.ready_shift())
+    seen = seen_by(team.mia, ready_till(team))
     bar = post_shift(team.mia, "Bar", 13, 15)
     offer_hours(team.bo, bar, 13, 15)
     approve_now(team.mia, bar)
@@ -69,7 +70,7 @@ test "approval fails if a helper is now covering another shift at that time" {
 
 test "approval fails if a helper has since posted a shift of their own, while that's open" {
   with_team(team => {
-    seen = seen_by(team.mia, team.ready_shift())
+    seen = seen_by(team.mia, ready_till(team))
     bar = post_shift(team.cy, "Bar", 16, 20)
     expect approve_seen(team.mia, seen) fails e
       and e.message == "Cy is already on Bar at that time, so the relay wasn't approved."
@@ -99,7 +100,7 @@ test "a helper is busy with a 24-hour shift that began the day before" {
 
 test "a shift keeps its owner busy until it's covered" {
   with_team(team => {
-    (till, bar) = (team.ready_shift(), post_shift(team.mia, "Bar", 15, 20))
+    (till, bar) = (ready_till(team), post_shift(team.mia, "Bar", 15, 20))
     offer_hours(team.ann, bar, 15, 20)
     expect relay_of(team.ann, bar) == [("Ann", hours(17, 20))]
     approve_now(team.mia, till)
@@ -109,7 +110,7 @@ test "a shift keeps its owner busy until it's covered" {
 
 test "a manager never approves a relay that has been replaced, or that has a gap or an overlap" {
   with_team(team => {
-    seen = seen_by(team.mia, team.ready_shift())
+    seen = seen_by(team.mia, ready_till(team))
     var forged = copy seen
     forged.legs[1].span = each(hours(13, 17), hours(15, 17), hours(14, 16))
     expect approve_seen(team.mia, forged) fails e and e.message.contains("exactly once")
@@ -121,7 +122,7 @@ test "a manager never approves a relay that has been replaced, or that has a gap
 
 test "a shift that starts without an approval stays with its owner" {
   with_team(team => {
-    seen = seen_by(team.mia, team.ready_shift())
+    seen = seen_by(team.mia, ready_till(team))
     wait(24h)
     expect approve_seen(team.mia, seen) fails e and e.message == "This shift has already started."
     expect stage_now(team.ann, seen.id) is :missed and relay_of(team.bo, seen.id).is_empty()
@@ -156,7 +157,7 @@ test "of two approvals at once that need the same helper, exactly one succeeds" 
 
 test "of an approval and a withdrawal at once, exactly one succeeds" {
   with_team(team => {
-    seen = seen_by(team.mia, team.ready_shift())
+    seen = seen_by(team.mia, ready_till(team))
     simulate(only: [], () => {
       replies = tasks.map_index(2, i => match i {
         0 => team.mia.post_call(Server.approvals.approve(Seen.of(seen)))
@@ -171,7 +172,7 @@ test "of an approval and a withdrawal at once, exactly one succeeds" {
 
 test "a helper who is disabled during an offer and an approval is left in neither" {
   with_team(team => {
-    (seen, bar) = (seen_by(team.mia, team.ready_shift()), post_shift(team.ann, "Bar", 18, 22))
+    (seen, bar) = (seen_by(team.mia, ready_till(team)), post_shift(team.ann, "Bar", 18, 22))
     (admin, bo_id) = (signed_in("admin"), id_of(team.mia, "bo"))
     simulate(only: [], () => {
       replies = tasks.map_index(3, i => match i {
@@ -192,7 +193,7 @@ test "a helper who is disabled during an offer and an approval is left in neithe
 test "an approval that's sent again is saved, even if the server crashes or its disk fails" {
   set_time_limit(5m)
   with_team(team => {
-    seen = seen_by(team.mia, team.ready_shift())
+    seen = seen_by(team.mia, ready_till(team))
     same_call = team.mia.with_header("idempotency-key", "first-press")
     _ = simulate(() => same_call.post_call(Server.approvals.approve(Seen.of(seen))))
     approve_seen(same_call, seen)
@@ -202,7 +203,7 @@ test "an approval that's sent again is saved, even if the server crashes or its 
 
 test "only a manager reopens a shift, and a late press doesn't undo a newer approval" {
   with_team(team => {
-    id = team.ready_shift()
+    id = ready_till(team)
     expect reopen_now(team.mia, id) fails e and e.message == "This shift is already open."
     approve_now(team.mia, id)
     expect reopen_now(each(team.ann, team.bo), id) fails e and e.kind is :forbidden
@@ -217,7 +218,7 @@ test "only a manager reopens a shift, and a late press doesn't undo a newer appr
 
 test "someone who leaves is taken out of the relays to come, but not one that has begun" {
   with_team(team => {
-    begun = team.ready_shift()
+    begun = ready_till(team)
     (covered, open) = (post_shift(team.ann, "Bar", 30, 34), post_shift(team.ann, "Van", 40, 44))
     unaffected = post_shift(team.ann, "Stock", 50, 54)
     offer_hours(team.bo, covered, 30, 34)
@@ -238,7 +239,7 @@ test "someone who leaves is taken out of the relays to come, but not one that ha
 
 test "a manager turns down an offer, and the relay is worked out without it" with test_tabs {
   with_team(team => {
-    id = team.ready_shift()
+    id = ready_till(team)
     expect turn_down_now(team.ann, id, id_of(team.mia, "bo")) fails e and e.kind is :forbidden
 
     tab = team.mia.open_tab("/shifts/{id}")
@@ -251,7 +252,7 @@ test "a manager turns down an offer, and the relay is worked out without it" wit
 
 test "a manager approves a relay and reopens it, and nobody else has those buttons" with test_tabs {
   with_team(team => {
-    address = "/shifts/{team.ready_shift()}"
+    address = "/shifts/{ready_till(team)}"
     (manager, owner) = (team.mia.open_tab(address), team.ann.open_tab(address))
     expect owner.count(css(".relay button")) == 0
     manager.set_network(each(:ok, :lost_reply(1)))
@@ -269,7 +270,7 @@ test "a manager approves a relay and reopens it, and nobody else has those butto
 
 test "a manager is told if a withdrawal overtakes their approval" with test_tabs {
   with_team(team => {
-    id = team.ready_shift()
+    id = ready_till(team)
     tab = team.mia.open_tab("/shifts/{id}")
     tab.set_network(:late_request(2s))
     tab.click("Approve relay")
@@ -282,7 +283,7 @@ test "a manager is told if a withdrawal overtakes their approval" with test_tabs
 
 test "a press is stopped once if the relay has changed under the manager's eyes" with test_tabs {
   with_team(team => {
-    id = team.ready_shift()
+    id = ready_till(team)
     tab = team.mia.open_tab("/shifts/{id}")
     offer_hours(team.cy, id, 9, 12)
     expect becomes_true(5s, () => tab.is_visible("One person takes it all, with no handovers."))
@@ -296,7 +297,7 @@ test "a press is stopped once if the relay has changed under the manager's eyes"
 test "a manager is warned that disabling someone leaves them on a leg that has begun"
     with test_tabs {
   with_team(team => {
-    id = team.ready_shift()
+    id = ready_till(team)
     approve_now(team.mia, id)
     wait(25h)
 

@@ -4,6 +4,7 @@ import server/scenarios { anonymous, wait }
 import ./main { play }
 import ./scenes/steps { approve_now, choose_zone, offer_hours, post_shift }
 import ./scenes/team { with_team }
+import ./scenes/till { ready_till }
 import ./scenes/users { invited, signed_in }
 
 test "a new board is empty, and a visitor can't see it" with scenarios, test_tabs {
@@ -23,7 +24,7 @@ test "the board lists shifts by day and by stage, until they end" with scenarios
     bar = post_shift(team.mia, "Bar", 22, 26)
     offer_hours(team.cy, bar, 22, 26)
     approve_now(team.mia, bar)
-    _ = team.ready_shift()
+    _ = ready_till(team)
 
     tab = team.cy.open_tab("/")
     expect tab.texts(css("[role=tab]")) == ["All 4", "Open 2", "Ready 1", "Covered 1"]
@@ -52,7 +53,7 @@ test "My hours adds up the legs that someone would work, and not all they offere
   with_team(team => {
     expect team.cy.open_tab("/mine").texts(css("dd")) == ["0h", "0h", "0h"]
 
-    approve_now(team.mia, team.ready_shift())
+    approve_now(team.mia, ready_till(team))
     stock = post_shift(team.ann, "Stock", 28, 34)
     offer_hours(team.bo, stock, 28, 31)
     offer_hours(team.cy, stock, 29, 33)

@@ -2,6 +2,7 @@ import test_tabs { css }
 import server/scenarios { TestClient, becomes_true, wait }
 import ./scenes/steps { approve_now, post_shift, reopen_now, stage_now, take_off }
 import ./scenes/team { cover_all, with_team }
+import ./scenes/till { ready_till }
 
 with scenarios, test_tabs
 
@@ -64,7 +65,7 @@ test "a warning has all of a person's shared hours, and each stretch goes once i
 
 test "a covered shift warns of each helper, for just their own leg, and names no hour twice" {
   with_team(team => {
-    till = team.ready_shift()
+    till = ready_till(team)
     approve_now(team.mia, till)
     _ = (post_shift(team.bo, "Bar", 8, 16), post_shift(team.cy, "Van", 12, 15))
     wait(25h)

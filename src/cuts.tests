@@ -13,37 +13,21 @@ import ./scenes/steps {
   approve_now, choose_zone, cut_now, hour, hours, new_shift, offer_hours, offers_on, post_shift,
   relay_of, seen_by, stage_now, take_off, timesheet_of,
 }
-import ./scenes/team { Team, with_team }
-import ./scenes/users { id_of, invited, signed_in }
+import ./scenes/team { with_everyone, with_team }
+import ./scenes/till { ready_till, till_under_way }
+import ./scenes/users { id_of, signed_in }
 
 with scenarios
 
-// Max is a second manager.
-data Till { id: Text, max: TestClient, di: TestClient }
-
-// Ann's shift from 9 to 17, at 10:00. Bo is on until 14 and then Cy, and Di is a backup from 12.
-fn with_till(scene: fn(Team, Till)) {
-  with_team(team => {
-    (max, di) = (invited("Max", :manager).0, invited("Di").0)
-    new = NewShift { ..new_shift("Till", 9, 17), note: "Bring keys", reason: "Dentist" }
-    id = team.ann.send(Server.shifts.post(new))
-    offer_hours(team.bo, id, 9, 14)
-    offer_hours(team.cy, id, 13, 17)
-    offer_hours(di, id, 12, 17)
-    approve_now(team.mia, id)
-    wait(25h)
-    scene(team, Till { id, max, di })
-  })
-}
-
 test "the rest of a shift becomes an open one, which someone else can cover" {
-  with_till((team, till) => {
-    rest_id = cut_now(team.mia, till.id, hour(14))
+  with_everyone((team, others) => {
+    id = till_under_way(team, others)
+    rest_id = cut_now(team.mia, id, hour(14))
     kill()
     start([])
     [early, rest] = team.ann.send(Server.board.upcoming()) else never
     expect early.span == hours(9, 14) and early.stage is :covered and early.approved_by == "Mia"
-    expect relay_of(team.ann, till.id) == [("Bo", hours(9, 14))]
+    expect relay_of(team.ann, id) == [("Bo", hours(9, 14))]
     expect offers_on(early) == [("Bo", hours(9, 14)), ("Di", hours(12, 14)), ("Cy", hours(13, 14))]
 
     expect rest.id == rest_id and rest.span == hours(14, 17) and rest.stage is :ready
@@ -61,47 +45,50 @@ test "the rest of a shift becomes an open one, which someone else can cover" {
 }
 
 test "only a manager cuts a shift, at a minute that's to come, and only the relay that they saw" {
-  with_till((team, till) => {
-    (untouched, seen) = (team.mia.send(Server.board.upcoming()), seen_by(till.max, till.id))
+  with_everyone((team, others) => {
+    id = till_under_way(team, others)
+    (untouched, seen) = (team.mia.send(Server.board.upcoming()), seen_by(others.max, id))
     for from in [hour(9) + 30, hour(10), hour(17)] {
-      expect cut_now(team.mia, till.id, from) fails e and e.message.contains("later than now")
+      expect cut_now(team.mia, id, from) fails e and e.message.contains("later than now")
     }
 
     for worker in [team.ann, team.cy] {
-      expect cut_now(worker, till.id, hour(14)) fails e and e.kind is :forbidden
+      expect cut_now(worker, id, hour(14)) fails e and e.kind is :forbidden
     }
 
     expect team.mia.send(Server.board.upcoming()) == untouched
-    _ = cut_now(team.mia, till.id, hour(14))
-    expect till.max.send(Server.approvals.reopen_rest(Seen.of(seen), hour(12))) fails e
+    _ = cut_now(team.mia, id, hour(14))
+    expect others.max.send(Server.approvals.reopen_rest(Seen.of(seen), hour(12))) fails e
       and e.code == "changed_elsewhere"
     expect team.mia.send(Server.board.upcoming()).size == 2
   })
 }
 
 test "a shift can be cut again, at its last minute or the next, but only while it's under way" {
-  with_till((team, till) => {
-    last = cut_now(team.mia, till.id, hour(17) - 1)
+  with_everyone((team, others) => {
+    id = till_under_way(team, others)
+    last = cut_now(team.mia, id, hour(17) - 1)
     approve_now(team.mia, last)
     expect cut_now(team.mia, last, hour(17) - 1) fails e and e.message.contains("hasn't started")
 
-    middle = cut_now(team.mia, till.id, hour(10) + 1)
+    middle = cut_now(team.mia, id, hour(10) + 1)
     expect team.mia.send(Server.board.upcoming()).map(shift => shift.span.length()) == [61, 418, 1]
     wait(1m)
-    expect cut_now(team.mia, till.id, hour(12)) fails e and e.message == "This part has ended."
+    expect cut_now(team.mia, id, hour(12)) fails e and e.message == "This part has ended."
     expect cut_now(team.mia, middle, hour(12)) fails e and e.message == "This part is already open."
     expect approve_now(team.mia, middle) fails e and e.message == "This part has already started."
   })
 }
 
 test "a leg that's under way can be cut short, and the rest has no offer from a leaver" {
-  with_till((team, till) => {
+  with_everyone((team, others) => {
+    id = till_under_way(team, others)
     (bo_id, untouched) = (id_of(team.mia, "bo"), team.mia.send(Server.board.upcoming()))
     signed_in("admin")
       .send(each(Server.people.set_disabled(bo_id, true), Server.people.set_role(bo_id, :newcomer)))
     expect team.mia.send(Server.board.upcoming()) == untouched
 
-    rest = team.ann.send(Server.board.one(cut_now(team.mia, till.id, hour(11))))
+    rest = team.ann.send(Server.board.one(cut_now(team.mia, id, hour(11))))
     expect timesheet_of(team.mia) == [("Bo", hours(9, 11))]
     expect offers_on(rest) == [("Di", hours(12, 17)), ("Cy", hours(13, 17))]
     expect rest.span == hours(11, 17) and rest.gaps == [hours(11, 12)]
@@ -110,8 +97,9 @@ test "a leg that's under way can be cut short, and the rest has no offer from a 
 }
 
 test "of two cuts at once, exactly one succeeds" {
-  with_till((team, till) => {
-    (seen, managers) = (Seen.of(seen_by(team.mia, till.id)), [team.mia, till.max])
+  with_everyone((team, others) => {
+    id = till_under_way(team, others)
+    (seen, managers) = (Seen.of(seen_by(team.mia, id)), [team.mia, others.max])
     simulate(only: [], () => {
       replies = tasks.map_index(2, i => {
         managers[i].post_call(Server.approvals.reopen_rest(seen, hour(12 + i)))
@@ -128,7 +116,8 @@ test "of two cuts at once, exactly one succeeds" {
 // ## Leaving
 
 test "a helper who leaves before their leg has begun is cut out from its start" {
-  with_till((team, till) => {
+  with_everyone((team, others) => {
+    id = till_under_way(team, others)
     (admin, cy_id) = (signed_in("admin"), id_of(team.mia, "cy"))
     told = mail_from(() => match each(0..2) {
       0 => team.mia.send(Server.people.set_disabled(cy_id, true))
@@ -138,14 +127,15 @@ test "a helper who leaves before their leg has begun is cut out from its start" 
     expect told.map(line => Text(line.cut(':').0)) == ["ann", "bo", "di", "max", "mia"]
     [early, rest] = team.mia.send(Server.board.upcoming()) else never
     expect early.span == hours(9, 14) and early.stage is :covered
-    expect relay_of(team.ann, till.id) == [("Bo", hours(9, 14))]
+    expect relay_of(team.ann, id) == [("Bo", hours(9, 14))]
     expect rest.span == hours(14, 17) and rest.stage is :ready and rest.reason == "Dentist"
     expect offers_on(rest) == [("Di", hours(14, 17))]
   })
 }
 
 test "a leg has begun in its first minute, and a backup who leaves cuts nothing" {
-  with_till((team, till) => {
+  with_everyone((team, others) => {
+    id = till_under_way(team, others)
     team.mia.send(Server.people.set_disabled(id_of(team.mia, "di"), true))
     is_begun = each(false, true)
     wait(if is_begun { 4h } else { 4h - 1m })
@@ -162,12 +152,11 @@ test "a leg has begun in its first minute, and a backup who leaves cuts nothing"
 }
 
 test "a leaver's later legs are all reopened, in each shift that's under way" {
-  with_team(team => {
+  with_everyone((team, others) => {
     (till, bar) = (post_shift(team.ann, "Till", 9, 17), post_shift(team.mia, "Bar", 9, 20))
-    di = invited("Di").0
     for (from, until) in [(9, 11), (12, 13), (14, 17)] { offer_hours(team.bo, till, from, until) }
     for (from, until) in [(11, 12), (13, 14)] { offer_hours(team.cy, till, from, until) }
-    offer_hours(di, bar, 9, 18)
+    offer_hours(others.di, bar, 9, 18)
     offer_hours(team.bo, bar, 18, 20)
     for id in [till, bar] { approve_now(team.mia, id) }
     wait(25h)
@@ -186,9 +175,10 @@ test "a leaver's later legs are all reopened, in each shift that's under way" {
 const yours_again = "This part is yours again until a new relay is approved. Still yours: Tuesday"
 
 test "each helper is told which of their hours stand, and which are on hold" {
-  with_till((team, till) => {
+  with_everyone((team, others) => {
+    id = till_under_way(team, others)
     (since, from_14) = (checkpoint(), "This shift was reopened from 14:00.")
-    expect mail_from(() => { _ = cut_now(team.mia, till.id, hour(14)) }) == [
+    expect mail_from(() => { _ = cut_now(team.mia, id, hour(14)) }) == [
       "ann: {yours_again} 14:00–17:00.",
       "bo: {from_14} Your hours on Tuesday 09:00–14:00 stand. You aren't needed for the rest.",
       "cy: {from_14} Your hours on Tuesday 14:00–17:00 are on hold.",
@@ -198,16 +188,17 @@ test "each helper is told which of their hours stand, and which are on hold" {
     expect since.outgoing_calls("MAIL ann@example.com")[0].body
       .contains("The rest of Ann's shift: Till, Tuesday, Mar 2, 14:00")
 
-    expect mail_from(() => { _ = cut_now(till.max, till.id, hour(11)) })[1]
+    expect mail_from(() => { _ = cut_now(others.max, id, hour(11)) })[1]
       == "bo: This shift was reopened from 11:00 until 14:00. Your hours on Tuesday 09:00–11:00 stand. "
         + "Your hours on Tuesday 11:00–14:00 are on hold."
   })
 }
 
 test "news of a cut is still sent after the early part has ended, as things stand by then" {
-  with_till((team, till) => {
+  with_everyone((team, others) => {
+    id = till_under_way(team, others)
     set_peer("smtp", :down)
-    approve_now(team.mia, cut_now(team.mia, till.id, hour(10) + 1))
+    approve_now(team.mia, cut_now(team.mia, id, hour(10) + 1))
     wait(5m)
     told = all_mail_from(() => {
       set_peer("smtp", :ok)
@@ -223,7 +214,7 @@ test "news of a cut is still sent after the early part has ended, as things stan
 
 test "news of an approval that's held up until after a cut speaks for both halves" {
   with_team(team => {
-    id = team.ready_shift()
+    id = ready_till(team)
     wait(23h + 50m)
     set_peer("smtp", :down)
     approve_now(team.mia, id)
@@ -244,13 +235,14 @@ test "news of an approval that's held up until after a cut speaks for both halve
 }
 
 test "a cut can put its owner in two places, and can free a helper for another shift" {
-  with_till((team, till) => {
-    (bar, van) = (post_shift(till.di, "Bar", 15, 20), post_shift(team.bo, "Van", 15, 16))
+  with_everyone((team, others) => {
+    id = till_under_way(team, others)
+    (bar, van) = (post_shift(others.di, "Bar", 15, 20), post_shift(team.bo, "Van", 15, 16))
     offer_hours(team.ann, bar, 15, 20)
     approve_now(team.mia, bar)
     offer_hours(team.cy, van, 15, 16)
 
-    told = all_mail_from(() => { _ = cut_now(team.mia, till.id, hour(14)) })
+    told = all_mail_from(() => { _ = cut_now(team.mia, id, hour(14)) })
     clash = "Ann is due in two places Tuesday 15:00–17:00."
     expect told.filter(line => not line.contains("reopened from")) == [
       "ann: {clash}",
@@ -267,9 +259,10 @@ test "a cut can put its owner in two places, and can free a helper for another s
 // ## Through the page
 
 test "a manager reopens the rest from a handover, and approves it" with test_tabs {
-  with_till((team, till) => {
-    expect team.ann.open_tab("/shifts/{till.id}").count(css(".relay form")) == 0
-    tab = team.mia.open_tab("/shifts/{till.id}")
+  with_everyone((team, others) => {
+    id = till_under_way(team, others)
+    expect team.ann.open_tab("/shifts/{id}").count(css(".relay form")) == 0
+    tab = team.mia.open_tab("/shifts/{id}")
     tab.click("Reopen the rest")
     expect tab.screen().contains("2:00 PM – 5:00 PM becomes a new shift, which is Ann's unless")
     tab.set_network(each(:ok, :lost_reply(1)))
@@ -308,8 +301,9 @@ test "the page offers the handovers and the quarter hours that are to come" with
 }
 
 test "the time that a manager has chosen stays while the page refreshes" with test_tabs {
-  with_till((team, till) => {
-    tab = team.mia.open_tab("/shifts/{till.id}")
+  with_everyone((team, others) => {
+    id = till_under_way(team, others)
+    tab = team.mia.open_tab("/shifts/{id}")
     tab.type(css(".relay select"), "12:30 PM")
     wait(16m)
     _ = post_shift(team.bo, "Bar", 30, 32)
@@ -323,13 +317,14 @@ test "the time that a manager has chosen stays while the page refreshes" with te
 // ## Parts
 
 test "each half of a cut lists all the parts, even those that are over or off" with test_tabs {
-  with_till((team, till) => {
-    tab = team.bo.open_tab("/shifts/{till.id}")
-    expect tab.count(css(".parts")) == 0 and team.bo.send(Server.board.parts(till.id)).is_empty()
+  with_everyone((team, others) => {
+    id = till_under_way(team, others)
+    tab = team.bo.open_tab("/shifts/{id}")
+    expect tab.count(css(".parts")) == 0 and team.bo.send(Server.board.parts(id)).is_empty()
     tab.close()
 
-    last = cut_now(team.mia, till.id, hour(14))
-    middle = cut_now(team.mia, till.id, hour(11))
+    last = cut_now(team.mia, id, hour(14))
+    middle = cut_now(team.mia, id, hour(11))
     approve_now(team.mia, middle)
     wait(1h)
     third = cut_now(team.mia, middle, hour(13))
@@ -338,8 +333,8 @@ test "each half of a cut lists all the parts, even those that are over or off" w
 
     expect team.bo.open_tab("/").texts(css(".part-of"))
       == ["Part of 9:00 AM – 5:00 PM", "Part of 9:00 AM – 5:00 PM"]
-    for id in [till.id, middle, third, last] {
-      page = team.bo.open_tab("/shifts/{id}")
+    for part_id in [id, middle, third, last] {
+      page = team.bo.open_tab("/shifts/{part_id}")
       expect page.texts(css(".parts h2")) == ["Part of 9:00 AM – 5:00 PM"]
       expect page.texts(css(".parts a, .parts .badge")) == [
         "9:00 AM – 11:00 AM", "Covered",

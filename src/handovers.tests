@@ -12,56 +12,38 @@ import ./scenes/steps {
   approve_now, cut_now, hour, hours, move_now, offer_hours, offers_on, post_shift, relay_of,
   reopen_leg_now, reopen_now, seen_by, split_now, take_off, timesheet_of,
 }
-import ./scenes/team { Team, cover_all, with_team }
-import ./scenes/users { invited }
+import ./scenes/team { Others, Team, cover_all, with_everyone, with_team }
+import ./scenes/till { post_till, till_in_two_legs }
 
 with scenarios
-
-// Ann's shift from 9 to 17. Max is a second manager.
-data Till { id: Text, max: TestClient, di: TestClient }
-
-fn with_open_till(scene: fn(Team, Till)) {
-  with_team(team => {
-    (max, di) = (invited("Max", :manager).0, invited("Di").0)
-    scene(team, Till { id: post_shift(team.ann, "Till", 9, 17), max, di })
-  })
-}
-
-// Max has approved Bo until 16, and then Cy, who offered from 12.
-fn with_till(scene: fn(Team, Till)) {
-  with_open_till((team, till) => {
-    offer_hours(team.bo, till.id, 9, 16)
-    offer_hours(team.cy, till.id, 12, 17)
-    approve_now(till.max, till.id)
-    scene(team, till)
-  })
-}
 
 fn bo_then_cy(handover: Minute) -> List<(Text, Span)> {
   [("Bo", Span { start: hour(9), end: handover }), ("Cy", Span { start: handover, end: hour(17) })]
 }
 
 test "the two legs meet at the new time, in the mover's name, and can be moved again" {
-  with_till((team, till) => {
+  with_everyone((team, others) => {
+    id = till_in_two_legs(team, others)
     to = each(hour(12), hour(13), hour(13) + 7, hour(16) - 1)
-    move_now(team.mia, till.id, hour(16), to)
+    move_now(team.mia, id, hour(16), to)
     kill()
     start([])
     [shift] = team.ann.send(Server.board.upcoming()) else never
     expect shift.stage is :covered and shift.approved_by == "Mia"
     expect offers_on(shift) == [("Bo", hours(9, 16)), ("Cy", hours(12, 17))]
-    expect relay_of(team.ann, till.id) == bo_then_cy(to)
+    expect relay_of(team.ann, id) == bo_then_cy(to)
     expect timesheet_of(team.mia) == bo_then_cy(to)
 
-    move_now(till.max, till.id, to, hour(14) + 30)
+    move_now(others.max, id, to, hour(14) + 30)
     expect timesheet_of(team.mia) == bo_then_cy(hour(14) + 30)
-    expect team.ann.send(Server.board.one(till.id)).approved_by == "Max"
+    expect team.ann.send(Server.board.one(id)).approved_by == "Max"
   })
 }
 
 test "a move that can't be made says why, and changes nothing" {
-  with_till((team, till) => {
-    untouched = seen_by(team.mia, till.id)
+  with_everyone((team, others) => {
+    id = till_in_two_legs(team, others)
+    untouched = seen_by(team.mia, id)
     refusals = [
       (hour(16), hour(12) - 1, "Cy didn't offer all of those hours"),
       (hour(16), hour(16), "The handover is already at that time."),
@@ -76,30 +58,31 @@ test "a move that can't be made says why, and changes nothing" {
 
     expect mail_from(() => {
       for (from, to, why) in refusals {
-        expect move_now(team.mia, till.id, from, to) fails e and e.message.starts_with(why)
+        expect move_now(team.mia, id, from, to) fails e and e.message.starts_with(why)
       }
     }).is_empty()
 
-    expect seen_by(team.mia, till.id) == untouched
+    expect seen_by(team.mia, id) == untouched
   })
 }
 
 test "only a manager moves a handover, in time, and only in the relay that they saw" {
-  with_till((team, till) => {
+  with_everyone((team, others) => {
+    id = till_in_two_legs(team, others)
     case = each("ann", "bo", "cy", "late", "moved", "moved back", "hours", "reopened")
-    var seen = seen_by(team.mia, till.id), presser = copy team.mia
+    var seen = seen_by(team.mia, id), presser = copy team.mia
     wait(1s)
     match case {
       "ann" => presser = team.ann
       "bo" => presser = team.bo
       "cy" => presser = team.cy
       "late" => wait(24h)
-      "moved" | "moved back" => move_now(till.max, till.id, hour(16), hour(14))
+      "moved" | "moved back" => move_now(others.max, id, hour(16), hour(14))
       "hours" => seen.span = hours(9, 18)
-      else => reopen_now(till.max, till.id)
+      else => reopen_now(others.max, id)
     }
 
-    if case == "moved back" { move_now(till.max, till.id, hour(14), hour(16)) }
+    if case == "moved back" { move_now(others.max, id, hour(14), hour(16)) }
     untouched = team.mia.send(Server.board.upcoming())
     expect presser.send(Server.approvals.move_handover(Seen.of(seen), hour(16), hour(13))) fails e
       and match case {
@@ -114,8 +97,9 @@ test "only a manager moves a handover, in time, and only in the relay that they 
 }
 
 test "of two moves at once, exactly one succeeds" {
-  with_till((team, till) => {
-    (seen, managers) = (Seen.of(seen_by(team.mia, till.id)), [team.mia, till.max])
+  with_everyone((team, others) => {
+    id = till_in_two_legs(team, others)
+    (seen, managers) = (Seen.of(seen_by(team.mia, id)), [team.mia, others.max])
     simulate(only: [], () => {
       replies = tasks.map_index(2, i => {
         managers[i].post_call(Server.approvals.move_handover(seen, hour(16), hour(13 + i)))
@@ -123,21 +107,22 @@ test "of two moves at once, exactly one succeeds" {
 
       expect replies.count(reply => reply.status() == 200) == 1
       winner = replies.find_where(reply => reply.status() == 200) else never
-      expect relay_of(team.ann, till.id) == bo_then_cy(hour(13 + winner))
+      expect relay_of(team.ann, id) == bo_then_cy(hour(13 + winner))
     })
   })
 }
 
 test "the first half of a cut doesn't claim the fewest handovers" with test_tabs {
-  with_open_till((team, till) => {
-    offer_hours(team.bo, till.id, 9, 16)
-    offer_hours(team.cy, till.id, 12, 17)
-    tab = team.mia.open_tab("/shifts/{till.id}")
+  with_everyone((team, others) => {
+    id = post_till(team)
+    offer_hours(team.bo, id, 9, 16)
+    offer_hours(team.cy, id, 12, 17)
+    tab = team.mia.open_tab("/shifts/{id}")
     expect tab.texts(css(".relay hgroup p")) == ["1 handover, the fewest that the offers allowed."]
-    approve_now(team.mia, till.id)
-    move_now(team.mia, till.id, hour(16), hour(13))
+    approve_now(team.mia, id)
+    move_now(team.mia, id, hour(16), hour(13))
     wait(25h)
-    _ = cut_now(team.mia, till.id, hour(15))
+    _ = cut_now(team.mia, id, hour(15))
     tab.reload()
     expect tab.texts(css(".relay hgroup p")) == ["1 handover."]
   })
@@ -148,8 +133,9 @@ test "the first half of a cut doesn't claim the fewest handovers" with test_tabs
 const working = "A handover moved. You're working Tuesday"
 
 test "just the two helpers are told their hours, once, even if the call is sent again" {
-  with_till((team, till) => {
-    press = Server.approvals.move_handover(Seen.of(seen_by(team.mia, till.id)), hour(16), hour(13))
+  with_everyone((team, others) => {
+    id = till_in_two_legs(team, others)
+    press = Server.approvals.move_handover(Seen.of(seen_by(team.mia, id)), hour(16), hour(13))
     same_call = team.mia.with_header("idempotency-key", "first-press")
     expect mail_from(() => {
       for _ in 0..2 { same_call.send(press) }
@@ -158,18 +144,19 @@ test "just the two helpers are told their hours, once, even if the call is sent 
 }
 
 test "a manager isn't told of their own move, and nor is the helper of another leg" {
-  with_open_till((team, till) => {
-    offer_hours(team.bo, till.id, 9, 13)
-    offer_hours(team.mia, till.id, 11, 16)
-    offer_hours(till.di, till.id, 14, 17)
-    approve_now(till.max, till.id)
-    expect mail_from(() => move_now(team.mia, till.id, hour(16), hour(14)))
+  with_everyone((team, others) => {
+    id = post_till(team)
+    offer_hours(team.bo, id, 9, 13)
+    offer_hours(team.mia, id, 11, 16)
+    offer_hours(others.di, id, 14, 17)
+    approve_now(others.max, id)
+    expect mail_from(() => move_now(team.mia, id, hour(16), hour(14)))
       == ["di: {working} 14:00–17:00."]
 
     handover = hour(11) + 30
-    expect mail_from(() => move_now(team.mia, till.id, hour(13), handover))
+    expect mail_from(() => move_now(team.mia, id, hour(13), handover))
       == ["bo: {working} 09:00–11:30."]
-    expect relay_of(team.ann, till.id) == [
+    expect relay_of(team.ann, id) == [
       ("Bo", Span { start: hour(9), end: handover }),
       ("Mia", Span { start: handover, end: hour(14) }),
       ("Di", hours(14, 17)),
@@ -178,27 +165,29 @@ test "a manager isn't told of their own move, and nor is the helper of another l
 }
 
 // Bo is on until 12, and again from 14. Cy is on in between, and offered from 11.
-fn approve_bo_twice(team: Team, till: Till) {
-  for (from, until) in [(9, 12), (14, 17)] { offer_hours(team.bo, till.id, from, until) }
-  offer_hours(team.cy, till.id, 11, 14)
-  approve_now(till.max, till.id)
+fn approve_bo_twice(team: Team, others: Others, id: Text) {
+  for (from, until) in [(9, 12), (14, 17)] { offer_hours(team.bo, id, from, until) }
+  offer_hours(team.cy, id, 11, 14)
+  approve_now(others.max, id)
 }
 
 test "a helper with two legs is told of both" {
-  with_open_till((team, till) => {
-    approve_bo_twice(team, till)
-    expect mail_from(() => move_now(team.mia, till.id, hour(12), hour(11)))
+  with_everyone((team, others) => {
+    id = post_till(team)
+    approve_bo_twice(team, others, id)
+    expect mail_from(() => move_now(team.mia, id, hour(12), hour(11)))
       == ["bo: {working} 09:00–11:00 and Tuesday 14:00–17:00.", "cy: {working} 11:00–14:00."]
   })
 }
 
 test "a helper is told of their hours in the other parts that haven't ended" {
-  with_open_till((team, till) => {
-    offer_hours(team.bo, till.id, 9, 10)
-    offer_hours(team.cy, till.id, 11, 16)
-    offer_hours(team.bo, till.id, 13, 17)
-    split_now(till.max, till.id)
-    late_id = team.ann.send(Server.board.parts(till.id))[2].id
+  with_everyone((team, others) => {
+    id = post_till(team)
+    offer_hours(team.bo, id, 9, 10)
+    offer_hours(team.cy, id, 11, 16)
+    offer_hours(team.bo, id, 13, 17)
+    split_now(others.max, id)
+    late_id = team.ann.send(Server.board.parts(id))[2].id
     (delay, bos) = each((0s, "09:00–10:00 and Tuesday 14:00–17:00"), (25h + 30m, "14:00–17:00"))
     wait(delay)
     expect mail_from(() => move_now(team.mia, late_id, hour(16), hour(14)))
@@ -207,16 +196,13 @@ test "a helper is told of their hours in the other parts that haven't ended" {
 }
 
 test "news of a move that's held up says how things stand by then" {
-  with_till((team, till) => {
+  with_everyone((team, others) => {
+    id = till_in_two_legs(team, others)
     wait(30s)
     set_peer("smtp", :down)
-    move_now(team.mia, till.id, hour(16), hour(13))
+    move_now(team.mia, id, hour(16), hour(13))
     is_whole = each(true, false)
-    if is_whole {
-      reopen_now(team.mia, till.id)
-    } else {
-      _ = reopen_leg_now(team.mia, till.id, hour(9))
-    }
+    if is_whole { reopen_now(team.mia, id) } else { _ = reopen_leg_now(team.mia, id, hour(9)) }
 
     told = all_mail_from(() => {
       set_peer("smtp", :ok)
@@ -233,10 +219,11 @@ test "news of a move that's held up says how things stand by then" {
 }
 
 test "news of a move outlasts a full mailbox and a restart, and holds up nobody else's" {
-  with_till((team, till) => {
+  with_everyone((team, others) => {
+    id = till_in_two_legs(team, others)
     expect mail_from(() => {
       refuse_mail_to("cy", 550)
-      move_now(team.mia, till.id, hour(16), hour(13))
+      move_now(team.mia, id, hour(16), hour(13))
     }) == ["bo: {working} 09:00–13:00."]
 
     expect mail_from(() => {
@@ -249,9 +236,10 @@ test "news of a move outlasts a full mailbox and a restart, and holds up nobody 
 }
 
 test "news of a move is never dropped, however many there are" {
-  with_till((team, till) => {
+  with_everyone((team, others) => {
+    id = till_in_two_legs(team, others)
     told = all_mail_from(() => {
-      for i in 0..25 { move_now(team.mia, till.id, hour(16) - i, hour(16) - i - 1) }
+      for i in 0..25 { move_now(team.mia, id, hour(16) - i, hour(16) - i - 1) }
     })
 
     expect told.size == 50
@@ -261,9 +249,10 @@ test "news of a move is never dropped, however many there are" {
 // ## Other shifts
 
 test "a move that frees a helper for another shift tells the managers that it's ready" {
-  with_till((team, till) => {
-    offer_hours(team.bo, post_shift(till.di, "Bar", 14, 16), 14, 16)
-    expect mail_from(() => move_now(team.mia, till.id, hour(16), hour(14))) == [
+  with_everyone((team, others) => {
+    id = till_in_two_legs(team, others)
+    offer_hours(team.bo, post_shift(others.di, "Bar", 14, 16), 14, 16)
+    expect mail_from(() => move_now(team.mia, id, hour(16), hour(14))) == [
       "bo: {working} 09:00–14:00.",
       "cy: {working} 14:00–17:00.",
       "max: {shift_is_ready}",
@@ -273,60 +262,64 @@ test "a move that frees a helper for another shift tells the managers that it's 
 }
 
 test "a helper isn't given a minute of their other cover, or of their own open shift" {
-  with_till((team, till) => {
+  with_everyone((team, others) => {
+    id = till_in_two_legs(team, others)
     if each(true, false) {
-      _ = cover_all(team, till.di, team.cy, "Bar", 11, 14)
+      _ = cover_all(team, others.di, team.cy, "Bar", 11, 14)
     } else {
       _ = post_shift(team.cy, "Bar", 11, 14)
     }
 
-    expect move_now(team.mia, till.id, hour(16), each(hour(12), hour(14) - 1)) fails e
+    expect move_now(team.mia, id, hour(16), each(hour(12), hour(14) - 1)) fails e
       and e.message == "Cy is already on Bar at that time, so the handover wasn't moved."
-    move_now(team.mia, till.id, hour(16), hour(14))
+    move_now(team.mia, id, hour(16), hour(14))
 
     _ = post_shift(team.bo, "Van", 15, 18)
-    expect move_now(team.mia, till.id, hour(14), hour(15) + 1) fails e
+    expect move_now(team.mia, id, hour(14), hour(15) + 1) fails e
       and e.message.starts_with("Bo is already on Van")
-    move_now(team.mia, till.id, hour(14), hour(15))
+    move_now(team.mia, id, hour(14), hour(15))
   })
 }
 
 test "each leg keeps a minute, even if the other helper offered all of it and is now free" {
-  with_open_till((team, till) => {
+  with_everyone((team, others) => {
+    id = post_till(team)
     own_ids = [post_shift(team.bo, "Van", 13, 17), post_shift(team.cy, "Bar", 9, 13)]
-    for helper in [team.bo, team.cy] { offer_hours(helper, till.id, 9, 17) }
-    approve_now(till.max, till.id)
-    for id in own_ids { take_off(team.mia, id) }
-    expect team.mia.send(Server.board.leeways(till.id)).map(leeway => leeway.times)
+    for helper in [team.bo, team.cy] { offer_hours(helper, id, 9, 17) }
+    approve_now(others.max, id)
+    for own_id in own_ids { take_off(team.mia, own_id) }
+    expect team.mia.send(Server.board.leeways(id)).map(leeway => leeway.times)
       == [Span { start: hour(9) + 1, end: hour(17) }]
     for (to, too_far) in [(hour(9) + 1, hour(9)), (hour(17) - 1, hour(17))] {
-      from = relay_of(team.ann, till.id)[1].1.start
-      expect move_now(team.mia, till.id, from, too_far) fails e and e.message.starts_with("Both")
-      move_now(team.mia, till.id, from, to)
-      expect relay_of(team.ann, till.id) == bo_then_cy(to)
+      from = relay_of(team.ann, id)[1].1.start
+      expect move_now(team.mia, id, from, too_far) fails e and e.message.starts_with("Both")
+      move_now(team.mia, id, from, to)
+      expect relay_of(team.ann, id) == bo_then_cy(to)
     }
   })
 }
 
 test "a clash that was already there doesn't stop a move, and a move can end it" {
-  with_till((team, till) => {
+  with_everyone((team, others) => {
+    id = till_in_two_legs(team, others)
     _ = post_shift(team.bo, "Van", 14, 16)
     _ = post_shift(team.cy, "Bar", 16, 20)
-    move_now(team.mia, till.id, hour(16), hour(14))
-    expect team.ann.send(Server.board.one(till.id)).clashes.map(it => (it.person.name, it.span))
+    move_now(team.mia, id, hour(16), hour(14))
+    expect team.ann.send(Server.board.one(id)).clashes.map(it => (it.person.name, it.span))
       == [("Cy", hours(16, 17))]
   })
 }
 
 test "a move and an approval that need the same helper at once don't both succeed" {
-  with_till((team, till) => {
-    bar = post_shift(till.di, "Bar", 12, 14)
+  with_everyone((team, others) => {
+    id = till_in_two_legs(team, others)
+    bar = post_shift(others.di, "Bar", 12, 14)
     offer_hours(team.cy, bar, 12, 14)
-    (of_till, of_bar) = (Seen.of(seen_by(team.mia, till.id)), Seen.of(seen_by(till.max, bar)))
+    (of_till, of_bar) = (Seen.of(seen_by(team.mia, id)), Seen.of(seen_by(others.max, bar)))
     simulate(only: [], () => {
       replies = tasks.map_index(2, i => match i {
         0 => team.mia.post_call(Server.approvals.move_handover(of_till, hour(16), hour(13)))
-        else => till.max.post_call(Server.approvals.approve(of_bar))
+        else => others.max.post_call(Server.approvals.approve(of_bar))
       })
 
       expect replies.count(reply => reply.status() == 200) == 1
@@ -338,11 +331,12 @@ test "a move and an approval that need the same helper at once don't both succee
 // ## Reopening, parts and months
 
 test "reopening a leg or the rest uses the moved legs, and reopening it all forgets the move" {
-  with_till((team, till) => {
-    move_now(team.mia, till.id, hour(16), hour(13))
+  with_everyone((team, others) => {
+    id = till_in_two_legs(team, others)
+    move_now(team.mia, id, hour(16), hour(13))
     match each("leg", "rest", "all") {
       "leg" => {
-        open_id = reopen_leg_now(team.mia, till.id, hour(13))
+        open_id = reopen_leg_now(team.mia, id, hour(13))
         expect timesheet_of(team.mia) == [("Bo", hours(9, 13))]
         expect relay_of(team.ann, open_id) == [("Bo", hours(13, 16))]
         open = team.ann.send(Server.board.one(open_id))
@@ -350,25 +344,26 @@ test "reopening a leg or the rest uses the moved legs, and reopening it all forg
       }
       "rest" => {
         wait(25h)
-        _ = cut_now(team.mia, till.id, hour(15))
+        _ = cut_now(team.mia, id, hour(15))
         expect timesheet_of(team.mia) == [("Bo", hours(9, 13)), ("Cy", hours(13, 15))]
       }
       else => {
-        reopen_now(team.mia, till.id)
-        expect relay_of(team.ann, till.id) == bo_then_cy(hour(16))
+        reopen_now(team.mia, id)
+        expect relay_of(team.ann, id) == bo_then_cy(hour(16))
       }
     }
   })
 }
 
 test "a handover moves in a part that hasn't started, and the other parts stay as they were" {
-  with_open_till((team, till) => {
-    offer_hours(team.bo, till.id, 9, 10)
-    offer_hours(team.cy, till.id, 11, 16)
-    offer_hours(till.di, till.id, 13, 17)
-    split_now(till.max, till.id)
+  with_everyone((team, others) => {
+    id = post_till(team)
+    offer_hours(team.bo, id, 9, 10)
+    offer_hours(team.cy, id, 11, 16)
+    offer_hours(others.di, id, 13, 17)
+    split_now(others.max, id)
     wait(24h + 30m)
-    late_id = team.ann.send(Server.board.parts(till.id))[2].id
+    late_id = team.ann.send(Server.board.parts(id))[2].id
     move_now(team.mia, late_id, hour(16), hour(14))
     expect relay_of(team.ann, late_id) == [("Cy", hours(11, 14)), ("Di", hours(14, 17))]
     expect team.ann.send(Server.board.upcoming()).map(part => (part.span, part.approved_by))
@@ -411,8 +406,9 @@ const move_button = "Move handover: Bo to Cy"
 
 test "a manager picks a quarter hour and confirms both helpers' hours, and can do so again"
     with test_tabs {
-  with_till((team, till) => {
-    address = "/shifts/{till.id}"
+  with_everyone((team, others) => {
+    id = till_in_two_legs(team, others)
+    address = "/shifts/{id}"
     expect [team.ann, team.bo].all(it => it.open_tab(address).count(css(".handover")) == 0)
     (tab, bos_hours, cys_hours) =
       (team.mia.open_tab(address), team.bo.open_tab("/mine"), team.cy.open_tab("/mine"))
@@ -425,7 +421,7 @@ test "a manager picks a quarter hour and confirms both helpers' hours, and can d
     expect tab.is_visible("Move the handover to 1:00 PM?")
     expect tab.screen().contains("Bo works 9:00 AM – 1:00 PM. Cy works 1:00 PM – 5:00 PM.")
     tab.click("Cancel")
-    expect relay_of(team.ann, till.id) == bo_then_cy(hour(16))
+    expect relay_of(team.ann, id) == bo_then_cy(hour(16))
 
     expect mail_from(() => {
       tab.click(move_button)
@@ -454,8 +450,9 @@ test "a manager picks a quarter hour and confirms both helpers' hours, and can d
 fn quarters_in(tab: BrowserTab) -> List<Text> { tab.texts(css(".handover option")) }
 
 test "a manager can type any other minute, and is told why one can't be had" with test_tabs {
-  with_till((team, till) => {
-    tab = team.mia.open_tab("/shifts/{till.id}")
+  with_everyone((team, others) => {
+    id = till_in_two_legs(team, others)
+    tab = team.mia.open_tab("/shifts/{id}")
     tab.type(typed_time, each("11:59", "16:00", "16:01", "03:00"))
     tab.click(move_button)
     expect tab.screen().contains("Choose another time from 12:00 PM to 4:00 PM. Both helpers")
@@ -465,7 +462,7 @@ test "a manager can type any other minute, and is told why one can't be had" wit
     tab.click(move_button)
     expect tab.screen().contains("Bo works 9:00 AM – 1:07 PM. Cy works 1:07 PM – 5:00 PM.")
     tab.click("Move")
-    expect relay_of(team.ann, till.id) == bo_then_cy(hour(13) + 7)
+    expect relay_of(team.ann, id) == bo_then_cy(hour(13) + 7)
     expect tab.value(typed_time) == ""
 
     // Picking from the list afterward takes the place of what was typed.
@@ -491,32 +488,35 @@ test "on a night shift, a typed time is on whichever day the handover can be" wi
 
 test "a handover that has no quarter hour to move to can still be moved by a few minutes"
     with test_tabs {
-  with_open_till((team, till) => {
-    offer_hours(team.bo, till.id, 9, 13)
-    team.cy.send(Server.offers.add(till.id, Span { start: hour(13) - 10, end: hour(17) }))
-    approve_now(till.max, till.id)
-    tab = team.mia.open_tab("/shifts/{till.id}")
+  with_everyone((team, others) => {
+    id = post_till(team)
+    offer_hours(team.bo, id, 9, 13)
+    team.cy.send(Server.offers.add(id, Span { start: hour(13) - 10, end: hour(17) }))
+    approve_now(others.max, id)
+    tab = team.mia.open_tab("/shifts/{id}")
     expect tab.is_visible("There's no quarter hour that it can be moved to.")
     tab.type(typed_time, "12:50")
     tab.click(move_button)
     tab.click("Move")
-    expect relay_of(team.ann, till.id) == bo_then_cy(hour(13) - 10)
+    expect relay_of(team.ann, id) == bo_then_cy(hour(13) - 10)
   })
 }
 
 test "the page leaves out the times at which the helper is on another shift" with test_tabs {
-  with_till((team, till) => {
-    tab = team.mia.open_tab("/shifts/{till.id}")
-    _ = cover_all(team, till.di, team.cy, "Bar", 14, 15)
+  with_everyone((team, others) => {
+    id = till_in_two_legs(team, others)
+    tab = team.mia.open_tab("/shifts/{id}")
+    _ = cover_all(team, others.di, team.cy, "Bar", 14, 15)
     wait(5s)
     expect quarters_in(tab) == ["3:00 PM", "3:15 PM", "3:30 PM", "3:45 PM"]
   })
 }
 
 test "each handover is listed, and the page says so if one has no other time" with test_tabs {
-  with_open_till((team, till) => {
-    approve_bo_twice(team, till)
-    tab = team.mia.open_tab("/shifts/{till.id}")
+  with_everyone((team, others) => {
+    id = post_till(team)
+    approve_bo_twice(team, others, id)
+    tab = team.mia.open_tab("/shifts/{id}")
     expect tab.texts(css(".handover h3"))
       == ["Handover from Bo to Cy at 12:00 PM", "Handover from Cy to Bo at 2:00 PM"]
     expect quarters_in(tab) == ["11:00 AM", "11:15 AM", "11:30 AM", "11:45 AM"]
@@ -531,11 +531,12 @@ test "each handover is listed, and the page says so if one has no other time" wi
 }
 
 test "two offers that only meet leave their handover no other time" with test_tabs {
-  with_open_till((team, till) => {
-    offer_hours(team.bo, till.id, 9, 13)
-    offer_hours(team.cy, till.id, 13, 17)
-    approve_now(till.max, till.id)
-    tab = team.mia.open_tab("/shifts/{till.id}")
+  with_everyone((team, others) => {
+    id = post_till(team)
+    offer_hours(team.bo, id, 9, 13)
+    offer_hours(team.cy, id, 13, 17)
+    approve_now(others.max, id)
+    tab = team.mia.open_tab("/shifts/{id}")
     expect tab.is_visible("There's no other time for this handover.")
     expect tab.count(css(".handover button")) == 0
   })
@@ -543,43 +544,45 @@ test "two offers that only meet leave their handover no other time" with test_ta
 
 test "a shift that one person covers, or that's open or under way, has no handover to move"
     with test_tabs {
-  with_open_till((team, till) => {
+  with_everyone((team, others) => {
+    id = post_till(team)
     case = each("alone", "open", "under way")
-    offer_hours(team.bo, till.id, 9, if case == "alone" { 17 } else { 16 })
-    offer_hours(team.cy, till.id, 12, 17)
-    if case != "open" { approve_now(till.max, till.id) }
+    offer_hours(team.bo, id, 9, if case == "alone" { 17 } else { 16 })
+    offer_hours(team.cy, id, 12, 17)
+    if case != "open" { approve_now(others.max, id) }
     if case == "under way" { wait(24h) }
-    tab = team.mia.open_tab("/shifts/{till.id}")
+    tab = team.mia.open_tab("/shifts/{id}")
     expect tab.count(css(".relay")) == 1 and tab.count(css(".handover")) == 0
-    expect move_now(team.mia, till.id, hour(16), hour(13)) fails e
-      and e.kind is :invalid | :forbidden
+    expect move_now(team.mia, id, hour(16), hour(13)) fails e and e.kind is :invalid | :forbidden
   })
 }
 
 test "a press is stopped once if another manager has moved the handover since the page loaded"
     with test_tabs {
-  with_till((team, till) => {
-    tab = team.mia.open_tab("/shifts/{till.id}")
-    move_now(till.max, till.id, hour(16), hour(14))
+  with_everyone((team, others) => {
+    id = till_in_two_legs(team, others)
+    tab = team.mia.open_tab("/shifts/{id}")
+    move_now(others.max, id, hour(16), hour(14))
     wait(5s)
     for handover in [hour(14), hour(13)] {
       tab.type(new_time, "1:00 PM")
       tab.click(move_button)
       tab.click("Move")
-      expect relay_of(team.ann, till.id) == bo_then_cy(handover)
+      expect relay_of(team.ann, id) == bo_then_cy(handover)
       expect tab.screen().contains("this has changed since you opened it") == (handover == hour(14))
     }
   })
 }
 
 test "a manager is told if the relay changes while they're confirming a move" with test_tabs {
-  with_till((team, till) => {
-    tab = team.mia.open_tab("/shifts/{till.id}")
+  with_everyone((team, others) => {
+    id = till_in_two_legs(team, others)
+    tab = team.mia.open_tab("/shifts/{id}")
     tab.click(move_button)
     if each(true, false) {
-      reopen_now(till.max, till.id)
+      reopen_now(others.max, id)
     } else {
-      move_now(till.max, till.id, hour(16), hour(14))
+      move_now(others.max, id, hour(16), hour(14))
     }
 
     wait(2s)
@@ -589,13 +592,14 @@ test "a manager is told if the relay changes while they're confirming a move" wi
 }
 
 test "a move that another overtakes on its way is refused, and says why" with test_tabs {
-  with_till((team, till) => {
-    tab = team.mia.open_tab("/shifts/{till.id}")
+  with_everyone((team, others) => {
+    id = till_in_two_legs(team, others)
+    tab = team.mia.open_tab("/shifts/{id}")
     tab.click(move_button)
     tab.set_network(:late_request(2s))
     tab.click("Move")
-    move_now(till.max, till.id, hour(16), hour(14))
+    move_now(others.max, id, hour(16), hour(14))
     expect becomes_true(10s, () => tab.screen().contains("its relay have changed"))
-    expect relay_of(team.ann, till.id) == bo_then_cy(hour(14))
+    expect relay_of(team.ann, id) == bo_then_cy(hour(14))
   })
 }

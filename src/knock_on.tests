@@ -3,8 +3,9 @@ import ./alerts
 import ./people
 import ./scenes/inbox { all_mail_from, mail_from, part_is_ready, shift_is_ready }
 import ./scenes/steps { approve_now, offer_hours, post_shift, reopen_now, stage_now, take_off }
-import ./scenes/team { cover_all, with_team }
-import ./scenes/users { id_of, invited }
+import ./scenes/team { cover_all, with_everyone, with_team }
+import ./scenes/till { post_till, ready_till }
+import ./scenes/users { id_of }
 
 with scenarios
 
@@ -13,8 +14,7 @@ fn managers_mail(step: fn()) -> List<Text> {
 }
 
 test "every manager is told when a shift is ready because its helper's own is covered or gone" {
-  with_team(team => {
-    _ = invited("Max", :manager)
+  with_everyone((team, _) => {
     (anns, bos) = (post_shift(team.ann, "Till", 9, 17), post_shift(team.bo, "Bar", 9, 17))
     offer_hours(team.ann, bos, 9, 17)
     offer_hours(team.cy, anns, 9, 17)
@@ -35,7 +35,7 @@ test "every manager is told when a shift is ready because its helper's own is co
 
 test "a manager is told when a reopening frees the helper that another shift needed" {
   with_team(team => {
-    (till, bar) = (team.ready_shift(), post_shift(team.mia, "Bar", 9, 12))
+    (till, bar) = (ready_till(team), post_shift(team.mia, "Bar", 9, 12))
     approve_now(team.mia, till)
     offer_hours(team.bo, bar, 9, 12)
     disabling = Server.people.set_disabled(id_of(team.mia, "cy"), true)
@@ -59,8 +59,8 @@ test "nobody is told if the shift was ready already, still has a gap, or has sta
 }
 
 test "a manager isn't told of a relay that their own offer completes" {
-  with_team(team => {
-    (_, id) = (invited("Max", :manager), post_shift(team.ann, "Till", 9, 17))
+  with_everyone((team, _) => {
+    id = post_till(team)
     expect mail_from(() => offer_hours(team.mia, id, 9, 17)) == ["max: {shift_is_ready}"]
   })
 }
@@ -81,8 +81,8 @@ test "freeing a helper over and over doesn't flood a manager" {
 // ## Ready straight away
 
 test "a shift that's ready as soon as it's reopened is emailed to the other managers" {
-  with_team(team => {
-    (_, id) = (invited("Max", :manager), team.ready_shift())
+  with_everyone((team, _) => {
+    id = ready_till(team)
     approve_now(team.mia, id)
     expect managers_mail(() => reopen_now(team.mia, id)) == ["max: {shift_is_ready}"]
 
@@ -99,9 +99,9 @@ test "a shift that's ready as soon as it's reopened is emailed to the other mana
 }
 
 test "a manager who disables a helper is told too, if what's reopened is ready" {
-  with_team(team => {
-    (_, id, has_backup) = (invited("Max", :manager), team.ready_shift(), each(true, false))
-    if has_backup { offer_hours(invited("Di").0, id, 14, 17) }
+  with_everyone((team, others) => {
+    (id, has_backup) = (ready_till(team), each(true, false))
+    if has_backup { offer_hours(others.di, id, 14, 17) }
     approve_now(team.mia, id)
     (delay, news) = each((25h, part_is_ready), (0s, shift_is_ready))
     wait(delay)
@@ -119,8 +119,7 @@ fn clash_mail(step: fn()) -> List<Text> {
 }
 
 test "a clash from a reopening is emailed to its person and the other managers" {
-  with_team(team => {
-    _ = invited("Max", :manager)
+  with_everyone((team, _) => {
     till = cover_all(team, team.ann, team.cy, "Till", 9, 17)
     _ = cover_all(team, team.bo, team.ann, "Bar", 12, 20)
     disabling = Server.people.set_disabled(id_of(team.mia, "cy"), true)
@@ -135,8 +134,7 @@ test "a clash from a reopening is emailed to its person and the other managers" 
 }
 
 test "a clash from posting is emailed to the managers, and a post that only touches isn't" {
-  with_team(team => {
-    _ = invited("Max", :manager)
+  with_everyone((team, _) => {
     _ = cover_all(team, team.bo, team.ann, "Bar", 12, 20)
     expect mail_from(() => { _ = post_shift(team.ann, "Till", 9, 12) }).is_empty()
 

@@ -15,6 +15,7 @@ import ./scenes/steps {
   reopen_leg_now, reopen_now, split_now, take_off, turn_down_now,
 }
 import ./scenes/team { Team, with_team }
+import ./scenes/till { ready_till }
 import ./scenes/users { id_of, signed_in }
 
 with scenarios
@@ -34,7 +35,7 @@ test "managers are told of the offer that completes a relay, and of no other" {
 
 test "each helper is told their own hours, and again if the shift is reopened or taken off" {
   with_team(team => {
-    id = team.ready_shift()
+    id = ready_till(team)
     expect mail_from(() => approve_now(team.mia, id)) == [
       "ann: A manager has approved cover for all of it.",
       "bo: You're working Tuesday 09:00–14:00.",
@@ -51,7 +52,7 @@ test "each helper is told their own hours, and again if the shift is reopened or
 
 test "when a helper leaves, the rest of their relay is told, and they aren't" {
   with_team(team => {
-    approve_now(team.mia, team.ready_shift())
+    approve_now(team.mia, ready_till(team))
     expect mail_from(() => team.mia.send(Server.people.set_disabled(id_of(team.mia, "bo"), true)))
       == ["ann: {yours_again}", "cy: {on_hold}"]
   })
@@ -81,7 +82,7 @@ test "someone who is no longer on the team isn't emailed about new shifts" {
 
 test "a backup is told of the approval, and nobody is told when they leave" {
   with_team(team => {
-    (admin, id) = (signed_in("admin"), team.ready_shift())
+    (admin, id) = (signed_in("admin"), ready_till(team))
     offer_hours(team.mia, id, 15, 16)
     expect mail_from(() => approve_now(admin, id)).last() == "mia: {not_needed}"
     expect mail_from(() => admin.send(Server.people.set_disabled(id_of(admin, "mia"), true)))
@@ -91,7 +92,7 @@ test "a backup is told of the approval, and nobody is told when they leave" {
 
 test "a helper who is turned down twice is told once" {
   with_team(team => {
-    (id, bo_id) = (team.ready_shift(), id_of(team.mia, "bo"))
+    (id, bo_id) = (ready_till(team), id_of(team.mia, "bo"))
     expect mail_from(() => turn_down_now(team.mia, id, bo_id)) == ["bo: {not_needed}"]
     expect mail_from(() => turn_down_now(team.mia, id, bo_id)).is_empty()
   })
@@ -140,7 +141,7 @@ test "an email's hours are on the workplace's clock" {
 test "an email that's held up lasts through a restart, and says how things stand by then" {
   with_team(team => {
     set_peer("smtp", :down)
-    id = team.ready_shift()
+    id = ready_till(team)
     approve_now(team.mia, id)
     reopen_now(team.mia, id)
     turn_down_now(team.mia, id, id_of(team.mia, "cy"))
@@ -223,7 +224,7 @@ test "no moves that a worker repeats flood anyone, or crowd out other news" (pra
 test "tries that fail don't count as emails, however long the outage" {
   with_team(team => {
     set_peer("smtp", :down)
-    _ = team.ready_shift()
+    _ = ready_till(team)
     wait(20h)
 
     since = checkpoint()
@@ -235,7 +236,7 @@ test "tries that fail don't count as emails, however long the outage" {
 
 test "a helper is told of every decision, however many there are" {
   with_team(team => {
-    (id, since) = (team.ready_shift(), checkpoint())
+    (id, since) = (ready_till(team), checkpoint())
     for _ in 0..12 {
       approve_now(team.mia, id)
       reopen_now(team.mia, id)

@@ -4,6 +4,7 @@ import server/scenarios { TestClient, becomes_true, wait }
 import ./board
 import ./scenes/steps { approve_now, fill_in, hours, offer_hours, post_shift, relay_of }
 import ./scenes/team { with_team }
+import ./scenes/till { ready_till }
 import ./scenes/users { joined }
 
 with scenarios
@@ -165,7 +166,7 @@ test "an overnight shift at odd minutes can be covered exactly" with test_tabs {
 test "after approval a helper sees their hours, and can withdraw only a spare offer"
     with test_tabs {
   with_team(team => {
-    id = team.ready_shift()
+    id = ready_till(team)
     offer_hours(team.mia, id, 10, 12)
     approve_now(team.mia, id)
     (needed, spare) = (team.cy.open_tab("/shifts/{id}"), team.mia.open_tab("/shifts/{id}"))

@@ -6,6 +6,7 @@ import ./scenes/steps {
   approve_now, choose_zone, fill_in, hours, new_shift, offer_hours, post_shift, take_off,
 }
 import ./scenes/team { with_team }
+import ./scenes/till { ready_till }
 
 with scenarios
 
@@ -107,7 +108,7 @@ test "the time zone is fixed until the last shift on the board has ended" {
 
 test "an owner takes a shift off the board, and can then post those hours again" with test_tabs {
   with_team(team => {
-    id = team.ready_shift()
+    id = ready_till(team)
     tab = team.ann.open_tab("/shifts/{id}")
     tab.click("Take off the board")
     tab.click("Take it off")
@@ -124,7 +125,7 @@ test "an owner takes a shift off the board, and can then post those hours again"
 test "a coworker can't take a shift off the board, and nobody can once it's covered"
     with test_tabs {
   with_team(team => {
-    id = team.ready_shift()
+    id = ready_till(team)
     expect not team.bo.open_tab("/shifts/{id}").is_visible("Take off the board")
     expect take_off(team.bo, id) fails e and e.message == "That isn't your shift."
     approve_now(team.mia, id)
@@ -135,7 +136,7 @@ test "a coworker can't take a shift off the board, and nobody can once it's cove
 
 test "a shift isn't taken off the board for other hours than those that it has" {
   with_team(team => {
-    seen = SeenHours { id: team.ready_shift(), span: each(hours(9, 18), hours(8, 17)) }
+    seen = SeenHours { id: ready_till(team), span: each(hours(9, 18), hours(8, 17)) }
     expect each(team.ann, team.mia).send(Server.shifts.cancel(Seen.of(seen))) fails e
       and e.message == "This shift's hours have changed, so it wasn't taken off the board."
     expect team.bo.send(Server.board.upcoming()).size == 1

@@ -6,6 +6,7 @@ import ./scenes/steps {
   reopen_leg_now, reopen_now, split_now, stage_now,
 }
 import ./scenes/team { with_team }
+import ./scenes/till { ready_till }
 import ./scenes/users { invited }
 
 with scenarios, test_tabs
@@ -62,7 +63,7 @@ test "the owner's screen follows the shift from no offers to approval" {
 
 test "a shift that started without an approval shows no relay" {
   with_team(team => {
-    id = team.ready_shift()
+    id = ready_till(team)
     wait(25h)
     tab = team.bo.open_tab("/shifts/{id}")
     expect tab.is_visible("No relay was approved in time, so this shift stayed with Ann.")

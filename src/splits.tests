@@ -15,46 +15,20 @@ import ./scenes/inbox {
   all_mail_from, letter_to, mail_from, part_is_ready, shift_is_ready, some_covered,
 }
 import ./scenes/steps {
-  approve_now, cut_now, hour, hours, new_shift, offer_hours, offers_on, parts_seen_by, post_shift,
-  relay_of, reopen_leg_now, reopen_now, seen_by, split_now, split_seen, stage_now, stages_of,
-  take_off, timesheet_of,
+  approve_now, cut_now, hour, hours, offer_hours, offers_on, parts_seen_by, post_shift, relay_of,
+  reopen_leg_now, reopen_now, seen_by, split_now, split_seen, stage_now, stages_of, take_off,
+  timesheet_of,
 }
-import ./scenes/team { Team, cover_all, with_team }
+import ./scenes/team { Others, Team, cover_all, with_everyone, with_team }
+import ./scenes/till { post_till, ready_till, till_in_three_legs, till_with_gap }
 import ./scenes/users { id_of, invited, signed_in }
 
 with scenarios
 
-// Max is a second manager.
-data Others { max: TestClient, di: TestClient, ed: TestClient }
-
-fn with_all(scene: fn(Team, Others)) {
-  with_team(team => {
-    scene(team, Others {
-      max: invited("Max", :manager).0,
-      di: invited("Di").0,
-      ed: invited("Ed").0,
-    })
-  })
-}
-
-fn post_till(team: Team) -> Text {
-  new = NewShift { ..new_shift("Till", 9, 17), note: "Bring keys", reason: "Dentist" }
-  team.ann.send(Server.shifts.post(new))
-}
-
-// Nobody has offered 13 to 15.
-fn till_with_gap(team: Team, others: Others) -> Text {
-  id = post_till(team)
-  offer_hours(team.bo, id, 9, 12)
-  offer_hours(team.cy, id, 11, 13)
-  offer_hours(others.di, id, 15, 17)
-  id
-}
-
 // ## Approving the covered hours
 
 test "each run of legs becomes a covered part, and each gap an open one" {
-  with_all((team, others) => {
+  with_everyone((team, others) => {
     id = till_with_gap(team, others)
     others.ed.send(Server.alerts.switch(true))
     expect mail_from(() => split_now(team.mia, id)) == [
@@ -92,7 +66,7 @@ test "each run of legs becomes a covered part, and each gap an open one" {
 }
 
 test "only a manager approves the covered hours, in time, and only those that they saw" {
-  with_all((team, others) => {
+  with_everyone((team, others) => {
     (id, case) = (till_with_gap(team, others), each("ann", "bo", "late", "less", "more", "hours"))
     var seen = seen_by(team.mia, id), presser = copy team.mia
     match case {
@@ -126,7 +100,7 @@ test "a shift is only split if its proposal has a leg and a gap" {
 }
 
 test "of two splits at once, exactly one succeeds" {
-  with_all((team, others) => {
+  with_everyone((team, others) => {
     (seen, managers) = (seen_by(team.mia, till_with_gap(team, others)), [team.mia, others.max])
     simulate(only: [], () => {
       press = Server.approvals.approve_covered(Seen.of(seen))
@@ -139,7 +113,7 @@ test "of two splits at once, exactly one succeeds" {
 }
 
 test "a split frees its owner in the covered parts, and doesn't email an old clash again" {
-  with_all((team, others) => {
+  with_everyone((team, others) => {
     door = cover_all(team, invited("Fay").0, team.ann, "Door", 12, 14)
     (id, bar) = (till_with_gap(team, others), post_shift(others.ed, "Bar", 9, 12))
     offer_hours(team.ann, bar, 9, 12)
@@ -162,7 +136,7 @@ fn warned_hours(team: Team, id: Text) -> List<Span> {
 }
 
 test "an email about a clash that's held up follows it into the open part" {
-  with_all((team, others) => {
+  with_everyone((team, others) => {
     _ = cover_all(team, others.ed, team.ann, "Door", 12, 14)
     wait(30s)
     set_peer("smtp", :down)
@@ -178,7 +152,7 @@ test "an email about a clash that's held up follows it into the open part" {
 }
 
 test "the old link can be to an open part, which keeps a busy helper's offer" {
-  with_all((team, others) => {
+  with_everyone((team, others) => {
     (bar, id) = (cover_all(team, others.ed, team.cy, "Bar", 9, 11), post_till(team))
     offer_hours(team.cy, id, 9, 17)
     expect mail_from(() => split_now(team.mia, id)) == [
@@ -221,19 +195,8 @@ test "a manager isn't emailed about their own split, and a backup is told that t
 
 // ## Reopening one leg
 
-// Max has approved Bo until 12, then Cy, and then Di from 15. Ed is a backup.
-fn till_in_three_legs(team: Team, others: Others) -> Text {
-  id = post_till(team)
-  offer_hours(team.bo, id, 9, 12)
-  offer_hours(team.cy, id, 12, 15)
-  offer_hours(others.di, id, 14, 17)
-  offer_hours(others.ed, id, 12, 14)
-  approve_now(others.max, id)
-  id
-}
-
 test "a reopened leg becomes an open part, and the others stay approved, even once under way" {
-  with_all((team, others) => {
+  with_everyone((team, others) => {
     id = till_in_three_legs(team, others)
     approved_at = seen_by(team.mia, id).approved_at
     wait(each(0s, 25h))
@@ -260,7 +223,7 @@ test "a reopened leg becomes an open part, and the others stay approved, even on
 }
 
 test "the first or the last leg leaves two parts, and the others stay together" {
-  with_all((team, others) => {
+  with_everyone((team, others) => {
     (id, from) = (till_in_three_legs(team, others), each(9, 15))
     open_id = reopen_leg_now(team.mia, id, hour(from))
     expect (open_id == id) == (from == 9)
@@ -274,7 +237,7 @@ test "the first or the last leg leaves two parts, and the others stay together" 
 }
 
 test "only a manager reopens a leg, before it begins, and only in the relay that they saw" {
-  with_all((team, others) => {
+  with_everyone((team, others) => {
     id = till_in_three_legs(team, others)
     seen = Seen.of(seen_by(others.max, id))
     expect reopen_leg_now(team.cy, id, hour(12)) fails e and e.kind is :forbidden
@@ -293,7 +256,7 @@ test "only a manager reopens a leg, before it begins, and only in the relay that
 }
 
 test "of two legs that are reopened at once, exactly one is" {
-  with_all((team, others) => {
+  with_everyone((team, others) => {
     seen = Seen.of(seen_by(team.mia, till_in_three_legs(team, others)))
     managers = [team.mia, others.max]
     simulate(only: [], () => {
@@ -308,7 +271,7 @@ test "of two legs that are reopened at once, exactly one is" {
 }
 
 test "disabling a helper still cuts the shift at their leg, and every manager is told it's ready" {
-  with_all((team, others) => {
+  with_everyone((team, others) => {
     id = till_in_three_legs(team, others)
     wait(25h)
     told = mail_from(() => team.mia.send(Server.people.set_disabled(id_of(team.mia, "cy"), true)))
@@ -319,7 +282,7 @@ test "disabling a helper still cuts the shift at their leg, and every manager is
 }
 
 test "a backup who has left a shift that's under way is in neither of its new parts" {
-  with_all((team, others) => {
+  with_everyone((team, others) => {
     (id, (fay, fay_id)) = (till_in_three_legs(team, others), invited("Fay"))
     reopen_now(team.mia, id)
     offer_hours(fay, id, 13, 14)
@@ -354,7 +317,7 @@ test "a helper keeps their other legs and offers, and is told so, whichever part
 }
 
 test "a reopened leg can put its owner in two places, and can free its helper for another shift" {
-  with_all((team, others) => {
+  with_everyone((team, others) => {
     id = till_in_three_legs(team, others)
     _ = cover_all(team, others.ed, team.ann, "Bar", 14, 20)
     offer_hours(others.di, post_shift(team.mia, "Van", 15, 16), 15, 16)
@@ -367,7 +330,7 @@ test "a reopened leg can put its owner in two places, and can free its helper fo
 }
 
 test "news of an approval and a reopened leg that's held up says how things stand by then" {
-  with_all((team, others) => {
+  with_everyone((team, others) => {
     set_peer("smtp", :down)
     id = till_in_three_legs(team, others)
     _ = reopen_leg_now(team.mia, id, hour(9))
@@ -389,7 +352,7 @@ test "news of an approval and a reopened leg that's held up says how things stan
 // ## Parts of parts
 
 test "the rest of a cut shift can be split, and an open part can start without cover" {
-  with_all((team, others) => {
+  with_everyone((team, others) => {
     id = post_till(team)
     offer_hours(team.bo, id, 9, 17)
     offer_hours(others.di, id, 12, 17)
@@ -458,18 +421,13 @@ test "an owner is told what's still theirs, until every part is covered" {
 
 // Ed has taken over Cy's leg, from 12 to 15, and is waiting for approval. Di works from 15.
 fn middle_for_ed(team: Team, others: Others) -> Text {
-  id = post_till(team)
-  offer_hours(team.bo, id, 9, 12)
-  offer_hours(team.cy, id, 12, 15)
-  offer_hours(others.di, id, 14, 17)
-  approve_now(team.mia, id)
-  middle_id = reopen_leg_now(team.mia, id, hour(12))
+  middle_id = reopen_leg_now(team.mia, till_in_three_legs(team, others), hour(12))
   offer_hours(others.ed, middle_id, 12, 15)
   middle_id
 }
 
 test "a helper who isn't needed for one part is told of the hours that they work in another" {
-  with_all((team, others) => {
+  with_everyone((team, others) => {
     middle_id = middle_for_ed(team, others)
     (subject, text) = letter_to("di", () => approve_now(team.mia, middle_id))
     expect subject == "Your other hours stand: Tuesday, Mar 2"
@@ -478,7 +436,7 @@ test "a helper who isn't needed for one part is told of the hours that they work
 }
 
 test "a helper's pages say that it's just this part that doesn't need them" with test_tabs {
-  with_all((team, others) => {
+  with_everyone((team, others) => {
     middle_id = middle_for_ed(team, others)
     approve_now(team.mia, middle_id)
     not_needed = "You aren't needed for this part."
@@ -538,7 +496,7 @@ fn opens_more(button: Str) -> Bool {
 // ## Through the page
 
 test "a manager confirms who works when, and the covered hours are approved once" with test_tabs {
-  with_all((team, others) => {
+  with_everyone((team, others) => {
     id = till_with_gap(team, others)
     expect team.ann.open_tab("/shifts/{id}").count(css(".relay button")) == 0
     tab = team.mia.open_tab("/shifts/{id}")
@@ -569,14 +527,14 @@ test "a manager confirms who works when, and the covered hours are approved once
 
 test "the page only offers a split if there's a leg and a gap" with test_tabs {
   with_team(team => {
-    id = if each(true, false) { team.ready_shift() } else { post_till(team) }
+    id = if each(true, false) { ready_till(team) } else { post_till(team) }
     tab = team.mia.open_tab("/shifts/{id}")
     expect tab.is_visible("Approve relay") and not tab.is_visible("Approve the covered hours")
   })
 }
 
 test "a relay that changes while a manager is confirming isn't approved" with test_tabs {
-  with_all((team, others) => {
+  with_everyone((team, others) => {
     id = till_with_gap(team, others)
     tab = team.mia.open_tab("/shifts/{id}")
     tab.click("Approve the covered hours")
@@ -605,7 +563,7 @@ test "a shift that's split while its owner is confirming isn't taken off" with t
 }
 
 test "an owner who takes off a shift that has been split isn't told that it's covered" {
-  with_all((team, others) => {
+  with_everyone((team, others) => {
     seen = Seen.of(SeenHours { id: till_with_gap(team, others), span: hours(9, 17) })
     split_now(team.mia, seen.value.id)
     expect team.ann.send(Server.shifts.cancel(seen)) fails e
@@ -615,7 +573,7 @@ test "an owner who takes off a shift that has been split isn't told that it's co
 }
 
 test "a manager reopens one leg after confirming, and is taken to its part" with test_tabs {
-  with_all((team, others) => {
+  with_everyone((team, others) => {
     id = till_in_three_legs(team, others)
     wait(25h)
     expect team.cy.open_tab("/shifts/{id}").count(css(".relay button")) == 0
@@ -643,7 +601,7 @@ test "a manager reopens one leg after confirming, and is taken to its part" with
 }
 
 test "a manager can reopen the first leg, which keeps the page's address" with test_tabs {
-  with_all((team, others) => {
+  with_everyone((team, others) => {
     address = "/shifts/{till_in_three_legs(team, others)}"
     tab = team.mia.open_tab(address)
     tab.click("Reopen this leg: Bo, 9:00 AM – 12:00 PM")
@@ -680,7 +638,7 @@ fn begin_turning_down(manager: TestClient, id: Text, name: Str) -> BrowserTab {
 }
 
 test "a turn-down is refused if the shift is split while it's being confirmed" with test_tabs {
-  with_all((team, others) => {
+  with_everyone((team, others) => {
     _ = cover_all(team, others.ed, team.cy, "Bar", 9, 11)
     (name, helper, from, until) =
       each(("Cy", team.cy, 9, 17), ("Bo", team.bo, 11, 17), ("Bo", team.bo, 9, 11))
@@ -701,7 +659,7 @@ test "a turn-down is refused if the shift is split while it's being confirmed" w
 
 test "a helper who is turned down for one part is told that they still work another"
     with test_tabs {
-  with_all((team, others) => {
+  with_everyone((team, others) => {
     _ = cover_all(team, others.ed, team.cy, "Bar", 9, 11)
     id = post_till(team)
     offer_hours(team.cy, id, 9, 17)
@@ -716,7 +674,7 @@ test "a helper who is turned down for one part is told that they still work anot
 
 test "a withdrawal that crosses a split is told so, with any hours that it left approved"
     with test_tabs {
-  with_all((team, others) => {
+  with_everyone((team, others) => {
     id = post_till(team)
     offer_hours(team.bo, id, 11, 17)
     offer_hours(others.di, id, 12, 14)
@@ -738,7 +696,7 @@ test "a withdrawal that crosses a split is told so, with any hours that it left 
 }
 
 test "an offer that a split left whole in the earliest part is withdrawn as on any shift" {
-  with_all((team, others) => {
+  with_everyone((team, others) => {
     id = till_with_gap(team, others)
     offer_hours(others.ed, id, 10, 11)
     split_now(team.mia, id)

@@ -193,7 +193,7 @@ test "only its owner or a manager takes a shift down" {
 }
 
 // The same as `broken_rule`, for a change to the status of Ann's shift.
-fn broken_by_move(user_id: Str, role: Role, from: Status, to: Status) -> Text? {
+fn broken_by_status(user_id: Str, role: Role, from: Status, to: Status) -> Text? {
   shift = offered([piece("bo", 100, 200), piece("cy", 100, 200)])
   var before = State {}
   before.shifts.put("ann's", Shift { ..shift, status: from })
@@ -205,17 +205,17 @@ const order_rule =
 
 test "a shift begins open, is only decided while it's open, and stays off the board" {
   (by_bo, by_cy) = (covered_by([piece("bo", 100, 200)]), covered_by([piece("cy", 100, 200)]))
-  expect broken_by_move("mia", :manager, by_bo, :open) is none
-  expect broken_by_move("ann", :worker, :canceled, :open) == order_rule
-  expect broken_by_move("mia", :manager, :canceled, each(Status.open, by_bo)) == order_rule
-  expect broken_by_move("mia", :manager, by_bo, each(Status.canceled, by_cy)) == order_rule
+  expect broken_by_status("mia", :manager, by_bo, :open) is none
+  expect broken_by_status("ann", :worker, :canceled, :open) == order_rule
+  expect broken_by_status("mia", :manager, :canceled, each(Status.open, by_bo)) == order_rule
+  expect broken_by_status("mia", :manager, by_bo, each(Status.canceled, by_cy)) == order_rule
 
   never_open = Shift { ..shift_of("bo"), status: :canceled }
   expect broken_rule("bo", db => db.shifts.put("new", never_open)) == order_rule
 }
 
 test "only a manager undoes an approval" {
-  expect broken_by_move(each("ann", "bo"), :worker, covered_by([piece("bo", 100, 200)]), :open)
+  expect broken_by_status(each("ann", "bo"), :worker, covered_by([piece("bo", 100, 200)]), :open)
     == "only a manager changes who covers a shift"
 }
 
@@ -223,11 +223,11 @@ test "an approval says who gave it, and when" {
   rule = "an approval says who gave it, and when"
   given = Approval { legs: [piece("bo", 100, 200)], manager_id: "mia", at: Moment.epoch() }
   forged = each(Approval { ..given, manager_id: "max" }, Approval { ..given, at: given.at + 1s })
-  expect broken_by_move("mia", :manager, :open, :covered(given)) is none
-  expect broken_by_move("mia", :manager, :open, :covered(forged)) == rule
+  expect broken_by_status("mia", :manager, :open, :covered(given)) is none
+  expect broken_by_status("mia", :manager, :open, :covered(forged)) == rule
 
   // Nor can someone put their own name to one that has been given.
-  expect broken_by_move(
+  expect broken_by_status(
     "ann",
     :worker,
     :covered(given),

@@ -2,13 +2,14 @@ import test_tabs { css }
 import server/scenarios
 import ./scenes/steps { approve_now, choose_zone, offer_hours, post_shift }
 import ./scenes/team { with_team }
+import ./scenes/till { ready_till }
 import ./scenes/users { invited }
 
 with scenarios, test_tabs
 
 test "a manager's timesheet has everyone's approved legs, and a worker's has their own" {
   with_team(team => {
-    approve_now(team.mia, team.ready_shift())
+    approve_now(team.mia, ready_till(team))
     offer_hours(team.cy, post_shift(team.ann, "Bar", 30, 34), 30, 34)
 
     tab = team.mia.open_tab("/timesheet")

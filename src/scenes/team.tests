@@ -1,4 +1,4 @@
-// The people and the shifts that most scenes start from.
+// The people that most scenes start from.
 import server/scenarios { TestClient }
 import ../main { play }
 import ./steps { approve_now, choose_zone, offer_hours, post_shift }
@@ -15,12 +15,14 @@ pub fn with_team(scene: fn(Team)) {
   })
 }
 
-// Ann's shift from 9 to 17, for which Bo offers 9 to 14, and Cy 12 to 17.
-pub fn Team.ready_shift(self) -> Text {
-  id = post_shift(@ann, "Till", 9, 17)
-  offer_hours(@bo, id, 9, 14)
-  offer_hours(@cy, id, 12, 17)
-  id
+// Max is a second manager.
+pub data Others { max: TestClient, di: TestClient, ed: TestClient }
+
+pub fn with_everyone(scene: fn(Team, Others)) {
+  with_team(team => {
+    (max, di, ed) = (invited("Max", :manager).0, invited("Di").0, invited("Ed").0)
+    scene(team, Others { max, di, ed })
+  })
 }
 
 // Posts a shift, and has the helper approved for all of it.
