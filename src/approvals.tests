@@ -1,15 +1,16 @@
 import tasks
-import test_tabs { css }
+import test_tabs { BrowserTab, css }
 import server/scenarios { TestClient, becomes_true, wait }
 import ./board
 import ./offers
 import ./people
+import ./scenes/inbox { mail_from }
 import ./scenes/steps {
-  approve_now, approve_seen, hours, offer_hours, post_shift, relay_of, reopen_now, seen_by,
-  stage_now, take_off, turn_down_now,
+  approve_now, approve_seen, hours, offer_hours, offers_on, parts_seen_by, post_shift, relay_of,
+  reopen_now, seen_by, split_now, stage_now, take_off, turn_down_now,
 }
-import ./scenes/team { with_team }
-import ./scenes/till { ready_till }
+import ./scenes/team { cover_all, with_everyone, with_team }
+import ./scenes/till { post_till, ready_till }
 import ./scenes/users { id_of, signed_in }
 
 with scenarios
@@ -308,5 +309,52 @@ test "a manager is warned that disabling someone leaves them on a leg that has b
       .contains("They stay on a leg that's under way, so reopen the rest of that shift yourself.")
     tab.click("Disable account")
     expect relay_of(team.ann, id) == [("Bo", hours(9, 14)), ("Cy", hours(14, 17))]
+  })
+}
+
+// ## Turning down an offer just after a split
+
+const hours_changed = "This shift's hours have changed, so the offer wasn't turned down."
+
+// Leaves the manager at the dialog that asks them to confirm.
+fn begin_turning_down(manager: TestClient, id: Text, name: Str) -> BrowserTab {
+  tab = manager.open_tab("/shifts/{id}")
+  tab.click("Turn down an offer")
+  tab.click("{name}'s offer")
+  tab
+}
+
+test "a turn-down is refused if the shift is split while it's being confirmed" with test_tabs {
+  with_everyone((team, others) => {
+    _ = cover_all(team, others.ed, team.cy, "Bar", 9, 11)
+    (name, helper, from, until) =
+      each(("Cy", team.cy, 9, 17), ("Bo", team.bo, 11, 17), ("Bo", team.bo, 9, 11))
+    id = post_till(team)
+    offer_hours(helper, id, from, until)
+    tab = begin_turning_down(team.mia, id, name)
+    split_now(others.max, id)
+
+    untouched = parts_seen_by(team.ann, id).map(part => (part.relay, offers_on(part)))
+    expect mail_from(() => {
+      tab.click("Turn down")
+      expect tab.screen().contains(hours_changed)
+    }).is_empty()
+
+    expect parts_seen_by(team.ann, id).map(part => (part.relay, offers_on(part))) == untouched
+  })
+}
+
+test "a helper who is turned down for one part is told that they still work another"
+    with test_tabs {
+  with_everyone((team, others) => {
+    _ = cover_all(team, others.ed, team.cy, "Bar", 9, 11)
+    id = post_till(team)
+    offer_hours(team.cy, id, 9, 17)
+    split_now(others.max, id)
+    tab = begin_turning_down(team.mia, id, "Cy")
+    expect tab.is_visible("This is for all of this part, 9:00 AM – 11:00 AM.")
+    expect mail_from(() => tab.click("Turn down"))
+      == ["cy: You aren't needed for this part. You're still working Tuesday 11:00–17:00."]
+    expect parts_seen_by(team.ann, id).map(part => offers_on(part)) == [[], [("Cy", hours(11, 17))]]
   })
 }

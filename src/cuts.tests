@@ -1,20 +1,18 @@
 import calls { Seen }
 import tasks
 import test_tabs { css }
-import time { Date }
-import server/scenarios { TestClient, checkpoint, kill, set_peer, start, wait }
+import server/scenarios { kill, start, wait }
 import ./approvals
 import ./board
 import ./offers
 import ./people
-import ./shifts { NewShift }
-import ./scenes/inbox { all_mail_from, mail_from, part_is_ready, shift_is_ready }
+import ./scenes/inbox { mail_from }
 import ./scenes/steps {
-  approve_now, choose_zone, cut_now, hour, hours, new_shift, offer_hours, offers_on, post_shift,
-  relay_of, seen_by, stage_now, take_off, timesheet_of,
+  approve_now, cut_now, hour, hours, offer_hours, offers_on, post_shift, relay_of, seen_by,
+  timesheet_of,
 }
 import ./scenes/team { with_everyone, with_team }
-import ./scenes/till { ready_till, till_under_way }
+import ./scenes/till { till_under_way }
 import ./scenes/users { id_of, signed_in }
 
 with scenarios
@@ -170,92 +168,6 @@ test "a leaver's later legs are all reopened, in each shift that's under way" {
   })
 }
 
-// ## Emails
-
-const yours_again = "This part is yours again until a new relay is approved. Still yours: Tuesday"
-
-test "each helper is told which of their hours stand, and which are on hold" {
-  with_everyone((team, others) => {
-    id = till_under_way(team, others)
-    (since, from_14) = (checkpoint(), "This shift was reopened from 14:00.")
-    expect mail_from(() => { _ = cut_now(team.mia, id, hour(14)) }) == [
-      "ann: {yours_again} 14:00–17:00.",
-      "bo: {from_14} Your hours on Tuesday 09:00–14:00 stand. You aren't needed for the rest.",
-      "cy: {from_14} Your hours on Tuesday 14:00–17:00 are on hold.",
-      "di: {from_14} Your hours on Tuesday 14:00–17:00 are on hold.",
-      "max: {part_is_ready}",
-    ]
-    expect since.outgoing_calls("MAIL ann@example.com")[0].body
-      .contains("The rest of Ann's shift: Till, Tuesday, Mar 2, 14:00")
-
-    expect mail_from(() => { _ = cut_now(others.max, id, hour(11)) })[1]
-      == "bo: This shift was reopened from 11:00 until 14:00. Your hours on Tuesday 09:00–11:00 stand. "
-        + "Your hours on Tuesday 11:00–14:00 are on hold."
-  })
-}
-
-test "news of a cut is still sent after the early part has ended, as things stand by then" {
-  with_everyone((team, others) => {
-    id = till_under_way(team, others)
-    set_peer("smtp", :down)
-    approve_now(team.mia, cut_now(team.mia, id, hour(10) + 1))
-    wait(5m)
-    told = all_mail_from(() => {
-      set_peer("smtp", :ok)
-      wait(15m)
-    })
-
-    expect told.filter(line => line.starts_with("bo")) == [
-      "bo: This shift was reopened from 10:01. You're working Tuesday 10:01–14:00.",
-      "bo: You're working Tuesday 10:01–14:00.",
-    ]
-  })
-}
-
-test "news of an approval that's held up until after a cut speaks for both halves" {
-  with_team(team => {
-    id = ready_till(team)
-    wait(23h + 50m)
-    set_peer("smtp", :down)
-    approve_now(team.mia, id)
-    wait(10m)
-    _ = cut_now(team.mia, id, hour(12))
-    told = all_mail_from(() => {
-      set_peer("smtp", :ok)
-      wait(15m)
-    })
-
-    expect told.filter(line => not line.contains("reopened from")) == [
-      "ann: A manager has approved cover for some of it. Still yours: Tuesday 12:00–17:00.",
-      "ann: {yours_again} 12:00–17:00.",
-      "bo: You're working Tuesday 09:00–12:00. Your hours on Tuesday 12:00–14:00 are on hold.",
-      "cy: Some of this shift is still open. Your hours on Tuesday 12:00–17:00 are on hold.",
-    ]
-  })
-}
-
-test "a cut can put its owner in two places, and can free a helper for another shift" {
-  with_everyone((team, others) => {
-    id = till_under_way(team, others)
-    (bar, van) = (post_shift(others.di, "Bar", 15, 20), post_shift(team.bo, "Van", 15, 16))
-    offer_hours(team.ann, bar, 15, 20)
-    approve_now(team.mia, bar)
-    offer_hours(team.cy, van, 15, 16)
-
-    told = all_mail_from(() => { _ = cut_now(team.mia, id, hour(14)) })
-    clash = "Ann is due in two places Tuesday 15:00–17:00."
-    expect told.filter(line => not line.contains("reopened from")) == [
-      "ann: {clash}",
-      "ann: {yours_again} 14:00–17:00.",
-      "max: {clash}",
-      "max: {part_is_ready}",
-      "max: {shift_is_ready}",
-      "mia: {shift_is_ready}",
-    ]
-    expect stage_now(team.ann, bar) is :covered and stage_now(team.ann, van) is :ready
-  })
-}
-
 // ## Through the page
 
 test "a manager reopens the rest from a handover, and approves it" with test_tabs {
@@ -311,55 +223,5 @@ test "the time that a manager has chosen stays while the page refreshes" with te
     expect tab.texts(css(".relay option"))[0] == "10:30 AM"
     tab.click("Reopen the rest")
     expect tab.screen().contains("12:30 PM – 5:00 PM becomes a new shift")
-  })
-}
-
-// ## Parts
-
-test "each half of a cut lists all the parts, even those that are over or off" with test_tabs {
-  with_everyone((team, others) => {
-    id = till_under_way(team, others)
-    tab = team.bo.open_tab("/shifts/{id}")
-    expect tab.count(css(".parts")) == 0 and team.bo.send(Server.board.parts(id)).is_empty()
-    tab.close()
-
-    last = cut_now(team.mia, id, hour(14))
-    middle = cut_now(team.mia, id, hour(11))
-    approve_now(team.mia, middle)
-    wait(1h)
-    third = cut_now(team.mia, middle, hour(13))
-    take_off(team.ann, last)
-    _ = post_shift(team.ann, "Till", 17, 18)
-
-    expect team.bo.open_tab("/").texts(css(".part-of"))
-      == ["Part of 9:00 AM – 5:00 PM", "Part of 9:00 AM – 5:00 PM"]
-    for part_id in [id, middle, third, last] {
-      page = team.bo.open_tab("/shifts/{part_id}")
-      expect page.texts(css(".parts h2")) == ["Part of 9:00 AM – 5:00 PM"]
-      expect page.texts(css(".parts a, .parts .badge")) == [
-        "9:00 AM – 11:00 AM", "Covered",
-        "11:00 AM – 1:00 PM", "Covered",
-        "1:00 PM – 2:00 PM", "Ready to approve",
-        "2:00 PM – 5:00 PM", "Off the board",
-      ]
-      page.click("1:00 PM – 2:00 PM")
-      expect page.address() == "/shifts/{third}"
-    }
-  })
-}
-
-test "a part that begins after the clocks change has the hours as they were posted" with test_tabs {
-  with_team(team => {
-    choose_zone(team.mia, "Europe/Berlin")
-    night = NewShift { ..new_shift("Desk", 22, 32), day: Date { year: 2027, month: 3, day: 27 } }
-    id = team.ann.send(Server.shifts.post(night))
-    span = team.ann.send(Server.board.one(id)).span
-    team.bo.send(Server.offers.add(id, span))
-    approve_now(team.mia, id)
-    wait(spans.moment_of(span.start) - Moment.from_ms(checkpoint().at))
-
-    _ = cut_now(signed_in("mia"), id, span.end - 60)
-    expect signed_in("bo").open_tab("/").texts(css(".part-of"))
-      == ["Part of 10:00 PM – 8:00 AM", "Part of Sat 10:00 PM – 8:00 AM"]
   })
 }

@@ -1,8 +1,6 @@
 import test_tabs
 import time { Date }
-import server/scenarios {
-  Behavior, checkpoint, kill, last_as_reply, set_peer, set_peer_behavior, start, wait,
-}
+import server/scenarios { checkpoint, kill, set_peer, start, wait }
 import ../share/spans { Span }
 import ./alerts
 import ./board

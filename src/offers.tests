@@ -2,9 +2,12 @@ import tasks
 import test_tabs { css }
 import server/scenarios { TestClient, becomes_true, wait }
 import ./board
-import ./scenes/steps { approve_now, fill_in, hours, offer_hours, post_shift, relay_of }
-import ./scenes/team { with_team }
-import ./scenes/till { ready_till }
+import ./scenes/steps {
+  approve_now, fill_in, hours, offer_hours, offers_on, parts_seen_by, post_shift, relay_of,
+  split_now,
+}
+import ./scenes/team { with_everyone, with_team }
+import ./scenes/till { post_till, ready_till, till_with_gap }
 import ./scenes/users { joined }
 
 with scenarios
@@ -174,5 +177,58 @@ test "after approval a helper sees their hours, and can withdraw only a spare of
       and needed.count(css(".helper button")) == 0
     expect spare.is_visible("You aren't needed for this shift.")
     expect spare.texts(css(".helper button")) == ["Withdraw"]
+  })
+}
+
+// ## Just after a split
+
+test "a helper's choice of hours starts over if the shift is split under it" with test_tabs {
+  with_team(team => {
+    id = post_till(team)
+    offer_hours(team.cy, id, 11, 17)
+    tab = team.bo.open_tab("/shifts/{id}")
+    tab.click("Whole shift")
+    split_now(team.mia, id)
+    wait(5s)
+    tab.click("Offer these hours")
+    expect relay_of(team.ann, id) == [("Bo", hours(9, 11))]
+  })
+}
+
+const was_split = "This shift was split, so nothing was withdrawn."
+
+test "a withdrawal that crosses a split is told so, with any hours that it left approved"
+    with test_tabs {
+  with_everyone((team, others) => {
+    id = post_till(team)
+    offer_hours(team.bo, id, 11, 17)
+    offer_hours(others.di, id, 12, 14)
+    (bos, dis) = (team.bo.open_tab("/shifts/{id}"), others.di.open_tab("/shifts/{id}"))
+    for tab in [bos, dis] { tab.set_network(:late_request(2s)) }
+    bos.click("Withdraw 11:00 AM – 5:00 PM")
+    dis.click("Withdraw 12:00 PM – 2:00 PM")
+    split_now(others.max, id)
+    wait(5s)
+    expect bos.screen().contains("{was_split} You're approved for Tuesday 11:00–17:00.")
+    expect dis.screen().contains(was_split) and not dis.screen().contains("approved for")
+
+    late_id = parts_seen_by(team.ann, id)[1].id
+    expect offers_on(team.ann.send(Server.board.one(late_id)))
+      == [("Bo", hours(11, 17)), ("Di", hours(12, 14))]
+    others.di.open_tab("/shifts/{late_id}").click("Withdraw 12:00 PM – 2:00 PM")
+    expect offers_on(team.ann.send(Server.board.one(late_id))) == [("Bo", hours(11, 17))]
+  })
+}
+
+test "an offer that a split left whole in the earliest part is withdrawn as on any shift" {
+  with_everyone((team, others) => {
+    id = till_with_gap(team, others)
+    offer_hours(others.ed, id, 10, 11)
+    split_now(team.mia, id)
+    others.ed.send(Server.offers.withdraw(id, hours(10, 11)))
+    expect others.ed.send(Server.offers.withdraw(id, hours(10, 11))) fails e
+      and e.message == "You've already changed or withdrawn that offer."
+    expect team.bo.send(Server.offers.withdraw(id, hours(9, 12))) fails e
+      and e.message.starts_with("Those hours have been approved.")
   })
 }

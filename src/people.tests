@@ -1,6 +1,6 @@
 import json
 import test_tabs { open_tab }
-import server/scenarios { TestClient, anonymous, becomes_true, checkpoint }
+import server/scenarios { anonymous, becomes_true, checkpoint }
 import ./account
 import ./main { play }
 import ./people

@@ -1,12 +1,13 @@
 import json
-import test_tabs { BrowserTab, css }
+import test_tabs { css }
 import server/scenarios { Reply, TestClient, kill, start, wait }
 import ./board
 import ./scenes/steps {
-  approve_now, choose_zone, fill_in, hours, new_shift, offer_hours, post_shift, take_off,
+  approve_now, choose_zone, fill_in, hours, new_shift, offer_hours, post_shift, split_now,
+  stage_now, stages_of, take_off,
 }
-import ./scenes/team { with_team }
-import ./scenes/till { ready_till }
+import ./scenes/team { with_everyone, with_team }
+import ./scenes/till { post_till, ready_till, till_with_gap }
 
 with scenarios
 
@@ -177,5 +178,34 @@ test "a job has to be on one line, and may have accents and dashes" {
     expect refusal.status() == 400 and refusal.text_at("field") == "new.job"
     expect post_job(team.ann, "Café – bar").status() == 200
     expect team.bo.send(Server.board.upcoming()).map(shift => shift.job) == ["Café – bar"]
+  })
+}
+
+// ## Taking a shift off just after a split
+
+test "a shift that's split while its owner is confirming isn't taken off" with test_tabs {
+  with_team(team => {
+    id = post_till(team)
+    offer_hours(team.cy, id, 11, 17)
+    tab = team.ann.open_tab("/shifts/{id}")
+    tab.click("Take off the board")
+    split_now(team.mia, id)
+    wait(5s)
+    tab.click("Take it off")
+    expect stage_now(team.ann, id) is :needs_cover
+
+    tab.click("Take off the board")
+    tab.click("Take it off")
+    expect stages_of(team.ann, id) == [(hours(9, 11), :canceled), (hours(11, 17), :covered)]
+  })
+}
+
+test "an owner who takes off a shift that has been split isn't told that it's covered" {
+  with_everyone((team, others) => {
+    seen = Seen.of(SeenHours { id: till_with_gap(team, others), span: hours(9, 17) })
+    split_now(team.mia, seen.value.id)
+    expect team.ann.send(Server.shifts.cancel(seen)) fails e
+      and e.message == "This shift's hours have changed, so it wasn't taken off the board."
+    expect team.bo.send(Server.shifts.cancel(seen)) fails e and e.kind is :forbidden
   })
 }

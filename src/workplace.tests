@@ -1,5 +1,5 @@
 import test_tabs { open_blank_tab, role }
-import server/scenarios { TestClient }
+import server/scenarios
 import ./main { play }
 import ./scenes/steps { choose_zone, post_shift }
 import ./scenes/users { invited, sign_in_by_form }

@@ -2,7 +2,7 @@
 // id.
 import server/scenarios { wait }
 import ../shifts { NewShift }
-import ./steps { approve_now, new_shift, offer_hours }
+import ./steps { approve_now, hour, new_shift, offer_hours, reopen_leg_now }
 import ./team { Others, Team }
 
 pub fn post_till(team: Team) -> Text {
@@ -45,6 +45,13 @@ pub fn till_in_three_legs(team: Team, others: Others) -> Text {
   offer_hours(others.ed, id, 12, 14)
   approve_now(others.max, id)
   id
+}
+
+// The same, once Cy's leg has been reopened and Ed has offered all of it. Returns that part's id.
+pub fn middle_for_ed(team: Team, others: Others) -> Text {
+  middle_id = reopen_leg_now(team.mia, till_in_three_legs(team, others), hour(12))
+  offer_hours(others.ed, middle_id, 12, 15)
+  middle_id
 }
 
 // It's 10:00. Mia has approved Bo until 14 and then Cy, and Di is a backup from 12.
