@@ -7,13 +7,13 @@ import ./board
 import ./offers
 import ./people
 import ./shifts { NewShift }
-import ./scenes/inbox { mail_from, refuse_mail_to, shift_is_ready }
+import ./scenes/inbox { Email, emails_from, mail_from, refuse_mail_to, shift_is_ready }
 import ./scenes/steps {
   approve_now, choose_zone, cut_now, hour, hours, move_now, new_shift, offer_hours, post_shift,
   reopen_leg_now, reopen_now, split_now, take_off, turn_down_now,
 }
-import ./scenes/team { Team, with_team }
-import ./scenes/till { ready_till }
+import ./scenes/team { Team, with_everyone, with_team }
+import ./scenes/till { post_till, ready_till }
 import ./scenes/users { id_of, signed_in }
 
 with scenarios
@@ -45,6 +45,40 @@ test "each helper is told their own hours, and again if the shift is reopened or
       == ["bo: {not_needed}"]
     expect mail_from(() => take_off(team.mia, id))
       == ["ann: It wasn't covered, so it stays with you.", "cy: {not_needed}"]
+  })
+}
+
+fn subjects_from(step: fn()) -> List<Text> {
+  emails_from(step).map(email => "{email.to}: {email.subject}")
+}
+
+test "each step from posting a shift to taking it off has a subject of its own" {
+  with_everyone((team, others) => {
+    others.di.send(Server.alerts.switch(true))
+    expect subjects_from(() => { _ = post_till(team) }) == ["di: Cover wanted: Tuesday, Mar 2"]
+
+    id = team.ann.send(Server.board.upcoming())[0].id
+    offer_hours(team.bo, id, 9, 16)
+    expect subjects_from(() => offer_hours(team.cy, id, 12, 17))
+      == ["max: Ready to approve: Tuesday, Mar 2", "mia: Ready to approve: Tuesday, Mar 2"]
+    expect subjects_from(() => approve_now(team.mia, id)) == [
+      "ann: Your shift is covered: Tuesday, Mar 2",
+      "bo: Relay approved: Tuesday, Mar 2",
+      "cy: Relay approved: Tuesday, Mar 2",
+    ]
+    expect subjects_from(() => move_now(team.mia, id, hour(16), hour(13)))
+      == ["bo: A handover moved: Tuesday, Mar 2", "cy: A handover moved: Tuesday, Mar 2"]
+    expect subjects_from(() => reopen_now(team.mia, id)) == [
+      "ann: Your shift was reopened: Tuesday, Mar 2",
+      "bo: Your hours are on hold: Tuesday, Mar 2",
+      "cy: Your hours are on hold: Tuesday, Mar 2",
+      "max: Ready to approve: Tuesday, Mar 2",
+    ]
+    expect subjects_from(() => take_off(team.mia, id)) == [
+      "ann: Your shift is off the board: Tuesday, Mar 2",
+      "bo: You aren't needed: Tuesday, Mar 2",
+      "cy: You aren't needed: Tuesday, Mar 2",
+    ]
   })
 }
 

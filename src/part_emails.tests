@@ -1,11 +1,11 @@
 // Who is told what about a shift that has been cut or split.
 import server/scenarios { checkpoint, set_peer, wait }
 import ./scenes/inbox {
-  all_mail_from, letter_to, mail_from, part_is_ready, shift_is_ready, some_covered,
+  all_mail_from, email_to, emails_from, mail_from, part_is_ready, shift_is_ready, some_covered,
 }
 import ./scenes/steps {
   approve_now, cut_now, hour, hours, offer_hours, offers_on, parts_seen_by, post_shift,
-  reopen_leg_now, split_now, stage_now,
+  reopen_leg_now, reopen_now, split_now, stage_now, take_off,
 }
 import ./scenes/team { cover_all, with_everyone, with_team }
 import ./scenes/till {
@@ -35,6 +35,24 @@ test "each helper is told which of their hours stand, and which are on hold" {
     expect mail_from(() => { _ = cut_now(others.max, id, hour(11)) })[1]
       == "bo: This shift was reopened from 11:00 until 14:00. Your hours on Tuesday 09:00–11:00 stand. "
         + "Your hours on Tuesday 11:00–14:00 are on hold."
+  })
+}
+
+test "news of a second cut is about just some of the shift, and has the hours of the first" {
+  with_team(team => {
+    id = cover_all(team, team.ann, team.bo, "Till", 9, 17)
+    wait(25h)
+    first = email_to("bo", emails_from(() => { _ = cut_now(team.mia, id, hour(14)) }))
+    expect first.subject == "The rest of a shift was reopened: Tuesday, Mar 2"
+
+    second = email_to("bo", emails_from(() => { _ = cut_now(team.mia, id, hour(11)) }))
+    expect second.subject == "Some of a shift was reopened: Tuesday, Mar 2"
+    expect second.lines == [
+      "This shift was reopened from 11:00 until 14:00. Your hours on Tuesday 09:00–11:00 stand. "
+        + "Your hours on Tuesday 11:00–14:00 and Tuesday 14:00–17:00 are on hold.",
+      "",
+      "Part of Ann's shift: Till, Tuesday, Mar 2, 11:00–14:00",
+    ]
   })
 }
 
@@ -149,6 +167,22 @@ test "a helper keeps their other legs and offers, and is told so, whichever part
   })
 }
 
+test "news of a reopened leg tells its owner of the other hours that are theirs" {
+  with_team(team => {
+    id = post_till(team)
+    offer_hours(team.bo, id, 9, 12)
+    offer_hours(team.cy, id, 14, 17)
+    split_now(team.mia, id)
+
+    late_id = parts_seen_by(team.ann, id)[2].id
+    email = email_to("ann", emails_from(() => { _ = reopen_leg_now(team.mia, late_id, hour(14)) }))
+    expect email.subject == "Some of a shift was reopened: Tuesday, Mar 2"
+    expect email.lines[0]
+      == "This shift is open again on Tuesday 14:00–17:00. "
+        + "Those hours are yours until a new relay is approved. Also yours: Tuesday 12:00–14:00."
+  })
+}
+
 test "a reopened leg can put its owner in two places, and can free its helper for another shift" {
   with_everyone((team, others) => {
     id = till_in_three_legs(team, others)
@@ -190,9 +224,9 @@ test "an owner is told what's still theirs, until every part is covered" {
     offer_hours(team.bo, id, 10, 13)
     split_now(team.mia, id)
     offer_hours(team.cy, id, 9, 10)
-    (subject, text) = letter_to("ann", () => approve_now(team.mia, id))
-    expect subject == "Part of your shift is covered: Tuesday, Mar 2"
-    expect text == [
+    email = email_to("ann", emails_from(() => approve_now(team.mia, id)))
+    expect email.subject == "Part of your shift is covered: Tuesday, Mar 2"
+    expect email.lines == [
       "{some_covered} Still yours: Tuesday 13:00–17:00.",
       "",
       "Part of Ann's shift: Till, Tuesday, Mar 2, 09:00–10:00",
@@ -210,8 +244,41 @@ test "an owner is told what's still theirs, until every part is covered" {
 test "a helper who isn't needed for one part is told of the hours that they work in another" {
   with_everyone((team, others) => {
     middle_id = middle_for_ed(team, others)
-    (subject, text) = letter_to("di", () => approve_now(team.mia, middle_id))
-    expect subject == "Your other hours stand: Tuesday, Mar 2"
-    expect text[0] == "You aren't needed for this part. You're still working Tuesday 15:00–17:00."
+    email = email_to("di", emails_from(() => approve_now(team.mia, middle_id)))
+    expect email.subject == "Your other hours stand: Tuesday, Mar 2"
+    expect email.lines[0]
+      == "You aren't needed for this part. You're still working Tuesday 15:00–17:00."
+  })
+}
+
+test "a part that's taken off the board stays with its owner, and takes no more offers" {
+  with_team(team => {
+    id = post_till(team)
+    offer_hours(team.bo, id, 11, 14)
+    split_now(team.mia, id)
+
+    email = email_to("ann", emails_from(() => take_off(team.mia, id)))
+    expect email.subject == "Part of your shift is off the board: Tuesday, Mar 2"
+    expect email.lines[0]
+      == "This part wasn't covered, so it stays with you. "
+        + "Still yours: Tuesday 09:00–11:00 and Tuesday 14:00–17:00."
+    expect offer_hours(team.cy, id, 9, 11) fails e and e.message == "This part is off the board."
+  })
+}
+
+test "when one part is reopened, its helper and its owner are told how the others stand" {
+  with_team(team => {
+    id = post_till(team)
+    for (from, until) in [(9, 11), (13, 17)] { offer_hours(team.bo, id, from, until) }
+    split_now(team.mia, id)
+
+    emails = emails_from(() => reopen_now(team.mia, id))
+    (bos, anns) = (email_to("bo", emails), email_to("ann", emails))
+    expect bos.subject == "Your other hours stand: Tuesday, Mar 2"
+    expect bos.lines[0]
+      == "This part was reopened. You're still working Tuesday 13:00–17:00. "
+        + "Your hours on Tuesday 09:00–11:00 are on hold."
+    expect anns.subject == "Part of your shift was reopened: Tuesday, Mar 2"
+    expect anns.lines[0] == "{yours_again} 09:00–11:00 and Tuesday 11:00–13:00."
   })
 }

@@ -10,8 +10,8 @@ import ./offers
 import ./shifts { NewShift }
 import ./timesheet
 import ./scenes/steps {
-  approve_now, choose_zone, cut_now, hour, hours, new_shift, offer_hours, parts_seen_by, post_shift,
-  reopen_leg_now, reopen_now, seen_by, split_now, take_off, timesheet_of,
+  approve_now, choose_zone, cut_now, hour, hours, move_now, new_shift, offer_hours, parts_seen_by,
+  post_shift, reopen_leg_now, reopen_now, seen_by, split_now, take_off, timesheet_of,
 }
 import ./scenes/team { with_everyone, with_team }
 import ./scenes/till { middle_for_ed, post_till, till_under_way }
@@ -101,6 +101,39 @@ test "a helper's pages say that it's just this part that doesn't need them" with
     expect others.di.open_tab("/shifts/{middle_id}").texts(css(".verdict")) == [not_needed]
     expect others.di.open_tab("/mine").texts(css(".mine"))
       == [not_needed, "You're on for 3:00 PM – 5:00 PM."]
+  })
+}
+
+test "a backup is told that it's this part's relay, and an offer can be of the whole part"
+    with test_tabs {
+  with_everyone((team, others) => {
+    id = post_till(team)
+    offer_hours(team.bo, id, 13, 17)
+    split_now(team.mia, id)
+    offer_hours(team.cy, id, 9, 13)
+    offer_hours(others.di, id, 10, 11)
+
+    backup = "You're a backup, since this part's relay doesn't need your hours right now."
+    expect others.di.open_tab("/shifts/{id}").texts(css(".verdict")) == [backup]
+    expect others.di.open_tab("/mine").texts(css(".mine")) == [backup]
+    expect others.ed.open_tab("/shifts/{id}").texts(css(".helper button")).has("Whole part")
+  })
+}
+
+test "a refusal on a part says that it's about the part" {
+  with_team(team => {
+    id = post_till(team)
+    offer_hours(team.bo, id, 9, 13)
+    split_now(team.mia, id)
+    expect offer_hours(team.cy, id, 9, 10) fails e and e.message == "This part is already covered."
+
+    open_id = parts_seen_by(team.ann, id)[1].id
+    expect offer_hours(team.cy, open_id, 12, 15) fails e
+      and e.message == "Those hours aren't all in the part."
+    expect split_now(team.mia, open_id) fails e
+      and e.message == "Nobody can cover any of this part yet."
+    expect move_now(team.mia, open_id, hour(14), hour(15)) fails e
+      and e.message == "This part is open, so it has no handover to move."
   })
 }
 

@@ -1,5 +1,5 @@
 import json
-import test_tabs { open_tab }
+import test_tabs { css, open_tab }
 import server/scenarios { anonymous, becomes_true, checkpoint }
 import ./account
 import ./main { play }
@@ -92,5 +92,15 @@ test "a name has to be on one line, on joining and on being invited" with scenar
     expect anonymous().post("/_calls/account/join", joining).status() == status
     inviting = json.fill(`{"name": ?, "email": "zo@example.com", "role": "worker"}`, name)
     expect signed_in("admin").post("/_calls/people/invite", inviting).status() == status
+  })
+}
+
+test "People numbers everyone who is named You, whatever their capitals" with scenarios, test_tabs {
+  play(() => {
+    (mia, _) = invited("Mia", :manager)
+    mia.send(Server.people.invite("You", "yu@example.com", :worker))
+    mia.send(Server.people.invite("YOU", "yoo@example.com", :worker))
+    expect mia.open_tab("/people").texts(css("tbody tr > :first-child"))
+      == ["Admin", "Mia", "You #1", "YOU #2"]
   })
 }
