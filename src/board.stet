@@ -6,6 +6,7 @@ import ../share/spans { minute_of }
 import ./access
 import ./handovers { Leeway }
 import ./local_hours { clock_for, saved_zone, workplace_zone }
+import ./posted_shift { PostedShift }
 import ./roles { Role }
 import ./shown { ShownPart, ShownShift, show, show_part }
 import ./state { State }
@@ -29,7 +30,7 @@ export query upcoming(user: User, db: State, now: Now) -> List<ShownShift> {
   // By a rule in rules.stet, every shift on the board is in the workplace's zone.
   (place, minute) = (workplace_zone(db), minute_of(now))
   shifts = access.shifts_since(db, user, minute)
-  posted = db.posted_hours(shifts)
+  posted = posted_shift.spans_of(db, shifts)
   shifts.map(((id, shift)) => {
     part_of = posted.get(id)
     show(db, user, id, shift, part_of, clock_for(place, part_of else shift.span), minute)
@@ -43,7 +44,7 @@ export query one(user: User, db: State, now: Now, id: Text) -> ShownShift {
   }
 
   shift = access.shift(db, user, id)
-  part_of = db.posted_hours([(id, shift)]).get(id)
+  part_of = posted_shift.spans_of(db, [(id, shift)]).get(id)
   clock = clock_for(saved_zone(shift.zone), part_of else shift.span)
   show(db, user, id, shift, part_of, clock, minute_of(now))
 }
@@ -51,7 +52,7 @@ export query one(user: User, db: State, now: Now, id: Text) -> ShownShift {
 // This is empty unless the shift is a part. It includes those that have ended or been taken off.
 export query parts(user: User, db: State, now: Now, id: Text) -> List<ShownPart> {
   if not access.shift(db, user, id).is_part() { return [] }
-  db.parts_of(id).map(((part_id, part)) => show_part(db, part_id, part, minute_of(now)))
+  PostedShift(db, id).parts.map(((part_id, part)) => show_part(db, part_id, part, minute_of(now)))
 }
 
 // How far each handover could be moved. This is empty unless the reader may move them.

@@ -9,6 +9,7 @@ import ./account
 import ./clashes
 import ./cover
 import ./local_hours { in_words, range, time_at }
+import ./posted_shift { PostedShift }
 import ./state { Shift, State }
 
 // The two kinds of clash read the same, but emails about a `posted_clash` have a limit. A `cut` is
@@ -82,13 +83,13 @@ data Outlook {
 }
 
 fn Outlook.new(db: State, shift_id: Str, span: Span, now: Minute) -> Outlook {
-  all = db.parts_of(shift_id).map(((_, part)) => part)
+  posted = PostedShift(db, shift_id)
   Outlook {
     span,
-    posted: all[0].span.stretched_over(all[all.size - 1].span),
-    parts: all.filter(part => not part.has_ended(now)),
-    is_split: all.size > 1,
-    clock: local_hours.clock_for(local_hours.saved_zone(all[0].zone), all[0].span),
+    posted: posted.span,
+    parts: posted.remaining(now),
+    is_split: posted.parts.size > 1,
+    clock: posted.clock(),
     now,
   }
 }

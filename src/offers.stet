@@ -7,6 +7,7 @@ import ./access
 import ./cover
 import ./local_hours
 import ./notices
+import ./posted_shift { PostedShift }
 import ./state { Shift, State }
 
 // This keeps one person from filling a shift's timeline with crumbs.
@@ -66,14 +67,12 @@ fn check_not_split(db: State, user: User, id: Text, offer: Span, now: Minute) {
   shift = access.shift(db, user, id)
   if shift.rest_id is none or offer.end <= shift.span.end { return }
 
-  parts = db.parts_of(id).map(((_, part)) => part)
-  legs = parts.filter(part => not part.has_ended(now)).flat_map(part => part.approved_legs())
-  own = relay.hours_of(user.id, legs)
-  clock = local_hours.clock_for(local_hours.saved_zone(shift.zone), parts[0].span)
+  posted = PostedShift(db, id)
+  own = posted.approved_hours(user.id, now)
   approved = if own.is_empty() {
     ""
   } else {
-    " You're approved for {local_hours.in_words(own, clock)}."
+    " You're approved for {local_hours.in_words(own, posted.clock())}."
   }
 
   fail calls.invalid(

@@ -4,6 +4,7 @@ import server/backend { Now, User }
 import ../share/spans { Span, minute_of }
 import ../share/wall_clock { WallClock }
 import ./board
+import ./posted_shift
 import ./roles { Role }
 import ./shown { show }
 import ./state { Shift, State }
@@ -35,7 +36,7 @@ pub fn board_hides_reason(edit db: State, user: User, now: Now, secret_id: Text)
   spec minute = minute_of(now)
   prove identical(db.shifts_ending_after(minute), (old db).shifts_ending_after(minute))
   prove every shifts: List<(Text, Shift)> {
-    identical(db.posted_hours(shifts), (old db).posted_hours(shifts))
+    identical(posted_shift.spans_of(db, shifts), posted_shift.spans_of(old db, shifts))
   }
 
   prove every id: Text, shift: Shift, part_of: Span?, clock: WallClock {

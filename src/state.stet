@@ -185,41 +185,13 @@ pub fn State.covered_during(self, span: Span) -> List<(Text, Shift)> {
 }
 
 // The shifts that were made by cutting or splitting this one, with their ids.
-fn State.shifts_cut_from(self, id: Text) -> List<(Text, Shift)> {
+pub fn State.shifts_cut_from(self, id: Text) -> List<(Text, Shift)> {
   claim every found in result { @shifts.row(found.0) == found.1 and found.1.cut_from == id }
   claim every key: Text {
     if @shifts.row(key) is some(shift) and shift.cut_from == id { result.has((key, shift)) }
   }
 
   @shifts.all_with_key(it => it.cut_from, id).to_list()
-}
-
-// All that has become of the posted shift that this one is part of, earliest first, with the ids.
-// One that has never been cut or split is its own only part.
-pub fn State.parts_of(self, id: Text) -> List<(Text, Shift)> {
-  var first_id = copy id
-  while @shifts.get(first_id)?.cut_from is some(whole_id) { first_id = whole_id }
-
-  var found = @shifts.get_all([first_id]), done = 0
-  while done < found.size {
-    found.append(@shifts_cut_from(found[done].0))
-    done += 1
-  }
-
-  found.sorted_by(((_, part)) => part.span.start)
-}
-
-// The hours that were first posted, for each of these shifts that's a part, by its id.
-pub fn State.posted_hours(self, shifts: [(Text, Shift)]) -> Map<Text, Span> {
-  var hours = Map<Text, Span>()
-  for (id, shift) in shifts {
-    if not shift.is_part() or hours.has(id) { continue }
-    parts = @parts_of(id)
-    posted = Span { start: parts[0].1.span.start, end: parts[parts.size - 1].1.span.end }
-    for (part_id, _) in parts { hours[part_id] = posted }
-  }
-
-  hours
 }
 
 pub const database = saved_state.Database<State>.new()
