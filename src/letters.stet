@@ -2,14 +2,12 @@
 // been held up can't tell someone to come in for a relay that has since been undone.
 import zone
 import ../share/lines
-import ../share/relay
 import ../share/spans { Minute, Span }
-import ../share/wall_clock { WallClock }
 import ./account
 import ./clashes
 import ./cover
 import ./local_hours { in_words, range, time_at }
-import ./posted_shift { PostedShift }
+import ./outlook { Outlook }
 import ./state { Shift, State }
 
 // The two kinds of clash read the same, but emails about a `posted_clash` have a limit. A `cut` is
@@ -38,216 +36,188 @@ pub fn write(
   span = queued_hours else shift.span
   if span.end <= now { return none }
 
-  outlook = Outlook(db, shift_id, span, now)
+  outlook = Outlook(db, shift_id, span, reader_id, now)
   is_open = shift.status is :open and not shift.has_started(now)
   is_owner = reader_id == shift.owner_id
   news = match topic {
     :posted if is_open => News("Cover wanted", "A coworker needs cover. Any hours help.")
-    :ready if is_open and cover.is_complete(db, shift) =>
-      News("Ready to approve", "The offers now cover this whole {outlook.noun()}.")
-    :leg if outlook.is_all_open() => of_leg(outlook, reader_id, is_owner)
+    :ready if is_open and cover.is_complete(db, shift) => of_readiness(outlook)
+    :leg if outlook.is_all_open() => of_leg(outlook, is_owner)
     :decided | :cut | :leg if is_owner => for_owner(outlook)
-    :decided | :leg => for_helper(outlook, reader_id)
-    :moved => News("A handover moved", "A handover moved. {for_helper(outlook, reader_id).text}")
-    :posted_clash | :reopened_clash => try of_clash(db, outlook)
-    :cut => of_cut(outlook, reader_id)
+    :decided | :leg => for_helper(outlook)
+    :moved => of_move(outlook)
+    :posted_clash | :reopened_clash => try of_clash(db, outlook, now)
+    :cut => of_cut(outlook)
     else => return none
   }
 
+  sentences = news.opening + list_hours(outlook, news.listing) + news.closing
   day = zone.format("%A, %b %-d", outlook.clock.reading_at(span.start))
-  extent = if topic is :cut and outlook.runs_to_end() {
+  how_much = if topic is :cut and outlook.runs_to_end {
     "The rest of "
-  } else if span != outlook.posted {
+  } else if outlook.extent is :some_parts {
     "Part of "
   } else {
     ""
   }
 
   owner = account.name_of(db, shift.owner_id)
-  details = "{extent}{owner}'s shift: {shift.job}, {day}, {range(span, outlook.clock)}"
+  details = "{how_much}{owner}'s shift: {shift.job}, {day}, {range(span, outlook.clock)}"
   Letter {
     subject: "{news.subject}: {day}",
-    paragraphs: [news.text, details].map(it => lines.flatten(it)),
+    paragraphs: [sentences.join(" "), details].map(it => lines.flatten(it)),
   }
 }
 
-// The news is about `span`, which may be just some of the hours that were `posted`. `parts` has all
-// of those that haven't ended, since the reader may be due in any of them.
-data Outlook {
-  span: Span,
-  posted: Span,
-  parts: List<Shift>,
-  is_split: Bool,
-  clock: WallClock,
-  now: Minute,
+// The reader's hours go between the opening sentences and the closing ones.
+data News { subject: Text, opening: List<Text>, listing: Listing, closing: List<Text> = [] }
+
+fn News.new(subject: Str, opening: Str, listing: Listing = :nothing) -> News {
+  News { subject, opening: [opening], listing }
 }
 
-fn Outlook.new(db: State, shift_id: Str, span: Span, now: Minute) -> Outlook {
-  posted = PostedShift(db, shift_id)
-  Outlook {
-    span,
-    posted: posted.span,
-    parts: posted.remaining(now),
-    is_split: posted.parts.size > 1,
-    clock: posted.clock(),
-    now,
+// ## The reader's hours
+
+// The words in which an email lists its reader's hours. News of a decision only lists `nothing` if
+// they have none, or if the shift is in one piece, so that the opening speaks for all of it.
+type Listing = nothing | still_yours | also_yours | working | still_working | after_cut | after_leg
+
+// Each of a helper's listings has all of their approved hours, and all that are on hold.
+fn list_hours(outlook: Outlook, listing: Listing) -> List<Text> {
+  Outlook { owners_hours, approved_hours, hours_on_hold, clock, .. } = outlook
+  on_hold = Mention("Your hours on", hours_on_hold, after: " are on hold")
+  mentions: List<Mention> = match listing {
+    :nothing => []
+    :still_yours => [Mention("Still yours:", owners_hours)]
+
+    // This follows an opening which has said that the news's hours are the owner's.
+    :also_yours => [Mention("Also yours:", outlook.outside(owners_hours))]
+    :working => [Mention("You're working", approved_hours), on_hold]
+    :still_working => [Mention("You're still working", approved_hours), on_hold]
+    :after_cut => [
+      Mention("Your hours on", outlook.outside(approved_hours), after: " stand"),
+      Mention("You're working", outlook.inside(approved_hours)),
+      on_hold,
+    ]
+    :after_leg => [on_hold, Mention("Your hours on", approved_hours, after: " stand")]
   }
+
+  mentions
+    .filter(it => not it.hours.is_empty())
+    .map(it => "{it.before} {in_words(it.hours, clock)}{it.after}.")
 }
 
-fn Outlook.inside(self) -> List<Shift> { @parts.filter(part => @span.contains(part.span)) }
+// A sentence that names some hours. It's left out if there are none.
+data Mention { before: Literal, hours: List<Span>, after: Literal }
 
-fn Outlook.outside(self) -> List<Shift> { @parts.filter(part => not @span.contains(part.span)) }
-
-// Whether all of the news's hours are open, and none is in a part that has ended.
-fn Outlook.is_all_open(self) -> Bool {
-  @inside().sum(part => if part.status is :open { part.span.length() } else { 0 }) == @span.length()
+fn Mention.new(before: Literal, take hours: List<Span>, after: Literal = "") -> Mention {
+  Mention { before, hours, after }
 }
 
-fn Outlook.noun(self) -> Literal {
-  if @span == @posted { "shift" } else { "part" }
+// ## Each kind of news
+
+fn of_readiness(outlook: Outlook) -> News {
+  noun = if outlook.extent is :some_parts { "part" } else { "shift" }
+  News("Ready to approve", "The offers now cover this whole {noun}.")
 }
-
-fn Outlook.runs_to_end(self) -> Bool { @span.end == @posted.end }
-
-// As in " Still yours: Tuesday 13:00–17:00.", or nothing if there are no such hours.
-fn Outlook.sentence(self, before: Str, spans: [Span], after: Str = "") -> Text {
-  if spans.is_empty() { "" } else { " {before} {in_words(spans, @clock)}{after}." }
-}
-
-// A part that has started can't be approved, so nobody is kept waiting for it.
-fn Outlook.hours_on_hold(self, helper_id: Str) -> List<Span> {
-  waiting = @parts.filter(part => part.status is :open and not part.has_started(@now))
-  relay.hours_of(helper_id, waiting.flat_map(part => part.offers))
-}
-
-fn Outlook.on_hold(self, helper_id: Str) -> Text {
-  @sentence("Your hours on", @hours_on_hold(helper_id), after: " are on hold")
-}
-
-// The hours that a helper works, and those that are on hold.
-fn Outlook.plans_for(self, helper_id: Str) -> List<Span> {
-  approved_hours(@parts, helper_id) + @hours_on_hold(helper_id)
-}
-
-fn Outlook.needs(self, helper_id: Str) -> Bool {
-  @plans_for(helper_id).any(it => it.overlaps(@span))
-}
-
-data News { subject: Text, text: Text }
-
-fn News.new(subject: Str, text: Str) -> News { News { subject, text } }
 
 fn for_owner(outlook: Outlook) -> News {
-  (inside, own) = (outlook.inside(), owners_hours(outlook.parts))
-  is_whole = outlook.span == outlook.posted
-  if own.is_empty() {
-    extent = if is_whole { "all of it" } else { "this part of your shift, so all of it is covered" }
-    return News("Your shift is covered", "A manager has approved cover for {extent}.")
+  is_part = outlook.extent is :some_parts
+  if outlook.owners_hours.is_empty() {
+    covered = if is_part { "this part of your shift, so all of it is covered" } else { "all of it" }
+    return News("Your shift is covered", "A manager has approved cover for {covered}.")
   }
 
-  still_yours = if outlook.is_split { outlook.sentence("Still yours:", own) } else { "" }
-  if inside.any(part => part.status is :covered(_)) {
-    text = "A manager has approved cover for some of it.{still_yours}"
-    return News("Part of your shift is covered", text)
-  }
-
-  (yours, it, it_is) = if is_whole {
-    ("Your shift", "It", "It's")
+  (subject, opening) = if outlook.parts.any(part => part.status is :covered(_)) {
+    ("Part of your shift is covered", "A manager has approved cover for some of it.")
   } else {
-    ("Part of your shift", "This part", "This part is")
+    still_the_owners(is_open: outlook.parts[0].status is :open, is_part: is_part)
   }
 
-  if inside[0].status is :open {
-    News("{yours} was reopened", "{it_is} yours again until a new relay is approved.{still_yours}")
-  } else {
-    News("{yours} is off the board", "{it} wasn't covered, so it stays with you.{still_yours}")
+  News(subject, opening, if outlook.extent is :whole_shift { :nothing } else { :still_yours })
+}
+
+// The subject and the opening, for hours that were either reopened or taken off the board.
+fn still_the_owners(is_open: Bool, is_part: Bool) -> (Literal, Literal) {
+  match (is_open, is_part) {
+    (true, false) => ("Your shift was reopened", "It's yours again until a new relay is approved.")
+    (true, true) =>
+      ("Part of your shift was reopened", "This part is yours again until a new relay is approved.")
+    (false, false) => ("Your shift is off the board", "It wasn't covered, so it stays with you.")
+    (false, true) =>
+      ("Part of your shift is off the board", "This part wasn't covered, so it stays with you.")
   }
 }
 
-fn for_helper(outlook: Outlook, helper_id: Str) -> News {
-  (legs, on_hold) = (approved_hours(outlook.parts, helper_id), outlook.on_hold(helper_id))
-  if legs.any(leg => leg.overlaps(outlook.span)) {
-    return News("Relay approved", "You're working {in_words(legs, outlook.clock)}.{on_hold}")
+fn for_helper(outlook: Outlook) -> News {
+  if not outlook.inside(outlook.approved_hours).is_empty() {
+    return News { subject: "Relay approved", opening: [], listing: :working }
   }
 
-  if outlook.plans_for(helper_id).is_empty() {
+  has_legs = not outlook.approved_hours.is_empty()
+  if not has_legs and outlook.hours_on_hold.is_empty() {
     return News("You aren't needed", "Thanks for offering. You aren't needed for this shift.")
   }
 
-  if not outlook.is_split {
+  if outlook.extent is :whole_shift {
     return News("Your hours are on hold", "This shift was reopened. Your offer still stands.")
   }
 
-  lead = if not outlook.needs(helper_id) {
+  opening = if not outlook.needs_reader() {
     "You aren't needed for this part."
-  } else if outlook.inside().any(part => part.span == outlook.span) {
+  } else if outlook.parts.any(part => part.span == outlook.span) {
     "This part was reopened."
   } else {
     "Some of this shift is still open."
   }
 
-  subject = if legs.is_empty() { "Your hours are on hold" } else { "Your other hours stand" }
-  News(subject, "{lead}{outlook.sentence("You're still working", legs)}{on_hold}")
+  subject = if has_legs { "Your other hours stand" } else { "Your hours are on hold" }
+  News(subject, opening, :still_working)
 }
 
-fn of_cut(outlook: Outlook, helper_id: Str) -> News {
-  var text = "This shift was reopened from {time_at(outlook.span.start, outlook.clock)}"
-  text += if outlook.runs_to_end() {
-    "."
+fn of_move(outlook: Outlook) -> News {
+  var news = for_helper(outlook)
+  news.subject = "A handover moved"
+  news.opening.insert(0, "A handover moved.")
+  news
+}
+
+// This is for a helper. The owner hears of a cut as they do of any decision.
+fn of_cut(outlook: Outlook) -> News {
+  Outlook { span, clock, .. } = outlook
+  (from, until) = (time_at(span.start, clock), time_at(span.end, clock))
+  (subject, when, reopened) = if outlook.runs_to_end {
+    ("The rest of a shift was reopened", "from {from}", "the rest")
   } else {
-    " until {time_at(outlook.span.end, outlook.clock)}."
+    ("Some of a shift was reopened", "from {from} until {until}", "this part")
   }
 
-  text += outlook.sentence(
-    "Your hours on",
-    approved_hours(outlook.outside(), helper_id),
-    after: " stand",
+  var news = News(subject, "This shift was reopened {when}.", :after_cut)
+  if not outlook.needs_reader() { news.closing.push("You aren't needed for {reopened}.") }
+  news
+}
+
+fn of_leg(outlook: Outlook, is_owner: Bool) -> News {
+  var news = News(
+    "Some of a shift was reopened",
+    "This shift is open again on {in_words([outlook.span], outlook.clock)}.",
+    if is_owner { :also_yours } else { :after_leg },
   )
-  text += outlook.sentence("You're working", approved_hours(outlook.inside(), helper_id))
-  text += outlook.on_hold(helper_id)
 
-  (subject, reopened) = if outlook.runs_to_end() {
-    ("The rest of a shift was reopened", "the rest")
-  } else {
-    ("Some of a shift was reopened", "this part")
-  }
-
-  if not outlook.needs(helper_id) { text += " You aren't needed for {reopened}." }
-  News(subject, text)
-}
-
-fn of_leg(outlook: Outlook, reader_id: Str, is_owner: Bool) -> News {
-  var text = "This shift is open again on {in_words([outlook.span], outlook.clock)}."
   if is_owner {
-    text += " Those hours are yours until a new relay is approved."
-    text += outlook.sentence("Also yours:", owners_hours(outlook.outside()))
-  } else {
-    if not outlook.needs(reader_id) { text += " You aren't needed then." }
-    text += outlook.on_hold(reader_id)
-    text += outlook.sentence(
-      "Your hours on",
-      approved_hours(outlook.parts, reader_id),
-      after: " stand",
-    )
+    news.opening.push("Those hours are yours until a new relay is approved.")
+  } else if not outlook.needs_reader() {
+    news.opening.push("You aren't needed then.")
   }
 
-  News("Some of a shift was reopened", text)
+  news
 }
 
-fn of_clash(db: State, outlook: Outlook) -> News? {
-  open = outlook.inside().filter(part => part.status is :open)
-  shared = open.flat_map(part => clashes.on(db, part, outlook.now)).map(clash => clash.span)
+fn of_clash(db: State, outlook: Outlook, now: Minute) -> News? {
+  open = outlook.parts.filter(part => part.status is :open)
+  shared = open.flat_map(part => clashes.on(db, part, now)).map(clash => clash.span)
   if shared.is_empty() { return none }
 
   owner = account.name_of(db, open[0].owner_id)
   News("Due in two places", "{owner} is due in two places {in_words(shared, outlook.clock)}.")
-}
-
-fn approved_hours(parts: [Shift], helper_id: Str) -> List<Span> {
-  relay.hours_of(helper_id, parts.flat_map(part => part.approved_legs()))
-}
-
-// A part that was taken off the board stays with its owner too.
-fn owners_hours(parts: [Shift]) -> List<Span> {
-  parts.filter(part => part.status is not :covered(_)).map(part => part.span)
 }
