@@ -82,23 +82,21 @@ pub fn seen_shift_to(
 // answers too, so it offers only what the server would allow.
 pub fn refusal(action: Action, user: User, saved: Shift, now: Minute) -> Text? {
   (is_owner, is_manager) = (saved.owner_id == user.id, roles.is_manager(user.role))
-  why = refusal_by_time(action, saved.has_started(now), saved.has_ended(now))
+  refusal_by_time(action, saved.has_started(now), saved.has_ended(now), saved.noun())
     else refusal_by_person(action, is_owner, is_manager)
-    else refusal_by_status(action, saved.status)
-    else return none
-  why.replace("This shift", "This {saved.noun()}")
+    else refusal_by_status(action, saved.status, saved.noun())
 }
 
-// In these tables, the first row that matches wins.
-table refusal_by_time(action: Action, has_started: Bool, has_ended: Bool) -> Literal? {
-  :reopen_rest                | false | _     => "This shift hasn't started, so reopen all of it."
-  :reopen_rest or :reopen_leg | true  | true  => "This shift has ended."
-  :reopen_rest or :reopen_leg | true  | false => none
-  _                           | true  | _     => "This shift has already started."
-  _                           | false | _     => none
+// In these tables, the first row that matches wins. The noun is "shift" or "part".
+table refusal_by_time(action: Action, has_started: Bool, has_ended: Bool, noun: Literal) -> Text? {
+  :reopen_rest                | false | _     | _ => "This {noun} hasn't started, so reopen all of it."
+  :reopen_rest or :reopen_leg | true  | true  | _ => "This {noun} has ended."
+  :reopen_rest or :reopen_leg | true  | false | _ => none
+  _                           | true  | _     | _ => "This {noun} has already started."
+  _                           | false | _     | _ => none
 }
 
-table refusal_by_person(action: Action, is_owner: Bool, is_manager: Bool) -> Literal? {
+table refusal_by_person(action: Action, is_owner: Bool, is_manager: Bool) -> Text? {
   :cancel                        | false | false => "That isn't your shift."
   :offer                         | true  | _     => "This is your own shift."
   :offer or :withdraw or :cancel | _     | _     => none
@@ -106,13 +104,13 @@ table refusal_by_person(action: Action, is_owner: Bool, is_manager: Bool) -> Lit
   _                              | _     | true  => none
 }
 
-table refusal_by_status(action: Action, status: Status) -> Literal? {
-  _                                      | :canceled   => "This shift is off the board."
-  :reopen or :reopen_rest or :reopen_leg | :open       => "This shift is already open."
-  :move_handover                         | :open       => "This shift is open, so it has no handover to move."
-  _                                      | :open       => none
-  :reopen or :reopen_rest or :reopen_leg | :covered(_) => none
-  :withdraw or :move_handover            | :covered(_) => none
-  :cancel                                | :covered(_) => "It's covered, so a manager has to reopen it."
-  _                                      | :covered(_) => "This shift is already covered."
+table refusal_by_status(action: Action, status: Status, noun: Literal) -> Text? {
+  _                                      | :canceled   | _ => "This {noun} is off the board."
+  :reopen or :reopen_rest or :reopen_leg | :open       | _ => "This {noun} is already open."
+  :move_handover                         | :open       | _ => "This {noun} is open, so it has no handover to move."
+  _                                      | :open       | _ => none
+  :reopen or :reopen_rest or :reopen_leg | :covered(_) | _ => none
+  :withdraw or :move_handover            | :covered(_) | _ => none
+  :cancel                                | :covered(_) | _ => "It's covered, so a manager has to reopen it."
+  _                                      | :covered(_) | _ => "This {noun} is already covered."
 }
