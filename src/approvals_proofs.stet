@@ -76,7 +76,7 @@ spec fn is_cut_out(
   early = after.shifts.row(id) else return false
   rest = after.shifts.row(rest_id) else return false
   before.shifts.row(rest_id) is none
-    and cuts.copies_reason(before, after, id, rest_id)
+    and splits.copies_reason(before, after, id, rest_id)
     and early.rest_id == rest_id
     and rest.cut_from == id
     and whole.span.start <= now < rest.span.start

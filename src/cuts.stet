@@ -4,6 +4,7 @@ import ../share/relay
 import ../share/spans { Minute, Span }
 import ./notices
 import ./roles
+import ./splits
 import ./state { Approval, Shift, State, Status }
 
 // Returns the id of the rest, which has none of the leavers' offers.
@@ -11,19 +12,15 @@ pub fn cut(edit db: State, edit tx: Tx, id: Text, at: Minute, leaver_ids: [Text]
   claim has_cut(old db, db, id, result, at, leaver_ids)
 
   whole = db.shifts.get(id) else panic("only a saved shift is cut")
-  rest_id = tx.new_id()
-  (early, rest) = halves(whole, at, leaver_ids, id, rest_id)
-  db.shifts.insert(rest_id, rest)
-  db.shifts.put(id, early)
-  if db.reasons.get(id) is some(reason) { db.reasons.insert(rest_id, reason) }
+  (early, rest) = halves(whole, at, leaver_ids)
+  rest_id = splits.save(edit db, edit tx, id, [early, rest])[1]
   reader_ids = whole.helper_ids() + [whole.owner_id]
   notices.tell(edit tx, reader_ids, :cut, rest_id, hours: Span { ..whole.span, start: at })
   rest_id
 }
 
-fn halves(whole: Shift, at: Minute, leaver_ids: [Text], id: Text, rest_id: Text) -> (Shift, Shift) {
+fn halves(whole: Shift, at: Minute, leaver_ids: [Text]) -> (Shift, Shift) {
   require whole.status is :covered(_) and whole.span.start < at < whole.span.end
-  claim result.0.rest_id == rest_id and result.1.cut_from == id
   claim are_cut_at(at, whole, result.0, result.1, leaver_ids)
 
   given = whole.approval() else never
@@ -32,8 +29,8 @@ fn halves(whole: Shift, at: Minute, leaver_ids: [Text], id: Text, rest_id: Text)
   status = Status.covered(Approval { ..given, legs: relay.within(early, given.legs) })
   offers = relay.within(late, whole.offers).filter(offer => not leaver_ids.has(offer.helper_id))
   (
-    Shift { ..whole, span: early, offers: relay.within(early, whole.offers), status, rest_id },
-    Shift { ..whole, span: late, offers, status: :open, cut_from: id, rest_id: none },
+    Shift { ..whole, span: early, offers: relay.within(early, whole.offers), status },
+    Shift { ..whole, span: late, offers, status: :open, rest_id: none },
   )
 }
 
@@ -59,18 +56,13 @@ pub spec fn has_cut(
     and early.rest_id == rest_id
     and rest.cut_from == id
     and are_cut_at(at, whole, early, rest, leaver_ids)
-    and copies_reason(before, after, id, rest_id)
-    and after.reasons.differs_only_at(before.reasons, rest_id)
+    and splits.copies_reason(before, after, id, rest_id)
+    and (every key: Text {
+      key == rest_id or after.reasons.row(key) == before.reasons.row(key)
+    })
     and every key: Text {
       key == id or key == rest_id or after.shifts.row(key) == before.shifts.row(key)
     }
-}
-
-pub spec fn copies_reason(before: State, after: State, id: Text, rest_id: Text) -> Bool {
-  match before.reasons.row(id) {
-    some(reason) => before.reasons.row(rest_id) is none and after.reasons.row(rest_id) == reason
-    none => after.reasons.row(rest_id) == before.reasons.row(rest_id)
-  }
 }
 
 // Whether the halves meet at that minute, and are as sound as the whole was.
@@ -128,7 +120,7 @@ pub proof fn is_a_true_split(
     and early.rest_id == rest_id
     and whole.span.start <= now < at
     and are_cut_at(at, whole, early, rest, leaver_ids)
-  require before.shifts.row(rest_id) is none and copies_reason(before, after, id, rest_id)
+  require before.shifts.row(rest_id) is none and splits.copies_reason(before, after, id, rest_id)
   require every key: Text {
     state.is_made_from(before, after, key, id) == (key == id or key == rest_id)
   }

@@ -5,7 +5,6 @@ import server/backend { Tx }
 import ../share/relay { Piece }
 import ../share/spans { Minute, Span }
 import ./cover
-import ./cuts
 import ./state { Approval, Shift, State, Status }
 
 // The parts, earliest first. Those that have a leg get this approval, with just their own legs.
@@ -65,7 +64,8 @@ fn without_spare_offers(part: Shift, helper_ids: [Text]) -> Shift {
   Shift { ..part, offers }
 }
 
-// Saves the parts in place of the shift, and returns their ids. The first keeps the shift's.
+// Saves the parts of a split or a cut in place of the shift, and returns their ids. The first keeps
+// the shift's id, and each of the others gets a copy of its reason.
 pub fn save(edit db: State, edit tx: Tx, id: Text, parts: [Shift]) -> List<Text> {
   require db.shifts.has(id) and parts.size > 0
   claim has_saved(old db, db, id, parts, result)

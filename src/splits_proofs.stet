@@ -72,13 +72,20 @@ spec fn has_added(before: State, after: State, id: Text, parts: [Shift], ids: [T
     and (every i in 1..ids.size {
       before.shifts.row(ids[i]) is none
         and after.shifts.row(ids[i]) == Shift { ..parts[i], cut_from: id, rest_id: none }
-        and cuts.copies_reason(before, after, id, ids[i])
+        and copies_reason(before, after, id, ids[i])
     })
     and every key: Text {
       ids.has(key)
         or (after.shifts.row(key) == before.shifts.row(key)
           and after.reasons.row(key) == before.reasons.row(key))
     }
+}
+
+pub spec fn copies_reason(before: State, after: State, id: Text, part_id: Text) -> Bool {
+  match before.reasons.row(id) {
+    some(reason) => before.reasons.row(part_id) is none and after.reasons.row(part_id) == reason
+    none => after.reasons.row(part_id) == before.reasons.row(part_id)
+  }
 }
 
 pub spec fn has_saved(before: State, after: State, id: Text, parts: [Shift], ids: [Text]) -> Bool {
@@ -96,7 +103,7 @@ pub spec fn only_splits(before: State, after: State, id: Text) -> Bool {
     and after.reasons.row(id) == before.reasons.row(id)
     and every key: Text {
       if state.is_made_from(before, after, key, id) {
-        key == id or cuts.copies_reason(before, after, id, key)
+        key == id or copies_reason(before, after, id, key)
       } else {
         after.shifts.row(key) == before.shifts.row(key)
           and after.reasons.row(key) == before.reasons.row(key)
