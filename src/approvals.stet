@@ -1,6 +1,4 @@
 // A manager's decisions about a relay.
-part approvals_proofs
-
 import calls { Seen }
 import server/backend { Tx, User }
 import ../share/relay { Piece }
@@ -10,6 +8,7 @@ import ./account
 import ./cover
 import ./cuts
 import ./handovers
+import ./leavers
 import ./notices
 import ./roles { Role }
 import ./shifts { SeenHours }
@@ -257,7 +256,7 @@ export mutation reopen_rest(
       and db.shifts.row(seen.value.id)?.rest_id == result
       and db.shifts.row(result) is some(rest)
       and rest.span.start == from
-      and cuts.keeps_offers(was, rest, cuts.leavers(old tx))
+      and cuts.keeps_offers(was, rest, leavers.ids(old tx))
   }
 
   // A manager who has seen the latest relay can choose any minute of it that hasn't begun.
@@ -283,7 +282,7 @@ export mutation reopen_rest(
     fail calls.invalid("Choose a time that's later than now, and before the {shift.noun()} ends.")
   }
 
-  leaver_ids = cuts.leavers(tx)
+  leaver_ids = leavers.ids(tx)
   cuts.cut(edit db, edit tx, id, from, leaver_ids)
 }
 
@@ -303,7 +302,7 @@ export mutation reopen_leg(
       and splits.only_splits(old db, db, seen.value.id)
       and any leg in seen.value.legs {
         leg.span.start == from
-          and splits.has_reopened(old db, db, seen.value.id, result, leg, cuts.leavers(old tx))
+          and splits.has_reopened(old db, db, seen.value.id, result, leg, leavers.ids(old tx))
       }
   }
 
@@ -334,7 +333,7 @@ export mutation reopen_leg(
     fail calls.invalid("That leg has begun, so reopen the rest of the {shift.noun()} instead.")
   }
 
-  leaver_ids = cuts.leavers(tx)
+  leaver_ids = leavers.ids(tx)
   parts = splits.parts_around(leg, approval, shift, leaver_ids)
   ids = splits.save(edit db, edit tx, id, parts)
   open_id = ids[if from == shift.span.start { 0 } else { 1 }]
@@ -370,101 +369,8 @@ export mutation turn_down(
 
   (id, now) = (seen.value.id, minute_of(tx.now))
   shift = access.seen_shift_to(:turn_down, db, user, seen, now, "the offer wasn't turned down")
-  db.shifts.put(id, without_helper(shift, helper_id))
+  db.shifts.put(id, shift.without_helper(helper_id))
   if shift.helper_ids().has(helper_id) {
     notices.tell(edit tx, [helper_id], :decided, id, hours: shift.span)
   }
-}
-
-// Takes someone who has left the team out of every shift that hasn't started, and every leg that
-// hasn't begun, so that nobody counts on them.
-pub fn drop_helper(edit db: State, edit tx: Tx, helper_id: Str) {
-  claim db.has_no_plans_for(helper_id, minute_of(tx.now))
-
-  // Nobody else loses an offer, and a shift is only reopened if it needed them.
-  claim every id: Text {
-    if (old db).shifts.row(id) is some(was) and not was.has_started(minute_of(tx.now)) {
-      is_needed = any leg in was.approved_legs() { leg.helper_id == helper_id }
-      db.shifts.row(id) is some(left)
-        and (left.status == was.status or (is_needed and left.status is :open))
-        and every offer in was.offers { offer.helper_id == helper_id or left.offers.has(offer) }
-    }
-  }
-
-  // One that has started is only cut where a leg of theirs begins, and only leavers lose offers.
-  claim every id: Text {
-    if (old db).shifts.row(id) is some(was) and was.has_started(minute_of(tx.now)) {
-      db.shifts.row(id) == was
-        or (db.shifts.row(id)?.rest_id is some(rest_id)
-          and db.shifts.row(rest_id) is some(rest)
-          and has_leg_from(was, helper_id, rest.span.start)
-          and cuts.keeps_offers(was, rest, cuts.leavers(old tx) + [helper_id]))
-    }
-  }
-
-  claim only_drops(old db, db, helper_id, minute_of(tx.now))
-
-  (now, leaver_ids) = (minute_of(tx.now), cuts.leavers(tx) + [helper_id])
-  upcoming = db.shifts_ending_after(now)
-  var reopened_ids = List<Text>()
-  for done, (id, _) in upcoming {
-    invariant every i in 0..done { not db.counts_on(helper_id, upcoming[i].0, now) }
-    invariant is_partly_dropped(old db, db, helper_id, leaver_ids, now)
-
-    spec so_far = db
-    shift = db.shifts.get(id) else never
-    if shift.has_started(now) {
-      at = next_leg_start(shift, helper_id, now) else continue
-      rest_id = cuts.cut(edit db, edit tx, id, at, leaver_ids)
-      proof cutting_settles(old db, so_far, db, id, rest_id, at, helper_id, leaver_ids, now)
-      reopened_ids.push(rest_id)
-    } else if shift.offers.any(offer => offer.helper_id == helper_id) {
-      rest = without_helper(shift, helper_id)
-      if rest.status != shift.status {
-        notices.tell_of_decision(edit tx, id, rest)
-        reopened_ids.push(id)
-      }
-
-      db.shifts.put(id, rest)
-      proof removing_settles(old db, so_far, db, id, helper_id, leaver_ids, now)
-    }
-  }
-
-  proof is_sound_so_far(old db, db, helper_id, leaver_ids, now)
-  tell_self_if_ready(db, edit tx, reopened_ids)
-}
-
-// Whoever drops a helper isn't looking at these shifts. knock_on.stet tells the other managers.
-fn tell_self_if_ready(db: State, edit tx: Tx, ids: [Text]) {
-  manager_id = copy tx.user_id
-  for id in ids {
-    shift = db.shifts.get(id) else panic("no shift is removed")
-    if cover.is_complete(db, shift) { notices.tell_all(edit tx, [manager_id], :ready, id) }
-  }
-}
-
-fn next_leg_start(shift: Shift, helper_id: Str, now: Minute) -> Minute? {
-  claim every leg in shift.approved_legs() {
-    if leg.helper_id == helper_id and now < leg.span.start {
-      result is some(at) and at <= leg.span.start
-    }
-  }
-
-  claim if result is some(at) { now < at and has_leg_from(shift, helper_id, at) }
-
-  own = shift.approved_legs().filter(leg => leg.helper_id == helper_id and now < leg.span.start)
-  own.map(leg => leg.span.start).min()
-}
-
-// A shift whose approved relay needs that helper is reopened.
-fn without_helper(shift: Shift, helper_id: Str) -> Shift {
-  claim result.status is :open or result.status == shift.status
-  claim if relay.are_apart(shift.offers) { relay.are_apart(result.offers) }
-  claim every leg in result.approved_legs() {
-    if relay.is_offered(leg, shift.offers) { relay.is_offered(leg, result.offers) }
-  }
-
-  offers = shift.offers.filter(offer => offer.helper_id != helper_id)
-  is_needed = shift.approved_legs().any(leg => leg.helper_id == helper_id)
-  Shift { ..shift, offers, status: if is_needed { :open } else { shift.status } }
 }

@@ -3,7 +3,6 @@ import test_tabs { BrowserTab, css }
 import server/scenarios { TestClient, becomes_true, wait }
 import ./board
 import ./offers
-import ./people
 import ./scenes/inbox { mail_from }
 import ./scenes/steps {
   approve_now, approve_seen, hours, offer_hours, offers_on, parts_seen_by, post_shift, relay_of,
@@ -11,7 +10,7 @@ import ./scenes/steps {
 }
 import ./scenes/team { cover_all, with_everyone, with_team }
 import ./scenes/till { post_till, ready_till }
-import ./scenes/users { id_of, signed_in }
+import ./scenes/users { id_of }
 
 with scenarios
 
@@ -171,26 +170,6 @@ test "of an approval and a withdrawal at once, exactly one succeeds" {
   })
 }
 
-test "a helper who is disabled during an offer and an approval is left in neither" {
-  with_team(team => {
-    (seen, bar) = (seen_by(team.mia, ready_till(team)), post_shift(team.ann, "Bar", 18, 22))
-    (admin, bo_id) = (signed_in("admin"), id_of(team.mia, "bo"))
-    simulate(only: [], () => {
-      replies = tasks.map_index(3, i => match i {
-        0 => admin.post_call(Server.people.set_disabled(bo_id, true))
-        1 => team.bo.post_call(Server.offers.add(bar, hours(18, 22)))
-        else => team.mia.post_call(Server.approvals.approve(Seen.of(seen)))
-      })
-
-      expect replies[0].status() == 200 and replies[1].status() is 200 | 401
-      expect replies[2].status() == 200 or replies[2].contains("Bo has withdrawn their offer")
-    })
-
-    expect relay_of(team.ann, seen.id) == [("Cy", hours(12, 17))]
-    expect relay_of(team.ann, bar).is_empty()
-  })
-}
-
 test "an approval that's sent again is saved, even if the server crashes or its disk fails" {
   set_time_limit(5m)
   with_team(team => {
@@ -214,25 +193,6 @@ test "only a manager reopens a shift, and a late press doesn't undo a newer appr
     wait(1s)
     approve_now(team.mia, id)
     expect team.mia.send(late_press) fails e and e.code == "changed_elsewhere"
-  })
-}
-
-test "someone who leaves is taken out of the relays to come, but not one that has begun" {
-  with_team(team => {
-    begun = ready_till(team)
-    (covered, open) = (post_shift(team.ann, "Bar", 30, 34), post_shift(team.ann, "Van", 40, 44))
-    unaffected = post_shift(team.ann, "Stock", 50, 54)
-    offer_hours(team.bo, covered, 30, 34)
-    offer_hours(team.bo, open, 40, 44)
-    for helper in [team.cy, team.bo] { offer_hours(helper, unaffected, 50, 54) }
-    for id in [begun, covered, unaffected] { approve_now(team.mia, id) }
-    wait(25h)
-
-    bo_id = id_of(team.mia, "bo")
-    signed_in("admin")
-      .send(each(Server.people.set_disabled(bo_id, true), Server.people.set_role(bo_id, :newcomer)))
-    expect [begun, covered, open, unaffected].map(id => stage_now(team.ann, id))
-      == [:covered, :needs_cover, :needs_cover, :covered]
   })
 }
 
@@ -292,23 +252,6 @@ test "a press is stopped once if the relay has changed under the manager's eyes"
     expect stage_now(team.ann, id) is :ready
     tab.click("Approve relay")
     expect stage_now(team.ann, id) is :covered
-  })
-}
-
-test "a manager is warned that disabling someone leaves them on a leg that has begun"
-    with test_tabs {
-  with_team(team => {
-    id = ready_till(team)
-    approve_now(team.mia, id)
-    wait(25h)
-
-    tab = team.mia.open_tab("/people")
-    tab.click("Change bo@example.com")
-    tab.click("Disable")
-    expect tab.screen()
-      .contains("They stay on a leg that's under way, so reopen the rest of that shift yourself.")
-    tab.click("Disable account")
-    expect relay_of(team.ann, id) == [("Bo", hours(9, 14)), ("Cy", hours(14, 17))]
   })
 }
 

@@ -3,7 +3,6 @@ import server/backend { Tx }
 import ../share/relay
 import ../share/spans { Minute, Span }
 import ./notices
-import ./roles
 import ./splits
 import ./state { Approval, Shift, State, Status }
 
@@ -32,12 +31,6 @@ fn halves(whole: Shift, at: Minute, leaver_ids: [Text]) -> (Shift, Shift) {
     Shift { ..whole, span: early, offers: relay.within(early, whole.offers), status },
     Shift { ..whole, span: late, offers, status: :open, rest_id: none },
   )
-}
-
-// Everyone who is disabled or a newcomer.
-pub fn leavers(tx: Tx) -> List<Text> {
-  gone = tx.members.list().items.filter(it => it.disabled or not roles.is_on_team(it.role))
-  gone.map(member => member.id)
 }
 
 // Whether the shift with this id has been cut, and no other has changed.

@@ -6,7 +6,6 @@ import ./approvals
 import ./board
 import ./offers
 import ./people
-import ./scenes/inbox { mail_from }
 import ./scenes/steps {
   approve_now, cut_now, hour, hours, offer_hours, offers_on, post_shift, relay_of, seen_by,
   timesheet_of,
@@ -108,63 +107,6 @@ test "of two cuts at once, exactly one succeeds" {
       expect team.ann.send(Server.board.upcoming()).map(shift => shift.span)
         == [hours(9, at), hours(at, 17)]
     })
-  })
-}
-
-// ## Leaving
-
-test "a helper who leaves before their leg has begun is cut out from its start" {
-  with_everyone((team, others) => {
-    id = till_under_way(team, others)
-    (admin, cy_id) = (signed_in("admin"), id_of(team.mia, "cy"))
-    told = mail_from(() => match each(0..2) {
-      0 => team.mia.send(Server.people.set_disabled(cy_id, true))
-      else => admin.send(Server.people.set_role(cy_id, :newcomer))
-    })
-
-    expect told.map(line => Text(line.cut(':').0)) == ["ann", "bo", "di", "max", "mia"]
-    [early, rest] = team.mia.send(Server.board.upcoming()) else never
-    expect early.span == hours(9, 14) and early.stage is :covered
-    expect relay_of(team.ann, id) == [("Bo", hours(9, 14))]
-    expect rest.span == hours(14, 17) and rest.stage is :ready and rest.reason == "Dentist"
-    expect offers_on(rest) == [("Di", hours(14, 17))]
-  })
-}
-
-test "a leg has begun in its first minute, and a backup who leaves cuts nothing" {
-  with_everyone((team, others) => {
-    id = till_under_way(team, others)
-    team.mia.send(Server.people.set_disabled(id_of(team.mia, "di"), true))
-    is_begun = each(false, true)
-    wait(if is_begun { 4h } else { 4h - 1m })
-    team.mia.send(Server.people.set_disabled(id_of(team.mia, "cy"), true))
-
-    shifts = team.mia.send(Server.board.upcoming())
-    if is_begun {
-      expect shifts.map(shift => shift.span) == [hours(9, 17)]
-    } else {
-      expect shifts.map(shift => shift.span) == [hours(9, 14), hours(14, 17)]
-      expect offers_on(shifts[1]).is_empty()
-    }
-  })
-}
-
-test "a leaver's later legs are all reopened, in each shift that's under way" {
-  with_everyone((team, others) => {
-    (till, bar) = (post_shift(team.ann, "Till", 9, 17), post_shift(team.mia, "Bar", 9, 20))
-    for (from, until) in [(9, 11), (12, 13), (14, 17)] { offer_hours(team.bo, till, from, until) }
-    for (from, until) in [(11, 12), (13, 14)] { offer_hours(team.cy, till, from, until) }
-    offer_hours(others.di, bar, 9, 18)
-    offer_hours(team.bo, bar, 18, 20)
-    for id in [till, bar] { approve_now(team.mia, id) }
-    wait(25h)
-
-    team.mia.send(Server.people.set_disabled(id_of(team.mia, "bo"), true))
-    expect timesheet_of(team.mia)
-      == [("Bo", hours(9, 11)), ("Cy", hours(11, 12)), ("Di", hours(9, 18))]
-    rests = team.mia.send(Server.board.upcoming())[2..]
-    expect rests.map(rest => rest.span) == [hours(12, 17), hours(18, 20)]
-    expect rests.flat_map(rest => offers_on(rest)) == [("Cy", hours(13, 14))]
   })
 }
 

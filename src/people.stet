@@ -13,7 +13,7 @@ import ../share/spans { minute_of }
 import ./account
 import ./account { UserName }
 import ./account_mail
-import ./approvals
+import ./leavers
 import ./roles
 import ./roles { Role }
 import ./state { database, State }
@@ -88,12 +88,12 @@ export mutation let_in(staff: Staff, edit _db: State, edit tx: Tx, id: Text) {
 }
 
 export mutation set_role(staff: Staff, edit db: State, edit tx: Tx, id: Text, role: Role) {
-  claim if succeeds and role is :newcomer { db.has_no_plans_for(id, minute_of(tx.now)) }
-  claim identical(db, old db) or approvals.only_drops(old db, db, id, minute_of(tx.now))
+  claim if succeeds and role is :newcomer { leavers.has_no_plans_for(db, id, minute_of(tx.now)) }
+  claim identical(db, old db) or leavers.only_drops(old db, db, id, minute_of(tx.now))
 
   roles.check_at_least(staff.role, :admin)
   members.set_role(edit tx, id, role.rank(), members.as_staff(staff), database)
-  if role is :newcomer { approvals.drop_helper(edit db, edit tx, id) }
+  if role is :newcomer { leavers.drop_helper(edit db, edit tx, id) }
 }
 
 // For someone who has left. They're signed out and can't sign in, and their offers lapse.
@@ -104,12 +104,12 @@ export mutation set_disabled(
   id: Text,
   is_disabled: Bool,
 ) {
-  claim if succeeds and is_disabled { db.has_no_plans_for(id, minute_of(tx.now)) }
-  claim identical(db, old db) or approvals.only_drops(old db, db, id, minute_of(tx.now))
+  claim if succeeds and is_disabled { leavers.has_no_plans_for(db, id, minute_of(tx.now)) }
+  claim identical(db, old db) or leavers.only_drops(old db, db, id, minute_of(tx.now))
 
   if is_disabled {
     members.disable(edit tx, id, members.as_staff(staff), database)
-    approvals.drop_helper(edit db, edit tx, id)
+    leavers.drop_helper(edit db, edit tx, id)
   } else {
     members.enable(edit tx, id, members.as_staff(staff), database)
   }

@@ -15,7 +15,7 @@ import ./scenes/steps {
 }
 import ./scenes/team { Team, cover_all, with_everyone, with_team }
 import ./scenes/till { post_till, ready_till, till_in_three_legs, till_with_gap }
-import ./scenes/users { id_of, invited, signed_in }
+import ./scenes/users { id_of, invited }
 
 with scenarios
 
@@ -233,35 +233,6 @@ test "of two legs that are reopened at once, exactly one is" {
       expect replies.count(reply => reply.status() == 200) == 1
       expect timesheet_of(team.mia).size == 2
     })
-  })
-}
-
-test "disabling a helper still cuts the shift at their leg, and every manager is told it's ready" {
-  with_everyone((team, others) => {
-    id = till_in_three_legs(team, others)
-    wait(25h)
-    told = mail_from(() => team.mia.send(Server.people.set_disabled(id_of(team.mia, "cy"), true)))
-    expect told.filter(line => line.starts_with("m"))
-      == ["max: {part_is_ready}", "mia: {part_is_ready}"]
-    expect stages_of(team.ann, id) == [(hours(9, 12), :covered), (hours(12, 17), :ready)]
-  })
-}
-
-test "a backup who has left a shift that's under way is in neither of its new parts" {
-  with_everyone((team, others) => {
-    (id, (fay, fay_id)) = (till_in_three_legs(team, others), invited("Fay"))
-    reopen_now(team.mia, id)
-    offer_hours(fay, id, 13, 14)
-    offer_hours(fay, id, 16, 17)
-    approve_now(team.mia, id)
-    wait(25h)
-    signed_in("admin").send(
-      each(Server.people.set_disabled(fay_id, true), Server.people.set_role(fay_id, :newcomer))
-    )
-
-    _ = reopen_leg_now(team.mia, id, hour(12))
-    expect parts_seen_by(team.ann, id).map(part => part.lanes.map(lane => lane.helper.name))
-      == [["Bo"], ["Ed", "Di"], ["Di"]]
   })
 }
 

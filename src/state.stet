@@ -97,6 +97,19 @@ pub fn Shift.helper_ids(self) -> List<Text> {
   ids
 }
 
+// Removes the helper's offers. If the approved relay needs them, the shift is reopened.
+pub fn Shift.without_helper(self, helper_id: Str) -> Shift {
+  claim result.status is :open or result.status == @status
+  claim if relay.are_apart(@offers) { relay.are_apart(result.offers) }
+  claim every leg in result.approved_legs() {
+    if relay.is_offered(leg, @offers) { relay.is_offered(leg, result.offers) }
+  }
+
+  offers = @offers.filter(offer => offer.helper_id != helper_id)
+  is_needed = @approved_legs().any(leg => leg.helper_id == helper_id)
+  Shift { ..self, offers, status: if is_needed { :open } else { @status } }
+}
+
 pub data ShiftIndexes {
   start: store.Index<Int>,
   covered_start: store.Index<Int>,

@@ -15,21 +15,6 @@ pub spec fn State.is_busy(self, person_id: Str, minute: Minute) -> Bool {
   }
 }
 
-// Whether this shift is still to come and has an offer from the helper, without which a valid relay
-// has no leg for them either, or is under way and has a leg of theirs that hasn't begun.
-pub spec fn State.counts_on(self, helper_id: Str, id: Text, now: Minute) -> Bool {
-  @shifts.row(id) is some(shift)
-    and if now < shift.span.start {
-      shift.status is not :canceled and shift.offers.any(offer => offer.helper_id == helper_id)
-    } else {
-      shift.approved_legs().any(leg => leg.helper_id == helper_id and now < leg.span.start)
-    }
-}
-
-pub spec fn State.has_no_plans_for(self, helper_id: Str, now: Minute) -> Bool {
-  every id: Text { not @counts_on(helper_id, id, now) }
-}
-
 spec fn State.has_only_valid_relays(self) -> Bool {
   every id: Text { has_valid_relay(@shifts.row(id)) }
 }

@@ -1,5 +1,20 @@
-// What `drop_helper` has done so far, as it goes through the board. None of this runs.
-part of approvals
+// What `drop_helper` does, and has done so far as it goes through the board. None of this runs.
+part of leavers
+
+pub spec fn has_no_plans_for(db: State, helper_id: Str, now: Minute) -> Bool {
+  every id: Text { not counts_on(db, helper_id, id, now) }
+}
+
+// Whether this shift is still to come and has an offer from the helper, without which a valid relay
+// has no leg for them either, or is under way and has a leg of theirs that hasn't begun.
+spec fn counts_on(db: State, helper_id: Str, id: Text, now: Minute) -> Bool {
+  db.shifts.row(id) is some(shift)
+    and if now < shift.span.start {
+      shift.status is not :canceled and shift.offers.any(offer => offer.helper_id == helper_id)
+    } else {
+      shift.approved_legs().any(leg => leg.helper_id == helper_id and now < leg.span.start)
+    }
+}
 
 // This is what the proofs of the store's rules need to know of it.
 pub spec fn only_drops(before: State, after: State, helper_id: Str, now: Minute) -> Bool {
@@ -33,7 +48,7 @@ spec fn is_partly_dropped(
   every id: Text {
     is_untouched(before, after, id)
       or (is_settled(before, after, id, helper_id, leaver_ids, now)
-        and not after.counts_on(helper_id, id, now))
+        and not counts_on(after, helper_id, id, now))
   }
 }
 
@@ -58,7 +73,7 @@ spec fn is_settled(
   was = before.shifts.row(id) else return shift.cut_from is some(whole_id)
     and is_cut_out(before, after, whole_id, id, helper_id, leaver_ids, now)
   if after.reasons.row(id) != before.reasons.row(id) { return false }
-  if not was.has_started(now) { return shift == without_helper(was, helper_id) }
+  if not was.has_started(now) { return shift == was.without_helper(helper_id) }
   shift.rest_id is some(rest_id)
     and is_cut_out(before, after, id, rest_id, helper_id, leaver_ids, now)
 }
@@ -103,18 +118,20 @@ proof fn cutting_settles(
   require cuts.has_cut(so_far, after, id, rest_id, at, leaver_ids)
   claim is_partly_dropped(before, after, helper_id, leaver_ids, now)
   claim every key: Text {
-    if after.counts_on(helper_id, key, now) { key != id and so_far.counts_on(helper_id, key, now) }
+    if counts_on(after, helper_id, key, now) {
+      key != id and counts_on(so_far, helper_id, key, now)
+    }
   }
 
   whole = so_far.shifts.row(id) else return
   early = after.shifts.row(id) else return
   rest = after.shifts.row(rest_id) else return
-  prove so_far.counts_on(helper_id, id, now)
+  prove counts_on(so_far, helper_id, id, now)
   prove is_untouched(before, so_far, id) and is_untouched(before, so_far, rest_id)
   prove is_cut_out(before, after, id, rest_id, helper_id, leaver_ids, now)
   keeps_no_later_leg(at, whole, early, rest, leaver_ids)
-  prove not after.counts_on(helper_id, id, now)
-  prove not after.counts_on(helper_id, rest_id, now)
+  prove not counts_on(after, helper_id, id, now)
+  prove not counts_on(after, helper_id, rest_id, now)
   prove every key: Text {
     if is_settled(before, so_far, key, helper_id, leaver_ids, now)
         and not is_untouched(before, so_far, key) {
@@ -133,19 +150,21 @@ proof fn removing_settles(
   now: Minute,
 ) {
   require is_partly_dropped(before, so_far, helper_id, leaver_ids, now)
-  require so_far.counts_on(helper_id, id, now)
+  require counts_on(so_far, helper_id, id, now)
   require so_far.shifts.row(id) is some(shift)
     and not shift.has_started(now)
-    and after.shifts.row(id) == without_helper(shift, helper_id)
+    and after.shifts.row(id) == shift.without_helper(helper_id)
   require after.shifts.differs_only_at(so_far.shifts, id)
     and identical(after.reasons, so_far.reasons)
   claim is_partly_dropped(before, after, helper_id, leaver_ids, now)
   claim every key: Text {
-    if after.counts_on(helper_id, key, now) { key != id and so_far.counts_on(helper_id, key, now) }
+    if counts_on(after, helper_id, key, now) {
+      key != id and counts_on(so_far, helper_id, key, now)
+    }
   }
 
   prove is_untouched(before, so_far, id)
-  prove not after.counts_on(helper_id, id, now)
+  prove not counts_on(after, helper_id, id, now)
   prove every key: Text { key == id or after.shifts.row(key) == so_far.shifts.row(key) }
 }
 
