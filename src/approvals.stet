@@ -16,6 +16,19 @@ import ./shown { SeenRelay }
 import ./splits
 import ./state { Approval, Shift, State }
 
+// Whether the user is a manager, and their page showed the shift's hours and relay as they are now.
+spec fn is_up_to_date_manager(db: State, user: User, seen: Seen<SeenRelay>) -> Bool {
+  id = seen.value.id
+  shift = db.shifts.row(id) else return false
+  latest = if shift.status is :covered(approval) {
+    SeenRelay { id, span: shift.span, legs: approval.legs, approved_at: approval.at }
+  } else {
+    SeenRelay { id, span: shift.span, legs: cover.legs_of(db, shift), approved_at: none }
+  }
+
+  user.role >= Role.manager.rank() and identical(seen, Seen.of(latest))
+}
+
 export mutation approve(user: User, edit db: State, edit tx: Tx, seen: Seen<SeenRelay>) {
   // What's saved is the relay that the manager saw, which is still the proposal. Each of its
   // helpers is still offering those minutes, and has nowhere else to be.
@@ -30,15 +43,11 @@ export mutation approve(user: User, edit db: State, edit tx: Tx, seen: Seen<Seen
 
   // A manager who has seen the latest proposal can approve it in time, if it's complete.
   claim if (old db).shifts.row(seen.value.id) is some(was) {
-    legs = cover.legs_of(old db, was)
-    latest = SeenRelay { id: seen.value.id, span: was.span, legs, approved_at: none }
     is_ready = was.status is :open
       and minute_of(tx.now) < was.span.start
       and relay.are_apart(was.offers)
-      and relay.runs_through(was.span, latest.legs)
-    if is_ready and user.role >= Role.manager.rank() and identical(seen, Seen.of(latest)) {
-      succeeds
-    }
+      and relay.runs_through(was.span, cover.legs_of(old db, was))
+    if is_ready and is_up_to_date_manager(old db, user, seen) { succeeds }
   }
 
   claim db.shifts.differs_only_at((old db).shifts, seen.value.id)
@@ -127,14 +136,11 @@ export mutation approve_covered(user: User, edit db: State, edit tx: Tx, seen: S
   // A manager who has seen the latest proposal can do this in time, if it has a leg and a gap.
   claim if (old db).shifts.row(seen.value.id) is some(was) {
     legs = cover.legs_of(old db, was)
-    latest = SeenRelay { id: seen.value.id, span: was.span, legs, approved_at: none }
     is_partly_covered = was.status is :open
       and minute_of(tx.now) < was.span.start
       and not legs.is_empty()
       and not relay.gaps(was.span, legs).is_empty()
-    if is_partly_covered and user.role >= Role.manager.rank() and identical(seen, Seen.of(latest)) {
-      succeeds
-    }
+    if is_partly_covered and is_up_to_date_manager(old db, user, seen) { succeeds }
   }
 
   id = seen.value.id
@@ -194,11 +200,10 @@ export mutation move_handover(
 
   // A manager who has seen the latest relay can make any move that's possible, and no other.
   claim if (old db).shifts.row(seen.value.id) is some(was) and was.status is :covered(approval) {
-    Approval { legs, at, .. } = approval
-    latest = SeenRelay { id: seen.value.id, span: was.span, legs, approved_at: at }
-    is_allowed = minute_of(tx.now) < was.span.start and user.role >= Role.manager.rank()
+    legs = approval.legs
+    is_in_time = minute_of(tx.now) < was.span.start
     is_sound = state.has_valid_relay(was) and relay.are_apart(was.offers)
-    if is_allowed and is_sound and identical(seen, Seen.of(latest)) {
+    if is_in_time and is_sound and is_up_to_date_manager(old db, user, seen) {
       succeeds == any i in 1..legs.size {
         legs[i].span.start == from and handovers.is_possible(old db, was, i, to)
       }
@@ -215,9 +220,8 @@ export mutation move_handover(
     "This shift's hours or its relay have changed. Look it over, and move the handover again.",
   )
 
-  position = given.find_where(leg => leg.span.start == from) else 0
-  if position == 0 { fail calls.invalid("There's no handover at that time.") }
-
+  position =
+    handovers.position_of(from, given) else fail calls.invalid("There's no handover at that time.")
   legs = handovers.move(db, shift, position, to)
   approval = Approval { legs, manager_id: user.id, at: tx.now }
   db.shifts.put(id, Shift { ..shift, status: :covered(approval) })
@@ -260,13 +264,9 @@ export mutation reopen_rest(
   }
 
   // A manager who has seen the latest relay can choose any minute of it that hasn't begun.
-  claim if (old db).shifts.row(seen.value.id) is some(was) and was.status is :covered(approval) {
-    Approval { legs, at, .. } = approval
-    latest = SeenRelay { id: seen.value.id, span: was.span, legs, approved_at: at }
+  claim if (old db).shifts.row(seen.value.id) is some(was) and was.status is :covered(_) {
     is_in_time = was.span.start <= minute_of(tx.now) < from < was.span.end
-    if is_in_time and user.role >= Role.manager.rank() and identical(seen, Seen.of(latest)) {
-      succeeds
-    }
+    if is_in_time and is_up_to_date_manager(old db, user, seen) { succeeds }
   }
 
   claim every id: Text {
@@ -315,12 +315,8 @@ export mutation reopen_leg(
 
   // A manager who has seen the latest relay can choose any leg that hasn't begun.
   claim if (old db).shifts.row(seen.value.id) is some(was) and was.status is :covered(approval) {
-    Approval { legs, at, .. } = approval
-    latest = SeenRelay { id: seen.value.id, span: was.span, legs, approved_at: at }
-    is_in_time = minute_of(tx.now) < from and any leg in legs { leg.span.start == from }
-    if is_in_time and user.role >= Role.manager.rank() and identical(seen, Seen.of(latest)) {
-      succeeds
-    }
+    is_in_time = minute_of(tx.now) < from and any leg in approval.legs { leg.span.start == from }
+    if is_in_time and is_up_to_date_manager(old db, user, seen) { succeeds }
   }
 
   (id, now) = (seen.value.id, minute_of(tx.now))

@@ -58,6 +58,12 @@ fn leeway_between(early: Piece, late: Piece, spare: [Piece]) -> Leeway {
   Leeway { at, times: Span { start: earliest, end: latest + 1 } }
 }
 
+// The position of the leg that takes over at this minute. The first takes over from nobody.
+pub fn position_of(handover: Minute, legs: [Piece]) -> Int? {
+  position = try legs.find_where(leg => leg.span.start == handover)
+  if position > 0 { position } else { none }
+}
+
 // The shift's legs, once the handover before the one at this position is at `to`. If it can't be,
 // this fails and says why.
 pub fn move(db: State, shift: Shift, position: Int, to: Minute) -> List<Piece> {
