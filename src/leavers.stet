@@ -3,9 +3,9 @@ part leavers_proofs
 
 import server/backend { Tx }
 import ../share/spans { Minute, minute_of }
-import ./cover
 import ./cuts
 import ./notices
+import ./readiness
 import ./roles
 import ./splits
 import ./state { Shift, State }
@@ -70,16 +70,7 @@ pub fn drop_helper(edit db: State, edit tx: Tx, helper_id: Str) {
   }
 
   proof is_sound_so_far(old db, db, helper_id, leaver_ids, now)
-  tell_self_if_ready(db, edit tx, reopened_ids)
-}
-
-// Whoever drops a helper isn't looking at these shifts. knock_on.stet tells the other managers.
-fn tell_self_if_ready(db: State, edit tx: Tx, shift_ids: [Text]) {
-  manager_id = copy tx.user_id
-  for id in shift_ids {
-    shift = db.shifts.get(id) else panic("no shift is removed")
-    if cover.is_complete(db, shift) { notices.tell_all(edit tx, [manager_id], :ready, id) }
-  }
+  readiness.after_leaving(db, edit tx, reopened_ids)
 }
 
 fn next_leg_start(shift: Shift, helper_id: Str, now: Minute) -> Minute? {

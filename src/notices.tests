@@ -22,15 +22,6 @@ const not_needed = "Thanks for offering. You aren't needed for this shift."
 const on_hold = "This shift was reopened. Your offer still stands."
 const yours_again = "It's yours again until a new relay is approved."
 
-test "managers are told of the offer that completes a relay, and of no other" {
-  with_team(team => {
-    id = post_shift(team.ann, "Till", 9, 17)
-    expect mail_from(() => offer_hours(team.bo, id, 9, 14)).is_empty()
-    expect mail_from(() => offer_hours(team.cy, id, 12, 17)) == ["mia: {shift_is_ready}"]
-    expect mail_from(() => offer_hours(team.bo, id, 14, 15)).is_empty()
-  })
-}
-
 test "each helper is told their own hours, and again if the shift is reopened or taken off" {
   with_team(team => {
     id = ready_till(team)

@@ -6,8 +6,8 @@ import ../share/spans { Minute, Span, minute_of }
 import ./access
 import ./cover
 import ./local_hours
-import ./notices
 import ./posted_shift { PostedShift }
+import ./readiness
 import ./state { Shift, State }
 
 // This keeps one person from filling a shift's timeline with crumbs.
@@ -27,11 +27,7 @@ export mutation add(user: User, edit db: State, edit tx: Tx, id: Text, span: Spa
 
   shift = access.shift_to(:offer, db, user, id, minute_of(tx.now))
   offered = Shift { ..shift, offers: with_offer(shift, Piece { helper_id: user.id, span }) }
-  if cover.is_complete(db, offered) and not cover.is_complete(db, shift) {
-    managers = notices.manager_ids(tx)
-    notices.tell(edit tx, managers, :ready, id)
-  }
-
+  readiness.after_offer(db, edit tx, id, shift, offered)
   db.shifts.put(id, offered)
 }
 
