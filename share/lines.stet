@@ -10,5 +10,5 @@ fn is_break_or_control(c: Char) -> Bool {
 
 // Each run of line breaks and other control characters becomes a space.
 pub fn flatten(text: Str) -> Text {
-  unicode.split_where(text, is_break_or_control).filter(part => not part.is_empty()).join(" ")
+  unicode.split_where(text, is_break_or_control).filter(run => not run.is_empty()).join(" ")
 }

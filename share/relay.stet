@@ -159,14 +159,14 @@ pub fn hours_of(helper_id: Str, pieces: [Piece]) -> List<Span> {
   own.map(piece => piece.span).sorted_by(span => span.start)
 }
 
-// The parts of the pieces that are in the span, in the same order.
+// The pieces, trimmed to the span, in the same order.
 pub fn within(span: Span, pieces: [Piece]) -> List<Piece> {
   claim every helper_id: Text, minute: Minute {
     has_minute(result, helper_id, minute)
       == (span.start <= minute < span.end and has_minute(pieces, helper_id, minute))
   }
 
-  claim every part in result { span.contains(part.span) and is_offered(part, pieces) }
+  claim every kept in result { span.contains(kept.span) and is_offered(kept, pieces) }
   claim if are_apart(pieces) { are_apart(result) }
 
   pieces.filter_map(piece => Piece {

@@ -22,7 +22,7 @@ pub fn Span.stretched_over(self, other: Span) -> Span {
   Span { start: min(@start, other.start), end: max(@end, other.end) }
 }
 
-// The part of this span that's in the other, if any.
+// The minutes of this span that are in the other, if any.
 pub fn Span.within(self, other: Span) -> Span? {
   if not @overlaps(other) { return none }
   Span { start: max(@start, other.start), end: min(@end, other.end) }
@@ -39,21 +39,21 @@ pub fn Span.without(self, others: [Span]) -> List<Span> {
     is_within_one(result, inner) == (@contains(inner) and not others.any(it => it.overlaps(inner)))
   }
 
-  var parts: List<Span> = [self]
+  var left: List<Span> = [self]
   for done, other in others {
     invariant every minute: Minute {
-      is_in(parts, minute) == (@has(minute) and not is_in(others[..done], minute))
+      is_in(left, minute) == (@has(minute) and not is_in(others[..done], minute))
     }
 
     invariant every inner: Span {
-      is_within_one(parts, inner)
+      is_within_one(left, inner)
         == (@contains(inner) and not others[..done].any(it => it.overlaps(inner)))
     }
 
-    parts = cut_out(parts, other)
+    left = cut_out(left, other)
   }
 
-  parts
+  left
 }
 
 fn cut_out(spans: [Span], hole: Span) -> List<Span> {
@@ -65,22 +65,22 @@ fn cut_out(spans: [Span], hole: Span) -> List<Span> {
     is_within_one(result, inner) == (is_within_one(spans, inner) and not hole.overlaps(inner))
   }
 
-  var parts = List<Span>()
+  var left = List<Span>()
   for done, Span { start, end } in spans {
     invariant every minute: Minute {
-      is_in(parts, minute) == (is_in(spans[..done], minute) and not hole.has(minute))
+      is_in(left, minute) == (is_in(spans[..done], minute) and not hole.has(minute))
     }
 
     invariant every inner: Span {
-      is_within_one(parts, inner)
+      is_within_one(left, inner)
         == (is_within_one(spans[..done], inner) and not hole.overlaps(inner))
     }
 
-    if start < hole.start { parts.push(Span { start, end: min(end, hole.start) }) }
-    if hole.end < end { parts.push(Span { start: max(start, hole.end), end }) }
+    if start < hole.start { left.push(Span { start, end: min(end, hole.start) }) }
+    if hole.end < end { left.push(Span { start: max(start, hole.end), end }) }
   }
 
-  parts
+  left
 }
 
 spec fn is_in(spans: [Span], minute: Minute) -> Bool {

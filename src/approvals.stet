@@ -23,7 +23,7 @@ spec fn is_up_to_date_manager(db: State, user: User, seen: Seen<SeenRelay>) -> B
   latest = if shift.status is :covered(approval) {
     SeenRelay { id, span: shift.span, legs: approval.legs, approved_at: approval.at }
   } else {
-    SeenRelay { id, span: shift.span, legs: cover.legs_of(db, shift), approved_at: none }
+    SeenRelay { id, span: shift.span, legs: cover.current_legs(db, shift), approved_at: none }
   }
 
   user.role >= Role.manager.rank() and identical(seen, Seen.of(latest))
@@ -35,7 +35,7 @@ export mutation approve(user: User, edit db: State, edit tx: Tx, seen: Seen<Seen
   claim if succeeds {
     (old db).shifts.row(seen.value.id) is some(was)
       and was.status is :open
-      and seen.value.legs == cover.legs_of(old db, was)
+      and seen.value.legs == cover.current_legs(old db, was)
       and cover.is_possible(old db, was, seen.value.legs)
       and db.shifts.row(seen.value.id)?.approved_legs() == seen.value.legs
       and db.offers_for(seen.value.id) == was.offers
@@ -46,7 +46,7 @@ export mutation approve(user: User, edit db: State, edit tx: Tx, seen: Seen<Seen
     is_ready = was.status is :open
       and minute_of(tx.now) < was.span.start
       and relay.are_apart(was.offers)
-      and relay.runs_through(was.span, cover.legs_of(old db, was))
+      and relay.runs_through(was.span, cover.current_legs(old db, was))
     if is_ready and is_up_to_date_manager(old db, user, seen) { succeeds }
   }
 
@@ -58,7 +58,7 @@ export mutation approve(user: User, edit db: State, edit tx: Tx, seen: Seen<Seen
   // This comes before the comparison, so that the manager is told just what has gone wrong.
   check_relay(db, shift, legs)
   seen.check_unchanged(
-    SeenRelay(id, shift, cover.legs_of(db, shift)),
+    SeenRelay(id, shift, cover.current_legs(db, shift)),
     "The proposed relay has changed. Look it over, and approve it again.",
   )
 
@@ -128,14 +128,14 @@ export mutation approve_covered(user: User, edit db: State, edit tx: Tx, seen: S
     (old db).shifts.row(seen.value.id) is some(was)
       and was.status is :open
       and seen.value.span == was.span
-      and seen.value.legs == cover.legs_of(old db, was)
+      and seen.value.legs == cover.current_legs(old db, was)
       and splits.has_approved(old db, db, seen.value.id, approval)
       and splits.only_splits(old db, db, seen.value.id)
   }
 
   // A manager who has seen the latest proposal can do this in time, if it has a leg and a gap.
   claim if (old db).shifts.row(seen.value.id) is some(was) {
-    legs = cover.legs_of(old db, was)
+    legs = cover.current_legs(old db, was)
     is_partly_covered = was.status is :open
       and minute_of(tx.now) < was.span.start
       and not legs.is_empty()
@@ -145,7 +145,7 @@ export mutation approve_covered(user: User, edit db: State, edit tx: Tx, seen: S
 
   id = seen.value.id
   shift = access.shift_to(:approve, db, user, id, minute_of(tx.now))
-  legs = cover.legs_of(db, shift)
+  legs = cover.current_legs(db, shift)
   seen.check_unchanged(
     SeenRelay(id, shift, legs),
     "This shift's hours or its proposed relay have changed. Look it over, and approve it again.",

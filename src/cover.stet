@@ -6,7 +6,7 @@ import ../share/spans { Minute, Span }
 import ./state { Shift, State }
 
 // The legs that were approved, or else the ones that are proposed.
-pub fn legs_of(db: State, shift: Shift) -> List<Piece> {
+pub fn current_legs(db: State, shift: Shift) -> List<Piece> {
   claim if shift.status is :covered(approval) { result == approval.legs }
 
   claim if shift.status is :open { may_be_proposed(db, shift, result) }
@@ -38,17 +38,17 @@ pub fn legs_of(db: State, shift: Shift) -> List<Piece> {
   // Otherwise one person's many shifts on one day would each have to look through all the others.
   if shift.offers.is_empty() { return [] }
 
-  parts = free_parts(shift.offers, duties_during(db, shift.span))
-  legs = relay.propose(shift.span, parts)
-  proof relay.is_whole_without_gaps(shift.span, parts)
+  free = free_pieces(shift.offers, duties_during(db, shift.span))
+  legs = relay.propose(shift.span, free)
+  proof relay.is_whole_without_gaps(shift.span, free)
   prove every rival: List<Piece> {
     if relay.are_apart(shift.offers) and is_possible(db, shift, rival) {
       relay.runs_through(shift.span, legs) and legs.size <= rival.size
     }
   } by {
     if relay.are_apart(shift.offers) and is_possible(db, shift, rival) {
-      prove every leg in rival { relay.is_offered(leg, parts) } by { stays_whole(db, shift, leg) }
-      relay.proposes_fewest_handovers(shift.span, parts, rival)
+      prove every leg in rival { relay.is_offered(leg, free) } by { stays_whole(db, shift, leg) }
+      relay.proposes_fewest_handovers(shift.span, free, rival)
     }
   }
 
@@ -56,7 +56,7 @@ pub fn legs_of(db: State, shift: Shift) -> List<Piece> {
 }
 
 pub fn is_complete(db: State, shift: Shift) -> Bool {
-  relay.runs_through(shift.span, legs_of(db, shift))
+  relay.runs_through(shift.span, current_legs(db, shift))
 }
 
 // Who has to work when, on every shift that shares a minute with `span`.
@@ -71,7 +71,7 @@ pub fn duties_during(db: State, span: Span) -> List<Piece> {
 }
 
 // The offers, without the minutes in which their helpers have a duty.
-pub fn free_parts(offers: [Piece], duties: [Piece]) -> List<Piece> {
+pub fn free_pieces(offers: [Piece], duties: [Piece]) -> List<Piece> {
   claim every helper_id: Text, minute: Minute {
     has_minute(result, helper_id, minute)
       == (has_minute(offers, helper_id, minute) and not has_minute(duties, helper_id, minute))

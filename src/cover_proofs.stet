@@ -26,7 +26,7 @@ pub spec fn may_be_proposed(db: State, shift: Shift, legs: [Piece]) -> Bool {
 // Cutting out the busy hours leaves each leg that could be worked in one piece.
 pub proof fn stays_whole(db: State, shift: Shift, leg: Piece) {
   require relay.are_apart(shift.offers) and can_work_leg(db, shift, leg)
-  claim relay.is_offered(leg, free_parts(shift.offers, duties_during(db, shift.span)))
+  claim relay.is_offered(leg, free_pieces(shift.offers, duties_during(db, shift.span)))
 
   relay.lies_in_one_offer(leg, shift.offers)
   prove every duty in duties_during(db, shift.span) { not duty.clashes_with(leg) } by {

@@ -20,7 +20,7 @@ pub fn leeways(db: State, shift: Shift) -> List<Leeway> {
   if legs.size < 2 { return [] }
 
   // The shift's own legs are duties too, so this is what each helper could still take on.
-  spare = cover.free_parts(shift.offers, cover.duties_during(db, shift.span))
+  spare = cover.free_pieces(shift.offers, cover.duties_during(db, shift.span))
   found = List.filled_by(legs.size - 1, i => leeway_between(legs[i], legs[i + 1], spare))
   prove every i in 0..found.size {
     every to: Minute {

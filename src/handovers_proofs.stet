@@ -59,7 +59,7 @@ proof fn lengthens_within_offer(leg: Piece, longer: Piece, offers: [Piece]) {
   if relay.are_apart(offers) and is_all_offered { relay.lies_in_one_offer(longer, offers) }
 }
 
-// A move is possible just if the minutes that it hands over are in one of the helper's free parts.
+// A move is possible just if the minutes that it hands over are in one of the helper's free pieces.
 proof fn has_spare_hours(db: State, shift: Shift, position: Int, to: Minute) {
   spec legs = shift.approved_legs()
 
@@ -67,7 +67,7 @@ proof fn has_spare_hours(db: State, shift: Shift, position: Int, to: Minute) {
 
   spec from = legs[position].span.start
   spec helper_id = legs[if from < to { position - 1 } else { position }].helper_id
-  spec spare = cover.free_parts(shift.offers, cover.duties_during(db, shift.span))
+  spec spare = cover.free_pieces(shift.offers, cover.duties_during(db, shift.span))
   spec is_inside = legs[position - 1].span.start < to < legs[position].span.end
   claim if relay.are_apart(shift.offers) and to != from {
     is_possible(db, shift, position, to)

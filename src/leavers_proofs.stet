@@ -181,7 +181,7 @@ proof fn is_sound_so_far(
   claim state.has_only_true_splits(before, after, now)
 
   prove every id: Text {
-    if state.is_split(before.shifts.row(id), after.shifts.row(id)) {
+    if state.becomes_part(before.shifts.row(id), after.shifts.row(id)) {
       state.is_in_true_split(before, after, id, now)
     }
   } by {
@@ -202,7 +202,7 @@ proof fn cutting_is_true(
   now: Minute,
 ) {
   require is_all_settled(before, after, helper_id, leaver_ids, now)
-  require state.is_split(before.shifts.row(id), after.shifts.row(id))
+  require state.becomes_part(before.shifts.row(id), after.shifts.row(id))
   claim state.is_in_true_split(before, after, id, now)
 
   half = after.shifts.row(id) else return

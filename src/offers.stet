@@ -90,9 +90,9 @@ export query forecast(user: User, db: State, now: Now, id: Text, span: Span) -> 
 
   offer = Piece { helper_id: user.id, span }
   offers = with_offer(shift, offer) catch refusal { return :refused(refusal.message) }
-  if cover.free_parts([offer], cover.duties_during(db, span)).is_empty() { return :busy }
+  if cover.free_pieces([offer], cover.duties_during(db, span)).is_empty() { return :busy }
 
-  legs = cover.legs_of(db, Shift { ..shift, offers })
+  legs = cover.current_legs(db, Shift { ..shift, offers })
   (own, gaps) = (relay.hours_of(user.id, legs), relay.gaps(shift.span, legs))
   if own.is_empty() {
     :spare

@@ -16,7 +16,7 @@ pub fn PostedShift.new(db: State, id: Text) -> PostedShift {
 
   var parts = db.shifts.get_all([first_id]), done = 0
   while done < parts.size {
-    parts.append(db.shifts_cut_from(parts[done].0))
+    parts.append(db.parts_taken_from(parts[done].0))
     done += 1
   }
 

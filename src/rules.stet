@@ -20,7 +20,7 @@ pub State is saved_state.Stored {
     kept_splits = tx.keeps_rule(
       "only a manager cuts or splits a shift, and its parts are exactly what it was",
       shifts.all_changes(before.shifts, (id, was, now) => {
-        if not is_split(was, now) { return true }
+        if not becomes_part(was, now) { return true }
         is_manager
           and is_true_part(before, after, id, minute)
           and (was is none or is_shared_out(before, after, id))
@@ -41,7 +41,7 @@ pub State is saved_state.Stored {
     kept_clock = tx.keeps_rule(
       "the shifts on the board are in the workplace's time zone",
       shifts.all_changes(before.shifts, (_, was, now) => {
-        is_split(was, now) or now is none or now?.zone == was?.zone or now?.zone == zone
+        becomes_part(was, now) or now is none or now?.zone == was?.zone or now?.zone == zone
       }) and (zone == before.zone or before.shifts_ending_after(minute).is_empty()),
     )
     proved require kept_clock
@@ -91,7 +91,7 @@ pub State is saved_state.Stored {
       "a shift's owner, hours, job, note and zone never change",
       shifts.all_changes(
         before.shifts,
-        (_, was, now) => is_split(was, now) or keeps_details(was, now),
+        (_, was, now) => becomes_part(was, now) or keeps_details(was, now),
       ),
     )
     proved require kept_details
@@ -100,7 +100,7 @@ pub State is saved_state.Stored {
       "a shift doesn't change once it has started",
       shifts.all_changes(
         before.shifts,
-        (_, was, now) => is_split(was, now) or starts_after(minute, now),
+        (_, was, now) => becomes_part(was, now) or starts_after(minute, now),
       ),
     )
     proved require kept_deadline
@@ -108,7 +108,7 @@ pub State is saved_state.Stored {
     kept_offers = tx.keeps_rule(
       "an offer is its helper's, though a manager may remove it",
       shifts.all_changes(before.shifts, (_, was, now) => {
-        if is_split(was, now) { return true }
+        if becomes_part(was, now) { return true }
         adds_only_own(tx.user_id, offers_of(was), offers_of(now))
           and (is_manager or adds_only_own(tx.user_id, offers_of(now), offers_of(was)))
       }),
@@ -118,7 +118,10 @@ pub State is saved_state.Stored {
     kept_cover = tx.keeps_rule(
       "only a manager changes who covers a shift",
       is_manager
-        or shifts.all_changes(before.shifts, (_, was, now) => legs_of(was) == legs_of(now)),
+        or shifts.all_changes(
+          before.shifts,
+          (_, was, now) => approved_legs_of(was) == approved_legs_of(now),
+        ),
     )
     proved require kept_cover
 
@@ -143,7 +146,9 @@ pub State is saved_state.Stored {
     kept_order = tx.keeps_rule(
       "a shift begins open, stays off the board, and has to be reopened unless one handover moves",
       shifts.all_changes(before.shifts, (_, was, now) => {
-        is_split(was, now) or may_follow(was?.status, now?.status) or moves_one_handover(was, now)
+        becomes_part(was, now)
+          or may_follow(was?.status, now?.status)
+          or moves_one_handover(was, now)
       }),
     )
     proved require kept_order
@@ -152,7 +157,7 @@ pub State is saved_state.Stored {
       "an approval says who gave it, and when",
       shifts.all_changes(before.shifts, (_, was, now) => {
         approval = now?.approval() else return true
-        (is_split(was, now) and source_of(before, was, now)?.approval() is not none)
+        (becomes_part(was, now) and source_of(before, was, now)?.approval() is not none)
           or was?.approval() == approval
           or (approval.manager_id == tx.user_id and approval.at == tx.now)
       }),
@@ -212,13 +217,13 @@ pub fn has_valid_relay(row: Shift?) -> Bool {
 fn State.double_books(self, id: Text) -> Bool {
   claim result != @has_no_clash_at(id)
 
-  legs_of(@shifts.get(id)).any(leg => @is_booked_elsewhere(id, leg))
+  approved_legs_of(@shifts.get(id)).any(leg => @is_booked_elsewhere(id, leg))
 }
 
 // Whether the leg clashes with the approved relay of any shift but the one with this id.
 fn State.is_booked_elsewhere(self, id: Str, leg: Piece) -> Bool {
   claim result == any other_id: Text {
-    other_id != id and legs_of(@shifts.row(other_id)).any(it => it.clashes_with(leg))
+    other_id != id and approved_legs_of(@shifts.row(other_id)).any(it => it.clashes_with(leg))
   }
 
   @shifts_during(leg.span).any(((other_id, other)) => {
@@ -240,23 +245,24 @@ fn State.adds_cover_on_own_shift(self, was: Shift?, now: Shift?) -> Bool {
     @shifts.row(id) is some(own)
       and own.status is :open
       and own.span.start <= minute < own.span.end
-      and relay.has_minute(legs_of(now), own.owner_id, minute)
-      and not relay.has_minute(legs_of(was), own.owner_id, minute)
+      and relay.has_minute(approved_legs_of(now), own.owner_id, minute)
+      and not relay.has_minute(approved_legs_of(was), own.owner_id, minute)
   }
 
-  cover.free_parts(legs_of(now), legs_of(was)).any(piece => @is_on_own_shift(piece))
+  cover.free_pieces(approved_legs_of(now), approved_legs_of(was))
+    .any(piece => @is_on_own_shift(piece))
 }
 
 fn keeps_owner_from(shift: Shift, leg: Piece) -> Bool {
   shift.status is :open and shift.owner_id == leg.helper_id and shift.span.overlaps(leg.span)
 }
 
-fn legs_of(shift: Shift?) -> List<Piece> { shift?.approved_legs() else [] }
+fn approved_legs_of(shift: Shift?) -> List<Piece> { shift?.approved_legs() else [] }
 
 fn offers_of(shift: Shift?) -> List<Piece> { shift?.offers else [] }
 
 fn adds_no_cover(was: Shift?, now: Shift?) -> Bool {
-  legs_of(now).all(leg => relay.is_offered(leg, legs_of(was)))
+  approved_legs_of(now).all(leg => relay.is_offered(leg, approved_legs_of(was)))
 }
 
 fn starts_after(minute: Minute, row: Shift?) -> Bool {
@@ -289,7 +295,7 @@ fn may_follow(was: Status?, now: Status?) -> Bool {
 // Whether the same people work in the same order, with the same offers, and just one handover is
 // at another time.
 fn moves_one_handover(was: Shift?, now: Shift?) -> Bool {
-  (given, moved) = (legs_of(was), legs_of(now))
+  (given, moved) = (approved_legs_of(was), approved_legs_of(now))
   offers_of(now) == offers_of(was) and moved.size == given.size and any at in 1..given.size {
     moved[at].span.start != given[at].span.start and every i in 0..given.size {
       moved[i].helper_id == given[i].helper_id

@@ -11,7 +11,7 @@ import ./state { Shift, State, Status }
 
 pub data Coworker { id: Text, name: Text, is_me: Bool }
 
-// One helper's row of the timeline. `legs` are the parts of their offers that they would work, and
+// One helper's row of the timeline. `legs` are the hours of their offers that they would work, and
 // `busy` is when they're on another shift.
 pub data Lane { helper: Coworker, offers: List<Span>, legs: List<Span>, busy: List<Span> }
 
@@ -61,7 +61,10 @@ pub fn show(
 ) -> ShownShift {
   spec is_open = shift.status is :open and now < shift.span.start
   claim result.id == id and result.relay.id == id and result.relay.span == shift.span
-  claim if is_open or shift.status is :covered(_) { result.relay.legs == cover.legs_of(db, shift) }
+  claim if is_open or shift.status is :covered(_) {
+    result.relay.legs == cover.current_legs(db, shift)
+  }
+
   claim (result.stage is :covered) == (shift.status is :covered(_))
   claim (result.stage is :ready) == (is_open and relay.runs_through(shift.span, result.relay.legs))
 
@@ -124,7 +127,7 @@ pub fn show_part(db: State, id: Str, part: Shift, now: Minute) -> ShownPart {
 }
 
 fn shown_legs(db: State, shift: Shift, now: Minute) -> List<Piece> {
-  if shift.is_missed(now) { [] } else { cover.legs_of(db, shift) }
+  if shift.is_missed(now) { [] } else { cover.current_legs(db, shift) }
 }
 
 spec fn stands_for(shown: Coworker, id: Text, db: State, user: User) -> Bool {

@@ -2,8 +2,8 @@
 // shift's row, and each of the others is a new row that names it.
 part of state
 
-// Whether this change to a row is made as one part of a split.
-pub fn is_split(was: Shift?, now: Shift?) -> Bool {
+// Whether this change makes the row one of the parts of a cut or a split.
+pub fn becomes_part(was: Shift?, now: Shift?) -> Bool {
   is_new_part(was, now) or (now?.rest_id is not none and was?.span != now?.span)
 }
 
@@ -26,7 +26,7 @@ fn is_true_part(before: State, after: State, id: Text, now: Minute) -> Bool {
 
   whole_id = part.cut_from else return false
   whole = before.shifts.get(whole_id) else return false
-  is_split(whole, after.shifts.get(whole_id))
+  becomes_part(whole, after.shifts.get(whole_id))
     and is_later_part(whole, part, now)
     and (not before.reasons.has(whole_id) or after.reasons.get(id) == before.reasons.get(whole_id))
 }
@@ -92,7 +92,7 @@ fn parts_made_from(before: State, after: State, id: Text) -> List<(Text, Shift)>
     }
   }
 
-  var parts = after.shifts_cut_from(id).filter(((key, _)) => not before.shifts.has(key))
+  var parts = after.parts_taken_from(id).filter(((key, _)) => not before.shifts.has(key))
   if after.shifts.get(id) is some(first) { parts.push((id, first)) }
   parts
 }

@@ -143,7 +143,7 @@ proof fn saving_is_true(
   prove ids.size > 1 or parts[0].span.has(whole.span.end - 1)
   prove every i in 1..ids.size { state.is_in_true_split(before, after, ids[i], now) }
   prove ids.size == 1 or state.is_in_true_split(before, after, id, now)
-  prove ids.size > 1 or not state.is_split(whole, after.shifts.row(id))
+  prove ids.size > 1 or not state.becomes_part(whole, after.shifts.row(id))
 }
 
 proof fn saves_each_once(
@@ -204,7 +204,7 @@ pub proof fn approving_is_sound(
   require has_saved(before, after, id, parts, ids)
   claim has_approved(before, after, id, approval) and only_splits(before, after, id)
   claim state.has_only_true_splits(before, after, now)
-  claim state.is_split(whole, after.shifts.row(id))
+  claim state.becomes_part(whole, after.shifts.row(id))
   claim every key: Text {
     if state.is_made_from(before, after, key, id) { state.is_soundly_covered(after, key, whole) }
   }

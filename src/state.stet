@@ -47,7 +47,9 @@ pub data Shift {
   zone: Text,                // the time zone that it was posted in
   offers: List<Piece> = [],  // oldest first
   status: Status = :open,
-  cut_from: Text? = none,  // the shift that was cut or split to make this one
+
+  // These two names were saved before there were splits, but a split sets them just as a cut does.
+  cut_from: Text? = none,  // the shift that this part was taken from
   rest_id: Text? = none,   // the part that came next, when this one was last cut or split
 }
   where span.end - span.start <= longest_shift
@@ -197,8 +199,8 @@ pub fn State.covered_during(self, span: Span) -> List<(Text, Shift)> {
   near.to_list().filter(((_, shift)) => shift.span.overlaps(span))
 }
 
-// The shifts that were made by cutting or splitting this one, with their ids.
-pub fn State.shifts_cut_from(self, id: Text) -> List<(Text, Shift)> {
+// The new parts that were made by cutting or splitting this shift, with their ids.
+pub fn State.parts_taken_from(self, id: Text) -> List<(Text, Shift)> {
   claim every found in result { @shifts.row(found.0) == found.1 and found.1.cut_from == id }
   claim every key: Text {
     if @shifts.row(key) is some(shift) and shift.cut_from == id { result.has((key, shift)) }

@@ -29,7 +29,8 @@ spec fn State.has_no_double_booking(self) -> Bool {
 
 spec fn State.has_no_clash_at(self, id: Text) -> Bool {
   every other_id: Text {
-    id == other_id or have_no_clash(legs_of(@shifts.row(id)), legs_of(@shifts.row(other_id)))
+    id == other_id
+      or have_no_clash(approved_legs_of(@shifts.row(id)), approved_legs_of(@shifts.row(other_id)))
   }
 }
 
@@ -116,7 +117,7 @@ pub spec fn is_in_true_split(before: State, after: State, id: Text, now: Minute)
 
 pub spec fn has_only_true_splits(before: State, after: State, now: Minute) -> Bool {
   every id: Text {
-    not is_split(before.shifts.row(id), after.shifts.row(id))
+    not becomes_part(before.shifts.row(id), after.shifts.row(id))
       or is_in_true_split(before, after, id, now)
   }
 }
@@ -147,8 +148,8 @@ pub spec fn State.adds_only_free_minutes(self, given: [Piece], moved: [Piece]) -
 
 // New legs for one shift only need checking in the minutes that they add.
 pub proof fn adding_free_minutes_is_sound(before: State, after: State, id: Text) {
-  spec given = legs_of(before.shifts.row(id))
-  spec moved = legs_of(after.shifts.row(id))
+  spec given = approved_legs_of(before.shifts.row(id))
+  spec moved = approved_legs_of(after.shifts.row(id))
 
   require after.shifts.differs_only_at(before.shifts, id)
   require before.adds_only_free_minutes(given, moved)
@@ -157,7 +158,7 @@ pub proof fn adding_free_minutes_is_sound(before: State, after: State, id: Text)
 
   prove every other_id: Text {
     every a in moved {
-      every b in legs_of(before.shifts.row(other_id)) {
+      every b in approved_legs_of(before.shifts.row(other_id)) {
         id == other_id or not before.has_no_clash_at(id) or not a.clashes_with(b)
       }
     }
