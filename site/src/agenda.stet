@@ -2,7 +2,9 @@
 import locale
 import time { Date }
 import ../../src/shown { ShownShift }
-import ./parts { ClashWarnings, StageBadge, first_day, my_lane, my_part, part_of }
+import ./lanes { my_lane }
+import ./shift_status { ClashWarnings, StageBadge }
+import ./shift_words { first_day, my_hours_in_words, part_of }
 import ./timeline { RelayStrip }
 import ./times
 
@@ -35,7 +37,7 @@ view ShiftCard(shift: ShownShift) {
     </div>
     <RelayStrip shift={shift}/>
     <ClashWarnings shift={shift}/>
-    if my_lane(shift) is some(lane) { <p class="mine">{my_part(shift, lane)}</p> }
+    if my_lane(shift) is some(lane) { <p class="mine">{my_hours_in_words(shift, lane)}</p> }
   </li>
 }
 

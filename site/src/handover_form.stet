@@ -4,7 +4,7 @@ import time { TimeOfDay }
 import ../../share/spans { Minute }
 import ../../src/handovers { Leeway }
 import ../../src/shown { Coworker, ShownShift }
-import ./parts { clock_in }
+import ./shift_words { clock_in }
 import ./times
 
 pub view HandoverForm(

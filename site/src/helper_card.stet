@@ -1,9 +1,10 @@
-// A coworker's own part in a shift: what they've offered, and what they would actually work.
+// What the reader has offered on a shift, and what they would actually work.
 import ../../share/spans { Span }
 import ../../src/offers
 import ../../src/shown { ShownShift }
+import ./lanes { my_lane }
 import ./offer_form { OfferForm }
-import ./parts { hours_in, my_lane, my_part, noun }
+import ./shift_words { hours_in, my_hours_in_words, noun }
 
 pub view HelperCard(shift: ShownShift) {
   live lane = my_lane(shift)
@@ -12,7 +13,7 @@ pub view HelperCard(shift: ShownShift) {
   <section class="card stack helper">
     if @lane is some(lane) {
       <h2>"Your part"</h2>
-      <p class="verdict">{my_part(shift, lane)}</p>
+      <p class="verdict">{my_hours_in_words(shift, lane)}</p>
       <ul class="list">
         for span in lane.offers key span.start { <OfferRow shift={shift} span={span}/> }
       </ul>

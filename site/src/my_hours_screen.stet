@@ -3,8 +3,8 @@ import ../../share/spans { Span }
 import ../../src/board
 import ../../src/shown { ShownShift }
 import ./agenda { Agenda }
+import ./lanes { my_lane }
 import ./layout { Shell }
-import ./parts { my_lane }
 import ./times
 
 view MyHoursScreen() at "/mine" in Shell {

@@ -4,7 +4,7 @@ import widgets/range_slider { Range, Slider }
 import ../../share/spans { Minute, Span }
 import ../../src/offers { Forecast }
 import ../../src/shown { ShownShift }
-import ./parts { clock_in, hours_in, noun }
+import ./shift_words { clock_in, hours_in, noun }
 import ./times
 
 // An offer begins and ends at a stop, and `chosen` has the positions of the two. Unlike a time of

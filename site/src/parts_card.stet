@@ -1,6 +1,7 @@
 // All the parts of a shift that has been cut or split.
 import ../../src/shown { ShownPart, ShownShift }
-import ./parts { StageBadge, hours_in, part_of }
+import ./shift_status { StageBadge }
+import ./shift_words { hours_in, part_of }
 
 pub view PartsCard(shift: ShownShift, parts: List<ShownPart>) {
   heading = part_of(shift) else return

@@ -11,7 +11,8 @@ import ../../src/handovers { Leeway }
 import ../../src/shifts { SeenHours }
 import ../../src/shown { Coworker, ShownShift }
 import ./handover_form { HandoverForm }
-import ./parts { clock_in, color_of, hours_in, name_or_you, noun }
+import ./lanes { color_of }
+import ./shift_words { clock_in, hours_in, name_or_you, noun }
 import ./times
 
 // A leg, or a gap if it has no helper.

@@ -6,10 +6,12 @@ import ../../src/board
 import ../../src/shifts { SeenHours }
 import ../../src/shown { ShownShift }
 import ./helper_card { HelperCard }
+import ./lanes { my_lane }
 import ./layout { Shell }
-import ./parts { ClashWarnings, StageBadge, my_lane, noun }
 import ./parts_card { PartsCard }
 import ./relay_card { RelayCard }
+import ./shift_status { ClashWarnings, StageBadge }
+import ./shift_words { noun }
 import ./timeline { Timeline }
 import ./times
 

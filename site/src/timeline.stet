@@ -2,7 +2,8 @@
 import locale
 import ../../share/spans { Minute, Span }
 import ../../src/shown { Lane, ShownShift }
-import ./parts { color_of, hours_in, name_or_you }
+import ./lanes { color_of }
+import ./shift_words { hours_in, name_or_you }
 import ./times
 
 pub view Timeline(shift: ShownShift) {

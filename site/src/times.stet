@@ -31,13 +31,13 @@ pub fn length(minutes: Int) -> Text {
   }
 }
 
-// A minute that's in several parts counts once, since one person can only work it once.
-pub fn total(parts: [Span]) -> Text {
+// A minute that's in several stretches counts once, since one person can only work it once.
+pub fn total(stretches: [Span]) -> Text {
   var minutes = 0, reached = 0
-  for part in parts.sorted_by(it => it.start) {
-    if part.end <= reached { continue }
-    minutes += part.end - max(part.start, reached)
-    reached = part.end
+  for span in stretches.sorted_by(it => it.start) {
+    if span.end <= reached { continue }
+    minutes += span.end - max(span.start, reached)
+    reached = span.end
   }
 
   length(minutes)

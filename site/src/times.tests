@@ -1,11 +1,13 @@
 type Small = Int where 0 <= it <= 40
 
-test "a total is the number of minutes that are in any of its parts" (drawn: List<(Small, Small)>) {
-  parts = drawn.map(((start, more)) => Span { start, end: start + more + 1 })
+test "a total is the number of minutes that are in any of its stretches" (
+  drawn: List<(Small, Small)>,
+) {
+  stretches = drawn.map(((start, more)) => Span { start, end: start + more + 1 })
   var minutes = Set<Int>()
-  for part in parts {
-    for minute in part.start..part.end { minutes.add(minute) }
+  for span in stretches {
+    for minute in span.start..span.end { minutes.add(minute) }
   }
 
-  expect total(parts) == length(minutes.size)
+  expect total(stretches) == length(minutes.size)
 }

@@ -1,9 +1,8 @@
-// Small things that several screens show about a shift.
-import icons { Icon }
+// The words in which several screens speak of a shift, its people and its hours.
 import locale
 import time { Date }
 import ../../share/spans { Minute, Span }
-import ../../src/shown { Coworker, Lane, ShownShift, Stage }
+import ../../src/shown { Coworker, Lane, ShownShift }
 import ./times
 
 pub fn name_or_you(person: Coworker) -> Text {
@@ -23,15 +22,6 @@ pub fn hours_in(shift: ShownShift, pieces: [Span]) -> Text {
 
 pub fn first_day(shift: ShownShift) -> Date { shift.clock.day_at(shift.span.start) }
 
-pub fn my_lane(shift: ShownShift) -> Lane? { shift.lanes.first_where(lane => lane.helper.is_me) }
-
-// Which of the style sheet's colors a helper has on this shift. The reader always has the first.
-pub fn color_of(shift: ShownShift, helper: Coworker) -> Int {
-  others = shift.lanes.filter(lane => not lane.helper.is_me)
-  position = others.find_where(lane => lane.helper.id == helper.id) else return 0
-  1 + position % 6
-}
-
 // What to call it, so that words about one part aren't taken for the whole shift.
 pub fn noun(shift: ShownShift) -> Literal {
   if shift.part_of is none { "shift" } else { "part" }
@@ -40,31 +30,8 @@ pub fn noun(shift: ShownShift) -> Literal {
 // As in "Part of 9:00 AM – 5:00 PM".
 pub fn part_of(shift: ShownShift) -> Text? { "Part of {hours_in(shift, [try shift.part_of])}" }
 
-pub view StageBadge(stage: Stage, gaps: List<Span>) {
-  match stage {
-    :needs_cover => <span class="badge warning">"{times.total(gaps)} to cover"</span>
-    :ready => <span class="badge primary">"Ready to approve"</span>
-    :covered => <span class="badge success">"Covered"</span>
-    :canceled => <span class="badge">"Off the board"</span>
-    :missed => <span class="badge danger">"Not covered"</span>
-  }
-}
-
-// One warning for each person who is due in two places, with all of their hours.
-pub view ClashWarnings(shift: ShownShift) {
-  for i, clash in shift.clashes key i {
-    id = clash.person.id
-    if shift.clashes[..i].any(earlier => earlier.person.id == id) { continue }
-    hours = shift.clashes.filter(it => it.person.id == id).map(it => it.span)
-    <div class="alert danger clash">
-      <Icon name={icons.triangle_alert}/>
-      "{clash.person.name} is due in two places {hours_in(shift, hours)}."
-    </div>
-  }
-}
-
 // Tells a helper which hours they would actually work.
-pub fn my_part(shift: ShownShift, lane: Lane) -> Text {
+pub fn my_hours_in_words(shift: ShownShift, lane: Lane) -> Text {
   hours = hours_in(shift, lane.legs)
   is_open = shift.stage is :needs_cover | :ready
   if not lane.legs.is_empty() {
