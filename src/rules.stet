@@ -12,160 +12,17 @@ pub State is saved_state.Stored {
   }
 
   fn rules(before: State, after: State, edit tx: saved_state.Tx) {
-    State { names, shifts, reasons, subscribers, zone } = after
-    (is_manager, minute) = (roles.is_manager(tx.role), minute_of(tx.now))
-
-    // The rules below let off the parts of a cut or a split, so this one says all that those may
-    // do.
-    kept_splits = tx.keeps_rule(
-      "only a manager cuts or splits a shift, and its parts are exactly what it was",
-      shifts.all_changes(before.shifts, (id, was, now) => {
-        if not becomes_part(was, now) { return true }
-        is_manager
-          and is_true_part(before, after, id, minute)
-          and (was is none or is_shared_out(before, after, id))
-      }),
-    )
-    proved require kept_splits
-
-    kept_names = tx.keeps_rule(
-      "only a manager can set someone else's name",
-      is_manager or names.all_changes(before.names, (id, _, _) => id == tx.user_id),
-    )
-    proved require kept_names
-
-    kept_zone =
-      tx.keeps_rule("only a manager sets the time zone", is_manager or zone == before.zone)
-    proved require kept_zone
-
-    kept_clock = tx.keeps_rule(
-      "the shifts on the board are in the workplace's time zone",
-      shifts.all_changes(before.shifts, (_, was, now) => {
-        becomes_part(was, now) or now is none or now?.zone == was?.zone or now?.zone == zone
-      }) and (zone == before.zone or before.shifts_ending_after(minute).is_empty()),
-    )
-    proved require kept_clock
-
-    kept_reasons = tx.keeps_rule(
-      "only its owner writes a reason",
-      reasons.all_old_rows(before.reasons, row => row.owner == tx.user_id)
-        and reasons.all_changes(before.reasons, (id, _, now) => {
-          is_copied_reason(before, after, id)
-            or (shifts.get(id)?.owner_id == tx.user_id
-              and (now is none or now?.owner == tx.user_id))
-        }),
-    )
-    proved require kept_reasons
-
-    kept_alerts = tx.keeps_rule(
-      "nobody switches someone else's emails",
-      subscribers.all_changes(before.subscribers, (id, _, _) => id == tx.user_id),
-    )
-    proved require kept_alerts
-
-    kept_to_team = tx.keeps_rule(
-      "only the team can change the board",
-      roles.is_on_team(tx.role) or shifts.all_changes(before.shifts, (_, _, _) => false),
-    )
-    proved require kept_to_team
-
-    kept_owners = tx.keeps_rule(
-      "nobody posts a shift in someone else's name",
-      shifts.all_changes(before.shifts, (_, was, now) => {
-        was is not none or is_new_part(was, now) or now?.owner_id == tx.user_id
-      }),
-    )
-    proved require kept_owners
-
-    month_ago = minute - 30 * 24 * 60
-    tx.guard_rule(
-      "nobody swamps the board",
-      shifts.all_changes(before.shifts, (_, was, now) => {
-        (none, some(new)) = (was, now) else return true
-        is_new_part(was, now) or after.count_shifts_of(new.owner_id, since: month_ago) <= 1000
-      }),
-      message: "You can have up to 1,000 shifts, including recent ones and any that were taken off.",
-    )
-
-    kept_details = tx.keeps_rule(
-      "a shift's owner, hours, job, note and zone never change",
-      shifts.all_changes(
-        before.shifts,
-        (_, was, now) => becomes_part(was, now) or keeps_details(was, now),
-      ),
-    )
-    proved require kept_details
-
-    kept_deadline = tx.keeps_rule(
-      "a shift doesn't change once it has started",
-      shifts.all_changes(
-        before.shifts,
-        (_, was, now) => becomes_part(was, now) or starts_after(minute, now),
-      ),
-    )
-    proved require kept_deadline
-
-    kept_offers = tx.keeps_rule(
-      "an offer is its helper's, though a manager may remove it",
-      shifts.all_changes(before.shifts, (_, was, now) => {
-        if becomes_part(was, now) { return true }
-        adds_only_own(tx.user_id, offers_of(was), offers_of(now))
-          and (is_manager or adds_only_own(tx.user_id, offers_of(now), offers_of(was)))
-      }),
-    )
-    proved require kept_offers
-
-    kept_cover = tx.keeps_rule(
-      "only a manager changes who covers a shift",
-      is_manager
-        or shifts.all_changes(
-          before.shifts,
-          (_, was, now) => approved_legs_of(was) == approved_legs_of(now),
-        ),
-    )
-    proved require kept_cover
-
-    // This isn't an invariant, since a helper may post a shift later, or have one reopened.
-    kept_own_shifts = tx.keeps_rule(
-      "nobody is given cover during an open shift of their own",
-      shifts.all_changes(before.shifts, (_, was, now) => {
-        source = source_of(before, was, now)
-        adds_no_cover(source, now) or not after.adds_cover_on_own_shift(source, now)
-      }),
-    )
-    proved require kept_own_shifts
-
-    kept_status = tx.keeps_rule(
-      "only its owner or a manager takes a shift down",
-      shifts.all_changes(before.shifts, (_, was, now) => {
-        is_manager or was?.status == now?.status or now?.owner_id == tx.user_id
-      }),
-    )
-    proved require kept_status
-
-    kept_order = tx.keeps_rule(
-      "a shift begins open, stays off the board, and has to be reopened unless one handover moves",
-      shifts.all_changes(before.shifts, (_, was, now) => {
-        becomes_part(was, now)
-          or may_follow(was?.status, now?.status)
-          or moves_one_handover(was, now)
-      }),
-    )
-    proved require kept_order
-
-    kept_signature = tx.keeps_rule(
-      "an approval says who gave it, and when",
-      shifts.all_changes(before.shifts, (_, was, now) => {
-        approval = now?.approval() else return true
-        (becomes_part(was, now) and source_of(before, was, now)?.approval() is not none)
-          or was?.approval() == approval
-          or (approval.manager_id == tx.user_id and approval.at == tx.now)
-      }),
-    )
-    proved require kept_signature
+    // A new table won't compile until it's listed here, which is the time to give it a rule.
+    State { names: _, shifts: _, reasons: _, subscribers: _, zone: _ } = after
+    guard_splits(before, after, edit tx)
+    guard_edits(before, after, edit tx)
+    guard_approvals(before, after, edit tx)
+    guard_authors(before, after, edit tx)
+    guard_settings(before, after, edit tx)
 
     // The tests that break a rule on purpose skip this.
     if not tx.skips_proof {
+      minute = minute_of(tx.now)
       proved require keeps_the_past(before, after, minute)
       proof checking_new_legs_is_enough(before, after, minute)
       proved require if before.has_only_valid_relays() { after.has_only_valid_relays() }
@@ -202,6 +59,172 @@ pub State is saved_state.Stored {
     proved require kept_joined
   }
 }
+
+// ## The rules, by subject
+
+// A change to a shift's row either makes it a part of a cut or a split, or else is an *edit*, which
+// includes posting it. This is all that a cut or a split may do.
+fn guard_splits(before: State, after: State, edit tx: saved_state.Tx) {
+  (is_manager, minute) = (roles.is_manager(tx.role), minute_of(tx.now))
+  kept_splits = tx.keeps_rule(
+    "only a manager cuts or splits a shift, and its parts are exactly what it was",
+    after.shifts.all_changes(before.shifts, (id, was, now) => {
+      if not becomes_part(was, now) { return true }
+      is_manager
+        and is_true_part(before, after, id, minute)
+        and (was is none or is_shared_out(before, after, id))
+    }),
+  )
+  proved require kept_splits
+}
+
+// Whether this holds of each edit, given the row as it was and as it is now.
+fn all_edits(before: State, after: State, holds: fn(Shift?, Shift?) -> Bool) -> Bool {
+  after.shifts.all_changes(
+    before.shifts,
+    (_, was, now) => becomes_part(was, now) or holds(was, now),
+  )
+}
+
+// What an edit may do, whoever makes it.
+fn guard_edits(before: State, after: State, edit tx: saved_state.Tx) {
+  minute = minute_of(tx.now)
+  kept_details = tx.keeps_rule(
+    "a shift keeps its owner, job, note and zone, and only a cut or a split changes its hours",
+    all_edits(before, after, (was, now) => keeps_details(was, now)),
+  )
+  proved require kept_details
+
+  kept_deadline = tx.keeps_rule(
+    "only a cut or a split changes a shift that has started",
+    all_edits(before, after, (_, now) => starts_after(minute, now)),
+  )
+  proved require kept_deadline
+
+  kept_order = tx.keeps_rule(
+    "a shift is posted open, stays off the board, and has to be reopened unless one handover moves",
+    all_edits(before, after, (was, now) => {
+      may_follow(was?.status, now?.status) or moves_one_handover(was, now)
+    }),
+  )
+  proved require kept_order
+
+  kept_clock = tx.keeps_rule(
+    "the shifts on the board are in the workplace's time zone",
+    all_edits(before, after, (was, now) => {
+      now is none or now?.zone == was?.zone or now?.zone == after.zone
+    }) and (after.zone == before.zone or before.shifts_ending_after(minute).is_empty()),
+  )
+  proved require kept_clock
+
+  month_ago = minute - 30 * 24 * 60
+  tx.guard_rule(
+    "nobody swamps the board",
+    all_edits(before, after, (was, now) => {
+      (none, some(new)) = (was, now) else return true
+      after.count_shifts_of(new.owner_id, since: month_ago) <= 1000
+    }),
+    message: "You can have up to 1,000 shifts, including recent ones and any that were taken off.",
+  )
+}
+
+// Who is given cover, and by whom. These hold for parts as well as edits.
+fn guard_approvals(before: State, after: State, edit tx: saved_state.Tx) {
+  kept_cover = tx.keeps_rule(
+    "only a manager changes who covers a shift",
+    roles.is_manager(tx.role) or after.shifts.all_changes(before.shifts, (_, was, now) => {
+      approved_legs_of(was) == approved_legs_of(now)
+    }),
+  )
+  proved require kept_cover
+
+  kept_signature = tx.keeps_rule(
+    "an approval says who gave it, and when",
+    after.shifts.all_changes(before.shifts, (_, was, now) => {
+      approval = now?.approval() else return true
+      was?.approval() == approval
+        or inherits_approval(before, was, now)
+        or (approval.manager_id == tx.user_id and approval.at == tx.now)
+    }),
+  )
+  proved require kept_signature
+
+  // This isn't an invariant, since a helper may post a shift later, or have one reopened.
+  kept_own_shifts = tx.keeps_rule(
+    "nobody is given cover during an open shift of their own",
+    after.shifts.all_changes(before.shifts, (_, was, now) => {
+      source = source_of(before, was, now)
+      adds_no_cover(source, now) or not after.adds_cover_on_own_shift(source, now)
+    }),
+  )
+  proved require kept_own_shifts
+}
+
+// Who may make and take away a shift, an offer or a reason.
+fn guard_authors(before: State, after: State, edit tx: saved_state.Tx) {
+  is_manager = roles.is_manager(tx.role)
+  kept_to_team = tx.keeps_rule(
+    "only the team can change the board",
+    roles.is_on_team(tx.role) or after.shifts.all_changes(before.shifts, (_, _, _) => false),
+  )
+  proved require kept_to_team
+
+  kept_owners = tx.keeps_rule(
+    "nobody posts a shift in someone else's name",
+    all_edits(before, after, (was, now) => was is not none or now?.owner_id == tx.user_id),
+  )
+  proved require kept_owners
+
+  kept_status = tx.keeps_rule(
+    "only its owner or a manager takes a shift down",
+    after.shifts.all_changes(before.shifts, (_, was, now) => {
+      is_manager or was?.status == now?.status or now?.owner_id == tx.user_id
+    }),
+  )
+  proved require kept_status
+
+  kept_offers = tx.keeps_rule(
+    "an offer is its helper's, though a manager may remove it",
+    all_edits(before, after, (was, now) => {
+      adds_only_own(tx.user_id, offers_of(was), offers_of(now))
+        and (is_manager or adds_only_own(tx.user_id, offers_of(now), offers_of(was)))
+    }),
+  )
+  proved require kept_offers
+
+  kept_reasons = tx.keeps_rule(
+    "only its owner writes a reason",
+    after.reasons.all_old_rows(before.reasons, row => row.owner == tx.user_id)
+      and after.reasons.all_changes(before.reasons, (id, _, now) => {
+        is_copied_reason(before, after, id)
+          or (after.shifts.get(id)?.owner_id == tx.user_id
+            and (now is none or now?.owner == tx.user_id))
+      }),
+  )
+  proved require kept_reasons
+}
+
+// Who may change what isn't on the board.
+fn guard_settings(before: State, after: State, edit tx: saved_state.Tx) {
+  is_manager = roles.is_manager(tx.role)
+  kept_names = tx.keeps_rule(
+    "only a manager can set someone else's name",
+    is_manager or after.names.all_changes(before.names, (id, _, _) => id == tx.user_id),
+  )
+  proved require kept_names
+
+  kept_alerts = tx.keeps_rule(
+    "nobody switches someone else's emails",
+    after.subscribers.all_changes(before.subscribers, (id, _, _) => id == tx.user_id),
+  )
+  proved require kept_alerts
+
+  kept_zone =
+    tx.keeps_rule("only a manager sets the time zone", is_manager or after.zone == before.zone)
+  proved require kept_zone
+}
+
+// ## What the rules ask
 
 // This includes those that were taken off the board, since their rows stay and have to be read.
 fn State.count_shifts_of(self, owner_id: Str, since: Int) -> Int {

@@ -4,10 +4,9 @@ part of state
 
 // Whether this change makes the row one of the parts of a cut or a split.
 pub fn becomes_part(was: Shift?, now: Shift?) -> Bool {
-  is_new_part(was, now) or (now?.rest_id is not none and was?.span != now?.span)
+  is_new_part = was is none and now?.cut_from is not none
+  is_new_part or (now?.rest_id is not none and was?.span != now?.span)
 }
-
-fn is_new_part(was: Shift?, now: Shift?) -> Bool { was is none and now?.cut_from is not none }
 
 // The row that this one was made from.
 pub fn source_of(before: State, was: Shift?, now: Shift?) -> Shift? {
@@ -95,6 +94,12 @@ fn parts_made_from(before: State, after: State, id: Text) -> List<(Text, Shift)>
   var parts = after.parts_taken_from(id).filter(((key, _)) => not before.shifts.has(key))
   if after.shifts.get(id) is some(first) { parts.push((id, first)) }
   parts
+}
+
+// `is_part_of` sees to it that a covered part of a covered shift has the approval that the shift
+// had.
+fn inherits_approval(before: State, was: Shift?, now: Shift?) -> Bool {
+  becomes_part(was, now) and source_of(before, was, now)?.approval() is not none
 }
 
 fn is_copied_reason(before: State, after: State, id: Text) -> Bool {

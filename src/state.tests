@@ -87,8 +87,8 @@ fn broken_by_edit(user_id: Str, role: Role = :worker, make_edit: fn(edit Shift))
   broken_rule(user_id, role, db => { _ = db.shifts.update("open", shift => make_edit(edit shift)) })
 }
 
-test "a shift's owner, hours, job, note and zone never change" {
-  rule = "a shift's owner, hours, job, note and zone never change"
+test "an edit changes none of a shift's owner, hours, job, note and zone" {
+  rule = "a shift keeps its owner, job, note and zone, and only a cut or a split changes its hours"
   (user_id, role) = each(("ann", Role.worker), ("cy", Role.worker), ("mia", Role.manager))
   expect broken_by_edit(user_id, role, shift => { shift.span.end = 300 }) == rule
   expect broken_by_edit(user_id, role, shift => { shift.job = "Bar" }) == rule
@@ -103,10 +103,11 @@ test "a shift's owner, hours, job, note and zone never change" {
   expect broken_from(before, user_id, role, db => db.shifts.put("open", moved)) == rule
 }
 
-test "a shift doesn't change once it has started" {
+const deadline_rule = "only a cut or a split changes a shift that has started"
+
+test "a shift isn't posted or edited once it has started" {
   started = Shift { ..shift_of("ann"), span: Span { start: 0, end: 60 } }
-  expect broken_rule("ann", db => db.shifts.put("new", started))
-    == "a shift doesn't change once it has started"
+  expect broken_rule("ann", db => db.shifts.put("new", started)) == deadline_rule
 }
 
 test "an offer is its helper's, though a manager may remove it" {
@@ -201,9 +202,9 @@ fn broken_by_status(user_id: Str, role: Role, from: Status, to: Status) -> Text?
 }
 
 const order_rule =
-  "a shift begins open, stays off the board, and has to be reopened unless one handover moves"
+  "a shift is posted open, stays off the board, and has to be reopened unless one handover moves"
 
-test "a shift begins open, is only decided while it's open, and stays off the board" {
+test "a shift is posted open, is only decided while it's open, and stays off the board" {
   (by_bo, by_cy) = (covered_by([piece("bo", 100, 200)]), covered_by([piece("cy", 100, 200)]))
   expect broken_by_status("mia", :manager, by_bo, :open) is none
   expect broken_by_status("ann", :worker, :canceled, :open) == order_rule
@@ -466,7 +467,7 @@ test "only a manager moves a handover, in their own name, and before the shift s
     == "an approval says who gave it, and when"
   expect broken_from(in_thirds(), "mia", :manager, now: spans.moment_of(100), db => {
     _ = db.shifts.update("till", shift => { shift.status = covered_by(legs) })
-  }) == "a shift doesn't change once it has started"
+  }) == deadline_rule
 }
 
 test "a move changes one handover, and keeps the people, their order and the offers" {
