@@ -195,7 +195,7 @@ export mutation move_handover(
   // Nobody gains or loses any other minute, or is given one in which they had somewhere to be.
   claim if succeeds and db.shifts.row(seen.value.id) is some(now) {
     handovers.keeps_other_minutes(seen.value.legs, now.approved_legs(), from, to)
-      and (old db).adds_only_free_minutes(seen.value.legs, now.approved_legs())
+      and handovers.adds_only_free_minutes(old db, seen.value.legs, now.approved_legs())
   }
 
   // A manager who has seen the latest relay can make any move that's possible, and no other.
@@ -225,7 +225,7 @@ export mutation move_handover(
   legs = handovers.move(db, shift, position, to)
   approval = Approval { legs, manager_id: user.id, at: tx.now }
   db.shifts.put(id, Shift { ..shift, status: :covered(approval) })
-  proof state.adding_free_minutes_is_sound(old db, db, id)
+  proof handovers.adding_free_minutes_is_sound(old db, db, id)
   helper_ids = [legs[position - 1].helper_id, legs[position].helper_id]
   notices.tell(edit tx, helper_ids, :moved, id, hours: shift.span)
 }

@@ -76,7 +76,7 @@ pub fn move(db: State, shift: Shift, position: Int, to: Minute) -> List<Piece> {
       and to != given[position].span.start
       and has_moved(given, result, given[position].span.start, to)
       and keeps_other_minutes(given, result, given[position].span.start, to)
-      and db.adds_only_free_minutes(given, result)
+      and adds_only_free_minutes(db, given, result)
       and relay.is_valid(shift.span, shift.offers, result)
   }
 

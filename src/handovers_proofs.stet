@@ -31,6 +31,16 @@ pub spec fn keeps_other_minutes(given: [Piece], moved: [Piece], from: Minute, to
   }
 }
 
+// Whether nobody has gained a minute in which they had somewhere to be.
+pub spec fn adds_only_free_minutes(db: State, given: [Piece], moved: [Piece]) -> Bool {
+  every person_id: Text, minute: Minute {
+    if relay.has_minute(moved, person_id, minute)
+        and not relay.has_minute(given, person_id, minute) {
+      not db.is_busy(person_id, minute)
+    }
+  }
+}
+
 // Whether there's one for each handover, with its own time and just those that it may move to.
 pub spec fn are_exact(db: State, shift: Shift, found: [Leeway]) -> Bool {
   legs = shift.approved_legs()
@@ -86,6 +96,31 @@ proof fn has_spare_hours(db: State, shift: Shift, position: Int, to: Minute) {
   prove every minute: Minute {
     if relay.is_offered(gained, spare) and gained.span.has(minute) {
       relay.has_minute(spare, helper_id, minute)
+    }
+  }
+}
+
+// New legs for one shift only need checking in the minutes that they add.
+pub proof fn adding_free_minutes_is_sound(before: State, after: State, id: Text) {
+  spec given = state.approved_legs_of(before.shifts.row(id))
+  spec moved = state.approved_legs_of(after.shifts.row(id))
+
+  require after.shifts.differs_only_at(before.shifts, id)
+  require adds_only_free_minutes(before, given, moved)
+
+  claim if before.has_no_clash_at(id) { after.has_no_clash_at(id) }
+
+  prove every other_id: Text {
+    every a in moved {
+      every b in state.approved_legs_of(before.shifts.row(other_id)) {
+        id == other_id or not before.has_no_clash_at(id) or not a.clashes_with(b)
+      }
+    }
+  } by {
+    if a.clashes_with(b) {
+      minute = max(a.span.start, b.span.start)
+      prove relay.has_minute(moved, a.helper_id, minute) and before.is_busy(a.helper_id, minute)
+      prove relay.has_minute(given, a.helper_id, minute)
     }
   }
 }

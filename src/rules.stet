@@ -280,7 +280,7 @@ fn keeps_owner_from(shift: Shift, leg: Piece) -> Bool {
   shift.status is :open and shift.owner_id == leg.helper_id and shift.span.overlaps(leg.span)
 }
 
-fn approved_legs_of(shift: Shift?) -> List<Piece> { shift?.approved_legs() else [] }
+pub fn approved_legs_of(shift: Shift?) -> List<Piece> { shift?.approved_legs() else [] }
 
 fn offers_of(shift: Shift?) -> List<Piece> { shift?.offers else [] }
 

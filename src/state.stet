@@ -2,6 +2,7 @@
 // change is synced to a log on disk before the reply is sent.
 part rules
 part split_rules
+part split_rules_proofs
 part valid_state
 
 import unicode
