@@ -23,7 +23,24 @@ pub spec fn only_drops(before: State, after: State, helper_id: Str, now: Minute)
     and identical(after.subscribers, before.subscribers)
     and (every id: Text { state.stays_sound(before, after, id) })
     and state.has_only_true_splits(before, after, now)
+    and (every id: Text { is_at_most_dropped(before, after, id, helper_id, now) })
     and any leaver_ids: List<Text> { is_all_settled(before, after, helper_id, leaver_ids, now) }
+}
+
+// Whether the only edit to this row, if any, took the helper out of a shift that hasn't started.
+spec fn is_at_most_dropped(
+  before: State,
+  after: State,
+  id: Text,
+  helper_id: Str,
+  now: Minute,
+) -> Bool {
+  (was, row) = (before.shifts.row(id), after.shifts.row(id))
+  row == was
+    or state.becomes_part(was, row)
+    or (was is some(shift)
+      and not shift.has_started(now)
+      and row == shift.without_helper(helper_id))
 }
 
 spec fn is_all_settled(
@@ -177,6 +194,7 @@ proof fn is_sound_so_far(
 ) {
   require is_partly_dropped(before, after, helper_id, leaver_ids, now)
   claim is_all_settled(before, after, helper_id, leaver_ids, now)
+  claim every id: Text { is_at_most_dropped(before, after, id, helper_id, now) }
   claim every id: Text { state.stays_sound(before, after, id) }
   claim state.has_only_true_splits(before, after, now)
 
