@@ -76,12 +76,12 @@ None.
 - On the board, a part says which hours it was first posted as part of. Its page lists all the parts, including any that have ended or been taken off.
 
 ### Leavers
-- A leaver's offers are removed from the shifts that haven't started, and those that needed them are reopened. A later cut or reopened leg gives its new parts no offer of theirs, unless they have a leg there.
-- A shift that's under way is cut at the start of their first leg that hasn't begun. A leg that has begun is left to the manager.
+- A leaver's offers stay on a shift that's under way, but no new part gets one, unless they have a leg there.
+- Such a shift is cut at the start of their first leg that hasn't begun. A leg that has begun is left to the manager.
 - The shifts that they posted stay on the board.
 
 ### Being due in two places
-- A shift may be posted or reopened over cover that its owner has taken, and that cover stays approved. Both shifts then warn of it, on the board and on their own pages. Each stretch that they share is shown whole until it has ended.
+- A shift may be posted or reopened over cover that its owner has taken, and that cover stays approved. The warnings are on the board and on both shifts' pages, and show each shared stretch whole until it has ended.
 
 ### Who is emailed
 - New shifts are emailed to those who ask for them, but parts aren't.
